@@ -1,0 +1,132 @@
+// The first stage, which cuts a description into words, numbers and marks.
+import unicode
+import ./spans { Span }
+
+pub type Shape = word | number | mark | line_break | markup
+
+// `text` is in lower case, with each of the many quotes and dashes in its plain form. A token
+// `is_joined` if no space comes before it.
+pub data Token { shape: Shape, span: Span, text: Text, is_joined: Bool }
+
+pub const fraction_signs: List<Text> = ["½", "⅓", "⅔", "¼", "¾", "⅛", "⅜", "⅝", "⅞"]
+
+pub fn tokenize(text: Str) -> List<Token> {
+  var tokens = List<Token>(), at = 0, is_joined = false
+  while char_at(text, at) is some(first) {
+    if is_blank(first) {
+      at += first.utf8_size()
+      is_joined = false
+      continue
+    }
+
+    follows_word =
+      is_joined and tokens.last() is some(last) and last.shape == :word and last.text != "x"
+    (shape, end) = scan(text, at, first, follows_word)
+    written = text[at..end]
+    plain = if shape == :mark { plain_mark(first) else written } else { written }
+    tokens.push(Token {
+      shape: if plain == "x" { :word } else { shape },
+      span: Span { start: at, end },
+      text: plain.lower_ascii(),
+      is_joined,
+    })
+
+    at = end
+    is_joined = shape != :line_break
+  }
+
+  tokens
+}
+
+// The text of a token, which is empty past either end.
+pub fn text_at(tokens: [Token], at: Int) -> Str {
+  if 0 <= at < tokens.size { tokens[at].text } else { "" }
+}
+
+pub fn is_shape_at(tokens: [Token], at: Int, shape: Shape) -> Bool {
+  0 <= at < tokens.size and tokens[at].shape == shape
+}
+
+pub fn is_joined_at(tokens: [Token], at: Int) -> Bool {
+  0 <= at < tokens.size and tokens[at].is_joined
+}
+
+// The shape of the token that starts here, and where it ends.
+fn scan(text: Str, at: Int, first: Char, follows_word: Bool) -> (Shape, Int) {
+  next = at + first.utf8_size()
+  if first == '\n' { return (:line_break, next) }
+  if first.is_digit() { return (:number, number_end(text, at)) }
+  if is_letter(first) { return (:word, word_end(text, at)) }
+  if first == '<' and tag_end(text, at) is some(end) { return (:markup, end) }
+
+  // The point in ".5 oz" begins a number, but the one in "approx.5 oz" ends a word.
+  if first == '.' and is_digit_at(text, next) and not follows_word {
+    return (:number, number_end(text, next))
+  }
+
+  (if fraction_signs.any(sign => sign == text[at..next]) { :number } else { :mark }, next)
+}
+
+// A number runs on over the separators of every style, so that a converted one is a single token.
+fn number_end(text: Str, start: Int) -> Int {
+  var at = start
+  loop {
+    while is_digit_at(text, at) { at += 1 }
+    separator = char_at(text, at) else return at
+    next = at + separator.utf8_size()
+    is_inside = match separator {
+      '.' | ',' => is_digit_at(text, next)
+      '’' | '\u{202f}' => 3.all_below(offset => is_digit_at(text, next + offset))
+      else => false
+    }
+
+    if not is_inside { return at }
+    at = next
+  }
+}
+
+fn word_end(text: Str, start: Int) -> Int {
+  var at = start
+  while char_at(text, at) is some(next) and is_letter(next) { at += next.utf8_size() }
+
+  // The x in "2ftx4ft" is a word of its own.
+  is_before_times = is_digit_at(text, at)
+    and text[start..at].lower_ascii() is "inx" | "ftx" | "wx" | "hx" | "dx" | "lx"
+  follows_amount = start > 0 and text.bytes[start - 1] is not ' ' | '\n' | '-' | '('
+  if is_before_times and follows_amount { at - 1 } else { at }
+}
+
+// Descriptions often hold HTML, and what's inside a tag isn't prose.
+fn tag_end(text: Str, start: Int) -> Int? {
+  if text.get(start + 1) is not some('a'..='z' | 'A'..='Z' | '/') { return none }
+  rest = text[start + 1..]
+  close = try rest.bytes.find_in(ascii_set("<>\n"))
+  if rest[close] == '>' { start + close + 2 } else { none }
+}
+
+fn char_at(text: Str, at: Int) -> Char? {
+  var rest = text[at..]
+  rest.next_char()
+}
+
+fn is_digit_at(text: Str, at: Int) -> Bool { text.get(at) is some('0'..='9') }
+
+fn is_letter(char: Char) -> Bool {
+  char is 'a'..='z' | 'A'..='Z' or (char > '\u{bf}' and unicode.is_letter(char))
+}
+
+fn is_blank(char: Char) -> Bool {
+  char is ' ' | '\t' | '\r' | '\u{a0}' | '\u{2002}'..='\u{200b}' | '\u{202f}'
+}
+
+// The escapes are primes, hyphens, the minus sign, rings that pass for degrees, and a fraction's
+// bar.
+table plain_mark(mark: Char) -> Str? {
+  '“' or '”' or '\u{2033}'              => "\""
+  '‘' or '’' or '\u{2032}'              => "'"
+  '\u{2010}'..='\u{2014}' or '\u{2212}' => "-"
+  '×' or '*'                            => "x"
+  '\u{ba}' or '\u{2da}'                 => "°"
+  '\u{2044}'                            => "/"
+  else                                  => none
+}
