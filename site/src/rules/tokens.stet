@@ -8,7 +8,13 @@ pub type Shape = word | number | mark | line_break | markup
 // `is_joined` if no space comes before it.
 pub data Token { shape: Shape, span: Span, text: Text, is_joined: Bool }
 
-pub const fraction_signs: List<Text> = ["½", "⅓", "⅔", "¼", "¾", "⅛", "⅜", "⅝", "⅞"]
+pub fn Token.is_capitalized(self, text: Str) -> Bool { text.bytes[@span.start] is 'A'..='Z' }
+
+pub fn Token.is_all_capitals(self, text: Str) -> Bool {
+  @shape == :word and text[@span.start..@span.end] == @text.upper_ascii()
+}
+
+const fraction_signs: List<Text> = ["½", "⅓", "⅔", "¼", "¾", "⅛", "⅜", "⅝", "⅞"]
 
 pub fn tokenize(text: Str) -> List<Token> {
   var tokens = List<Token>(), at = 0, is_joined = false

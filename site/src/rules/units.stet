@@ -5,8 +5,9 @@
 
 pub type Kind = length | area | volume | weight | temperature | speed | pressure | torque
 
-// An amount is counted in ticks. This many to a unit holds thirds, 64ths and six decimals exactly.
-pub const ticks_per_unit = 3_000_000
+// An amount is counted in ticks. This many to a unit holds six decimals exactly, and also thirds,
+// and the 64ths of an inch in a foot.
+pub const ticks_per_unit = 12_000_000
 
 // Gallons, quarts, pints, fluid ounces and tons are the American ones, unless they say otherwise.
 pub table Unit      | kind: Kind   | specks: Int            | symbol: Str {

@@ -1,0 +1,192 @@
+// The second stage, which finds each number and the unit after it. A compound such as 5 ft 3 in is
+// one amount.
+import ./codes { Shield, is_side_letter }
+import ./numbers { Number, read_number }
+import ./spans { Span }
+import ./spellings { Spelled, Suffix, read_unit }
+import ./tokens { Token, is_joined_at, is_shape_at, text_at }
+import ./units { Unit, ticks_per_unit }
+
+// An amount takes up the tokens from `first` to just before `next`.
+pub data Amount {
+  first: Int,
+  next: Int,
+  // This is none if the number can't be read, or if a unit has no number.
+  number: Number?,
+  suffix: Suffix = :bare,
+  spelling: Text = "",
+  // What lies between the number and its unit, as the H does in "30H in".
+  side: Text = "",
+  // A code stands here only if it could be taken for a measurement.
+  is_code: Bool = false,
+}
+
+pub fn Amount.span(self, tokens: [Token]) -> Span {
+  tokens[@first].span.through(tokens[@next - 1].span)
+}
+
+pub fn Amount.unit(self) -> Unit? {
+  if @suffix is :imperial(unit) { unit } else { none }
+}
+
+pub fn find_amounts(text: Str, tokens: [Token], shields: [Shield]) -> List<Amount> {
+  codes = shields.filter(shield => shield.protection != :phrase)
+  var amounts = List<Amount>(), at = 0
+  while at < tokens.size {
+    if codes.first_where(code => code.span.overlaps(tokens[at].span)) is some(code) {
+      amount = read_code(text, tokens, at, code)
+      at = amount.next
+      if amount.is_code { amounts.push(amount) }
+    } else if read_amount(text, tokens, at) is some(amount) {
+      at = amount.next
+      amounts.push(amount)
+    } else {
+      at += 1
+    }
+  }
+
+  amounts
+}
+
+// A code takes in any unit that follows it, as "Model 500 LB" does.
+fn read_code(text: Str, tokens: [Token], first: Int, code: Shield) -> Amount {
+  var at = first, is_code = code.protection == :thread
+  while at < tokens.size and code.span.overlaps(tokens[at].span) {
+    amount = read_amount(text, tokens, at)
+    is_code = is_code or amount?.suffix is some(:imperial(_))
+    at = amount?.next else (at + 1)
+  }
+
+  Amount { first, next: at, number: none, is_code }
+}
+
+fn read_amount(text: Str, tokens: [Token], first: Int) -> Amount? {
+  var amount = if tokens[first].shape == :number {
+    with_remainder(text, tokens, read_simple(text, tokens, first))
+  } else {
+    try read_stray_unit(tokens, first)
+  }
+
+  if ends_in_abbreviation(tokens, amount) and continues_sentence(text, tokens, amount) {
+    amount.next += 1
+  }
+
+  amount
+}
+
+fn read_simple(text: Str, tokens: [Token], first: Int) -> Amount {
+  (number, after) = read_number(tokens, first)
+  bare = Amount { first, next: after, number }
+  if text_at(tokens, first - 1) is "$" | "£" | "€" { return bare }
+
+  has_hyphen = text_at(tokens, after) == "-" and is_joined_at(tokens, after)
+  if read_unit(tokens, if has_hyphen { after + 1 } else { after }) is some(unit) {
+    return with_unit(bare, unit)
+  }
+
+  if is_side_letter(text_at(tokens, after)) and read_unit(tokens, after + 1) is some(unit) {
+    side = text[tokens[after - 1].span.end..tokens[after].span.end]
+    if unit.suffix.kind() == :length { return Amount { ..with_unit(bare, unit), side } }
+  }
+
+  bare
+}
+
+fn with_unit(amount: Amount, unit: Spelled) -> Amount {
+  Amount { ..amount, next: unit.next, suffix: unit.suffix, spelling: unit.spelling }
+}
+
+// How many of the smaller unit make one of the larger, for the pairs that are written together.
+table parts_in(larger: Unit?, smaller: Unit?) -> Int? {
+  some(:foot)  | some(:inch)  => 12
+  some(:pound) | some(:ounce) => 16
+  _            | _            => none
+}
+
+// Adds the inches of 5 ft 3 in, or the ounces of 2 lb 4 oz.
+fn with_remainder(text: Str, tokens: [Token], whole: Amount) -> Amount {
+  if whole.unit() is not some(:foot | :pound) { return whole }
+  var at = whole.next
+  for link in [".", "-"] {
+    if text_at(tokens, at) == link and is_joined_at(tokens, at) { at += 1 }
+  }
+
+  if not is_shape_at(tokens, at, :number) { return whole }
+  part = read_simple(text, tokens, at)
+  is_tight = part.suffix == :bare and at == whole.next and tokens[at].is_joined
+  smaller = if is_tight and whole.spelling == "'" { some(Unit.inch) } else { part.unit() }
+  if parts_in(whole.unit(), smaller) is some(parts) and is_remainder(whole, part, parts) {
+    return Amount {
+      ..whole,
+      next: part.next,
+      number: sum(whole, part, parts),
+      spelling: part.spelling,
+    }
+  }
+
+  // There's no telling whether "100 ft2" is an area, or whether "5 foot 2" is a height.
+  is_height = part.suffix == :bare and whole.spelling == "foot" and at == whole.next
+  if is_tight or is_height { Amount { ..whole, next: part.next, number: none } } else { whole }
+}
+
+fn is_remainder(whole: Amount, part: Amount, parts: Int) -> Bool {
+  whole.number?.is_whole() == true and (part.number?.ticks else 0) < parts * ticks_per_unit
+}
+
+fn sum(whole: Amount, part: Amount, parts: Int) -> Number? {
+  (larger, smaller) = (try whole.number, try part.number)
+  if smaller.ticks % parts != 0 { return none }
+  Number { ticks: larger.ticks + smaller.ticks / parts, grain: smaller.grain / parts }
+}
+
+// A unit with no digits before it, as in "Weight (lbs)" or "half an inch", needs a person.
+fn read_stray_unit(tokens: [Token], first: Int) -> Amount? {
+  if tokens[first].shape != :word { return none }
+  unit = try read_unit(tokens, first)
+  if unit.suffix is not :imperial(_) { return none }
+
+  before = text_at(tokens, first - if text_at(tokens, first - 1) == "-" { 2 } else { 1 })
+  is_unit = match unit.spelling {
+    "in" => before == "(" and text_at(tokens, unit.next) == ")"
+    "f" | "mi" | "gal" | "ton" | "tons" => false
+    "foot" | "feet" | "yard" | "yards" | "mile" | "miles" | "pint" | "pound" =>
+      is_number_word(before)
+    else => true
+  }
+
+  if is_unit { with_unit(Amount { first, next: first, number: none }, unit) } else { none }
+}
+
+fn is_number_word(word: Str) -> Bool {
+  word is "one" | "two" | "three" | "four" | "five" | "six" | "seven" | "eight" | "nine" | "ten"
+    or word is "eleven" | "twelve" | "fifteen" | "twenty" | "thirty" | "fifty" | "hundred" | "half"
+}
+
+// Whether a point follows the amount, which may belong to its unit.
+pub fn ends_in_abbreviation(tokens: [Token], amount: Amount) -> Bool {
+  last = tokens[amount.next - 1]
+  is_short = last.shape == :word and last.text.size <= 3 and last.text is not "ton" | "f"
+  has_point = text_at(tokens, amount.next) == "." and is_joined_at(tokens, amount.next)
+  amount.suffix is :imperial(_) and is_short and has_point
+}
+
+// The point in "12 in. wide" goes with the unit, but the one in "12 in. Made of oak" has to stay.
+fn continues_sentence(text: Str, tokens: [Token], amount: Amount) -> Bool {
+  at = amount.next + 1
+  after = tokens.get(at) else return false
+  match after.shape {
+    :mark => after.text is "," | ";" | ":" | ")" | "(" | "/" | "-" | "."
+    :word if not after.is_capitalized(text) or after.text == "x" or is_side_letter(after.text) =>
+      true
+    :word => is_in_title(text, tokens, amount.first, at)
+    else => false
+  }
+}
+
+// A title is like "10 in. Skillet" or "Lodge 10 in. Cast Iron Skillet".
+fn is_in_title(text: Str, tokens: [Token], first: Int, after: Int) -> Bool {
+  if first == 0 or tokens[first - 1].shape == :line_break { return true }
+  [first - 1, after + 1].all(
+    at => is_shape_at(tokens, at, :word) and tokens[at].is_capitalized(text)
+  )
+}

@@ -1,0 +1,105 @@
+// The ways in which sellers spell units.
+import ./tokens { Token, is_joined_at, is_shape_at, text_at }
+import ./units { Kind, Unit }
+
+// Metric amounts are found too, so that a converted sentence is read just as its original was.
+pub type Suffix = bare | imperial(Unit) | metric(Kind)
+
+pub fn Suffix.kind(self) -> Kind? {
+  match self {
+    :bare => none
+    :imperial(unit) => unit.kind
+    :metric(kind) => kind
+  }
+}
+
+// A spelling has a space between its tokens, and none of the points or hyphens that may part them.
+table imperial_spellings(unit: Unit) -> Str {
+  :inch              => `in, inch, inches, ", ' ', & quot ;`
+  :foot              => "ft, foot, feet, ', linear ft, linear feet"
+  :yard              => "yd, yds, yard, yards"
+  :mile              => "mi, mile, miles"
+  :square_inch       => "sq in, sqin, sq inch, sq inches, square inch, square inches, in ²"
+  :square_foot       => "sq ft, sqft, sq feet, sq foot, square ft, square foot, square feet, ft ²"
+  :square_yard       => "sq yd, sq yds, square yard, square yards, yd ²"
+  :acre              => "acre, acres"
+  :fluid_ounce       => "fl oz, floz, fl ounce, fl ounces, fluid oz, fluid ounce, fluid ounces, us fl oz"
+  :pint              => "pint, pints, us pint, us pints"
+  :quart             => "qt, qts, quart, quarts"
+  :gallon            => "gal, gallon, gallons, us gal, us gallon, us gallons"
+  :imperial_pint     => "imperial pint, imperial pints, uk pint, uk pints"
+  :imperial_gallon   => "imperial gallon, imperial gallons, imp gal, uk gal, uk gallon, uk gallons"
+  :cubic_inch        => "cu in, cubic inch, cubic inches, in ³"
+  :cubic_foot        => "cu ft, cuft, cubic ft, cubic foot, cubic feet, ft ³"
+  :ounce             => "oz, ozs, ounce, ounces"
+  :pound             => "lb, lbs, pound, pounds"
+  :ton               => "ton, tons"
+  :fahrenheit        => "° f, ℉, f, fahrenheit, ° fahrenheit, deg f, degree f, degrees f, degrees fahrenheit"
+  :fahrenheit_change => "fahrenheit degrees"
+  :mile_per_hour     => "mph, miles per hour, miles an hour"
+  :psi               => "psi, pounds per square inch"
+  :inch_pound        => "in lb, in lbs, lb in, inch pound, inch pounds"
+  :foot_pound        => "ft lb, ft lbs, lb ft, lbs ft, foot pound, foot pounds"
+}
+
+table metric_spellings(kind: Kind) -> Str {
+  :length      => "mm, cm, m, km, centimeters, centimetres, meter, meters, metre, metres"
+  :area        => "cm ², m ², sq m, sqm"
+  :volume      => "ml, cl, l, liter, liters, litre, litres"
+  :weight      => "g, kg, kgs, grams, kilograms"
+  :temperature => "° c, ℃, degrees c, degrees celsius"
+  :speed       => "km / h, kph"
+  :pressure    => "bar, kpa"
+  :torque      => "nm"
+}
+
+const suffixes: Map<Text, Suffix> = list_suffixes()
+const most_tokens = 4
+
+fn list_suffixes() -> Map<Text, Suffix> {
+  var all = Map<Text, Suffix>()
+  for unit in Unit.all {
+    for spelling in imperial_spellings(unit).split_text(", ") { all[spelling] = :imperial(unit) }
+  }
+
+  for kind in Kind.all {
+    for spelling in metric_spellings(kind).split_text(", ") { all[spelling] = :metric(kind) }
+  }
+
+  all
+}
+
+pub fn is_unit_word(word: Str) -> Bool { suffixes.has(word) }
+
+// `next` is the position of the token after the unit.
+pub data Spelled { suffix: Suffix, spelling: Text, next: Int }
+
+// Reads the longest unit that starts at a token.
+pub fn read_unit(tokens: [Token], start: Int) -> Spelled? {
+  var found: Spelled? = none, spelling = "", at = start
+  for _ in 0..most_tokens {
+    if not is_shape_at(tokens, at, :word) and not is_shape_at(tokens, at, :mark) { break }
+    if not spelling.is_empty() { spelling.push(' ') }
+    spelling.add(tokens[at].text)
+    at += 1
+    if suffixes.get(spelling) is some(suffix) and not is_lookalike(tokens, spelling, at) {
+      found = Spelled { suffix, spelling, next: at }
+    }
+
+    if text_at(tokens, at) == "." and is_joined_at(tokens, at) { at += 1 }
+    if text_at(tokens, at) == "-" and is_joined_at(tokens, at) { at += 1 }
+  }
+
+  found
+}
+
+fn is_lookalike(tokens: [Token], spelling: Str, next: Int) -> Bool {
+  after = text_at(tokens, next)
+  match spelling {
+    // "The 1990's", "24 L x 12 W" and "5 lb in a box" have no feet, liters or torque.
+    "'" => after == "s" and is_joined_at(tokens, next)
+    "l" => after is "x" | "in" | "inch" | "inches" | "ft" | "feet"
+    "lb in" => text_at(tokens, next - 2) != "-"
+    else => false
+  }
+}
