@@ -1,0 +1,205 @@
+// The third stage, which gathers the amounts that belong together: a range, a set of dimensions or
+// a list. A number with no unit takes the one that follows it.
+import ./amounts { Amount }
+import ./figures { Quantity }
+import ./links { Link, is_count, link_between }
+import ./spans { Span }
+import ./tokens { Token, is_joined_at, is_shape_at, text_at }
+import ./units { Unit, ticks_per_unit }
+
+pub type Form = single | range | dimensions | list
+
+// One number of a group. `quantity` is none if the number couldn't be read.
+pub data Member { span: Span, quantity: Quantity?, has_unit: Bool, side: Text }
+
+pub data Group {
+  amounts: List<Amount>,
+  members: List<Member>,
+  form: Form,
+  // This is the last amount's unit. A code has none.
+  unit: Unit?,
+  // The first number may be a count, as it is in "6-12 oz cans".
+  may_start_with_count: Bool = false,
+}
+
+pub fn Group.first_token(self) -> Int { @amounts[0].first }
+pub fn Group.next_token(self) -> Int { @amounts[@amounts.size - 1].next }
+pub fn Group.span(self) -> Span { @members[0].span.through(@members[@members.size - 1].span) }
+
+pub fn find_groups(tokens: [Token], amounts: [Amount]) -> List<Group> {
+  // A unit comes after its numbers, so groups are gathered from the end.
+  var groups = List<Group>(), free = amounts.size, last = amounts.size - 1
+  while last >= 0 {
+    if amounts[last].is_code or amounts[last].unit() is not none {
+      first = start_of_group(tokens, amounts, last)
+      end = if last + 1 < free and dangles(tokens, amounts[last], amounts[last + 1]) {
+        2
+      } else {
+        1
+      }
+
+      groups.push(group_of(tokens, amounts[first..last + end]))
+      (free, last) = (first, first)
+    }
+
+    last -= 1
+  }
+
+  groups.reversed()
+}
+
+fn start_of_group(tokens: [Token], amounts: [Amount], last: Int) -> Int {
+  var unit = amounts[last].unit() else return last
+  var first = last
+  while first > 0 and joins(tokens, amounts[first - 1], amounts[first], unit) {
+    first -= 1
+    unit = amounts[first].unit() else unit
+  }
+
+  first
+}
+
+fn joins(tokens: [Token], left: Amount, right: Amount, unit: Unit) -> Bool {
+  link = link_between(tokens, left, right) else return false
+  if left.is_code or right.spelling != "" and tokens[right.first].shape != :number { return false }
+  match left.suffix {
+    :metric(_) => false
+    :bare => not is_count(tokens, left) and (link != :times or unit.kind == :length)
+    // The sides of "2 in x 4 in x 8 ft" are judged apart, since only two of them are a trade size.
+    :imperial(own) => if link == :times {
+      own == unit
+    } else {
+      link is :dash | :to and own.kind == unit.kind
+    }
+  }
+}
+
+// The 36 of `24" x 36` may be a length that has lost its unit.
+fn dangles(tokens: [Token], last: Amount, after: Amount) -> Bool {
+  is_counted =
+    text_at(tokens, after.next) is "-" | "pack" | "pk" | "pcs" | "pieces" | "count" | "ct"
+  last.unit()?.kind == :length
+    and after.suffix == :bare
+    and not after.is_code
+    and not is_counted
+    and link_between(tokens, last, after) == :times
+}
+
+fn group_of(tokens: [Token], amounts: [Amount]) -> Group {
+  links = List.filled_by(amounts.size - 1, at => link_between(tokens, amounts[at], amounts[at + 1]))
+  members = List.filled_by(amounts.size, at => member_at(tokens, amounts, at, links))
+  form: Form = match links {
+    [] => :single
+    [some(:dash | :to)] => :range
+    else => if links.has(:times) { :dimensions } else { :list }
+  }
+
+  Group {
+    amounts,
+    members,
+    form,
+    unit: amounts.last_where(amount => amount.unit() is not none)?.unit(),
+    may_start_with_count: may_start_with_count(tokens, amounts, members, links),
+  }
+}
+
+fn member_at(tokens: [Token], amounts: [Amount], at: Int, links: [Link?]) -> Member {
+  amount = amounts[at]
+  var member = Member {
+    span: amount.span(tokens),
+    quantity: none,
+    has_unit: amount.suffix != :bare,
+    side: amount.side,
+  }
+
+  // The hyphen in "10- to 12-inch" has no use once the unit is a symbol.
+  if not member.has_unit and hangs_hyphen(tokens, amount) {
+    member.span.end = tokens[amount.next].span.end
+  }
+
+  unit = amounts[at..].filter_map(it => it.unit()).first() else return member
+  number = amount.number else return member
+  if links.has(:gap) { return member }
+  member.quantity = Quantity { ticks: number.ticks, grain: number.grain, unit }
+  if unit == :fahrenheit { read_temperature(edit member, tokens, amounts, at) }
+  member
+}
+
+fn hangs_hyphen(tokens: [Token], amount: Amount) -> Bool {
+  text_at(tokens, amount.next) == "-"
+    and is_joined_at(tokens, amount.next)
+    and text_at(tokens, amount.next + 1) is "to" | "and" | "or" | ","
+}
+
+// Only a temperature can be negative, and a change in one has no 32 to take off.
+fn read_temperature(edit member: Member, tokens: [Token], amounts: [Amount], at: Int) {
+  var quantity = member.quantity else return
+  (amount, last) = (amounts[at], amounts[amounts.size - 1])
+  if is_change(tokens, amount)
+      or is_change(tokens, amounts[0])
+      or is_comparative(text_at(tokens, last.next)) {
+    quantity.unit = :fahrenheit_change
+  } else if has_minus(tokens, amount, if at > 0 { amounts[at - 1].next } else { -1 }) {
+    quantity.ticks = -quantity.ticks
+    member.span.start = tokens[amount.first - 1].span.start
+  }
+
+  // The dash of "-350°F" is a bullet, and "20°F below zero" has its sign in words.
+  is_doubtful = quantity.ticks < -150 * ticks_per_unit or text_at(tokens, last.next + 1) == "zero"
+  member.quantity = if is_doubtful { none } else { quantity }
+}
+
+fn is_change(tokens: [Token], amount: Amount) -> Bool {
+  before = text_at(tokens, amount.first - 1)
+  earlier = text_at(tokens, amount.first - 2)
+  before is "±" | "by" | "within"
+    or (before == "-" and earlier is "/" | "+")
+    or (before == "to" and text_at(tokens, amount.first - 3) == "by")
+}
+
+fn is_comparative(word: Str) -> Bool {
+  word is "warmer" | "cooler" | "colder" | "hotter" | "lower" | "higher" | "increments" | "steps"
+    or word is "rise" | "drop"
+}
+
+// `link_start` is where the link from the member before begins, since a dash there isn't a sign.
+fn has_minus(tokens: [Token], amount: Amount, link_start: Int) -> Bool {
+  sign = amount.first - 1
+  if text_at(tokens, sign) == "minus" { return true }
+  is_hyphen = is_joined_at(tokens, sign)
+    and (is_shape_at(tokens, sign - 1, :word) or text_at(tokens, sign - 1) == "°")
+  text_at(tokens, sign) == "-"
+    and tokens[amount.first].is_joined
+    and sign != link_start
+    and not is_hyphen
+}
+
+fn may_start_with_count(
+  tokens: [Token],
+  amounts: [Amount],
+  members: [Member],
+  links: [Link?],
+) -> Bool {
+  [first, second, ..] = members else return false
+  (count, size) = (first.quantity else return false, second.quantity else return false)
+  if first.has_unit or count.grain != ticks_per_unit or count.ticks <= 0 { return false }
+
+  is_pair = members.size == 2
+  counts_things = is_pair and names_several(tokens, amounts[1].next)
+  match links[0] {
+    some(:dash) => count.ticks >= size.ticks or counts_things
+    some(:times) => count.ticks <= 12 * ticks_per_unit and counts_things
+    some(:comma | :conjunction) if count.ticks >= size.ticks or count.ticks * 3 < size.ticks => true
+    some(:comma) => is_pair
+    else => false
+  }
+}
+
+// Whether a plural is close after this position, as in "cans" or "steel rods".
+fn names_several(tokens: [Token], at: Int) -> Bool {
+  words = if is_shape_at(tokens, at, :word) { [at, at + 1][..] } else { [at][..] }
+  words.any(it => {
+    word = text_at(tokens, it)
+    word.size > 3 and word.ends_with("s") and not word.ends_with("ss")
+  })
+}
