@@ -1,0 +1,158 @@
+// The fourth stage, which reduces a description to the words round its amounts.
+//
+// Numbers, units and the signs between them are left out, so a sentence has the same outline before
+// and after it's converted. That's why a second run judges what's left just as the first did.
+import ./amounts { Amount }
+import ./codes { is_extent_word, is_side_letter }
+import ./tokens { Token, is_shape_at, text_at }
+import ./units { Kind }
+
+// Ounces may turn out to be a weight or a volume, so those are in one family.
+pub type Family = length | load | heat | other
+
+// A `count` is a number of things, as in "6 bottles".
+pub type Part = word(Text) | pause | colon | count | amount(Family)
+
+// `token` is the position of the item's first token.
+pub data Item { part: Part, token: Int }
+
+// `heading` has the words of a line above that introduces this one, such as "Maximum load:".
+pub data Sentence { items: List<Item> = [], heading: List<Item> = [] }
+
+table family_of(kind: Kind) -> Family {
+  :length                                    => :length
+  :weight or :volume or :pressure or :torque => :load
+  :temperature                               => :heat
+  else                                       => :other
+}
+
+pub fn Item.word(self) -> Str {
+  match @part {
+    :word(word) => word
+    else => ""
+  }
+}
+
+// The sentence as text, with the amount at `token` spelled out. It's the same wherever that
+// sentence appears, and whichever of its other amounts have been converted.
+pub fn Sentence.outline(self, token: Int, written: Str) -> Text {
+  before = @items.filter(item => item.token < token)
+  after = @items.filter(item => item.token >= token)
+  "{outline_of(@heading)}: {outline_of(before)} [{written}] {outline_of(after)}"
+}
+
+fn outline_of(items: [Item]) -> Text {
+  kept = items.filter(item => item.part is :word(_) | :amount(_))
+  kept.map(item => if item.part is :word(word) { word } else { "#" }).join(" ")
+}
+
+pub fn find_sentences(text: Str, tokens: [Token], amounts: [Amount]) -> List<Sentence> {
+  var sentences = List<Sentence>(), current = Sentence {}, at = 0, amounts_done = 0
+  while at < tokens.size {
+    if amounts.get(amounts_done) is some(amount) and amount.first == at {
+      if part_for_amount(tokens, amount) is some(part) {
+        current.items.push(Item { part, token: at })
+      }
+
+      (at, amounts_done) = (amount.next, amounts_done + 1)
+      continue
+    }
+
+    if ends_sentence(text, tokens, at, current.items) {
+      next = Sentence { heading: heading_after(current, tokens, at, sentences) }
+      if not current.items.is_empty() { sentences.push(current) }
+      current = next
+    } else if part_for_token(tokens, at) is some(part) {
+      current.items.push(Item { part, token: at })
+    }
+
+    at += 1
+  }
+
+  sentences.push(current)
+  sentences
+}
+
+fn part_for_amount(tokens: [Token], amount: Amount) -> Part? {
+  if amount.suffix.kind() is some(kind) { return :amount(family_of(kind)) }
+  after = text_at(tokens, amount.next)
+  is_linking = after is "x" | "by" | "to" | "up" | "through" | "and" | "or"
+    or is_side_letter(after)
+    or is_extent_word(after)
+  if is_shape_at(tokens, amount.next, :word) and not is_linking { :count } else { none }
+}
+
+fn part_for_token(tokens: [Token], at: Int) -> Part? {
+  token = tokens[at]
+  if token.shape == :word {
+    return match token.text {
+      "x" | "w" | "h" | "d" | "l" | "minus" => none
+      "to" if is_range_word(tokens, at) => none
+      "min" if is_minutes(tokens, at) => :word("minutes")
+      "maximum" => :word("max")
+      "minimum" => :word("min")
+      else => :word(token.text)
+    }
+  }
+
+  match token.text {
+    ":" | "?" | "=" => :colon
+    "," | ";" | "|" | "•" => :pause
+    else => none
+  }
+}
+
+// "10-20°F" comes out as "−12 to −7 °C", and that "to" mustn't change the outline.
+fn is_range_word(tokens: [Token], at: Int) -> Bool {
+  before = text_at(tokens, at - 1)
+  is_shape_at(tokens, at - 1, :number) or before is "°" | "f" | "c" | "℉"
+}
+
+fn is_minutes(tokens: [Token], at: Int) -> Bool {
+  is_shape_at(tokens, at - 1, :number) or text_at(tokens, at - 1) is "/" | "per"
+}
+
+fn ends_sentence(text: Str, tokens: [Token], at: Int, so_far: [Item]) -> Bool {
+  token = tokens[at]
+  last_word = so_far.last()?.word() else ""
+  runs_on = is_shape_at(tokens, at + 1, :word) and not tokens[at + 1].is_capitalized(text)
+  match token.shape {
+    :markup => is_block_end(token.text)
+    :line_break => not runs_on and last_word is not "of" | "is" | "to" | "least" | "than" | "and"
+    :mark if token.text == "." => not runs_on and not is_abbreviation(tokens, at - 1)
+    else => token.text == "!"
+  }
+}
+
+fn is_block_end(tag: Str) -> Bool {
+  tag.starts_with("<br") or tag.starts_with("</h") or tag is "</p>" | "</li>" | "</tr>" | "</div>"
+}
+
+// "Max. 50 lb" goes on, but "50 lb max. Folds flat" is two sentences.
+fn is_abbreviation(tokens: [Token], at: Int) -> Bool {
+  match text_at(tokens, at) {
+    "approx" | "wt" | "no" | "cap" | "incl" | "req" => true
+    "max" | "min" =>
+      not is_shape_at(tokens, at + 2, :word) or names_quantity(text_at(tokens, at + 2))
+    else => false
+  }
+}
+
+fn names_quantity(word: Str) -> Bool {
+  is_extent_word(word) or word is "load" | "weight" | "capacity" | "clearance" | "distance" | "user"
+}
+
+// The heading for what follows the sentence that ends at this token. One lasts until a blank line.
+fn heading_after(ended: Sentence, tokens: [Token], at: Int, earlier: [Sentence]) -> List<Item> {
+  last = ended.items.last() else {
+    is_blank_line = tokens[at].shape == :line_break and is_shape_at(tokens, at - 1, :line_break)
+    is_unused = earlier.last()?.items == ended.heading
+    return if is_blank_line and not is_unused { [] } else { ended.heading }
+  }
+
+  has_amount = ended.items.any(item => item.part is :amount(_))
+  is_bullet = text_at(tokens, ended.items[0].token - 1) is "-" or ended.items[0].part == :pause
+  is_title =
+    tokens[at].shape != :mark and ended.items.size <= 4 and not is_bullet and not has_amount
+  if last.part == :colon or is_title { ended.items } else { ended.heading }
+}
