@@ -1,0 +1,184 @@
+// Decides which amounts of a sentence are limits. Where the words could be read two ways, it takes
+// the reading that rounds safely, or leaves the question to the editor.
+import ./cues { Mention, Sense, find_mentions }
+import ./sentences { Family, Item, Sentence }
+
+// A word that bears on an amount, and what it means there.
+pub data Hint { sense: Sense, phrase: Text, is_after: Bool = false }
+
+// This many words can lie between a cue and an amount that it's close to.
+const closeness = 3
+
+// The hints for each of a sentence's items. Only amounts have any.
+pub fn find_hints(sentence: Sentence) -> List<List<Hint>> {
+  items = sentence.items
+  var hints = List.filled(items.size, List<Hint>())
+  mentions = find_mentions(items)
+  is_negated = has_negation(items, mentions)
+  for mention in mentions {
+    if mention.cue.sense == :idle { continue }
+    for owner in owners_of(mention, items, hints) {
+      hints[owner].push(hint_for(mention, items, owner, is_negated))
+    }
+  }
+
+  inherit(edit hints, sentence)
+  hints
+}
+
+fn has_negation(items: [Item], mentions: [Mention]) -> Bool {
+  items.size.any_below(at => {
+    // The "t" is what's left of "don't" and "can't".
+    items[at].word() is "not" | "never" | "no" | "t" | "cannot" | "avoid" | "unsafe" | "unsuitable"
+      and not mentions.any(mention => mention.first <= at < mention.next)
+  })
+}
+
+// The positions of the amounts that a cue is about.
+fn owners_of(mention: Mention, items: [Item], hints: [List<Hint>]) -> List<Int> {
+  behind = amount_behind(mention, items)
+  ahead = amount_ahead(mention, items)
+  is_label = items.get(mention.next)?.part == :colon
+  if behind is some(previous) and is_unbroken(items[previous + 1..mention.first]) and not is_label {
+    next = ahead else return [previous]
+    if not is_unbroken(items[mention.next..next]) { return [previous] }
+
+    // In "min 22 lb max 48 lb" the first amount is spoken for, but in "300 lb max 12 lb" it isn't.
+    return if hints[previous].any(is_limit) { [next] } else { [previous, next] }
+  }
+
+  if ahead is some(next) { return [next] }
+  previous = behind else return []
+  is_plain = hints[previous].any(hint => hint.sense == :plain)
+  if mention.cue.place == :either and not is_plain { [previous] } else { [] }
+}
+
+fn amount_behind(mention: Mention, items: [Item]) -> Int? {
+  if mention.cue.place is :before | :just_before { return none }
+  at = try items[..mention.first].find_last_where(item => stops(mention, item))
+  if items[at].part == :count { none } else { at }
+}
+
+fn amount_ahead(mention: Mention, items: [Item]) -> Int? {
+  if mention.cue.place == :after { return none }
+  distance = try items[mention.next..].find_where(item => stops(mention, item))
+  at = mention.next + distance
+  is_too_far = mention.cue.place == :just_before and distance > closeness
+  if is_too_far or items[at].part == :count { none } else { at }
+}
+
+// "Up to" is used up by the first number that it meets, but "load" passes over all but a load.
+fn stops(mention: Mention, item: Item) -> Bool {
+  match item.part {
+    :amount(family) => mention.cue.suits(family)
+    :count => mention.cue.family is none and mention.cue.sense != :window
+    else => false
+  }
+}
+
+fn is_unbroken(between: [Item]) -> Bool {
+  between.size <= closeness
+    and between.all(item => item.part != :pause and item.word() is not "and" | "with" | "but")
+}
+
+fn hint_for(mention: Mention, items: [Item], owner: Int, is_negated: Bool) -> Hint {
+  cue = mention.cue
+  is_after = owner < mention.first
+  distance = if is_after { mention.first - owner - 1 } else { owner - mention.next }
+
+  // A slip in one of these directions would overstate a load or understate a clearance, so it takes
+  // a word that's close and plain. "Not for 250 lb or more" is a maximum.
+  is_risky = match items[owner].part {
+    :amount(:load) => cue.sense == :lower
+    :amount(:length) => cue.sense == :upper
+    else => false
+  }
+
+  is_turned = is_negated and cue is :up_to | :or_less | :at_least | :or_more
+  is_loose = cue.family is none and (distance > closeness or cue == :or_more)
+  sense: Sense = if is_risky and (is_turned or is_loose) { :unsure } else { cue.sense }
+  Hint { sense, phrase: mention.phrase, is_after }
+}
+
+fn is_limit(hint: Hint) -> Bool { hint.sense is :upper | :lower | :mild | :unsure }
+
+fn is_settled(hints: [Hint]) -> Bool { hints.any(hint => hint.sense != :window) }
+
+// An amount with no word of its own is read like its neighbor, or else by the heading above it.
+fn inherit(edit hints: List<List<Hint>>, sentence: Sentence) {
+  items = sentence.items
+  for at, item in items {
+    if item.part is not :amount(_) or is_settled(hints[at]) { continue }
+    previous = items[..at].find_last_where(other => other.part == item.part) else continue
+    hints[at] += copy hints[previous]
+  }
+
+  for at, item in reverse items {
+    :amount(family) = item.part else continue
+    if not is_settled(hints[at]) and partner_of(items, at, family) is some(partner) {
+      shared = hints[partner].filter(hint => hint.is_after)
+      hints[at] += shared
+    }
+
+    if not is_settled(hints[at]) { hints[at] += hints_from_heading(sentence.heading, family) }
+  }
+}
+
+// The later amount whose words this one shares, as in "4 in behind and 6 in above for ventilation".
+fn partner_of(items: [Item], at: Int, family: Family) -> Int? {
+  next = at + 1 + try items[at + 1..].find_where(other => other.part == :amount(family))
+  link = items[next - 1]
+  is_linked = next == at + 1 or link.word() is "and" | "or" | "by" or link.part == :pause
+  if is_linked { next } else { none }
+}
+
+fn hints_from_heading(heading: [Item], family: Family) -> List<Hint> {
+  find_mentions(heading)
+    .filter(it => it.cue.suits(family) and it.cue.place != :after and it.cue.sense != :idle)
+    .map(it => Hint { sense: it.cue.sense, phrase: it.phrase })
+}
+
+// What the words make of a group. `unstated` means that they say nothing either way.
+pub type Limit = maximum | minimum | window | unclear | plain | unstated
+
+pub data Reading { limit: Limit, phrases: List<Text> = [] }
+
+pub fn read_limit(hints: [Hint], is_range: Bool, is_cold: Bool) -> Reading {
+  // No other word can make a plain measurement of a limit, or turn it round without a question.
+  claim if hints.any(hint => hint.sense == :upper) { result.limit is :maximum | :unclear }
+  claim if hints.any(hint => hint.sense == :lower) { result.limit is :minimum | :unclear }
+
+  limit: Limit = match (has(hints, :upper), has(hints, :lower)) {
+    (true, true) => :unclear
+    (true, false) => :maximum
+    (false, true) => :minimum
+    _ if is_range and (has(hints, :window) or has(hints, :mild)) => :window
+    _ if has(hints, :mild) => if is_cold { :minimum } else { :maximum }
+    _ if has(hints, :plain) => :plain
+    _ if has(hints, :unsure) => :unclear
+    _ => :unstated
+  }
+
+  Reading { limit, phrases: phrases_behind(hints, limit) }
+}
+
+fn has(hints: [Hint], sense: Sense) -> Bool { hints.any(hint => hint.sense == sense) }
+
+fn phrases_behind(hints: [Hint], limit: Limit) -> List<Text> {
+  var phrases = List<Text>()
+  for hint in hints {
+    if explains(hint.sense, limit) and not phrases.has(hint.phrase) { phrases.push(hint.phrase) }
+  }
+
+  phrases
+}
+
+table explains(sense: Sense, limit: Limit) -> Bool {
+  :upper  | :maximum or :unclear            => true
+  :lower  | :minimum or :unclear            => true
+  :mild   | :maximum or :minimum or :window => true
+  :window | :window                         => true
+  :unsure | :unclear                        => true
+  :plain  | :plain                          => true
+  _       | _                               => false
+}
