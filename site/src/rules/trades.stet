@@ -1,0 +1,117 @@
+// Finds trade sizes, which are really names: nobody shops for a 140 cm television or a 12.7 mm
+// drive.
+import ./codes { is_extent_word }
+import ./departments { Department }
+import ./sentences { Item }
+import ./units { Unit }
+
+pub table Trade | label: Str                    | example: Str       | unit: Unit {
+  screen        | "Screen size"                 | `55" TV`           | :inch
+  wheel         | "Wheel size"                  | `26" wheels`       | :inch
+  pipe          | "Pipe size"                   | `1/2" NPT`         | :inch
+  tool          | "Tool or fastener size"       | `3/8" drive`       | :inch
+  lumber        | "Lumber size"                 | "2 in x 4 in stud" | :inch
+  format        | "Disc, drive or speaker size" | `12" vinyl`        | :inch
+  garment       | "Garment size"                | `32" waist`        | :inch
+  print         | "Photo or paper size"         | "8 x 10 in photo"  | :inch
+  paper         | "Paper weight"                | "20 lb bond"       | :pound
+  cloth         | "Fabric weight"               | "14 oz denim"      | :ounce
+  gear          | "Glove or hammer size"        | "16 oz hammer"     | :ounce
+  bullion       | "Bullion weight"              | "1 oz silver"      | :ounce
+  cooling       | "Cooling size"                | "3 ton condenser"  | :ton
+}
+
+table nouns_of(trade: Trade) -> Str {
+  :screen  => "tv television monitor screen display touchscreen laptop tablet diagonal"
+  :wheel   => "wheel rim tire tyre bike bicycle"
+  :pipe    => "pipe npt bsp mip fip pvc pex fitting valve conduit coupling elbow thread hose"
+  :tool    => "drive socket wrench ratchet shank chuck collet arbor sae bit bolt screw nut"
+  :lumber  => "lumber stud joist plywood timber board"
+  :format  => "vinyl record lp woofer subwoofer speaker drive bay hdd ssd rack jack cymbal snare"
+  :garment => "waist inseam collar jeans"
+  :print   => "photo picture print paper"
+  :paper   => "bond paper cardstock"
+  :cloth   => "denim canvas fleece leather cotton"
+  :gear    => "glove hammer"
+  :bullion => "troy gold silver platinum bullion"
+  :cooling => "ac conditioner condenser cooling"
+}
+
+// In these departments the noun is enough. Elsewhere, a 12" wheel may be a cheese.
+pub table is_at_home(trade: Trade, department: Department) -> Bool {
+  :screen          | :electronics or :furniture or :office => true
+  :wheel           | :vehicles or :sports or :baby         => true
+  :pipe            | :hardware or :appliances              => true
+  :tool            | :hardware or :vehicles                => true
+  :lumber          | :hardware                             => true
+  :format          | :electronics                          => true
+  :garment         | :clothing                             => true
+  :print or :paper | :office                               => true
+  :cloth           | :clothing or :sports                  => true
+  :gear            | :hardware or :sports                  => true
+  :bullion         | :jewelry                              => true
+  :cooling         | :appliances or :hardware              => true
+  _                | _                                     => false
+}
+
+const trades_by_noun: Map<Text, List<Trade>> = list_trades()
+
+fn list_trades() -> Map<Text, List<Trade>> {
+  var all = Map<Text, List<Trade>>()
+  for trade in Trade.all {
+    for noun in nouns_of(trade).words() {
+      for form in [noun, "{noun}s"] { all.get_or_insert(form, []).push(trade) }
+    }
+  }
+
+  all
+}
+
+pub data Sighting { trade: Trade, noun: Text, is_sure: Bool }
+
+// Looks for a trade's noun just after an amount, as in `55" 4K TV`, or just before it, as in
+// `TVs up to 55"`.
+pub fn find_trade(before: [Item], after: [Item], unit: Unit, department: Department) -> Sighting? {
+  if is_extent_word(after.first()?.word() else "") { return none }
+  following = words_after(after)
+  var found = List<Sighting>()
+  for at, noun in following + [word_before(before)] {
+    // A `58" TV stand` is 58 inches wide, or else it's for a TV of that size.
+    is_accessory = following.get(at + 1) is some("stand" | "cabinet" | "console" | "cable" | "case")
+    for trade in trades_by_noun.get(noun) else [] {
+      if trade.unit != unit { continue }
+      found.push(Sighting {
+        trade,
+        noun,
+        is_sure: is_at_home(trade, department) and not is_accessory,
+      })
+    }
+  }
+
+  found.first_where(sighting => sighting.is_sure) else found.first()
+}
+
+fn words_after(after: [Item]) -> List<Text> {
+  var words = List<Text>()
+  for item in after {
+    if item.part is :pause | :colon or ends_noun_phrase(item.word()) or words.size == 4 { break }
+    if item.part is :word(word) { words.push(word) }
+  }
+
+  words
+}
+
+fn ends_noun_phrase(word: Str) -> Bool {
+  is_extent_word(word)
+    or word is "of" | "for" | "with" | "from" | "in" | "on" | "at" | "behind" | "above" | "below"
+    or word is "between" | "around" | "away" | "the" | "a" | "is" | "that" | "clearance" | "gap"
+}
+
+fn word_before(before: [Item]) -> Text {
+  for item in reverse before {
+    if item.part == :colon or item.word() is "up" | "to" | "from" | "size" | "sizes" { continue }
+    return item.word()
+  }
+
+  ""
+}
