@@ -1,0 +1,126 @@
+// Decides whether an amount is converted, kept or held, from the facts and the editor's answers.
+import json { Json }
+import ./figures { Role }
+import ./limits { Limit }
+
+// Why an amount has to stay. No answer can lift one of these.
+pub type Lock = model_number | thread | phrase | trade_size | already_metric
+
+pub type Ounces = weight | fluid | unclear
+
+pub data Facts {
+  lock: Lock? = none,
+  is_readable: Bool = true,
+  may_be_trade_size: Bool = false,
+  // The unit may be something else, as the "in" of "4 in walnut" is.
+  may_be_no_unit: Bool = false,
+  may_start_with_count: Bool = false,
+  // This is none if the unit isn't a plain ounce.
+  ounces: Ounces? = none,
+  limit: Limit = :unstated,
+  // It's a weight, in a department whose products bear loads.
+  may_be_load: Bool = false,
+}
+
+pub type Question = unreadable | trade_size | no_unit | count | ounces | limit | unsteady
+
+// What the editor has said about one amount.
+pub data Answer {
+  keeps: Bool = false,
+  is_measurement: Bool = false,
+  starts_with_count: Bool? = none,
+  is_fluid: Bool? = none,
+  role: Role? = none,
+}
+
+pub Answer is Json
+
+pub type Choice = keep | measurement | count | no_count | weight | fluid | role(Role)
+
+pub fn Answer.after(self, choice: Choice) -> Answer {
+  converting = Answer { ..self, keeps: false }
+  match choice {
+    :keep => Answer { ..self, keeps: true }
+    :measurement => Answer { ..converting, is_measurement: true }
+    :count => Answer { ..converting, starts_with_count: true }
+    :no_count => Answer { ..converting, starts_with_count: false }
+    :weight => Answer { ..converting, is_fluid: false }
+    :fluid => Answer { ..converting, is_fluid: true }
+    :role(role) => Answer { ..converting, role }
+  }
+}
+
+pub data Plan { role: Role, is_fluid: Bool, skips_count: Bool }
+
+// An amount that's `spared` was kept by the editor.
+pub type Verdict = convert(Plan) | locked(Lock) | spared | held(Question)
+
+pub fn decide(facts: Facts, answer: Answer) -> Verdict {
+  claim if facts.lock is some(lock) { result == :locked(lock) }
+  claim if answer.keeps { result is :locked(_) | :spared }
+
+  // Nothing is guessed: an amount in doubt waits for its answer.
+  claim if result is :convert(plan) {
+    facts.is_readable
+      and (answer.is_measurement or not facts.may_be_trade_size and not facts.may_be_no_unit)
+      and (facts.ounces != :unclear or answer.is_fluid == plan.is_fluid)
+      and (facts.limit != :unclear or answer.role == plan.role)
+  }
+
+  // Only the editor can take a limit for something else.
+  claim if result is :convert(plan) and answer.role is none {
+    (facts.limit != :maximum or plan.role == :maximum)
+      and (facts.limit != :minimum or plan.role == :minimum)
+  }
+
+  // And nothing is held without a reason.
+  claim if facts == Facts { limit: facts.limit, may_be_load: facts.may_be_load } {
+    result is :convert(_) or answer.keeps or facts.limit == :unclear
+  }
+
+  if facts.lock is some(lock) { return :locked(lock) }
+  if answer.keeps { return :spared }
+  if open_question(facts, answer) is some(question) { return :held(question) }
+
+  is_fluid = facts.ounces is some(ounces) and (answer.is_fluid else (ounces == :fluid))
+  role = answer.role
+    else role_for(facts.limit, facts.may_be_load and not is_fluid)
+    else return :held(:limit)
+  skips_count = facts.may_start_with_count and answer.starts_with_count == true
+  :convert(Plan { role, is_fluid, skips_count })
+}
+
+fn open_question(facts: Facts, answer: Answer) -> Question? {
+  if not facts.is_readable { return :unreadable }
+  if facts.may_be_trade_size and not answer.is_measurement { return :trade_size }
+  if facts.may_be_no_unit and not answer.is_measurement { return :no_unit }
+  if facts.may_start_with_count and answer.starts_with_count is none { return :count }
+  if facts.ounces == :unclear and answer.is_fluid is none { return :ounces }
+  none
+}
+
+table role_for(limit: Limit, may_be_load: Bool) -> Role? {
+  :maximum  | _    => :maximum
+  :minimum  | _    => :minimum
+  :window   | _    => :window
+  :unclear  | _    => none
+  :unstated | true => :maximum
+  _         | _    => :measurement
+}
+
+// The choices that settle a question. The editor can also keep any amount as it's written.
+pub fn choices_for(question: Question) -> List<Choice> {
+  match question {
+    :unreadable | :unsteady => []
+    :trade_size | :no_unit => [:measurement]
+    :count => [:count, :no_count]
+    :ounces => [:weight, :fluid]
+    :limit => [:role(:maximum), :role(:minimum), :role(:measurement)]
+  }
+}
+
+pub proof fn a_choice_settles_its_question(facts: Facts, answer: Answer, question: Question) {
+  claim if decide(facts, answer) == :held(question) {
+    every choice in choices_for(question) { decide(facts, answer.after(choice)) != :held(question) }
+  }
+}
