@@ -51,7 +51,7 @@ fn phrases_of(cue: Cue) -> Str {
       "over, under, above, below, beyond, exceed, exceeds, exceeding, than, limit, limited to"
     :load => """
       load, loads, loading, payload, capacity, capacities, limit, limits, rated, rating, strength,
-      tested, swl, wll, max load, max weight, max capacity, user weight, rider weight, child weight
+      tested, swl, wll, max load, max weight, user weight, rider weight, child weight
       """
     :holds => """
       hold, holds, holding, support, supports, supporting, carry, carries, carrying, lift, lifts,
@@ -69,7 +69,10 @@ fn phrases_of(cue: Cue) -> Str {
     :away =>
       "from, away, clear, on each side, on all sides, on every side, on both sides, all round"
     :ground_clearance => "ground clearance"
-    :safe_to => "safe, rated, rating, resistant, resists, withstand, withstands, ovenproof, limit"
+    :safe_to => """
+      safe, safe to, safe for, rated, rating, resistant, resists, withstand, withstands, ovenproof,
+      limit
+      """
     :fits => "fit, fits, suits, suitable, operating, operates, works"
     :meant_for => "for"
     :weighs => "weighs, net weight, net wt, item weight, product weight, shipping weight"

@@ -1,0 +1,109 @@
+// Notices the amounts that can't be converted on sight.
+import ./amounts { Amount }
+import ./codes { is_extent_word, is_side_letter }
+import ./departments { Department }
+import ./groups { Group }
+import ./limits { Limit }
+import ./links { is_count }
+import ./sentences { Item }
+import ./tokens { Token, is_joined_at, is_shape_at, text_at }
+import ./verdicts { Ounces }
+
+// "3-in-1", "5 in stock" and "a set of 4 in walnut" have no inches in them.
+pub fn is_figure_of_speech(tokens: [Token], group: Group) -> Bool {
+  [amount] = group.amounts else return false
+  if amount.spelling != "in" or amount.number?.is_whole() != true { return false }
+  if text_at(tokens, amount.next) == "-" { return text_at(tokens, amount.next + 1) is "1" | "one" }
+  is_apart = not is_joined_at(tokens, amount.first + 1) and amount.next == amount.first + 2
+  after = text_at(tokens, amount.next)
+  is_apart
+    and (after is "1" | "one" | "stock" or is_count(tokens, amount) and is_color_or_article(after))
+}
+
+fn is_color_or_article(word: Str) -> Bool {
+  word is "a" | "an" | "the" | "each" | "black" | "white" | "gray" | "red" | "blue" | "green"
+}
+
+pub fn may_be_no_unit(tokens: [Token], amounts: [Amount], group: Group, limit: Limit) -> Bool {
+  amount = group.amounts[group.amounts.size - 1]
+  after = text_at(tokens, amount.next)
+  is_plainly_measured = amount.number?.is_whole() != true
+    or group.form == :dimensions
+    or is_extent_word(after)
+    or is_side_letter(after)
+    or after is "x" | "by" | "of" | "from"
+  if is_plainly_measured { return false }
+
+  match amount.spelling {
+    "in" => is_loose_in(tokens, amount, limit)
+    "f" => limit == :unstated
+    "feet" => text_at(tokens, amount.first - 1) is "on" | "with" | "has" | "includes"
+    "\"" | "'" => group.form == :single and is_inside_quotes(tokens, amounts, amount)
+    else => false
+  }
+}
+
+// An "in" that stands between a whole number and a word may just be the word "in".
+fn is_loose_in(tokens: [Token], amount: Amount, limit: Limit) -> Bool {
+  if is_joined_at(tokens, amount.first + 1) or amount.next != amount.first + 2 { return false }
+  if is_shape_at(tokens, amount.next, :number) { return true }
+  after = text_at(tokens, amount.next)
+  if not is_shape_at(tokens, amount.next, :word) or limit == :minimum { return false }
+  after is not "and" | "or" | "to" | "on" | "at" | "in" | "when" | "with" | "max" | "maximum"
+}
+
+// The mark in `the "Route 66" sign` closes a quotation.
+fn is_inside_quotes(tokens: [Token], amounts: [Amount], amount: Amount) -> Bool {
+  for at in reverse 0..amount.first {
+    if tokens[at].shape == :line_break { return false }
+    is_unit = amounts.any(other => other.first <= at < other.next)
+    if tokens[at].text != amount.spelling or is_unit { continue }
+    return not tokens[at].is_joined or text_at(tokens, at - 1) is "(" | "="
+  }
+
+  false
+}
+
+// Whether the seller has already put a metric amount beside this one, as in "12 in (30 cm)".
+pub fn has_metric_twin(tokens: [Token], amounts: [Amount], group: Group) -> Bool {
+  kind = group.unit?.kind else return false
+  (first, next) = (group.first_token(), group.next_token())
+  if amounts.last_where(it => it.next < first) is some(twin) and twin.suffix == :metric(kind) {
+    if twin.next + 1 == first and are_twins(tokens, twin.next, next) { return true }
+  }
+
+  twin = amounts.first_where(it => it.first > next and it.suffix != :bare) else return false
+  is_one_amount =
+    tokens[next + 1..twin.first].all(it => it.shape != :word or it.text is "x" | "to" | "approx")
+  twin.suffix == :metric(kind) and is_one_amount and are_twins(tokens, next, twin.next)
+}
+
+// The second of two twins follows a slash, or fills a pair of brackets.
+fn are_twins(tokens: [Token], opening: Int, closing: Int) -> Bool {
+  match text_at(tokens, opening) {
+    "/" => true
+    "(" | "[" => text_at(tokens, closing) is ")" | "]"
+    else => false
+  }
+}
+
+// An ounce is a weight or a volume only if something says so, and nothing says the opposite.
+pub fn read_ounces(group: Group, before: [Item], after: [Item], department: Department) -> Ounces? {
+  units = group.amounts.filter_map(amount => amount.unit())
+  if not units.has(:ounce) { return none }
+  if units.any(unit => unit != :ounce) { return :weight }
+
+  nearby = before[max(before.size - 3, 0)..] + after[..min(after.size, 1)]
+  is_weighed = nearby.any(item => item.word() is "weighs" | "weighing" | "weight" | "wt")
+  is_vessel = after[..min(after.size, 4)].any(item => is_drinkware(item.word()))
+  match (is_weighed, is_vessel) {
+    (true, false) => :weight
+    (false, true) if department is :kitchen | :sports | :baby => :fluid
+    (false, false) if department.weighs_in_ounces => :weight
+    else => :unclear
+  }
+}
+
+fn is_drinkware(word: Str) -> Bool {
+  word.trim_suffix("s") is "mug" | "cup" | "tumbler" | "flask" | "carafe" | "pitcher" | "bottle"
+}

@@ -1,0 +1,171 @@
+// Runs the stages over a description, and gathers all that's known about each group of amounts.
+import ./amounts { Amount, ends_in_abbreviation, find_amounts }
+import ./codes { Phrase, Shield, find_shields }
+import ./departments { Department, department_of }
+import ./doubts
+import ./groups { Form, Group, Member, find_groups }
+import ./limits { Hint, Reading, find_hints, read_limit }
+import ./sentences { Item, Sentence, find_sentences }
+import ./spans { Span }
+import ./tokens { Token, is_joined_at, is_shape_at, text_at, tokenize }
+import ./trades { Sighting, Trade, find_trade }
+import ./units { ticks_per_unit }
+import ./verdicts { Facts, Lock }
+
+// The editor's own names, and the trade sizes that they'd sooner be asked about than have kept.
+pub data Protections { phrases: List<Phrase> = [], asked_trades: List<Trade> = [] }
+
+pub data Finding {
+  span: Span,
+  form: Form,
+  members: List<Member>,
+  facts: Facts,
+  // The words that made it a limit, and the noun that made it a trade size.
+  cues: List<Text>,
+  sighting: Sighting?,
+  // An answer is filed under this, and so applies wherever the sentence appears in this category.
+  key: Text,
+  // Whether its metric form would run into the text on either side, as in `2"x8'`.
+  is_tight_before: Bool,
+  is_tight_after: Bool,
+}
+
+// What the early stages made of a description.
+data Page {
+  text: Str,
+  category: Text,
+  department: Department,
+  tokens: List<Token>,
+  shields: List<Shield>,
+  amounts: List<Amount>,
+}
+
+// A group's place in its sentence.
+data Setting { sentence: read Sentence, before: [Item], after: [Item], hints: List<Hint> }
+
+pub fn find(text: Str, category: Str, protections: Protections) -> List<Finding> {
+  tokens = tokenize(text)
+  shields = find_shields(text, tokens, protections.phrases)
+  amounts = find_amounts(text, tokens, shields)
+  groups =
+    find_groups(tokens, amounts).filter(group => not doubts.is_figure_of_speech(tokens, group))
+  if groups.is_empty() { return [] }
+
+  sentences = find_sentences(text, tokens, amounts)
+  hints = sentences.map(find_hints)
+  page = Page {
+    text,
+    category: category.trim().lower_ascii(),
+    department: department_of(category),
+    tokens,
+    shields,
+    amounts,
+  }
+
+  groups.map(group => {
+    at = sentences.find_last_where(
+      it => (it.items.first()?.token else Int.max_value()) < group.next_token()
+    ) else 0
+    finding_for(page, group, setting_of(group, sentences[at], hints[at]), protections)
+  })
+}
+
+fn setting_of(group: Group, sentence: Sentence, hints: [List<Hint>]) -> Setting {
+  items = sentence.items
+  first = items.partition_point(item => item.token < group.first_token())
+  next = items.partition_point(item => item.token < group.next_token())
+  Setting {
+    sentence,
+    before: items[..first],
+    after: items[next..],
+    hints: hints[first..next].flat_map(it => copy it),
+  }
+}
+
+fn finding_for(page: Page, group: Group, setting: Setting, protections: Protections) -> Finding {
+  span = group.span()
+  reading = reading_of(group, setting)
+  sighting = sighting_of(page, group, setting, reading)
+  is_trade_size = sighting is some(it) and it.is_sure and not protections.asked_trades.has(it.trade)
+  facts = Facts {
+    lock: lock_for(page, group, is_trade_size),
+    is_readable: group.members.all(member => member.quantity is not none),
+    may_be_trade_size: sighting is not none,
+    may_be_no_unit: doubts.may_be_no_unit(page.tokens, page.amounts, group, reading.limit),
+    may_start_with_count: group.may_start_with_count,
+    ounces: doubts.read_ounces(group, setting.before, setting.after, page.department),
+    limit: reading.limit,
+    may_be_load: group.unit?.kind == :weight and page.department.bears_loads,
+  }
+
+  outline = setting.sentence.outline(group.first_token(), page.text[span.start..span.end])
+  Finding {
+    span,
+    form: group.form,
+    members: group.members,
+    facts,
+    cues: reading.phrases,
+    sighting,
+    key: "{page.category} / {outline}",
+    is_tight_before: is_tight_before(page.tokens, group.first_token()),
+    is_tight_after: is_tight_after(page.tokens, group.next_token()),
+  }
+}
+
+fn reading_of(group: Group, setting: Setting) -> Reading {
+  is_cold = (group.members[0].quantity?.ticks else 0) < 70 * ticks_per_unit
+  reading = read_limit(setting.hints, group.form == :range, is_cold)
+
+  // "Weight: 12 lb" is the product's own, where "adult weight: 200 lb" may be a limit.
+  clause = setting.before[(setting.before.find_last_where(it => it.part == :pause) else -1) + 1..]
+  is_own_weight = clause.filter(item => item.part != :colon).map(item => item.word()) == ["weight"]
+  if reading.limit == :unstated and is_own_weight {
+    Reading { limit: :plain, phrases: ["weight"] }
+  } else {
+    reading
+  }
+}
+
+fn sighting_of(page: Page, group: Group, setting: Setting, reading: Reading) -> Sighting? {
+  // The feet of "2 x 4 x 8 ft" are only the last number's.
+  is_plank = group.unit == :foot and group.members.size == 3 and group.form == :dimensions
+  unit = if is_plank { :inch } else { try group.unit }
+
+  // "Keep the TV 4 in from the wall" gives no screen size.
+  before = if reading.limit == :minimum { setting.before[..0] } else { setting.before }
+  if find_trade(before, setting.after, unit, page.department) is some(sighting) {
+    return if is_plank and sighting.trade != :lumber { none } else { sighting }
+  }
+
+  // The point in "a 55 in. TV" was taken to end the sentence, and maybe it does.
+  next = group.next_token()
+  if not ends_in_abbreviation(page.tokens, group.amounts[group.amounts.size - 1]) { return none }
+  word = Item { part: :word(text_at(page.tokens, next + 1)), token: next + 1 }
+  find_trade([], [word], unit, page.department).map(it => Sighting { ..it, is_sure: false })
+}
+
+fn lock_for(page: Page, group: Group, is_trade_size: Bool) -> Lock? {
+  claim if page.shields.any(shield => shield.span.overlaps(group.span())) { result is not none }
+
+  if page.shields.first_where(it => it.span.overlaps(group.span())) is some(shield) {
+    return match shield.protection {
+      :model_number => :model_number
+      :thread => :thread
+      :phrase => :phrase
+    }
+  }
+
+  if is_trade_size { return :trade_size }
+  if doubts.has_metric_twin(page.tokens, page.amounts, group) { :already_metric } else { none }
+}
+
+fn is_tight_before(tokens: [Token], first: Int) -> Bool {
+  tokens[first].is_joined
+    and text_at(tokens, first - 1) == "x"
+    and is_joined_at(tokens, first - 1)
+    and not is_shape_at(tokens, first - 2, :number)
+}
+
+fn is_tight_after(tokens: [Token], next: Int) -> Bool {
+  is_joined_at(tokens, next) and (tokens[next].shape is :word | :number)
+}
