@@ -43,7 +43,21 @@ data Page {
 // A group's place in its sentence.
 data Setting { sentence: read Sentence, before: [Item], after: [Item], hints: List<Hint> }
 
+// The model numbers, threads and protected names in a text.
+pub spec fn shields_in(text: Str, protections: Protections) -> [Shield] {
+  find_shields(text, tokenize(text), protections.phrases)
+}
+
+// A finding that so much as touches a shield is locked.
+pub spec fn is_locked_by(finding: Finding, shields: [Shield]) -> Bool {
+  every shield in shields {
+    not shield.span.overlaps(finding.span) or finding.facts.lock is not none
+  }
+}
+
 pub fn find(text: Str, category: Str, protections: Protections) -> List<Finding> {
+  claim every finding in result { is_locked_by(finding, shields_in(text, protections)) }
+
   tokens = tokenize(text)
   shields = find_shields(text, tokens, protections.phrases)
   amounts = find_amounts(text, tokens, shields)
@@ -83,6 +97,8 @@ fn setting_of(group: Group, sentence: Sentence, hints: [List<Hint>]) -> Setting 
 }
 
 fn finding_for(page: Page, group: Group, setting: Setting, protections: Protections) -> Finding {
+  claim is_locked_by(result, page.shields)
+
   span = group.span()
   reading = reading_of(group, setting)
   sighting = sighting_of(page, group, setting, reading)

@@ -1,7 +1,7 @@
 // Rewrites a whole description.
-import ./findings { Protections, find }
+import ./findings { Protections, find, shields_in }
 import ./marks { Format, Mark }
-import ./splicing { Edit, splice }
+import ./splicing { Edit, is_edited, moved, splice }
 import ./verdicts { Answer }
 
 // Everything that the editor has chosen. `answers` are filed by the keys of their findings.
@@ -18,6 +18,9 @@ pub data Rewritten { text: Text, marks: List<Mark> }
 // The stages are made so that a second pass finds nothing to do, but that's checked each time. If
 // it would, the description stays as it is and the editor is told.
 pub fn rewrite(text: Str, category: Str, rules: Rules) -> Rewritten {
+  claim result.text == text or keeps_the_rest(text, result)
+  claim spares_shields(text, rules, result.marks)
+
   first = pass(text, category, rules)
   if first.text == text or pass(first.text, category, rules).text == first.text { return first }
   Rewritten { text, marks: first.marks.map(mark => mark.held_back()) }
@@ -30,10 +33,35 @@ pub proof fn a_second_run_changes_nothing(text: Str, category: Str, rules: Rules
 }
 
 fn pass(text: Str, category: Str, rules: Rules) -> Rewritten {
+  claim keeps_the_rest(text, result)
+  claim spares_shields(text, rules, result.marks)
+
   marks = find(text, category, rules.protections)
     .map(finding => Mark(text, finding, rules.answer_for(finding.key), rules.format))
-  edits = marks
+  Rewritten { text: splice(text, edits_for(marks)), marks }
+}
+
+fn edits_for(marks: [Mark]) -> List<Edit> {
+  marks
     .filter(mark => mark.verdict is :convert(_))
     .map(mark => Edit { span: mark.finding.span, text: mark.shown })
-  Rewritten { text: splice(text, edits), marks }
+}
+
+// Every byte that isn't part of a converted amount is in the result, and has moved only as far as
+// the amounts before it have grown.
+spec fn keeps_the_rest(text: Str, rewritten: Rewritten) -> Bool {
+  edits = edits_for(rewritten.marks)
+  every position in 0..text.size {
+    is_edited(position, edits)
+      or rewritten.text.bytes.get(moved(position, edits)) == text.bytes[position]
+  }
+}
+
+// No converted amount touches a model number, a thread or a protected name.
+spec fn spares_shields(text: Str, rules: Rules, marks: [Mark]) -> Bool {
+  every mark in marks {
+    every shield in shields_in(text, rules.protections) {
+      mark.verdict is not :convert(_) or not shield.span.overlaps(mark.finding.span)
+    }
+  }
 }
