@@ -1,9 +1,9 @@
 // The second stage, which finds each number and the unit after it. A compound such as 5 ft 3 in is
 // one amount.
-import ./codes { Shield, is_side_letter }
+import ./codes { Shield }
 import ./numbers { Number, read_number }
 import ./spans { Span }
-import ./spellings { Spelled, Suffix, read_unit }
+import ./spellings { Spelled, Suffix, is_side_letter, read_unit }
 import ./tokens { Token, is_joined_at, is_shape_at, text_at }
 import ./units { Unit, ticks_per_unit }
 

@@ -1,7 +1,7 @@
 // Finds what has to stay exactly as it's written: model numbers, threads and the editor's own
 // names.
 import ./spans { Span }
-import ./spellings { is_unit_word, read_unit }
+import ./spellings { is_side_letter, is_unit_word, read_unit }
 import ./tokens { Token, is_joined_at, is_shape_at, text_at, tokenize }
 
 pub type Protection = model_number | thread | phrase
@@ -126,8 +126,6 @@ fn ends_measurement(tokens: [Token], at: Int) -> Bool {
   last = text_at(tokens, if text_at(tokens, at) == "." { at - 1 } else { at })
   is_shape_at(tokens, at, :number) or is_unit_word(last) or is_side_letter(last)
 }
-
-pub fn is_side_letter(word: Str) -> Bool { word is "w" | "h" | "d" | "l" }
 
 fn is_measuring_word(word: Str) -> Bool {
   is_unit_word(word)

@@ -1,11 +1,12 @@
 // Notices the amounts that can't be converted on sight.
 import ./amounts { Amount }
-import ./codes { is_extent_word, is_side_letter }
+import ./codes { is_extent_word }
 import ./departments { Department }
 import ./groups { Group }
 import ./limits { Limit }
 import ./links { is_count }
 import ./sentences { Item }
+import ./spellings { is_side_letter }
 import ./tokens { Token, is_joined_at, is_shape_at, text_at }
 import ./verdicts { Ounces }
 
@@ -46,8 +47,10 @@ pub fn may_be_no_unit(tokens: [Token], amounts: [Amount], group: Group, limit: L
 // An "in" that stands between a whole number and a word may just be the word "in".
 fn is_loose_in(tokens: [Token], amount: Amount, limit: Limit) -> Bool {
   if is_joined_at(tokens, amount.first + 1) or amount.next != amount.first + 2 { return false }
-  if is_shape_at(tokens, amount.next, :number) { return true }
   after = text_at(tokens, amount.next)
+  has_sign =
+    after == "-" and not is_joined_at(tokens, amount.next) and is_joined_at(tokens, amount.next + 1)
+  if is_shape_at(tokens, amount.next + if has_sign { 1 } else { 0 }, :number) { return true }
   if not is_shape_at(tokens, amount.next, :word) or limit == :minimum { return false }
   after is not "and" | "or" | "to" | "on" | "at" | "in" | "when" | "with" | "max" | "maximum"
 }

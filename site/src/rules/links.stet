@@ -1,6 +1,7 @@
 // Says how two neighboring amounts are joined, from the words between them.
 import ./amounts { Amount }
-import ./codes { is_extent_word, is_side_letter }
+import ./codes { is_extent_word }
+import ./spellings { is_side_letter }
 import ./tokens { Token, text_at }
 
 // `gap` is the space in "1 500 lb", which may or may not be inside one number.

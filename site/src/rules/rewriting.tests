@@ -71,3 +71,136 @@ test "an amount that the editor keeps is still kept when the result is run again
   expect once == "The 12 in. Classic is 35.6\u{a0}cm wide."
   expect pass(once, "", rules).text == once
 }
+
+// Generated descriptions are strung together from these, with and without spaces.
+const scraps: List<Text> = [
+  "1", "2", "4", "12", "20", "250", "1,500", "2.5", "1/2", "1 3/8", "½", "2,5", "12 oz",
+  "5 ft 3 in", "in", "in.", "inch", "\"", "'", "ft", "ft.", "feet", "lb", "lbs.", "LB", "oz",
+  "fl oz", "gal", "°F", "F", "sq ft", "cm", "kg", "x", "×", "-", "to", "and", "or", ",", ".", ":",
+  "(", ")", "/", "±", "\n", "W", "L", "max", "min", "up to", "over", "load", "clearance", "holds",
+  "leave", "not", "weighs", "for", "wide", "TV", "mug", "cans", "stud", "Model", "XR", "#",
+  "set of", "The", "by", "<br>",
+]
+
+data Scrap { choice: u16, spacing: u8 }
+
+fn string_together(chosen: [Scrap]) -> Text {
+  chosen
+    .map(it => "{if it.spacing % 4 == 3 { "" } else { " " }}{scraps[Int(it.choice) % scraps.size]}")
+    .join("")
+}
+
+test "any jumble of numbers, units and cues comes through a second run unchanged" (
+  chosen: List<Scrap>,
+  format: Format,
+) {
+  rules = Rules { format }
+  once = rewrite(string_together(chosen), "TVs", rules).text
+  expect rewrite(once, "TVs", rules).text == once
+}
+
+test "liters before the word \"in\" aren't taken for a length on a second run" {
+  once = pass("It takes 2 gal in total", "", Rules {}).text
+  expect once == "It takes 7.5\u{a0}L in total" and pass(once, "", Rules {}).text == once
+  expect metric("12 W x 24 L in") == "30.5 W x 61 L cm"
+}
+
+test "a doubtful \"in\" stays doubtful when the temperature after it falls below zero" {
+  expect metric("Sleeps 2 in 20°F weather") == "Sleeps 2 in −7 °C weather"
+}
+
+test "a description that a second pass would change is held whole" {
+  text = "Leave 12 in1 °F, 5 lb"
+  rewritten = rewrite(text, "", Rules {})
+  expect rewritten.text == text
+  expect rewritten.marks.map(mark => mark.verdict) == [:held(:unsteady), :held(:unsteady)]
+}
+
+const openings: List<Text> = [
+  "",
+  "Max load ",
+  "Holds up to ",
+  "Leave at least ",
+  "Not for users over ",
+  "Weighs ",
+  "Fits ",
+  "A ",
+  "Model XR-12in is ",
+  "Clearances:\n",
+  "Set of 4, ",
+  "TVs up to ",
+  "The \"Route 66\" is ",
+]
+
+const quantities: List<Text> = [
+  "12 in",
+  "12 in.",
+  `24"W x 18"D`,
+  "5 ft 3 in",
+  "2 lb 4 oz",
+  "12 oz",
+  "6-12 oz",
+  "250 lbs.",
+  "10-20°F",
+  "2 gal",
+  "1 1/2 qt",
+  "8, 10 or 12 inches",
+  "2 in x 4 in x 8 ft",
+  "3,500 lb",
+  "12 in (30 cm)",
+  "six feet",
+]
+
+const endings: List<Text> = [
+  ". ", ", ", " and ", "\n", " max. ", " wide, ", " of clearance. ", " TV. ", " mugs; ",
+  " in total. ",
+]
+
+data Clause { opening: u8, quantity: u8, ending: u8 }
+
+fn one_of(texts: [Text], choice: u8) -> Str { texts[Int(choice) % texts.size] }
+
+test "ordinary prose never needs the check on the second pass" (
+  clauses: List<Clause>,
+  format: Format,
+) {
+  text = clauses
+    .map(
+      it => "{one_of(openings, it.opening)}{one_of(quantities, it.quantity)}{one_of(endings, it.ending)}"
+    )
+    .join("")
+  rules = Rules { format }
+  category = each("TVs", "Grocery")
+  once = pass(text, category, rules).text
+  expect pass(once, category, rules).text == once
+}
+
+// Reads the one metric amount in a text as a shopper would, in grams or millimeters.
+fn read_back(text: Str, format: Format) -> F64 {
+  (before, after) = text.cut_text("\u{a0}")
+  digits = before.cut_last(' ').1 else before
+  number = digits.replace(format.style.gap, "").replace(format.style.point, ".").to_float()
+  scale = match (after else "").cut(' ').0 {
+    "g" | "mm" => 1.0
+    "cm" => 10.0
+    "kg" | "m" => 1000.0
+    else => panic("that's no weight or length")
+  }
+
+  (number else panic("that's no number")) * scale
+}
+
+test "a shopper who trusts the text never overloads a shelf or crowds a heater" (
+  whole: u16,
+  eighths: u8,
+  format: Format,
+) {
+  amount = F64(whole) + 1.0 + F64(eighths % 8) / 8.0
+  rules = Rules { format }
+
+  // The margins are for the floating point here, and are far below any digit that's printed.
+  grams = read_back(rewrite("Max load {amount} lb each", "Grocery", rules).text, format)
+  expect amount * 453.59237 * 0.97 <= grams <= amount * 453.59237 * (1.0 + 1e-14)
+  millimeters = read_back(rewrite("Leave {amount} inches free", "Grocery", rules).text, format)
+  expect amount * 25.4 * (1.0 - 1e-14) <= millimeters <= amount * 25.4 * 1.03
+}

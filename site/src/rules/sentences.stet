@@ -3,7 +3,8 @@
 // Numbers, units and the signs between them are left out, so a sentence has the same outline before
 // and after it's converted. That's why a second run judges what's left just as the first did.
 import ./amounts { Amount }
-import ./codes { is_extent_word, is_side_letter }
+import ./codes { is_extent_word }
+import ./spellings { is_side_letter }
 import ./tokens { Token, is_shape_at, text_at }
 import ./units { Kind }
 

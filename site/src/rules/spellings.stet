@@ -69,6 +69,9 @@ fn list_suffixes() -> Map<Text, Suffix> {
   all
 }
 
+// These stand for width, height, depth and length.
+pub fn is_side_letter(word: Str) -> Bool { word is "w" | "h" | "d" | "l" }
+
 pub fn is_unit_word(word: Str) -> Bool { suffixes.has(word) }
 
 // `next` is the position of the token after the unit.
@@ -98,7 +101,8 @@ fn is_lookalike(tokens: [Token], spelling: Str, next: Int) -> Bool {
   match spelling {
     // "The 1990's", "24 L x 12 W" and "5 lb in a box" have no feet, liters or torque.
     "'" => after == "s" and is_joined_at(tokens, next)
-    "l" => after is "x" | "in" | "inch" | "inches" | "ft" | "feet"
+    "l" => after == "x"
+      or text_at(tokens, next - 3) == "x" and is_side_letter(text_at(tokens, next - 4))
     "lb in" => text_at(tokens, next - 2) != "-"
     else => false
   }
