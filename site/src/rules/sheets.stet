@@ -1,0 +1,160 @@
+// Reads the descriptions that an editor pastes, and writes them out again for a spreadsheet.
+import csv
+import json { Json }
+import extra/data_table/clipboard_text
+
+// The reference is the marketplace's own, such as a SKU. It's passed through untouched.
+pub data Listing { reference: Text = "", category: Text = "", description: Text }
+
+pub Listing is Json
+
+// Where plain text is cut into descriptions.
+pub type Split = lines | paragraphs
+
+// `unused_columns` counts the columns that were pasted but won't be in the export.
+pub data Sheet { listings: List<Listing> = [], is_table: Bool = false, unused_columns: Int = 0 }
+
+pub data BrokenCsv { line: Int }
+
+// The positions of a table's columns.
+data Layout { reference: Int?, category: Int?, description: Int }
+
+const separators: List<csv.Separator> = [',', ';']
+const header: List<Text> = ["Reference", "Category", "Description", "Open questions"]
+
+// A listing that has no category of its own gets `usual_category`.
+pub fn read_sheet(pasted: Str, split: Split, usual_category: Str) -> Sheet {
+  text = pasted.trim_prefix("\u{feff}")
+  var sheet = if table_in(text) is some(rows) { read_table(rows) } else { read_plain(text, split) }
+  sheet.listings.retain(listing => not listing.description.is_blank())
+  for edit listing in sheet.listings {
+    if listing.category.is_empty() { listing.category = usual_category.trim() }
+  }
+
+  sheet
+}
+
+// Commas are too common in prose to make a table, unless the first line names the columns.
+fn table_in(text: Str) -> List<List<Text>>? {
+  first_line = text.trim_start_chars(ascii_set("\r\n")).cut('\n').0
+  if first_line.has('\t') { return clipboard_text.read(text) }
+  for separator in separators {
+    names =
+      first_line.split(separator).list().map(name => Text(name.trim().trim_chars(ascii_set("\""))))
+    if names.size < 2 or named_layout(names) is none { continue }
+
+    // An inch mark is a bare quote to a CSV reader.
+    repaired = csv.repair(text, separator, csv.Leniency { quotes: :allow_bare })
+    rows = csv.rows(repaired, separator) catch error { fail BrokenCsv { line: error.line } }
+
+    return rows.map(row => row.map(cell => csv.unescape_formula(cell)))
+  }
+
+  none
+}
+
+fn read_table(all_rows: [List<Text>]) -> Sheet {
+  rows = all_rows.filter(row => row.any(cell => not cell.is_blank()))
+  first = rows.first() else return Sheet {}
+  named = named_layout(first)
+  layout = named else guess_layout(rows.filter(row => row.size > 1))
+  used = 1 + [layout.reference, layout.category].count(column => column is not none)
+  ours = if named is not none and first.has(header[3]) { 1 } else { 0 }
+  Sheet {
+    listings: rows[if named is none { 0 } else { 1 }..].map(row => listing_in(row, layout)),
+    is_table: true,
+    unused_columns: (rows.map(row => row.size).max() else 0) - used - ours,
+  }
+}
+
+fn listing_in(row: [Text], layout: Layout) -> Listing {
+  if row is [description] { return Listing { description } }
+  Listing {
+    reference: cell_in(row, layout.reference).trim(),
+    category: cell_in(row, layout.category).trim(),
+    description: cell_in(row, layout.description),
+  }
+}
+
+fn cell_in(row: [Text], column: Int?) -> Str {
+  at = column else return ""
+  if at < row.size { row[at] } else { "" }
+}
+
+fn named_layout(cells: [Text]) -> Layout? {
+  names = cells.map(cell => Text(cell.trim().lower_ascii().trim_prefix("product ")))
+  Layout {
+    description: try column_named(names, ["description", "desc", "body", "body (html)", "text"]),
+    category: column_named(names, ["category", "department", "type"]),
+    reference: column_named(names, ["reference", "sku", "id", "handle", "ref", "name", "title"]),
+  }
+}
+
+fn column_named(names: [Text], choices: [Str]) -> Int? {
+  choices.filter_map(choice => names.find_where(name => name == choice)).first()
+}
+
+// With no header, the wordiest column has the descriptions. Of the others, the last of the first
+// two has the categories.
+fn guess_layout(rows: [List<Text>]) -> Layout {
+  columns = List.filled_by(rows.map(row => row.size).max() else 0, column => column)
+  description = columns.max_by(column => rows.sum(row => cell_in(row, column).size)) else 0
+  match columns.filter(column => column != description) {
+    [reference, category, ..] => Layout { reference, category, description }
+    [category] => Layout { reference: none, category, description }
+    [] => Layout { reference: none, category: none, description }
+  }
+}
+
+fn read_plain(text: Str, split: Split) -> Sheet {
+  var parts = List<Text>(), is_open = false
+  for line in text.lines() {
+    if line.is_blank() {
+      is_open = false
+    } else if is_open and edit parts.last() is some(part) {
+      part.add("\n{line}")
+    } else {
+      parts.push(line)
+      is_open = split == :paragraphs
+    }
+  }
+
+  // Sellers use bars too, so one only marks off a category if every description has it.
+  has_categories = parts.all(part => part.cut('\n').0.has('|'))
+  listings = parts.map(part => match part.cut('|') {
+    (category, some(rest)) if has_categories => Listing {
+      category: category.trim(),
+      description: rest.trim_start(),
+    }
+    else => Listing { description: part }
+  })
+
+  Sheet { listings }
+}
+
+// A listing as it's exported, with how many of its amounts are still waiting for an answer.
+pub data Finished { listing: Listing, open_questions: Int }
+
+fn rows_of(finished: [Finished]) -> List<List<Text>> {
+  var rows = [header].list()
+  for it in finished {
+    rows.push([
+      it.listing.reference,
+      it.listing.category,
+      it.listing.description,
+      "{it.open_questions}",
+    ])
+  }
+
+  rows
+}
+
+pub fn write_for_clipboard(finished: [Finished]) -> Text { clipboard_text.write(rows_of(finished)) }
+
+pub fn write_csv(finished: [Finished]) -> Text {
+  var writer = csv.Writer.for_people(',')
+  for row in rows_of(finished) { writer.write_row(row) }
+
+  // Without this mark, Excel would misread the ° and the ².
+  "\u{feff}{writer.take_text()}"
+}

@@ -1,0 +1,46 @@
+fn read(text: Str, split: Split = :lines, category: Str = "") -> List<Text> {
+  read_sheet(text, split, category).listings
+    .map(it => "{it.reference}/{it.category}/{it.description}")
+}
+
+test "plain text has a description on each line, or in each paragraph" {
+  text = "Max load:\n50 lb\n\n\nA pan, 12\" wide\n"
+  expect read(text) == ["//Max load:", "//50 lb", "//A pan, 12\" wide"]
+  expect read(text, split: :paragraphs, category: " Home ")
+    == ["/Home/Max load:\n50 lb", "/Home/A pan, 12\" wide"]
+  expect read(each("", " \n\n", "\t")) == []
+}
+
+test "a bar marks off a category only if every description has one" {
+  expect read("Tools | A saw | 7 lb\nToys|A ball") == ["/Tools/A saw | 7 lb", "/Toys/A ball"]
+  expect read("A saw | 7 lb\nA ball") == ["//A saw | 7 lb", "//A ball"]
+}
+
+test "cells from a spreadsheet need no header" {
+  expect read(each("Tools\tA 7\" saw blade", "A 7\" saw blade\tTools"))
+    == ["/Tools/A 7\" saw blade"]
+  expect read("S-1\tTools\tA long saw\nS-2\t\tA ball\nA lone line", category: "Toys")
+    == ["S-1/Tools/A long saw", "S-2/Toys/A ball", "/Toys/A lone line"]
+  expect read("Signs\t\"Route 66\" sign, 12\"\nToys\tA ball")
+    == ["/Signs/\"Route 66\" sign, 12\"", "/Toys/A ball"]
+}
+
+test "a header names the columns, and the ones that aren't used are counted" {
+  text = each(
+    "Price,Product Description,Title,SKU,Category\n9,\"A saw, 7\"\"\",Saw,S-1,Tools",
+    "Price;Description;Title;SKU;Category\r\n9;A saw, 7\";Saw;S-1;Tools\r\n",
+    "Price\tDescription\tTitle\tSKU\tCategory\n9\tA saw, 7\"\tSaw\tS-1\tTools",
+  )
+  expect read(text) == ["S-1/Tools/A saw, 7\""]
+  expect read_sheet(text, :lines, "").unused_columns == 2
+}
+
+test "what's exported reads back as it was" (descriptions: List<Text>) {
+  listings = (descriptions + ["- 12\" wide,\n\t\"deep\"", "=A1", "'Tis 5'"])
+    .filter(description => not description.is_blank())
+    .map(description => Listing { reference: "007", category: "A, B", description })
+  finished = listings.map(listing => Finished { listing, open_questions: 1 })
+  expected = Sheet { listings, is_table: true }
+  expect read_sheet(write_csv(finished), :lines, "") == expected
+  expect read_sheet(write_for_clipboard(finished), :lines, "") == expected
+}
