@@ -13,7 +13,9 @@ pub data Rules {
 
 pub fn Rules.answer_for(self, key: Str) -> Answer { @answers.get(key) else Answer {} }
 
-pub data Rewritten { text: Text, marks: List<Mark> }
+// `keys` are those of all the answers that were looked up, so no other answer can change the
+// result.
+pub data Rewritten { text: Text, marks: List<Mark>, keys: List<Text> }
 
 // The stages are made so that a second pass finds nothing to do, but that's checked each time. If
 // it would, the description stays as it is and the editor is told.
@@ -22,8 +24,12 @@ pub fn rewrite(text: Str, category: Str, rules: Rules) -> Rewritten {
   claim spares_shields(text, rules, result.marks)
 
   first = pass(text, category, rules)
-  if first.text == text or pass(first.text, category, rules).text == first.text { return first }
-  Rewritten { text, marks: first.marks.map(mark => mark.held_back()) }
+  if first.text == text { return first }
+
+  second = pass(first.text, category, rules)
+  keys = first.keys + second.keys.filter(key => not first.keys.has(key))
+  if second.text == first.text { return Rewritten { ..first, keys } }
+  Rewritten { text, marks: first.marks.map(mark => mark.held_back()), keys }
 }
 
 pub proof fn a_second_run_changes_nothing(text: Str, category: Str, rules: Rules) {
@@ -38,7 +44,11 @@ fn pass(text: Str, category: Str, rules: Rules) -> Rewritten {
 
   marks = find(text, category, rules.protections)
     .map(finding => Mark(text, finding, rules.answer_for(finding.key), rules.format))
-  Rewritten { text: splice(text, edits_for(marks)), marks }
+  Rewritten {
+    text: splice(text, edits_for(marks)),
+    marks,
+    keys: marks.map(mark => mark.finding.key),
+  }
 }
 
 fn edits_for(marks: [Mark]) -> List<Edit> {

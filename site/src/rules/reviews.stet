@@ -1,0 +1,59 @@
+// A product beside its rewritten description, and the totals over a catalog of them.
+import ./catalog { Product }
+import ./findings { Protections }
+import ./marks { Format, Mark }
+import ./rewriting { Rules, rewrite }
+import ./verdicts { Answer }
+
+// A review remembers what it was made from, so that an answer redoes only the reviews it touches.
+pub type Review {
+  pub readonly product: Product,
+  pub readonly text: Text,
+  pub readonly marks: List<Mark>,
+  format: Format,
+  protections: Protections,
+  answers: List<(Text, Answer)>,
+}
+
+pub fn Review.new(product: Product, rules: Rules) -> Review {
+  rewritten = rewrite(product.listing.description, product.listing.category, rules)
+  Review {
+    product,
+    text: rewritten.text,
+    marks: rewritten.marks,
+    format: rules.format,
+    protections: rules.protections,
+    answers: rewritten.keys.map(key => (key, rules.answer_for(key))),
+  }
+}
+
+pub fn Review.is_current(self, product: Product, rules: Rules) -> Bool {
+  @format == rules.format
+    and @protections == rules.protections
+    and @product == product
+    and @answers.all(((key, answer)) => rules.answer_for(key) == answer)
+}
+
+// The seller's words that lead up to a mark. Past the last mark, they're the rest of the text.
+pub fn Review.words_before(self, index: Int) -> Str {
+  description = @product.listing.description
+  start = if index == 0 { 0 } else { @marks[index - 1].finding.span.end }
+  description[start..@marks.get(index)?.finding.span.start else description.size]
+}
+
+// How a mark is colored and counted.
+pub type Tone = converted | limit | kept | held
+
+pub fn tone_of(mark: Mark) -> Tone {
+  match mark.verdict {
+    :convert(plan) => if plan.role == :measurement { :converted } else { :limit }
+    :locked(_) | :spared => :kept
+    :held(_) => :held
+  }
+}
+
+pub fn Review.count(self, tone: Tone) -> Int { @marks.count(mark => tone_of(mark) == tone) }
+
+pub fn total(reviews: [Frozen<Review>], tone: Tone) -> Int {
+  reviews.sum(review => review.count(tone))
+}
