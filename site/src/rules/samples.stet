@@ -28,7 +28,7 @@ pub const samples: List<Listing> = [
     "Kitchen",
     "Cast iron in 8, 10 and 12 in. sizes, oven safe to 500°F. Comes with a 16 oz mug.",
   ),
-  sample("Framing stud", "Lumber", "Kiln-dried 2 in x 4 in x 8 ft stud, which weighs 9 lb."),
+  sample("Framing stud", "Lumber", "Kiln-dried 2 in x 4 in x 8 ft stud. Weighs 9 lb."),
   sample("Cold brew", "Drinks", "6-11 oz cans, brewed for 20 hours."),
   sample("Step stool", "Furniture", "Folds to 2 in thick. Not for users over 250 lb."),
   sample("Boat trailer", "Automotive", "Tows 3,500 lb at up to 65 mph, on a 2 in. ball."),

@@ -1,0 +1,57 @@
+// The page's state: what's saved, and the reviews that are worked out from it.
+import storage
+import ./rules/catalog { Catalog, Settings }
+import ./rules/figures { Precision }
+import ./rules/reviews { Review }
+import ./rules/styles { Style }
+
+// The page is drawn again after this many reviews, so that it stays alive during a long run.
+const batch_size = 250
+
+live saved_catalog = storage.slot("catalog", Catalog.of_samples())
+live saved_settings = storage.slot("settings", Settings {})
+
+pub live products = @saved_catalog.value.products
+pub live settings = @saved_settings.value
+pub live rules = @settings.rules()
+
+pub var reviews = List<Frozen<Review>>()
+
+// While the reviews are catching up with a change, this is how many of them have.
+pub var progress: Int? = 0
+
+task keep_reviews_current {
+  restart on @products, @rules
+
+  (wanted, current_rules) = (copy @products, copy @rules)
+  earlier = Map.of(@reviews, review => (review.product.id, review))
+  var fresh = List<Frozen<Review>>(), redone = 0
+  for product in wanted {
+    if earlier.get(product.id) is some(review) and review.is_current(product, current_rules) {
+      fresh.push(review)
+      continue
+    }
+
+    fresh.push(Frozen.of(Review(product, current_rules)))
+    redone += 1
+    if redone % batch_size == 0 {
+      @progress = fresh.size
+      await sleep(1ms)
+    }
+  }
+
+  @reviews = fresh
+  @progress = none
+}
+
+// Products are in the order of their ids, and so are their reviews.
+pub fn review_of(id: Int) -> Frozen<Review>? {
+  review = try @reviews.get(@reviews.partition_point(it => it.product.id < id))
+  if review.product.id == id { review } else { none }
+}
+
+pub fn set_style(style: Style) { @saved_settings.change(it => it.style = style) }
+
+pub fn set_precision(precision: Precision) {
+  @saved_settings.change(it => it.precision = precision)
+}
