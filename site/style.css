@@ -101,8 +101,9 @@ body { background: var(--paper) }
   text-align: center;
 }
 
-.mark .shown {
-  display: inline-block;
+.mark .shown { display: inline-block }
+
+.shown {
   padding-inline: 0.25em;
   border-radius: 0.25em;
   color: var(--ink);
@@ -110,6 +111,40 @@ body { background: var(--paper) }
   text-decoration: var(--line);
   text-decoration-thickness: 1.5px;
   text-underline-offset: 0.2em;
+}
+
+button.mark { padding: 0; border-radius: 0.25em; font: inherit; line-height: 1.3; white-space: inherit }
+button.mark:hover { background: none }
+button.mark:hover .shown { box-shadow: 0 0 0 1px var(--ink) }
+button.mark[aria-current="true"] .shown { box-shadow: 0 0 0 2px var(--ink) }
+
+.excerpt { font-family: var(--font-prose); font-size: 1rem; overflow-wrap: anywhere }
+.excerpt .shown { text-decoration: none }
+
+/* A row that previews a choice in the sentence, and makes it when it's pressed. */
+.options { display: grid; gap: 0.15rem }
+.options h3 { margin-bottom: 0.15rem; font: 600 0.8rem var(--font-sans); letter-spacing: 0; color: var(--muted-foreground) }
+
+.option {
+  display: grid;
+  grid-template-columns: var(--label-width, 5rem) minmax(0, 1fr);
+  align-items: baseline;
+  gap: 0.5rem;
+  padding: 0.3rem 0.5rem;
+  border: 1px solid transparent;
+  border-radius: 0.4rem;
+  text-align: start;
+  white-space: normal;
+}
+
+.option:hover { background: var(--muted) }
+.option[aria-pressed="true"] { border-color: var(--input); background: var(--muted) }
+.option .label { font-size: 0.8rem; font-weight: 600 }
+
+.proofs { display: grid; grid-template-columns: minmax(0, 1fr); align-items: start; gap: 1rem }
+
+@media (min-width: 60rem) {
+  .proofs:has(aside) { grid-template-columns: minmax(0, 1fr) 25rem }
 }
 
 .mark del {

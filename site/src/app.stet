@@ -1,5 +1,6 @@
 import icons { Icon }
 import widgets/tooltips
+import ./inspector { Inspector }
 import ./listings { Listings }
 import ./overview { FormatChoices, Progress, Totals }
 
@@ -19,7 +20,7 @@ view Page() {
     </section>
     <div class="row summary"><Totals/><FormatChoices/></div>
     <Progress/>
-    <div class="sheet"><Listings/></div>
+    <div class="proofs"><div class="sheet"><Listings/></div><Inspector/></div>
   </main>
   <tooltips.Tooltips/>
 }

@@ -2,7 +2,8 @@
 import storage
 import ./rules/catalog { Catalog, Settings }
 import ./rules/figures { Precision }
-import ./rules/reviews { Review }
+import ./rules/marks { Mark }
+import ./rules/reviews { Review, tone_of }
 import ./rules/styles { Style }
 
 // The page is drawn again after this many reviews, so that it stays alive during a long run.
@@ -55,3 +56,28 @@ pub fn set_style(style: Style) { @saved_settings.change(it => it.style = style) 
 pub fn set_precision(precision: Precision) {
   @saved_settings.change(it => it.precision = precision)
 }
+
+// A mark, by its product and its position in that description.
+pub data Spot { id: Int, index: Int }
+
+pub var picked: Spot? = none
+
+// Until a mark is picked, the panel shows the first limit, or else the first mark of any kind.
+pub live inspected = if @picked is some(spot)
+    and review_of(spot.id)?.marks.get(spot.index) is not none {
+  spot
+} else {
+  first_spot(mark => tone_of(mark) == :limit) else first_spot(_ => true)
+}
+
+fn first_spot(is_wanted: fn(Mark) -> Bool) -> Spot? {
+  for review in @reviews {
+    if review.marks.find_where(is_wanted) is some(index) {
+      return Spot { id: review.product.id, index }
+    }
+  }
+
+  none
+}
+
+pub fn pick(spot: Spot?) { @picked = spot }

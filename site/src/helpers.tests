@@ -1,6 +1,7 @@
 import test_tabs { BrowserTab, css }
 
-// The tests write the space before a unit as a plain one.
-pub fn read(tab: BrowserTab, selector: Str) -> List<Text> {
-  tab.texts(css(selector)).map(text => text.replace("\u{a0}", " "))
-}
+// Every kind of space comes back as a plain one.
+pub fn read(tab: BrowserTab, selector: Str) -> List<Text> { tab.texts(css(selector)) }
+
+// Presses the mark in the table that shows these words.
+pub fn pick(tab: BrowserTab, shown: Str) { tab.click(css(".listings .shown", text: shown)) }

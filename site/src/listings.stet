@@ -2,7 +2,7 @@
 import fields
 import extra/data_table
 import ./desk
-import ./prose { Prose }
+import ./prose { PickableProse }
 import ./rules/reviews { Review }
 
 // `original` and `description` are here to be searched. The cell draws them both from the review.
@@ -63,7 +63,9 @@ pub view Listings() {
         "reference" => <div>
           <strong>{row.reference}</strong><small class="muted">{row.category}</small>
         </div>
-        "description" => if desk.review_of(row.id) is some(review) { <Prose review={review}/> }
+        "description" => if desk.review_of(row.id) is some(review) {
+          <PickableProse review={review}/>
+        }
         else => <span
           class="status"
           class.warning={row.status == "Waiting"}

@@ -57,3 +57,25 @@ pub fn Review.count(self, tone: Tone) -> Int { @marks.count(mark => tone_of(mark
 pub fn total(reviews: [Frozen<Review>], tone: Tone) -> Int {
   reviews.sum(review => review.count(tone))
 }
+
+// A few of the rewritten words on each side of a mark.
+pub data Excerpt { before: Text, after: Text }
+
+pub fn Review.excerpt(self, index: Int, reach: Int) -> Excerpt {
+  start = @marks[..index].sum(mark => mark.shown.size - mark.written.size)
+    + @marks[index].finding.span.start
+  before = @text[..start].replace("\n", " ")
+  after = @text[start + @marks[index].shown.size..].replace("\n", " ")
+
+  // A word that's cut in two is dropped.
+  near_before = before.last_bytes(reach)
+  near_after = after.first_bytes(reach)
+  Excerpt {
+    before: if near_before == before {
+      before
+    } else {
+      "…{near_before.cut(' ').1 else near_before}"
+    },
+    after: if near_after == after { after } else { "{near_after.cut_last(' ').0}…" },
+  }
+}

@@ -31,3 +31,13 @@ test "a review is out of date when anything that it was made from changes, and o
   rules.answers[review.marks[1].finding.key] = Answer { is_fluid: true }
   expect not review.is_current(product(jar), rules)
 }
+
+test "an excerpt has whole words, and its other amounts are converted" {
+  review =
+    Review(product("A tall 4 in jar with a lid,\nholding 12 oz of 2 in pickles in brine"), Rules {})
+  expect review.excerpt(1, 100).before == "A tall 4 in jar with a lid, holding "
+  review_of_dates =
+    Review(product("Some 4 inch dates, 12 oz net, in 2 inch boxes of card"), Rules {})
+  expect review_of_dates.excerpt(1, 20)
+    == Excerpt { before: "…10.2\u{a0}cm dates, ", after: " net, in 5.1\u{a0}cm…" }
+}

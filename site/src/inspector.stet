@@ -1,0 +1,87 @@
+// The panel that explains the selected mark, and previews it in each format.
+import icons { Icon }
+import ./desk
+import ./prose { InSentence }
+import ./ruler { Ruler }
+import ./rules/figures { Precision }
+import ./rules/marks { Format }
+import ./rules/reviews { Review, tone_of }
+import ./rules/rewriting { Rules }
+import ./rules/styles { Style }
+import ./wording { reason_for, title_of }
+
+// A long list of sizes would push everything else out of the panel.
+const most_rulers = 3
+
+pub view Inspector() {
+  spot = desk.inspected else return
+  review = desk.review_of(spot.id) else return
+  mark = review.marks.get(spot.index) else return
+  answer = desk.rules.answer_for(mark.finding.key)
+
+  // Until something is picked, a narrow screen has no room for the panel.
+  <aside
+    id="inspector"
+    class="inspector tone-{tone_of(mark).name}"
+    class.is-picked={desk.picked is not none}
+    aria-label="Selected amount"
+    tabindex="-1"
+  >
+    <header>
+      <div>
+        <p class="verdict">{title_of(mark, answer)}</p>
+        <h2>
+          {mark.written}
+          if mark.verdict is :convert(_) { " → " <span class="result">{mark.shown.trim()}</span> }
+        </h2>
+      </div>
+      <button class="ghost icon close" aria-label="Close" on.click={desk.pick(none)}>
+        <Icon name={icons.x}/>
+      </button>
+    </header>
+    <p class="reason">{reason_for(mark, answer)}</p>
+    for at, figure in mark.figures[..min(mark.figures.size, most_rulers)] key at {
+      <Ruler figure={figure} style={desk.settings.style}/>
+    }
+    if mark.verdict is :convert(_) { <Previews review={review} index={spot.index}/> }
+  </aside>
+}
+
+view Previews(review: Review, index: Int) {
+  format = desk.rules.format
+
+  <section class="options precisions">
+    <h3>"Rounding, for every description"</h3>
+    for precision in Precision.all {
+      <button
+        class="plain option"
+        aria-pressed={precision == format.precision}
+        on.click={desk.set_precision(precision)}
+      >
+        <span class="label">{precision.label}</span>
+        <Preview review={review} index={index} format={Format { ..format, precision }}/>
+      </button>
+    }
+  </section>
+  <section class="options styles">
+    <h3>"Number style"</h3>
+    for style in Style.all {
+      <button
+        class="plain option"
+        aria-pressed={style == format.style}
+        on.click={desk.set_style(style)}
+      >
+        <span class="label">{style.places.cut(',').0}</span>
+        <Preview review={review} index={index} format={Format { ..format, style }}/>
+      </button>
+    }
+  </section>
+}
+
+view Preview(review: Review, index: Int, format: Format) {
+  live preview = Review(review.product, Rules { ..desk.rules, format })
+
+  if @preview.marks.get(index) is some(mark) {
+    <InSentence excerpt={@preview.excerpt(index, 14)} mark={mark}/>
+  }
+}

@@ -1,0 +1,62 @@
+import test_tabs { css, open_tab }
+import ./helpers { pick, read }
+
+with test_tabs
+
+test "the panel starts on the first limit, and says why it's one" {
+  tab = open_tab("/")
+  expect read(tab, "aside .verdict, aside h2, aside .reason") == [
+    "Maximum",
+    "220 lb → 99.7 kg",
+    "The seller says “holds” and “up to”. A maximum only rounds down.",
+  ]
+}
+
+test "a ruler shows the exact value, and shades the side that's unsafe" {
+  tab = open_tab("/")
+  expect read(tab, ".ruler text")
+    == ["too high", "99.5", "99.6", "99.7", "99.8", "99.9", "Unrounded: 99.790321 kg"]
+
+  // The figure is at 160, and a step is 68 wide, so 0.903 of a step above it is 221.4.
+  expect tab.attribute(css(".ruler .unsafe"), "x")?.starts_with("221.4") == true
+
+  pick(tab, "92 cm")
+  expect read(tab, ".ruler text")
+    == ["too low", "90", "91", "92", "93", "94", "Unrounded: 91.44 cm"]
+  expect tab.attribute(css(".ruler .unsafe"), "width")?.starts_with("121.9") == true
+
+  pick(tab, "2.2 m")
+  expect tab.count(css(".ruler")) == 1 and tab.count(css(".ruler .unsafe")) == 0
+}
+
+test "each rounding and number style is previewed in the sentence, and a press chooses it" {
+  tab = open_tab("/")
+  pick(tab, "1,587 kg")
+  expect read(tab, ".precisions .shown") == ["1,580 kg", "1,587 kg", "1,587 kg"]
+  expect read(tab, ".styles .shown") == ["1,587 kg", "1.587 kg", "1 587 kg", "1’587 kg"]
+  expect read(tab, ".precisions .excerpt")[0] == "Tows 1,580 kg at up to…"
+
+  tab.click(css(".precisions .option:nth-of-type(1)"))
+  tab.click(css(".styles .option:nth-of-type(2)"))
+  expect read(tab, "aside h2") == ["3,500 lb → 1.580 kg"]
+  expect tab.value("Number style") == "german"
+}
+
+test "a kept amount says why it's kept" {
+  tab = open_tab("/")
+  pick(tab, `65"`)
+  expect read(tab, "aside .verdict, aside h2") == ["Screen size", `65"`]
+  pick(tab, "PH-48IN")
+  expect read(tab, "aside .verdict") == ["Model number"]
+  expect tab.count(css(".precisions")) == 0
+}
+
+test "on a phone the panel waits for a pick, and can be closed" {
+  tab = open_tab("/")
+  tab.resize(390, 800)
+  expect not tab.is_visible(css("aside")) and not tab.overflows_horizontally(css("html"))
+  pick(tab, "99.7 kg")
+  expect tab.is_visible(css("aside"))
+  tab.click("Close")
+  expect not tab.is_visible(css("aside"))
+}

@@ -1,0 +1,98 @@
+// What the page says about each mark.
+import ./rules/figures { Role }
+import ./rules/marks { Mark }
+import ./rules/verdicts { Answer, Choice, Lock, Question }
+
+pub fn title_of(mark: Mark, answer: Answer) -> Text {
+  match mark.verdict {
+    :convert(plan) if is_precaution(mark, plan.role, answer) => "Possible load"
+    :convert(plan) => role_label(plan.role)
+    :locked(:trade_size) => mark.finding.sighting?.trade.label else "Trade size"
+    :locked(lock) => lock_label(lock)
+    :spared => "Kept by you"
+    :held(question) => question_title(question)
+  }
+}
+
+fn is_precaution(mark: Mark, role: Role, answer: Answer) -> Bool {
+  role == :maximum and answer.role is none and mark.finding.facts.limit == :unstated
+}
+
+pub table role_label(role: Role) -> Str {
+  :measurement => "Measurement"
+  :maximum     => "Maximum"
+  :minimum     => "Minimum"
+  :window      => "Safe range"
+}
+
+table lock_label(lock: Lock) -> Str {
+  :model_number   => "Model number"
+  :thread         => "Thread size"
+  :phrase         => "Protected name"
+  :trade_size     => "Trade size"
+  :already_metric => "Already has metric"
+}
+
+pub table question_title(question: Question) -> Str {
+  :unreadable => "No clear number"
+  :trade_size => "Trade size or measurement?"
+  :no_unit    => "Is this a measurement?"
+  :count      => "Is the first number a count?"
+  :ounces     => "Ounces of weight or of volume?"
+  :limit      => "Which kind of limit?"
+  :unsteady   => "Not safe to rewrite"
+}
+
+pub fn reason_for(mark: Mark, answer: Answer) -> Text {
+  cues = mark.finding.cues.map(cue => "“{cue}”").join(" and ")
+  match mark.verdict {
+    :convert(plan) if is_precaution(mark, plan.role, answer) =>
+      "Nothing says what this weight is. It may be a load, so it only rounds down."
+    :convert(plan) if answer.role is not none => "You chose this reading. {rounding_of(plan.role)}"
+    :convert(plan) if plan.role == :measurement => rounding_of(plan.role)
+    :convert(plan) => "The seller says {cues}. {rounding_of(plan.role)}"
+    :locked(lock) => lock_reason(lock, mark.finding.sighting?.noun else "")
+    :spared => "You chose to keep this as the seller wrote it."
+    :held(question) => question_reason(question, cues, mark.finding.sighting?.noun else "")
+  }
+}
+
+table rounding_of(role: Role) -> Str {
+  :measurement => "It rounds to the nearest figure."
+  :maximum     => "A maximum only rounds down."
+  :minimum     => "A minimum only rounds up."
+  :window      => "Both ends of a safe range round inward."
+}
+
+fn lock_reason(lock: Lock, noun: Str) -> Text {
+  match lock {
+    :model_number => "This identifies the product, so it stays exactly as it's written."
+    :thread => "A thread has no metric equal, so it stays exactly as it's written."
+    :phrase => "It's part of one of your protected names, so it stays exactly as it's written."
+    :trade_size => "Beside “{noun}”, this is the size that shoppers search for, so it stays."
+    :already_metric => "The seller gave a metric amount beside it. That one hasn't been checked."
+  }
+}
+
+fn question_reason(question: Question, cues: Str, noun: Str) -> Text {
+  match question {
+    :unreadable =>
+      "The number is missing, or could be read in two ways. Edit the description, or keep it."
+    :trade_size => "Beside “{noun}”, this may be a size that shoppers know by name."
+    :no_unit => "What follows the number may be a unit, or just a word or a mark."
+    :count => "It may say how many there are, and not how large."
+    :ounces => "Neither the words nor the category say which."
+    :limit => "The seller says {cues}, so it isn't clear which way is safe to round."
+    :unsteady => "A second run would change this description again. Please reword it."
+  }
+}
+
+pub table choice_label(choice: Choice) -> Str {
+  :keep        => "Keep as written"
+  :measurement => "A measurement"
+  :count       => "A count"
+  :no_count    => "Not a count"
+  :weight      => "Weight"
+  :fluid       => "Volume"
+  :role(role)  => role_label(role)
+}
