@@ -139,6 +139,9 @@ button.mark[aria-current="true"] .shown { box-shadow: 0 0 0 2px var(--ink) }
 
 .option:hover { background: var(--muted) }
 .option[aria-pressed="true"] { border-color: var(--input); background: var(--muted) }
+.answers { --label-width: 7rem; gap: 0.35rem }
+.answers .option { padding-block: 0.45rem; border-color: var(--input) }
+.corrections:empty { display: none }
 .option .label { font-size: 0.8rem; font-weight: 600 }
 
 .proofs { display: grid; grid-template-columns: minmax(0, 1fr); align-items: start; gap: 1rem }
@@ -169,3 +172,5 @@ button.mark[aria-current="true"] .shown { box-shadow: 0 0 0 2px var(--ink) }
 .listings .product-cell { width: 9.5rem }
 .listings .product-cell small { display: block }
 .listings .status-cell { width: 6.5rem }
+
+.panel { display: grid; grid-template-columns: minmax(0, 1fr); gap: 0.75rem; padding: 0 }

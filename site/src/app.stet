@@ -1,8 +1,20 @@
 import icons { Icon }
+import widgets/tabs
+import widgets/toasts
 import widgets/tooltips
+import ./desk
 import ./inspector { Inspector }
 import ./listings { Listings }
 import ./overview { FormatChoices, Progress, Totals }
+import ./questions { Questions }
+import ./rules/reviews { total }
+
+table Section  | label: Str {
+  descriptions | "Descriptions"
+  questions    | "Questions"
+}
+
+var section = Section.descriptions
 
 view Page() {
   <header class="masthead">
@@ -20,7 +32,36 @@ view Page() {
     </section>
     <div class="row summary"><Totals/><FormatChoices/></div>
     <Progress/>
-    <div class="proofs"><div class="sheet"><Listings/></div><Inspector/></div>
+    <div class="proofs">
+      <div class="sheet"><Sections/></div>
+      if @section == :descriptions { <Inspector/> }
+    </div>
   </main>
+  <toasts.ToastList/>
   <tooltips.Tooltips/>
+}
+
+view Sections() {
+  live held = total(desk.reviews, :held)
+
+  <tabs.Tabs
+    id="sections"
+    aria-label="Sections"
+    items={Section.all}
+    selected={@section}
+    on.select={@section = value}
+  >
+    view label(item) {
+      {item.label}
+      if item == :questions and @held > 0 {
+        <span class="badge warning">{@held.with_commas()}</span>
+      }
+    }
+  </tabs.Tabs>
+  <tabs.Panel id="sections" class="panel">
+    match @section {
+      :descriptions => <Listings/>
+      :questions => <Questions/>
+    }
+  </tabs.Panel>
 }

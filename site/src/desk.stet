@@ -1,10 +1,12 @@
 // The page's state: what's saved, and the reviews that are worked out from it.
 import storage
+import widgets/toasts
 import ./rules/catalog { Catalog, Settings }
 import ./rules/figures { Precision }
 import ./rules/marks { Mark }
 import ./rules/reviews { Review, tone_of }
 import ./rules/styles { Style }
+import ./rules/verdicts { Answer, Choice }
 
 // The page is drawn again after this many reviews, so that it stays alive during a long run.
 const batch_size = 250
@@ -55,6 +57,30 @@ pub fn set_style(style: Style) { @saved_settings.change(it => it.style = style) 
 
 pub fn set_precision(precision: Precision) {
   @saved_settings.change(it => it.precision = precision)
+}
+
+pub fn choose(keys: [Text], choice: Choice) {
+  @saved_settings.change(it => {
+    for key in keys {
+      it.answers[key] = (it.answers.get(key) else Answer {}).after(choice)
+    }
+  })
+}
+
+pub fn forget(key: Str) {
+  @saved_settings.change(it => _ = it.answers.swap_remove(key))
+}
+
+pub action choose_all(keys: List<Text>, choice: Choice) {
+  overlap if running
+
+  earlier = keys.map(key => (key, @rules.answer_for(key)))
+  choose(keys, choice)
+  if await toasts.show_with_button("Answered {keys.size.with_noun("question")}.", "Undo") {
+    @saved_settings.change(it => {
+      for (key, answer) in earlier { it.answers[key] = answer }
+    })
+  }
 }
 
 // A mark, by its product and its position in that description.

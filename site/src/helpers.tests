@@ -5,3 +5,8 @@ pub fn read(tab: BrowserTab, selector: Str) -> List<Text> { tab.texts(css(select
 
 // Presses the mark in the table that shows these words.
 pub fn pick(tab: BrowserTab, shown: Str) { tab.click(css(".listings .shown", text: shown)) }
+
+// The sections are counted from 1, since a tab's label may have a number in it.
+pub fn open_section(tab: BrowserTab, position: Int) {
+  tab.click(css("[role=tab]:nth-of-type({position})"))
+}

@@ -1,5 +1,6 @@
 // The panel that explains the selected mark, and previews it in each format.
 import icons { Icon }
+import ./answers { Choices, Corrections }
 import ./desk
 import ./prose { InSentence }
 import ./ruler { Ruler }
@@ -26,6 +27,9 @@ pub view Inspector() {
     class.is-picked={desk.picked is not none}
     aria-label="Selected amount"
     tabindex="-1"
+    // The panel mustn't move on to another limit while this one is being corrected.
+    on.pointerdown={desk.pick(spot)}
+    on.keydown={desk.pick(spot)}
   >
     <header>
       <div>
@@ -43,6 +47,10 @@ pub view Inspector() {
     for at, figure in mark.figures[..min(mark.figures.size, most_rulers)] key at {
       <Ruler figure={figure} style={desk.settings.style}/>
     }
+    if mark.verdict is :held(question) {
+      <Choices review={review} index={spot.index} question={question} reach={14}/>
+    }
+    <Corrections mark={mark}/>
     if mark.verdict is :convert(_) { <Previews review={review} index={spot.index}/> }
   </aside>
 }

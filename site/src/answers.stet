@@ -1,0 +1,67 @@
+// The buttons with which the editor answers a question, or corrects a reading.
+import ./desk
+import ./prose { InSentence }
+import ./rules/figures { Role }
+import ./rules/marks { Mark }
+import ./rules/reviews { Review }
+import ./rules/verdicts { Answer, Choice, Question, choices_for }
+import ./wording { choice_label, role_label }
+
+// Each choice shows the sentence that it would give. `reach` is how much of that sentence fits.
+pub view Choices(review: Review, index: Int, question: Question, reach: Int, on.answer) {
+  mark = review.marks.get(index) else return
+  answer = desk.rules.answer_for(mark.finding.key)
+
+  <div class="options answers">
+    for choice in choices_for(question) + [Choice.keep] key choice_label(choice) {
+      outcome = Mark(
+        review.product.listing.description,
+        mark.finding,
+        answer.after(choice),
+        desk.rules.format,
+      )
+      <button
+        class="plain option"
+        on.click={
+          // The second half of a double click would land on the next question.
+          if event.click_count > 1 { return }
+          desk.choose([mark.finding.key], choice)
+          on.answer()
+        }
+      >
+        <span class="label">{choice_label(choice)}</span>
+        if outcome.verdict is :held(_) {
+          <span class="muted">"Leads to another question"</span>
+        } else {
+          <InSentence excerpt={review.excerpt(index, reach)} mark={outcome}/>
+        }
+      </button>
+    }
+  </div>
+}
+
+// Lets the editor read a converted amount in another way, or take back what they've said.
+pub view Corrections(mark: Mark) {
+  key = mark.finding.key
+  roles = Role.all.filter(role => role != :window or mark.finding.form == :range)
+
+  <div class="row corrections">
+    if mark.verdict is :convert(plan) {
+      <div class="segmented" role="group" aria-label="Read it as">
+        for role in roles {
+          <button
+            class="small"
+            aria-pressed={role == plan.role}
+            on.click={if role != plan.role { desk.choose([key], :role(role)) }}
+          >
+            {role_label(role)}
+          </button>
+        }
+      </div>
+      <button class="small link" on.click={desk.choose([key], :keep)}>"Keep as written"</button>
+    }
+    if desk.rules.answer_for(key) != Answer {} and mark.verdict is not :locked(_) {
+      <button class="small link" on.click={desk.forget(key)}>"Forget my answer"</button>
+    }
+  </div>
+}

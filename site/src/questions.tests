@@ -1,0 +1,85 @@
+import test_tabs { BrowserTab, css, open_tab }
+import ./helpers { open_section, pick, read }
+
+with test_tabs
+
+fn open_questions() -> BrowserTab {
+  tab = open_tab("/")
+  open_section(tab, 2)
+  tab
+}
+
+// Presses a choice on the card that's in this place, counting from 1.
+fn answer(tab: BrowserTab, card: Int, label: Str) {
+  tab.click(css(".case:nth-of-type({card}) .label", text: label))
+}
+
+test "each held amount is asked about, and each choice shows its sentence" {
+  tab = open_questions()
+  expect read(tab, ".case h2") == [
+    "Ounces of weight or of volume?",
+    "Is the first number a count?",
+    "Which kind of limit?",
+    "Ounces of weight or of volume?",
+  ]
+  expect read(tab, ".case:nth-of-type(1) .option .shown") == ["340 g", "355 ml", "12 oz"]
+  expect read(tab, ".case:nth-of-type(3) .option .shown")
+    == ["113 kg", "113.4 kg", "113.4 kg", "250 lb"]
+}
+
+test "an answered question stays in its place, and can be asked again" {
+  tab = open_questions()
+  answer(tab, 1, "Volume")
+  expect read(tab, ".case .sentence")[0] == "Raw honey in a 355 ml jar. Store at 10-21 °C."
+  expect read(tab, ".totals strong") == ["12", "10", "6", "3"]
+  tab.click("Ask again")
+  expect read(tab, ".totals strong") == ["11", "10", "6", "4"]
+}
+
+test "one answer can lead to another question, which a double click doesn't answer" {
+  tab = open_questions()
+  tab.double_click(css(".label", text: "A count"))
+  expect read(tab, ".case h2")[1] == "Ounces of weight or of volume?"
+  answer(tab, 2, "Volume")
+  expect read(tab, ".case .sentence .shown")[1] == "6-325 ml"
+}
+
+test "a category's ounces can be answered together, and that can be undone" {
+  tab = open_questions()
+  tab.click("All in Grocery are weights")
+  expect read(tab, ".case .sentence .shown") == ["6-11 oz", "250 lb"]
+  tab.click("Undo")
+  expect read(tab, ".case .sentence .shown") == ["12 oz", "6-11 oz", "250 lb", "17 oz"]
+}
+
+test "answers outlast a reload, and reach another tab" {
+  tab = open_questions()
+  other = open_tab("/")
+  answer(tab, 1, "Weight")
+  pick(other, "250 lb")
+  other.click(css("aside .label", text: "Maximum"))
+  answer(tab, 2, "Keep as written")
+  answer(tab, 3, "Keep as written")
+  tab.reload()
+  expect read(other, ".totals strong") == ["12", "11", "8", "0"]
+  expect read(tab, ".totals strong") == ["12", "11", "8", "0"]
+  open_section(tab, 2)
+  expect tab.is_visible("Nothing is waiting")
+}
+
+test "a reading can be corrected in the panel, which stays on that amount" {
+  tab = open_tab("/")
+  tab.click("Measurement")
+  expect read(tab, "aside h2") == ["220 lb → 100 kg"]
+  tab.click("Keep as written")
+  expect read(tab, "aside .verdict, aside h2") == ["Kept by you", "220 lb"]
+  tab.click("Forget my answer")
+  expect read(tab, "aside h2") == ["220 lb → 99.7 kg"]
+}
+
+test "a model number offers nothing to correct" {
+  tab = open_tab("/")
+  expect tab.count(css(".corrections button")) == 4
+  pick(tab, "PH-48IN")
+  expect tab.count(css(".corrections button")) == 0
+}

@@ -1,0 +1,28 @@
+import ./catalog { Product }
+import ./rewriting { Rules }
+import ./sheets { Listing }
+
+fn reviews_of(listings: [(Str, Str)]) -> List<Frozen<Review>> {
+  List.filled_by(listings.size, at => {
+    (category, description) = listings[at]
+    Frozen.of(Review(Product { id: at + 1, listing: Listing { category, description } }, Rules {}))
+  })
+}
+
+fn shop() -> List<Frozen<Review>> {
+  reviews_of([
+    ("Food", "A 12 oz jar, 4 in tall."),
+    ("Paint", "A 12 oz jar, 4 in tall."),
+    ("Food", "Red! A 12 oz jar, 4 in tall."),
+    ("Food", "It's 5 in wide. A 9 oz tin. Not over 5 lb."),
+  ])
+}
+
+test "a sentence that's repeated in one category is asked about once" {
+  expect list_cases(shop(), Set()).map(it => (it.id, it.index, it.copies))
+    == [(1, 0, 2), (2, 0, 1), (4, 1, 1), (4, 2, 1)]
+}
+
+test "a batch has only the unclear ounces of its category" {
+  expect list_batches(shop()).map(it => (it.category, it.keys.size)) == [("Food", 3)]
+}
