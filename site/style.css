@@ -35,7 +35,6 @@ body { background: var(--paper) }
   gap: 0.5rem;
   padding: 0.7rem var(--gutter) 1.35rem;
   color: var(--tape-ink);
-  color-scheme: light;
   background:
     linear-gradient(90deg, currentColor 1px, transparent 0) 0 100% / 80px 14px repeat-x,
     linear-gradient(90deg, currentColor 1px, transparent 0) 0 100% / 40px 10px repeat-x,
@@ -50,6 +49,10 @@ body { background: var(--paper) }
   margin-inline-end: auto;
   font: 700 1.25rem var(--font-heading);
 }
+
+.on-tape { border: 1px solid var(--tape-ink); color: #fff; background: var(--tape-ink) }
+.on-tape:hover { background: #4a3d0e }
+.on-tape:focus-visible { outline-color: var(--tape-ink) }
 
 .desk {
   display: grid;
@@ -174,3 +177,11 @@ button.mark[aria-current="true"] .shown { box-shadow: 0 0 0 2px var(--ink) }
 .listings .status-cell { width: 6.5rem }
 
 .panel { display: grid; grid-template-columns: minmax(0, 1fr); gap: 0.75rem; padding: 0 }
+
+dialog.roomy { width: min(46rem, 100vw - 2rem); max-width: none }
+dialog.roomy form { max-width: none }
+dialog.roomy textarea { min-height: 7rem; max-height: 12rem }
+.paste-zone { display: grid; gap: 0.35rem }
+.paste-options { align-items: end }
+.paste-options label { flex: 1 1 12rem }
+.preview { padding: 0.5rem 0.9rem; border-radius: 0.5rem; background: var(--paper) }

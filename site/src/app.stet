@@ -2,6 +2,7 @@ import icons { Icon }
 import widgets/tabs
 import widgets/toasts
 import widgets/tooltips
+import ./adding { AddDialog }
 import ./desk
 import ./inspector { Inspector }
 import ./listings { Listings }
@@ -15,10 +16,14 @@ table Section  | label: Str {
 }
 
 var section = Section.descriptions
+var is_adding = false
 
 view Page() {
   <header class="masthead">
     <span class="name"><Icon name={icons.ruler}/>"Rewritten in Place"</span>
+    <button class="on-tape" on.click={@is_adding = true}>
+      <Icon name={icons.clipboard_paste}/>"Paste yours"
+    </button>
   </header>
   <main class="desk">
     <section class="welcome">
@@ -37,6 +42,12 @@ view Page() {
       if @section == :descriptions { <Inspector/> }
     </div>
   </main>
+  if @is_adding {
+    <AddDialog
+      on.close={@is_adding = false}
+      on.add={(@is_adding, @section) = (false, :descriptions)}
+    />
+  }
   <toasts.ToastList/>
   <tooltips.Tooltips/>
 }

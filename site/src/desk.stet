@@ -5,6 +5,7 @@ import ./rules/catalog { Catalog, Settings }
 import ./rules/figures { Precision }
 import ./rules/marks { Mark }
 import ./rules/reviews { Review, tone_of }
+import ./rules/sheets { Listing }
 import ./rules/styles { Style }
 import ./rules/verdicts { Answer, Choice }
 
@@ -51,6 +52,11 @@ task keep_reviews_current {
 pub fn review_of(id: Int) -> Frozen<Review>? {
   review = try @reviews.get(@reviews.partition_point(it => it.product.id < id))
   if review.product.id == id { review } else { none }
+}
+
+pub fn add(listings: [Listing]) {
+  @saved_catalog.change(it => it.add(listings))
+  toasts.show("Added {listings.size.with_noun("description")}.", kind: :success)
 }
 
 pub fn set_style(style: Style) { @saved_settings.change(it => it.style = style) }

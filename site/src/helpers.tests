@@ -10,3 +10,10 @@ pub fn pick(tab: BrowserTab, shown: Str) { tab.click(css(".listings .shown", tex
 pub fn open_section(tab: BrowserTab, position: Int) {
   tab.click(css("[role=tab]:nth-of-type({position})"))
 }
+
+// Replaces the samples with these rows, each of which is like "Category | Description".
+pub fn paste_rows(tab: BrowserTab, rows: [Text]) {
+  tab.click("Paste yours")
+  tab.paste(css("dialog textarea"), rows.join("\n"))
+  tab.click("Add {rows.size.with_noun("description")}")
+}
