@@ -7,7 +7,7 @@ import ./prose { Prose }
 import ./rules/catalog { Product }
 import ./rules/departments { department_of }
 import ./rules/reviews { Review }
-import ./rules/sheets { Listing, Sheet, Split, read_sheet }
+import ./rules/sheets { Listing, Problem, Sheet, Split, most_characters, read_sheet }
 
 const previewed = 3
 
@@ -17,13 +17,20 @@ var category = ""
 var split = Split.lines
 var notice = ""
 
-type Outcome = read(Sheet) | broken(line: Int)
+type Outcome = read(Sheet) | refused(Problem)
 
 live outcome = try_reading(@pasted, @split, @category)
 
 fn try_reading(text: Str, by: Split, usual_category: Str) -> Outcome {
-  sheet = read_sheet(text, by, usual_category) catch error { return :broken(error.line) }
+  sheet = read_sheet(text, by, usual_category) catch problem { return :refused(problem) }
   :read(sheet)
+}
+
+fn explain(problem: Problem) -> Text {
+  match problem {
+    :broken_csv(line) => "The CSV can't be read at line {line}. A quote may be missing."
+    :too_long(position) => "Description {position} has over {most_characters.with_commas()} characters. Is it really several?"
+  }
 }
 
 action open_file(file: File) {
@@ -74,9 +81,7 @@ pub view AddDialog(on.close, on.add) {
       if not @notice.is_empty() { <p class="alert danger" role="alert">{@notice}</p> }
       match @outcome {
         :read(sheet) => <SheetPreview sheet={sheet}/>
-        :broken(line) => <p class="alert danger" role="alert">
-          "The CSV can't be read at line {line}. A quote may be missing."
-        </p>
+        :refused(problem) => <p class="alert danger" role="alert">{explain(problem)}</p>
       }
       <footer>
         <button type="button" on.click={on.close()}>"Cancel"</button>

@@ -75,3 +75,11 @@ test "a long catalog is rewritten in batches, and a change midway reaches all of
   wait(1s)
   expect tab.is_visible("1–25 of 600")
 }
+
+test "a catalog that's pasted as one paragraph is refused" {
+  tab = open_dialog()
+  tab.type(css("dialog select"), "paragraphs")
+  tab.paste(css("dialog textarea"), "A 10 ft rope\n".repeat(2000))
+  expect read(tab, "dialog .alert")
+    == ["Description 1 has over 20,000 characters. Is it really several?"]
+}

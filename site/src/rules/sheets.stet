@@ -8,13 +8,20 @@ pub data Listing { reference: Text = "", category: Text = "", description: Text 
 
 pub Listing is Json
 
+// The work on one sentence grows faster than its length, so a whole catalog that's pasted as one
+// description by mistake would stall the page.
+pub const most_characters = 20_000
+
+pub fn Listing.is_too_long(self) -> Bool { @description.char_count() > most_characters }
+
 // Where plain text is cut into descriptions.
 pub type Split = lines | paragraphs
 
 // `unused_columns` counts the columns that were pasted but won't be in the export.
 pub data Sheet { listings: List<Listing> = [], is_table: Bool = false, unused_columns: Int = 0 }
 
-pub data BrokenCsv { line: Int }
+// `position` counts descriptions from 1.
+pub type Problem = broken_csv(line: Int) | too_long(position: Int)
 
 // The positions of a table's columns.
 data Layout { reference: Int?, category: Int?, description: Int }
@@ -27,6 +34,10 @@ pub fn read_sheet(pasted: Str, split: Split, usual_category: Str) -> Sheet {
   text = pasted.trim_prefix("\u{feff}")
   var sheet = if table_in(text) is some(rows) { read_table(rows) } else { read_plain(text, split) }
   sheet.listings.retain(listing => not listing.description.is_blank())
+  if sheet.listings.find_where(listing => listing.is_too_long()) is some(at) {
+    fail Problem.too_long(at + 1)
+  }
+
   for edit listing in sheet.listings {
     if listing.category.is_empty() { listing.category = usual_category.trim() }
   }
@@ -45,7 +56,7 @@ fn table_in(text: Str) -> List<List<Text>>? {
 
     // An inch mark is a bare quote to a CSV reader.
     repaired = csv.repair(text, separator, csv.Leniency { quotes: :allow_bare })
-    rows = csv.rows(repaired, separator) catch error { fail BrokenCsv { line: error.line } }
+    rows = csv.rows(repaired, separator) catch error { fail Problem.broken_csv(error.line) }
 
     return rows.map(row => row.map(cell => csv.unescape_formula(cell)))
   }

@@ -44,3 +44,9 @@ test "what's exported reads back as it was" (descriptions: List<Text>) {
   expect read_sheet(write_csv(finished), :lines, "") == expected
   expect read_sheet(write_for_clipboard(finished), :lines, "") == expected
 }
+
+test "a description that's too long is refused" {
+  longest = "é".repeat(20_000)
+  expect read("A ball\n{longest}").size == 2
+  expect read("A ball\n{longest}s") fails Problem.too_long(2)
+}
