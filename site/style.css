@@ -174,7 +174,8 @@ button.mark[aria-current="true"] .shown { box-shadow: 0 0 0 2px var(--ink) }
 .listings td { white-space: normal; vertical-align: middle }
 .listings .product-cell { width: 9.5rem }
 .listings .product-cell small { display: block }
-.listings .status-cell { width: 6.5rem }
+.listings .status-cell { width: 8rem }
+.status-and-edit { display: flex; align-items: center; justify-content: space-between; gap: 0.25rem }
 
 .panel { display: grid; grid-template-columns: minmax(0, 1fr); gap: 0.75rem; padding: 0 }
 
@@ -185,3 +186,4 @@ dialog.roomy textarea { min-height: 7rem; max-height: 12rem }
 .paste-options { align-items: end }
 .paste-options label { flex: 1 1 12rem }
 .preview { padding: 0.5rem 0.9rem; border-radius: 0.5rem; background: var(--paper) }
+footer .remove { margin-inline-end: auto }

@@ -4,6 +4,7 @@ import widgets/toasts
 import widgets/tooltips
 import ./adding { AddDialog }
 import ./desk
+import ./editing { EditDialog }
 import ./inspector { Inspector }
 import ./listings { Listings }
 import ./overview { FormatChoices, Progress, Totals }
@@ -48,6 +49,9 @@ view Page() {
       on.add={(@is_adding, @section) = (false, :descriptions)}
     />
   }
+  if desk.edited is some(product) {
+    <EditDialog key={product.id} product={product} on.close={desk.close_editor()}/>
+  }
   <toasts.ToastList/>
   <tooltips.Tooltips/>
 }
@@ -71,8 +75,20 @@ view Sections() {
   </tabs.Tabs>
   <tabs.Panel id="sections" class="panel">
     match @section {
-      :descriptions => <Listings/>
+      :descriptions => if desk.products.is_empty() { <NoListings/> } else { <Listings/> }
       :questions => <Questions/>
     }
   </tabs.Panel>
+}
+
+view NoListings() {
+  <div class="empty">
+    <Icon name={icons.ruler}/>
+    <h2>"No descriptions yet"</h2>
+    <p>"Paste one, or thousands. They stay in this browser."</p>
+    <div class="row">
+      <button class="primary" on.click={@is_adding = true}>"Paste descriptions"</button>
+      <button on.click={desk.add_samples()}>"Show the samples"</button>
+    </div>
+  </div>
 }

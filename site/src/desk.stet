@@ -1,7 +1,7 @@
 // The page's state: what's saved, and the reviews that are worked out from it.
 import storage
 import widgets/toasts
-import ./rules/catalog { Catalog, Settings }
+import ./rules/catalog { Catalog, Product, Settings }
 import ./rules/figures { Precision }
 import ./rules/marks { Mark }
 import ./rules/reviews { Review, tone_of }
@@ -58,6 +58,28 @@ pub fn add(listings: [Listing]) {
   @saved_catalog.change(it => it.add(listings))
   toasts.show("Added {listings.size.with_noun("description")}.", kind: :success)
 }
+
+pub fn add_samples() {
+  @saved_catalog.change(it => if it.products.is_empty() { it.add_samples() })
+}
+
+pub fn revise(id: Int, listing: Listing) { @saved_catalog.change(it => it.revise(id, listing)) }
+
+pub action remove(ids: List<Int>) {
+  overlap if running
+
+  removed = @saved_catalog.change(it => it.remove(Set.of(ids)))
+  if await toasts.show_with_button("Removed {removed.size.with_noun("description")}.", "Undo") {
+    @saved_catalog.change(it => it.restore(removed))
+  }
+}
+
+// This is the product whose dialog is open.
+pub var edited: Product? = none
+
+pub fn open_editor(product: Product) { @edited = product }
+
+pub fn close_editor() { @edited = none }
 
 pub fn set_style(style: Style) { @saved_settings.change(it => it.style = style) }
 

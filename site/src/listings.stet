@@ -1,5 +1,6 @@
 // The table of descriptions.
 import fields
+import icons { Icon }
 import extra/data_table
 import ./desk
 import ./prose { PickableProse }
@@ -17,11 +18,11 @@ data Row {
 
 Row is fields.Fields
 
-fn row_for(review: Review) -> Row {
+fn row_for(review: Review, position: Int) -> Row {
   listing = review.product.listing
   Row {
     id: review.product.id,
-    reference: listing.reference,
+    reference: if listing.reference.is_empty() { "No. {position + 1}" } else { listing.reference },
     category: listing.category,
     original: listing.description,
     description: review.text,
@@ -35,7 +36,7 @@ fn status_of(review: Review) -> Str {
 }
 
 pub view Listings() {
-  live rows = desk.reviews.map(review => row_for(review))
+  live rows = List.filled_by(desk.reviews.size, at => row_for(desk.reviews[at], at))
   live columns = [
     data_table.column("reference", "Product", cell_class: "product-cell"),
     data_table.column("category", "Category", filter: true, hidden: true),
@@ -56,25 +57,41 @@ pub view Listings() {
     <data_table.Search table={@table} label="Search descriptions"/>
     <data_table.Filter table={@table} field="category"/>
     <data_table.Filter table={@table} field="status"/>
+    <button class="ghost end" on.click={desk.remove(desk.products.map(product => product.id))}>
+      "Remove all"
+    </button>
   </div>
   <data_table.Table table={@table} label="Descriptions" class="listings">
     view cell(row, field) {
+      review = desk.review_of(row.id) else return
       match field {
         "reference" => <div>
           <strong>{row.reference}</strong><small class="muted">{row.category}</small>
         </div>
-        "description" => if desk.review_of(row.id) is some(review) {
-          <PickableProse review={review}/>
-        }
-        else => <span
-          class="status"
-          class.warning={row.status == "Waiting"}
-          class.success={row.status == "Ready"}
-        >
-          {row.status}
-        </span>
+        "description" => <PickableProse review={review}/>
+        else => <Status row={row} on.open={desk.open_editor(review.product)}/>
       }
     }
   </data_table.Table>
   <data_table.Footer table={@table}/>
+}
+
+view Status(row: Row, on.open) {
+  <div class="status-and-edit">
+    <span
+      class="status"
+      class.warning={row.status == "Waiting"}
+      class.success={row.status == "Ready"}
+    >
+      {row.status}
+    </span>
+    <button
+      class="ghost icon small"
+      aria-label="Edit {row.reference}"
+      data-tip="Edit"
+      on.click={on.open()}
+    >
+      <Icon name={icons.pencil}/>
+    </button>
+  </div>
 }

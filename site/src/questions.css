@@ -16,3 +16,4 @@
 .case p { margin: 0.3rem 0 }
 .sentence :global(.excerpt) { font-size: 1.15rem }
 .settled { color: var(--success) }
+.reword { margin-inline-start: 0.75rem }

@@ -74,6 +74,9 @@ view Card(case: Case, on.answer) {
       <p class="sentence"><InSentence excerpt={review.excerpt(case.index, 70)} mark={mark}/></p>
       <p class="muted">{reason_for(mark, answer)}</p>
       <small class="muted">{details.filter(detail => not detail.is_empty()).join(" · ")}</small>
+      <button class="small link reword" on.click={desk.open_editor(review.product)}>
+        "Edit the description"
+      </button>
     </div>
     if mark.verdict is :held(question) {
       <Choices

@@ -39,6 +39,25 @@ fn Catalog.push(edit self, listing: Listing, is_sample: Bool) {
   @next_id += 1
 }
 
+// A sample that's been reworded is the editor's own, and no longer makes way.
+pub fn Catalog.revise(edit self, id: Int, listing: Listing) {
+  at = @products.find_where(product => product.id == id) else return
+  if @products[at].listing != listing { @products[at] = Product { id, listing } }
+}
+
+// Returns the products that were removed.
+pub fn Catalog.remove(edit self, ids: Set<Int>) -> List<Product> {
+  removed = @products.filter(product => ids.has(product.id))
+  @products.retain(product => not ids.has(product.id))
+  removed
+}
+
+// Puts removed products back in their places, and keeps whatever has been added since.
+pub fn Catalog.restore(edit self, removed: [Product]) {
+  @products.extend(removed)
+  @products.sort_by(product => product.id)
+}
+
 pub data Settings {
   style: Style = :english,
   precision: Precision = :natural,
