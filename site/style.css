@@ -52,6 +52,8 @@ body { background: var(--paper) }
 
 .on-tape { border: 1px solid var(--tape-ink); color: #fff; background: var(--tape-ink) }
 .on-tape:hover { background: #4a3d0e }
+.on-tape.quiet { color: var(--tape-ink); background: none }
+.on-tape.quiet:hover { background: rgb(255 255 255 / 35%) }
 .on-tape:focus-visible { outline-color: var(--tape-ink) }
 
 .desk {
@@ -187,3 +189,5 @@ dialog.roomy textarea { min-height: 7rem; max-height: 12rem }
 .paste-options label { flex: 1 1 12rem }
 .preview { padding: 0.5rem 0.9rem; border-radius: 0.5rem; background: var(--paper) }
 footer .remove { margin-inline-end: auto }
+dialog.export { width: min(34rem, 100vw - 2rem); max-width: none }
+dialog.export footer p { flex: 1; margin: 0; font-weight: 600 }

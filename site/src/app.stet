@@ -5,6 +5,7 @@ import widgets/tooltips
 import ./adding { AddDialog }
 import ./desk
 import ./editing { EditDialog }
+import ./exporting { ExportDialog }
 import ./inspector { Inspector }
 import ./listings { Listings }
 import ./overview { FormatChoices, Progress, Totals }
@@ -18,12 +19,20 @@ table Section  | label: Str {
 
 var section = Section.descriptions
 var is_adding = false
+var is_exporting = false
 
 view Page() {
   <header class="masthead">
     <span class="name"><Icon name={icons.ruler}/>"Rewritten in Place"</span>
     <button class="on-tape" on.click={@is_adding = true}>
       <Icon name={icons.clipboard_paste}/>"Paste yours"
+    </button>
+    <button
+      class="on-tape quiet"
+      disabled={desk.products.is_empty() or desk.progress is not none}
+      on.click={@is_exporting = true}
+    >
+      <Icon name={icons.download}/>"Export"
     </button>
   </header>
   <main class="desk">
@@ -51,6 +60,14 @@ view Page() {
   }
   if desk.edited is some(product) {
     <EditDialog key={product.id} product={product} on.close={desk.close_editor()}/>
+  }
+
+  // Reviews that are catching up with another tab's change mustn't be exported.
+  if @is_exporting and desk.progress is none {
+    <ExportDialog
+      on.close={@is_exporting = false}
+      on.review={(@is_exporting, @section) = (false, :questions)}
+    />
   }
   <toasts.ToastList/>
   <tooltips.Tooltips/>

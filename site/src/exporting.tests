@@ -1,0 +1,66 @@
+import test_tabs { BrowserTab, css, open_tab }
+import ./helpers { paste_rows, read }
+
+with test_tabs
+
+fn open_export() -> BrowserTab {
+  tab = open_tab("/")
+  paste_rows(tab, [
+    "Tools | XR-5lb holds 220 lb",
+    "Food | A 12 oz jar, a 9 oz tin, 10 ft of string",
+  ])
+  tab.click("Export")
+  tab
+}
+
+test "the file has the rewritten text, and held amounts as they were written" {
+  tab = open_export()
+  expect read(tab, "dialog .alert")[0].starts_with("Amounts in 1 description are still held")
+  tab.click("Download CSV")
+  [file] = tab.downloads() else panic("one file was downloaded")
+  expect file.name == "metric-descriptions.csv"
+  expect file.body.starts_with("\u{feff}")
+  expect file.text().replace("\u{a0}", " ").lines() == [
+    "Reference,Category,Description,Open questions",
+    `"","Tools","XR-5lb holds 99.7 kg","0"`,
+    `"","Food","A 12 oz jar, a 9 oz tin, 3.05 m of string","2"`,
+  ]
+}
+
+test "the warning leads to the questions" {
+  tab = open_export()
+  tab.click("Answer them first")
+  expect tab.count(css(".case")) == 2 and tab.count(css("dialog")) == 0
+}
+
+test "the page's own second run changes nothing" {
+  tab = open_export()
+  tab.click("Run it through again")
+  expect read(tab, "dialog [role=status]") == ["A second run changed 0 of 2 descriptions."]
+}
+
+test "rows that are copied and pasted back in are copied again just as they were" {
+  tab = open_tab("/")
+  tab.type("Number style", each("english", "german", "french", "swiss"))
+  tab.click("Keep as written")
+  tab.click("Export")
+  tab.click("Copy rows")
+  once = tab.copied() else panic("the rows were copied")
+  expect once.contains("Holds up to 220 lb on studs, and weighs 3")
+  tab.click("Done")
+
+  tab.click("Paste yours")
+  tab.paste(css("dialog textarea"), once)
+  tab.click("Add 12 descriptions")
+  expect read(tab, ".totals strong") == ["0", "0", "7", "4"]
+  tab.click("Export")
+  tab.click("Copy rows")
+  expect tab.copied() == once
+}
+
+test "there's nothing to export from an empty catalog" {
+  tab = open_tab("/")
+  expect not tab.is_disabled("Export")
+  tab.click("Remove all")
+  expect tab.is_disabled("Export")
+}
