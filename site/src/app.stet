@@ -8,6 +8,7 @@ import ./editing { EditDialog }
 import ./exporting { ExportDialog }
 import ./inspector { Inspector }
 import ./listings { Listings }
+import ./names { Names }
 import ./overview { FormatChoices, Progress, Totals }
 import ./questions { Questions }
 import ./rules/reviews { total }
@@ -15,6 +16,7 @@ import ./rules/reviews { total }
 table Section  | label: Str {
   descriptions | "Descriptions"
   questions    | "Questions"
+  names        | "Protected"
 }
 
 var section = Section.descriptions
@@ -94,6 +96,7 @@ view Sections() {
     match @section {
       :descriptions => if desk.products.is_empty() { <NoListings/> } else { <Listings/> }
       :questions => <Questions/>
+      :names => <Names/>
     }
   </tabs.Panel>
 }

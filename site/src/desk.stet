@@ -7,6 +7,7 @@ import ./rules/marks { Mark }
 import ./rules/reviews { Review, tone_of }
 import ./rules/sheets { Listing }
 import ./rules/styles { Style }
+import ./rules/trades { Trade }
 import ./rules/verdicts { Answer, Choice }
 
 // The page is drawn again after this many reviews, so that it stays alive during a long run.
@@ -85,6 +86,21 @@ pub fn set_style(style: Style) { @saved_settings.change(it => it.style = style) 
 
 pub fn set_precision(precision: Precision) {
   @saved_settings.change(it => it.precision = precision)
+}
+
+pub fn protect(phrase: Str) {
+  @saved_settings.change(it => if not it.phrases.has(phrase) { it.phrases.push(phrase) })
+}
+
+pub fn unprotect(phrase: Str) {
+  @saved_settings.change(it => it.phrases.retain(other => other != phrase))
+}
+
+pub fn set_trade_kept(trade: Trade, is_kept: Bool) {
+  @saved_settings.change(it => {
+    it.asked_trades.retain(other => other != trade)
+    if not is_kept { it.asked_trades.push(trade) }
+  })
 }
 
 pub fn choose(keys: [Text], choice: Choice) {

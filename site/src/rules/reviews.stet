@@ -3,6 +3,7 @@ import ./catalog { Product }
 import ./findings { Protections }
 import ./marks { Format, Mark }
 import ./rewriting { Rules, rewrite }
+import ./trades { Trade }
 import ./verdicts { Answer }
 
 // A review remembers what it was made from, so that an answer redoes only the reviews it touches.
@@ -56,6 +57,14 @@ pub fn Review.count(self, tone: Tone) -> Int { @marks.count(mark => tone_of(mark
 
 pub fn total(reviews: [Frozen<Review>], tone: Tone) -> Int {
   reviews.sum(review => review.count(tone))
+}
+
+pub fn count_trade_sizes(reviews: [Frozen<Review>], trade: Trade) -> Int {
+  reviews.sum(
+    review => review.marks.count(
+      mark => mark.verdict == :locked(:trade_size) and mark.finding.sighting?.trade == trade
+    )
+  )
 }
 
 // A few of the rewritten words on each side of a mark.
