@@ -191,3 +191,8 @@ dialog.roomy textarea { min-height: 7rem; max-height: 12rem }
 footer .remove { margin-inline-end: auto }
 dialog.export { width: min(34rem, 100vw - 2rem); max-width: none }
 dialog.export footer p { flex: 1; margin: 0; font-weight: 600 }
+
+.trial { display: grid; gap: 0.15rem }
+.trial label { max-width: none }
+.trial input { width: 100%; max-width: none; font: 1.0625rem var(--font-prose); background: var(--background) }
+.trial .prose { min-height: 3.1rem; padding-inline: 0.7rem }

@@ -12,6 +12,7 @@ import ./names { Names }
 import ./overview { FormatChoices, Progress, Totals }
 import ./questions { Questions }
 import ./rules/reviews { total }
+import ./trial { Trial }
 
 table Section  | label: Str {
   descriptions | "Descriptions"
@@ -46,6 +47,7 @@ view Page() {
           "they are. Anything unclear waits for you."
         </p>
       </hgroup>
+      <Trial/>
     </section>
     <div class="row summary"><Totals/><FormatChoices/></div>
     <Progress/>

@@ -35,3 +35,16 @@ test "a search finds the seller's words, the new ones and the category" {
   test_tabs.wait(1s)
   expect read(tab, ".product-cell strong") == ["TV mount"]
 }
+
+test "a sentence can be tried without adding it" {
+  tab = open_tab("/")
+  expect read(tab, ".trial .shown") == ["1.83 m", "LD-6FT", "102 kg"]
+  tab.type("Try a sentence", "Leave 3 ft clear")
+  expect read(tab, ".trial .shown") == ["92 cm"]
+  expect tab.count(css(".listings .prose")) == 12
+}
+
+test "nothing that a person clicks or types breaks the page" {
+  set_time_limit(120s)
+  open_tab("/").run_random_steps(60)
+}
