@@ -22,6 +22,7 @@ pub data Rewritten { text: Text, marks: List<Mark>, keys: List<Text> }
 pub fn rewrite(text: Str, category: Str, rules: Rules) -> Rewritten {
   claim result.text == text or keeps_the_rest(text, result)
   claim spares_shields(text, rules, result.marks)
+  claim result.text == steady_text(text, category, rules)
 
   first = pass(text, category, rules)
   if first.text == text { return first }
@@ -30,6 +31,12 @@ pub fn rewrite(text: Str, category: Str, rules: Rules) -> Rewritten {
   keys = first.keys + second.keys.filter(key => not first.keys.has(key))
   if second.text == first.text { return Rewritten { ..first, keys } }
   Rewritten { text, marks: first.marks.map(mark => mark.held_back()), keys }
+}
+
+// What one pass gives if a second agrees with it, and otherwise the original.
+spec fn steady_text(text: Str, category: Str, rules: Rules) -> Text {
+  once = pass(text, category, rules).text
+  if once == text or pass(once, category, rules).text == once { once } else { text }
 }
 
 pub proof fn a_second_run_changes_nothing(text: Str, category: Str, rules: Rules) {
