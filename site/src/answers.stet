@@ -4,7 +4,7 @@ import ./prose { InSentence }
 import ./rules/figures { Role }
 import ./rules/marks { Mark }
 import ./rules/reviews { Review }
-import ./rules/verdicts { Answer, Choice, Question, choices_for }
+import ./rules/verdicts { Answer, Choice, Question, choices_for, stated_role }
 import ./wording { choice_label, role_label }
 
 // Each choice shows the sentence that it would give. `reach` is how much of that sentence fits.
@@ -42,26 +42,38 @@ pub view Choices(review: Review, index: Int, question: Question, reach: Int, on.
 
 // Lets the editor read a converted amount in another way, or take back what they've said.
 pub view Corrections(mark: Mark) {
-  key = mark.finding.key
-  roles = Role.all.filter(role => role != :window or mark.finding.form == :range)
+  (key, facts) = (mark.finding.key, mark.finding.facts)
 
   <div class="row corrections">
     if mark.verdict is :convert(plan) {
-      <div class="segmented" role="group" aria-label="Read it as">
-        for role in roles {
-          <button
-            class="small"
-            aria-pressed={role == plan.role}
-            on.click={if role != plan.role { desk.choose([key], :role(role)) }}
-          >
-            {role_label(role)}
-          </button>
-        }
-      </div>
+      if stated_role(facts.limit) is none { <Roles mark={mark} current={plan.role}/> }
+      if facts.ounces is not none {
+        <button
+          class="small link"
+          on.click={desk.choose([key], if plan.is_fluid { :weight } else { :fluid })}
+        >
+          if plan.is_fluid { "It's a weight" } else { "It's a volume" }
+        </button>
+      }
       <button class="small link" on.click={desk.choose([key], :keep)}>"Keep as written"</button>
     }
     if desk.rules.answer_for(key) != Answer {} and mark.verdict is not :locked(_) {
       <button class="small link" on.click={desk.forget(key)}>"Forget my answer"</button>
+    }
+  </div>
+}
+
+view Roles(mark: Mark, current: Role) {
+  <div class="segmented" role="group" aria-label="Read it as">
+    for role in Role.all {
+      if role == :window and mark.finding.form != :range { continue }
+      <button
+        class="small"
+        aria-pressed={role == current}
+        on.click={if role != current { desk.choose([mark.finding.key], :role(role)) }}
+      >
+        {role_label(role)}
+      </button>
     }
   </div>
 }

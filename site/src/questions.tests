@@ -1,5 +1,5 @@
 import test_tabs { BrowserTab, css, open_tab }
-import ./helpers { open_section, pick, read }
+import ./helpers { open_section, paste_rows, pick, read }
 
 with test_tabs
 
@@ -67,18 +67,41 @@ test "answers outlast a reload, and reach another tab" {
   expect tab.is_visible("Nothing is waiting")
 }
 
-test "a reading can be corrected in the panel, which stays on that amount" {
+test "a measurement can be read as a limit, and that can be taken back" {
   tab = open_tab("/")
-  tab.click("Measurement")
-  expect read(tab, "aside h2") == ["220 lb → 100 kg"]
+  pick(tab, "4.1 kg")
+  tab.click("Maximum")
+  expect read(tab, "aside h2, aside .reason")
+    == ["9 lb → 4.08 kg", "You chose this reading. A maximum only rounds down."]
+  tab.click("Forget my answer")
+  expect read(tab, "aside h2") == ["9 lb → 4.1 kg"]
+}
+
+test "ounces that weren't asked about can still be corrected" {
+  tab = open_tab("/")
+  pick(tab, "470 ml")
+  tab.click("It's a weight")
+  expect read(tab, "aside h2") == ["16 oz → 450 g"]
+}
+
+test "a stated limit can only be kept, and the panel stays on it" {
+  tab = open_tab("/")
+  expect read(tab, ".corrections button") == ["Keep as written"]
   tab.click("Keep as written")
   expect read(tab, "aside .verdict, aside h2") == ["Kept by you", "220 lb"]
-  tab.click("Forget my answer")
-  expect read(tab, "aside h2") == ["220 lb → 99.7 kg"]
+}
+
+test "a weight that isn't explained rounds down until the editor says that it's no load" {
+  tab = open_tab("/")
+  paste_rows(tab, ["Furniture | A bench, 220 lb"])
+  expect read(tab, "aside .verdict, aside h2") == ["Possible load", "220 lb → 99.7 kg"]
+  tab.click("Measurement")
+  expect read(tab, "aside .verdict, aside h2") == ["Measurement", "220 lb → 100 kg"]
 }
 
 test "a model number offers nothing to correct" {
   tab = open_tab("/")
+  pick(tab, "2.2 m")
   expect tab.count(css(".corrections button")) == 4
   pick(tab, "PH-48IN")
   expect tab.count(css(".corrections button")) == 0

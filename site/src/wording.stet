@@ -1,7 +1,7 @@
 // What the page says about each mark.
 import ./rules/figures { Role }
 import ./rules/marks { Mark }
-import ./rules/verdicts { Answer, Choice, Lock, Question }
+import ./rules/verdicts { Answer, Choice, Lock, Question, stated_role }
 
 pub fn title_of(mark: Mark, answer: Answer) -> Text {
   match mark.verdict {
@@ -48,9 +48,10 @@ pub fn reason_for(mark: Mark, answer: Answer) -> Text {
   match mark.verdict {
     :convert(plan) if is_precaution(mark, plan.role, answer) =>
       "Nothing says what this weight is. It may be a load, so it only rounds down."
+    :convert(plan) if stated_role(mark.finding.facts.limit) is not none =>
+      "The seller says {cues}. {rounding_of(plan.role)}"
     :convert(plan) if answer.role is not none => "You chose this reading. {rounding_of(plan.role)}"
-    :convert(plan) if plan.role == :measurement => rounding_of(plan.role)
-    :convert(plan) => "The seller says {cues}. {rounding_of(plan.role)}"
+    :convert(plan) => rounding_of(plan.role)
     :locked(lock) => lock_reason(lock, mark.finding.sighting?.noun else "")
     :spared => "You chose to keep this as the seller wrote it."
     :held(question) => question_reason(question, cues, mark.finding.sighting?.noun else "")

@@ -93,8 +93,7 @@ fn are_twins(tokens: [Token], opening: Int, closing: Int) -> Bool {
 // An ounce is a weight or a volume only if something says so, and nothing says the opposite.
 pub fn read_ounces(group: Group, before: [Item], after: [Item], department: Department) -> Ounces? {
   units = group.amounts.filter_map(amount => amount.unit())
-  if not units.has(:ounce) { return none }
-  if units.any(unit => unit != :ounce) { return :weight }
+  if units.is_empty() or units.any(unit => unit != :ounce) { return none }
 
   nearby = before[max(before.size - 3, 0)..] + after[..min(after.size, 1)]
   is_weighed = nearby.any(item => item.word() is "weighs" | "weighing" | "weight" | "wt")

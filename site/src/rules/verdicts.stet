@@ -67,10 +67,16 @@ pub fn decide(facts: Facts, answer: Answer) -> Verdict {
       and (facts.limit != :unclear or answer.role == plan.role)
   }
 
-  // Only the editor can take a limit for something else.
-  claim if result is :convert(plan) and answer.role is none {
+  // No answer can take a limit that the seller has stated for anything else.
+  claim if result is :convert(plan) {
     (facts.limit != :maximum or plan.role == :maximum)
       and (facts.limit != :minimum or plan.role == :minimum)
+      and (facts.limit != :window or plan.role == :window)
+  }
+
+  // A weight that may be a load is rounded as one, until the editor says that it isn't.
+  claim if result is :convert(plan) and facts.may_be_load and facts.limit == :unstated {
+    plan.role == :maximum or plan.is_fluid or answer.role == plan.role
   }
 
   // And nothing is held without a reason.
@@ -83,8 +89,9 @@ pub fn decide(facts: Facts, answer: Answer) -> Verdict {
   if open_question(facts, answer) is some(question) { return :held(question) }
 
   is_fluid = facts.ounces is some(ounces) and (answer.is_fluid else (ounces == :fluid))
-  role = answer.role
-    else role_for(facts.limit, facts.may_be_load and not is_fluid)
+  role = stated_role(facts.limit)
+    else answer.role
+    else usual_role(facts.limit, facts.may_be_load and not is_fluid)
     else return :held(:limit)
   skips_count = facts.may_start_with_count and answer.starts_with_count == true
   :convert(Plan { role, is_fluid, skips_count })
@@ -99,10 +106,14 @@ fn open_question(facts: Facts, answer: Answer) -> Question? {
   none
 }
 
-table role_for(limit: Limit, may_be_load: Bool) -> Role? {
-  :maximum  | _    => :maximum
-  :minimum  | _    => :minimum
-  :window   | _    => :window
+pub table stated_role(limit: Limit) -> Role? {
+  :maximum => :maximum
+  :minimum => :minimum
+  :window  => :window
+  else     => none
+}
+
+table usual_role(limit: Limit, may_be_load: Bool) -> Role? {
   :unclear  | _    => none
   :unstated | true => :maximum
   _         | _    => :measurement
