@@ -111,6 +111,11 @@ fn with_remainder(text: Str, tokens: [Token], whole: Amount) -> Amount {
     if text_at(tokens, at) == link and is_joined_at(tokens, at) { at += 1 }
   }
 
+  // "3 feet, 4 inches" is one height, but "6 ft, 2 in wide" is two sides.
+  if text_at(tokens, at) is "," | "and" and whole.spelling is "feet" | "pounds" {
+    if text_at(tokens, at + 2) is "inch" | "inches" | "ounce" | "ounces" { at += 1 }
+  }
+
   if not is_shape_at(tokens, at, :number) { return whole }
   part = read_simple(text, tokens, at)
   is_tight = part.suffix == :bare and at == whole.next and tokens[at].is_joined
@@ -185,7 +190,10 @@ fn continues_sentence(text: Str, tokens: [Token], amount: Amount) -> Bool {
 
 // A title is like "10 in. Skillet" or "Lodge 10 in. Cast Iron Skillet".
 fn is_in_title(text: Str, tokens: [Token], first: Int, after: Int) -> Bool {
-  if first == 0 or tokens[first - 1].shape == :line_break { return true }
+  if first == 0 or tokens[first - 1].shape == :line_break {
+    return not is_shape_at(tokens, after + 1, :word) or tokens[after + 1].is_capitalized(text)
+  }
+
   [first - 1, after + 1].all(
     at => is_shape_at(tokens, at, :word) and tokens[at].is_capitalized(text)
   )

@@ -28,8 +28,17 @@ test "the longest unit wins" {
 }
 
 test "feet and inches are one amount, and so are pounds and ounces" {
-  written =
-    each("5 ft 3 in", "5 ft. 3 in", "5 feet 3 inches", `5'3"`, `5'-3"`, "5’3”", "5'3", "5ft3in")
+  written = each(
+    "5 ft 3 in",
+    "5 ft. 3 in",
+    "5 feet 3 inches",
+    "5 feet, 3 inches",
+    `5'3"`,
+    `5'-3"`,
+    "5’3”",
+    "5'3",
+    "5ft3in",
+  )
   expect found(written) == ["{written} = 5.25 foot"]
   expect found("2 lbs 4 oz") == ["2 lbs 4 oz = 2.25 pound"]
   expect found(`6' 1-1/2"`) == [`6' 1-1/2" = 6.125 foot`]
@@ -43,6 +52,8 @@ test "an abbreviation takes its point, unless that ends the sentence" {
   expect found("It's 12 in. wide") == ["12 in. = 12 inch"]
   expect found("Lodge 12 in. Cast Iron Pan") == ["12 in. = 12 inch"]
   expect found("Depth 12 in. Made of oak") == ["12 in = 12 inch"]
+  expect found("12 in. Skillet") == ["12 in. = 12 inch"]
+  expect found("12 in. Made of oak") == ["12 in = 12 inch"]
   expect found("It's 12 in.") == ["12 in = 12 inch"]
 }
 

@@ -10,28 +10,29 @@ pub type Sense = upper | lower | mild | window | unsure | plain | idle
 pub type Place = before | just_before | after | either
 
 // A cue with no family suits any amount.
-pub table Cue      | sense: Sense | family: Family? | place: Place {
-  max              | :upper       | none            | :either
-  up_to            | :upper       | none            | :before
-  or_less          | :upper       | none            | :after
-  min              | :lower       | none            | :either
-  at_least         | :lower       | none            | :before
-  or_more          | :lower       | none            | :after
-  over             | :unsure      | none            | :just_before
-  load             | :upper       | :load           | :either
-  holds            | :upper       | :load           | :before
-  least_load       | :lower       | :load           | :either
-  clearance        | :lower       | :length         | :either
-  needs            | :lower       | :length         | :before
-  leave            | :lower       | :length         | :just_before
-  away             | :lower       | :length         | :after
-  ground_clearance | :upper       | :length         | :either
-  safe_to          | :mild        | :heat           | :either
-  fits             | :window      | none            | :before
-  meant_for        | :window      | none            | :just_before
-  weighs           | :plain       | :load           | :just_before
-  measures         | :plain       | :length         | :just_before
-  sales_talk       | :idle        | none            | :either
+pub table Cue | sense: Sense | family: Family? | place: Place {
+  max         | :upper       | none            | :either
+  up_to       | :upper       | none            | :before
+  or_less     | :upper       | none            | :after
+  min         | :lower       | none            | :either
+  at_least    | :lower       | none            | :before
+  or_more     | :lower       | none            | :after
+  over        | :unsure      | none            | :just_before
+  must        | :unsure      | :length         | :before
+  load        | :upper       | :load           | :either
+  holds       | :upper       | :load           | :before
+  least_load  | :lower       | :load           | :either
+  clearance   | :lower       | :length         | :either
+  needs       | :lower       | :length         | :before
+  leave       | :lower       | :length         | :just_before
+  away        | :lower       | :length         | :after
+  reach       | :upper       | :length         | :either
+  safe_to     | :mild        | :heat           | :either
+  fits        | :window      | none            | :before
+  meant_for   | :window      | none            | :just_before
+  weighs      | :plain       | :load           | :just_before
+  measures    | :plain       | :length         | :just_before
+  sales_talk  | :idle        | none            | :either
 }
 
 // The outline has already shortened "maximum" and "minimum".
@@ -49,6 +50,7 @@ fn phrases_of(cue: Cue) -> Str {
     :or_more => "or more, or over, or above, or greater, or larger, or longer, or wider, and over"
     :over =>
       "over, under, above, below, beyond, exceed, exceeds, exceeding, than, limit, limited to"
+    :must => "must, should"
     :load => """
       load, loads, loading, payload, capacity, capacities, limit, limits, rated, rating, strength,
       tested, swl, wll, max load, max weight, user weight, rider weight, child weight
@@ -65,10 +67,10 @@ fn phrases_of(cue: Cue) -> Str {
       rough opening, cutout, setback
       """
     :needs => "need, needs, require, requires, requiring"
-    :leave => "leave, leaving, allow, allowing, keep, maintain, provide"
+    :leave => "leave, leaving, allow, allowing, keep, maintain, provide, distance, spacing, opening, doorway"
     :away =>
       "from, away, clear, on each side, on all sides, on every side, on both sides, all round"
-    :ground_clearance => "ground clearance"
+    :reach => "ground clearance, max distance"
     :safe_to => """
       safe, safe to, safe for, rated, rating, resistant, resists, withstand, withstands, ovenproof,
       limit
@@ -78,7 +80,7 @@ fn phrases_of(cue: Cue) -> Str {
     :weighs => "weighs, net weight, net wt, item weight, product weight, shipping weight"
     :measures => "measures, dimensions"
     :sales_talk => """
-      clearance sale, clearance price, on clearance, front load, top load, max comfort, max airflow,
+      clearance sale, clearance price, on clearance, pro max, front load, top load, max comfort, max airflow,
       max durability, max performance, max stability, min effort, min fuss, that weighs,
       who weighs, which weighs, no need
       """

@@ -41,7 +41,13 @@ data Page {
 }
 
 // A group's place in its sentence.
-data Setting { sentence: read Sentence, before: [Item], after: [Item], hints: List<Hint> }
+data Setting {
+  sentence: read Sentence,
+  before: [Item],
+  after: [Item],
+  next_sentence: [Item],
+  hints: List<Hint>,
+}
 
 // The model numbers, threads and protected names in a text.
 pub spec fn shields_in(text: Str, protections: Protections) -> [Shield] {
@@ -80,18 +86,20 @@ pub fn find(text: Str, category: Str, protections: Protections) -> List<Finding>
     at = sentences.find_last_where(
       it => (it.items.first()?.token else Int.max_value()) < group.next_token()
     ) else 0
-    finding_for(page, group, setting_of(group, sentences[at], hints[at]), protections)
+    finding_for(page, group, setting_of(group, sentences[at..], hints[at]), protections)
   })
 }
 
-fn setting_of(group: Group, sentence: Sentence, hints: [List<Hint>]) -> Setting {
-  items = sentence.items
+// The group is in the first of these sentences.
+fn setting_of(group: Group, sentences: [Sentence], hints: [List<Hint>]) -> Setting {
+  items = sentences[0].items
   first = items.partition_point(item => item.token < group.first_token())
   next = items.partition_point(item => item.token < group.next_token())
   Setting {
-    sentence,
+    sentence: sentences[0],
     before: items[..first],
     after: items[next..],
+    next_sentence: if sentences.size > 1 { sentences[1].items } else { items[..0] },
     hints: hints[first..next].flat_map(it => copy it),
   }
 }
@@ -153,11 +161,24 @@ fn sighting_of(page: Page, group: Group, setting: Setting, reading: Reading) -> 
     return if is_plank and sighting.trade != :lumber { none } else { sighting }
   }
 
-  // The point in "a 55 in. TV" was taken to end the sentence, and maybe it does.
-  next = group.next_token()
-  if not ends_in_abbreviation(page.tokens, group.amounts[group.amounts.size - 1]) { return none }
-  word = Item { part: :word(text_at(page.tokens, next + 1)), token: next + 1 }
-  find_trade([], [word], unit, page.department).map(it => Sighting { ..it, is_sure: false })
+  find_trade([], words_past_point(page, group, setting), unit, page.department)
+    .map(it => Sighting { ..it, is_sure: false })
+}
+
+// The last point in "a 55 in. TV" or "3/4 in. x 10 ft. PVC pipe" was taken to end a sentence, and
+// maybe it does. Only the group's own unit is looked at, since a later one may have been converted.
+fn words_past_point(page: Page, group: Group, setting: Setting) -> List<Item> {
+  is_at_point = if setting.after.is_empty() {
+    ends_in_abbreviation(page.tokens, group.amounts[group.amounts.size - 1])
+  } else {
+    setting.after.all(item => item.part is :amount(_))
+  }
+
+  if is_at_point and setting.next_sentence.first()?.part is some(:word(_)) {
+    setting.next_sentence
+  } else {
+    []
+  }
 }
 
 fn lock_for(page: Page, group: Group, is_trade_size: Bool) -> Lock? {

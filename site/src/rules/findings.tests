@@ -40,6 +40,8 @@ test "a trade size is kept at home, and asked about elsewhere or on request" {
   expect fates("2 in x 4 in x 8 ft stud", category: "Lumber") == ["trade_size", "measurement"]
   expect fates("2 x 4 x 8 ft stud", category: "Lumber") == ["trade_size"]
   expect fates("Keep the TV 4 in from the wall", category: "TVs") == ["minimum"]
+  expect fates("3/4 in. x 10 ft. PVC pipe", category: "Plumbing") == ["trade_size?", "measurement"]
+  expect fates("10-Inch Table Saw", category: "Tools") == ["trade_size"]
   expect fates("a new 55 in. TV for you", category: "TVs") == ["trade_size?"]
 }
 

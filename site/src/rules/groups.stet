@@ -119,7 +119,9 @@ fn member_at(tokens: [Token], amounts: [Amount], at: Int, links: [Link?]) -> Mem
 
   unit = amounts[at..].filter_map(it => it.unit()).first() else return member
   number = amount.number else return member
-  if links.has(:gap) { return member }
+
+  // Nothing says whether the first two numbers of "2-3, 72 in" are inches.
+  if links.has(:gap) or (links.has(:dash) and links.last() == some(some(:comma))) { return member }
   member.quantity = Quantity { ticks: number.ticks, grain: number.grain, unit }
   if unit == :fahrenheit { read_temperature(edit member, tokens, amounts, at) }
   member

@@ -55,6 +55,7 @@ test "a list shares its unit" {
 
 test "a count stays out of a group" {
   expect found("Set of 4 - 12 in plates") == ["single: 12 inch"]
+  expect found(each("Ages 3-5, 30 in tall", "Seats 4 to 6, 30 in tall")) == ["single: 30 inch"]
   expect found("Seats 4, 30 in tall") == ["single: 30 inch"]
   expect found("2 x 12 oz") == ["single: 12 ounce"]
   expect found("6 ft x 2 pack") == ["single: 6 foot"]
@@ -70,6 +71,7 @@ test "a first number that may be a count is noticed" {
 
 test "a group with a doubtful number has no value for it" {
   expect found(`24" x 36`) == ["dimensions: 24 inch, ?"]
+  expect found("Fits 2-3, 72 in") == ["list: ?, ?, ?"]
   expect found("1 500 lb") == ["list: ?, ?"]
   expect found("-350°F safe, 20°F below zero") == ["single: ?", "single: ?"]
 }

@@ -45,6 +45,8 @@ test "a clearance is a minimum, however it's put" {
     "Keep at least 4 in",
     "Mount 4 in from the wall",
     "No closer than 4 in",
+    "Recommended distance: 4 in",
+    "The doorway must be 4 in wide",
     "4 in or more",
     "For maximum airflow leave 4 in",
     "4 in behind the whole of the unit is required",
@@ -77,6 +79,7 @@ test "words that disagree, or that could point either way, are left to the edito
   text = each(
     "Needs up to 4 in of clearance",
     "Not for users over 250 lb",
+    "The ceiling must be 8 ft high",
     "Minimum breaking strength 250 lb",
     "Don't use it at 250 lb or more",
     "Never mount it within 4 in of a wall",

@@ -2,7 +2,7 @@
 import ./amounts { Amount }
 import ./codes { is_extent_word }
 import ./spellings { is_side_letter }
-import ./tokens { Token, text_at }
+import ./tokens { Token, is_shape_at, text_at }
 
 // `gap` is the space in "1 500 lb", which may or may not be inside one number.
 pub type Link = times | dash | to | comma | conjunction | tolerance | gap
@@ -41,9 +41,16 @@ fn is_after_between(tokens: [Token], amount: Amount) -> Bool {
 
 // Whether the words before a number make it a count or a name, as in "set of 4" and "seats 6".
 pub fn is_count(tokens: [Token], amount: Amount) -> Bool {
-  match text_at(tokens, amount.first - 1) {
-    "of" => text_at(tokens, amount.first - 2) is "set" | "pack" | "box" | "case" | "lot" | "bag"
-    "seats" | "serves" | "sleeps" | "qty" | "since" | "gen" | "version" | "$" | "£" | "€" => true
+  // Both numbers of "seats 4-6" are counts.
+  ends_range = text_at(tokens, amount.first - 1) is "-" | "to"
+    and is_shape_at(tokens, amount.first - 2, :number)
+  before = amount.first - if ends_range { 3 } else { 1 }
+  match text_at(tokens, before) {
+    "of" => text_at(tokens, before - 1) is "set" | "pack" | "box" | "case" | "lot" | "bag"
+      and not ends_range
+    "seats" | "serves" | "sleeps" | "age" | "ages" | "aged" | "qty" | "since" | "gen" | "version" =>
+      true
+    "$" | "£" | "€" => true
     else => false
   }
 }

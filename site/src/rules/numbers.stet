@@ -18,9 +18,10 @@ pub fn read_number(tokens: [Token], at: Int) -> (Number?, Int) {
   whole = read_decimal(tokens[at].text) else return (none, at + 1)
   if not whole.is_whole() { return (whole, at + 1) }
 
-  has_hyphen = text_at(tokens, at + 1) == "-" and is_joined_at(tokens, at + 1)
+  link = text_at(tokens, at + 1)
+  is_linked = link == "and" or (link == "-" and is_joined_at(tokens, at + 1))
   (part, next) =
-    read_fraction(tokens, at + if has_hyphen { 2 } else { 1 }) else return (whole, at + 1)
+    read_fraction(tokens, at + if is_linked { 2 } else { 1 }) else return (whole, at + 1)
   (part.map(it => Number { ticks: whole.ticks + it.ticks, grain: it.grain }), next)
 }
 

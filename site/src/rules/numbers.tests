@@ -18,7 +18,7 @@ test "whole numbers, decimals and fractions are read exactly" {
 }
 
 test "a mixed number is read however it's joined" {
-  expect in_64ths(each("1 1/2", "1-1/2", "1½", "1 ½", "1 1\u{2044}2")) == 96
+  expect in_64ths(each("1 1/2", "1-1/2", "1 and 1/2", "1½", "1 ½", "1 1\u{2044}2")) == 96
 }
 
 test "a number that could be misread isn't read" {

@@ -204,3 +204,8 @@ test "a shopper who trusts the text never overloads a shelf or crowds a heater" 
   millimeters = read_back(rewrite("Leave {amount} inches free", "Grocery", rules).text, format)
   expect amount * 25.4 * (1.0 - 1e-14) <= millimeters <= amount * 25.4 * 1.03
 }
+
+test "a size that's held for the words after a point is still held once that point's unit has gone" {
+  once = pass("2 in x 8 ft. TV trim", "TVs", Rules {}).text
+  expect once == "2 in x 2.44\u{a0}m. TV trim" and pass(once, "TVs", Rules {}).text == once
+}

@@ -25,7 +25,7 @@ table nouns_of(trade: Trade) -> Str {
   :screen  => "tv television monitor screen display touchscreen laptop tablet diagonal"
   :wheel   => "wheel rim tire tyre bike bicycle"
   :pipe    => "pipe npt bsp mip fip pvc pex fitting valve conduit coupling elbow thread hose"
-  :tool    => "drive socket wrench ratchet shank chuck collet arbor sae bit bolt screw nut"
+  :tool    => "drive socket wrench ratchet shank chuck collet arbor sae bit saw bolt screw nut"
   :lumber  => "lumber stud joist plywood timber board"
   :format  => "vinyl record lp woofer subwoofer speaker drive bay hdd ssd rack jack cymbal snare"
   :garment => "waist inseam collar jeans"
