@@ -75,7 +75,7 @@ body { background: var(--paper) }
 .welcome h1 { font-size: clamp(1.6rem, 3vw, 2.25rem); line-height: 1.15 }
 .welcome hgroup p { max-width: 34rem; margin-top: 0.5rem; font-size: 1rem }
 
-.summary { justify-content: space-between }
+.summary { justify-content: space-between; row-gap: 0.9rem }
 .choices select { width: auto; max-width: 100% }
 
 .totals {
@@ -151,7 +151,7 @@ button.mark[aria-current="true"] .shown { box-shadow: 0 0 0 2px var(--ink) }
 
 .proofs { display: grid; grid-template-columns: minmax(0, 1fr); align-items: start; gap: 1rem }
 
-@media (min-width: 60rem) {
+@media (min-width: 72rem) {
   .proofs:has(aside) { grid-template-columns: minmax(0, 1fr) 25rem }
 }
 
@@ -196,3 +196,17 @@ dialog.export footer p { flex: 1; margin: 0; font-weight: 600 }
 .trial label { max-width: none }
 .trial input { width: 100%; max-width: none; font: 1.0625rem var(--font-prose); background: var(--background) }
 .trial .prose { min-height: 3.1rem; padding-inline: 0.7rem }
+
+@media (max-width: 40rem) {
+  .masthead .name { font-size: 1.05rem }
+  .sheet { padding: 0.75rem }
+  .totals { display: grid; grid-template-columns: auto auto; font-size: 0.8rem }
+  .choices { flex-wrap: nowrap; width: 100% }
+  .choices select { flex: 1; width: 0 }
+  .choices .segmented { flex: none }
+
+  /* Each row is a card here, and its description gets the whole width. */
+  .listings td { flex: 1 1 100% }
+  .listings td::before { display: none }
+  .listings :is(.product-cell, .status-cell) { width: auto }
+}

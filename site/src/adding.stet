@@ -73,7 +73,7 @@ pub view AddDialog(on.close, on.add) {
           ></textarea>
         </label>
         <small class="muted">
-          "Paste a category and a description from each row of a spreadsheet, or lines like the one above. "
+          "Paste a category and a description from each row of a spreadsheet, or lines such as “Category | Description”. "
           "A CSV needs a header with a Description column, and may have Category and SKU."
         </small>
       </uploads.DropZone>
@@ -133,6 +133,8 @@ pub view ListingPreview(listing: Listing) {
   department = department_of(listing.category)
   place = if listing.category.is_blank() {
     "No category"
+  } else if listing.category == department.label {
+    listing.category
   } else if department == :other {
     "{listing.category}, which has no trade sizes of its own"
   } else {

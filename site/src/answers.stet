@@ -23,15 +23,13 @@ pub view Choices(review: Review, index: Int, question: Question, reach: Int, on.
       <button
         class="plain option"
         on.click={
-          // The second half of a double click would land on the next question.
-          if event.click_count > 1 { return }
           desk.choose([mark.finding.key], choice)
           on.answer()
         }
       >
         <span class="label">{choice_label(choice)}</span>
         if outcome.verdict is :held(_) {
-          <span class="muted">"Leads to another question"</span>
+          <span class="muted">"Then there's one more thing to ask"</span>
         } else {
           <InSentence excerpt={review.excerpt(index, reach)} mark={outcome}/>
         }

@@ -32,10 +32,11 @@ view Page() {
     </button>
     <button
       class="on-tape quiet"
+      aria-label="Export"
       disabled={desk.products.is_empty() or desk.progress is not none}
       on.click={@is_exporting = true}
     >
-      <Icon name={icons.download}/>"Export"
+      <Icon name={icons.download}/><span class="wide-only">"Export"</span>
     </button>
   </header>
   <main class="desk">

@@ -21,10 +21,11 @@ p { margin: 0 }
 .close { display: none }
 
 /* On a narrow screen the panel rises over the list, and only once something is picked. */
-@media (max-width: 59.99rem) {
+@media (max-width: 71.99rem) {
   .inspector {
     position: fixed;
-    inset: auto 0 0;
+    inset: auto 0 0 auto;
+    width: min(27rem, 100%);
     z-index: 10;
     max-height: 55dvh;
     border-radius: 0.75rem 0.75rem 0 0;

@@ -29,7 +29,7 @@ pub view Inspector() {
     tabindex="-1"
     // The panel mustn't move on to another limit while this one is being corrected.
     on.pointerdown={desk.pick(spot)}
-    on.keydown={desk.pick(spot)}
+    on.keydown={if event.key == "Escape" { close(spot) } else { desk.pick(spot) }}
   >
     <header>
       <div>
@@ -39,7 +39,7 @@ pub view Inspector() {
           if mark.verdict is :convert(_) { " → " <span class="result">{mark.shown.trim()}</span> }
         </h2>
       </div>
-      <button class="ghost icon close" aria-label="Close" on.click={desk.pick(none)}>
+      <button class="ghost icon close" aria-label="Close" on.click={close(spot)}>
         <Icon name={icons.x}/>
       </button>
     </header>
@@ -53,6 +53,12 @@ pub view Inspector() {
     <Corrections mark={mark}/>
     if mark.verdict is :convert(_) { <Previews review={review} index={spot.index}/> }
   </aside>
+}
+
+// The focus goes back to the mark, so that someone on the keyboard keeps their place.
+fn close(spot: desk.Spot) {
+  Window.focus("mark-{spot.id}-{spot.index}")
+  desk.pick(none)
 }
 
 view Previews(review: Review, index: Int) {

@@ -60,3 +60,12 @@ test "on a phone the panel waits for a pick, and can be closed" {
   tab.click("Close")
   expect not tab.is_visible(css("aside"))
 }
+
+test "the keyboard goes from a mark to the panel, and Escape brings it back" {
+  tab = open_tab("/")
+  mark = css("#mark-2-2")
+  tab.press_in(mark, "enter")
+  expect tab.is_focused(css("aside")) and read(tab, "aside h2") == ["36 in → 92 cm"]
+  tab.press("escape")
+  expect tab.is_focused(mark)
+}

@@ -12,3 +12,5 @@ form input { flex: 1; min-width: 0 }
 .own-names { outline: none }
 li > div, .own-names .excerpt { flex: 1 }
 .example { flex: none; text-align: end }
+.trades li { align-items: center }
+.trades input { align-self: center; margin: 0 }

@@ -44,7 +44,7 @@ view OwnNames() {
           <button
             class="ghost icon small"
             aria-label="Stop protecting {phrase}"
-            on.click={if event.click_count <= 1 { desk.unprotect(phrase) }}
+            on.click={desk.unprotect(phrase)}
           >
             <Icon name={icons.x}/>
           </button>

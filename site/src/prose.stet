@@ -6,10 +6,10 @@ import ./rules/reviews { Excerpt, Review, tone_of }
 pub view Prose(review: Review) {
   <p class="prose">
     for index, mark in review.marks key index {
-      {review.words_before(index)}
+      {gap_before(review, index)}
       <span class="mark tone-{tone_of(mark).name}"><MarkWords mark={mark}/></span>
     }
-    {review.words_before(review.marks.size)}
+    {gap_before(review, review.marks.size)}
   </p>
 }
 
@@ -18,17 +18,23 @@ pub view PickableProse(review: Review) {
   <p class="prose">
     for index, mark in review.marks key index {
       spot = Spot { id: review.product.id, index }
-      {review.words_before(index)}
+      {gap_before(review, index)}
       <button
+        id="mark-{spot.id}-{spot.index}"
         class="plain mark tone-{tone_of(mark).name}"
         aria-current={desk.inspected == spot}
         aria-controls="inspector"
-        on.click={desk.pick(spot)}
+        on.click={
+          desk.pick(spot)
+
+          // A press from the keyboard has no clicks, and the panel is a long way off by Tab.
+          if event.click_count == 0 { Window.focus("inspector") }
+        }
       >
         <MarkWords mark={mark}/>
       </button>
     }
-    {review.words_before(review.marks.size)}
+    {gap_before(review, review.marks.size)}
   </p>
 }
 
@@ -40,5 +46,12 @@ pub view InSentence(excerpt: Excerpt, mark: Mark) {
 
 view MarkWords(mark: Mark) {
   if mark.verdict is :convert(_) { <del>{mark.written}</del> }
-  <span class="shown">{mark.shown}</span>
+  <span class="shown">{mark.shown.trim()}</span>
+}
+
+// A space that a mark has gained is drawn outside its highlight.
+fn gap_before(review: Review, index: Int) -> Text {
+  opening = if index > 0 and review.marks[index - 1].shown.ends_with(" ") { " " } else { "" }
+  closing = if review.marks.get(index)?.shown.starts_with(" ") == true { " " } else { "" }
+  "{opening}{review.words_before(index)}{closing}"
 }

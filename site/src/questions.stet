@@ -43,14 +43,14 @@ view BatchRow(batch: Batch) {
     <button
       class="small"
       aria-label="All {place} are weights"
-      on.click={if event.click_count <= 1 { desk.choose_all(batch.keys, :weight) }}
+      on.click={desk.choose_all(batch.keys, :weight)}
     >
       "Weights"
     </button>
     <button
       class="small"
       aria-label="All {place} are volumes"
-      on.click={if event.click_count <= 1 { desk.choose_all(batch.keys, :fluid) }}
+      on.click={desk.choose_all(batch.keys, :fluid)}
     >
       "Volumes"
     </button>
@@ -83,15 +83,13 @@ view Card(case: Case, on.answer) {
         review={review}
         index={case.index}
         question={question}
-        reach={24}
+        reach={32}
         on.answer={on.answer()}
       />
     } else {
       <p class="row settled">
         <Icon name={icons.check}/>"Answered"
-        <button class="small link" on.click={if event.click_count <= 1 { desk.forget(case.key) }}>
-          "Ask again"
-        </button>
+        <button class="small link" on.click={desk.forget(case.key)}>"Ask again"</button>
       </p>
     }
   </article>

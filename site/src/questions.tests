@@ -38,7 +38,7 @@ test "an answered question stays in its place, and can be asked again" {
 
 test "one answer can lead to another question, which a double click doesn't answer" {
   tab = open_questions()
-  tab.double_click(css(".label", text: "A count"))
+  tab.double_click(css(".label", text: "Yes, a count"))
   expect read(tab, ".case h2")[1] == "Ounces of weight or of volume?"
   answer(tab, 2, "Volume")
   expect read(tab, ".case .sentence .shown")[1] == "6-325 ml"

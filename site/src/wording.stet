@@ -91,8 +91,8 @@ fn question_reason(question: Question, cues: Str, noun: Str) -> Text {
 pub table choice_label(choice: Choice) -> Str {
   :keep        => "Keep as written"
   :measurement => "A measurement"
-  :count       => "A count"
-  :no_count    => "Not a count"
+  :count       => "Yes, a count"
+  :no_count    => "No, a size"
   :weight      => "Weight"
   :fluid       => "Volume"
   :role(role)  => role_label(role)
