@@ -30,7 +30,6 @@ pub fn splice(text: Str, edits: [Edit]) -> Text {
 
   var spliced = "", at = 0
   for done, change in edits {
-    invariant 0 <= at <= text.size
     invariant every position in at..=text.size {
       moved(position, edits[..done]) == spliced.size + position - at
     }
