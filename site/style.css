@@ -11,7 +11,7 @@
   --gutter: clamp(1rem, 3vw, 2.5rem);
 }
 
-body { background: var(--paper) }
+html, body { background: var(--paper) }
 
 /* Each tone has its own underline too, for those who can't tell the colors apart. */
 .tone-converted { --ink: #11615a; --wash: #dff3ef; --line: none }
@@ -179,6 +179,7 @@ button.mark[aria-current="true"] .shown { box-shadow: 0 0 0 2px var(--ink) }
 .listings .status-cell { width: 8rem }
 .status-and-edit { display: flex; align-items: center; justify-content: space-between; gap: 0.25rem }
 
+.empty .row { justify-content: center; margin-top: 0.75rem }
 .panel { display: grid; grid-template-columns: minmax(0, 1fr); gap: 0.75rem; padding: 0 }
 
 dialog.roomy { width: min(46rem, 100vw - 2rem); max-width: none }

@@ -83,3 +83,11 @@ test "a catalog that's pasted as one paragraph is refused" {
   expect read(tab, "dialog .alert")
     == ["Description 1 has over 20,000 characters. Is it really several?"]
 }
+
+test "descriptions that the browser has no room to save are still rewritten, and the editor is told" {
+  tab = open_tab("/")
+  tab.set_storage_full(true)
+  paste_rows(tab, ["Toys | A 10 ft rope"])
+  expect read(tab, ".listings .shown") == ["3.05 m"]
+  expect tab.screen().contains("be saved")
+}

@@ -37,10 +37,25 @@ pub spec fn is_safe(figure: Figure, role: Role) -> Bool {
   (role != :maximum or shown <= stated) and (role != :minimum or shown >= stated)
 }
 
+// The top of a window is a maximum, and what's below the top is a minimum.
+spec fn stays_inside(figures: [Figure], quantities: [Quantity]) -> Bool {
+  every figure in figures {
+    is_safe(
+      figure,
+      if any other in quantities { other.size() > figure.source.size() } {
+        :minimum
+      } else {
+        :maximum
+      },
+    )
+  }
+}
+
 // Converts the quantities of one range, list or set of dimensions.
 pub fn convert(quantities: [Quantity], role: Role, precision: Precision) -> List<Figure> {
   claim result.size == quantities.size
   claim every i, figure in result { figure.source == quantities[i] and is_safe(figure, role) }
+  claim if role == :window { stays_inside(result, quantities) }
 
   // Close neighbors can round to one number, or swap places, so they get digits until they don't.
   for sharpness in [1, 10, 100, 1000] {
@@ -60,6 +75,7 @@ fn convert_each(
   require sharpness > 0
   claim result.size == quantities.size
   claim every i, figure in result { figure.source == quantities[i] and is_safe(figure, role) }
+  claim if role == :window { stays_inside(result, quantities) }
 
   quantities.map(quantity => {
     is_highest = quantities.all(other => other.size() <= quantity.size())

@@ -25,6 +25,10 @@ pub type Mark {
 // Makes the mark for a finding in `text`.
 pub fn Mark.new(text: Str, take finding: Finding, answer: Answer, format: Format) -> Mark {
   claim result.finding == finding and result.verdict == decide(finding.facts, answer)
+  claim if result.verdict is :convert(plan) {
+    result.figures.size == finding.members.size - if plan.skips_count { 1 } else { 0 }
+  }
+
   claim result.written == text[finding.span.start..finding.span.end]
 
   written = text[finding.span.start..finding.span.end]
