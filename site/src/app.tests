@@ -48,3 +48,11 @@ test "nothing that a person clicks or types breaks the page" {
   set_time_limit(120s)
   open_tab("/").run_random_steps(60)
 }
+
+test "a description with even one held amount is waiting, and can be found by that" {
+  tab = open_tab("/")
+  tab.click("Filter by Status")
+  tab.click("Waiting")
+  expect read(tab, ".product-cell strong")
+    == ["Wildflower honey", "Cold brew", "Step stool", "Olive oil"]
+}

@@ -19,6 +19,7 @@ test "a ruler shows the exact value, and shades the side that's unsafe" {
 
   // The figure is at 160, and a step is 68 wide, so 0.903 of a step above it is 221.4.
   expect tab.attribute(css(".ruler .unsafe"), "x")?.starts_with("221.4") == true
+  expect tab.attribute(css(".ruler .pointer"), "d")?.starts_with("M 221.4") == true
 
   pick(tab, "92 cm")
   expect read(tab, ".ruler text")

@@ -35,6 +35,7 @@ test "a trade size that's switched off is asked about, and not converted" {
   expect read(tab, ".trades li:has(.badge) .example")
     == [`55" TV`, `26" wheels`, `1/2" NPT`, "2 in x 4 in stud"]
   tab.click("Keep: Screen size")
+  expect read(tab, ".trades .badge") == ["1 kept", "1 kept", "1 kept"]
   expect read(tab, ".totals strong") == ["11", "10", "5", "5"]
 
   open_section(tab, 1)

@@ -50,6 +50,10 @@ test "a category's ounces can be answered together, and that can be undone" {
   expect read(tab, ".case .sentence .shown") == ["6-11 oz", "250 lb"]
   tab.click("Undo")
   expect read(tab, ".case .sentence .shown") == ["12 oz", "6-11 oz", "250 lb", "17 oz"]
+
+  tab.click("All in Grocery are volumes")
+  open_section(tab, 1)
+  expect read(tab, "#mark-3-0 .shown, #mark-11-0 .shown") == ["355 ml", "500 ml"]
 }
 
 test "answers outlast a reload, and reach another tab" {
@@ -105,4 +109,15 @@ test "a model number offers nothing to correct" {
   expect tab.count(css(".corrections button")) == 4
   pick(tab, "PH-48IN")
   expect tab.count(css(".corrections button")) == 0
+}
+
+test "a long list of questions comes twenty at a time, and a repeated one comes once" {
+  tab = open_tab("/")
+  paste_rows(tab, List.filled_by(25, at => "Food | A {at + 1} oz jar") + ["Food | A 1 oz jar"])
+  open_section(tab, 2)
+  expect read(tab, ".case small")[..2] == ["Food · asked 2 times", "Food"]
+  expect read(tab, ".batch span") == ["All 26 unclear ounces in Food are"]
+  expect tab.count(css(".case")) == 20
+  tab.click("Show more of the other 5")
+  expect tab.count(css(".case")) == 25
 }
