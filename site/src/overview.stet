@@ -5,21 +5,24 @@ import ./rules/figures { Precision }
 import ./rules/reviews { Tone, total }
 import ./rules/styles { Style }
 
-table caption(tone: Tone) -> Str {
-  :converted => "measurements converted"
-  :limit     => "limits rounded safely"
-  :kept      => "kept as written"
-  :held      => "held for you"
+table caption(tone: Tone, count: Int) -> Str {
+  :converted | 1 => "measurement converted"
+  :converted | _ => "measurements converted"
+  :limit     | 1 => "limit rounded safely"
+  :limit     | _ => "limits rounded safely"
+  :kept      | _ => "kept as written"
+  :held      | _ => "held for you"
 }
 
 pub view Totals() {
   <ul class="totals" aria-label="Totals">
     for tone in Tone.all {
+      count = total(desk.reviews, tone)
       <li>
         <strong class="mark tone-{tone.name}">
-          <span class="shown">{total(desk.reviews, tone).with_commas()}</span>
+          <span class="shown">{count.with_commas()}</span>
         </strong>
-        " {caption(tone)}"
+        " {caption(tone, count)}"
       </li>
     }
   </ul>

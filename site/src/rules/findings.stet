@@ -31,7 +31,7 @@ pub data Finding {
 }
 
 // What the early stages made of a description.
-data Page {
+data Scan {
   text: Str,
   category: Text,
   department: Department,
@@ -41,7 +41,7 @@ data Page {
 }
 
 // A group's place in its sentence.
-data Setting {
+data Context {
   sentence: read Sentence,
   before: [Item],
   after: [Item],
@@ -73,7 +73,7 @@ pub fn find(text: Str, category: Str, protections: Protections) -> List<Finding>
 
   sentences = find_sentences(text, tokens, amounts)
   hints = sentences.map(find_hints)
-  page = Page {
+  scan = Scan {
     text,
     category: category.trim().lower_ascii(),
     department: department_of(category),
@@ -86,16 +86,16 @@ pub fn find(text: Str, category: Str, protections: Protections) -> List<Finding>
     at = sentences.find_last_where(
       it => (it.items.first()?.token else Int.max_value()) < group.next_token()
     ) else 0
-    finding_for(page, group, setting_of(group, sentences[at..], hints[at]), protections)
+    finding_for(scan, group, context_of(group, sentences[at..], hints[at]), protections)
   })
 }
 
 // The group is in the first of these sentences.
-fn setting_of(group: Group, sentences: [Sentence], hints: [List<Hint>]) -> Setting {
+fn context_of(group: Group, sentences: [Sentence], hints: [List<Hint>]) -> Context {
   items = sentences[0].items
   first = items.partition_point(item => item.token < group.first_token())
   next = items.partition_point(item => item.token < group.next_token())
-  Setting {
+  Context {
     sentence: sentences[0],
     before: items[..first],
     after: items[next..],
@@ -104,25 +104,25 @@ fn setting_of(group: Group, sentences: [Sentence], hints: [List<Hint>]) -> Setti
   }
 }
 
-fn finding_for(page: Page, group: Group, setting: Setting, protections: Protections) -> Finding {
-  claim is_locked_by(result, page.shields)
+fn finding_for(scan: Scan, group: Group, context: Context, protections: Protections) -> Finding {
+  claim is_locked_by(result, scan.shields)
 
   span = group.span()
-  reading = reading_of(group, setting)
-  sighting = sighting_of(page, group, setting, reading)
+  reading = reading_of(group, context)
+  sighting = sighting_of(scan, group, context, reading)
   is_trade_size = sighting is some(it) and it.is_sure and not protections.asked_trades.has(it.trade)
   facts = Facts {
-    lock: lock_for(page, group, is_trade_size),
+    lock: lock_for(scan, group, is_trade_size),
     is_readable: group.members.all(member => member.quantity is not none),
     may_be_trade_size: sighting is not none,
-    may_be_no_unit: doubts.may_be_no_unit(page.tokens, page.amounts, group, reading.limit),
+    may_be_no_unit: doubts.may_be_no_unit(scan.tokens, scan.amounts, group, reading.limit),
     may_start_with_count: group.may_start_with_count,
-    ounces: doubts.read_ounces(group, setting.before, setting.after, page.department),
+    ounces: doubts.read_ounces(group, context.before, context.after, scan.department),
     limit: reading.limit,
-    may_be_load: group.unit?.kind == :weight and page.department.bears_loads,
+    may_be_load: group.unit?.kind == :weight and scan.department.bears_loads,
   }
 
-  outline = setting.sentence.outline(group.first_token(), page.text[span.start..span.end])
+  outline = context.sentence.outline(group.first_token(), scan.text[span.start..span.end])
   Finding {
     span,
     form: group.form,
@@ -130,18 +130,18 @@ fn finding_for(page: Page, group: Group, setting: Setting, protections: Protecti
     facts,
     cues: reading.phrases,
     sighting,
-    key: "{page.category} / {outline}",
-    is_tight_before: is_tight_before(page.tokens, group.first_token()),
-    is_tight_after: is_tight_after(page.tokens, group.next_token()),
+    key: "{scan.category} / {outline}",
+    is_tight_before: is_tight_before(scan.tokens, group.first_token()),
+    is_tight_after: is_tight_after(scan.tokens, group.next_token()),
   }
 }
 
-fn reading_of(group: Group, setting: Setting) -> Reading {
+fn reading_of(group: Group, context: Context) -> Reading {
   is_cold = (group.members[0].quantity?.ticks else 0) < 70 * ticks_per_unit
-  reading = read_limit(setting.hints, group.form == :range, is_cold)
+  reading = read_limit(context.hints, group.form == :range, is_cold)
 
   // "Weight: 12 lb" is the product's own, where "adult weight: 200 lb" may be a limit.
-  clause = setting.before[(setting.before.find_last_where(it => it.part == :pause) else -1) + 1..]
+  clause = context.before[(context.before.find_last_where(it => it.part == :pause) else -1) + 1..]
   is_own_weight = clause.filter(item => item.part != :colon).map(item => item.word()) == ["weight"]
   if reading.limit == :unstated and is_own_weight {
     Reading { limit: :plain, phrases: ["weight"] }
@@ -150,41 +150,41 @@ fn reading_of(group: Group, setting: Setting) -> Reading {
   }
 }
 
-fn sighting_of(page: Page, group: Group, setting: Setting, reading: Reading) -> Sighting? {
+fn sighting_of(scan: Scan, group: Group, context: Context, reading: Reading) -> Sighting? {
   // The feet of "2 x 4 x 8 ft" are only the last number's.
   is_plank = group.unit == :foot and group.members.size == 3 and group.form == :dimensions
   unit = if is_plank { :inch } else { try group.unit }
 
   // "Keep the TV 4 in from the wall" gives no screen size.
-  before = if reading.limit == :minimum { setting.before[..0] } else { setting.before }
-  if find_trade(before, setting.after, unit, page.department) is some(sighting) {
+  before = if reading.limit == :minimum { context.before[..0] } else { context.before }
+  if find_trade(before, context.after, unit, scan.department) is some(sighting) {
     return if is_plank and sighting.trade != :lumber { none } else { sighting }
   }
 
-  find_trade([], words_past_point(page, group, setting), unit, page.department)
+  find_trade([], words_past_point(scan, group, context), unit, scan.department)
     .map(it => Sighting { ..it, is_sure: false })
 }
 
 // The last point in "a 55 in. TV" or "3/4 in. x 10 ft. PVC pipe" was taken to end a sentence, and
 // maybe it does. Only the group's own unit is looked at, since a later one may have been converted.
-fn words_past_point(page: Page, group: Group, setting: Setting) -> List<Item> {
-  is_at_point = if setting.after.is_empty() {
-    ends_in_abbreviation(page.tokens, group.amounts[group.amounts.size - 1])
+fn words_past_point(scan: Scan, group: Group, context: Context) -> List<Item> {
+  is_at_point = if context.after.is_empty() {
+    ends_in_abbreviation(scan.tokens, group.amounts[group.amounts.size - 1])
   } else {
-    setting.after.all(item => item.part is :amount(_))
+    context.after.all(item => item.part is :amount(_))
   }
 
-  if is_at_point and setting.next_sentence.first()?.part is some(:word(_)) {
-    setting.next_sentence
+  if is_at_point and context.next_sentence.first()?.part is some(:word(_)) {
+    context.next_sentence
   } else {
     []
   }
 }
 
-fn lock_for(page: Page, group: Group, is_trade_size: Bool) -> Lock? {
-  claim if page.shields.any(shield => shield.span.overlaps(group.span())) { result is not none }
+fn lock_for(scan: Scan, group: Group, is_trade_size: Bool) -> Lock? {
+  claim if scan.shields.any(shield => shield.span.overlaps(group.span())) { result is not none }
 
-  if page.shields.first_where(it => it.span.overlaps(group.span())) is some(shield) {
+  if scan.shields.first_where(it => it.span.overlaps(group.span())) is some(shield) {
     return match shield.protection {
       :model_number => :model_number
       :thread => :thread
@@ -193,7 +193,7 @@ fn lock_for(page: Page, group: Group, is_trade_size: Bool) -> Lock? {
   }
 
   if is_trade_size { return :trade_size }
-  if doubts.has_metric_twin(page.tokens, page.amounts, group) { :already_metric } else { none }
+  if doubts.has_metric_twin(scan.tokens, scan.amounts, group) { :already_metric } else { none }
 }
 
 fn is_tight_before(tokens: [Token], first: Int) -> Bool {

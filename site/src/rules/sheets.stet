@@ -18,7 +18,7 @@ pub fn Listing.is_too_long(self) -> Bool { @description.char_count() > most_char
 pub type Split = lines | paragraphs
 
 // `unused_columns` counts the columns that were pasted but won't be in the export.
-pub data Sheet { listings: List<Listing> = [], is_table: Bool = false, unused_columns: Int = 0 }
+pub data Sheet { listings: List<Listing> = [], unused_columns: Int = 0 }
 
 // `position` counts descriptions from 1.
 pub type Problem = broken_csv(line: Int) | too_long(position: Int)
@@ -73,7 +73,6 @@ fn read_table(all_rows: [List<Text>]) -> Sheet {
   ours = if named is not none and first.has(header[3]) { 1 } else { 0 }
   Sheet {
     listings: rows[if named is none { 0 } else { 1 }..].map(row => listing_in(row, layout)),
-    is_table: true,
     unused_columns: (rows.map(row => row.size).max() else 0) - used - ours,
   }
 }

@@ -40,7 +40,7 @@ test "what's exported reads back as it was" (descriptions: List<Text>) {
     .filter(description => not description.is_blank())
     .map(description => Listing { reference: "007", category: "A, B", description })
   finished = listings.map(listing => Finished { listing, open_questions: 1 })
-  expected = Sheet { listings, is_table: true }
+  expected = Sheet { listings }
   expect read_sheet(write_csv(finished), :lines, "") == expected
   expect read_sheet(write_for_clipboard(finished), :lines, "") == expected
 }

@@ -30,6 +30,7 @@ pub fn splice(text: Str, edits: [Edit]) -> Text {
 
   var spliced = "", at = 0
   for done, change in edits {
+    // What's still to come will follow straight on, and what's been copied is in its place.
     invariant every position in at..=text.size {
       moved(position, edits[..done]) == spliced.size + position - at
     }
