@@ -73,3 +73,20 @@ test "a key tells twins in one sentence apart, but not one sentence from its cop
     == found[0].key
   expect find("A 12 oz can in a 12 oz sleeve.", "Paint", Protections {})[0].key != found[0].key
 }
+
+fn keys_in(text: Str, category: Str) -> List<Text> {
+  find(text, category, Protections {}).map(finding => finding.key)
+}
+
+// Browsers hold answers under these very keys, so a key that changes loses someone's answer.
+test "a key stays as it was when its answer was saved" {
+  expect keys_in("A 12 oz jar for shelves ≥ 9 in deep", "Grocery") == [
+    "grocery / : a [12 oz] # jar for shelves # deep",
+    "grocery / : a # jar for shelves [9 in] # deep",
+  ]
+  expect keys_in(`3/8", 7/16" and 5/8" sockets`, "Toys") == [
+    `toys / :  [3/8"] # # and # sockets`,
+    `toys / : # [7/16"] # and # sockets`,
+    `toys / : # # and [5/8"] # sockets`,
+  ]
+}

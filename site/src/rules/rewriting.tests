@@ -1,17 +1,5 @@
 import ./codes { Phrase }
-import ./verdicts { Choice }
-
-// The tests write the space before a unit as a plain one.
-fn metric(text: Str, category: Str = "", rules: Rules = Rules {}) -> Text {
-  rewrite(text, category, rules).text.replace("\u{a0}", " ")
-}
-
-fn answered(text: Str, category: Str, choices: [Choice]) -> Rules {
-  var rules = Rules {}
-  key = rewrite(text, category, rules).marks[0].finding.key
-  for choice in choices { rules.answers[key] = rules.answer_for(key).after(choice) }
-  rules
-}
+import ./helpers { answered, metric, one_of, read_back }
 
 test "amounts change in place, and the seller's words stay" {
   expect metric("") == ""
@@ -158,8 +146,6 @@ const endings: List<Text> = [
 
 data Clause { opening: u8, quantity: u8, ending: u8 }
 
-fn one_of(texts: [Text], choice: u8) -> Str { texts[Int(choice) % texts.size] }
-
 test "ordinary prose never needs the check on the second pass" (
   clauses: List<Clause>,
   format: Format,
@@ -173,21 +159,6 @@ test "ordinary prose never needs the check on the second pass" (
   category = each("TVs", "Grocery")
   once = pass(text, category, rules).text
   expect pass(once, category, rules).text == once
-}
-
-// Reads the one metric amount in a text as a shopper would, in grams or millimeters.
-fn read_back(text: Str, format: Format) -> F64 {
-  (before, after) = text.cut_text("\u{a0}")
-  digits = before.cut_last(' ').1 else before
-  number = digits.replace(format.style.gap, "").replace(format.style.point, ".").to_float()
-  scale = match (after else "").cut(' ').0 {
-    "g" | "mm" => 1.0
-    "cm" => 10.0
-    "kg" | "m" => 1000.0
-    else => panic("that's no weight or length")
-  }
-
-  (number else panic("that's no number")) * scale
 }
 
 test "a shopper who trusts the text never overloads a shelf or crowds a heater" (

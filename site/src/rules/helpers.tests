@@ -1,0 +1,33 @@
+import ./marks { Format }
+import ./rewriting { Rules, rewrite }
+import ./verdicts { Choice }
+
+// The tests write the space before a unit as a plain one.
+pub fn metric(text: Str, category: Str = "", rules: Rules = Rules {}) -> Text {
+  rewrite(text, category, rules).text.replace("\u{a0}", " ")
+}
+
+pub fn answered(text: Str, category: Str, choices: [Choice]) -> Rules {
+  var rules = Rules {}
+  key = rewrite(text, category, rules).marks[0].finding.key
+  for choice in choices { rules.answers[key] = rules.answer_for(key).after(choice) }
+  rules
+}
+
+pub fn one_of(texts: [Text], choice: u8) -> Str { texts[Int(choice) % texts.size] }
+
+// Reads the one metric amount in a text as a shopper would, in grams or millimeters.
+pub fn read_back(text: Str, format: Format) -> F64 {
+  (before, after) = text.cut_text("\u{a0}")
+  digits = before.cut_last(' ').1 else before
+  number = digits.replace(format.style.gap, "").replace(format.style.point, ".").to_float()
+  scale = match (after else "").cut(' ').0 {
+    "g" | "mm" => 1.0
+    "cm" => 10.0
+    "kg" | "m" => 1000.0
+    else => panic("that's no weight or length")
+  }
+
+  (number else panic("that's no number")) * scale
+}
+
