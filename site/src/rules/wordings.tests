@@ -1,5 +1,6 @@
 // Whole descriptions, in the many wordings that sellers have for one limit or one trade size.
-import ./helpers { answered, metric }
+import ./helpers { answered, metric, one_of, read_back }
+import ./marks { Format }
 import ./rewriting { Rules, rewrite }
 import ./verdicts { Verdict }
 
@@ -38,4 +39,45 @@ test "a product's own weight, and a limit that's stated, need no question" {
     == "When folded it weighs little, and is 91 cm wide"
   expect metric("When it weighs little, shipping weight is 22 lb")
     == "When it weighs little, shipping weight is 10 kg"
+}
+
+const categories: List<Text> = ["Baby", "Electronics", "Appliances", "Clothing", "Grocery", ""]
+
+const conditions: List<Text> = [
+  "Do not use if your child weighs",
+  "Safe unless the dog weighs",
+  "Use until baby weighs",
+  "When your little one is sitting up unaided, or weighs",
+  "Stop when you have a child who weighs",
+  "Weighs next to nothing, but stop if baby weighs",
+  "IF YOUR CHILD WEIGHS:\n-",
+]
+
+const comparisons: List<Text> = ["more than", "less than", "over", "under", "well above"]
+
+// A condition can stand alone, or be followed by any of these.
+const hedges: List<Text> = ["", "about", "in at just around about"]
+
+data Warning { is_conditional: Bool, opening: u8, is_compared: Bool, middle: u8, category: u8 }
+
+test "no weight that a seller warns about is guessed at, or overstated once it's a maximum" (
+  warning: Warning,
+  whole: u16,
+  format: Format,
+) {
+  opening = if warning.is_conditional {
+    one_of(conditions, warning.opening)
+  } else {
+    "Check your TV weighs"
+  }
+
+  is_compared = warning.is_compared or not warning.is_conditional
+  middle = one_of(if is_compared { comparisons } else { hedges }, warning.middle)
+  pounds = Int(whole) + 1
+  (text, category) = ("{opening} {middle} {pounds} lb today", one_of(categories, warning.category))
+  expect verdicts(text, category) == [:held(:limit)]
+
+  rules = Rules { ..answered(text, category, [:role(:maximum)]), format }
+  grams = read_back(rewrite(text, category, rules).text, format)
+  expect F64(pounds) * 453.59237 * 0.97 <= grams <= F64(pounds) * 453.59237 * (1.0 + 1e-14)
 }
