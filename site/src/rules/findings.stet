@@ -5,6 +5,7 @@ import ./departments { Department, department_of }
 import ./doubts
 import ./groups { Form, Group, Member, find_groups }
 import ./limits { Hint, Reading, find_hints, read_limit }
+import ./phrasings { reread_weight }
 import ./sentences { Item, Sentence, find_sentences }
 import ./spans { Span }
 import ./tokens { Token, is_joined_at, is_shape_at, text_at, tokenize }
@@ -108,8 +109,9 @@ fn finding_for(scan: Scan, group: Group, context: Context, protections: Protecti
   claim is_locked_by(result, scan.shields)
 
   span = group.span()
-  reading = reading_of(group, context)
-  sighting = sighting_of(scan, group, context, reading)
+  cued = reading_of(group, context)
+  reading = reread(group, context, cued)
+  sighting = sighting_of(scan, group, context, cued)
   is_trade_size = sighting is some(it) and it.is_sure and not protections.asked_trades.has(it.trade)
   facts = Facts {
     lock: lock_for(scan, group, is_trade_size),
@@ -147,6 +149,13 @@ fn reading_of(group: Group, context: Context) -> Reading {
     Reading { limit: :plain, phrases: ["weight"] }
   } else {
     reading
+  }
+}
+
+fn reread(group: Group, context: Context, cued: Reading) -> Reading {
+  match group.unit?.kind {
+    some(:weight) => reread_weight(cued, context.sentence.heading, context.before)
+    else => cued
   }
 }
 

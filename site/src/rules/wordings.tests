@@ -34,6 +34,8 @@ test "a product's own weight, and a limit that's stated, need no question" {
     == "Use it if your TV weighs 44.9 kg or less"
   expect metric("• Weighs 22 lb when empty, and weighs 33 lb when full")
     == "• Weighs 10 kg when empty, and weighs 15 kg when full"
+  expect metric("Weighs 22 lb when empty, and its case weighs 33 lb")
+    == "Weighs 10 kg when empty, and its case weighs 15 kg"
   expect metric("Holds over 220 lb and weighs 22 lb") == "Holds over 99.7 kg and weighs 10 kg"
   expect metric("When folded it weighs little, and is 36 inches wide")
     == "When folded it weighs little, and is 91 cm wide"
