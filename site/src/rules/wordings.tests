@@ -83,3 +83,32 @@ test "no weight that a seller warns about is guessed at, or overstated once it's
   grams = read_back(rewrite(text, category, rules).text, format)
   expect F64(pounds) * 453.59237 * 0.97 <= grams <= F64(pounds) * 453.59237 * (1.0 + 1e-14)
 }
+
+test "a distance that an instruction gives, and a height with \"or higher\", round up" {
+  text = `Mount 28" above a gas cooktop. Ensure 36" between the heater and curtains. For ceilings 9 ft or higher.`
+  expect metric(text, category: "Appliances")
+    == "Mount 71.2 cm above a gas cooktop. Ensure 92 cm between the heater and curtains. For ceilings 2.75 m or higher."
+  expect metric(text, category: "Appliances", rules: Rules { format: Format { precision: :round } })
+    == "Mount 72 cm above a gas cooktop. Ensure 92 cm between the heater and curtains. For ceilings 2.8 m or higher."
+  expect verdicts(text, "Appliances")
+      .map(it => if it is :convert(plan) { plan.role.name } else { "" })
+    == ["minimum", "minimum", "minimum"]
+}
+
+test "a range in an instruction rounds inward, and a height with no instruction is a measurement" {
+  expect metric(
+    `Mount 28" to 36" above the cooktop. The shelf is 36" above the floor.`,
+    category: "Appliances",
+  ) == "Mount 71.2 cm to 91 cm above the cooktop. The shelf is 91 cm above the floor."
+}
+
+test "other lengths near those words are read as they would be without them" {
+  expect metric(`Hang the 36" mirror above the sofa`) == "Hang the 91 cm mirror above the sofa"
+  expect metric(`It's 36" above the floor when you install it`)
+    == "It's 91 cm above the floor when you install it"
+  expect metric(`Mount 36" above it, with a 36" cord`) == "Mount 92 cm above it, with a 91 cm cord"
+  expect metric(`It's 36" and up to 9 ft`) == "It's 91 cm and up to 2.74 m"
+  expect metric(`Mount at most 28" above it`) == "Mount at most 71 cm above it"
+  expect metric(`Fits TVs 55" and up`, category: "TVs") == `Fits TVs 55" and up`
+  expect verdicts("Place 2 in between the cushions", "") == [:held(:no_unit)]
+}
