@@ -112,3 +112,62 @@ test "other lengths near those words are read as they would be without them" {
   expect metric(`Fits TVs 55" and up`, category: "TVs") == `Fits TVs 55" and up`
   expect verdicts("Place 2 in between the cushions", "") == [:held(:no_unit)]
 }
+
+const instructions: List<Text> = [
+  "Mount",
+  "Install it",
+  "Hang the hood",
+  "Always place it",
+  "Position",
+  "Ensure",
+  "Before you light the burners, make sure that there is",
+  "Mount it so that it measures",
+]
+
+const positions: List<Text> = [
+  "above the cooktop", "below the shelf", "between the heater and curtains", "behind", "in front",
+  "directly above it", "high above it",
+]
+
+const floors: List<Text> = ["or higher", "or taller", "and up", "ceilings or higher"]
+
+type Clearance = instructed(u8, u8) | open_ended(u8) | signed
+
+fn wording_of(clearance: Clearance, length: Str) -> Text {
+  match clearance {
+    :instructed(verb, side) => "{one_of(instructions, verb)} {length} {one_of(positions, side)}"
+    :open_ended(floor) => "For {length} {one_of(floors, floor)}"
+    :signed => "Ceiling ≥ {length}"
+  }
+}
+
+fn is_at_least(millimeters: F64, inches: F64) -> Bool {
+  inches * 25.4 * (1.0 - 1e-14) <= millimeters <= inches * 25.4 * 1.03
+}
+
+test "a fitter who trusts the text never leaves less room than the seller asked for" (
+  clearance: Clearance,
+  eighths: u16,
+  category: u8,
+  format: Format,
+) {
+  inches = 1.0 + F64(eighths) / 8.0
+  text = wording_of(clearance, each("{inches}\"", "{inches}\" or {inches + 2.0}\""))
+  shown = rewrite(text, one_of(categories, category), Rules { format }).text
+  expect is_at_least(read_back(shown, format), inches)
+}
+
+test "a fitter who trusts a range in an instruction stays inside the seller's" (
+  verb: u8,
+  side: u8,
+  eighths: u16,
+  more: u8,
+  format: Format,
+) {
+  low = 1.0 + F64(eighths) / 8.0
+  high = low + 1.0 + F64(more)
+  text = wording_of(:instructed(verb, side), "{low}\" to {high}\"")
+  (bottom, top) = rewrite(text, "Appliances", Rules { format }).text.cut_text(" to ")
+  expect is_at_least(read_back(bottom, format), low)
+  expect high * 25.4 * 0.97 <= read_back(top else "", format) <= high * 25.4 * (1.0 + 1e-14)
+}
