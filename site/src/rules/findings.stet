@@ -5,7 +5,7 @@ import ./departments { Department, department_of }
 import ./doubts
 import ./groups { Form, Group, Member, find_groups }
 import ./limits { Hint, Reading, find_hints, read_limit }
-import ./phrasings { reread_weight }
+import ./phrasings { reread_length, reread_weight }
 import ./sentences { Item, Sentence, find_sentences }
 import ./spans { Span }
 import ./tokens { Token, is_joined_at, is_shape_at, text_at, tokenize }
@@ -109,15 +109,17 @@ fn finding_for(scan: Scan, group: Group, context: Context, protections: Protecti
   claim is_locked_by(result, scan.shields)
 
   span = group.span()
+
+  // Only the cues can rule out a trade size or a doubt, so `TVs 55" and up` is still a screen size.
   cued = reading_of(group, context)
-  reading = reread(group, context, cued)
+  reading = reread(scan, group, context, cued)
   sighting = sighting_of(scan, group, context, cued)
   is_trade_size = sighting is some(it) and it.is_sure and not protections.asked_trades.has(it.trade)
   facts = Facts {
     lock: lock_for(scan, group, is_trade_size),
     is_readable: group.members.all(member => member.quantity is not none),
     may_be_trade_size: sighting is not none,
-    may_be_no_unit: doubts.may_be_no_unit(scan.tokens, scan.amounts, group, reading.limit),
+    may_be_no_unit: doubts.may_be_no_unit(scan.tokens, scan.amounts, group, cued.limit),
     may_start_with_count: group.may_start_with_count,
     ounces: doubts.read_ounces(group, context.before, context.after, scan.department),
     limit: reading.limit,
@@ -152,9 +154,13 @@ fn reading_of(group: Group, context: Context) -> Reading {
   }
 }
 
-fn reread(group: Group, context: Context, cued: Reading) -> Reading {
+fn reread(scan: Scan, group: Group, context: Context, cued: Reading) -> Reading {
   match group.unit?.kind {
     some(:weight) => reread_weight(cued, context.sentence.heading, context.before)
+    some(:length) => {
+      sign = text_at(scan.tokens, group.first_token() - 1)
+      reread_length(cued, context.before, context.after, sign, group.form == :range)
+    }
     else => cued
   }
 }

@@ -1,5 +1,6 @@
 // Finds the limits that no one word marks, as in "until baby weighs 22 lb". An amount is only read
 // this way if its cues have made no limit of it.
+import ./codes { is_extent_word }
 import ./cues { find_mentions }
 import ./limits { Reading }
 import ./sentences { Item }
@@ -30,4 +31,71 @@ fn past_own_weight(lead: [Item]) -> List<Item> {
   if verb == 0 or lead[verb - 1].word() is "" | "and" | "but" | "it" { return [] }
   clause = lead[..verb].find_last_where(item => item.part == :pause) else 0
   lead[clause..]
+}
+
+// A length is a minimum if it's left open above, or if it's how far off something has to be put.
+pub fn reread_length(
+  cued: Reading,
+  before: [Item],
+  after: [Item],
+  sign: Str,
+  is_range: Bool,
+) -> Reading {
+  claim result == cued or (cued.limit is :plain | :unstated and result.limit is :minimum | :window)
+
+  if cued.limit is not :plain | :unstated { return cued }
+  if sign == "≥" { return Reading { limit: :minimum, phrases: [sign] } }
+  words = next_words(after)
+  if open_end_in(words) is some(phrase) { return Reading { limit: :minimum, phrases: [phrase] } }
+
+  position = position_in(words) else return cued
+  instruction = instruction_in(before) else return cued
+  Reading { limit: if is_range { :window } else { :minimum }, phrases: [instruction, position] }
+}
+
+// The few words after a length. It shares them with its alternatives, as in `28" or 30" above`.
+fn next_words(after: [Item]) -> List<Text> {
+  var start = 0
+  for at, item in after {
+    if item.part == :amount(:length) {
+      start = at + 1
+    } else if item.part != :pause and item.word() is not "or" | "and" {
+      break
+    }
+  }
+
+  after[start..min(start + 4, after.size)].map(item => item.word())
+}
+
+// One word may come first, as in "9 ft ceilings or higher".
+fn open_end_in(words: [Text]) -> Text? {
+  for at in 0..min(words.size - 1, 2) {
+    phrase = "{words[at]} {words[at + 1]}"
+    is_up_to = phrase == "and up" and words.get(at + 2) == "to"
+    if phrase is "or higher" | "or taller" | "and up" and not is_up_to { return phrase }
+    if words[at] == "" { break }
+  }
+
+  none
+}
+
+// No noun may come first, since the 36 of `hang the 36" mirror above it` is the mirror's size.
+fn position_in(words: [Text]) -> Text? {
+  first = try words.first()
+  is_qualified = is_extent_word(first) or first is "directly" | "space"
+  match words[if is_qualified { 1 } else { 0 }..] {
+    [word, ..] if word is "above" | "below" | "between" | "behind" => word
+    ["in", "front", ..] => "in front"
+    else => none
+  }
+}
+
+fn instruction_in(before: [Item]) -> Text? {
+  for at, item in reverse before {
+    word = item.word()
+    if word is "mount" | "install" | "hang" | "place" | "position" | "ensure" { return word }
+    if word == "make" and before.get(at + 1)?.word() == "sure" { return "make sure" }
+  }
+
+  none
 }

@@ -1,4 +1,5 @@
 // Whole descriptions, in the many wordings that sellers have for one limit or one trade size.
+import ./figures { Role }
 import ./helpers { answered, metric, one_of, read_back }
 import ./marks { Format }
 import ./rewriting { Rules, rewrite }
@@ -170,4 +171,14 @@ test "a fitter who trusts a range in an instruction stays inside the seller's" (
   (bottom, top) = rewrite(text, "Appliances", Rules { format }).text.cut_text(" to ")
   expect is_at_least(read_back(bottom, format), low)
   expect high * 25.4 * 0.97 <= read_back(top else "", format) <= high * 25.4 * (1.0 + 1e-14)
+}
+
+test "a saved answer can keep a clearance as it's written, but can't round it down" {
+  text = `Mount 28" above it`
+  expect metric(text, rules: answered(text, "", [:keep])) == text
+  expect metric(text, rules: answered(text, "", [:role(each(Role.all))]))
+    == "Mount 71.2 cm above it"
+
+  loose = "Mount 28 in above it"
+  expect metric(loose, rules: answered(loose, "", [:measurement])) == "Mount 71.2 cm above it"
 }
