@@ -182,3 +182,38 @@ test "a saved answer can keep a clearance as it's written, but can't round it do
   loose = "Mount 28 in above it"
   expect metric(loose, rules: answered(loose, "", [:measurement])) == "Mount 71.2 cm above it"
 }
+
+test "a trade size is kept however long its title is, and the measurements beside it are converted" {
+  expect metric(`55" 4K UHD Smart LED TV, 48.4" wide.`, category: "Electronics")
+    == `55" 4K UHD Smart LED TV, 123 cm wide.`
+  expect verdicts(`55" 4K UHD Smart LED TV, 48.4" wide.`, "Electronics")[0] == :locked(:trade_size)
+
+  lumber = "2 in x 6 in x 12 ft kiln-dried southern yellow pine lumber"
+  expect metric(lumber, category: "Hardware")
+    == "2 in x 6 in x 3.66 m kiln-dried southern yellow pine lumber"
+  expect verdicts(lumber, "Hardware")[0] == :locked(:trade_size)
+  expect verdicts("2 x 6 x 12 ft kiln-dried southern yellow pine lumber", "Hardware")
+    == [:locked(:trade_size)]
+}
+
+test "a size is asked about if more words follow a distant noun" {
+  text = `36" solid oak mid-century standing laptop desk`
+  expect verdicts(text, "Furniture") == [:held(:trade_size)]
+  expect metric(text, category: "Furniture", rules: answered(text, "Furniture", [:measurement]))
+    == "91 cm solid oak mid-century standing laptop desk"
+}
+
+test "a title is asked about if a point may have ended its sentence" {
+  expect verdicts(each("Samsung 55 in. 4K Smart TV", "55 in. 4K UHD Smart LED TV"), "Electronics")
+    == [:held(:trade_size)]
+  expect verdicts("2 in. x 6 in. x 12 ft. Kiln-Dried Southern Yellow Pine Lumber", "Hardware")[0]
+    == :held(:trade_size)
+  expect metric("Depth 12 in. 4 screws included", category: "Hardware")
+    == "Depth 30.5 cm. 4 screws included"
+}
+
+test "a distant noun doesn't change what a near one has settled" {
+  expect verdicts(`58" solid oak modern TV stand`, "Furniture") == [:locked(:trade_size)]
+  expect verdicts(`12" wheel shaped novelty smart LED display`, "Electronics")
+    == [:held(:trade_size)]
+}
