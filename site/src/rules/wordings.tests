@@ -3,6 +3,7 @@ import ./figures { Role }
 import ./helpers { answered, metric, one_of, read_back }
 import ./marks { Format }
 import ./rewriting { Rules, rewrite }
+import ./trades { Trade }
 import ./verdicts { Verdict }
 
 fn verdicts(text: Str, category: Str) -> List<Verdict> {
@@ -216,4 +217,53 @@ test "a distant noun doesn't change what a near one has settled" {
   expect verdicts(`58" solid oak modern TV stand`, "Furniture") == [:locked(:trade_size)]
   expect verdicts(`12" wheel shaped novelty smart LED display`, "Electronics")
     == [:held(:trade_size)]
+}
+
+// A size of each trade, with a noun that no other trade has, and a category in which it's at home.
+data Ware { size: Text, noun: Text, home: Text }
+
+table ware_of(trade: Trade) -> Ware {
+  :screen  => Ware { size: `55"`, noun: "TV", home: "Electronics" }
+  :wheel   => Ware { size: `27.5"`, noun: "wheels", home: "Bikes" }
+  :pipe    => Ware { size: "3/4 in", noun: "pipe", home: "Plumbing" }
+  :tool    => Ware { size: `7/16"`, noun: "sockets", home: "Hardware" }
+  :lumber  => Ware { size: "2 in x 6 in", noun: "lumber", home: "Hardware" }
+  :format  => Ware { size: "12-inch", noun: "subwoofer", home: "Audio" }
+  :garment => Ware { size: `32"`, noun: "jeans", home: "Clothing" }
+  :print   => Ware { size: "8 x 10 in", noun: "photo", home: "Office" }
+  :paper   => Ware { size: "65 lb", noun: "cardstock", home: "Office" }
+  :cloth   => Ware { size: "14 oz", noun: "denim", home: "Clothing" }
+  :gear    => Ware { size: "16 oz", noun: "hammer", home: "Tools" }
+  :bullion => Ware { size: "1 oz", noun: "bullion", home: "Coins" }
+  :cooling => Ware { size: "3 ton", noun: "condenser", home: "HVAC" }
+}
+
+const adjectives: List<Text> = ["4K", "Smart", "heavy-duty", "(Renewed)", "black and red", "PRO"]
+
+fn title_of(ware: Ware, chosen: [u8]) -> Text {
+  "Acme {ware.size} {chosen.map(it => "{one_of(adjectives, it)} ").join("")}{ware.noun}"
+}
+
+test "no words in a title can cost a shopper its trade size" (
+  trade: Trade,
+  chosen: List<u8>,
+  format: Format,
+) {
+  ware = ware_of(trade)
+  title = title_of(ware, chosen)
+  expect verdicts(title, ware.home) == [:locked(:trade_size)]
+  expect verdicts(title, "Grocery") == [:held(:trade_size)]
+  if chosen.size > 3 {
+    expect verdicts("{title} organizer", ware.home) == [:held(:trade_size)]
+  }
+
+  beside = rewrite("{title}, 48\" wide", ware.home, Rules { format })
+  expect beside.text.starts_with(title) and beside.marks[1].verdict is :convert(_)
+}
+
+test "a noun past the end of a phrase makes no trade size" (trade: Trade, chosen: List<u8>) {
+  ware = ware_of(trade)
+  ending = each(",", " with", " for", ".", ":")
+  text = title_of(Ware { ..ware, noun: "crate{ending} {ware.noun.upper_ascii()}" }, chosen)
+  expect rewrite(text, ware.home, Rules {}).marks[0].finding.sighting is none
 }
