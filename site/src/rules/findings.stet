@@ -9,7 +9,7 @@ import ./phrasings { reread_length, reread_weight }
 import ./sentences { Item, Sentence, find_sentences }
 import ./spans { Span }
 import ./tokens { Token, is_joined_at, is_shape_at, text_at, tokenize }
-import ./trades { Sighting, Trade, find_trade }
+import ./trades { Sighting, Trade, find_trade, trades_in }
 import ./units { ticks_per_unit }
 import ./verdicts { Facts, Lock }
 
@@ -168,15 +168,16 @@ fn reread(scan: Scan, group: Group, context: Context, cued: Reading) -> Reading 
 fn sighting_of(scan: Scan, group: Group, context: Context, reading: Reading) -> Sighting? {
   // The feet of "2 x 4 x 8 ft" are only the last number's.
   is_plank = group.unit == :foot and group.members.size == 3 and group.form == :dimensions
-  unit = if is_plank { :inch } else { try group.unit }
+  trades = trades_in(if is_plank { :inch } else { try group.unit })
 
   // "Keep the TV 4 in from the wall" gives no screen size.
   before = if reading.limit == :minimum { context.before[..0] } else { context.before }
-  if find_trade(before, context.after, unit, scan.department) is some(sighting) {
-    return if is_plank and sighting.trade != :lumber { none } else { sighting }
+  likely = trades.filter(trade => not is_plank or trade == :lumber)
+  if find_trade(before, context.after, likely, scan.department) is some(sighting) {
+    return sighting
   }
 
-  find_trade([], words_past_point(scan, group, context), unit, scan.department)
+  find_trade([], words_past_point(scan, group, context), trades, scan.department)
     .map(it => Sighting { ..it, is_sure: false })
 }
 
@@ -189,11 +190,11 @@ fn words_past_point(scan: Scan, group: Group, context: Context) -> List<Item> {
     context.after.all(item => item.part is :amount(_))
   }
 
-  if is_at_point and context.next_sentence.first()?.part is some(:word(_)) {
-    context.next_sentence
-  } else {
-    []
-  }
+  // A title may go on with "4K", where "4 screws" begins a sentence.
+  opening = context.next_sentence.first() else return []
+  is_word = opening.part is :word(_)
+    or opening.part == :count and is_joined_at(scan.tokens, opening.token + 1)
+  if is_at_point and is_word { context.next_sentence } else { [] }
 }
 
 fn lock_for(scan: Scan, group: Group, is_trade_size: Bool) -> Lock? {

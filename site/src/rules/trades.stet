@@ -69,32 +69,60 @@ fn list_trades() -> Map<Text, List<Trade>> {
 
 pub data Sighting { trade: Trade, noun: Text, is_sure: Bool }
 
-// Looks for a trade's noun just after an amount, as in `55" 4K TV`, or just before it, as in
-// `TVs up to 55"`.
-pub fn find_trade(before: [Item], after: [Item], unit: Unit, department: Department) -> Sighting? {
+// A noun among this many words after a size is taken to be that size's, whatever follows it.
+const nearness = 4
+
+// Looks for a trade's noun later in an amount's phrase, as in `55" 4K UHD Smart LED TV`, or just
+// before the amount, as in `TVs up to 55"`. `trades` are those that the amount could be a size of.
+pub fn find_trade(
+  before: [Item],
+  after: [Item],
+  trades: [Trade],
+  department: Department,
+) -> Sighting? {
   if is_extent_word(after.first()?.word() else "") { return none }
   following = words_after(after)
+  near = following[..min(following.size, nearness)]
   var found = List<Sighting>()
-  for at, noun in following + [word_before(before)] {
+  for at, noun in near + [word_before(before)] {
     // A `58" TV stand` is 58 inches wide, or else it's for a TV of that size.
-    is_accessory = following.get(at + 1) is some("stand" | "cabinet" | "console" | "cable" | "case")
-    for trade in trades_by_noun.get(noun) else [] {
-      if trade.unit != unit { continue }
-      found.push(Sighting {
-        trade,
-        noun,
-        is_sure: is_at_home(trade, department) and not is_accessory,
-      })
-    }
+    is_accessory = near.get(at + 1) is some("stand" | "cabinet" | "console" | "cable" | "case")
+    found.append(sightings_of(noun, trades, department, not is_accessory))
   }
 
+  if not found.is_empty() { return surest(found) }
+
+  // Further off, a noun has to end the phrase, or it may be like the one in "laptop desk".
+  for at in reverse near.size..following.size {
+    found.append(sightings_of(following[at], trades, department, at == following.size - 1))
+  }
+
+  surest(found)
+}
+
+pub fn trades_in(unit: Unit) -> List<Trade> { Trade.all.filter(trade => trade.unit == unit) }
+
+// `is_plain` says that the wording leaves no doubt about what the size belongs to.
+fn sightings_of(
+  noun: Str,
+  trades: [Trade],
+  department: Department,
+  is_plain: Bool,
+) -> List<Sighting> {
+  named = trades_by_noun.get(noun) else return []
+  named
+    .filter(trade => trades.has(trade))
+    .map(trade => Sighting { trade, noun, is_sure: is_plain and is_at_home(trade, department) })
+}
+
+fn surest(found: [Sighting]) -> Sighting? {
   found.first_where(sighting => sighting.is_sure) else found.first()
 }
 
 fn words_after(after: [Item]) -> List<Text> {
   var words = List<Text>()
   for item in after {
-    if item.part is :pause | :colon or ends_noun_phrase(item.word()) or words.size == 4 { break }
+    if item.part is :pause | :colon or ends_noun_phrase(item.word()) { break }
     if item.part is :word(word) { words.push(word) }
   }
 

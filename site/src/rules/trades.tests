@@ -9,7 +9,8 @@ fn trade_in(text: Str, department: Department) -> Text {
   items = find_sentences(text, tokens, amounts)[0].items
   at = items.find_where(item => item.part is :amount(_)) else panic("the text has an amount")
   unit = amounts.filter_map(amount => amount.unit())[0]
-  sighting = find_trade(items[..at], items[at + 1..], unit, department) else return "none"
+  sighting =
+    find_trade(items[..at], items[at + 1..], trades_in(unit), department) else return "none"
   if sighting.is_sure { sighting.trade.name } else { "{sighting.trade.name}?" }
 }
 
