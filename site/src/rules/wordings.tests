@@ -267,3 +267,54 @@ test "a noun past the end of a phrase makes no trade size" (trade: Trade, chosen
   text = title_of(Ware { ..ware, noun: "crate{ending} {ware.noun.upper_ascii()}" }, chosen)
   expect rewrite(text, ware.home, Rules {}).marks[0].finding.sighting is none
 }
+
+test "a list of trade sizes is kept whole, with its noun after it or before it" {
+  expect metric(`3/8", 7/16" and 5/8" sockets in a 14" long case.`, category: "Hardware")
+    == `3/8", 7/16" and 5/8" sockets in a 35.6 cm long case.`
+
+  text = each(
+    `3/8", 7/16" and 5/8" sockets`,
+    `Socket sizes: 3/8", 7/16" and 5/8".`,
+    `1/2" drive socket set: 3/8", 7/16" and 5/8".`,
+    `Socket sizes include 3/8"/7/16"/5/8"`,
+    `3/8", 10 mm, and 5/8" sockets`,
+    `3/8", 7/16, 5/8 sockets`,
+    `1/4" x 2", 3/8" x 3" bolts`,
+    `Bolts: 1", 2" and 3" long`,
+    "Socket set:\n3/8\", 7/16\" and 5/8\"",
+    "Socket sizes:\n- 3/8\"\n- 7/16\"\n- 5/8\"\nLifetime warranty",
+    `<h3>Socket sizes</h3><ul><li>3/8"</li><li>7/16"</li></ul>`,
+  )
+  expect verdicts(text, "Hardware").all(verdict => verdict == :locked(:trade_size))
+}
+
+test "a list that may be of something else is asked about whole" {
+  expect verdicts(`TV includes 60" and 72" cables`, "TVs")
+    == [:held(:trade_size), :held(:trade_size)]
+  expect verdicts("3/8 in., 7/16 in. and 5/8 in. Sockets", "Hardware")
+    .all(it => it == :held(:trade_size))
+}
+
+test "a measurement beside a trade size isn't taken into its list" {
+  text = each(
+    `Socket sizes: 3/8", 7/16", 14" long`,
+    `Socket sizes: 3/8" and 7/16", 14" case`,
+    `Socket set: 3/8", 7/16" and 14" long case`,
+    `Socket size: 3/8", 14" handle`,
+    `Socket size 3/8" and 14" long`,
+    `Socket sizes: 3/8", 7/16"; 14"`,
+    `Length: 14", 3/8" drive`,
+    `Case 14", 10 sockets`,
+    `Wrench set includes 14" case`,
+    "Socket sizes:\n- 3/8\"\n- 7/16\"\n- 14\" case",
+    `Saw 10", 14" x 14"`,
+  )
+  expect metric(text, category: "Hardware") == text.replace(`14"`, "35.6 cm")
+}
+
+test "a list of measurements is still converted" {
+  expect metric(`Shelves 12", 14" and 16" wide, with screws`, category: "Hardware")
+    == "Shelves 30.5 cm, 35.6 cm and 40.6 cm wide, with screws"
+  expect metric(`Keep the TV 12" or 36" from the wall`, category: "TVs")
+    == "Keep the TV 30.5 cm or 92 cm from the wall"
+}
