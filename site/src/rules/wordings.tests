@@ -314,7 +314,46 @@ test "a measurement beside a trade size isn't taken into its list" {
 
 test "a list of measurements is still converted" {
   expect metric(`Shelves 12", 14" and 16" wide, with screws`, category: "Hardware")
-    == "Shelves 30.5 cm, 35.6 cm and 40.6 cm wide, with screws"
+    == "Shelves 30.5 cm, 35.6 cm and 41 cm wide, with screws"
   expect metric(`Keep the TV 12" or 36" from the wall`, category: "TVs")
     == "Keep the TV 30.5 cm or 92 cm from the wall"
+}
+
+const socket_sizes: List<Text> = ["1/4", "3/8", "7/16", "9/16", "1 1/8", "1.5"]
+const inch_marks: List<Text> = ["\"", "", "”", " in", " in.", "-inch"]
+const last_links: List<Text> = [" and ", ", ", ", and ", " or ", " & "]
+
+// Each frame has a # where its list goes.
+const frames: List<Text> = [
+  "# sockets",
+  "Chrome # heavy-duty six-point impact sockets",
+  "Sockets: #",
+  "Socket sizes #",
+  "Socket set: #",
+  "This socket set includes #",
+  "Wrench set sizes:\n#",
+]
+
+data Listed { size: u8, mark: u8 }
+data Sizes { first: Listed, more: List<Listed>, link: u8, last: u8 }
+
+fn list_of(sizes: Sizes) -> Text {
+  written = ([sizes.first] + sizes.more).map(
+    it => "{one_of(socket_sizes, it.size)}{one_of(inch_marks, it.mark)}"
+  )
+  "{written.join(", ")}{one_of(last_links, sizes.link)}{one_of(socket_sizes, sizes.last)}\""
+}
+
+test "no size in a list of trade sizes is converted, or treated otherwise than the rest" (
+  sizes: Sizes,
+  frame: u8,
+  format: Format,
+) {
+  listed = one_of(frames, frame).replace("#", list_of(sizes))
+  (category, verdict) =
+    each(("Hardware", Verdict.locked(:trade_size)), ("Toys", Verdict.held(:trade_size)))
+  rewritten = rewrite("{listed}, 14\" long", category, Rules { format })
+  (marks, length) = (rewritten.marks[..rewritten.marks.size - 1], rewritten.marks.last())
+  expect rewritten.text.starts_with(listed)
+  expect marks.all(mark => mark.verdict == verdict) and length?.verdict is some(:convert(_))
 }
