@@ -67,9 +67,8 @@ fn read_amount(text: Str, tokens: [Token], first: Int) -> Amount? {
     try read_stray_unit(tokens, first)
   }
 
-  if ends_in_abbreviation(tokens, amount) and continues_sentence(text, tokens, amount) {
-    amount.next += 1
-  }
+  has_point = amount.suffix is :imperial(_) and ends_in_abbreviation(tokens, amount.next)
+  if has_point and continues_sentence(text, tokens, amount) { amount.next += 1 }
 
   amount
 }
@@ -167,12 +166,11 @@ fn is_number_word(word: Str) -> Bool {
     or word is "eleven" | "twelve" | "fifteen" | "twenty" | "thirty" | "fifty" | "hundred" | "half"
 }
 
-// Whether a point follows the amount, which may belong to its unit.
-pub fn ends_in_abbreviation(tokens: [Token], amount: Amount) -> Bool {
-  last = tokens[amount.next - 1]
+// Whether the token at `next` is a point, which may belong to the unit before it.
+pub fn ends_in_abbreviation(tokens: [Token], next: Int) -> Bool {
+  last = tokens[next - 1]
   is_short = last.shape == :word and last.text.size <= 3 and last.text is not "ton" | "f"
-  has_point = text_at(tokens, amount.next) == "." and is_joined_at(tokens, amount.next)
-  amount.suffix is :imperial(_) and is_short and has_point
+  is_short and text_at(tokens, next) == "." and is_joined_at(tokens, next)
 }
 
 // The point in "12 in. wide" goes with the unit, but the one in "12 in. Made of oak" has to stay.

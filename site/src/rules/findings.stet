@@ -4,13 +4,14 @@ import ./codes { Phrase, Shield, find_shields }
 import ./departments { Department, department_of }
 import ./doubts
 import ./groups { Form, Group, Member, find_groups }
-import ./limits { Hint, Reading, find_hints, read_limit }
+import ./limits { Hint, Limit, Reading, find_hints, read_limit }
+import ./lists { SizeList, find_lists }
 import ./phrasings { reread_length, reread_weight }
 import ./sentences { Item, Sentence, find_sentences }
 import ./spans { Span }
 import ./tokens { Token, is_joined_at, is_shape_at, text_at, tokenize }
-import ./trades { Sighting, Trade, find_trade, trades_in }
-import ./units { ticks_per_unit }
+import ./trades { Sighting, Trade, find_trade, find_trade_of_list, surest, trades_in }
+import ./units { Unit, ticks_per_unit }
 import ./verdicts { Facts, Lock }
 
 // The editor's own names, and the trade sizes that they'd sooner be asked about than have kept.
@@ -39,13 +40,17 @@ data Scan {
   tokens: List<Token>,
   shields: List<Shield>,
   amounts: List<Amount>,
+  sentences: List<Sentence>,
+  // The hints for each item of each sentence.
+  hints: List<List<List<Hint>>>,
 }
 
-// A group's place in its sentence.
+// The place of a group, or of an entry in a list, in its sentence.
 data Context {
   sentence: read Sentence,
   before: [Item],
   after: [Item],
+  next_token: Int,
   next_sentence: [Item],
   hints: List<Hint>,
 }
@@ -73,7 +78,6 @@ pub fn find(text: Str, category: Str, protections: Protections) -> List<Finding>
   if groups.is_empty() { return [] }
 
   sentences = find_sentences(text, tokens, amounts)
-  hints = sentences.map(find_hints)
   scan = Scan {
     text,
     category: category.trim().lower_ascii(),
@@ -81,39 +85,49 @@ pub fn find(text: Str, category: Str, protections: Protections) -> List<Finding>
     tokens,
     shields,
     amounts,
+    hints: sentences.map(find_hints),
+    sentences,
   }
 
-  groups.map(group => {
-    at = sentences.find_last_where(
-      it => (it.items.first()?.token else Int.max_value()) < group.next_token()
-    ) else 0
-    finding_for(scan, group, context_of(group, sentences[at..], hints[at]), protections)
-  })
+  listed = sight_lists(scan, groups)
+  groups.map(group => finding_for(scan, group, listed.get(group.first_token()), protections))
 }
 
-// The group is in the first of these sentences.
-fn context_of(group: Group, sentences: [Sentence], hints: [List<Hint>]) -> Context {
+fn context_of(scan: Scan, first_token: Int, next_token: Int) -> Context {
+  at = scan.sentences.find_last_where(
+    it => (it.items.first()?.token else Int.max_value()) < next_token
+  ) else 0
+  sentences = scan.sentences[at..]
   items = sentences[0].items
-  first = items.partition_point(item => item.token < group.first_token())
-  next = items.partition_point(item => item.token < group.next_token())
+  first = items.partition_point(item => item.token < first_token)
+  next = items.partition_point(item => item.token < next_token)
   Context {
     sentence: sentences[0],
     before: items[..first],
     after: items[next..],
+    next_token,
     next_sentence: if sentences.size > 1 { sentences[1].items } else { items[..0] },
-    hints: hints[first..next].flat_map(it => copy it),
+    hints: scan.hints[at][first..next].flat_map(it => copy it),
   }
 }
 
-fn finding_for(scan: Scan, group: Group, context: Context, protections: Protections) -> Finding {
+// `listed` is the trade of the list that the group is in.
+fn finding_for(scan: Scan, group: Group, listed: Sighting?, protections: Protections) -> Finding {
   claim is_locked_by(result, scan.shields)
 
   span = group.span()
+  context = context_of(scan, group.first_token(), group.next_token())
 
   // Only the cues can rule out a trade size or a doubt, so `TVs 55" and up` is still a screen size.
   cued = reading_of(group, context)
   reading = reread(scan, group, context, cued)
-  sighting = sighting_of(scan, group, context, cued)
+  own = if sizing_of(group) is some(sizing) {
+    sighting_of(scan, context, sizing, cued.limit)
+  } else {
+    none
+  }
+
+  sighting = surest([own, listed].filter_map(it => it))
   is_trade_size = sighting is some(it) and it.is_sure and not protections.asked_trades.has(it.trade)
   facts = Facts {
     lock: lock_for(scan, group, is_trade_size),
@@ -165,27 +179,68 @@ fn reread(scan: Scan, group: Group, context: Context, cued: Reading) -> Reading 
   }
 }
 
-fn sighting_of(scan: Scan, group: Group, context: Context, reading: Reading) -> Sighting? {
+// The trade of each group that's in a list, by the group's first token.
+fn sight_lists(scan: Scan, groups: [Group]) -> Map<Int, Sighting> {
+  var sightings = Map<Int, Sighting>()
+  for list in find_lists(scan.tokens, scan.amounts) {
+    first = groups.partition_point(group => group.first_token() < list.first_token())
+    next = groups.partition_point(group => group.first_token() < list.next_token())
+
+    // A long list is only read once for each unit.
+    var known = Map<Sizing, Sighting?>()
+    for group in groups[first..next] {
+      sizing = sizing_of(group) else continue
+      if not known.has(sizing) { known[sizing] = sighting_of_list(scan, list, sizing) }
+      if known.get(sizing) is some(some(sighting)) { sightings[group.first_token()] = sighting }
+    }
+  }
+
+  sightings
+}
+
+// A noun that's found for any size in a list is found for them all.
+fn sighting_of_list(scan: Scan, list: SizeList, sizing: Sizing) -> Sighting? {
+  contexts = list.entries.map(entry => context_of(scan, entry.first, entry.next))
+  limit = read_limit(contexts.flat_map(it => copy it.hints), false, false).limit
+  found = contexts.filter_map(context => sighting_of(scan, context, sizing, limit))
+
+  opening = contexts[0]
+  is_on_own_line = opening.before.all(item => item.part == :pause)
+  lead = if is_on_own_line { opening.sentence.heading[..] } else { opening.before }
+  is_plain = limit != :minimum and not list.is_described(scan.tokens)
+  introduced = find_trade_of_list(lead, sizing.trades(), scan.department, is_plain)
+  surest([surest(found), introduced].filter_map(it => it))
+}
+
+// The unit in which a group would be a trade size.
+data Sizing { unit: Unit, is_plank: Bool }
+
+fn sizing_of(group: Group) -> Sizing? {
   // The feet of "2 x 4 x 8 ft" are only the last number's.
   is_plank = group.unit == :foot and group.members.size == 3 and group.form == :dimensions
-  trades = trades_in(if is_plank { :inch } else { try group.unit })
+  Sizing { unit: if is_plank { :inch } else { try group.unit }, is_plank }
+}
 
+fn Sizing.trades(self) -> List<Trade> {
+  if @is_plank { [:lumber] } else { trades_in(@unit) }
+}
+
+fn sighting_of(scan: Scan, context: Context, sizing: Sizing, limit: Limit) -> Sighting? {
   // "Keep the TV 4 in from the wall" gives no screen size.
-  before = if reading.limit == :minimum { context.before[..0] } else { context.before }
-  likely = trades.filter(trade => not is_plank or trade == :lumber)
-  if find_trade(before, context.after, likely, scan.department) is some(sighting) {
+  before = if limit == :minimum { context.before[..0] } else { context.before }
+  if find_trade(before, context.after, sizing.trades(), scan.department) is some(sighting) {
     return sighting
   }
 
-  find_trade([], words_past_point(scan, group, context), trades, scan.department)
+  find_trade([], words_past_point(scan, context), trades_in(sizing.unit), scan.department)
     .map(it => Sighting { ..it, is_sure: false })
 }
 
 // The last point in "a 55 in. TV" or "3/4 in. x 10 ft. PVC pipe" was taken to end a sentence, and
 // maybe it does. Only the group's own unit is looked at, since a later one may have been converted.
-fn words_past_point(scan: Scan, group: Group, context: Context) -> List<Item> {
+fn words_past_point(scan: Scan, context: Context) -> List<Item> {
   is_at_point = if context.after.is_empty() {
-    ends_in_abbreviation(scan.tokens, group.amounts[group.amounts.size - 1])
+    ends_in_abbreviation(scan.tokens, context.next_token)
   } else {
     context.after.all(item => item.part is :amount(_))
   }

@@ -20,7 +20,7 @@ pub data Item { part: Part, token: Int }
 // `heading` has the words of a line above that introduces this one, such as "Maximum load:".
 pub data Sentence { items: List<Item> = [], heading: List<Item> = [] }
 
-table family_of(kind: Kind) -> Family {
+pub table family_of(kind: Kind) -> Family {
   :length                                    => :length
   :weight or :volume or :pressure or :torque => :load
   :temperature                               => :heat

@@ -100,6 +100,24 @@ pub fn find_trade(
   surest(found)
 }
 
+// Looks for a trade's noun that introduces a list, as in `Socket set: 3/8", 7/16" and 5/8"`.
+pub fn find_trade_of_list(
+  before: [Item],
+  trades: [Trade],
+  department: Department,
+  is_plain: Bool,
+) -> Sighting? {
+  at = try before.find_last_where(item => not introduces_list(item))
+  if at == before.size - 1 { return none }
+  surest(sightings_of(before[at].word(), trades, department, is_plain))
+}
+
+fn introduces_list(item: Item) -> Bool {
+  item.part == :colon or item.word().trim_suffix("s") is "set" | "size" | "include"
+}
+
+pub fn is_trade_noun(word: Str) -> Bool { trades_by_noun.has(word) }
+
 pub fn trades_in(unit: Unit) -> List<Trade> { Trade.all.filter(trade => trade.unit == unit) }
 
 // `is_plain` says that the wording leaves no doubt about what the size belongs to.
@@ -115,7 +133,7 @@ fn sightings_of(
     .map(trade => Sighting { trade, noun, is_sure: is_plain and is_at_home(trade, department) })
 }
 
-fn surest(found: [Sighting]) -> Sighting? {
+pub fn surest(found: [Sighting]) -> Sighting? {
   found.first_where(sighting => sighting.is_sure) else found.first()
 }
 
@@ -129,7 +147,7 @@ fn words_after(after: [Item]) -> List<Text> {
   words
 }
 
-fn ends_noun_phrase(word: Str) -> Bool {
+pub fn ends_noun_phrase(word: Str) -> Bool {
   is_extent_word(word)
     or word is "of" | "for" | "with" | "from" | "in" | "on" | "at" | "behind" | "above" | "below"
     or word is "between" | "around" | "away" | "the" | "a" | "is" | "that" | "clearance" | "gap"

@@ -279,6 +279,7 @@ test "a list of trade sizes is kept whole, with its noun after it or before it" 
     `Socket sizes include 3/8"/7/16"/5/8"`,
     `3/8", 10 mm, and 5/8" sockets`,
     `3/8", 7/16, 5/8 sockets`,
+    `1/4", 3/8 in. & 1/2" sockets`,
     `1/4" x 2", 3/8" x 3" bolts`,
     `Bolts: 1", 2" and 3" long`,
     "Socket set:\n3/8\", 7/16\" and 5/8\"",

@@ -1,0 +1,134 @@
+// Finds the lists of sizes, such as `3/8", 7/16" and 5/8"`, so that each can be judged as a whole.
+//
+// Metric amounts take part too, so a list is the same once some of it has been converted.
+import ./amounts { Amount, ends_in_abbreviation }
+import ./codes { is_extent_word }
+import ./links { link_between }
+import ./sentences { Family, family_of }
+import ./spellings { is_side_letter }
+import ./tokens { Token, is_shape_at, text_at }
+import ./trades { ends_noun_phrase, is_trade_noun }
+
+// A size, a range or a set of dimensions, in the tokens from `first` to just before `next`. It
+// `is_several` if it's a list in itself, as "8, 10 or 12 in" is.
+pub data Entry {
+  first: Int,
+  next: Int,
+  family: Family?,
+  has_sides: Bool = false,
+  is_several: Bool = false,
+}
+
+pub data SizeList { entries: List<Entry> }
+
+pub fn SizeList.first_token(self) -> Int { @entries[0].first }
+pub fn SizeList.next_token(self) -> Int { @entries[@entries.size - 1].next }
+
+// Whether words follow the list that may say what it's of, as "cables" does.
+pub fn SizeList.is_described(self, tokens: [Token]) -> Bool {
+  word_after(tokens, @next_token()) is not none
+}
+
+pub fn find_lists(tokens: [Token], amounts: [Amount]) -> List<SizeList> {
+  entries = find_entries(tokens, amounts)
+  var lists = List<SizeList>(), first = 0
+  while first < entries.size {
+    var next = first + 1
+    while next < entries.size and continues(tokens, entries[first..next], entries[next]) {
+      next += 1
+    }
+
+    if next > first + 1 or entries[first].is_several {
+      lists.push(SizeList { entries: entries[first..next] })
+    }
+
+    first = next
+  }
+
+  lists
+}
+
+fn find_entries(tokens: [Token], amounts: [Amount]) -> List<Entry> {
+  var entries = List<Entry>()
+  for at, amount in amounts {
+    family = amount.suffix.kind().map(kind => family_of(kind))
+    link = if at > 0 { link_between(tokens, amounts[at - 1], amount) } else { none }
+    is_listed = link is some(:comma | :conjunction)
+    if link is none or is_listed and amounts[at - 1].suffix != :bare {
+      entries.push(Entry { first: amount.first, next: amount.next, family })
+      continue
+    }
+
+    edit entry = entries[entries.size - 1]
+    entry.next = amount.next
+    if family is not none { entry.family = family }
+    if link == :times { entry.has_sides = true }
+    if is_listed { entry.is_several = true }
+  }
+
+  entries
+}
+
+// Whether `entry` belongs to the list so far, or is a measurement of something else.
+fn continues(tokens: [Token], so_far: [Entry], entry: Entry) -> Bool {
+  last = so_far[so_far.size - 1]
+  separator = separator_between(tokens, last, entry) else return false
+
+  // A fraction with no unit is still a size, but a whole number may be a count.
+  is_fraction = entry.family is none and text_at(tokens, entry.next - 2) == "/"
+  is_alike = is_fraction or entry.family is not none and entry.family == last.family
+  if not is_alike or entry.has_sides != last.has_sides { return false }
+
+  word = word_after(tokens, entry.next) else return true
+  is_measured = is_extent_word(word) or is_side_letter(word)
+  stands_alone = so_far.size == 1 and not last.is_several and is_labeled(tokens, last)
+  match separator {
+    :line => false
+    // The 48 is in no list in `55", 48" wide`, `TV 55", 48" cord` or `32" or 55", 48" cord`.
+    :comma => not is_measured and not stands_alone and not is_closed(tokens, so_far)
+    // The "long" of `1", 2" and 3" long` is about all three, unless a noun follows it.
+    :conjunction => not is_measured or not stands_alone and word_after(tokens, entry.next + 1) is none
+  }
+}
+
+// A slash or a mere space does the work of a comma.
+type Separator = comma | conjunction | line
+
+fn separator_between(tokens: [Token], left: Entry, right: Entry) -> Separator? {
+  // The point in "3/8 in. & 1/2 in." ends no list.
+  has_point = right.first > left.next + 1 and ends_in_abbreviation(tokens, left.next)
+  between = tokens[left.next + if has_point { 1 } else { 0 }..right.first]
+  is_broken = between.any(token => token.shape is :line_break | :markup)
+  for token in between {
+    is_layout = token.shape is :line_break | :markup or token.text is "-" | "•" | "x"
+    is_link = token.text is "," | "/" | "and" | "or" | "&"
+    if not is_link and not (is_broken and is_layout) { return none }
+  }
+
+  if between.any(token => token.text is "and" | "or" | "&") { return :conjunction }
+  if is_broken and not between.any(token => token.text == ",") { :line } else { :comma }
+}
+
+// Whether a list has had its "and".
+fn is_closed(tokens: [Token], entries: [Entry]) -> Bool {
+  [.., earlier, last] = entries else return false
+  separator_between(tokens, earlier, last) == :conjunction
+}
+
+// Whether the words before an entry introduce just one amount, as "Length:" and "Screen size:" do.
+fn is_labeled(tokens: [Token], entry: Entry) -> Bool {
+  var at = entry.first - 1
+  while text_at(tokens, at) is ":" | "size" { at -= 1 }
+  word = text_at(tokens, at)
+  is_extent_word(word)
+    or word is "is" | "measures" | "weighs" | "weight" | "load" | "capacity" | "clearance"
+    or is_trade_noun(word) and not word.ends_with("s")
+}
+
+// The word at this token or in brackets there, if it goes on describing the amount before it.
+fn word_after(tokens: [Token], next: Int) -> Str? {
+  at = if text_at(tokens, next) == "(" { next + 1 } else { next }
+  word = text_at(tokens, at)
+  if not is_shape_at(tokens, at, :word) or word is "and" | "or" { return none }
+  if is_extent_word(word) or not ends_noun_phrase(word) { word } else { none }
+}
