@@ -10,7 +10,7 @@ import ./wording { choice_label, role_label }
 // Each choice shows the sentence that it would give. `reach` is how much of that sentence fits.
 pub view Choices(review: Review, index: Int, question: Question, reach: Int, on.answer) {
   mark = review.marks.get(index) else return
-  answer = desk.rules.answer_for(mark.finding.key)
+  answer = desk.rules.answer_to(mark.finding)
 
   <div class="options answers">
     for choice in choices_for(question) + [Choice.keep] key choice_label(choice) {
@@ -20,16 +20,21 @@ pub view Choices(review: Review, index: Int, question: Question, reach: Int, on.
         answer.after(choice),
         desk.rules.format,
       )
+      key = mark.finding.key_for(choice)
       <button
         class="plain option"
         on.click={
-          desk.choose([mark.finding.key], choice)
+          desk.choose([key], choice)
           on.answer()
         }
       >
         <span class="label">{choice_label(choice)}</span>
         if outcome.verdict is :held(_) {
           <span class="muted">"Then there's one more thing to ask"</span>
+        } else if key != mark.finding.key {
+          // The rest of the list changes too.
+          whole = Review(review.product, desk.rules.after(key, choice))
+          <InSentence excerpt={whole.excerpt(index, reach)} mark={outcome}/>
         } else {
           <InSentence excerpt={review.excerpt(index, reach)} mark={outcome}/>
         }
@@ -53,10 +58,14 @@ pub view Corrections(mark: Mark) {
           if plan.is_fluid { "It's a weight" } else { "It's a volume" }
         </button>
       }
-      <button class="small link" on.click={desk.choose([key], :keep)}>"Keep as written"</button>
+      <button class="small link" on.click={desk.choose([mark.finding.key_for(:keep)], :keep)}>
+        "Keep as written"
+      </button>
     }
-    if desk.rules.answer_for(key) != Answer {} and mark.verdict is not :locked(_) {
-      <button class="small link" on.click={desk.forget(key)}>"Forget my answer"</button>
+    if desk.rules.answer_to(mark.finding) != Answer {} and mark.verdict is not :locked(_) {
+      <button class="small link" on.click={desk.forget(mark.finding.keys())}>
+        "Forget my answer"
+      </button>
     }
   </div>
 }

@@ -11,7 +11,6 @@ import ./listings { Listings }
 import ./names { Names }
 import ./overview { FormatChoices, Progress, Totals }
 import ./questions { Questions }
-import ./rules/reviews { total }
 import ./trial { Trial }
 
 table Section  | label: Str {
@@ -79,7 +78,7 @@ view Page() {
 }
 
 view Sections() {
-  live held = total(desk.reviews, :held)
+  live asked = desk.reviews.sum(review => review.count_questions())
 
   <tabs.Tabs
     id="sections"
@@ -90,8 +89,8 @@ view Sections() {
   >
     view label(item) {
       {item.label}
-      if item == :questions and @held > 0 {
-        <span class="badge warning">{@held.with_commas()}</span>
+      if item == :questions and @asked > 0 {
+        <span class="badge warning">{@asked.with_commas()}</span>
       }
     }
   </tabs.Tabs>

@@ -111,8 +111,10 @@ pub fn choose(keys: [Text], choice: Choice) {
   })
 }
 
-pub fn forget(key: Str) {
-  @saved_settings.change(it => _ = it.answers.swap_remove(key))
+pub fn forget(keys: [Text]) {
+  @saved_settings.change(it => {
+    for key in keys { _ = it.answers.swap_remove(key) }
+  })
 }
 
 pub action choose_all(keys: List<Text>, choice: Choice) {

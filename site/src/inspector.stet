@@ -18,7 +18,7 @@ pub view Inspector() {
   spot = desk.inspected else return
   review = desk.review_of(spot.id) else return
   mark = review.marks.get(spot.index) else return
-  answer = desk.rules.answer_for(mark.finding.key)
+  answer = desk.rules.answer_to(mark.finding)
 
   // Until something is picked, a narrow screen has no room for the panel.
   <aside

@@ -60,7 +60,7 @@ view BatchRow(batch: Batch) {
 view Card(case: Case, on.answer) {
   review = desk.review_of(case.id) else return
   mark = review.marks.get(case.index) else return
-  answer = desk.rules.answer_for(case.key)
+  answer = desk.rules.answer_to(mark.finding)
   listing = review.product.listing
   details = [
     listing.reference,
@@ -89,7 +89,7 @@ view Card(case: Case, on.answer) {
     } else {
       <p class="row settled">
         <Icon name={icons.check}/>"Answered"
-        <button class="small link" on.click={desk.forget(case.key)}>"Ask again"</button>
+        <button class="small link" on.click={desk.forget(mark.finding.keys())}>"Ask again"</button>
       </p>
     }
   </article>

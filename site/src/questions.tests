@@ -121,3 +121,44 @@ test "a long list of questions comes twenty at a time, and a repeated one comes 
   tab.click("Show more of the other 5")
   expect tab.count(css(".case")) == 25
 }
+
+test "a list of sizes is one question, and its answer is previewed and applied whole" {
+  tab = open_tab("/")
+  paste_rows(tab, [`Toys | 3/8", 7/16" and 5/8" sockets`])
+  open_section(tab, 2)
+  expect read(tab, "[role=tab] .badge") == ["1"]
+  expect read(tab, ".case h2, .case small") == ["Trade size or measurement?", "Toys"]
+  expect read(tab, ".case .option .excerpt")
+    == ["9.5 mm, 11.1 mm and 16 mm sockets", `3/8", 7/16" and 5/8" sockets`]
+
+  answer(tab, 1, "A measurement")
+  expect read(tab, ".case .sentence") == ["9.5 mm, 11.1 mm and 16 mm sockets"]
+  tab.click("Ask again")
+  expect read(tab, ".totals strong") == ["0", "0", "0", "3"]
+  answer(tab, 1, "A measurement")
+
+  open_section(tab, 1)
+  pick(tab, "11.1 mm")
+  tab.click("Keep as written")
+  expect read(tab, ".totals strong") == ["0", "0", "3", "0"]
+  tab.click("Forget my answer")
+  expect read(tab, ".totals strong") == ["0", "0", "0", "3"]
+}
+
+test "a weight in a warning is asked about, and a clearance in an instruction is explained" {
+  tab = open_tab("/")
+  paste_rows(tab, [
+    `Appliances | Mount 28" above a gas cooktop.`,
+    "Baby | Do not use if child weighs more than 33 lb.",
+  ])
+  expect read(tab, "aside .verdict, aside h2, aside .reason") == [
+    "Minimum",
+    `28" → 71.2 cm`,
+    "The seller says “mount” and “above”. A minimum only rounds up.",
+  ]
+
+  open_section(tab, 2)
+  expect read(tab, ".case h2") == ["Which kind of limit?"]
+  answer(tab, 1, "Maximum")
+  expect read(tab, ".case .sentence") == ["Do not use if child weighs more than 14.9 kg."]
+}

@@ -45,6 +45,7 @@ pub table question_title(question: Question) -> Str {
 
 pub fn reason_for(mark: Mark, answer: Answer) -> Text {
   cues = mark.finding.cues.map(cue => "“{cue}”").join(" and ")
+  noun = mark.finding.sighting?.noun else ""
   match mark.verdict {
     :convert(plan) if is_precaution(mark, plan.role, answer) =>
       "Nothing says what this weight is. It may be a load, so it only rounds down."
@@ -52,9 +53,11 @@ pub fn reason_for(mark: Mark, answer: Answer) -> Text {
       "The seller says {cues}. {rounding_of(plan.role)}"
     :convert(plan) if answer.role is not none => "You chose this reading. {rounding_of(plan.role)}"
     :convert(plan) => rounding_of(plan.role)
-    :locked(lock) => lock_reason(lock, mark.finding.sighting?.noun else "")
+    :locked(lock) => lock_reason(lock, noun)
     :spared => "You chose to keep this as the seller wrote it."
-    :held(question) => question_reason(question, cues, mark.finding.sighting?.noun else "")
+    :held(:trade_size) if mark.finding.list_key is not none =>
+      "{question_reason(:trade_size, cues, noun)} Your answer covers its whole list."
+    :held(question) => question_reason(question, cues, noun)
   }
 }
 

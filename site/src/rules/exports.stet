@@ -6,7 +6,7 @@ import ./sheets { Finished, Listing, read_sheet, write_csv }
 pub fn finish(reviews: [Frozen<Review>]) -> List<Finished> {
   reviews.map(review => Finished {
     listing: Listing { ..review.product.listing, description: review.text },
-    open_questions: review.count(:held),
+    open_questions: review.count_questions(),
   })
 }
 

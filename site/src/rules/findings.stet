@@ -12,7 +12,7 @@ import ./spans { Span }
 import ./tokens { Token, is_joined_at, is_shape_at, text_at, tokenize }
 import ./trades { Sighting, Trade, find_trade, find_trade_of_list, surest, trades_in }
 import ./units { Unit, ticks_per_unit }
-import ./verdicts { Facts, Lock }
+import ./verdicts { Choice, Facts, Lock }
 
 // The editor's own names, and the trade sizes that they'd sooner be asked about than have kept.
 pub data Protections { phrases: List<Phrase> = [], asked_trades: List<Trade> = [] }
@@ -27,9 +27,19 @@ pub data Finding {
   sighting: Sighting?,
   // An answer is filed under this, and so applies wherever the sentence appears in this category.
   key: Text,
+  // Whether a list of trade sizes is kept or converted is one answer, which is filed under this.
+  list_key: Text?,
   // Whether its metric form would run into the text on either side, as in `2"x8'`.
   is_tight_before: Bool,
   is_tight_after: Bool,
+}
+
+pub fn Finding.keys(self) -> List<Text> {
+  if @list_key is some(list_key) { [@key, list_key] } else { [@key] }
+}
+
+pub fn Finding.key_for(self, choice: Choice) -> Text {
+  if choice is :keep | :measurement and @list_key is some(list_key) { list_key } else { @key }
 }
 
 // What the early stages made of a description.
@@ -89,7 +99,7 @@ pub fn find(text: Str, category: Str, protections: Protections) -> List<Finding>
     sentences,
   }
 
-  listed = sight_lists(scan, groups)
+  listed = find_listed(scan, groups)
   groups.map(group => finding_for(scan, group, listed.get(group.first_token()), protections))
 }
 
@@ -111,8 +121,7 @@ fn context_of(scan: Scan, first_token: Int, next_token: Int) -> Context {
   }
 }
 
-// `listed` is the trade of the list that the group is in.
-fn finding_for(scan: Scan, group: Group, listed: Sighting?, protections: Protections) -> Finding {
+fn finding_for(scan: Scan, group: Group, listed: Listed?, protections: Protections) -> Finding {
   claim is_locked_by(result, scan.shields)
 
   span = group.span()
@@ -127,7 +136,7 @@ fn finding_for(scan: Scan, group: Group, listed: Sighting?, protections: Protect
     none
   }
 
-  sighting = surest([own, listed].filter_map(it => it))
+  sighting = surest([own, listed?.sighting].filter_map(it => it))
   is_trade_size = sighting is some(it) and it.is_sure and not protections.asked_trades.has(it.trade)
   facts = Facts {
     lock: lock_for(scan, group, is_trade_size),
@@ -140,7 +149,6 @@ fn finding_for(scan: Scan, group: Group, listed: Sighting?, protections: Protect
     may_be_load: group.unit?.kind == :weight and scan.department.bears_loads,
   }
 
-  outline = context.sentence.outline(group.first_token(), scan.text[span.start..span.end])
   Finding {
     span,
     form: group.form,
@@ -148,10 +156,15 @@ fn finding_for(scan: Scan, group: Group, listed: Sighting?, protections: Protect
     facts,
     cues: reading.phrases,
     sighting,
-    key: "{scan.category} / {outline}",
+    key: key_at(scan, context.sentence, group.first_token(), scan.text[span.start..span.end]),
+    list_key: listed?.key,
     is_tight_before: is_tight_before(scan.tokens, group.first_token()),
     is_tight_after: is_tight_after(scan.tokens, group.next_token()),
   }
+}
+
+fn key_at(scan: Scan, sentence: Sentence, token: Int, written: Str) -> Text {
+  "{scan.category} / {sentence.outline(token, written)}"
 }
 
 fn reading_of(group: Group, context: Context) -> Reading {
@@ -179,23 +192,37 @@ fn reread(scan: Scan, group: Group, context: Context, cued: Reading) -> Reading 
   }
 }
 
-// The trade of each group that's in a list, by the group's first token.
-fn sight_lists(scan: Scan, groups: [Group]) -> Map<Int, Sighting> {
-  var sightings = Map<Int, Sighting>()
+// The trade of the list that a group is in, and that list's key if it has other groups.
+data Listed { sighting: Sighting, key: Text? }
+
+// Each group that's in a list of trade sizes, by its first token.
+fn find_listed(scan: Scan, groups: [Group]) -> Map<Int, Listed> {
+  var listed = Map<Int, Listed>()
   for list in find_lists(scan.tokens, scan.amounts) {
     first = groups.partition_point(group => group.first_token() < list.first_token())
     next = groups.partition_point(group => group.first_token() < list.next_token())
 
     // A long list is only read once for each unit.
-    var known = Map<Sizing, Sighting?>()
+    var known = Map<Sizing, Sighting?>(), sizes = List<(Int, Sighting)>(), written = List<Text>()
     for group in groups[first..next] {
       sizing = sizing_of(group) else continue
       if not known.has(sizing) { known[sizing] = sighting_of_list(scan, list, sizing) }
-      if known.get(sizing) is some(some(sighting)) { sightings[group.first_token()] = sighting }
+      some(some(sighting)) = known.get(sizing) else continue
+      sizes.push((group.first_token(), sighting))
+      written.push(scan.text[group.span().start..group.span().end])
     }
+
+    key = if sizes.size > 1 {
+      opening = context_of(scan, list.first_token(), list.entries[0].next)
+      some(key_at(scan, opening.sentence, list.first_token(), written.join(", ")))
+    } else {
+      none
+    }
+
+    for (token, sighting) in sizes { listed[token] = Listed { sighting, key } }
   }
 
-  sightings
+  listed
 }
 
 // A noun that's found for any size in a list is found for them all.

@@ -9,8 +9,8 @@ pub fn metric(text: Str, category: Str = "", rules: Rules = Rules {}) -> Text {
 
 pub fn answered(text: Str, category: Str, choices: [Choice]) -> Rules {
   var rules = Rules {}
-  key = rewrite(text, category, rules).marks[0].finding.key
-  for choice in choices { rules.answers[key] = rules.answer_for(key).after(choice) }
+  finding = rewrite(text, category, Rules {}).marks[0].finding
+  for choice in choices { rules = rules.after(finding.key_for(choice), choice) }
   rules
 }
 
@@ -30,4 +30,3 @@ pub fn read_back(text: Str, format: Format) -> F64 {
 
   (number else panic("that's no number")) * scale
 }
-

@@ -87,7 +87,8 @@ fn continues(tokens: [Token], so_far: [Entry], entry: Entry) -> Bool {
     // The 48 is in no list in `55", 48" wide`, `TV 55", 48" cord` or `32" or 55", 48" cord`.
     :comma => not is_measured and not stands_alone and not is_closed(tokens, so_far)
     // The "long" of `1", 2" and 3" long` is about all three, unless a noun follows it.
-    :conjunction => not is_measured or not stands_alone and word_after(tokens, entry.next + 1) is none
+    :conjunction =>
+      not is_measured or not stands_alone and word_after(tokens, entry.next + 1) is none
   }
 }
 

@@ -1,7 +1,9 @@
 // Lists the questions that are waiting for the editor.
+import ./marks { Mark }
 import ./reviews { Review }
 
-// One question, by the first mark that asks it. `copies` counts every mark that its answer settles.
+// One question, by the first mark that asks it. `copies` counts every mark or list that its answer
+// settles.
 pub data Case { key key: Text, id: Int, index: Int, copies: Int }
 
 // The open questions in the catalog's order, along with those that are `answered` but still on
@@ -9,14 +11,23 @@ pub data Case { key key: Text, id: Int, index: Int, copies: Int }
 pub fn list_cases(reviews: [Frozen<Review>], answered: Set<Text>) -> List<Case> {
   var cases = Map<Text, Case>()
   for review in reviews {
+    var lists = Set<Text>()
     for index, mark in review.marks {
-      key = mark.finding.key
-      if mark.verdict is not :held(_) and not answered.has(key) { continue }
+      key = case_key(mark, answered) else continue
+      if key != mark.finding.key and not lists.add(key) { continue }
       cases.get_or_insert(key, Case { key, id: review.product.id, index, copies: 0 }).copies += 1
     }
   }
 
   cases.values()
+}
+
+fn case_key(mark: Mark, answered: Set<Text>) -> Text? {
+  match mark.verdict {
+    :held(:trade_size) => mark.finding.key_for(:measurement)
+    :held(_) => mark.finding.key
+    else => mark.finding.keys().first_where(key => answered.has(key))
+  }
 }
 
 // The unclear ounces of one category, which can be answered together.

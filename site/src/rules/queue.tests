@@ -26,3 +26,14 @@ test "a sentence that's repeated in one category is asked about once" {
 test "a batch has only the unclear ounces of its category" {
   expect list_batches(shop()).map(it => (it.category, it.keys.size)) == [("Food", 3)]
 }
+
+test "a list of sizes is asked about once, and apart from a list that only begins like it" {
+  reviews = reviews_of([
+    ("Toys", `3/8", 7/16" and 5/8" sockets`),
+    ("Toys", `3/8", 7/16" and 3/4" sockets. A 9 oz tin.`),
+    ("Toys", `New! 3/8", 7/16" and 5/8" sockets`),
+  ])
+  expect list_cases(reviews, Set()).map(it => (it.id, it.index, it.copies))
+    == [(1, 0, 2), (2, 0, 1), (2, 3, 1)]
+  expect reviews.map(review => review.count_questions()) == [1, 2, 1]
+}

@@ -55,6 +55,14 @@ pub fn tone_of(mark: Mark) -> Tone {
 
 pub fn Review.count(self, tone: Tone) -> Int { @marks.count(mark => tone_of(mark) == tone) }
 
+// The sizes of a list that may be trade sizes are asked about together.
+pub fn Review.count_questions(self) -> Int {
+  lists = @marks
+    .filter(mark => mark.verdict == :held(:trade_size))
+    .filter_map(mark => copy mark.finding.list_key)
+  @count(:held) - lists.size + Set.of(lists).size
+}
+
 pub fn total(reviews: [Frozen<Review>], tone: Tone) -> Int {
   reviews.sum(review => review.count(tone))
 }

@@ -1,8 +1,8 @@
 // Rewrites a whole description.
-import ./findings { Protections, find, shields_in }
+import ./findings { Finding, Protections, find, shields_in }
 import ./marks { Format, Mark }
 import ./splicing { Edit, is_edited, moved, splice }
-import ./verdicts { Answer }
+import ./verdicts { Answer, Choice }
 
 // Everything that the editor has chosen. `answers` are filed by the keys of their findings.
 pub data Rules {
@@ -12,6 +12,23 @@ pub data Rules {
 }
 
 pub fn Rules.answer_for(self, key: Str) -> Answer { @answers.get(key) else Answer {} }
+
+// What the editor has said about an amount, or about the list that it's in.
+pub fn Rules.answer_to(self, finding: Finding) -> Answer {
+  own = @answer_for(finding.key)
+  whole = @answer_for(finding.list_key else return own)
+  Answer {
+    ..own,
+    keeps: own.keeps or whole.keeps,
+    is_measurement: own.is_measurement or whole.is_measurement,
+  }
+}
+
+pub fn Rules.after(self, key: Str, choice: Choice) -> Rules {
+  var rules = self
+  rules.answers[key] = @answer_for(key).after(choice)
+  rules
+}
 
 // `keys` are those of all the answers that were looked up, so no other answer can change the
 // result.
@@ -50,11 +67,11 @@ fn pass(text: Str, category: Str, rules: Rules) -> Rewritten {
   claim spares_shields(text, rules, result.marks)
 
   marks = find(text, category, rules.protections)
-    .map(finding => Mark(text, finding, rules.answer_for(finding.key), rules.format))
+    .map(finding => Mark(text, finding, rules.answer_to(finding), rules.format))
   Rewritten {
     text: splice(text, edits_for(marks)),
     marks,
-    keys: marks.map(mark => mark.finding.key),
+    keys: marks.flat_map(mark => mark.finding.keys()),
   }
 }
 

@@ -4,7 +4,7 @@ import ./helpers { answered, metric, one_of, read_back }
 import ./marks { Format }
 import ./rewriting { Rules, rewrite }
 import ./trades { Trade }
-import ./verdicts { Verdict }
+import ./verdicts { Choice, Verdict }
 
 fn verdicts(text: Str, category: Str) -> List<Verdict> {
   rewrite(text, category, Rules {}).marks.map(mark => mark.verdict)
@@ -357,4 +357,27 @@ test "no size in a list of trade sizes is converted, or treated otherwise than t
   (marks, length) = (rewritten.marks[..rewritten.marks.size - 1], rewritten.marks.last())
   expect rewritten.text.starts_with(listed)
   expect marks.all(mark => mark.verdict == verdict) and length?.verdict is some(:convert(_))
+}
+
+test "one answer keeps or converts a whole list, and a second run changes nothing" (
+  sizes: Sizes,
+  frame: u8,
+  format: Format,
+) {
+  text = one_of(frames, frame).replace("#", list_of(sizes))
+  choice = each(Choice.keep, Choice.measurement)
+  rules = Rules { ..answered(text, "Toys", [choice]), format }
+  once = rewrite(text, "Toys", rules)
+  expect once.marks.all(mark => mark.verdict is not :held(:trade_size | :unsteady))
+  expect once.marks.all(mark => (mark.verdict == :spared) == (choice == :keep))
+  expect rewrite(once.text, "Toys", rules).text == once.text
+}
+
+test "an answer that was saved for one size of a list still applies to it" {
+  text = each(`3/8", 7/16" and 5/8" sockets`, "3/8 in., 7/16 in. and 5/8 in. Sockets")
+  marks = rewrite(text, "Toys", Rules {}).marks
+  rules = Rules {}.after(marks[1].finding.key, :keep).after(marks[2].finding.key, :measurement)
+  [first, second, third] = rewrite(text, "Toys", rules).marks else panic("the list has three sizes")
+  expect first.verdict == :held(:trade_size) and second.verdict == :spared
+  expect third.shown == "16\u{a0}mm"
 }
