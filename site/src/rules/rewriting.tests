@@ -67,7 +67,7 @@ const scraps: List<Text> = [
   "fl oz", "gal", "°F", "F", "sq ft", "cm", "kg", "x", "×", "-", "to", "and", "or", ",", ".", ":",
   "(", ")", "/", "±", "\n", "W", "L", "max", "min", "up to", "over", "load", "clearance", "holds",
   "leave", "not", "weighs", "for", "wide", "TV", "mug", "cans", "stud", "Model", "XR", "#",
-  "set of", "The", "by", "<br>",
+  "set of", "The", "by", "<br>", "if", "mount", "above", "or higher", "≥", "sizes", "includes",
 ]
 
 data Scrap { choice: u16, spacing: u8 }
@@ -118,6 +118,10 @@ const openings: List<Text> = [
   "Set of 4, ",
   "TVs up to ",
   "The \"Route 66\" is ",
+  "Until baby weighs ",
+  "Mount ",
+  "TV sizes: ",
+  "TV set includes\n",
 ]
 
 const quantities: List<Text> = [
@@ -141,7 +145,7 @@ const quantities: List<Text> = [
 
 const endings: List<Text> = [
   ". ", ", ", " and ", "\n", " max. ", " wide, ", " of clearance. ", " TV. ", " mugs; ",
-  " in total. ",
+  " in total. ", " above it. ", " or higher, ", " 4K UHD Smart LED TV. ",
 ]
 
 data Clause { opening: u8, quantity: u8, ending: u8 }
