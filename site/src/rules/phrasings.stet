@@ -13,22 +13,28 @@ pub fn reread_weight(cued: Reading, heading: [Item], before: [Item]) -> Reading 
   if not is_weighed { return cued }
 
   // The verb may be on a line above, as in "If your child weighs:".
-  lead = past_own_weight(if before.any(is_weighs) { before } else { heading + before })
-  verb = lead.find_last_where(is_weighs) else return cued
-  comparison = find_mentions(lead[verb..]).first_where(mention => mention.cue == :over)
+  is_headed = heading.any(is_weighs) and not before.any(is_weighs)
+  warning = if is_headed { warning_in(heading + before) } else { warning_in(before) }
+  Reading { limit: :unclear, phrases: ["weighs", warning else return cued] }
+}
+
+// The word that makes a condition of what something weighs, or compares it.
+fn warning_in(before: [Item]) -> Text? {
+  lead = past_own_weight(before)
+  verb = try lead.find_last_where(is_weighs)
   condition = lead.first_where(item => item.word() is "if" | "unless" | "until" | "when")
-  phrase = comparison?.phrase else condition?.word() else return cued
-  Reading { limit: :unclear, phrases: ["weighs", phrase] }
+  if condition is some(item) { return item.word() }
+  find_mentions(lead[verb..]).first_where(mention => mention.cue == :over)?.phrase
 }
 
 fn is_weighs(item: Item) -> Bool { item.word() == "weighs" }
 
 // A sentence that begins with "Weighs" is about the product, but for a later clause that has a
 // subject of its own, as in "Weighs 3 lb, but stop if baby weighs 22 lb".
-fn past_own_weight(lead: [Item]) -> List<Item> {
+fn past_own_weight(lead: [Item]) -> [Item] {
   if lead.first_where(item => item.part is :word(_))?.word() != "weighs" { return lead }
-  verb = lead.find_last_where(is_weighs) else return []
-  if verb == 0 or lead[verb - 1].word() is "" | "and" | "but" | "it" { return [] }
+  verb = lead.find_last_where(is_weighs) else return lead
+  if verb == 0 or lead[verb - 1].word() is "" | "and" | "but" | "it" { return lead[..0] }
   clause = lead[..verb].find_last_where(item => item.part == :pause) else 0
   lead[clause..]
 }
@@ -59,7 +65,7 @@ fn next_words(after: [Item]) -> List<Text> {
   for at, item in after {
     if item.part == :amount(:length) {
       start = at + 1
-    } else if item.part != :pause and item.word() is not "or" | "and" {
+    } else if item.part != :pause and item.word() is not "or" | "and" | "to" {
       break
     }
   }

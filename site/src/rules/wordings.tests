@@ -104,6 +104,11 @@ test "a range in an instruction rounds inward, and a height with no instruction 
   ) == "Mount 71.2 cm to 91 cm above the cooktop. The shelf is 91 cm above the floor."
 }
 
+test "alternatives share the words that follow them" {
+  expect metric(`Mount 28" to 36" or 40" to 48" above it`)
+    == "Mount 71.2 cm to 91 cm or 102 cm to 121 cm above it"
+}
+
 test "other lengths near those words are read as they would be without them" {
   expect metric(`Hang the 36" mirror above the sofa`) == "Hang the 91 cm mirror above the sofa"
   expect metric(`It's 36" above the floor when you install it`)
