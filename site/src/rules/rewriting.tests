@@ -184,3 +184,8 @@ test "a size that's held for the words after a point is still held once that poi
   once = pass("2 in x 8 ft. TV trim", "TVs", Rules {}).text
   expect once == "2 in x 2.44\u{a0}m. TV trim" and pass(once, "TVs", Rules {}).text == once
 }
+
+test "the longest list of inch marks that's allowed doesn't stall the page" {
+  text = `1", `.repeat(4_998) + "sockets"
+  expect rewrite(text, "Tools", Rules {}).text == text
+}
