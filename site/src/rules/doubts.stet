@@ -59,8 +59,9 @@ fn is_loose_in(tokens: [Token], amount: Amount, limit: Limit) -> Bool {
 fn is_inside_quotes(tokens: [Token], amounts: [Amount], amount: Amount) -> Bool {
   for at in reverse 0..amount.first {
     if tokens[at].shape == :line_break { return false }
-    is_unit = amounts.any(other => other.first <= at < other.next)
-    if tokens[at].text != amount.spelling or is_unit { continue }
+    if tokens[at].text != amount.spelling { continue }
+    is_unit = amounts[amounts.partition_point(other => other.next <= at)].first <= at
+    if is_unit { continue }
     return not tokens[at].is_joined or text_at(tokens, at - 1) is "(" | "="
   }
 

@@ -186,6 +186,6 @@ test "a size that's held for the words after a point is still held once that poi
 }
 
 test "the longest list of inch marks that's allowed doesn't stall the page" {
-  text = `1", `.repeat(4_998) + "sockets"
+  text = `1", `.repeat(4_997) + `1" sockets`
   expect rewrite(text, "Tools", Rules {}).text == text
 }
