@@ -264,7 +264,7 @@ fn sighting_of(scan: Scan, context: Context, sizing: Sizing, limit: Limit) -> Si
 }
 
 // The last point in "a 55 in. TV" or "3/4 in. x 10 ft. PVC pipe" was taken to end a sentence, and
-// maybe it does. Only the group's own unit is looked at, since a later one may have been converted.
+// maybe it does. A metric symbol counts too, since the last size of a list may have been converted.
 fn words_past_point(scan: Scan, context: Context) -> List<Item> {
   is_at_point = if context.after.is_empty() {
     ends_in_abbreviation(scan.tokens, context.next_token)
