@@ -386,3 +386,65 @@ test "an answer that was saved for one size of a list still applies to it" {
   expect first.verdict == :held(:trade_size) and second.verdict == :spared
   expect third.shown == "16\u{a0}mm"
 }
+
+fn as_measurement(text: Str, category: Str) -> Text {
+  metric(text, category: category, rules: answered(text, category, [:measurement]))
+}
+
+fn roles_as_measurement(text: Str, category: Str) -> List<Role?> {
+  rewrite(text, category, answered(text, category, [:measurement])).marks
+    .map(mark => if mark.verdict is :convert(plan) { some(plan.role) } else { none })
+}
+
+test "a measurement is asked about if its sentence goes on to a trade's noun" {
+  desk = `Measures 47" W x 24" D x 30" H and easily holds two monitors.`
+  top = `The 55" desktop easily FITS TWO monitors.`
+  arm = `The arm extends 16" so you can swivel your TV.`
+  expect verdicts(each(desk, top), "Furniture") == [:held(:trade_size)]
+  expect verdicts(arm, "Electronics") == [:held(:trade_size)]
+  expect as_measurement(desk, "Furniture")
+    == "Measures 120 cm W x 61 cm D x 76 cm H and easily holds two monitors."
+  expect as_measurement(top, "Furniture") == "The 140 cm desktop easily FITS TWO monitors."
+  expect as_measurement(arm, "Electronics") == "The arm extends 41 cm so you can swivel your TV."
+}
+
+test "a limit that's no trade size rounds to its safe side, with no second question" {
+  drawer = "Each drawer holds up to 50 lb and fits letter size paper."
+  heater = `Keep at least 6" clear near any gas pipe.`
+  expect verdicts(drawer, "Office") == [:held(:trade_size)]
+  expect verdicts(heater, "Hardware") == [:held(:trade_size)]
+  expect as_measurement(drawer, "Office")
+    == "Each drawer holds up to 22.6 kg and fits letter size paper."
+  expect as_measurement(heater, "Hardware") == "Keep at least 15.3 cm clear near any gas pipe."
+  expect roles_as_measurement(drawer, "Office") == [some(:maximum)]
+  expect roles_as_measurement(heater, "Hardware") == [some(:minimum)]
+}
+
+test "a size that follows its noun is kept, while the dimensions before that noun are asked about" {
+  text = `Measures 58" x 16" x 24" and fits TVs up to 65".`
+  expect verdicts(text, "Furniture") == [:held(:trade_size), :locked(:trade_size)]
+
+  rules = answered(text, "Furniture", [:measurement])
+  once = rewrite(text, "Furniture", rules).text
+  expect once.replace("\u{a0}", " ") == `Measures 147 cm x 41 cm x 61 cm and fits TVs up to 65".`
+  expect rewrite(once, "Furniture", each(rules, Rules {})).text == once
+}
+
+test "a title that reads like a sentence costs one question" {
+  text = `14" Thin and Light Laptop`
+  expect verdicts(text, "Electronics") == [:held(:trade_size)]
+  kept = rewrite(text, "Electronics", answered(text, "Electronics", [:keep]))
+  expect kept.text == text and kept.marks.map(mark => mark.verdict) == [:spared]
+}
+
+test "a title is kept if its small words follow the noun, have hyphens or join sizes" {
+  (category, text) = each(
+    ("Electronics", `55" 4K UHD Smart LED TV`),
+    ("Electronics", `55" Smart TV and two speakers`),
+    ("Electronics", `Fits 32" to 55" LED TVs`),
+    ("Hardware", `1/2" lead-free brass push-to-connect coupling`),
+    ("Hardware", `3/8", 7/16" and 5/8" sockets`),
+  )
+  expect metric(text, category: category) == text
+  expect verdicts(text, category).all(verdict => verdict == :locked(:trade_size))
+}
