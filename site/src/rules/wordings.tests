@@ -243,7 +243,7 @@ table ware_of(trade: Trade) -> Ware {
   :cooling => Ware { size: "3 ton", noun: "condenser", home: "HVAC" }
 }
 
-const adjectives: List<Text> = ["4K", "Smart", "heavy-duty", "(Renewed)", "black and red", "PRO"]
+const adjectives: List<Text> = ["4K", "Smart", "heavy-duty", "(Renewed)", "black-and-red", "PRO"]
 
 fn title_of(ware: Ware, chosen: [u8]) -> Text {
   "Acme {ware.size} {chosen.map(it => "{one_of(adjectives, it)} ").join("")}{ware.noun}"
@@ -447,4 +447,123 @@ test "a title is kept if its small words follow the noun, have hyphens or join s
   )
   expect metric(text, category: category) == text
   expect verdicts(text, category).all(verdict => verdict == :locked(:trade_size))
+}
+
+const sentence_words: List<Text> = [
+  "and", "or", "plus", "to", "so", "can", "you", "your", "any", "most", "more", "two", "has",
+  "holds", "fits", "includes", "including", "using",
+]
+
+// Each has a # where its word goes. Those after a number or a C are left out of a sentence's
+// outline.
+const loose_settings: List<Text> = [
+  "#", "(#)", "sturdy - #", "sturdy—#", "hot- #", "USB-C #", "seats 2 # 4 big", "# 2 big",
+]
+
+const hyphened_settings: List<Text> = ["push-#-connect", "#-way", "fit‑#", "2-#-1 geared"]
+
+data Wording { before: List<u8>, setting: u8, after: List<u8>, is_shouted: Bool }
+
+fn words_round(word: Str, settings: [Text], wording: Wording) -> Text {
+  written = if wording.is_shouted { word.upper_ascii() } else { word }
+  before = wording.before.map(it => one_of(adjectives, it))
+  after = wording.after.map(it => one_of(adjectives, it))
+  (before + [one_of(settings, wording.setting).replace("#", written)] + after).join(" ")
+}
+
+test "the editor can always convert an amount that a sentence parts from a trade's noun" (
+  trade: Trade,
+  wording: Wording,
+  format: Format,
+) {
+  ware = ware_of(trade)
+  lead = "Acme {ware.size} {words_round(each(sentence_words), loose_settings, wording)}"
+  text = "{lead} {ware.noun}"
+  expect verdicts(text, each(ware.home, "Grocery")) == [:held(:trade_size)]
+
+  // Once it's answered, it fares as it would before any other noun.
+  rules = Rules { ..answered(text, ware.home, [:measurement]), format }
+  other = "{lead} crate"
+  other_rules = Rules { ..answered(other, ware.home, [:measurement]), format }
+  once = rewrite(text, ware.home, rules)
+  expected = rewrite(other, ware.home, other_rules)
+  expect once.marks[0].verdict == expected.marks[0].verdict
+  expect once.text == expected.text.replace("crate", ware.noun)
+  expect rewrite(once.text, ware.home, rules).text == once.text
+}
+
+test "such a word costs no question in a hyphenated word, or once a noun has kept the size" (
+  trade: Trade,
+  wording: Wording,
+) {
+  (ware, word) = (ware_of(trade), each(sentence_words))
+  loose = words_round(word, loose_settings, wording)
+  text = each(
+    "Acme {ware.size} {words_round(word, hyphened_settings, wording)} {ware.noun}",
+    "Acme {ware.size} {ware.noun} {loose} {ware.noun}",
+    "Acme {ware.noun} size {ware.size} {loose} {ware.noun}",
+  )
+  expect verdicts(text, ware.home) == [:locked(:trade_size)]
+}
+
+test "a list is asked about whole, and once, if a sentence parts it from its noun" (
+  sizes: Sizes,
+  wording: Wording,
+) {
+  words = words_round(each(sentence_words), loose_settings[..1], wording)
+  text = "{list_of(sizes)} {words} sockets"
+  expect verdicts(text, "Hardware").all(verdict => verdict == :held(:trade_size))
+  expect verdicts("Socket sizes: {text}", "Hardware").all(it => it == :locked(:trade_size))
+
+  kept = rewrite(text, "Hardware", answered(text, "Hardware", [:keep]))
+  expect kept.marks.all(mark => mark.verdict == :spared)
+}
+
+test "a word that joins the sizes of a range or a list costs no question" {
+  sizes = each(
+    `1/2" to 20 mm`,
+    `between 1/2" and 20 mm`,
+    `1/2" and/or 3/4"`,
+    `1/2" or 3/4`,
+    `1/2" x 8 ft or 10 ft`,
+    `1/2" x 8 ft and 3/4" x 10 ft`,
+    `1/2" x 8, 10 or 12 ft`,
+    `1/2" brass 10 to 150 psi`,
+    `1/2" brass 10-20°F`,
+    `1/2" brass 10 to 20 °C`,
+  )
+  once = rewrite("{sizes} pipe", "Plumbing", Rules {})
+  expect once.marks[0].verdict == :locked(:trade_size)
+  expect verdicts(once.text, "Plumbing")[0] == :locked(:trade_size)
+}
+
+test "a word between two numbers that aren't sizes of one range or list is asked about" {
+  (category, text) = each(
+    ("Office", `Holds 50 lb and 11" paper`),
+    ("Furniture", `Measures 58" x 16" x 24" and 65" TVs look great`),
+    ("Furniture", `The 60" top takes 2 or 3 monitors`),
+    ("Furniture", `Adds 16" to 2 monitors`),
+    ("TVs", `72" cord and 55" TV`),
+  )
+  expect verdicts(text, category)[0] == :held(:trade_size)
+}
+
+test "an answer about a trade size never overloads a drawer or crowds a pipe" (
+  whole: u16,
+  wording: Wording,
+  format: Format,
+) {
+  words = words_round(each(sentence_words), loose_settings[..1], wording)
+  amount = F64(whole) + 1.0
+
+  // A saved answer may also have another role in it.
+  choices = [Choice.role(each(Role.measurement, Role.maximum, Role.minimum)), Choice.measurement]
+  load = "Holds up to {amount} lb easily {words} office paper"
+  load_rules = Rules { ..answered(load, "Office", choices), format }
+  grams = read_back(rewrite(load, "Office", load_rules).text, format)
+  expect amount * 453.59237 * 0.97 <= grams <= amount * 453.59237 * (1.0 + 1e-14)
+
+  room = "Keep at least {amount}\" clear {words} gas pipe"
+  room_rules = Rules { ..answered(room, "Hardware", choices), format }
+  expect is_at_least(read_back(rewrite(room, "Hardware", room_rules).text, format), amount)
 }
