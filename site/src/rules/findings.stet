@@ -1,5 +1,6 @@
 // Runs the stages over a description, and gathers all that's known about each group of amounts.
 import ./amounts { Amount, ends_in_abbreviation, find_amounts }
+import ./clauses { find_clause_words }
 import ./codes { Phrase, Shield, find_shields }
 import ./departments { Department, department_of }
 import ./doubts
@@ -51,6 +52,7 @@ data Scan {
   shields: List<Shield>,
   amounts: List<Amount>,
   sentences: List<Sentence>,
+  clause_words: List<Int>,
   // The hints for each item of each sentence.
   hints: List<List<List<Hint>>>,
 }
@@ -61,6 +63,8 @@ data Context {
   before: [Item],
   after: [Item],
   next_token: Int,
+  // The first clause word from here on. An entry may have one in it, as `55" up to 88 lb` does.
+  clause_end: Int,
   next_sentence: [Item],
   hints: List<Hint>,
 }
@@ -92,6 +96,7 @@ pub fn find(text: Str, category: Str, protections: Protections) -> List<Finding>
     text,
     category: category.trim().lower_ascii(),
     department: department_of(category),
+    clause_words: find_clause_words(text, tokens, amounts),
     tokens,
     shields,
     amounts,
@@ -111,11 +116,13 @@ fn context_of(scan: Scan, first_token: Int, next_token: Int) -> Context {
   items = sentences[0].items
   first = items.partition_point(item => item.token < first_token)
   next = items.partition_point(item => item.token < next_token)
+  passed = scan.clause_words.partition_point(token => token < first_token)
   Context {
     sentence: sentences[0],
     before: items[..first],
     after: items[next..],
     next_token,
+    clause_end: scan.clause_words.get(passed) else scan.tokens.size,
     next_sentence: if sentences.size > 1 { sentences[1].items } else { items[..0] },
     hints: scan.hints[at][first..next].flat_map(it => copy it),
   }
@@ -255,9 +262,14 @@ fn Sizing.trades(self) -> List<Trade> {
 fn sighting_of(scan: Scan, context: Context, sizing: Sizing, limit: Limit) -> Sighting? {
   // "Keep the TV 4 in from the wall" gives no screen size.
   before = if limit == :minimum { context.before[..0] } else { context.before }
-  if find_trade(before, context.after, sizing.trades(), scan.department) is some(sighting) {
-    return sighting
-  }
+  found = find_trade(
+    before,
+    context.after,
+    sizing.trades(),
+    scan.department,
+    clause_end: context.clause_end,
+  )
+  if found is not none { return found }
 
   find_trade([], words_past_point(scan, context), trades_in(sizing.unit), scan.department)
     .map(it => Sighting { ..it, is_sure: false })

@@ -74,27 +74,33 @@ const nearness = 4
 
 // Looks for a trade's noun later in an amount's phrase, as in `55" 4K UHD Smart LED TV`, or just
 // before the amount, as in `TVs up to 55"`. `trades` are those that the amount could be a size of.
+// A noun past the token `clause_end` may be about something else, so it's never sure.
 pub fn find_trade(
   before: [Item],
   after: [Item],
   trades: [Trade],
   department: Department,
+  clause_end: Int = Int.max_value(),
 ) -> Sighting? {
   if is_extent_word(after.first()?.word() else "") { return none }
   following = words_after(after)
   near = following[..min(following.size, nearness)]
   var found = List<Sighting>()
-  for at, noun in near + [word_before(before)] {
+  for at, noun in near {
     // A `58" TV stand` is 58 inches wide, or else it's for a TV of that size.
-    is_accessory = near.get(at + 1) is some("stand" | "cabinet" | "console" | "cable" | "case")
-    found.append(sightings_of(noun, trades, department, not is_accessory))
+    is_accessory =
+      near.get(at + 1)?.word() is some("stand" | "cabinet" | "console" | "cable" | "case")
+    is_plain = noun.token < clause_end and not is_accessory
+    found.append(sightings_of(noun.word(), trades, department, is_plain))
   }
 
+  found.append(sightings_of(word_before(before), trades, department, true))
   if not found.is_empty() { return surest(found) }
 
   // Further off, a noun has to end the phrase, or it may be like the one in "laptop desk".
   for at in reverse near.size..following.size {
-    found.append(sightings_of(following[at], trades, department, at == following.size - 1))
+    is_plain = following[at].token < clause_end and at == following.size - 1
+    found.append(sightings_of(following[at].word(), trades, department, is_plain))
   }
 
   surest(found)
@@ -137,11 +143,11 @@ pub fn surest(found: [Sighting]) -> Sighting? {
   found.first_where(sighting => sighting.is_sure) else found.first()
 }
 
-fn words_after(after: [Item]) -> List<Text> {
-  var words = List<Text>()
+fn words_after(after: [Item]) -> List<Item> {
+  var words = List<Item>()
   for item in after {
     if item.part is :pause | :colon or ends_noun_phrase(item.word()) { break }
-    if item.part is :word(word) { words.push(word) }
+    if item.part is :word(_) { words.push(item) }
   }
 
   words

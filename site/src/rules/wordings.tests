@@ -462,13 +462,22 @@ const loose_settings: List<Text> = [
 
 const hyphened_settings: List<Text> = ["push-#-connect", "#-way", "fit‑#", "2-#-1 geared"]
 
-data Wording { before: List<u8>, setting: u8, after: List<u8>, is_shouted: Bool }
+data Wording { before: List<u8>, word: u8, setting: u8, after: List<u8>, is_shouted: Bool }
 
-fn words_round(word: Str, settings: [Text], wording: Wording) -> Text {
+fn words_round(settings: [Text], wording: Wording) -> Text {
+  word = one_of(sentence_words, wording.word)
   written = if wording.is_shouted { word.upper_ascii() } else { word }
   before = wording.before.map(it => one_of(adjectives, it))
   after = wording.after.map(it => one_of(adjectives, it))
   (before + [one_of(settings, wording.setting).replace("#", written)] + after).join(" ")
+}
+
+test "each of those words is asked about, unless it's part of a hyphenated one" {
+  word = each(sentence_words)
+  expect verdicts("55\" {each(loose_settings).replace("#", word)} TV", "TVs")
+    == [:held(:trade_size)]
+  expect verdicts("55\" {each(hyphened_settings).replace("#", word)} TV", "TVs")
+    == [:locked(:trade_size)]
 }
 
 test "the editor can always convert an amount that a sentence parts from a trade's noun" (
@@ -477,7 +486,7 @@ test "the editor can always convert an amount that a sentence parts from a trade
   format: Format,
 ) {
   ware = ware_of(trade)
-  lead = "Acme {ware.size} {words_round(each(sentence_words), loose_settings, wording)}"
+  lead = "Acme {ware.size} {words_round(loose_settings, wording)}"
   text = "{lead} {ware.noun}"
   expect verdicts(text, each(ware.home, "Grocery")) == [:held(:trade_size)]
 
@@ -496,10 +505,10 @@ test "such a word costs no question in a hyphenated word, or once a noun has kep
   trade: Trade,
   wording: Wording,
 ) {
-  (ware, word) = (ware_of(trade), each(sentence_words))
-  loose = words_round(word, loose_settings, wording)
+  ware = ware_of(trade)
+  loose = words_round(loose_settings, wording)
   text = each(
-    "Acme {ware.size} {words_round(word, hyphened_settings, wording)} {ware.noun}",
+    "Acme {ware.size} {words_round(hyphened_settings, wording)} {ware.noun}",
     "Acme {ware.size} {ware.noun} {loose} {ware.noun}",
     "Acme {ware.noun} size {ware.size} {loose} {ware.noun}",
   )
@@ -510,7 +519,7 @@ test "a list is asked about whole, and once, if a sentence parts it from its nou
   sizes: Sizes,
   wording: Wording,
 ) {
-  words = words_round(each(sentence_words), loose_settings[..1], wording)
+  words = words_round(loose_settings[..1], wording)
   text = "{list_of(sizes)} {words} sockets"
   expect verdicts(text, "Hardware").all(verdict => verdict == :held(:trade_size))
   expect verdicts("Socket sizes: {text}", "Hardware").all(it => it == :locked(:trade_size))
@@ -528,6 +537,7 @@ test "a word that joins the sizes of a range or a list costs no question" {
     `1/2" x 8 ft or 10 ft`,
     `1/2" x 8 ft and 3/4" x 10 ft`,
     `1/2" x 8, 10 or 12 ft`,
+    `1/2 x 2 or 3"`,
     `1/2" brass 10 to 150 psi`,
     `1/2" brass 10-20°F`,
     `1/2" brass 10 to 20 °C`,
@@ -544,6 +554,7 @@ test "a word between two numbers that aren't sizes of one range or list is asked
     ("Furniture", `The 60" top takes 2 or 3 monitors`),
     ("Furniture", `Adds 16" to 2 monitors`),
     ("TVs", `72" cord and 55" TV`),
+    ("Hardware", `3/8" and 1/2" to 4K sockets`),
   )
   expect verdicts(text, category)[0] == :held(:trade_size)
 }
@@ -553,7 +564,7 @@ test "an answer about a trade size never overloads a drawer or crowds a pipe" (
   wording: Wording,
   format: Format,
 ) {
-  words = words_round(each(sentence_words), loose_settings[..1], wording)
+  words = words_round(loose_settings[..1], wording)
   amount = F64(whole) + 1.0
 
   // A saved answer may also have another role in it.
