@@ -578,3 +578,16 @@ test "an answer about a trade size never overloads a drawer or crowds a pipe" (
   room_rules = Rules { ..answered(room, "Hardware", choices), format }
   expect is_at_least(read_back(rewrite(room, "Hardware", room_rules).text, format), amount)
 }
+
+test "a list of trade sizes stays whole when a limit follows it" {
+  (tvs, pipes, lengths) = (
+    `Fits TVs 32", 43", 50" and 55" up to 88 lb.`,
+    `Fits pipes 1/2", 3/4", 1" up to 100 psi.`,
+    `Fits pipes 1/2", 3/4" and 1" up to 10 ft long.`,
+  )
+  expect metric(tvs, category: "Electronics") == `Fits TVs 32", 43", 50" and 55" up to 39.9 kg.`
+  expect metric(pipes, category: "Hardware") == `Fits pipes 1/2", 3/4", 1" up to 6.89 bar.`
+  expect metric(lengths, category: "Hardware") == `Fits pipes 1/2", 3/4" and 1" up to 3.04 m long.`
+  expect verdicts(tvs, "Electronics").all(verdict => verdict is not :held(_))
+  expect verdicts(each(pipes, lengths), "Hardware").all(verdict => verdict is not :held(_))
+}
