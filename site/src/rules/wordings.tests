@@ -591,3 +591,90 @@ test "a list of trade sizes stays whole when a limit follows it" {
   expect verdicts(tvs, "Electronics").all(verdict => verdict is not :held(_))
   expect verdicts(each(pipes, lengths), "Hardware").all(verdict => verdict is not :held(_))
 }
+
+const limits_after: List<Text> = [
+  "up to 88 lb", "to 100 psi", "- 88 lb max", "up to 180°F", "up to 80-100 ft-lb", "up to 40 kg",
+  "up to 10 ft", "up to 600 x 400 mm", "up to 600x400", "(up to 88 lb)", "max 88 lb",
+]
+
+test "a limit after a list is converted as it is by itself, and the list fares as it does alone" (
+  sizes: Sizes,
+  frame: u8,
+  limit: u8,
+  format: Format,
+) {
+  listed = one_of(frames[2..], frame).replace("#", list_of(sizes))
+  (ending, rules) = (one_of(limits_after, limit), Rules { format })
+  category = each("Hardware", "Toys")
+  alone = verdicts(listed, category)
+  once = rewrite("{listed} {ending}", category, rules)
+  expect once.text == "{listed} {rewrite(ending, category, rules).text}"
+
+  // A set is asked about if other words follow it.
+  if not listed.contains("set") or not ending.starts_with("(") and not ending.starts_with("max") {
+    expect once.marks.map(mark => mark.verdict) == alone + verdicts(ending, category)
+  }
+}
+
+test "one answer covers a list that a limit follows, and still does when it's pasted back" (
+  sizes: Sizes,
+  frame: u8,
+  limit: u8,
+  format: Format,
+) {
+  listed = one_of(frames[2..], frame).replace("#", list_of(sizes))
+  text = "{listed} {one_of(limits_after, limit)}"
+  choice = each(Choice.keep, Choice.measurement)
+  rules = Rules { ..answered(text, "Toys", [choice]), format }
+  once = rewrite(text, "Toys", rules)
+  twice = rewrite(once.text, "Toys", rules)
+  expect (once.marks + twice.marks).all(mark => mark.verdict is not :held(:trade_size | :unsteady))
+  expect once.text.starts_with(listed) == (choice == :keep)
+  expect twice.text == once.text
+}
+
+test "a limit doesn't part the last size from a list of any layout" {
+  listed = each(
+    `Fits TV 50", 55"`,
+    `Fits TVs 32" and 43", 55"`,
+    `Fits TVs 32"-43" and 50"-55"`,
+    `Fits TVs 32, 43 and 55"`,
+    "TV sizes:\n- 32\"\n- 43\"\n- 55\"",
+  )
+  ending = each(limits_after + ["up to 6 ft wide"])
+  expect metric("{listed} {ending}", category: "TVs") == "{listed} {metric(ending)}"
+  expect verdicts("{listed} {ending}", "TVs").all(verdict => verdict is not :held(_))
+}
+
+test "a limit isn't taken into the list before it, and other lists are read as they were" {
+  expect metric(`Fits paper 8", 11" and 14" up to 50 lb`, category: "Office")
+    == `Fits paper 8", 11" and 14" up to 22.6 kg`
+  expect metric(`Fits TVs 32" up to 40 lb and 55" up to 88 lb`, category: "TVs")
+    == `Fits TVs 32" up to 18 kg and 55" up to 39.9 kg`
+  expect metric(`Cords 6", 12" and 18" up to 10 ft`, category: "Hardware")
+    == "Cords 15.2 cm, 30.5 cm and 45.7 cm up to 3.04 m"
+  expect metric(`Screen 55", 18" to 3 ft tall`, category: "TVs")
+    == `Screen 55", 46 cm to 91 cm tall`
+}
+
+// These are the very keys under which browsers hold such answers.
+test "an answer that was saved for a list without its last size applies to all of it" {
+  text = `TVs 32", 43" and 55" up to 88 lb`
+  key = `toys / : tvs [32", 43"] # # and # up to #`
+  expect verdicts(text, "Toys")[0] == :held(:trade_size)
+  expect metric(text, category: "Toys", rules: Rules {}.after(key, :measurement))
+    == "TVs 81 cm, 110 cm and 140 cm up to 39.9 kg"
+  kept = rewrite(text, "Toys", Rules {}.after(key, :keep))
+  expect kept.marks[..3].all(mark => mark.verdict == :spared)
+
+  // A last size with a noun of its own had its own question, which is still open.
+  named = Rules {}.after("{key} tvs", :measurement)
+  expect metric("{text} TVs", category: "Toys", rules: named)
+    == `TVs 81 cm, 110 cm and 55" up to 39.9 kg TVs`
+}
+
+test "a last size and its limit are still kept, if they were kept as a range" {
+  text = `Pipes 1/2" and 1" up to 10 ft`
+  rules = Rules {}.after(`hardware / : pipes # and [1" up to 10 ft] # up to #`, :keep)
+  expect metric(text, category: "Hardware", rules: rules) == text
+}
