@@ -13,7 +13,7 @@ import ./spans { Span }
 import ./tokens { Token, is_joined_at, is_shape_at, text_at, tokenize }
 import ./trades { Sighting, Trade, find_trade, find_trade_of_list, surest, trades_in }
 import ./units { Unit, ticks_per_unit }
-import ./verdicts { Choice, Facts, Lock }
+import ./verdicts { Answer, Choice, Facts, Lock, decide }
 
 // The editor's own names, and the trade sizes that they'd sooner be asked about than have kept.
 pub data Protections { phrases: List<Phrase> = [], asked_trades: List<Trade> = [] }
@@ -30,13 +30,15 @@ pub data Finding {
   key: Text,
   // Whether a list of trade sizes is kept or converted is one answer, which is filed under this.
   list_key: Text?,
+  // Browsers may also hold answers under these, which cut a list short or take in a limit after it.
+  former_keys: List<Text>,
   // Whether its metric form would run into the text on either side, as in `2"x8'`.
   is_tight_before: Bool,
   is_tight_after: Bool,
 }
 
 pub fn Finding.keys(self) -> List<Text> {
-  if @list_key is some(list_key) { [@key, list_key] } else { [@key] }
+  (if @list_key is some(list_key) { [@key, list_key] } else { [@key] }) + @former_keys
 }
 
 pub fn Finding.key_for(self, choice: Choice) -> Text {
@@ -87,7 +89,7 @@ pub fn find(text: Str, category: Str, protections: Protections) -> List<Finding>
   tokens = tokenize(text)
   shields = find_shields(text, tokens, protections.phrases)
   amounts = find_amounts(text, tokens, shields)
-  groups =
+  var groups =
     find_groups(tokens, amounts).filter(group => not doubts.is_figure_of_speech(tokens, group))
   if groups.is_empty() { return [] }
 
@@ -104,8 +106,13 @@ pub fn find(text: Str, category: Str, protections: Protections) -> List<Finding>
     sentences,
   }
 
-  listed = find_listed(scan, groups)
-  groups.map(group => finding_for(scan, group, listed.get(group.first_token()), protections))
+  lists = find_lists(scan.tokens, scan.amounts)
+  range_keys = split_off_limits(scan, lists, edit groups)
+  listed = find_listed(scan, lists, groups)
+  groups.map(group => {
+    token = group.first_token()
+    finding_for(scan, group, listed.get(token), range_keys.get(token), protections)
+  })
 }
 
 fn context_of(scan: Scan, first_token: Int, next_token: Int) -> Context {
@@ -128,7 +135,13 @@ fn context_of(scan: Scan, first_token: Int, next_token: Int) -> Context {
   }
 }
 
-fn finding_for(scan: Scan, group: Group, listed: Listed?, protections: Protections) -> Finding {
+fn finding_for(
+  scan: Scan,
+  group: Group,
+  listed: Listed?,
+  range_key: Text?,
+  protections: Protections,
+) -> Finding {
   claim is_locked_by(result, scan.shields)
 
   span = group.span()
@@ -163,8 +176,9 @@ fn finding_for(scan: Scan, group: Group, listed: Listed?, protections: Protectio
     facts,
     cues: reading.phrases,
     sighting,
-    key: key_at(scan, context.sentence, group.first_token(), scan.text[span.start..span.end]),
+    key: key_at(scan, context.sentence, group.first_token(), written(scan, group)),
     list_key: listed?.key,
+    former_keys: [listed?.former_key, range_key].filter_map(it => it),
     is_tight_before: is_tight_before(scan.tokens, group.first_token()),
     is_tight_after: is_tight_after(scan.tokens, group.next_token()),
   }
@@ -173,6 +187,8 @@ fn finding_for(scan: Scan, group: Group, listed: Listed?, protections: Protectio
 fn key_at(scan: Scan, sentence: Sentence, token: Int, written: Str) -> Text {
   "{scan.category} / {sentence.outline(token, written)}"
 }
+
+fn written(scan: Scan, group: Group) -> Str { scan.text[group.span().start..group.span().end] }
 
 fn reading_of(group: Group, context: Context) -> Reading {
   is_cold = (group.members[0].quantity?.ticks else 0) < 70 * ticks_per_unit
@@ -199,43 +215,99 @@ fn reread(scan: Scan, group: Group, context: Context, cued: Reading) -> Reading 
   }
 }
 
+// `1" up to 10 ft` is no range if it ends a list of trade sizes. This splits each such group, and
+// returns the key that it had, by the first token of either part.
+fn split_off_limits(scan: Scan, lists: [SizeList], edit groups: List<Group>) -> Map<Int, Text> {
+  var keys = Map<Int, Text>()
+  for list in lists {
+    token = list.limit_at else continue
+    at = groups.partition_point(group => group.next_token() <= token)
+    range = groups.get(at) else continue
+    (size, limit) = range.split_at(scan.tokens, token) else continue
+    sizing = sizing_of(size) else continue
+    sighting = sighting_of_list(scan, list, sizing) else finding_alone(scan, size).sighting
+    if sighting is none { continue }
+
+    // A group that's kept or in doubt as a whole stays whole, or its limit would go unasked.
+    whole = finding_alone(scan, range)
+    if not whole.is_clear() { continue }
+    if sighting_of_list(scan, list, sizing_of(range) else continue) is not none { continue }
+
+    for part in [size, limit] { keys[part.first_token()] = whole.key }
+    groups[at] = size
+    groups.insert(at + 1, limit)
+  }
+
+  keys
+}
+
 // The trade of the list that a group is in, and that list's key if it has other groups.
-data Listed { sighting: Sighting, key: Text? }
+data Listed { sighting: Sighting, key: Text?, former_key: Text? }
 
 // Each group that's in a list of trade sizes, by its first token.
-fn find_listed(scan: Scan, groups: [Group]) -> Map<Int, Listed> {
+fn find_listed(scan: Scan, lists: [SizeList], groups: [Group]) -> Map<Int, Listed> {
   var listed = Map<Int, Listed>()
-  for list in find_lists(scan.tokens, scan.amounts) {
+  for list in lists {
     first = groups.partition_point(group => group.first_token() < list.first_token())
     next = groups.partition_point(group => group.first_token() < list.next_token())
 
     // A long list is only read once for each unit.
-    var known = Map<Sizing, Sighting?>(), sizes = List<(Int, Sighting)>(), written = List<Text>()
+    var known = Map<Sizing, Sighting?>(), sizes = List<Sized>()
     for group in groups[first..next] {
       sizing = sizing_of(group) else continue
       if not known.has(sizing) { known[sizing] = sighting_of_list(scan, list, sizing) }
       some(some(sighting)) = known.get(sizing) else continue
-      sizes.push((group.first_token(), sighting))
-      written.push(scan.text[group.span().start..group.span().end])
+      sizes.push(Sized { group, sighting })
     }
 
-    key = if sizes.size > 1 {
-      opening = context_of(scan, list.first_token(), list.entries[0].next)
-      some(key_at(scan, opening.sentence, list.first_token(), written.join(", ")))
+    key = if sizes.size > 1 { some(key_of_list(scan, list, sizes)) } else { none }
+    earlier = sizes.partition_point(it => it.group.first_token() < list.last_entry().first)
+    former_key = if list.limit_at is not none and earlier > 0 {
+      some(key_of_list(scan, list, sizes[..earlier]))
     } else {
       none
     }
 
-    for (token, sighting) in sizes { listed[token] = Listed { sighting, key } }
+    for at, size in sizes {
+      // An answer for the earlier sizes covers the last, unless that had a question of its own.
+      is_covered = former_key is none or at < earlier or finding_alone(scan, size.group).is_clear()
+      listed[size.group.first_token()] = Listed {
+        sighting: size.sighting,
+        key,
+        former_key: if is_covered { former_key } else { none },
+      }
+    }
   }
 
   listed
 }
 
+data Sized { group: read Group, sighting: Sighting }
+
+fn key_of_list(scan: Scan, list: SizeList, sizes: [Sized]) -> Text {
+  opening = context_of(scan, list.first_token(), list.entries[0].next)
+  key_at(
+    scan,
+    opening.sentence,
+    list.first_token(),
+    sizes.map(it => written(scan, it.group)).join(", "),
+  )
+}
+
+// How a group is read if it's in no list.
+fn finding_alone(scan: Scan, group: Group) -> Finding {
+  finding_for(scan, group, none, none, Protections {})
+}
+
+fn Finding.is_clear(self) -> Bool { decide(@facts, Answer {}) is :convert(_) }
+
 // A noun that's found for any size in a list is found for them all.
 fn sighting_of_list(scan: Scan, list: SizeList, sizing: Sizing) -> Sighting? {
   contexts = list.entries.map(entry => context_of(scan, entry.first, entry.next))
-  limit = read_limit(contexts.flat_map(it => copy it.hints), false, false).limit
+
+  // The words of a limit that follows the list can't make clearances of its sizes.
+  hinted = contexts[..contexts.size - if list.last_entry().stops_at_limit { 1 } else { 0 }]
+  limit = read_limit(hinted.flat_map(it => copy it.hints), false, false).limit
   found = contexts.filter_map(context => sighting_of(scan, context, sizing, limit))
 
   opening = contexts[0]

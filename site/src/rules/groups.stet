@@ -26,6 +26,13 @@ pub fn Group.first_token(self) -> Int { @amounts[0].first }
 pub fn Group.next_token(self) -> Int { @amounts[@amounts.size - 1].next }
 pub fn Group.span(self) -> Span { @members[0].span.through(@members[@members.size - 1].span) }
 
+// The group's two parts, if this token lies between two of its amounts.
+pub fn Group.split_at(self, tokens: [Token], token: Int) -> (Group, Group)? {
+  at = @amounts.partition_point(amount => amount.first < token)
+  if at == 0 or at == @amounts.size { return none }
+  (group_of(tokens, @amounts[..at]), group_of(tokens, @amounts[at..]))
+}
+
 pub fn find_groups(tokens: [Token], amounts: [Amount]) -> List<Group> {
   // A unit comes after its numbers, so groups are gathered from the end.
   var groups = List<Group>(), free = amounts.size, last = amounts.size - 1

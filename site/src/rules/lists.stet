@@ -5,28 +5,32 @@ import ./amounts { Amount, ends_in_abbreviation }
 import ./codes { is_extent_word }
 import ./links { link_between }
 import ./sentences { Family, family_of }
-import ./spellings { is_side_letter }
+import ./spellings { Suffix, is_side_letter }
 import ./tokens { Token, is_shape_at, text_at }
 import ./trades { ends_noun_phrase, is_trade_noun }
 
 // A size, a range or a set of dimensions, in the tokens from `first` to just before `next`. It
-// `is_several` if it's a list in itself, as "8, 10 or 12 in" is.
+// `is_several` if it's a list in itself, as "8, 10 or 12 in" is. If it `stops_at_limit`, the words
+// after it are that limit's and not its own.
 pub data Entry {
   first: Int,
   next: Int,
   family: Family?,
   has_sides: Bool = false,
   is_several: Bool = false,
+  stops_at_limit: Bool = false,
 }
 
-pub data SizeList { entries: List<Entry> }
+// `limit_at` is the token at which a limit begins, if one follows the last size.
+pub data SizeList { entries: List<Entry>, limit_at: Int? }
 
 pub fn SizeList.first_token(self) -> Int { @entries[0].first }
-pub fn SizeList.next_token(self) -> Int { @entries[@entries.size - 1].next }
+pub fn SizeList.next_token(self) -> Int { @last_entry().next }
+pub fn SizeList.last_entry(self) -> Entry { @entries[@entries.size - 1] }
 
 // Whether words follow the list that may say what it's of, as "cables" does.
 pub fn SizeList.is_described(self, tokens: [Token]) -> Bool {
-  word_after(tokens, @next_token()) is not none
+  not @last_entry().stops_at_limit and word_after(tokens, @next_token()) is not none
 }
 
 pub fn find_lists(tokens: [Token], amounts: [Amount]) -> List<SizeList> {
@@ -38,8 +42,15 @@ pub fn find_lists(tokens: [Token], amounts: [Amount]) -> List<SizeList> {
       next += 1
     }
 
-    if next > first + 1 or entries[first].is_several {
-      lists.push(SizeList { entries: entries[first..next] })
+    // The entry `55" up to 88 lb` may end this list with its size, and yet begin one of its like.
+    var listed: List<Entry> = entries[first..next]
+    if next < entries.size and size_before_limit(tokens, amounts, entries[next]) is some(size) {
+      if continues(tokens, listed, size) { listed.push(size) }
+    }
+
+    if listed.size > 1 or listed[0].is_several {
+      limit_at = size_before_limit(tokens, amounts, listed[listed.size - 1])?.next
+      lists.push(SizeList { entries: listed, limit_at })
     }
 
     first = next
@@ -69,6 +80,45 @@ fn find_entries(tokens: [Token], amounts: [Amount]) -> List<Entry> {
   entries
 }
 
+// The part of an entry that comes before a limit on something else, as the 55" of
+// `55" up to 88 lb`.
+fn size_before_limit(tokens: [Token], amounts: [Amount], entry: Entry) -> Entry? {
+  first = amounts.partition_point(amount => amount.first < entry.first)
+  next = amounts.partition_point(amount => amount.first < entry.next)
+  for at in first..next {
+    if is_before_limit(tokens, amounts[at..]) {
+      return Entry { ..find_entries(tokens, amounts[first..=at])[0], stops_at_limit: true }
+    }
+  }
+
+  none
+}
+
+// Whether the first of these amounts has a limit after it, and not the far end of its own range.
+fn is_before_limit(tokens: [Token], amounts: [Amount]) -> Bool {
+  [size, limit, ..] = amounts else return false
+  family = family_of(size.suffix.kind() else return false)
+  suffix = shared_suffix(tokens, amounts[1..])
+  is_unlike = suffix.kind() is some(kind) and family_of(kind) != family
+  words =
+    tokens[size.next..limit.first].map(token => token.text).filter(word => word is not "(" | "-")
+  match words.join(" ") {
+    "up to" => suffix != size.suffix
+    "max" | "maximum" => is_unlike
+    else => is_unlike and link_between(tokens, size, limit) is some(:to | :dash)
+  }
+}
+
+// The unit of the first of these amounts, which it may take from a later one, as in "80-100 lb".
+fn shared_suffix(tokens: [Token], amounts: [Amount]) -> Suffix {
+  for at, amount in amounts {
+    if at > 0 and link_between(tokens, amounts[at - 1], amount) is none { break }
+    if amount.suffix != :bare { return amount.suffix }
+  }
+
+  :bare
+}
+
 // Whether `entry` belongs to the list so far, or is a measurement of something else.
 fn continues(tokens: [Token], so_far: [Entry], entry: Entry) -> Bool {
   last = so_far[so_far.size - 1]
@@ -79,6 +129,7 @@ fn continues(tokens: [Token], so_far: [Entry], entry: Entry) -> Bool {
   is_alike = is_fraction or entry.family is not none and entry.family == last.family
   if not is_alike or entry.has_sides != last.has_sides { return false }
 
+  if entry.stops_at_limit { return true }
   word = word_after(tokens, entry.next) else return true
   is_measured = is_extent_word(word) or is_side_letter(word)
   stands_alone = so_far.size == 1 and not last.is_several and is_labeled(tokens, last)

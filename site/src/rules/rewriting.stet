@@ -15,12 +15,11 @@ pub fn Rules.answer_for(self, key: Str) -> Answer { @answers.get(key) else Answe
 
 // What the editor has said about an amount, or about the list that it's in.
 pub fn Rules.answer_to(self, finding: Finding) -> Answer {
-  own = @answer_for(finding.key)
-  whole = @answer_for(finding.list_key else return own)
+  answers = finding.keys().map(key => @answer_for(key))
   Answer {
-    ..own,
-    keeps: own.keeps or whole.keeps,
-    is_measurement: own.is_measurement or whole.is_measurement,
+    ..@answer_for(finding.key),
+    keeps: answers.any(answer => answer.keeps),
+    is_measurement: answers.any(answer => answer.is_measurement),
   }
 }
 

@@ -68,6 +68,7 @@ const scraps: List<Text> = [
   "(", ")", "/", "±", "\n", "W", "L", "max", "min", "up to", "over", "load", "clearance", "holds",
   "leave", "not", "weighs", "for", "wide", "TV", "mug", "cans", "stud", "Model", "XR", "#",
   "set of", "The", "by", "<br>", "if", "mount", "above", "or higher", "≥", "sizes", "includes",
+  "your", "fits",
 ]
 
 data Scrap { choice: u16, spacing: u8 }
@@ -145,7 +146,8 @@ const quantities: List<Text> = [
 
 const endings: List<Text> = [
   ". ", ", ", " and ", "\n", " max. ", " wide, ", " of clearance. ", " TV. ", " mugs; ",
-  " in total. ", " above it. ", " or higher, ", " 4K UHD Smart LED TV. ",
+  " in total. ", " above it. ", " or higher, ", " 4K UHD Smart LED TV. ", " and fits your TV. ",
+  " up to 88 lb. ", " up to 10 ft. ",
 ]
 
 data Clause { opening: u8, quantity: u8, ending: u8 }

@@ -594,7 +594,7 @@ test "a list of trade sizes stays whole when a limit follows it" {
 
 const limits_after: List<Text> = [
   "up to 88 lb", "to 100 psi", "- 88 lb max", "up to 180°F", "up to 80-100 ft-lb", "up to 40 kg",
-  "up to 10 ft", "up to 600 x 400 mm", "up to 600x400", "(up to 88 lb)", "max 88 lb",
+  "up to 10 ft", "up to 600 x 400 mm", "up to 600x400", "(up to 88 lb)", "max 88 lb", "up to 10°F",
 ]
 
 test "a limit after a list is converted as it is by itself, and the list fares as it does alone" (
@@ -611,7 +611,7 @@ test "a limit after a list is converted as it is by itself, and the list fares a
   expect once.text == "{listed} {rewrite(ending, category, rules).text}"
 
   // A set is asked about if other words follow it.
-  if not listed.contains("set") or not ending.starts_with("(") and not ending.starts_with("max") {
+  if not listed.contains("set") or not ending.starts_with("(") and not ending.contains("max") {
     expect once.marks.map(mark => mark.verdict) == alone + verdicts(ending, category)
   }
 }
@@ -655,6 +655,16 @@ test "a limit isn't taken into the list before it, and other lists are read as t
     == "Cords 15.2 cm, 30.5 cm and 45.7 cm up to 3.04 m"
   expect metric(`Screen 55", 18" to 3 ft tall`, category: "TVs")
     == `Screen 55", 46 cm to 91 cm tall`
+}
+
+test "a last size and a limit that are in doubt together are still asked about" {
+  expect verdicts(`Never use pipes 1/2" and 1" up to 10 ft`, "Hardware")
+    == [:locked(:trade_size), :held(:limit)]
+}
+
+test "a clearance word past the limit doesn't cost a list its sizes" {
+  text = "Socket set:\n- 3/8\"\n- 7/16\"\n- 5/8\" up to 100 ft-lb, needs little clearance"
+  expect verdicts(text, "Hardware")[..3].all(verdict => verdict == :locked(:trade_size))
 }
 
 // These are the very keys under which browsers hold such answers.
