@@ -162,3 +162,32 @@ test "a weight in a warning is asked about, and a clearance in an instruction is
   answer(tab, 1, "Maximum")
   expect read(tab, ".case .sentence") == ["Do not use if child weighs more than 14.9 kg."]
 }
+
+test "a load before a trade's noun is asked about once, and then rounds down" {
+  tab = open_tab("/")
+  paste_rows(tab, ["Office | Each drawer holds up to 50 lb and fits letter size paper."])
+  open_section(tab, 2)
+  expect read(tab, ".case h2") == ["Trade size or measurement?"]
+  expect read(tab, ".case .option .shown") == ["22.6 kg", "50 lb"]
+  answer(tab, 1, "A measurement")
+  expect read(tab, ".totals strong") == ["0", "1", "0", "0"]
+
+  open_section(tab, 1)
+  pick(tab, "22.6 kg")
+  expect read(tab, "aside .verdict, aside h2") == ["Maximum", "50 lb → 22.6 kg"]
+}
+
+test "a list before a limit is kept at home, and is one question elsewhere" {
+  tab = open_tab("/")
+  paste_rows(tab, [
+    `Electronics | Fits TVs 32", 43", 50" and 55" up to 88 lb.`,
+    `Toys | Fits TVs 50" and 55" up to 88 lb.`,
+  ])
+  expect read(tab, ".totals strong") == ["0", "2", "4", "2"]
+  open_section(tab, 2)
+  expect read(tab, ".case h2, .case small") == ["Trade size or measurement?", "Toys"]
+  answer(tab, 1, "A measurement")
+  expect read(tab, ".case .sentence") == ["Fits TVs 127 cm and 140 cm up to 39.9 kg."]
+  tab.click("Ask again")
+  expect read(tab, ".totals strong") == ["0", "2", "4", "2"]
+}

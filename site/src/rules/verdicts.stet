@@ -135,3 +135,10 @@ pub proof fn a_choice_settles_its_question(facts: Facts, answer: Answer, questio
     every choice in choices_for(question) { decide(facts, answer.after(choice)) != :held(question) }
   }
 }
+
+// Once the editor says that an amount is a measurement, the trade's noun has no more say in it.
+pub proof fn a_measurement_is_read_like_any_other(facts: Facts, answer: Answer) {
+  claim if answer.is_measurement {
+    decide(facts, answer) == decide(Facts { ..facts, may_be_trade_size: false }, answer)
+  }
+}
