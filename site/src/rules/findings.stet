@@ -38,7 +38,10 @@ pub data Finding {
 }
 
 pub fn Finding.keys(self) -> List<Text> {
-  (if @list_key is some(list_key) { [@key, list_key] } else { [@key] }) + @former_keys
+  var keys: List<Text> = [@key]
+  if @list_key is some(list_key) { keys.push(list_key) }
+  keys.extend(@former_keys)
+  keys
 }
 
 pub fn Finding.key_for(self, choice: Choice) -> Text {

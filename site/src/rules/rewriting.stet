@@ -15,11 +15,13 @@ pub fn Rules.answer_for(self, key: Str) -> Answer { @answers.get(key) else Answe
 
 // What the editor has said about an amount, or about the list that it's in.
 pub fn Rules.answer_to(self, finding: Finding) -> Answer {
-  answers = finding.keys().map(key => @answer_for(key))
+  own = @answer_for(finding.key)
+  var shared = finding.former_keys.map(key => @answer_for(key))
+  if finding.list_key is some(key) { shared.push(@answer_for(key)) }
   Answer {
-    ..@answer_for(finding.key),
-    keeps: answers.any(answer => answer.keeps),
-    is_measurement: answers.any(answer => answer.is_measurement),
+    ..own,
+    keeps: own.keeps or shared.any(answer => answer.keeps),
+    is_measurement: own.is_measurement or shared.any(answer => answer.is_measurement),
   }
 }
 
@@ -44,7 +46,8 @@ pub fn rewrite(text: Str, category: Str, rules: Rules) -> Rewritten {
   if first.text == text { return first }
 
   second = pass(first.text, category, rules)
-  keys = first.keys + second.keys.filter(key => not first.keys.has(key))
+  known = Set.of(first.keys)
+  keys = first.keys + second.keys.filter(key => not known.has(key))
   if second.text == first.text { return Rewritten { ..first, keys } }
   Rewritten { text, marks: first.marks.map(mark => mark.held_back()), keys }
 }
