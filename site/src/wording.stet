@@ -40,6 +40,7 @@ pub table question_title(question: Question) -> Str {
   :count      => "Is the first number a count?"
   :ounces     => "Ounces of weight or of volume?"
   :limit      => "Which kind of limit?"
+  :too_small  => "Too small to write"
   :unsteady   => "Not safe to rewrite"
 }
 
@@ -87,6 +88,8 @@ fn question_reason(question: Question, cues: Str, noun: Str) -> Text {
     :count => "It may say how many there are, and not how large."
     :ounces => "Neither the words nor the category say which."
     :limit => "The seller says {cues}, so it isn't clear which way is safe to round."
+    :too_small =>
+      "Six decimals aren't enough for it at this precision. Edit the description, or keep it."
     :unsteady => "A second run would change this description again. Please reword it."
   }
 }

@@ -2,10 +2,9 @@
 // role.
 import ./rounding { Direction, shortest }
 import ./styles { Style }
-import ./units { Metric, Unit, exact_size, metric_for }
+import ./units { Grain, Metric, Unit, exact_size, metric_for, ticks_per_unit }
 
-// `grain` is what the last digit was worth, in ticks: a whole unit for 12, and a tenth for 12.0.
-pub data Quantity { ticks: Int, grain: Int, unit: Unit }
+pub data Quantity { ticks: Int, grain: Grain, unit: Unit }
 
 pub fn Quantity.size(self) -> i128 { exact_size(@ticks, @unit) }
 
@@ -20,7 +19,13 @@ pub table Precision | label: Str | tightest: Int | loosest: Int | hint: Str {
   fine              | "Fine"     | 1             | 1            | "Within 0.1%"
 }
 
-pub data Figure { source: Quantity, metric: Metric, millionths: i128, direction: Direction }
+pub type Figure {
+  pub readonly source: Quantity,
+  pub readonly metric: Metric,
+  pub readonly millionths: i128,
+  pub readonly direction: Direction,
+}
+  claim @metric.kind == @source.unit.kind
 
 // The size that a shopper reads, on the same scale as the source's.
 pub fn Figure.size(self) -> i128 { @millionths * @metric.millionth() }
@@ -30,19 +35,54 @@ pub fn Figure.number(self, style: Style) -> Text { style.write(@millionths) }
 // The space doesn't break, so a number is never parted from its unit at the end of a line.
 pub fn Figure.text(self, style: Style) -> Text { "{@number(style)}\u{a0}{@metric.symbol}" }
 
+// What the seller stated and what the shopper is shown, as the claims work them out.
+pub spec fn stated_size(source: Quantity) -> Int {
+  (source.ticks - if source.unit == :fahrenheit { 32 * ticks_per_unit } else { 0 })
+    * source.unit.specks
+}
+
+pub spec fn shown_size(millionths: Int, metric: Metric) -> Int {
+  millionths * metric.specks * (ticks_per_unit / 1_000_000)
+}
+
 // Whether someone who trusts this figure is still inside the seller's limit.
 pub spec fn is_safe(figure: Figure, role: Role) -> Bool {
-  stated = (figure.source.ticks - units.zero_of(figure.source.unit)) * figure.source.unit.specks
-  shown = figure.millionths * figure.metric.millionth()
+  (stated, shown) = (stated_size(figure.source), shown_size(figure.millionths, figure.metric))
   (role != :maximum or shown <= stated) and (role != :minimum or shown >= stated)
 }
 
+// The promise of each precision, which is written out here so that the table can't loosen it.
+pub spec fn is_close(figure: Figure, precision: Precision) -> Bool {
+  stated = stated_size(figure.source)
+  error = (shown_size(figure.millionths, figure.metric) - stated).abs()
+  if figure.source.unit == :fahrenheit { return error <= shown_size(1_000_000, :celsius) }
+  match precision {
+    :round => error * 100 <= stated.abs() * 3
+    :natural => error * 100 <= stated.abs()
+    :fine => error * 1000 <= stated.abs()
+  }
+}
+
+// Six decimals may be too few for less than a thousandth of the metric unit.
+pub spec fn is_tiny(figure: Figure) -> Bool {
+  figure.source.unit != :fahrenheit
+    and 0 < stated_size(figure.source).abs() < shown_size(1000, figure.metric)
+}
+
+// Whether a figure has lost more than its precision allows, as a tiny one can.
+pub fn Figure.is_too_coarse(self, precision: Precision) -> Bool {
+  claim result == (@source.unit != :fahrenheit and not is_close(self, precision))
+
+  error = (@size() - @source.size()).abs()
+  @source.unit != :fahrenheit and error * 1000 > @source.size().abs() * precision.loosest
+}
+
 // The top of a window is a maximum, and what's below the top is a minimum.
-spec fn stays_inside(figures: [Figure], quantities: [Quantity]) -> Bool {
+pub spec fn stays_inside(figures: [Figure]) -> Bool {
   every figure in figures {
     is_safe(
       figure,
-      if any other in quantities { other.size() > figure.source.size() } {
+      if any other in figures { stated_size(other.source) > stated_size(figure.source) } {
         :minimum
       } else {
         :maximum
@@ -55,7 +95,8 @@ spec fn stays_inside(figures: [Figure], quantities: [Quantity]) -> Bool {
 pub fn convert(quantities: [Quantity], role: Role, precision: Precision) -> List<Figure> {
   claim result.size == quantities.size
   claim every i, figure in result { figure.source == quantities[i] and is_safe(figure, role) }
-  claim if role == :window { stays_inside(result, quantities) }
+  claim if role == :window { stays_inside(result) }
+  claim every figure in result { is_close(figure, precision) or is_tiny(figure) }
 
   // Close neighbors can round to one number, or swap places, so they get digits until they don't.
   for sharpness in [1, 10, 100, 1000] {
@@ -75,7 +116,8 @@ fn convert_each(
   require sharpness > 0
   claim result.size == quantities.size
   claim every i, figure in result { figure.source == quantities[i] and is_safe(figure, role) }
-  claim if role == :window { stays_inside(result, quantities) }
+  claim if role == :window { stays_inside(result) }
+  claim every figure in result { is_close(figure, precision) or is_tiny(figure) }
 
   quantities.map(quantity => {
     is_highest = quantities.all(other => other.size() <= quantity.size())
@@ -106,9 +148,11 @@ fn figure_for(
   sharpness: Int,
 ) -> Figure {
   require sharpness > 0
+  proved require metric.kind == source.unit.kind
   claim result.source == source and result.metric == metric
   claim if direction == :down { is_safe(result, :maximum) }
   claim if direction == :up { is_safe(result, :minimum) }
+  claim is_close(result, precision) or is_tiny(result)
 
   leeway = tolerance(source, direction, precision) / sharpness
   millionths = shortest(source.size(), metric.millionth(), leeway, direction)

@@ -1,5 +1,5 @@
 // A mark is a finding with its verdict, and the words that take its place.
-import ./figures { Figure, Precision, Quantity, convert, is_safe }
+import ./figures { Figure, Precision, Quantity, convert, is_close, is_safe, is_tiny, stays_inside }
 import ./findings { Finding }
 import ./groups { Member }
 import ./styles { Style }
@@ -9,6 +9,7 @@ pub data Format { style: Style = :english, precision: Precision = :natural }
 
 pub type Mark {
   pub readonly finding: Finding,
+  pub readonly format: Format,
   pub readonly verdict: Verdict,
   pub readonly figures: List<Figure>,
   pub readonly written: Text,
@@ -19,12 +20,16 @@ pub type Mark {
   claim if @finding.facts.lock is some(lock) { @verdict == :locked(lock) }
   // No maximum is above the seller's, and no minimum is below it.
   claim if @verdict is :convert(plan) {
-    every figure in @figures { is_safe(figure, plan.role) }
+    (every figure in @figures { is_safe(figure, plan.role) })
+      and (plan.role != :window or stays_inside(@figures))
   }
+  claim every figure in @figures { is_close(figure, @format.precision) }
 
 // Makes the mark for a finding in `text`.
 pub fn Mark.new(text: Str, take finding: Finding, answer: Answer, format: Format) -> Mark {
-  claim result.finding == finding and result.verdict == decide(finding.facts, answer)
+  claim result.finding == finding and result.format == format
+  claim result.verdict == decide(finding.facts, answer)
+    or result.verdict == :held(:too_small) and decide(finding.facts, answer) is :convert(_)
   claim if result.verdict is :convert(plan) {
     result.figures.size == finding.members.size - if plan.skips_count { 1 } else { 0 }
   }
@@ -34,15 +39,28 @@ pub fn Mark.new(text: Str, take finding: Finding, answer: Answer, format: Format
   written = text[finding.span.start..finding.span.end]
   verdict = decide(finding.facts, answer)
   :convert(plan) = verdict
-    else return Mark { finding, verdict, figures: [], written, shown: written }
+    else return Mark { finding, format, verdict, figures: [], written, shown: written }
 
   members = finding.members[if plan.skips_count { 1 } else { 0 }..]
   figures = convert(members.map(member => quantity_of(member, plan)), plan.role, format.precision)
+  if figures.any(figure => figure.is_too_coarse(format.precision)) {
+    // Nothing else is ever held for its precision.
+    prove any figure in figures { is_tiny(figure) }
+    return Mark {
+      finding,
+      format,
+      verdict: :held(:too_small),
+      figures: [],
+      written,
+      shown: written,
+    }
+  }
+
   count = text[finding.span.start..members[0].span.start]
   before = if finding.is_tight_before { " " } else { "" }
   after = if finding.is_tight_after { " " } else { "" }
   shown = "{before}{count}{write_members(text, members, figures, format.style)}{after}"
-  Mark { finding, verdict, figures, written, shown }
+  Mark { finding, format, verdict, figures, written, shown }
 }
 
 // The same mark, but waiting for the editor where it would have been converted.

@@ -1,9 +1,8 @@
 // Reads the numbers that sellers write: 12, 1,250.5, .75, 3/8, 1-1/2 and 2½.
 import ./tokens { Token, is_joined_at, is_shape_at, text_at }
-import ./units { ticks_per_unit }
+import ./units { Grain, ticks_per_unit }
 
-// `grain` is what the last digit is worth. Both it and the value are in ticks.
-pub data Number { ticks: Int, grain: Int }
+pub data Number { ticks: Int, grain: Grain }
 
 pub fn Number.is_whole(self) -> Bool { @grain == ticks_per_unit }
 

@@ -60,6 +60,25 @@ test "an amount that the editor keeps is still kept when the result is run again
   expect pass(once, "", rules).text == once
 }
 
+test "an amount is held if six decimals can't keep the precision's promise" {
+  text = each(
+    `Shim, 0.001" x 120"`,
+    `Foil, 0.0005" x 12" x 1200"`,
+    "Flat to 0.000001 inch",
+    "Max 0.000001 psi",
+  )
+  rewritten = rewrite(text, "", Rules {})
+  expect rewritten.text == text
+  expect rewritten.marks.map(mark => mark.verdict) == [:held(:too_small)]
+}
+
+test "a tiny amount is converted if six decimals are enough" {
+  expect metric("Flat to 0.00001 inch, from 0 psi in steps of 0.01 psi")
+    == "Flat to 0.000254 mm, from 0 bar in steps of 0.00069 bar"
+  expect metric(`Shim, 0.001" x 120"`, rules: Rules { format: Format { precision: :round } })
+    == "Shim, 0.000025 m x 3 m"
+}
+
 // Generated descriptions are strung together from these, with and without spaces.
 const scraps: List<Text> = [
   "1", "2", "4", "12", "20", "250", "1,500", "2.5", "1/2", "1 3/8", "½", "2,5", "12 oz",

@@ -24,6 +24,7 @@ pub fn shortest(size: i128, millionth: i128, tolerance: i128, direction: Directi
   claim if direction == :down { result * millionth <= size }
   claim if direction == :up { result * millionth >= size }
   claim size - max(tolerance, millionth) <= result * millionth <= size + max(tolerance, millionth)
+  claim if size == 0 { result == 0 }
 
   var place: i128 = 1_000_000_000_000
   while place > 1 {

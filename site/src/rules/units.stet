@@ -9,6 +9,9 @@ pub type Kind = length | area | volume | weight | temperature | speed | pressure
 // and the 64ths of an inch in a foot.
 pub const ticks_per_unit = 12_000_000
 
+// What a number's last digit is worth, in ticks: a whole unit for 12, and a tenth for 12.0.
+pub type Grain = Int where 0 <= it <= ticks_per_unit
+
 // Gallons, quarts, pints, fluid ounces and tons are the American ones, unless they say otherwise.
 pub table Unit      | kind: Kind   | specks: Int            | symbol: Str {
   inch              | :length      | 254                    | "in"

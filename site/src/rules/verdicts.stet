@@ -22,7 +22,15 @@ pub data Facts {
   may_be_load: Bool = false,
 }
 
-pub type Question = unreadable | trade_size | no_unit | count | ounces | limit | unsteady
+pub type Question =
+  | unreadable
+  | trade_size
+  | no_unit
+  | count
+  | ounces
+  | limit
+  | too_small
+  | unsteady
 
 // What the editor has said about one amount.
 pub data Answer {
@@ -122,7 +130,7 @@ table usual_role(limit: Limit, may_be_load: Bool) -> Role? {
 // The choices that settle a question. The editor can also keep any amount as it's written.
 pub fn choices_for(question: Question) -> List<Choice> {
   match question {
-    :unreadable | :unsteady => []
+    :unreadable | :too_small | :unsteady => []
     :trade_size | :no_unit => [:measurement]
     :count => [:count, :no_count]
     :ounces => [:weight, :fluid]
