@@ -91,12 +91,20 @@ pub spec fn stays_inside(figures: [Figure]) -> Bool {
   }
 }
 
+// Figures whose sources had one unit have one metric unit, so a number can go without its own.
+pub spec fn shares_units(figures: [Figure]) -> Bool {
+  every a in figures {
+    every b in figures { a.source.unit != b.source.unit or a.metric == b.metric }
+  }
+}
+
 // Converts the quantities of one range, list or set of dimensions.
 pub fn convert(quantities: [Quantity], role: Role, precision: Precision) -> List<Figure> {
   claim result.size == quantities.size
   claim every i, figure in result { figure.source == quantities[i] and is_safe(figure, role) }
   claim if role == :window { stays_inside(result) }
   claim every figure in result { is_close(figure, precision) or is_tiny(figure) }
+  claim shares_units(result)
 
   // Close neighbors can round to one number, or swap places, so they get digits until they don't.
   for sharpness in [1, 10, 100, 1000] {
@@ -118,12 +126,17 @@ fn convert_each(
   claim every i, figure in result { figure.source == quantities[i] and is_safe(figure, role) }
   claim if role == :window { stays_inside(result) }
   claim every figure in result { is_close(figure, precision) or is_tiny(figure) }
+  claim shares_units(result)
 
-  quantities.map(quantity => {
+  figures = quantities.map(quantity => {
     is_highest = quantities.all(other => other.size() <= quantity.size())
     direction = direction_for(role, is_highest)
     figure_for(quantity, shared_metric(quantity, quantities), direction, precision, sharpness)
   })
+
+  prove every i, figure in figures { figure.source == quantities[i] }
+  prove every i, quantity in quantities { figures[i].source == quantity }
+  figures
 }
 
 table direction_for(role: Role, is_highest: Bool) -> Direction {

@@ -1,11 +1,17 @@
 // A mark is a finding with its verdict, and the words that take its place.
-import ./figures { Figure, Precision, Quantity, convert, is_close, is_safe, is_tiny, stays_inside }
+import ./figures {
+  Figure, Precision, Quantity, convert, is_close, is_safe, is_tiny, shares_units, stays_inside,
+}
 import ./findings { Finding }
 import ./groups { Member }
 import ./styles { Style }
+import ./units { Unit }
 import ./verdicts { Answer, Plan, Verdict, decide }
 
 pub data Format { style: Style = :english, precision: Precision = :natural }
+
+// One converted number as it's printed, with the words that lead up to it and the unit after it.
+pub data Piece { lead: Text, number: Text, unit: Text }
 
 pub type Mark {
   pub readonly finding: Finding,
@@ -14,6 +20,7 @@ pub type Mark {
   pub readonly figures: List<Figure>,
   pub readonly written: Text,
   pub readonly shown: Text,
+  pub readonly pieces: ProofOnly<List<Piece>> = proof_only([]),
 }
   // Only an amount that's converted differs from what the seller wrote, and a locked one never is.
   claim @verdict is :convert(_) or @shown == @written
@@ -24,17 +31,69 @@ pub type Mark {
       and (plan.role != :window or stays_inside(@figures))
   }
   claim every figure in @figures { is_close(figure, @format.precision) }
+  claim shares_units(@figures)
+  // Each of the mark's own amounts has its figure, and a piece that reads as that figure.
+  claim if @verdict is :convert(plan) {
+    @figures.size == @finding.members.size - skipped(plan)
+      and @pieces.size == @figures.size
+      and every at, figure in @figures {
+        is_figure_of(figure, @finding.members[skipped(plan) + at], plan)
+          and reads_as(@pieces[at], figure, @finding.members[skipped(plan) + at], @format.style)
+      }
+  }
+  // What's shown is those pieces and nothing else.
+  claim if @verdict is :convert(_) {
+    @shown == printed(@pieces) + if @finding.is_tight_after { " " } else { "" }
+  }
+
+// How many numbers at the start of a group are a count, and stay as they are.
+pub spec fn skipped(plan: Plan) -> Int {
+  if plan.skips_count { 1 } else { 0 }
+}
+
+pub spec fn is_figure_of(figure: Figure, member: Member, plan: Plan) -> Bool {
+  quantity = member.quantity else return false
+  figure.source.ticks == quantity.ticks
+    and figure.source.unit
+      == if plan.is_fluid and quantity.unit == :ounce { Unit.fluid_ounce } else { quantity.unit }
+}
+
+pub spec fn reads_as(piece: Piece, figure: Figure, member: Member, style: Style) -> Bool {
+  style.read(piece.number) == some(figure.millionths)
+    and piece.unit
+      == member.side + if member.has_unit { "\u{a0}" + figure.metric.symbol } else { "" }
+}
+
+pub spec fn printed(pieces: [Piece]) -> [u8] {
+  pieces.flat_map(piece => piece.lead.bytes + piece.number.bytes + piece.unit.bytes)
+}
+
+// Whether the words before each number are the seller's, give or take a space or a "to".
+pub spec fn has_sellers_words(mark: Mark, text: Str) -> Bool {
+  :convert(plan) = mark.verdict else return true
+  every at, piece in mark.pieces {
+    is_lead_of(piece.lead, text, mark.finding, skipped(plan) + at, at == 0)
+  }
+}
+
+spec fn is_lead_of(lead: [u8], text: [u8], finding: Finding, index: Int, is_first: Bool) -> Bool {
+  if not 0 <= index < finding.members.size or index == 0 and not is_first { return false }
+  start = if is_first { finding.span.start } else { finding.members[index - 1].span.end }
+  end = finding.members[index].span.start
+  start <= end <= text.size and is_respaced(lead, text[start..end], not is_first)
+}
+
+spec fn is_respaced(lead: [u8], words: [u8], is_link: Bool) -> Bool {
+  lead == words or lead == " " + words or is_link and (lead == " " + words + " " or lead == " to ")
+}
 
 // Makes the mark for a finding in `text`.
 pub fn Mark.new(text: Str, take finding: Finding, answer: Answer, format: Format) -> Mark {
   claim result.finding == finding and result.format == format
   claim result.verdict == decide(finding.facts, answer)
     or result.verdict == :held(:too_small) and decide(finding.facts, answer) is :convert(_)
-  claim if result.verdict is :convert(plan) {
-    result.figures.size == finding.members.size - if plan.skips_count { 1 } else { 0 }
-  }
-
   claim result.written == text[finding.span.start..finding.span.end]
+  claim has_sellers_words(result, text)
 
   written = text[finding.span.start..finding.span.end]
   verdict = decide(finding.facts, answer)
@@ -59,8 +118,9 @@ pub fn Mark.new(text: Str, take finding: Finding, answer: Answer, format: Format
   count = text[finding.span.start..members[0].span.start]
   before = if finding.is_tight_before { " " } else { "" }
   after = if finding.is_tight_after { " " } else { "" }
-  shown = "{before}{count}{write_members(text, members, figures, format.style)}{after}"
-  Mark { finding, format, verdict, figures, written, shown }
+  pieces = write_members(text, "{before}{count}", members, figures, format.style)
+  shown = "{join(pieces)}{after}"
+  Mark { finding, format, verdict, figures, written, shown, pieces: proof_only(pieces) }
 }
 
 // The same mark, but waiting for the editor where it would have been converted.
@@ -81,23 +141,54 @@ fn quantity_of(member: Member, plan: Plan) -> Quantity {
 }
 
 // Each number is replaced where it stands, so the seller's "x", "to" and "W" all stay.
-fn write_members(text: Str, members: [Member], figures: [Figure], style: Style) -> Text {
-  is_below_zero = figures.any(figure => figure.millionths < 0)
-  var shown = ""
-  for at, member in members {
-    if at > 0 {
-      link = text[members[at - 1].span.end..member.span.start]
-      shown.add(respace(link, members[at - 1].has_unit, is_below_zero))
-    }
-
-    shown.add("{figures[at].number(style)}{member.side}")
-    if member.has_unit { shown.add("\u{a0}{figures[at].metric.symbol}") }
+fn write_members(
+  text: Str,
+  opening: Str,
+  members: [Member],
+  figures: [Figure],
+  style: Style,
+) -> List<Piece> {
+  require figures.size == members.size
+  claim result.size == members.size
+  claim every at, piece in result { reads_as(piece, figures[at], members[at], style) }
+  claim result.size == 0 or result[0].lead == opening
+  claim every at in 1..result.size {
+    members[at - 1].span.end <= members[at].span.start <= text.size
+      and is_respaced(
+        result[at].lead,
+        text.bytes[members[at - 1].span.end..members[at].span.start],
+        true,
+      )
   }
 
-  shown
+  is_below_zero = figures.any(figure => figure.millionths < 0)
+  var pieces = List<Piece>()
+  for at, member in members {
+    lead = if at == 0 {
+      opening
+    } else {
+      link = text[members[at - 1].span.end..member.span.start]
+      respace(link, members[at - 1].has_unit, is_below_zero)
+    }
+
+    symbol = if member.has_unit { "\u{a0}{figures[at].metric.symbol}" } else { "" }
+    pieces.push(Piece { lead, number: figures[at].number(style), unit: "{member.side}{symbol}" })
+  }
+
+  pieces
+}
+
+fn join(pieces: [Piece]) -> Text {
+  claim result == printed(pieces)
+
+  var joined = ""
+  for piece in pieces { joined.add("{piece.lead}{piece.number}{piece.unit}") }
+  joined
 }
 
 fn respace(link: Str, follows_unit: Bool, is_below_zero: Bool) -> Text {
+  claim is_respaced(result, link, true)
+
   // A dash or a plus can't stand beside a minus sign.
   is_range = ["-", "–", "—", "~", "to"].any(sign => link.contains(sign)) and not link.contains("+/")
   if is_below_zero and is_range { return " to " }
