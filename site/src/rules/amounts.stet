@@ -19,6 +19,8 @@ pub data Amount {
   side: Text = "",
   // A code stands here only if it could be taken for a measurement.
   is_code: Bool = false,
+  // No token lies between this amount and the one before it.
+  is_crowded: Bool = false,
 }
 
 pub fn Amount.span(self, tokens: [Token]) -> Span {
@@ -38,8 +40,8 @@ pub fn find_amounts(text: Str, tokens: [Token], shields: [Shield]) -> List<Amoun
       at = amount.next
       if amount.is_code { amounts.push(amount) }
     } else if read_amount(text, tokens, at) is some(amount) {
+      amounts.push(Amount { ..amount, is_crowded: amounts.last()?.next == at })
       at = amount.next
-      amounts.push(amount)
     } else {
       at += 1
     }

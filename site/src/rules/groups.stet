@@ -149,6 +149,12 @@ fn read_temperature(edit member: Member, tokens: [Token], amounts: [Amount], at:
       or is_comparative(text_at(tokens, last.next)) {
     quantity.unit = :fahrenheit_change
   } else if has_minus(tokens, amount, if at > 0 { amounts[at - 1].next } else { -1 }) {
+    // The "minus" of "XR5in-minus 10°F" is part of a code, so it may not be a sign.
+    if amount.is_crowded {
+      member.quantity = none
+      return
+    }
+
     quantity.ticks = -quantity.ticks
     member.span.start = tokens[amount.first - 1].span.start
   }

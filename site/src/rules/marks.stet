@@ -4,6 +4,7 @@ import ./figures {
 }
 import ./findings { Finding }
 import ./groups { Member }
+import ./splicing { is_written_at }
 import ./styles { Style }
 import ./units { Unit }
 import ./verdicts { Answer, Plan, Verdict, decide }
@@ -68,8 +69,10 @@ pub spec fn printed(pieces: [Piece]) -> [u8] {
   pieces.flat_map(piece => piece.lead.bytes + piece.number.bytes + piece.unit.bytes)
 }
 
-// Whether the words before each number are the seller's, give or take a space or a "to".
+// Whether a mark has the words that stand in its place in `text`, and shows the seller's own before
+// each number, give or take a space or a "to".
 pub spec fn has_sellers_words(mark: Mark, text: Str) -> Bool {
+  if not is_written_at(text, mark.finding.span, mark.written) { return false }
   :convert(plan) = mark.verdict else return true
   every at, piece in mark.pieces {
     is_lead_of(piece.lead, text, mark.finding, skipped(plan) + at, at == 0)
@@ -92,7 +95,6 @@ pub fn Mark.new(text: Str, take finding: Finding, answer: Answer, format: Format
   claim result.finding == finding and result.format == format
   claim result.verdict == decide(finding.facts, answer)
     or result.verdict == :held(:too_small) and decide(finding.facts, answer) is :convert(_)
-  claim result.written == text[finding.span.start..finding.span.end]
   claim has_sellers_words(result, text)
 
   written = text[finding.span.start..finding.span.end]
@@ -115,6 +117,7 @@ pub fn Mark.new(text: Str, take finding: Finding, answer: Answer, format: Format
     }
   }
 
+  prove every figure in figures { is_close(figure, format.precision) }
   count = text[finding.span.start..members[0].span.start]
   before = if finding.is_tight_before { " " } else { "" }
   after = if finding.is_tight_after { " " } else { "" }
@@ -125,7 +128,8 @@ pub fn Mark.new(text: Str, take finding: Finding, answer: Answer, format: Format
 
 // The same mark, but waiting for the editor where it would have been converted.
 pub fn Mark.held_back(self) -> Mark {
-  claim result.verdict is not :convert(_) and result.finding == @finding
+  claim result.verdict == if @verdict is :convert(_) { :held(:unsteady) } else { @verdict }
+  claim result.finding == @finding and result.format == @format and result.written == @written
 
   if @verdict is not :convert(_) { return self }
   Mark { ..self, verdict: :held(:unsteady), figures: [], shown: @written }

@@ -1,7 +1,7 @@
 // Rewrites a whole description.
 import ./findings { Finding, Protections, find, shields_in }
-import ./marks { Format, Mark }
-import ./splicing { Edit, is_edited, moved, splice }
+import ./marks { Format, Mark, has_sellers_words }
+import ./splicing { Edit, idle_edits_change_nothing, is_spliced, splice }
 import ./verdicts { Answer, Choice }
 
 // Everything that the editor has chosen. `answers` are filed by the keys of their findings.
@@ -38,7 +38,11 @@ pub data Rewritten { text: Text, marks: List<Mark>, keys: List<Text> }
 // The stages are made so that a second pass finds nothing to do, but that's checked each time. If
 // it would, the description stays as it is and the editor is told.
 pub fn rewrite(text: Str, category: Str, rules: Rules) -> Rewritten {
-  claim result.text == text or keeps_the_rest(text, result)
+  claim is_in_place(text, result)
+  claim every mark in result.marks {
+    mark.format == rules.format and has_sellers_words(mark, text)
+  }
+
   claim spares_shields(text, rules, result.marks)
   claim result.text == steady_text(text, category, rules)
 
@@ -49,7 +53,9 @@ pub fn rewrite(text: Str, category: Str, rules: Rules) -> Rewritten {
   known = Set.of(first.keys)
   keys = first.keys + second.keys.filter(key => not known.has(key))
   if second.text == first.text { return Rewritten { ..first, keys } }
-  Rewritten { text, marks: first.marks.map(mark => mark.held_back()), keys }
+  marks = first.marks.map(mark => mark.held_back())
+  proof idle_edits_change_nothing(text, edits_for(marks))
+  Rewritten { text, marks, keys }
 }
 
 // What one pass gives if a second agrees with it, and otherwise the original.
@@ -65,7 +71,11 @@ pub proof fn a_second_run_changes_nothing(text: Str, category: Str, rules: Rules
 }
 
 fn pass(text: Str, category: Str, rules: Rules) -> Rewritten {
-  claim keeps_the_rest(text, result)
+  claim is_in_place(text, result)
+  claim every mark in result.marks {
+    mark.format == rules.format and has_sellers_words(mark, text)
+  }
+
   claim spares_shields(text, rules, result.marks)
 
   marks = find(text, category, rules.protections)
@@ -77,20 +87,19 @@ fn pass(text: Str, category: Str, rules: Rules) -> Rewritten {
   }
 }
 
+// A mark that stays is an edit too, so no converted amount can overlap it.
 fn edits_for(marks: [Mark]) -> List<Edit> {
-  marks
-    .filter(mark => mark.verdict is :convert(_))
-    .map(mark => Edit { span: mark.finding.span, text: mark.shown })
+  claim result.size == marks.size
+  claim every at, mark in marks {
+    result[at].span == mark.finding.span and result[at].text == mark.shown
+  }
+
+  marks.map(mark => Edit { span: mark.finding.span, text: mark.shown })
 }
 
-// Every byte that isn't part of a converted amount is in the result, and has moved only as far as
-// the amounts before it have grown.
-spec fn keeps_the_rest(text: Str, rewritten: Rewritten) -> Bool {
-  edits = edits_for(rewritten.marks)
-  every position in 0..text.size {
-    is_edited(position, edits)
-      or rewritten.text.bytes.get(moved(position, edits)) == text.bytes[position]
-  }
+// The result has what each mark shows in that mark's place, and the seller's bytes everywhere else.
+spec fn is_in_place(text: Str, rewritten: Rewritten) -> Bool {
+  is_spliced(rewritten.text, text, edits_for(rewritten.marks))
 }
 
 // No converted amount touches a model number, a thread or a protected name.

@@ -210,3 +210,11 @@ test "the longest list of inch marks that's allowed doesn't stall the page" {
   text = `1", `.repeat(4_997) + `1" sockets`
   expect rewrite(text, "Tools", Rules {}).text == text
 }
+
+test "a code that ends in \"minus\" doesn't share that word with the temperature after it" {
+  text = each("XR5in-minus 10°F", "Model 5lb-minus 10°F")
+  rewritten = rewrite(text, "", Rules {})
+  [code, temperature] = rewritten.marks else panic("there are two marks")
+  expect code.finding.span.end <= temperature.finding.span.start
+  expect rewritten.text == text and temperature.verdict == :held(:unreadable)
+}

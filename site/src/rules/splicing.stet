@@ -3,13 +3,18 @@ import ./spans { Span }
 
 pub data Edit { span: Span, text: Text }
 
+spec fn growth(change: Edit) -> Int { change.text.size - (change.span.end - change.span.start) }
+
+// Where the text of the edit at this index ends up.
+pub spec fn place_of_edit(edits: [Edit], index: Int) -> Int {
+  require 0 <= index < edits.size
+
+  edits[index].span.start + edits[..index].sum(growth)
+}
+
 // How far an edit pushes the byte that's at this position.
 spec fn push(change: Edit, position: Int) -> Int {
-  if change.span.end <= position {
-    change.text.size - (change.span.end - change.span.start)
-  } else {
-    0
-  }
+  if change.span.end <= position { growth(change) } else { 0 }
 }
 
 // Where a byte of the original ends up.
@@ -21,12 +26,34 @@ pub spec fn is_edited(position: Int, edits: [Edit]) -> Bool {
   any change in edits { change.span.start <= position < change.span.end }
 }
 
+// Each edit's text is in its place, every other byte is in its place, and there's nothing more.
+pub spec fn is_spliced(spliced: [u8], text: [u8], edits: [Edit]) -> Bool {
+  spliced.size == text.size + edits.sum(growth)
+    and (every index, change in edits {
+      appears_at(spliced, change.text, place_of_edit(edits, index))
+    })
+    and every position in 0..text.size {
+      is_edited(position, edits) or spliced.get(moved(position, edits)) == text[position]
+    }
+}
+
+pub spec fn is_written_at(text: [u8], span: Span, words: [u8]) -> Bool {
+  span.start <= span.end <= text.size and text[span.start..span.end] == words
+}
+
+pub proof fn idle_edits_change_nothing(text: [u8], edits: [Edit]) {
+  require every change in edits { is_written_at(text, change.span, change.text) }
+  claim is_spliced(text, text, edits)
+
+  prove every change in edits { growth(change) == 0 }
+  prove every index in 0..=edits.size { edits[..index].sum(growth) == 0 }
+  prove every position in 0..text.size { moved(position, edits) == position }
+}
+
 // The edits have to be in order.
 pub fn splice(text: Str, edits: [Edit]) -> Text {
   require edits.all(change => change.span.start <= change.span.end <= text.size)
-  claim every position in 0..text.size {
-    is_edited(position, edits) or result.bytes.get(moved(position, edits)) == text.bytes[position]
-  }
+  claim is_spliced(result, text, edits)
 
   var spliced = "", at = 0
   for done, change in edits {
@@ -38,6 +65,11 @@ pub fn splice(text: Str, edits: [Edit]) -> Text {
     invariant every position in 0..at {
       is_edited(position, edits[..done])
         or spliced.bytes.get(moved(position, edits[..done])) == text.bytes[position]
+    }
+
+    invariant spliced.size == at + edits[..done].sum(growth)
+    invariant every index in 0..done {
+      appears_at(spliced, edits[index].text, place_of_edit(edits, index))
     }
 
     spliced.add(text[at..change.span.start])
