@@ -37,7 +37,13 @@ pub data Finding {
   is_tight_after: Bool,
 }
 
+pub spec fn Finding.is_filed_under(self, key: Text) -> Bool {
+  key == @key or some(key) == @list_key or @former_keys.has(key)
+}
+
 pub fn Finding.keys(self) -> List<Text> {
+  claim every key: Text { result.has(key) == @is_filed_under(key) }
+
   var keys: List<Text> = [@key]
   if @list_key is some(list_key) { keys.push(list_key) }
   keys.extend(@former_keys)
@@ -86,8 +92,27 @@ pub spec fn is_locked_by(finding: Finding, shields: [Shield]) -> Bool {
   }
 }
 
+// Whether the words make this a trade size for sure, in a trade that the editor hasn't switched
+// off.
+pub spec fn is_protected_size(finding: Finding, protections: Protections) -> Bool {
+  finding.sighting is some(it) and it.is_sure and not protections.asked_trades.has(it.trade)
+}
+
+// A protected size is locked as one unless a shield came first, and any other that was sighted is
+// in doubt. Nothing else is locked as a trade size, or shares a list's answer.
+pub spec fn heeds_sighting(finding: Finding, protections: Protections) -> Bool {
+  (if is_protected_size(finding, protections) {
+    finding.facts.lock is some(:trade_size | :model_number | :thread | :phrase)
+  } else {
+    finding.facts.lock != :trade_size
+  })
+    and finding.facts.may_be_trade_size == (finding.sighting is not none)
+    and (finding.list_key is none or finding.sighting is not none)
+}
+
 pub fn find(text: Str, category: Str, protections: Protections) -> List<Finding> {
   claim every finding in result { is_locked_by(finding, shields_in(text, protections)) }
+  claim every finding in result { heeds_sighting(finding, protections) }
 
   tokens = tokenize(text)
   shields = find_shields(text, tokens, protections.phrases)
@@ -146,6 +171,8 @@ fn finding_for(
   protections: Protections,
 ) -> Finding {
   claim is_locked_by(result, scan.shields)
+  claim heeds_sighting(result, protections)
+  claim if listed?.sighting.is_sure == true { result.sighting?.is_sure == true }
 
   span = group.span()
   context = context_of(scan, group.first_token(), group.next_token())

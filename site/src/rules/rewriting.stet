@@ -1,8 +1,10 @@
 // Rewrites a whole description.
-import ./findings { Finding, Protections, find, shields_in }
+import ./findings { Finding, Protections, find, heeds_sighting, is_protected_size, shields_in }
 import ./marks { Format, Mark, has_sellers_words }
-import ./splicing { Edit, idle_edits_change_nothing, is_spliced, splice }
-import ./verdicts { Answer, Choice }
+import ./splicing {
+  Edit, idle_edits_change_nothing, is_spliced, is_written_at, place_of_edit, splice,
+}
+import ./verdicts { Answer, Choice, decide }
 
 // Everything that the editor has chosen. `answers` are filed by the keys of their findings.
 pub data Rules {
@@ -39,11 +41,14 @@ pub data Rewritten { text: Text, marks: List<Mark>, keys: List<Text> }
 // it would, the description stays as it is and the editor is told.
 pub fn rewrite(text: Str, category: Str, rules: Rules) -> Rewritten {
   claim is_in_place(text, result)
+  claim has_every_finding(text, category, rules, result.marks)
+  claim every mark in result.marks { follows_answer(mark, rules) }
   claim every mark in result.marks {
     mark.format == rules.format and has_sellers_words(mark, text)
   }
 
   claim spares_shields(text, rules, result.marks)
+  claim spares_trade_sizes(text, rules, result)
   claim result.text == steady_text(text, category, rules)
 
   first = pass(text, category, rules)
@@ -72,11 +77,14 @@ pub proof fn a_second_run_changes_nothing(text: Str, category: Str, rules: Rules
 
 fn pass(text: Str, category: Str, rules: Rules) -> Rewritten {
   claim is_in_place(text, result)
+  claim has_every_finding(text, category, rules, result.marks)
+  claim every mark in result.marks { follows_answer(mark, rules) }
   claim every mark in result.marks {
     mark.format == rules.format and has_sellers_words(mark, text)
   }
 
   claim spares_shields(text, rules, result.marks)
+  claim every mark in result.marks { heeds_sighting(mark.finding, rules.protections) }
 
   marks = find(text, category, rules.protections)
     .map(finding => Mark(text, finding, rules.answer_to(finding), rules.format))
@@ -109,4 +117,29 @@ spec fn spares_shields(text: Str, rules: Rules, marks: [Mark]) -> Bool {
       mark.verdict is not :convert(_) or not shield.span.overlaps(mark.finding.span)
     }
   }
+}
+
+// A protected trade size is in the result, byte for byte and in its place, and one that's only
+// possible is converted only if the editor has said that it's a measurement.
+spec fn spares_trade_sizes(text: Str, rules: Rules, rewritten: Rewritten) -> Bool {
+  every at, mark in rewritten.marks {
+    is_spared = is_written_at(text, mark.finding.span, mark.written)
+      and appears_at(rewritten.text, mark.written, place_of_edit(edits_for(rewritten.marks), at))
+    mark.finding.sighting is none
+      or is_spared
+      or not is_protected_size(mark.finding, rules.protections)
+        and rules.answer_to(mark.finding).is_measurement
+  }
+}
+
+spec fn has_every_finding(text: Str, category: Str, rules: Rules, marks: [Mark]) -> Bool {
+  found = find(text, category, rules.protections)
+  marks.size == found.size and every at, mark in marks { mark.finding == found[at] }
+}
+
+// A mark is decided by its own facts and its own answer, though it may then be held back.
+spec fn follows_answer(mark: Mark, rules: Rules) -> Bool {
+  decided = decide(mark.finding.facts, rules.answer_to(mark.finding))
+  mark.verdict == decided
+    or decided is :convert(_) and mark.verdict is :held(:too_small | :unsteady)
 }

@@ -140,6 +140,11 @@ fn sightings_of(
 }
 
 pub fn surest(found: [Sighting]) -> Sighting? {
+  claim (result is none) == found.is_empty()
+  claim if result is some(it) {
+    found.has(it) and it.is_sure == found.any(other => other.is_sure)
+  }
+
   found.first_where(sighting => sighting.is_sure) else found.first()
 }
 
