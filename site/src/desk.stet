@@ -5,10 +5,11 @@ import ./rules/catalog { Catalog, Product, Settings }
 import ./rules/figures { Precision }
 import ./rules/marks { Mark }
 import ./rules/reviews { Review, tone_of }
+import ./rules/rewriting { file_choice }
 import ./rules/sheets { Listing }
 import ./rules/styles { Style }
 import ./rules/trades { Trade }
-import ./rules/verdicts { Answer, Choice }
+import ./rules/verdicts { Choice }
 
 // The page is drawn again after this many reviews, so that it stays alive during a long run.
 const batch_size = 250
@@ -105,9 +106,7 @@ pub fn set_trade_kept(trade: Trade, is_kept: Bool) {
 
 pub fn choose(keys: [Text], choice: Choice) {
   @saved_settings.change(it => {
-    for key in keys {
-      it.answers[key] = (it.answers.get(key) else Answer {}).after(choice)
-    }
+    for key in keys { file_choice(edit it.answers, key, choice) }
   })
 }
 

@@ -53,6 +53,7 @@ pub spec fn is_safe(figure: Figure, role: Role) -> Bool {
 
 // The promise of each precision, which is written out here so that the table can't loosen it.
 pub spec fn is_close(figure: Figure, precision: Precision) -> Bool {
+  opaque
   stated = stated_size(figure.source)
   error = (shown_size(figure.millionths, figure.metric) - stated).abs()
   if figure.source.unit == :fahrenheit { return error <= shown_size(1_000_000, :celsius) }

@@ -51,6 +51,9 @@ pub fn Finding.keys(self) -> List<Text> {
 }
 
 pub fn Finding.key_for(self, choice: Choice) -> Text {
+  claim @is_filed_under(result)
+  claim choice is :keep | :measurement or result == @key
+
   if choice is :keep | :measurement and @list_key is some(list_key) { list_key } else { @key }
 }
 

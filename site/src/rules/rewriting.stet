@@ -17,6 +17,16 @@ pub fn Rules.answer_for(self, key: Str) -> Answer { @answers.get(key) else Answe
 
 // What the editor has said about an amount, or about the list that it's in.
 pub fn Rules.answer_to(self, finding: Finding) -> Answer {
+  claim result.keeps == any key in finding.keys() { @answer_for(key).keeps }
+  claim result.is_measurement == any key in finding.keys() { @answer_for(key).is_measurement }
+
+  // How it rounds, and what its ounces and its first number are, is never shared.
+  claim result == Answer {
+    ..@answer_for(finding.key),
+    keeps: result.keeps,
+    is_measurement: result.is_measurement,
+  }
+
   own = @answer_for(finding.key)
   var shared = finding.former_keys.map(key => @answer_for(key))
   if finding.list_key is some(key) { shared.push(@answer_for(key)) }
@@ -28,9 +38,47 @@ pub fn Rules.answer_to(self, finding: Finding) -> Answer {
 }
 
 pub fn Rules.after(self, key: Str, choice: Choice) -> Rules {
+  claim result.format == @format and result.protections == @protections
+  claim every other: Text {
+    result.answer_for(other)
+      == if other == key { @answer_for(key).after(choice) } else { @answer_for(other) }
+  }
+
   var rules = self
-  rules.answers[key] = @answer_for(key).after(choice)
+  file_choice(edit rules.answers, key, choice)
   rules
+}
+
+// The saved settings and the previews both file a choice by this.
+pub fn file_choice(edit answers: Map<Text, Answer>, key: Str, choice: Choice) {
+  answers[key] = (answers.get(key) else Answer {}).after(choice)
+}
+
+// Keeping one size of a list keeps them all, and calling one a measurement settles that for them
+// all.
+pub proof fn one_answer_covers_a_list(rules: Rules, asked: Finding, other: Finding) {
+  require asked.list_key is not none and other.list_key == asked.list_key
+  claim if rules.after(asked.key_for(:keep), :keep) returns kept {
+    if kept.answer_to(other) returns answer { decide(other.facts, answer) is :spared | :locked(_) }
+  }
+
+  claim if rules.after(asked.key_for(:measurement), :measurement) returns measured {
+    if measured.answer_to(other) returns answer {
+      decide(other.facts, answer) != :held(:trade_size)
+    }
+  }
+}
+
+pub proof fn an_answer_reaches_no_other_amount(
+  rules: Rules,
+  asked: Finding,
+  choice: Choice,
+  other: Finding,
+) {
+  require not other.is_filed_under(asked.key_for(choice))
+  claim if rules.after(asked.key_for(choice), choice) returns changed {
+    changed.answer_to(other) == rules.answer_to(other)
+  }
 }
 
 // `keys` are those of all the answers that were looked up, so no other answer can change the
