@@ -2,7 +2,7 @@
 import ./catalog { Product }
 import ./findings { Protections }
 import ./marks { Format, Mark }
-import ./rewriting { Rules, rewrite }
+import ./rewriting { Rules, agree_on, only_its_own_answers_matter, rewrite }
 import ./trades { Trade }
 import ./verdicts { Answer }
 
@@ -14,9 +14,21 @@ pub type Review {
   format: Format,
   protections: Protections,
   answers: List<(Text, Answer)>,
+  made_with: ProofOnly<Rules>,
 }
+  claim @format == @made_with.format and @protections == @made_with.protections
+  claim rewrite(@product.listing.description, @product.listing.category, @made_with) returns _
+  claim if rewrite(
+    @product.listing.description, @product.listing.category, @made_with,
+  ) returns made {
+    made.text == @text
+      and made.marks == @marks
+      and every key in made.keys { @answers.has((key, @made_with.answer_for(key))) }
+  }
 
 pub fn Review.new(product: Product, rules: Rules) -> Review {
+  claim result.is_current(product, rules)
+
   rewritten = rewrite(product.listing.description, product.listing.category, rules)
   Review {
     product,
@@ -25,14 +37,33 @@ pub fn Review.new(product: Product, rules: Rules) -> Review {
     format: rules.format,
     protections: rules.protections,
     answers: rewritten.keys.map(key => (key, rules.answer_for(key))),
+    made_with: proof_only(rules),
   }
 }
 
 pub fn Review.is_current(self, product: Product, rules: Rules) -> Bool {
-  @format == rules.format
+  // A review that passes for current has just what rewriting the product afresh would give.
+  claim if result
+      and rewrite(product.listing.description, product.listing.category, rules) returns fresh {
+    @product == product and @text == fresh.text and @marks == fresh.marks
+  }
+
+  proof only_its_own_answers_matter(
+    product.listing.description, product.listing.category, @made_with, rules,
+  )
+  is_current = @format == rules.format
     and @protections == rules.protections
     and @product == product
     and @answers.all(((key, answer)) => rules.answer_for(key) == answer)
+  prove if is_current {
+    agree_on(
+      rewrite(@product.listing.description, @product.listing.category, @made_with).keys,
+      @made_with,
+      rules,
+    )
+  }
+
+  is_current
 }
 
 // The seller's words that lead up to a mark. Past the last mark, they're the rest of the text.

@@ -6,6 +6,8 @@ import ./splicing {
 }
 import ./verdicts { Answer, Choice, decide }
 
+part proofs/rewriting
+
 // Everything that the editor has chosen. `answers` are filed by the keys of their findings.
 pub data Rules {
   format: Format = Format {},
@@ -103,13 +105,21 @@ pub fn rewrite(text: Str, category: Str, rules: Rules) -> Rewritten {
   if first.text == text { return first }
 
   second = pass(first.text, category, rules)
-  known = Set.of(first.keys)
-  keys = first.keys + second.keys.filter(key => not known.has(key))
+  keys = merge_keys(first.keys, second.keys)
   if second.text == first.text { return Rewritten { ..first, keys } }
-  marks = first.marks.map(mark => mark.held_back())
+  marks = hold_back(first.marks)
   proof idle_edits_change_nothing(text, edits_for(marks))
   Rewritten { text, marks, keys }
 }
+
+fn merge_keys(first: [Text], second: [Text]) -> List<Text> {
+  claim (every key in first { result.has(key) }) and every key in second { result.has(key) }
+
+  known = Set.of(first)
+  first + second.filter(key => not known.has(key))
+}
+
+fn hold_back(marks: [Mark]) -> List<Mark> { marks.map(mark => mark.held_back()) }
 
 // What one pass gives if a second agrees with it, and otherwise the original.
 spec fn steady_text(text: Str, category: Str, rules: Rules) -> Text {
@@ -123,6 +133,30 @@ pub proof fn a_second_run_changes_nothing(text: Str, category: Str, rules: Rules
   }
 }
 
+// Whether two sets of rules differ only in answers that are filed under other keys than these.
+pub spec fn agree_on(keys: [Text], a: Rules, b: Rules) -> Bool {
+  a.format == b.format
+    and a.protections == b.protections
+    and every key in keys { a.answer_for(key) == b.answer_for(key) }
+}
+
+pub proof fn only_its_own_answers_matter(text: Str, category: Str, earlier: Rules, later: Rules) {
+  claim if rewrite(text, category, earlier) returns saved and agree_on(saved.keys, earlier, later) {
+    if rewrite(text, category, later) returns fresh { identical(fresh, saved) }
+  } by {
+    if rewrite(text, category, earlier) returns _ and rewrite(text, category, later) returns _ {
+      first = pass(text, category, earlier)
+      prove agree_on(first.keys, earlier, later)
+      passes_agree(text, category, earlier, later)
+      prove identical(pass(text, category, later), first)
+      if first.text != text {
+        prove agree_on(pass(first.text, category, earlier).keys, earlier, later)
+        passes_agree(first.text, category, earlier, later)
+      }
+    }
+  }
+}
+
 fn pass(text: Str, category: Str, rules: Rules) -> Rewritten {
   claim is_in_place(text, result)
   claim has_every_finding(text, category, rules, result.marks)
@@ -133,9 +167,26 @@ fn pass(text: Str, category: Str, rules: Rules) -> Rewritten {
 
   claim spares_shields(text, rules, result.marks)
   claim every mark in result.marks { heeds_sighting(mark.finding, rules.protections) }
+  claim every mark in result.marks {
+    identical(mark, Mark(text, mark.finding, rules.answer_to(mark.finding), rules.format))
+  }
+
+  claim identical(result, assemble(text, result.marks))
+  claim every mark in result.marks {
+    every key: Text { not mark.finding.is_filed_under(key) or result.keys.has(key) }
+  }
 
   marks = find(text, category, rules.protections)
     .map(finding => Mark(text, finding, rules.answer_to(finding), rules.format))
+  assemble(text, marks)
+}
+
+fn assemble(text: Str, take marks: List<Mark>) -> Rewritten {
+  claim identical(result.marks, old marks) and is_in_place(text, result)
+  claim every mark in result.marks {
+    every key: Text { not mark.finding.is_filed_under(key) or result.keys.has(key) }
+  }
+
   Rewritten {
     text: splice(text, edits_for(marks)),
     marks,
