@@ -65,9 +65,7 @@ view Page() {
   if desk.edited is some(product) {
     <EditDialog key={product.id} product={product} on.close={desk.close_editor()}/>
   }
-
-  // Reviews that are catching up with another tab's change mustn't be exported.
-  if @is_exporting and desk.progress is none {
+  if @is_exporting {
     <ExportDialog
       on.close={@is_exporting = false}
       on.review={(@is_exporting, @section) = (false, :questions)}

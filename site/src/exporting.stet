@@ -4,17 +4,25 @@ import icons { Icon }
 import widgets/dialog
 import ./desk
 import ./rules/exports { count_second_changes, finish }
-import ./rules/sheets { write_csv, write_for_clipboard }
+import ./rules/sheets { Finished, write_csv, write_for_clipboard }
 
+// Reviews that are catching up with another tab's change mustn't be exported.
 pub view ExportDialog(on.close, on.review) {
+  live finished = finish(desk.reviews, desk.products, desk.rules)
+
+  if @finished is some(finished) {
+    <Export finished={finished} on.close={on.close()} on.review={on.review()}/>
+  }
+}
+
+view Export(finished: List<Finished>, on.close, on.review) {
   var notice = ""
-  live finished = finish(desk.reviews)
-  live waiting = @finished.count(it => it.open_questions > 0)
+  live waiting = finished.count(it => it.open_questions > 0)
 
   action copy_rows() {
     skip if running
 
-    is_copied = await Clipboard.write(write_for_clipboard(@finished))
+    is_copied = await Clipboard.write(write_for_clipboard(finished))
     @notice = if is_copied {
       "Copied. Paste it into a spreadsheet."
     } else {
@@ -23,18 +31,18 @@ pub view ExportDialog(on.close, on.review) {
   }
 
   fn run_again() {
-    changes = count_second_changes(@finished, desk.rules) catch _ {
+    changes = count_second_changes(finished, desk.rules) catch _ {
       @notice = "A description has grown too long to be pasted back in."
       return
     }
 
     @notice =
-      "A second run changed {changes.with_commas()} of {@finished.size.with_noun("description")}."
+      "A second run changed {changes.with_commas()} of {finished.size.with_noun("description")}."
   }
 
   <dialog.Dialog class="export" aria-label="Export" on.close={on.close()}>
     <div class="stack">
-      <h2>"Export {@finished.size.with_noun("description")}"</h2>
+      <h2>"Export {finished.size.with_noun("description")}"</h2>
       <p class="muted">
         "Each row has its reference, its category, the rewritten text and how many questions are still open."
       </p>
@@ -49,7 +57,7 @@ pub view ExportDialog(on.close, on.review) {
       <div class="row">
         <button
           class="primary"
-          on.click={Files.download(File([write_csv(@finished)], "metric-descriptions.csv"))}
+          on.click={Files.download(File([write_csv(finished)], "metric-descriptions.csv"))}
         >
           <Icon name={icons.download}/>"Download CSV"
         </button>

@@ -1,5 +1,5 @@
-import test_tabs { BrowserTab, css, open_tab }
-import ./helpers { paste_rows, read }
+import test_tabs { BrowserTab, css, open_tab, wait }
+import ./helpers { open_section, paste_rows, read }
 
 with test_tabs
 
@@ -63,4 +63,44 @@ test "there's nothing to export from an empty catalog" {
   expect not tab.is_disabled("Export")
   tab.click("Remove all")
   expect tab.is_disabled("Export")
+}
+
+fn copied_row(tab: BrowserTab, row: Int) -> Text {
+  tab.click("Copy rows")
+  (tab.copied() else "").replace("\u{a0}", " ").lines()[row].split('"').list()[5]
+}
+
+test "an open export follows each kind of change that another tab makes" {
+  tab = open_export()
+  other = open_tab("/")
+  expect copied_row(tab, 2) == "A 12 oz jar, a 9 oz tin, 3.05 m of string"
+
+  other.type("Number style", "german")
+  expect copied_row(tab, 2) == "A 12 oz jar, a 9 oz tin, 3,05 m of string"
+  other.click("Round")
+  expect copied_row(tab, 2) == "A 12 oz jar, a 9 oz tin, 3 m of string"
+  open_section(other, 2)
+  other.click("All in Food are volumes")
+  expect copied_row(tab, 2) == "A 350 ml jar, a 270 ml tin, 3 m of string"
+
+  open_section(other, 1)
+  other.click("Edit No. 2")
+  other.type("The seller's text", "A 20 ft rope")
+  other.click("Save")
+  expect copied_row(tab, 2) == "A 6 m rope"
+}
+
+// This is more than one batch, so the page is drawn while some reviews are out of date.
+test "nothing can be exported while a large catalog catches up" {
+  set_time_limit(120s)
+  tab = open_tab("/")
+  paste_rows(tab, List.filled(300, Text("Tools | Holds 220 lb")))
+  wait(1s)
+  tab.click("Export")
+  expect copied_row(tab, 300) == "Holds 99.7 kg"
+
+  tab.store(:local, "settings", `{"precision":"round"}`)
+  expect tab.count(css(".progress")) == 1 and not tab.is_visible("Copy rows")
+  wait(1s)
+  expect copied_row(tab, 300) == "Holds 99 kg"
 }

@@ -1,9 +1,25 @@
 // What leaves the page, and a check of it that the editor can run.
+import ./catalog { Product }
 import ./reviews { Review }
 import ./rewriting { Rules, rewrite }
 import ./sheets { Finished, Listing, read_sheet, write_csv }
 
-pub fn finish(reviews: [Frozen<Review>]) -> List<Finished> {
+// The rows to export, or none if the reviews haven't caught up with the products and the rules.
+pub fn finish(reviews: [Frozen<Review>], products: [Product], rules: Rules) -> List<Finished>? {
+  claim if result is some(rows) {
+    rows.size == products.size and every at, product in products {
+      if rewrite(product.listing.description, product.listing.category, rules) returns fresh {
+        rows[at].listing == Listing { ..product.listing, description: fresh.text }
+      }
+    }
+  }
+
+  claim (result is not none)
+    == (reviews.size == products.size
+      and every at, review in reviews { review.is_current(products[at], rules) })
+
+  if reviews.size != products.size { return none }
+  if not reviews.size.all_below(at => reviews[at].is_current(products[at], rules)) { return none }
   reviews.map(review => Finished {
     listing: Listing { ..review.product.listing, description: review.text },
     open_questions: review.count_questions(),
@@ -27,4 +43,14 @@ test "a second run counts what it would change" {
   })
 
   expect count_second_changes(finished, Rules {}) == 1
+}
+
+test "only reviews that are all current are exported" {
+  products = [1, 2].map(id => Product { id, listing: Listing { description: "{id}2 oz jar" } })
+  reviews = products.map(product => Frozen.of(Review(product, Rules {})))
+  expect finish(reviews, products, Rules {})?.map(row => row.open_questions) == [1, 1]
+
+  expect finish(reviews, products[..1], Rules {}) is none
+  expect finish(reviews, products.reversed(), Rules {}) is none
+  expect finish(reviews, products, Rules {}.after(reviews[1].marks[0].finding.key, :fluid)) is none
 }
