@@ -17,6 +17,17 @@ test "whole numbers, decimals and fractions are read exactly" {
   expect in_64ths("⅞") == 56
 }
 
+test "each fraction sign is worth its fraction" {
+  signs = ["½", "⅓", "⅔", "¼", "¾", "⅛", "⅜", "⅝", "⅞"]
+  expect signs.map(sign => (read_number(tokenize(sign), 0).0?.ticks else 0) * 24 / ticks_per_unit)
+    == [12, 8, 16, 6, 18, 3, 9, 15, 21]
+}
+
+test "a comma is read only where it marks thousands" {
+  expect in_64ths("1,234,567") == 1_234_567 * 64 and in_64ths("999,000") == 999_000 * 64
+  expect in_64ths(each("1234,567", "1,23", "1,2345", "1,23,456", "1,234567", "1.234,567")) is none
+}
+
 test "a mixed number is read however it's joined" {
   expect in_64ths(each("1 1/2", "1-1/2", "1 and 1/2", "1½", "1 ½", "1 1\u{2044}2")) == 96
 }

@@ -6,7 +6,26 @@ pub type Shape = word | number | mark | line_break | markup
 
 // `text` is in lower case, with each of the many quotes and dashes in its plain form. A token
 // `is_joined` if no space comes before it.
-pub data Token { shape: Shape, span: Span, text: Text, is_joined: Bool }
+pub type Token {
+  pub readonly shape: Shape,
+  pub readonly span: Span,
+  pub readonly text: Text,
+  pub readonly is_joined: Bool,
+}
+  claim @shape != :number or may_be_number(@text)
+
+// A lone point, hyphen or letter is no number.
+pub spec fn may_be_number(text: [u8]) -> Bool {
+  text.size > 1 or text.size == 1 and '0' <= text[0] <= '9'
+}
+
+// A number token has the bytes that stand in its place, and no digit of it is left behind.
+pub spec fn has_sellers_digits(token: Token, text: [u8]) -> Bool {
+  token.shape != :number
+    or token.span.start < token.span.end <= text.size
+      and token.text == text[token.span.start..token.span.end]
+      and (text[token.span.start] >= 0x80 or text.get(token.span.end) is not some('0'..='9'))
+}
 
 pub fn Token.is_capitalized(self, text: Str) -> Bool { text.bytes[@span.start] is 'A'..='Z' }
 
@@ -17,6 +36,8 @@ pub fn Token.is_all_capitals(self, text: Str) -> Bool {
 const fraction_signs: List<Text> = ["½", "⅓", "⅔", "¼", "¾", "⅛", "⅜", "⅝", "⅞"]
 
 pub fn tokenize(text: Str) -> List<Token> {
+  claim every token in result { has_sellers_digits(token, text) }
+
   var tokens = List<Token>(), at = 0, is_joined = false
   while char_at(text, at) is some(first) {
     if is_blank(first) {
@@ -33,7 +54,7 @@ pub fn tokenize(text: Str) -> List<Token> {
     tokens.push(Token {
       shape: if plain == "x" { :word } else { shape },
       span: Span { start: at, end },
-      text: plain.lower_ascii(),
+      text: if shape == :number { written } else { plain.lower_ascii() },
       is_joined,
     })
 
@@ -59,6 +80,12 @@ pub fn is_joined_at(tokens: [Token], at: Int) -> Bool {
 
 // The shape of the token that starts here, and where it ends.
 fn scan(text: Str, at: Int, first: Char, follows_word: Bool) -> (Shape, Int) {
+  claim if result.0 == :number and 0 <= at < text.size and char_at(text, at) == first {
+    at < result.1 <= text.size
+      and may_be_number(text.bytes[at..result.1])
+      and (text.bytes[at] >= 0x80 or not is_digit_at(text, result.1))
+  }
+
   next = at + first.utf8_size()
   if first == '\n' { return (:line_break, next) }
   if first.is_digit() { return (:number, number_end(text, at)) }
@@ -75,6 +102,8 @@ fn scan(text: Str, at: Int, first: Char, follows_word: Bool) -> (Shape, Int) {
 
 // A number runs on over the separators of every style, so that a converted one is a single token.
 fn number_end(text: Str, start: Int) -> Int {
+  claim start <= result <= text.size and not is_digit_at(text, result)
+
   var at = start
   loop {
     while is_digit_at(text, at) { at += 1 }
