@@ -1,10 +1,10 @@
 // The second stage, which finds each number and the unit after it. A compound such as 5 ft 3 in is
 // one amount.
 import ./codes { Shield }
-import ./numbers { Number, read_number }
+import ./numbers { Number, read_number, value_of }
 import ./spans { Span }
 import ./spellings { Spelled, Suffix, is_side_letter, read_unit }
-import ./tokens { Token, is_joined_at, is_shape_at, text_at }
+import ./tokens { Token, has_no_number, is_joined_at, is_shape_at, text_at }
 import ./units { Unit, ticks_per_unit }
 
 // An amount takes up the tokens from `first` to just before `next`.
@@ -31,7 +31,34 @@ pub fn Amount.unit(self) -> Unit? {
   if @suffix is :imperial(unit) { unit } else { none }
 }
 
+// Whether an amount's value accounts for every digit in it, either as one number or as feet and
+// inches or pounds and ounces.
+pub spec fn is_read_right(amount: Amount, tokens: [Token]) -> Bool {
+  number = amount.number else return true
+  is_worth(tokens, amount.first, amount.next, number.ticks)
+    or amount.unit() == :foot and is_compound(tokens, amount.first, amount.next, number.ticks, 12)
+    or amount.unit() == :pound and is_compound(tokens, amount.first, amount.next, number.ticks, 16)
+}
+
+// These tokens are a number with this value, and then no other.
+spec fn is_worth(tokens: [Token], first: Int, next: Int, ticks: Int) -> Bool {
+  0 <= first < next <= tokens.size and any end in first + 1..=next {
+    value_of(tokens[first..end]) == some(ticks) and has_no_number(tokens, end, next)
+  }
+}
+
+spec fn is_compound(tokens: [Token], first: Int, next: Int, ticks: Int, parts: Int) -> Bool {
+  any middle in first..next {
+    any whole: Int {
+      is_worth(tokens, first, middle, whole)
+        and is_worth(tokens, middle, next, (ticks - whole) * parts)
+    }
+  }
+}
+
 pub fn find_amounts(text: Str, tokens: [Token], shields: [Shield]) -> List<Amount> {
+  claim every amount in result { is_read_right(amount, tokens) }
+
   codes = shields.filter(shield => shield.protection != :phrase)
   var amounts = List<Amount>(), at = 0
   while at < tokens.size {
@@ -52,6 +79,8 @@ pub fn find_amounts(text: Str, tokens: [Token], shields: [Shield]) -> List<Amoun
 
 // A code takes in any unit that follows it, as "Model 500 LB" does.
 fn read_code(text: Str, tokens: [Token], first: Int, code: Shield) -> Amount {
+  claim result.number is none
+
   var at = first, is_code = code.protection == :thread
   while at < tokens.size and code.span.overlaps(tokens[at].span) {
     amount = read_amount(text, tokens, at)
@@ -63,6 +92,8 @@ fn read_code(text: Str, tokens: [Token], first: Int, code: Shield) -> Amount {
 }
 
 fn read_amount(text: Str, tokens: [Token], first: Int) -> Amount? {
+  claim if result is some(amount) { is_read_right(amount, tokens) }
+
   var amount = if tokens[first].shape == :number {
     with_remainder(text, tokens, read_simple(text, tokens, first))
   } else {
@@ -70,22 +101,31 @@ fn read_amount(text: Str, tokens: [Token], first: Int) -> Amount? {
   }
 
   has_point = amount.suffix is :imperial(_) and ends_in_abbreviation(tokens, amount.next)
-  if has_point and continues_sentence(text, tokens, amount) { amount.next += 1 }
+  if has_point and continues_sentence(text, tokens, amount) {
+    proof takes_in_words(tokens, amount, amount.next + 1)
+    amount.next += 1
+  }
 
   amount
 }
 
 fn read_simple(text: Str, tokens: [Token], first: Int) -> Amount {
+  claim result.first == first
+  claim if result.number is some(number) { is_worth(tokens, first, result.next, number.ticks) }
+
   (number, after) = read_number(tokens, first)
   bare = Amount { first, next: after, number }
+  prove if number is some(it) { is_worth(tokens, first, after, it.ticks) }
   if text_at(tokens, first - 1) is "$" | "£" | "€" { return bare }
 
   has_hyphen = text_at(tokens, after) == "-" and is_joined_at(tokens, after)
   if read_unit(tokens, if has_hyphen { after + 1 } else { after }) is some(unit) {
+    prove has_no_number(tokens, after, unit.next)
     return with_unit(bare, unit)
   }
 
   if is_side_letter(text_at(tokens, after)) and read_unit(tokens, after + 1) is some(unit) {
+    prove has_no_number(tokens, after, unit.next)
     side = text[tokens[after - 1].span.end..tokens[after].span.end]
     if unit.suffix.kind() == :length { return Amount { ..with_unit(bare, unit), side } }
   }
@@ -106,9 +146,17 @@ table parts_in(larger: Unit?, smaller: Unit?) -> Int? {
 
 // Adds the inches of 5 ft 3 in, or the ounces of 2 lb 4 oz.
 fn with_remainder(text: Str, tokens: [Token], whole: Amount) -> Amount {
+  proved require if whole.number is some(number) {
+    is_worth(tokens, whole.first, whole.next, number.ticks)
+  }
+
+  claim is_read_right(result, tokens)
+
   if whole.unit() is not some(:foot | :pound) { return whole }
   var at = whole.next
   for link in [".", "-"] {
+    invariant whole.number is none or has_no_number(tokens, whole.next, at)
+
     if text_at(tokens, at) == link and is_joined_at(tokens, at) { at += 1 }
   }
 
@@ -122,6 +170,8 @@ fn with_remainder(text: Str, tokens: [Token], whole: Amount) -> Amount {
   is_tight = part.suffix == :bare and at == whole.next and tokens[at].is_joined
   smaller = if is_tight and whole.spelling == "'" { some(Unit.inch) } else { part.unit() }
   if parts_in(whole.unit(), smaller) is some(parts) and is_remainder(whole, part, parts) {
+    prove has_no_number(tokens, whole.next, at) or whole.number is none
+    prove if whole.number is some(larger) { is_worth(tokens, whole.first, at, larger.ticks) }
     return Amount {
       ..whole,
       next: part.next,
@@ -140,6 +190,12 @@ fn is_remainder(whole: Amount, part: Amount, parts: Int) -> Bool {
 }
 
 fn sum(whole: Amount, part: Amount, parts: Int) -> Number? {
+  claim if result is some(total) {
+    whole.number is some(larger)
+      and part.number is some(smaller)
+      and (total.ticks - larger.ticks) * parts == smaller.ticks
+  }
+
   (larger, smaller) = (try whole.number, try part.number)
   if smaller.ticks % parts != 0 { return none }
   Number { ticks: larger.ticks + smaller.ticks / parts, grain: smaller.grain / parts }
@@ -197,4 +253,9 @@ fn is_in_title(text: Str, tokens: [Token], first: Int, after: Int) -> Bool {
   [first - 1, after + 1].all(
     at => is_shape_at(tokens, at, :word) and tokens[at].is_capitalized(text)
   )
+}
+
+proof fn takes_in_words(tokens: [Token], amount: Amount, next: Int) {
+  require is_read_right(amount, tokens) and has_no_number(tokens, amount.next, next)
+  claim is_read_right(Amount { ..amount, next }, tokens)
 }

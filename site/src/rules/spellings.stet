@@ -1,5 +1,5 @@
 // The ways in which sellers spell units.
-import ./tokens { Token, is_joined_at, is_shape_at, text_at }
+import ./tokens { Token, has_no_number, is_joined_at, is_shape_at, text_at }
 import ./units { Kind, Unit }
 
 // Metric amounts are found too, so that a converted sentence is read just as its original was.
@@ -79,8 +79,17 @@ pub data Spelled { suffix: Suffix, spelling: Text, next: Int }
 
 // Reads the longest unit that starts at a token.
 pub fn read_unit(tokens: [Token], start: Int) -> Spelled? {
+  claim if result is some(unit) {
+    start < unit.next and has_no_number(tokens, start, unit.next)
+  }
+
   var found: Spelled? = none, spelling = "", at = start
   for _ in 0..most_tokens {
+    invariant at == start or start < at and has_no_number(tokens, start, at)
+    invariant if found is some(unit) {
+      start < unit.next and has_no_number(tokens, start, unit.next)
+    }
+
     if not is_shape_at(tokens, at, :word) and not is_shape_at(tokens, at, :mark) { break }
     if not spelling.is_empty() { spelling.push(' ') }
     spelling.add(tokens[at].text)

@@ -14,9 +14,13 @@ pub type Token {
 }
   claim @shape != :number or may_be_number(@text)
 
-// A lone point, hyphen or letter is no number.
+// A number starts with a digit, a fraction sign, or a point that isn't alone.
 pub spec fn may_be_number(text: [u8]) -> Bool {
-  text.size > 1 or text.size == 1 and '0' <= text[0] <= '9'
+  text.size > 0 and ('0' <= text[0] <= '9' or text[0] >= 0x80 or text[0] == '.' and text.size > 1)
+}
+
+pub spec fn has_no_number(tokens: [Token], first: Int, next: Int) -> Bool {
+  0 <= first <= next <= tokens.size and every at in first..next { tokens[at].shape != :number }
 }
 
 // A number token has the bytes that stand in its place, and no digit of it is left behind.
