@@ -1,16 +1,16 @@
 // Runs the stages over a description, and gathers all that's known about each group of amounts.
-import ./amounts { Amount, ends_in_abbreviation, find_amounts }
+import ./amounts { Amount, ends_in_abbreviation, find_amounts, is_read_right }
 import ./clauses { find_clause_words }
 import ./codes { Phrase, Shield, find_shields }
 import ./departments { Department, department_of }
 import ./doubts
-import ./groups { Form, Group, Member, find_groups }
+import ./groups { Form, Group, Member, borrow_units, find_groups, is_gathered_from, stands_for }
 import ./limits { Hint, Limit, Reading, find_hints, read_limit }
 import ./lists { SizeList, find_lists }
 import ./phrasings { reread_length, reread_weight }
 import ./sentences { Item, Sentence, find_sentences }
 import ./spans { Span }
-import ./tokens { Token, is_joined_at, is_shape_at, text_at, tokenize }
+import ./tokens { Token, has_sellers_digits, is_joined_at, is_shape_at, text_at, tokenize }
 import ./trades { Sighting, Trade, find_trade, find_trade_of_list, surest, trades_in }
 import ./units { Unit, ticks_per_unit }
 import ./verdicts { Answer, Choice, Facts, Lock, decide }
@@ -113,9 +113,34 @@ pub spec fn heeds_sighting(finding: Finding, protections: Protections) -> Bool {
     and (finding.list_key is none or finding.sighting is not none)
 }
 
+// Each number of a finding is an amount that's written in that place, with the value of its digits.
+pub spec fn has_sellers_values(finding: Finding, text: Str, protections: Protections) -> Bool {
+  tokens = tokenize(text)
+  amounts = find_amounts(text, tokens, find_shields(text, tokens, protections.phrases))
+  is_spanned(finding)
+    and borrow_units(finding.members)
+    and (every token in tokens { has_sellers_digits(token, text) })
+    and is_made_of(finding.members, amounts, tokens)
+}
+
+// A finding takes in no words before its first number, or after its last unit.
+spec fn is_spanned(finding: Finding) -> Bool {
+  finding.members.first()?.span.start == finding.span.start
+    and finding.members.last()?.span.end == finding.span.end
+}
+
+spec fn is_made_of(members: [Member], amounts: [Amount], tokens: [Token]) -> Bool {
+  every member in members {
+    any amount in amounts {
+      stands_for(member, amount, tokens) and is_read_right(amount, tokens)
+    }
+  }
+}
+
 pub fn find(text: Str, category: Str, protections: Protections) -> List<Finding> {
   claim every finding in result { is_locked_by(finding, shields_in(text, protections)) }
   claim every finding in result { heeds_sighting(finding, protections) }
+  claim every finding in result { has_sellers_values(finding, text, protections) }
 
   tokens = tokenize(text)
   shields = find_shields(text, tokens, protections.phrases)
@@ -140,6 +165,10 @@ pub fn find(text: Str, category: Str, protections: Protections) -> List<Finding>
   lists = find_lists(scan.tokens, scan.amounts)
   range_keys = split_off_limits(scan, lists, edit groups)
   listed = find_listed(scan, lists, groups)
+  prove every group in groups { is_made_of(group.members, scan.amounts, scan.tokens) } by {
+    prove every at, member in group.members { stands_for(member, group.amounts[at], scan.tokens) }
+  }
+
   groups.map(group => {
     token = group.first_token()
     finding_for(scan, group, listed.get(token), range_keys.get(token), protections)
@@ -175,6 +204,7 @@ fn finding_for(
 ) -> Finding {
   claim is_locked_by(result, scan.shields)
   claim heeds_sighting(result, protections)
+  claim result.members == group.members and is_spanned(result)
   claim if listed?.sighting.is_sure == true { result.sighting?.is_sure == true }
 
   span = group.span()
@@ -251,6 +281,9 @@ fn reread(scan: Scan, group: Group, context: Context, cued: Reading) -> Reading 
 // `1" up to 10 ft` is no range if it ends a list of trade sizes. This splits each such group, and
 // returns the key that it had, by the first token of either part.
 fn split_off_limits(scan: Scan, lists: [SizeList], edit groups: List<Group>) -> Map<Int, Text> {
+  proved require every group in groups { is_gathered_from(group, scan.amounts, scan.tokens) }
+  claim every group in groups { is_gathered_from(group, scan.amounts, scan.tokens) }
+
   var keys = Map<Int, Text>()
   for list in lists {
     token = list.limit_at else continue

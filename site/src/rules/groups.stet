@@ -26,14 +26,62 @@ pub fn Group.first_token(self) -> Int { @amounts[0].first }
 pub fn Group.next_token(self) -> Int { @amounts[@amounts.size - 1].next }
 pub fn Group.span(self) -> Span { @members[0].span.through(@members[@members.size - 1].span) }
 
+// Whether a member has this amount's place, value and unit. A minus sign goes with its number.
+pub spec fn stands_for(member: Member, amount: Amount, tokens: [Token]) -> Bool {
+  quantity = member.quantity else return true
+  number = amount.number else return false
+  if not 0 <= amount.first < tokens.size or not 0 < amount.next <= tokens.size { return false }
+
+  is_plain = member.span.start == tokens[amount.first].span.start and quantity.ticks == number.ticks
+  is_negative = text_at(tokens, amount.first - 1) is "-" | "minus"
+    and member.span.start == tokens[amount.first - 1].span.start
+    and quantity.ticks == -number.ticks
+    and quantity.unit == :fahrenheit
+  has_end = member.span.end == tokens[amount.next - 1].span.end
+    or text_at(tokens, amount.next) == "-" and member.span.end == tokens[amount.next].span.end
+  (is_plain or is_negative)
+    and has_end
+    and member.has_unit == (amount.suffix != :bare)
+    and (if amount.unit() is some(unit) { are_alike(unit, quantity.unit) } else { true })
+}
+
+// A temperature and a change in one are both written in °F.
+spec fn are_alike(a: Unit, b: Unit) -> Bool {
+  a == b or a.kind == :temperature and b.kind == :temperature
+}
+
+// A number that has no unit of its own is in that of the next.
+pub spec fn borrow_units(members: [Member]) -> Bool {
+  every at, member in members {
+    if not member.has_unit and member.quantity is some(own) {
+      at + 1 < members.size
+        and if members[at + 1].quantity is some(next) { are_alike(own.unit, next.unit) }
+    }
+  }
+}
+
+pub spec fn is_gathered_from(group: Group, amounts: [Amount], tokens: [Token]) -> Bool {
+  group.members.size == group.amounts.size
+    and borrow_units(group.members)
+    and every at, amount in group.amounts {
+      amounts.has(amount) and stands_for(group.members[at], amount, tokens)
+    }
+}
+
 // The group's two parts, if this token lies between two of its amounts.
 pub fn Group.split_at(self, tokens: [Token], token: Int) -> (Group, Group)? {
+  claim if result is some((a, b)) {
+    is_gathered_from(a, @amounts, tokens) and is_gathered_from(b, @amounts, tokens)
+  }
+
   at = @amounts.partition_point(amount => amount.first < token)
   if at == 0 or at == @amounts.size { return none }
   (group_of(tokens, @amounts[..at]), group_of(tokens, @amounts[at..]))
 }
 
 pub fn find_groups(tokens: [Token], amounts: [Amount]) -> List<Group> {
+  claim every group in result { is_gathered_from(group, amounts, tokens) }
+
   // A unit comes after its numbers, so groups are gathered from the end.
   var groups = List<Group>(), free = amounts.size, last = amounts.size - 1
   while last >= 0 {
@@ -93,6 +141,8 @@ fn dangles(tokens: [Token], last: Amount, after: Amount) -> Bool {
 }
 
 fn group_of(tokens: [Token], amounts: [Amount]) -> Group {
+  claim result.amounts == amounts and is_gathered_from(result, amounts, tokens)
+
   links = List.filled_by(amounts.size - 1, at => link_between(tokens, amounts[at], amounts[at + 1]))
   members = List.filled_by(amounts.size, at => member_at(tokens, amounts, at, links))
   form: Form = match links {
@@ -111,6 +161,12 @@ fn group_of(tokens: [Token], amounts: [Amount]) -> Group {
 }
 
 fn member_at(tokens: [Token], amounts: [Amount], at: Int, links: [Link?]) -> Member {
+  claim stands_for(result, amounts[at], tokens)
+  claim result.has_unit == (amounts[at].suffix != :bare)
+  claim if result.quantity is some(quantity) {
+    unit_from(amounts, at) is some(unit) and are_alike(unit, quantity.unit)
+  }
+
   amount = amounts[at]
   var member = Member {
     span: amount.span(tokens),
@@ -124,7 +180,7 @@ fn member_at(tokens: [Token], amounts: [Amount], at: Int, links: [Link?]) -> Mem
     member.span.end = tokens[amount.next].span.end
   }
 
-  unit = amounts[at..].filter_map(it => it.unit()).first() else return member
+  unit = unit_from(amounts, at) else return member
   number = amount.number else return member
 
   // Nothing says whether the first two numbers of "2-3, 72 in" are inches.
@@ -132,6 +188,11 @@ fn member_at(tokens: [Token], amounts: [Amount], at: Int, links: [Link?]) -> Mem
   member.quantity = Quantity { ticks: number.ticks, grain: number.grain, unit }
   if unit == :fahrenheit { read_temperature(edit member, tokens, amounts, at) }
   member
+}
+
+// The first unit at this position or after it.
+fn unit_from(amounts: [Amount], at: Int) -> Unit? {
+  amounts[at..].first_where(it => it.unit() is not none)?.unit()
 }
 
 fn hangs_hyphen(tokens: [Token], amount: Amount) -> Bool {

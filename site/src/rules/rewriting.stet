@@ -1,6 +1,9 @@
 // Rewrites a whole description.
-import ./findings { Finding, Protections, find, heeds_sighting, is_protected_size, shields_in }
-import ./marks { Format, Mark, has_sellers_words }
+import ./figures { shown_size, stated_size, stays_inside }
+import ./findings {
+  Finding, Protections, find, has_sellers_values, heeds_sighting, is_protected_size, shields_in,
+}
+import ./marks { Format, Mark, has_sellers_words, skipped }
 import ./splicing {
   Edit, idle_edits_change_nothing, is_spliced, is_written_at, place_of_edit, splice,
 }
@@ -99,6 +102,8 @@ pub fn rewrite(text: Str, category: Str, rules: Rules) -> Rewritten {
 
   claim spares_shields(text, rules, result.marks)
   claim spares_trade_sizes(text, rules, result)
+  claim every mark in result.marks { has_sellers_values(mark.finding, text, rules.protections) }
+  claim every mark in result.marks { reads_safely(mark) }
   claim result.text == steady_text(text, category, rules)
 
   first = pass(text, category, rules)
@@ -167,6 +172,7 @@ fn pass(text: Str, category: Str, rules: Rules) -> Rewritten {
 
   claim spares_shields(text, rules, result.marks)
   claim every mark in result.marks { heeds_sighting(mark.finding, rules.protections) }
+  claim every mark in result.marks { has_sellers_values(mark.finding, text, rules.protections) }
   claim every mark in result.marks {
     identical(mark, Mark(text, mark.finding, rules.answer_to(mark.finding), rules.format))
   }
@@ -241,4 +247,18 @@ spec fn follows_answer(mark: Mark, rules: Rules) -> Bool {
   decided = decide(mark.finding.facts, rules.answer_to(mark.finding))
   mark.verdict == decided
     or decided is :convert(_) and mark.verdict is :held(:too_small | :unsteady)
+}
+
+// The harm, from the shopper's side. Each printed number is read in the unit that follows it or the
+// next number, and is then inside whatever limit the seller stated.
+spec fn reads_safely(mark: Mark) -> Bool {
+  :convert(plan) = mark.verdict else return true
+  limit = mark.finding.facts.limit
+  (limit != :window or stays_inside(mark.figures)) and every at, figure in mark.figures {
+    has_unit = mark.finding.members[skipped(plan) + at].has_unit
+    mark.format.style.read(mark.pieces[at].number) is some(number)
+      and (has_unit or mark.figures.get(at + 1)?.metric == figure.metric)
+      and (limit != :maximum or shown_size(number, figure.metric) <= stated_size(figure.source))
+      and (limit != :minimum or shown_size(number, figure.metric) >= stated_size(figure.source))
+  }
 }
