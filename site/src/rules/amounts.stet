@@ -100,6 +100,7 @@ fn read_amount(text: Str, tokens: [Token], first: Int) -> Amount? {
     try read_stray_unit(tokens, first)
   }
 
+  if is_run_into(tokens, first) { amount.number = none }
   has_point = amount.suffix is :imperial(_) and ends_in_abbreviation(tokens, amount.next)
   if has_point and continues_sentence(text, tokens, amount) {
     proof takes_in_words(tokens, amount, amount.next + 1)
@@ -131,6 +132,22 @@ fn read_simple(text: Str, tokens: [Token], first: Int) -> Amount {
   }
 
   bare
+}
+
+// There's no telling where the number begins in "1.5½", ".25,.5" or "so roomy...5 lb".
+fn is_run_into(tokens: [Token], first: Int) -> Bool {
+  if not tokens[first].is_joined { return false }
+  is_tight = is_joined_at(tokens, first - 1)
+  earlier = text_at(tokens, first - 2)
+  match text_at(tokens, first - 1) {
+    "." => {
+      ends_word = is_tight and is_shape_at(tokens, first - 2, :word) and earlier != "x"
+      not ends_word or tokens[first].text.starts_with(".")
+    }
+    "," | "'" =>
+      is_tight and is_shape_at(tokens, first - if earlier == "-" { 3 } else { 2 }, :number)
+    else => is_shape_at(tokens, first - 1, :number)
+  }
 }
 
 fn with_unit(amount: Amount, unit: Spelled) -> Amount {

@@ -251,7 +251,10 @@ fn key_at(scan: Scan, sentence: Sentence, token: Int, written: Str) -> Text {
   "{scan.category} / {sentence.outline(token, written)}"
 }
 
-fn written(scan: Scan, group: Group) -> Str { scan.text[group.span().start..group.span().end] }
+// Browsers hold answers under keys that have no plus sign.
+fn written(scan: Scan, group: Group) -> Str {
+  scan.text[group.span().start..group.span().end].trim_prefix("+")
+}
 
 fn reading_of(group: Group, context: Context) -> Reading {
   is_cold = (group.members[0].quantity?.ticks else 0) < 70 * ticks_per_unit

@@ -26,13 +26,16 @@ pub fn Group.first_token(self) -> Int { @amounts[0].first }
 pub fn Group.next_token(self) -> Int { @amounts[@amounts.size - 1].next }
 pub fn Group.span(self) -> Span { @members[0].span.through(@members[@members.size - 1].span) }
 
-// Whether a member has this amount's place, value and unit. A minus sign goes with its number.
+// Whether a member has this amount's place, value and unit. A sign goes with its number.
 pub spec fn stands_for(member: Member, amount: Amount, tokens: [Token]) -> Bool {
   quantity = member.quantity else return true
   number = amount.number else return false
   if not 0 <= amount.first < tokens.size or not 0 < amount.next <= tokens.size { return false }
 
-  is_plain = member.span.start == tokens[amount.first].span.start and quantity.ticks == number.ticks
+  has_start = member.span.start == tokens[amount.first].span.start
+    or text_at(tokens, amount.first - 1) == "+"
+      and member.span.start == tokens[amount.first - 1].span.start
+  is_plain = has_start and quantity.ticks == number.ticks
   is_negative = text_at(tokens, amount.first - 1) is "-" | "minus"
     and member.span.start == tokens[amount.first - 1].span.start
     and quantity.ticks == -number.ticks
@@ -176,7 +179,7 @@ fn member_at(tokens: [Token], amounts: [Amount], at: Int, links: [Link?]) -> Mem
   }
 
   // The hyphen in "10- to 12-inch" has no use once the unit is a symbol.
-  if not member.has_unit and hangs_hyphen(tokens, amount) {
+  if not member.has_unit and at + 1 < amounts.size and hangs_hyphen(tokens, amount) {
     member.span.end = tokens[amount.next].span.end
   }
 
@@ -218,6 +221,9 @@ fn read_temperature(edit member: Member, tokens: [Token], amounts: [Amount], at:
 
     quantity.ticks = -quantity.ticks
     member.span.start = tokens[amount.first - 1].span.start
+  } else if at == 0 and quantity.size() < 0 and has_plus(tokens, amount) {
+    // The plus of "+10°F" can't stay in front of "−12 °C".
+    member.span.start = tokens[amount.first - 1].span.start
   }
 
   // The dash of "-350°F" is a bullet, and "20°F below zero" has its sign in words.
@@ -248,6 +254,15 @@ fn has_minus(tokens: [Token], amount: Amount, link_start: Int) -> Bool {
     and tokens[amount.first].is_joined
     and sign != link_start
     and not is_hyphen
+}
+
+fn has_plus(tokens: [Token], amount: Amount) -> Bool {
+  sign = amount.first - 1
+  is_sum = is_joined_at(tokens, sign) and not is_shape_at(tokens, sign - 1, :mark)
+  text_at(tokens, sign) == "+"
+    and tokens[amount.first].is_joined
+    and not is_sum
+    and not amount.is_crowded
 }
 
 fn may_start_with_count(

@@ -115,7 +115,7 @@ fn number_end(text: Str, start: Int) -> Int {
     next = at + separator.utf8_size()
     is_inside = match separator {
       '.' | ',' => is_digit_at(text, next)
-      '’' | '\u{202f}' => 3.all_below(offset => is_digit_at(text, next + offset))
+      '’' | '\'' | '\u{202f}' => 3.all_below(offset => is_digit_at(text, next + offset))
       else => false
     }
 

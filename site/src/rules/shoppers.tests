@@ -1,0 +1,232 @@
+// Reads the result as a shopper would. The units' names and sizes here come from a handbook, and
+// not from the program's tables.
+import ./figures { Precision }
+import ./helpers { metric }
+import ./marks { Format }
+import ./rewriting { Rules, rewrite }
+import ./tokens { tokenize }
+
+// Each unit's spellings, and its size in the metric unit that's named last.
+const imperial_units: List<(Text, F64, Text)> = [
+  (`in, inch, inches, ", '', &quot;`, 0.0254, "m"),
+  ("ft, foot, feet, ', linear ft, linear feet", 0.3048, "m"),
+  ("yd, yds, yard, yards", 0.9144, "m"),
+  ("mi, mile, miles", 1609.344, "m"),
+  ("sq in, sqin, sq inch, sq inches, square inch, square inches, in²", 0.00064516, "m²"),
+  ("sq ft, sqft, sq feet, sq foot, square ft, square foot, square feet, ft²", 0.09290304, "m²"),
+  ("sq yd, sq yds, square yard, square yards, yd²", 0.83612736, "m²"),
+  ("acre, acres", 4046.8564224, "m²"),
+  (
+    "fl oz, floz, fl ounce, fl ounces, fluid oz, fluid ounce, fluid ounces, US fl oz",
+    0.0295735295625,
+    "L",
+  ),
+  ("pint, pints, US pint, US pints", 0.473176473, "L"),
+  ("qt, qts, quart, quarts", 0.946352946, "L"),
+  ("gal, gallon, gallons, US gal, US gallon, US gallons", 3.785411784, "L"),
+  ("imperial pint, imperial pints, UK pint, UK pints", 0.56826125, "L"),
+  ("imperial gallon, imperial gallons, imp gal, UK gal, UK gallon, UK gallons", 4.54609, "L"),
+  ("cu in, cubic inch, cubic inches, in³", 0.016387064, "L"),
+  ("cu ft, cuft, cubic ft, cubic foot, cubic feet, ft³", 28.316846592, "L"),
+  ("oz, ozs, ounce, ounces", 0.028349523125, "kg"),
+  ("lb, lbs, pound, pounds", 0.45359237, "kg"),
+  ("ton, tons", 907.18474, "kg"),
+  ("mph, miles per hour, miles an hour", 1.609344, "km/h"),
+  ("psi, pounds per square inch", 0.06894757293168361, "bar"),
+  ("in-lb, in-lbs, lb-in, inch pound, inch pounds", 0.1129848290276167, "Nm"),
+  ("ft-lb, ft-lbs, lb-ft, lbs-ft, foot pound, foot pounds", 1.3558179483314004, "Nm"),
+]
+
+// A symbol's size in the unit that the list above uses for its kind.
+fn size_of(symbol: Str) -> (F64, Str) {
+  match symbol {
+    "mm" => (0.001, "m")
+    "cm" => (0.01, "m")
+    "km" => (1000.0, "m")
+    "cm²" => (0.0001, "m²")
+    "ml" => (0.001, "L")
+    "g" => (0.001, "kg")
+    else => (1.0, symbol)
+  }
+}
+
+// Every number in a text, each in the first unit that follows it.
+fn read_all(text: Str, format: Format) -> List<(F64, Text)> {
+  var found = List<(F64, Text)>(), symbol = ""
+  for word in reverse text.split(' ').list() {
+    if word.get(0) is not some('0'..='9') and not word.starts_with("−") { continue }
+    (digits, unit) = word.cut_text("\u{a0}")
+    if unit is some(own) { symbol = own }
+    plain = digits.replace(format.style.gap, "").replace(format.style.point, ".").replace("−", "-")
+    (scale, base) = size_of(symbol)
+    found.push(((plain.to_float() else panic("that's no number")) * scale, base))
+  }
+
+  found.reversed()
+}
+
+type Side = either | at_most | at_least
+
+table opening_for(side: Side) -> Str {
+  :either   => "Measures"
+  :at_most  => "Maximum"
+  :at_least => "Minimum"
+}
+
+table allowed_error(precision: Precision) -> F64 {
+  :round   => 0.03
+  :natural => 0.01
+  :fine    => 0.001
+}
+
+// The margin is for the floating point here, and is far below any digit that's printed.
+fn is_right(seen: F64, exact: F64, side: Side, leeway: F64) -> Bool {
+  margin = (exact.abs() + leeway) * 1e-13
+  low = if side == :at_least { exact } else { exact - leeway }
+  high = if side == :at_most { exact } else { exact + leeway }
+  low - margin <= seen <= high + margin
+}
+
+fn convert(text: Str, format: Format) -> List<(F64, Text)> {
+  read_all(rewrite(text, "Clothing", Rules { format }).text, format)
+}
+
+test "every spelling of every unit is converted by that unit's size" {
+  (spellings, size, base) = each(imperial_units)
+  format = Format { precision: :fine }
+  for spelling in spellings.split_text(", ") {
+    [(seen, unit)] = convert("Measures 2.5 {spelling}", format) else panic("there's one number")
+    expect unit == base and is_right(seen, 2.5 * size, :either, 2.5 * size * 0.001)
+  }
+}
+
+type Written = whole(u16) | decimal(u32) | grouped(u32) | fraction(u8) | mixed(u16, u8, Bool)
+
+// A number's text, and its value.
+fn write(written: Written) -> (Text, F64) {
+  match written {
+    :whole(count) => ("{count}", F64(count))
+    :decimal(count) =>
+      ("{count / 10_000 + 1}.{Int(count % 10_000).zero_pad(4)}", F64(count) / 10_000.0 + 1.0)
+    :grouped(count) => (Int(count % 10_000_000).with_commas(), F64(count % 10_000_000))
+    :fraction(top) => ("{top % 32 * 2 + 1}/64", F64(top % 32 * 2 + 1) / 64.0)
+    :mixed(count, top, has_hyphen) => {
+      (part, value) = write(:fraction(top))
+      ("{count}{if has_hyphen { "-" } else { " " }}{part}", F64(count) + value)
+    }
+  }
+}
+
+test "in any unit, each number that's printed is near the seller's and on its safe side" (
+  first: Written,
+  second: Written,
+  choice: u8,
+  side: Side,
+  format: Format,
+) {
+  (spellings, size, base) = imperial_units[Int(choice) % imperial_units.size]
+  unit = spellings.split_text(", ").list()[1]
+  (a, b) = (write(first), write(second))
+  text = "{opening_for(side)} {a.0} {unit} or {b.0} {unit}"
+  found = convert(text, format)
+  expect found.size == 2
+  for at, value in [a.1, b.1] {
+    exact = value * size
+    expect found[at].1 == base
+    expect is_right(found[at].0, exact, side, exact * allowed_error(format.precision))
+  }
+}
+
+test "the sides of a size, and the parts of a compound, each count" (
+  width: u8,
+  depth: u8,
+  feet: u8,
+  sixteenths: u8,
+  side: Side,
+  format: Format,
+) {
+  (pounds, inches) = (feet, sixteenths % 12)
+  (text, exact) = each(
+    ("{width} x {depth} in", [F64(width) * 0.0254, F64(depth) * 0.0254].list()),
+    ("{feet} ft {inches} in", [F64(feet) * 0.3048 + F64(inches) * 0.0254].list()),
+    ("{feet}'{inches}\"", [F64(feet) * 0.3048 + F64(inches) * 0.0254].list()),
+    (
+      "{pounds} lb {sixteenths % 16} oz",
+      [(F64(pounds) + F64(sixteenths % 16) / 16.0) * 0.45359237].list(),
+    ),
+  )
+  found = convert("{opening_for(side)} {text}", format)
+  expect found.size == exact.size
+  for at, value in exact {
+    expect is_right(found[at].0, value, side, value * allowed_error(format.precision))
+  }
+}
+
+test "a temperature keeps its sign, and is within a degree on its safe side" (
+  count: u16,
+  has_plus: Bool,
+  side: Side,
+  format: Format,
+) {
+  degrees = Int(count % 700) - 150
+  sign = if has_plus and degrees > 0 { "+" } else { "" }
+  unit = each("°F", "℉", " degrees F", " Fahrenheit")
+  shown = rewrite("{opening_for(side)} {sign}{degrees}{unit}", "", Rules { format }).text
+  expect not shown.contains("+−")
+  [(seen, symbol)] = read_all(shown.replace("+", ""), format) else panic("there's one number")
+  expect symbol == "°C" and is_right(seen, (F64(degrees) - 32.0) / 1.8, side, 1.0)
+}
+
+const crumbs: List<Text> = [
+  "1", "2", "12", "500", "1.5", ".5", "½", "1/2", "0", "in", "inch", "\"", "'", "’", "ft", "lb",
+  "oz", "°F", ".", ",", "-", "+", "/", "x", " ", " ", "minus", "to", "XR", "W", "(", "#",
+]
+
+test "however tightly it's written, no printed number runs into another, and no marks overlap" (
+  chosen: List<u8>,
+  format: Format,
+) {
+  text = chosen.map(it => copy crumbs[Int(it) % crumbs.size]).join("")
+  rewritten = rewrite(text, "Clothing", Rules { format })
+  tokens = tokenize(rewritten.text)
+  var growth = 0
+  for mark in rewritten.marks {
+    start = mark.finding.span.start + growth
+    growth += mark.shown.size - mark.written.size
+    numbers =
+      tokens.filter(it => it.shape == :number and start <= it.span.start < start + mark.shown.size)
+    expect numbers
+      .map(it => copy it.text)
+      .ends_with(mark.figures.map(it => Text(it.number(format.style).trim_prefix("−"))))
+  }
+}
+
+test "a number is held if it isn't clear where it begins" {
+  text = each(
+    "Holds so much...5 lb",
+    "Max load 1'500 lb",
+    "1.5½ in wide",
+    ".25,.5 in wide",
+    "..5in",
+    "a .½in",
+    "x.½in",
+    "1.5-,1in",
+  )
+  expect rewrite(text, "", Rules {}).marks.map(mark => mark.verdict) == [:held(:unreadable)]
+  expect metric("½1'1lb") == "½1'1lb"
+}
+
+test "a code doesn't take the hyphen of the code after it" {
+  expect metric("x1°F-to1in") == "x1°F-to1in"
+}
+
+test "a point or a comma before a number doesn't hold it otherwise" {
+  expect metric(`Approx.5 lb. Then... .5 lb. Sizes 8",.5"; 5'11"`)
+    == "Approx.2.26 kg. Then... 226 g. Sizes 20.3 cm,12.7 mm; 1.8 m"
+}
+
+test "a plus sign goes if its temperature falls below zero, and a saved answer still applies" {
+  expect metric("From +10°F to +50°F, or (+14°F), or +50°F")
+    == "From −12 °C to 10 °C, or (−10 °C), or +10 °C"
+  expect metric("At +10°F", rules: Rules {}.after(" / : at [10°F] #", :keep)) == "At +10°F"
+}
