@@ -56,18 +56,33 @@ spec fn is_compound(tokens: [Token], first: Int, next: Int, ticks: Int, parts: I
   }
 }
 
+// The later amount may still take the token before it as its sign, unless it's crowded.
+pub spec fn precedes(earlier: Amount, later: Amount) -> Bool {
+  earlier.next <= later.first - if later.is_crowded { 0 } else { 1 }
+}
+
+pub spec fn are_amounts_in_order(amounts: [Amount]) -> Bool {
+  every later, amount in amounts {
+    amount.first < amount.next and every earlier in 0..later { precedes(amounts[earlier], amount) }
+  }
+}
+
 pub fn find_amounts(text: Str, tokens: [Token], shields: [Shield]) -> List<Amount> {
+  claim are_amounts_in_order(result)
   claim every amount in result { is_read_right(amount, tokens) }
 
   codes = shields.filter(shield => shield.protection != :phrase)
   var amounts = List<Amount>(), at = 0
   while at < tokens.size {
+    invariant are_amounts_in_order(amounts) and every amount in amounts { amount.next <= at }
+
+    is_crowded = amounts.last()?.next == at
     if codes.first_where(code => code.span.overlaps(tokens[at].span)) is some(code) {
       amount = read_code(text, tokens, at, code)
       at = amount.next
-      if amount.is_code { amounts.push(amount) }
+      if amount.is_code { amounts.push(Amount { ..amount, is_crowded }) }
     } else if read_amount(text, tokens, at) is some(amount) {
-      amounts.push(Amount { ..amount, is_crowded: amounts.last()?.next == at })
+      amounts.push(Amount { ..amount, is_crowded })
       at = amount.next
     } else {
       at += 1
@@ -79,7 +94,10 @@ pub fn find_amounts(text: Str, tokens: [Token], shields: [Shield]) -> List<Amoun
 
 // A code takes in any unit that follows it, as "Model 500 LB" does.
 fn read_code(text: Str, tokens: [Token], first: Int, code: Shield) -> Amount {
-  claim result.number is none
+  claim result.number is none and result.first == first
+  claim if 0 <= first < tokens.size and code.span.overlaps(tokens[first].span) {
+    first < result.next
+  }
 
   var at = first, is_code = code.protection == :thread
   while at < tokens.size and code.span.overlaps(tokens[at].span) {
@@ -93,6 +111,7 @@ fn read_code(text: Str, tokens: [Token], first: Int, code: Shield) -> Amount {
 
 fn read_amount(text: Str, tokens: [Token], first: Int) -> Amount? {
   claim if result is some(amount) { is_read_right(amount, tokens) }
+  claim if result is some(amount) { amount.first == first and first < amount.next }
 
   var amount = if tokens[first].shape == :number {
     with_remainder(text, tokens, read_simple(text, tokens, first))
@@ -111,7 +130,7 @@ fn read_amount(text: Str, tokens: [Token], first: Int) -> Amount? {
 }
 
 fn read_simple(text: Str, tokens: [Token], first: Int) -> Amount {
-  claim result.first == first
+  claim result.first == first and first < result.next
   claim if result.number is some(number) { is_worth(tokens, first, result.next, number.ticks) }
 
   (number, after) = read_number(tokens, first)
@@ -168,6 +187,7 @@ fn with_remainder(text: Str, tokens: [Token], whole: Amount) -> Amount {
   }
 
   claim is_read_right(result, tokens)
+  claim result.first == whole.first and whole.next <= result.next
 
   if whole.unit() is not some(:foot | :pound) { return whole }
   var at = whole.next

@@ -4,7 +4,10 @@ import ./clauses { find_clause_words }
 import ./codes { Phrase, Shield, find_shields }
 import ./departments { Department, department_of }
 import ./doubts
-import ./groups { Form, Group, Member, borrow_units, find_groups, is_gathered_from, stands_for }
+import ./groups {
+  Form, Group, Member, are_groups_in_order, borrow_units, find_groups, groups_are_apart,
+  is_gathered_from, stands_for,
+}
 import ./limits { Hint, Limit, Reading, find_hints, read_limit }
 import ./lists { SizeList, find_lists }
 import ./phrasings { reread_length, reread_weight }
@@ -137,8 +140,15 @@ spec fn is_made_of(members: [Member], amounts: [Amount], tokens: [Token]) -> Boo
   }
 }
 
+pub spec fn are_apart(findings: [Finding]) -> Bool {
+  every later, finding in findings {
+    every earlier in 0..later { findings[earlier].span.end <= finding.span.start }
+  }
+}
+
 pub fn find(text: Str, category: Str, protections: Protections) -> List<Finding> {
   claim every finding in result { is_locked_by(finding, shields_in(text, protections)) }
+  claim are_apart(result)
   claim every finding in result { heeds_sighting(finding, protections) }
   claim every finding in result { has_sellers_values(finding, text, protections) }
 
@@ -169,6 +179,7 @@ pub fn find(text: Str, category: Str, protections: Protections) -> List<Finding>
     prove every at, member in group.members { stands_for(member, group.amounts[at], scan.tokens) }
   }
 
+  proof groups_are_apart(groups, scan.tokens)
   groups.map(group => {
     token = group.first_token()
     finding_for(scan, group, listed.get(token), range_keys.get(token), protections)
@@ -285,7 +296,9 @@ fn reread(scan: Scan, group: Group, context: Context, cued: Reading) -> Reading 
 // returns the key that it had, by the first token of either part.
 fn split_off_limits(scan: Scan, lists: [SizeList], edit groups: List<Group>) -> Map<Int, Text> {
   proved require every group in groups { is_gathered_from(group, scan.amounts, scan.tokens) }
+  proved require are_groups_in_order(groups, scan.tokens)
   claim every group in groups { is_gathered_from(group, scan.amounts, scan.tokens) }
+  claim are_groups_in_order(groups, scan.tokens)
 
   var keys = Map<Int, Text>()
   for list in lists {

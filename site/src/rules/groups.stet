@@ -1,10 +1,10 @@
 // The third stage, which gathers the amounts that belong together: a range, a set of dimensions or
 // a list. A number with no unit takes the one that follows it.
-import ./amounts { Amount }
+import ./amounts { Amount, are_amounts_in_order, precedes }
 import ./figures { Quantity }
 import ./links { Link, is_count, link_between }
 import ./spans { Span }
-import ./tokens { Token, is_joined_at, is_shape_at, text_at }
+import ./tokens { Token, are_tokens_in_order, is_joined_at, is_shape_at, text_at }
 import ./units { Unit, ticks_per_unit }
 
 pub type Form = single | range | dimensions | list
@@ -71,10 +71,41 @@ pub spec fn is_gathered_from(group: Group, amounts: [Amount], tokens: [Token]) -
     }
 }
 
+// A group's bytes are those of its own amounts' tokens, and of a sign that's no other amount's.
+pub spec fn keeps_to_itself(group: Group, tokens: [Token]) -> Bool {
+  (some(first), some(last)) = (group.amounts.first(), group.amounts.last()) else return false
+  (some(opening), some(closing)) = (group.members.first(), group.members.last()) else return false
+  are_amounts_in_order(group.amounts)
+    and starts_at(opening, first, tokens)
+    and tokens.get(last.next - 1)?.span.end == closing.span.end
+}
+
+spec fn starts_at(member: Member, amount: Amount, tokens: [Token]) -> Bool {
+  tokens.get(amount.first)?.span.start == member.span.start
+    or not amount.is_crowded and tokens.get(amount.first - 1)?.span.start == member.span.start
+}
+
+pub spec fn comes_before(earlier: Group, later: Group) -> Bool {
+  every a in earlier.amounts {
+    every b in later.amounts { precedes(a, b) }
+  }
+}
+
+pub spec fn are_groups_in_order(groups: [Group], tokens: [Token]) -> Bool {
+  every later, group in groups {
+    keeps_to_itself(group, tokens)
+      and every earlier in 0..later { comes_before(groups[earlier], group) }
+  }
+}
+
 // The group's two parts, if this token lies between two of its amounts.
 pub fn Group.split_at(self, tokens: [Token], token: Int) -> (Group, Group)? {
   claim if result is some((a, b)) {
     is_gathered_from(a, @amounts, tokens) and is_gathered_from(b, @amounts, tokens)
+  }
+
+  claim if result is some((a, b)) and keeps_to_itself(self, tokens) {
+    keeps_to_itself(a, tokens) and keeps_to_itself(b, tokens) and comes_before(a, b)
   }
 
   at = @amounts.partition_point(amount => amount.first < token)
@@ -83,11 +114,24 @@ pub fn Group.split_at(self, tokens: [Token], token: Int) -> (Group, Group)? {
 }
 
 pub fn find_groups(tokens: [Token], amounts: [Amount]) -> List<Group> {
+  proved require are_amounts_in_order(amounts)
   claim every group in result { is_gathered_from(group, amounts, tokens) }
+  claim are_groups_in_order(result, tokens)
 
   // A unit comes after its numbers, so groups are gathered from the end.
   var groups = List<Group>(), free = amounts.size, last = amounts.size - 1
   while last >= 0 {
+    invariant last < free <= amounts.size
+    invariant every group in groups {
+      keeps_to_itself(group, tokens) and every later in group.amounts {
+        every at in 0..free { precedes(amounts[at], later) }
+      }
+    }
+
+    invariant every at, group in groups {
+      every found in 0..at { comes_before(group, groups[found]) }
+    }
+
     if amounts[last].is_code or amounts[last].unit() is not none {
       first = start_of_group(tokens, amounts, last)
       end = if last + 1 < free and dangles(tokens, amounts[last], amounts[last + 1]) {
@@ -145,6 +189,7 @@ fn dangles(tokens: [Token], last: Amount, after: Amount) -> Bool {
 
 fn group_of(tokens: [Token], amounts: [Amount]) -> Group {
   claim result.amounts == amounts and is_gathered_from(result, amounts, tokens)
+  claim if are_amounts_in_order(amounts) { keeps_to_itself(result, tokens) }
 
   links = List.filled_by(amounts.size - 1, at => link_between(tokens, amounts[at], amounts[at + 1]))
   members = List.filled_by(amounts.size, at => member_at(tokens, amounts, at, links))
@@ -164,7 +209,8 @@ fn group_of(tokens: [Token], amounts: [Amount]) -> Group {
 }
 
 fn member_at(tokens: [Token], amounts: [Amount], at: Int, links: [Link?]) -> Member {
-  claim stands_for(result, amounts[at], tokens)
+  claim stands_for(result, amounts[at], tokens) and starts_at(result, amounts[at], tokens)
+  claim at + 1 < amounts.size or tokens.get(amounts[at].next - 1)?.span.end == result.span.end
   claim result.has_unit == (amounts[at].suffix != :bare)
   claim if result.quantity is some(quantity) {
     unit_from(amounts, at) is some(unit) and are_alike(unit, quantity.unit)
@@ -293,4 +339,15 @@ fn names_several(tokens: [Token], at: Int) -> Bool {
     word = text_at(tokens, it)
     word.size > 3 and word.ends_with("s") and not word.ends_with("ss")
   })
+}
+
+pub proof fn groups_are_apart(groups: [Group], tokens: [Token]) {
+  require are_tokens_in_order(tokens) and are_groups_in_order(groups, tokens)
+  claim every later, group in groups {
+    every earlier in 0..later {
+      groups[earlier].members.last() is some(a)
+        and group.members.first() is some(b)
+        and a.span.end <= b.span.start
+    }
+  }
 }

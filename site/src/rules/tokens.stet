@@ -39,11 +39,21 @@ pub fn Token.is_all_capitals(self, text: Str) -> Bool {
 
 const fraction_signs: List<Text> = ["½", "⅓", "⅔", "¼", "¾", "⅛", "⅜", "⅝", "⅞"]
 
+pub spec fn are_tokens_in_order(tokens: [Token]) -> Bool {
+  every later, token in tokens {
+    token.span.start <= token.span.end
+      and every earlier in 0..later { tokens[earlier].span.end <= token.span.start }
+  }
+}
+
 pub fn tokenize(text: Str) -> List<Token> {
+  claim are_tokens_in_order(result)
   claim every token in result { has_sellers_digits(token, text) }
 
   var tokens = List<Token>(), at = 0, is_joined = false
   while char_at(text, at) is some(first) {
+    invariant are_tokens_in_order(tokens) and every token in tokens { token.span.end <= at }
+
     if is_blank(first) {
       at += first.utf8_size()
       is_joined = false
