@@ -191,3 +191,12 @@ test "a list before a limit is kept at home, and is one question elsewhere" {
   tab.click("Ask again")
   expect read(tab, ".totals strong") == ["0", "2", "4", "2"]
 }
+
+test "an amount that's too small to write is asked about, and a rounder precision converts it" {
+  tab = open_tab("/")
+  paste_rows(tab, [`Tools | Shim stock, 0.001" x 120"`])
+  open_section(tab, 2)
+  expect read(tab, ".case h2, .case .label") == ["Too small to write", "Keep as written"]
+  tab.click("Round")
+  expect tab.is_visible("Nothing is waiting")
+}
