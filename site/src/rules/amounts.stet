@@ -121,10 +121,7 @@ fn read_amount(text: Str, tokens: [Token], first: Int) -> Amount? {
 
   if is_run_into(tokens, first) { amount.number = none }
   has_point = amount.suffix is :imperial(_) and ends_in_abbreviation(tokens, amount.next)
-  if has_point and continues_sentence(text, tokens, amount) {
-    proof takes_in_words(tokens, amount, amount.next + 1)
-    amount.next += 1
-  }
+  if has_point and continues_sentence(text, tokens, amount) { amount.next += 1 }
 
   amount
 }
@@ -140,12 +137,10 @@ fn read_simple(text: Str, tokens: [Token], first: Int) -> Amount {
 
   has_hyphen = text_at(tokens, after) == "-" and is_joined_at(tokens, after)
   if read_unit(tokens, if has_hyphen { after + 1 } else { after }) is some(unit) {
-    prove has_no_number(tokens, after, unit.next)
     return with_unit(bare, unit)
   }
 
   if is_side_letter(text_at(tokens, after)) and read_unit(tokens, after + 1) is some(unit) {
-    prove has_no_number(tokens, after, unit.next)
     side = text[tokens[after - 1].span.end..tokens[after].span.end]
     if unit.suffix.kind() == :length { return Amount { ..with_unit(bare, unit), side } }
   }
@@ -192,8 +187,6 @@ fn with_remainder(text: Str, tokens: [Token], whole: Amount) -> Amount {
   if whole.unit() is not some(:foot | :pound) { return whole }
   var at = whole.next
   for link in [".", "-"] {
-    invariant whole.number is none or has_no_number(tokens, whole.next, at)
-
     if text_at(tokens, at) == link and is_joined_at(tokens, at) { at += 1 }
   }
 
@@ -207,7 +200,6 @@ fn with_remainder(text: Str, tokens: [Token], whole: Amount) -> Amount {
   is_tight = part.suffix == :bare and at == whole.next and tokens[at].is_joined
   smaller = if is_tight and whole.spelling == "'" { some(Unit.inch) } else { part.unit() }
   if parts_in(whole.unit(), smaller) is some(parts) and is_remainder(whole, part, parts) {
-    prove has_no_number(tokens, whole.next, at) or whole.number is none
     prove if whole.number is some(larger) { is_worth(tokens, whole.first, at, larger.ticks) }
     return Amount {
       ..whole,
@@ -290,9 +282,4 @@ fn is_in_title(text: Str, tokens: [Token], first: Int, after: Int) -> Bool {
   [first - 1, after + 1].all(
     at => is_shape_at(tokens, at, :word) and tokens[at].is_capitalized(text)
   )
-}
-
-proof fn takes_in_words(tokens: [Token], amount: Amount, next: Int) {
-  require is_read_right(amount, tokens) and has_no_number(tokens, amount.next, next)
-  claim is_read_right(Amount { ..amount, next }, tokens)
 }

@@ -140,7 +140,8 @@ spec fn is_made_of(members: [Member], amounts: [Amount], tokens: [Token]) -> Boo
   }
 }
 
-pub spec fn are_apart(findings: [Finding]) -> Bool {
+// No two findings overlap, so each can be put in its own place.
+spec fn are_apart(findings: [Finding]) -> Bool {
   every later, finding in findings {
     every earlier in 0..later { findings[earlier].span.end <= finding.span.start }
   }

@@ -117,7 +117,6 @@ pub fn Mark.new(text: Str, take finding: Finding, answer: Answer, format: Format
     }
   }
 
-  prove every figure in figures { is_close(figure, format.precision) }
   count = text[finding.span.start..members[0].span.start]
   before = if finding.is_tight_before { " " } else { "" }
   after = if finding.is_tight_after { " " } else { "" }

@@ -125,7 +125,7 @@ fn read_decimal(text: Str) -> Number? {
   grain = ticks_per_unit / 10.pow(decimals.size)
   digits = try "{whole}{decimals}".bytes.parse_digits(10)
   proof commas_drop_out(grouped)
-  prove ratio(digits, 10.power(decimals.size)) == some(digits * grain) by { cases decimals.size }
+  prove ratio(digits, 10.power(decimals.size)) == some(digits * grain)
   Number { ticks: digits * grain, grain }
 }
 
@@ -140,7 +140,6 @@ proof fn commas_drop_out(grouped: [u8]) {
 
   if grouped.find_bytes(",") is some(at) {
     commas_drop_out(grouped[at + 1..])
-    prove grouped == grouped[..at] + "," + grouped[at + 1..]
     prove grouped[..at].filter(byte => byte != ',') == grouped[..at]
   }
 }

@@ -2,7 +2,7 @@
 import ./catalog { Product }
 import ./findings { Protections }
 import ./marks { Format, Mark }
-import ./rewriting { Rules, agree_on, only_its_own_answers_matter, rewrite }
+import ./rewriting { Rules, only_its_own_answers_matter, rewrite }
 import ./trades { Trade }
 import ./verdicts { Answer }
 
@@ -16,6 +16,7 @@ pub type Review {
   answers: List<(Text, Answer)>,
   made_with: ProofOnly<Rules>,
 }
+  // It's the rewriting of its product by those rules, and has every answer that was looked up.
   claim @format == @made_with.format and @protections == @made_with.protections
   claim rewrite(@product.listing.description, @product.listing.category, @made_with) returns _
   claim if rewrite(
@@ -51,19 +52,10 @@ pub fn Review.is_current(self, product: Product, rules: Rules) -> Bool {
   proof only_its_own_answers_matter(
     product.listing.description, product.listing.category, @made_with, rules,
   )
-  is_current = @format == rules.format
+  @format == rules.format
     and @protections == rules.protections
     and @product == product
     and @answers.all(((key, answer)) => rules.answer_for(key) == answer)
-  prove if is_current {
-    agree_on(
-      rewrite(@product.listing.description, @product.listing.category, @made_with).keys,
-      @made_with,
-      rules,
-    )
-  }
-
-  is_current
 }
 
 // The seller's words that lead up to a mark. Past the last mark, they're the rest of the text.

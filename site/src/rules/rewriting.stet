@@ -156,6 +156,8 @@ pub proof fn only_its_own_answers_matter(text: Str, category: Str, earlier: Rule
       prove identical(pass(text, category, later), first)
       if first.text != text {
         prove agree_on(pass(first.text, category, earlier).keys, earlier, later)
+
+        // The second pass looks up answers too, and they decide whether the first one stands.
         passes_agree(first.text, category, earlier, later)
       }
     }
@@ -173,6 +175,8 @@ fn pass(text: Str, category: Str, rules: Rules) -> Rewritten {
   claim spares_shields(text, rules, result.marks)
   claim every mark in result.marks { heeds_sighting(mark.finding, rules.protections) }
   claim every mark in result.marks { has_sellers_values(mark.finding, text, rules.protections) }
+
+  // The answers come in only through the marks, and only by the keys that are listed.
   claim every mark in result.marks {
     identical(mark, Mark(text, mark.finding, rules.answer_to(mark.finding), rules.format))
   }

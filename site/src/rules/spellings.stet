@@ -86,9 +86,6 @@ pub fn read_unit(tokens: [Token], start: Int) -> Spelled? {
   var found: Spelled? = none, spelling = "", at = start
   for _ in 0..most_tokens {
     invariant at == start or start < at and has_no_number(tokens, start, at)
-    invariant if found is some(unit) {
-      start < unit.next and has_no_number(tokens, start, unit.next)
-    }
 
     if not is_shape_at(tokens, at, :word) and not is_shape_at(tokens, at, :mark) { break }
     if not spelling.is_empty() { spelling.push(' ') }

@@ -44,10 +44,6 @@ pub spec fn is_written_at(text: [u8], span: Span, words: [u8]) -> Bool {
 pub proof fn idle_edits_change_nothing(text: [u8], edits: [Edit]) {
   require every change in edits { is_written_at(text, change.span, change.text) }
   claim is_spliced(text, text, edits)
-
-  prove every change in edits { growth(change) == 0 }
-  prove every index in 0..=edits.size { edits[..index].sum(growth) == 0 }
-  prove every position in 0..text.size { moved(position, edits) == position }
 }
 
 // The edits have to be in order.

@@ -52,8 +52,6 @@ pub fn tokenize(text: Str) -> List<Token> {
 
   var tokens = List<Token>(), at = 0, is_joined = false
   while char_at(text, at) is some(first) {
-    invariant are_tokens_in_order(tokens) and every token in tokens { token.span.end <= at }
-
     if is_blank(first) {
       at += first.utf8_size()
       is_joined = false

@@ -14,18 +14,13 @@ proof fn passes_agree(text: Str, category: Str, earlier: Rules, later: Rules) {
     if pass(text, category, later) returns fresh { identical(fresh, saved) }
   } by {
     if pass(text, category, earlier) returns saved and pass(text, category, later) returns fresh {
-      prove agree_on(saved.keys, earlier, later)
       prove saved.marks.size == fresh.marks.size
-      prove every at, mark in saved.marks { identical(fresh.marks[at].finding, mark.finding) }
       prove every mark in saved.marks {
         earlier.answer_to(mark.finding) == later.answer_to(mark.finding)
       } by {
         prove every key: Text { not mark.finding.is_filed_under(key) or saved.keys.has(key) }
         answers_agree(mark.finding, earlier, later)
       }
-
-      prove every at, mark in saved.marks { identical(fresh.marks[at], mark) }
-      prove identical(fresh.marks, saved.marks)
     }
   }
 }

@@ -10,8 +10,6 @@ proof fn gaps_keep_digits(grouped: [u8], gap: [u8]) {
 
   if grouped.find_bytes(",") is some(at) {
     gaps_keep_digits(grouped[at + 1..], gap)
-    prove grouped == grouped[..at] + "," + grouped[at + 1..]
-    prove grouped.replace(",", gap) == grouped[..at] + gap + grouped[at + 1..].replace(",", gap)
     prove digits_of(gap).size == 0
   }
 }
@@ -47,7 +45,6 @@ proof fn reads_decimals(count: Int) {
   claim value_of_digits(decimals, 10) * 10.power(6 - decimals.size) == count
 
   number_reads_back(count, 6)
-  prove zero_padded(count, 6).size == 6
   zeros_scale(zero_padded(count, 6), decimals.size)
 }
 
@@ -60,9 +57,5 @@ proof fn reads_parts(style: Style, whole: [u8], decimals: [u8]) {
   claim style.read(unsigned) == some(size)
   claim style.read("−" + unsigned) == some(-size)
 
-  prove not whole.has(style.point[0]) by { cases style }
-  prove style.point.bytes == [style.point[0]] by { cases style }
-  cut_join(whole, style.point[0], decimals)
-  prove not unsigned.starts_with("−")
-  prove ("−" + unsigned)[3..] == unsigned
+  prove not whole.has(style.point[0])
 }
