@@ -77,8 +77,13 @@ fn read_fraction(tokens: [Token], at: Int) -> (Number?, Int)? {
     return (fraction(top, bottom), at + 1)
   }
 
-  has_slash = text_at(tokens, at + 1) == "/" and is_joined_at(tokens, at + 1)
-  if not has_slash or not is_shape_at(tokens, at + 2, :number) { return none }
+  if text_at(tokens, at + 1) != "/" or not is_shape_at(tokens, at + 2, :number) { return none }
+
+  // "1 / 2 in" may be half an inch, or two things.
+  if not tokens[at + 1].is_joined {
+    _ = try fraction(try tokens[at].text.to_int(), try tokens[at + 2].text.to_int())
+    return (none, at + 3)
+  }
 
   // A run such as 5/8/10 is a list or a date.
   var next = at + 3

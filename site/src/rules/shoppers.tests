@@ -216,6 +216,12 @@ test "a number is held if it isn't clear where it begins" {
   expect metric("½1'1lb") == "½1'1lb"
 }
 
+test "a fraction with a space before its bar is held, where other numbers round a bar aren't" {
+  text = each("Max load 1 / 2 lb", "2 3 /4 in wide")
+  expect rewrite(text, "", Rules {}).marks.map(mark => mark.verdict) == [:held(:unreadable)]
+  expect metric("Set of 4 / 12 in wide") == "Set of 4 / 30.5 cm wide"
+}
+
 test "a code doesn't take the hyphen of the code after it" {
   expect metric("x1°F-to1in") == "x1°F-to1in"
 }
