@@ -1,0 +1,72 @@
+// Runs of sizes that have slashes or bars between them, and one unit at the end.
+import ./helpers { answered, metric }
+import ./rewriting { Rules, rewrite }
+import ./verdicts { Choice, Verdict }
+
+fn verdicts(text: Str, category: Str) -> List<Verdict> {
+  rewrite(text, category, Rules {}).marks.map(mark => mark.verdict)
+}
+
+// The result of a description that needs no more answers than these, and survives being pasted
+// back.
+fn ready(text: Str, category: Str, choices: [Choice] = []) -> Text {
+  rules = answered(text, category, choices)
+  once = rewrite(text, category, rules)
+  twice = rewrite(once.text, category, rules)
+  expect twice.text == once.text
+  expect (once.marks + twice.marks).all(mark => mark.verdict is not :held(_))
+  once.text.replace("\u{a0}", " ")
+}
+
+test "a run is converted as a whole, and keeps the seller's signs and spaces" {
+  expect ready("Hose in 25 / 50 / 100 ft", "Garden") == "Hose in 7.6 / 15.2 / 30.5 m"
+  expect ready("Hose in 25|50|100 ft", "Garden") == "Hose in 7.6|15.2|30.5 m"
+  expect ready("Hose in 25 /50 | 100 ft", "Garden") == "Hose in 7.6 /15.2 | 30.5 m"
+  expect ready("10- | 12- | 14-inch pans", "Kitchen") == "25.4 | 30.5 | 35.6 cm pans"
+}
+
+test "each limit in a run rounds to its safe side" {
+  clearance = "Requires 30 / 36 / 42 in of clearance"
+  expect ready(clearance, "Furniture") == "Requires 76.2 / 92 / 107 cm of clearance"
+  expect verdicts(clearance, "Furniture") is [:convert(plan)] and plan.role == :minimum
+  expect ready("Dumbbells 5 | 10 | 15 lb", "Sports") == "Dumbbells 2.26 | 4.5 | 6.8 kg"
+}
+
+test "the first of two numbers may be a count" {
+  (capacity, shelves) = ("Capacity 250 / 300 lb", "Shelves: 4 / 48 in wide")
+  text = each(capacity, shelves)
+  expect verdicts(text, "Furniture") == [:held(:count)]
+  expect metric(text, category: "Furniture") == text
+  expect ready(capacity, "Furniture", choices: [:no_count]) == "Capacity 113 / 136 kg"
+  expect ready(shelves, "Furniture", choices: [:count]) == "Shelves: 4 / 122 cm wide"
+}
+
+test "one answer about ounces covers a run" {
+  text = "Tumblers 12 / 16 / 20 oz"
+  expect verdicts(text, "Kitchen") == [:held(:ounces)]
+  expect ready(text, "Kitchen", choices: [:fluid]) == "Tumblers 355 / 470 / 590 ml"
+}
+
+test "\"thru\" and \"and/or\" share a unit too" {
+  expect ready("Width 36 thru 48 in", "Furniture") == "Width 91 thru 122 cm"
+  expect ready("Width 36 and/or 48 in", "Furniture") == "Width 91 and/or 122 cm"
+}
+
+test "a number that the words make a count, a name or a price is in no run" {
+  expect ready("Seats 4 / 250 lb max per seat", "Furniture") == "Seats 4 / 113 kg max per seat"
+  expect ready("Pack of 2 | 10 lb each", "Furniture") == "Pack of 2 | 4.5 kg each"
+  expect ready("Model 200 / 48 in wide", "Furniture") == "Model 200 / 122 cm wide"
+  expect ready("$49 / 10 lb bag", "Furniture") == "$49 / 4.5 kg bag"
+}
+
+test "what may be a fraction is still held, and twins and trade sizes still stay" {
+  expect verdicts("1 / 2 in long", "Tools") == [:held(:unreadable)]
+  expect verdicts("Hose in 25/50/100 ft", "Garden") == [:held(:unreadable)]
+  expect ready("100 kg / 220 lb max", "Furniture") == "100 kg / 220 lb max"
+  expect ready(`Fits 43 / 50 / 55" TVs`, "Electronics") == `Fits 43 / 50 / 55" TVs`
+}
+
+test "a run is held whole if two of its numbers may be a fraction" {
+  text = each("Max load 1 / 2 / 1 lb", "Weights 5 / 8 / 10 lb", "4 / 5 / 8 in long")
+  expect verdicts(text, "Sports") == [:held(:unreadable)]
+}
