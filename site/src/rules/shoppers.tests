@@ -1,7 +1,7 @@
 // Reads the result as a shopper would. The units' names and sizes here come from a handbook, and
 // not from the program's tables.
 import ./figures { Precision }
-import ./helpers { metric }
+import ./helpers { answered, metric, one_of }
 import ./marks { Format }
 import ./rewriting { Rules, rewrite }
 import ./tokens { tokenize }
@@ -159,6 +159,72 @@ test "the sides of a size, and the parts of a compound, each count" (
   expect found.size == exact.size
   for at, value in exact {
     expect is_right(found[at].0, value, side, value * allowed_error(format.precision))
+  }
+}
+
+const run_signs: List<Text> = [" / ", " /", " | ", "|", " |", ", ", " or ", " and/or ", " thru "]
+
+// One size of a run, and the sign after it. Small whole numbers come often, as they do in shops.
+data Offer { count: u8, has_half: Bool, sign: u8 }
+
+fn Offer.value(self) -> F64 {
+  F64(@count) + if @has_half { 1.5 } else { 1.0 }
+}
+
+// The sizes, with their signs between them.
+fn write_run(offers: [Offer], last: Offer) -> Text {
+  offers.map(it => "{it.value()}{one_of(run_signs, it.sign)}").join("") + "{last.value()}"
+}
+
+// Whether two neighbors could be read as a mark on a ruler, as "3 / 8" could.
+fn may_be_fraction(top: Offer, bottom: Offer) -> Bool {
+  (a, b) = (Int(top.count) + 1, Int(bottom.count) + 1)
+  is_marked = b is 2 | 3 | 4 | 8 | 16 | 32 | 64 and a < b and a.gcd(b) == 1
+  is_marked
+    and not top.has_half
+    and not bottom.has_half
+    and one_of(run_signs, top.sign).starts_with(" /")
+}
+
+// The words before a run and after it, the size of its unit, and the side that they make safe.
+const run_wordings: List<(Text, Text, F64, Side)> = [
+  ("Hose in", "ft", 0.3048, :either),
+  ("Capacity", "lb", 0.45359237, :at_most),
+  ("Each shelf holds", "lbs", 0.45359237, :at_most),
+  ("Rated", "psi", 0.06894757293168361, :at_most),
+  ("Requires", "in of clearance", 0.0254, :at_least),
+  ("Minimum", "inches", 0.0254, :at_least),
+]
+
+test "a shopper can read every size of a run in its one unit, apart from a count" (
+  first: Offer,
+  others: List<Offer>,
+  last: Offer,
+  is_count: Bool,
+  format: Format,
+) {
+  (opening, ending, size, side) = each(run_wordings)
+  offers = [first].list() + others + [last]
+  text = "{opening} {write_run(offers[..offers.size - 1], last)} {ending}"
+  is_asked = rewrite(text, "Clothing", Rules {}).marks[0].verdict == :held(:count)
+  rules = answered(text, "Clothing", [if is_count { :count } else { :no_count }])
+  shown = rewrite(text, "Clothing", Rules { ..rules, format }).text
+  expect rewrite(shown, "Clothing", Rules { ..rules, format }).text == shown
+  if (offers.size - 1).any_below(at => may_be_fraction(offers[at], offers[at + 1])) {
+    expect shown == text
+    return
+  }
+
+  found = read_all(shown.replace("|", " ").replace(" /", " "), format)
+  expect found.size == offers.size
+  for at, offer in offers {
+    if at == 0 and is_asked and is_count {
+      expect shown.starts_with("{opening} {offer.value()}{one_of(run_signs, offer.sign)}")
+      continue
+    }
+
+    exact = offer.value() * size
+    expect is_right(found[at].0, exact, side, exact * allowed_error(format.precision))
   }
 }
 
