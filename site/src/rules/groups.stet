@@ -2,7 +2,7 @@
 // a list. A number with no unit takes the one that follows it.
 import ./amounts { Amount, are_amounts_in_order, precedes }
 import ./figures { Quantity }
-import ./links { Link, is_count, link_between }
+import ./links { Link, is_bar, is_count, link_between }
 import ./spans { Span }
 import ./tokens { Token, are_tokens_in_order, is_joined_at, is_shape_at, text_at }
 import ./units { Unit, ticks_per_unit }
@@ -247,7 +247,8 @@ fn unit_from(amounts: [Amount], at: Int) -> Unit? {
 fn hangs_hyphen(tokens: [Token], amount: Amount) -> Bool {
   text_at(tokens, amount.next) == "-"
     and is_joined_at(tokens, amount.next)
-    and text_at(tokens, amount.next + 1) is "to" | "and" | "or" | ","
+    and (text_at(tokens, amount.next + 1) is "to" | "and" | "or" | ","
+      or is_bar(tokens, amount.next + 1))
 }
 
 // Only a temperature can be negative, and a change in one has no 32 to take off.

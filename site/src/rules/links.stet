@@ -2,7 +2,7 @@
 import ./amounts { Amount }
 import ./codes { is_extent_word }
 import ./spellings { is_side_letter }
-import ./tokens { Token, is_shape_at, text_at }
+import ./tokens { Token, is_joined_at, is_shape_at, text_at }
 
 // `gap` is the space in "1 500 lb", which may or may not be inside one number.
 pub type Link = times | dash | to | comma | conjunction | tolerance | gap
@@ -15,7 +15,7 @@ pub fn link_between(tokens: [Token], left: Amount, right: Amount) -> Link? {
     return if is_split and left.number?.is_whole() == true { :gap } else { none }
   }
 
-  words = between.filter(token => not is_padding(token.text)).map(token => token.text).join(" ")
+  words = words_between(tokens, left, right)
   if words is "x" | "by" { return :times }
   if between.any(token => token.text != "°" and is_padding(token.text)) { return none }
   match words {
@@ -27,6 +27,42 @@ pub fn link_between(tokens: [Token], left: Amount, right: Amount) -> Link? {
     "±" | "+ / -" | "+ -" => :tolerance
     else => none
   }
+}
+
+// A bar is read as a comma, "thru" as "through", and "and/or" as "or".
+fn words_between(tokens: [Token], left: Amount, right: Amount) -> Text {
+  var words = List<Str>()
+  for at in left.next..right.first {
+    word = text_at(tokens, at)
+    if is_padding(word) { continue }
+    words.push(if is_bar(tokens, at) { "," } else if word == "thru" { "through" } else { word })
+  }
+
+  words.join(" ").replace("and / or", "or")
+}
+
+// A slash with a space before it counts as a bar, unless it's part of "+ / -" or "and / or".
+pub fn is_bar(tokens: [Token], at: Int) -> Bool {
+  match text_at(tokens, at) {
+    "|" => true
+    "/" => not is_joined_at(tokens, at) and text_at(tokens, at - 1) is not "+" | "and"
+    else => false
+  }
+}
+
+// For each amount, whether it's a number that shares the unit of the next, as in "25 / 50 ft".
+pub fn find_sharers(tokens: [Token], amounts: [Amount]) -> List<Bool> {
+  var shares = List.filled(amounts.size, false)
+  for at in reverse 1..amounts.size {
+    (left, right) = (amounts[at - 1], amounts[at])
+    shares[at - 1] = left.suffix == :bare
+      and (right.suffix != :bare or shares[at])
+      and not left.is_code
+      and not is_count(tokens, left)
+      and link_between(tokens, left, right) is not none
+  }
+
+  shares
 }
 
 // These may stand round the x of a size, as in `24" (W) x 18" deep`.

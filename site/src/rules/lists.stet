@@ -3,7 +3,7 @@
 // Metric amounts take part too, so a list is the same once some of it has been converted.
 import ./amounts { Amount, ends_in_abbreviation }
 import ./codes { is_extent_word }
-import ./links { link_between }
+import ./links { find_sharers, is_bar, link_between }
 import ./sentences { Family, family_of }
 import ./spellings { Suffix, is_side_letter }
 import ./tokens { Token, is_shape_at, text_at }
@@ -60,12 +60,16 @@ pub fn find_lists(tokens: [Token], amounts: [Amount]) -> List<SizeList> {
 }
 
 fn find_entries(tokens: [Token], amounts: [Amount]) -> List<Entry> {
+  shares = find_sharers(tokens, amounts)
   var entries = List<Entry>()
   for at, amount in amounts {
     family = amount.suffix.kind().map(kind => family_of(kind))
     link = if at > 0 { link_between(tokens, amounts[at - 1], amount) } else { none }
     is_listed = link is some(:comma | :conjunction)
-    if link is none or is_listed and amounts[at - 1].suffix != :bare {
+
+    // With no unit after it, "120 / 240" would pass for a fraction if it were one entry.
+    is_unshared = is_listed and is_bar(tokens, amount.first - 1) and not shares[at - 1]
+    if link is none or is_unshared or is_listed and amounts[at - 1].suffix != :bare {
       entries.push(Entry { first: amount.first, next: amount.next, family })
       continue
     }
@@ -143,13 +147,14 @@ fn continues(tokens: [Token], so_far: [Entry], entry: Entry) -> Bool {
   }
 }
 
-// A slash or a mere space does the work of a comma.
+// A slash, a bar or a mere space does the work of a comma.
 type Separator = comma | conjunction | line
 
 fn separator_between(tokens: [Token], left: Entry, right: Entry) -> Separator? {
   // The point in "3/8 in. & 1/2 in." ends no list.
   has_point = right.first > left.next + 1 and ends_in_abbreviation(tokens, left.next)
   between = tokens[left.next + if has_point { 1 } else { 0 }..right.first]
+  if between is [only] and only.text == "|" { return :comma }
   is_broken = between.any(token => token.shape is :line_break | :markup)
   for token in between {
     is_layout = token.shape is :line_break | :markup or token.text is "-" | "•" | "x"

@@ -70,3 +70,16 @@ test "a run is held whole if two of its numbers may be a fraction" {
   text = each("Max load 1 / 2 / 1 lb", "Weights 5 / 8 / 10 lb", "4 / 5 / 8 in long")
   expect verdicts(text, "Sports") == [:held(:unreadable)]
 }
+
+test "bars part a list of trade sizes as commas do" {
+  text = each(`43" | 50" | 55" TVs`, `TV sizes: 43 | 50 | 55"`, `TV sizes: 43" / 50 / 55`)
+  expect ready(text, "Electronics") == text
+  expect ready(`55" TV | 48" wide`, "Electronics") == `55" TV | 122 cm wide`
+  expect ready(`Cord 72", 120 / 240 Hz monitor`, "Electronics")
+    == "Cord 183 cm, 120 / 240 Hz monitor"
+}
+
+test "a tolerance and a count before \"thru\" are read as they were" {
+  expect ready("50 + / - 9°F", "Kitchen") == "10 + / - 5 °C"
+  expect ready("Up to 4 thru bolts, 36 in long", "Furniture") == "Up to 4 thru bolts, 91 cm long"
+}

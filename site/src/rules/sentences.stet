@@ -78,6 +78,7 @@ fn part_for_amount(tokens: [Token], amount: Amount) -> Part? {
   if amount.suffix.kind() is some(kind) { return :amount(family_of(kind)) }
   after = text_at(tokens, amount.next)
   is_linking = after is "x" | "by" | "to" | "up" | "through" | "and" | "or"
+    or after == "thru" and is_shape_at(tokens, amount.next + 1, :number)
     or is_side_letter(after)
     or is_extent_word(after)
   if is_shape_at(tokens, amount.next, :word) and not is_linking { :count } else { none }

@@ -215,7 +215,7 @@ test "a shopper can read every size of a run in its one unit, apart from a count
     return
   }
 
-  found = read_all(shown.replace("|", " ").replace(" /", " "), format)
+  found = read_all(shown.replace("|", " ").replace(" /", " ").replace(", ", " "), format)
   expect found.size == offers.size
   for at, offer in offers {
     if at == 0 and is_asked and is_count {
