@@ -83,3 +83,19 @@ test "a tolerance and a count before \"thru\" are read as they were" {
   expect ready("50 + / - 9°F", "Kitchen") == "10 + / - 5 °C"
   expect ready("Up to 4 thru bolts, 36 in long", "Furniture") == "Up to 4 thru bolts, 91 cm long"
 }
+
+test "the signs inside a run don't part it from the word that makes it a limit" {
+  sign = each(" | ", " / ", ", ", " or ")
+  expect ready("Leave 24 | 30 | 36 | 42 | 48 in".replace(" | ", sign), "Furniture")
+    == "Leave 61 | 76.2 | 92 | 107 | 122 cm".replace(" | ", sign)
+  expect ready("Holds 50 lb min 24 | 36 | 48 in".replace(" | ", sign), "Furniture")
+    == "Holds 22.6 kg min 61 | 92 | 122 cm".replace(" | ", sign)
+  warning = "Not for users over 100 | 150 | 200 | 220 | 250 lb".replace(" | ", sign)
+  expect verdicts(warning, "Clothing") == [:held(:limit)]
+}
+
+test "the signs inside a run don't part an earlier trade size from its noun" {
+  sign = each(" | ", " / ", ", ")
+  expect ready(`3/8" 50 | 80 | 100 ft-lb wrench`.replace(" | ", sign), "Tools")
+    == `3/8" 68 | 108 | 136 Nm wrench`.replace(" | ", sign)
+}
