@@ -194,6 +194,8 @@ const run_wordings: List<(Text, Text, F64, Side)> = [
   ("Rated", "psi", 0.06894757293168361, :at_most),
   ("Requires", "in of clearance", 0.0254, :at_least),
   ("Minimum", "inches", 0.0254, :at_least),
+  ("Leave", "inches", 0.0254, :at_least),
+  ("Allow a space of", "ft", 0.3048, :at_least),
 ]
 
 test "a shopper can read every size of a run in its one unit, apart from a count" (
