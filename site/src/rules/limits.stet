@@ -61,8 +61,11 @@ fn amount_behind(mention: Mention, items: [Item]) -> Int? {
 
 fn amount_ahead(mention: Mention, items: [Item]) -> Int? {
   if mention.cue.place == :after { return none }
-  distance = try items[mention.next..].find_where(item => stops(mention, item))
-  at = mention.next + distance
+  at = mention.next + try items[mention.next..].find_where(item => stops(mention, item))
+
+  // A limit holds for every size of a run, however long that is.
+  distance =
+    items[mention.next..at].count(item => not item.is_in_run or mention.cue.sense == :plain)
   is_too_far = mention.cue.place == :just_before and distance > closeness
   if is_too_far or items[at].part == :count { none } else { at }
 }
@@ -76,7 +79,8 @@ fn stops(mention: Mention, item: Item) -> Bool {
   }
 }
 
-fn is_unbroken(between: [Item]) -> Bool {
+fn is_unbroken(items: [Item]) -> Bool {
+  between = items.filter(item => not item.is_in_run)
   between.size <= closeness
     and between.all(item => item.part != :pause and item.word() is not "and" | "with" | "but")
 }

@@ -50,19 +50,18 @@ pub fn is_bar(tokens: [Token], at: Int) -> Bool {
   }
 }
 
-// For each amount, whether it's a number that shares the unit of the next, as in "25 / 50 ft".
-pub fn find_sharers(tokens: [Token], amounts: [Amount]) -> List<Bool> {
-  var shares = List.filled(amounts.size, false)
+// The link after each amount, if it's a number that shares the next one's unit, as in "25 / 50 ft".
+pub fn find_sharing_links(tokens: [Token], amounts: [Amount]) -> List<Link?> {
+  var links: List<Link?> = List.filled(amounts.size, none)
   for at in reverse 1..amounts.size {
     (left, right) = (amounts[at - 1], amounts[at])
-    shares[at - 1] = left.suffix == :bare
-      and (right.suffix != :bare or shares[at])
-      and not left.is_code
-      and not is_count(tokens, left)
-      and link_between(tokens, left, right) is not none
+    has_unit_after = right.suffix != :bare or links[at] is not none
+    if left.suffix == :bare and has_unit_after and not left.is_code and not is_count(tokens, left) {
+      links[at - 1] = link_between(tokens, left, right)
+    }
   }
 
-  shares
+  links
 }
 
 // These may stand round the x of a size, as in `24" (W) x 18" deep`.

@@ -3,7 +3,7 @@
 // Metric amounts take part too, so a list is the same once some of it has been converted.
 import ./amounts { Amount, ends_in_abbreviation }
 import ./codes { is_extent_word }
-import ./links { find_sharers, is_bar, link_between }
+import ./links { find_sharing_links, is_bar, link_between }
 import ./sentences { Family, family_of }
 import ./spellings { Suffix, is_side_letter }
 import ./tokens { Token, is_shape_at, text_at }
@@ -60,7 +60,7 @@ pub fn find_lists(tokens: [Token], amounts: [Amount]) -> List<SizeList> {
 }
 
 fn find_entries(tokens: [Token], amounts: [Amount]) -> List<Entry> {
-  shares = find_sharers(tokens, amounts)
+  sharing = find_sharing_links(tokens, amounts)
   var entries = List<Entry>()
   for at, amount in amounts {
     family = amount.suffix.kind().map(kind => family_of(kind))
@@ -68,7 +68,7 @@ fn find_entries(tokens: [Token], amounts: [Amount]) -> List<Entry> {
     is_listed = link is some(:comma | :conjunction)
 
     // With no unit after it, "120 / 240" would pass for a fraction if it were one entry.
-    is_unshared = is_listed and is_bar(tokens, amount.first - 1) and not shares[at - 1]
+    is_unshared = is_listed and is_bar(tokens, amount.first - 1) and sharing[at - 1] is none
     if link is none or is_unshared or is_listed and amounts[at - 1].suffix != :bare {
       entries.push(Entry { first: amount.first, next: amount.next, family })
       continue

@@ -4,6 +4,7 @@
 // and after it's converted. That's why a second run judges what's left just as the first did.
 import ./amounts { Amount }
 import ./codes { is_extent_word }
+import ./links { find_sharing_links }
 import ./spellings { is_side_letter }
 import ./tokens { Token, is_shape_at, text_at }
 import ./units { Kind }
@@ -14,8 +15,9 @@ pub type Family = length | load | heat | other
 // A `count` is a number of things, as in "6 bottles".
 pub type Part = word(Text) | pause | colon | count | amount(Family)
 
-// `token` is the position of the item's first token.
-pub data Item { part: Part, token: Int }
+// `token` is the position of the item's first token. An amount's item stands where its unit does,
+// so what `is_in_run` comes before it, as the comma and the "or" of "8, 10 or 12 in" do.
+pub data Item { part: Part, token: Int, is_in_run: Bool = false }
 
 // `heading` has the words of a line above that introduces this one, such as "Maximum load:".
 pub data Sentence { items: List<Item> = [], heading: List<Item> = [] }
@@ -48,6 +50,7 @@ fn outline_of(items: [Item]) -> Text {
 }
 
 pub fn find_sentences(text: Str, tokens: [Token], amounts: [Amount]) -> List<Sentence> {
+  sharing = find_sharing_links(tokens, amounts)
   var sentences = List<Sentence>(), current = Sentence {}, at = 0, amounts_done = 0
   while at < tokens.size {
     if amounts.get(amounts_done) is some(amount) and amount.first == at {
@@ -64,7 +67,9 @@ pub fn find_sentences(text: Str, tokens: [Token], amounts: [Amount]) -> List<Sen
       if not current.items.is_empty() { sentences.push(current) }
       current = next
     } else if part_for_token(tokens, at) is some(part) {
-      current.items.push(Item { part, token: at })
+      is_in_run =
+        amounts_done > 0 and sharing[amounts_done - 1] is some(:comma | :conjunction | :to)
+      current.items.push(Item { part, token: at, is_in_run })
     }
 
     at += 1

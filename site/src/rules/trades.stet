@@ -151,6 +151,7 @@ pub fn surest(found: [Sighting]) -> Sighting? {
 fn words_after(after: [Item]) -> List<Item> {
   var words = List<Item>()
   for item in after {
+    if item.part == :pause and item.is_in_run { continue }
     if item.part is :pause | :colon or ends_noun_phrase(item.word()) { break }
     if item.part is :word(_) { words.push(item) }
   }
