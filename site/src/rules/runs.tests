@@ -1,5 +1,6 @@
 // Runs of sizes that have slashes or bars between them, and one unit at the end.
-import ./helpers { answered, metric }
+import ./helpers { answered, metric, one_of }
+import ./marks { Format }
 import ./rewriting { Rules, rewrite }
 import ./verdicts { Choice, Verdict }
 
@@ -98,4 +99,47 @@ test "the signs inside a run don't part an earlier trade size from its noun" {
   sign = each(" | ", " / ", ", ")
   expect ready(`3/8" 50 | 80 | 100 ft-lb wrench`.replace(" | ", sign), "Tools")
     == `3/8" 68 | 108 | 136 Nm wrench`.replace(" | ", sign)
+}
+
+const openings: List<Text> = [
+  "", "Max", "Maximum table width", "Weighs about", "Leave a space of", "Not for users over",
+  "Holds 50 lb min", "Weight:", "TV sizes:", "Mount", "It's 30 in wide", "Clearances:\n-",
+]
+
+// No two of these make a fraction.
+const sizes: List<Text> = ["5", "6", "7.5", "10", "12", "20", "36", "48", "250", "1,500"]
+
+const endings: List<Text> = [
+  " in", " in wide", " in of clearance", " in above it", `" TVs`, " ft", " lb", " lb max", " oz",
+  " oz mugs", "°F", " lb (9 kg)", " in, 12 oz",
+]
+
+const stand_ins: List<(Text, Text)> = [
+  (" / ", ", "), (" /", ", "), ("|", ", "), (" thru ", " through "), (" and/or ", " or "),
+]
+
+test "each sign is read just as the one that it stands for, whatever the sentence" (
+  opening: u8,
+  first: u8,
+  others: List<u8>,
+  ending: u8,
+  choice: u8,
+  is_count: Bool,
+  format: Format,
+) {
+  (sign, usual) = stand_ins[Int(choice) % stand_ins.size]
+  run = ([first].list() + others[..min(others.size, 6)]).map(it => one_of(sizes, it))
+  [ours, theirs] = [sign, usual].map(link => {
+    text = "{one_of(openings, opening)} {run.join(link)}{one_of(endings, ending)}"
+    rules = answered(text, "Furniture", [if is_count { :count } else { :no_count }])
+    (verdicts(text, "Furniture"), rewrite(text, "Furniture", Rules { ..rules, format }).text)
+  }) else panic("there are two signs")
+
+  expect ours.0 == theirs.0
+  expect ours.1.replace(sign, usual) == theirs.1
+}
+
+test "a sentence with a run in it gives its other amounts the keys that browsers hold" {
+  marks = rewrite("A 12 oz jar, 5 / 6 and/or 7 in tall", "Food", Rules {}).marks
+  expect marks[0].finding.key == "food / : a [12 oz] # jar and or # tall"
 }

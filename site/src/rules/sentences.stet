@@ -4,7 +4,7 @@
 // and after it's converted. That's why a second run judges what's left just as the first did.
 import ./amounts { Amount }
 import ./codes { is_extent_word }
-import ./links { find_sharing_links }
+import ./links { find_sharing_links, is_bar }
 import ./spellings { is_side_letter }
 import ./tokens { Token, is_shape_at, text_at }
 import ./units { Kind }
@@ -31,7 +31,7 @@ pub table family_of(kind: Kind) -> Family {
 
 pub fn Item.word(self) -> Str {
   match @part {
-    :word(word) => word
+    :word(word) => if word == "and or" { "or" } else { word }
     else => ""
   }
 }
@@ -62,14 +62,16 @@ pub fn find_sentences(text: Str, tokens: [Token], amounts: [Amount]) -> List<Sen
       continue
     }
 
-    if ends_sentence(text, tokens, at, current.items) {
+    if amounts_done > 0 and sharing[amounts_done - 1] is some(:comma | :conjunction | :to) {
+      if part_in_run(tokens, at) is some(part) {
+        current.items.push(Item { part, token: at, is_in_run: true })
+      }
+    } else if ends_sentence(text, tokens, at, current.items) {
       next = Sentence { heading: heading_after(current, tokens, at, sentences) }
       if not current.items.is_empty() { sentences.push(current) }
       current = next
     } else if part_for_token(tokens, at) is some(part) {
-      is_in_run =
-        amounts_done > 0 and sharing[amounts_done - 1] is some(:comma | :conjunction | :to)
-      current.items.push(Item { part, token: at, is_in_run })
+      current.items.push(Item { part, token: at })
     }
 
     at += 1
@@ -87,6 +89,16 @@ fn part_for_amount(tokens: [Token], amount: Amount) -> Part? {
     or is_side_letter(after)
     or is_extent_word(after)
   if is_shape_at(tokens, amount.next, :word) and not is_linking { :count } else { none }
+}
+
+// "And/or" is one item, as "or" is. It has both words, since browsers hold keys that have both.
+fn part_in_run(tokens: [Token], at: Int) -> Part? {
+  if is_bar(tokens, at) { return :pause }
+  match tokens[at].text {
+    "and" if text_at(tokens, at + 1) == "/" => :word("and or")
+    "or" if text_at(tokens, at - 2) == "and" => none
+    else => part_for_token(tokens, at)
+  }
 }
 
 fn part_for_token(tokens: [Token], at: Int) -> Part? {
