@@ -143,3 +143,27 @@ test "a sentence with a run in it gives its other amounts the keys that browsers
   marks = rewrite("A 12 oz jar, 5 / 6 and/or 7 in tall", "Food", Rules {}).marks
   expect marks[0].finding.key == "food / : a [12 oz] # jar and or # tall"
 }
+
+test "a temperature in a run keeps its sign" {
+  sign = each(" / ", " | ", "|")
+  (text, shown) = each(
+    ("Bags for 30 | 20 | -4°F", "Bags for −1 | −7 | −20 °C"),
+    ("From -4 | +140°F", "From −20 | +60 °C"),
+    ("From -4 | +14°F", "From −20 | −10 °C"),
+    ("From 0 | minus 4°F", "From −18 | −20 °C"),
+    ("From 68°F | -4°F", "From 20 °C | −20 °C"),
+  )
+  choices = [Choice.no_count]
+  expect ready(text.replace(" | ", sign), "Sports", choices: choices) == shown.replace(" | ", sign)
+}
+
+test "a fraction after a slash isn't torn apart" {
+  expect ready("Pack of 2 / 3/8 in wide", "Tools") == "Pack of 2 / 9.5 mm wide"
+  expect ready("Sizes 1 / 2 ½ / 3 in", "Tools") == "Sizes 2.54 / 6.4 / 7.6 cm"
+  expect ready("Sizes 1 / 2 1/2 in", "Tools", choices: [:no_count]) == "Sizes 2.54 / 6.4 cm"
+}
+
+test "sizes round a slash with no space before it are held together" {
+  text = each("Bake at 350°/400°F", "½/¾ in wide", "1½/2 in wide", "From -4/+140°F", "0/-20°F")
+  expect verdicts(text, "Kitchen") == [:held(:unreadable)]
+}
