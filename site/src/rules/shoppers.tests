@@ -230,6 +230,67 @@ test "a shopper can read every size of a run in its one unit, apart from a count
   }
 }
 
+// The numbers of a run, if it isn't held whole. This takes no first number for a count.
+fn read_run(text: Str, format: Format) -> List<(F64, Text)>? {
+  rules = Rules { ..answered(text, "Clothing", [:no_count]), format }
+  rewritten = rewrite(text, "Clothing", rules)
+  if rewritten.marks is [mark] and mark.verdict == :held(:unreadable) { return none }
+  read_all(rewritten.text.replace("|", " ").replace("/", " ").replace("+", ""), format)
+}
+
+const run_numbers: List<(Text, F64)> = [
+  ("1", 1.0), ("2", 2.0), ("3", 3.0), ("4", 4.0), (".5", 0.5), ("¾", 0.75), ("3/8", 0.375),
+  ("2 1/2", 2.5), ("4-1/4", 4.25), ("2½", 2.5), ("8 ½", 8.5), ("1,500", 1500.0),
+]
+
+test "however its numbers are written, a run is held whole or is safe in every size" (
+  chosen: List<(u8, u8)>,
+  last: u8,
+  format: Format,
+) {
+  var text = "Maximum ", values = List<F64>()
+  for (choice, sign) in chosen[..min(chosen.size, 3)] {
+    (written, value) = run_numbers[Int(choice) % run_numbers.size]
+
+    // After a digit, a tight slash would make a fraction.
+    text.add(
+      written + one_of([" / ", " /", "|", if written.ends_with("½") { "/" } else { " | " }], sign)
+    )
+    values.push(value)
+  }
+
+  (written, value) = run_numbers[Int(last) % run_numbers.size]
+  values.push(value)
+  found = read_run("{text}{written} lb", format) else {
+    expect text.has('/')
+    return
+  }
+
+  expect found.size == values.size
+  for at, pounds in values {
+    exact = pounds * 0.45359237
+    expect is_right(found[at].0, exact, :at_most, exact * allowed_error(format.precision))
+  }
+}
+
+test "each temperature of a run keeps its sign, unless a tight slash holds them all" (
+  tens: (u8, u8, u8),
+  has_plus: Bool,
+  side: Side,
+  format: Format,
+) {
+  sign = each(" / ", " /", " | ", "|", "/")
+  degrees = [tens.0, tens.1, tens.2].map(it => (Int(it % 20) - 6) * 10)
+  run = degrees.map(it => "{if has_plus and it > 0 { "+" } else { "" }}{it}").join(sign)
+  found = read_run("{opening_for(side)} {run}°F", format)
+  expect (found is none) == (sign == "/")
+  for at, (seen, _) in found else [] {
+    expect is_right(seen, (F64(degrees[at]) - 32.0) / 1.8, side, 1.0)
+  }
+
+  expect (found?.size else 3) == 3
+}
+
 test "a temperature keeps its sign, and is within a degree on its safe side" (
   count: u16,
   has_plus: Bool,
