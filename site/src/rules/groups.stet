@@ -268,7 +268,7 @@ fn read_temperature(edit member: Member, tokens: [Token], amounts: [Amount], at:
 
     quantity.ticks = -quantity.ticks
     member.span.start = tokens[amount.first - 1].span.start
-  } else if at == 0 and quantity.size() < 0 and has_plus(tokens, amount) {
+  } else if quantity.size() < 0 and has_plus(tokens, amount) {
     // The plus of "+10°F" can't stay in front of "−12 °C".
     member.span.start = tokens[amount.first - 1].span.start
   }
@@ -282,7 +282,8 @@ fn is_change(tokens: [Token], amount: Amount) -> Bool {
   before = text_at(tokens, amount.first - 1)
   earlier = text_at(tokens, amount.first - 2)
   before is "±" | "by" | "within"
-    or (before == "-" and earlier is "/" | "+")
+    or (before == "-" and earlier == "+")
+    or (before == "-" and earlier == "/" and text_at(tokens, amount.first - 3) == "+")
     or (before == "to" and text_at(tokens, amount.first - 3) == "by")
 }
 

@@ -4,7 +4,8 @@ import ./codes { is_extent_word }
 import ./spellings { is_side_letter }
 import ./tokens { Token, is_joined_at, is_shape_at, text_at }
 
-// `gap` is the space in "1 500 lb", which may or may not be inside one number.
+// `gap` is the space in "1 500 lb" or the slash in "1½/2 in", which may or may not be inside one
+// number.
 pub type Link = times | dash | to | comma | conjunction | tolerance | gap
 
 pub fn link_between(tokens: [Token], left: Amount, right: Amount) -> Link? {
@@ -12,7 +13,11 @@ pub fn link_between(tokens: [Token], left: Amount, right: Amount) -> Link? {
   if between.size > 8 { return none }
   if between.is_empty() {
     is_split = left.next == left.first + 1 and tokens[right.first].text.size == 3
-    return if is_split and left.number?.is_whole() == true { :gap } else { none }
+    return if is_split and left.number?.is_whole() == true or is_torn(left, right) {
+      :gap
+    } else {
+      none
+    }
   }
 
   words = words_between(tokens, left, right)
@@ -23,10 +28,19 @@ pub fn link_between(tokens: [Token], left: Amount, right: Amount) -> Link? {
     "to" | "- to" | "up to" | "through" | "to -" | "to +" => :to
     "and" if is_after_between(tokens, left) => :to
     "," | "- ," => :comma
+    ", -" | ", +" | ", minus" if is_bar(tokens, right.first - 2) and has_sign(tokens, right) =>
+      :comma
+    "/" | "/ -" | "/ +" if left.suffix == :bare => :gap
     "and" | "or" | "&" | ", and" | ", or" | "- and" | "- or" | "- , or" | "- , and" => :conjunction
     "±" | "+ / -" | "+ -" => :tolerance
     else => none
   }
+}
+
+// The last half of "3/8 / 2 1/2 in" may belong to the unreadable number before it.
+fn is_torn(left: Amount, right: Amount) -> Bool {
+  is_part = right.number is some(part) and not part.is_whole() and part.is_between(0, 1)
+  is_part and left.number is none and left.suffix == :bare and not left.is_code
 }
 
 // A bar is read as a comma, "thru" as "through", and "and/or" as "or".
@@ -50,6 +64,11 @@ pub fn is_bar(tokens: [Token], at: Int) -> Bool {
   }
 }
 
+// A dash with a space after it may be a bullet.
+fn has_sign(tokens: [Token], amount: Amount) -> Bool {
+  tokens[amount.first].is_joined or text_at(tokens, amount.first - 1) == "minus"
+}
+
 // The link after each amount, if it's a number that shares the next one's unit, as in "25 / 50 ft".
 pub fn find_sharing_links(tokens: [Token], amounts: [Amount]) -> List<Link?> {
   var links: List<Link?> = List.filled(amounts.size, none)
@@ -70,8 +89,8 @@ fn is_padding(word: Str) -> Bool {
 }
 
 fn is_after_between(tokens: [Token], amount: Amount) -> Bool {
-  has_sign = text_at(tokens, amount.first - 1) == "-"
-  text_at(tokens, amount.first - if has_sign { 2 } else { 1 }) == "between"
+  has_minus = text_at(tokens, amount.first - 1) == "-"
+  text_at(tokens, amount.first - if has_minus { 2 } else { 1 }) == "between"
 }
 
 // Whether the words before a number make it a count or a name, as in "set of 4" and "seats 6".

@@ -81,6 +81,7 @@ fn read_fraction(tokens: [Token], at: Int) -> (Number?, Int)? {
 
   // "1 / 2 in" may be half an inch, or two things.
   if not tokens[at + 1].is_joined {
+    if begins_longer_number(tokens, at + 2) { return none }
     _ = try fraction(try tokens[at].text.to_int(), try tokens[at + 2].text.to_int())
     return (none, at + 3)
   }
@@ -93,6 +94,15 @@ fn read_fraction(tokens: [Token], at: Int) -> (Number?, Int)? {
   }
 
   (none, next)
+}
+
+// The 2 of "2/3", "2 1/4" or "2 500" isn't the bottom of a fraction before it.
+fn begins_longer_number(tokens: [Token], at: Int) -> Bool {
+  if is_joined_at(tokens, at + 1) {
+    text_at(tokens, at + 1) == "/" and is_shape_at(tokens, at + 2, :number)
+  } else {
+    is_shape_at(tokens, at + 1, :number)
+  }
 }
 
 // Only a fraction that's on a ruler or a measuring cup counts, since 8/10 may mean "8 or 10".

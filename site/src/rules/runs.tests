@@ -161,9 +161,15 @@ test "a fraction after a slash isn't torn apart" {
   expect ready("Pack of 2 / 3/8 in wide", "Tools") == "Pack of 2 / 9.5 mm wide"
   expect ready("Sizes 1 / 2 ½ / 3 in", "Tools") == "Sizes 2.54 / 6.4 / 7.6 cm"
   expect ready("Sizes 1 / 2 1/2 in", "Tools", choices: [:no_count]) == "Sizes 2.54 / 6.4 cm"
+  expect verdicts(each("3/8 / 2 1/2 lb", "25/37 ½ ft"), "Tools") == [:held(:unreadable)]
 }
 
 test "sizes round a slash with no space before it are held together" {
   text = each("Bake at 350°/400°F", "½/¾ in wide", "1½/2 in wide", "From -4/+140°F", "0/-20°F")
   expect verdicts(text, "Kitchen") == [:held(:unreadable)]
+}
+
+test "\"and/or\" is one word between a cue and its amount" {
+  expect ready("Maximum table width 36 and/or 48 in", "Furniture")
+    == "Maximum table width 91 and/or 121 cm"
 }
