@@ -6,7 +6,7 @@ import ./departments { Department, department_of }
 import ./doubts
 import ./groups {
   Form, Group, Member, are_groups_in_order, borrow_units, find_groups, groups_are_apart,
-  is_gathered_from, stands_for,
+  is_gathered_from, is_loose_side, stands_for,
 }
 import ./limits { Hint, Limit, Reading, find_hints, read_limit }
 import ./lists { SizeList, find_lists }
@@ -176,6 +176,7 @@ pub fn find(text: Str, category: Str, protections: Protections) -> List<Finding>
   lists = find_lists(scan.tokens, scan.amounts)
   range_keys = split_off_limits(scan, lists, edit groups)
   listed = find_listed(scan, lists, groups)
+  loose = find_loose_sides(scan, groups, listed, protections)
   prove every group in groups { is_made_of(group.members, scan.amounts, scan.tokens) } by {
     prove every at, member in group.members { stands_for(member, group.amounts[at], scan.tokens) }
   }
@@ -183,7 +184,14 @@ pub fn find(text: Str, category: Str, protections: Protections) -> List<Finding>
   proof groups_are_apart(groups, scan.tokens)
   groups.map(group => {
     token = group.first_token()
-    finding_for(scan, group, listed.get(token), range_keys.get(token), protections)
+    finding_for(
+      scan,
+      group,
+      listed.get(token),
+      range_keys.get(token),
+      protections,
+      has_loose_side: loose.has(token),
+    )
   })
 }
 
@@ -213,6 +221,7 @@ fn finding_for(
   listed: Listed?,
   range_key: Text?,
   protections: Protections,
+  has_loose_side: Bool = false,
 ) -> Finding {
   claim is_locked_by(result, scan.shields)
   claim heeds_sighting(result, protections)
@@ -235,7 +244,7 @@ fn finding_for(
   is_trade_size = sighting is some(it) and it.is_sure and not protections.asked_trades.has(it.trade)
   facts = Facts {
     lock: lock_for(scan, group, is_trade_size),
-    is_readable: group.members.all(member => member.quantity is not none),
+    is_readable: not has_loose_side and group.members.all(member => member.quantity is not none),
     may_be_trade_size: sighting is not none,
     may_be_no_unit: doubts.may_be_no_unit(scan.tokens, scan.amounts, group, cued.limit),
     may_start_with_count: group.may_start_with_count,
@@ -322,6 +331,34 @@ fn split_off_limits(scan: Scan, lists: [SizeList], edit groups: List<Group>) -> 
   }
 
   keys
+}
+
+// The first token of each group that a number may belong to, if that's either a side or the start
+// of a run. After a size that's locked, as in `5/8" x 25 / 50 ft hose`, it's the start of a run.
+fn find_loose_sides(
+  scan: Scan,
+  groups: [Group],
+  listed: Map<Int, Listed>,
+  protections: Protections,
+) -> Set<Int> {
+  var loose = Set<Int>()
+  for at, group in groups {
+    (token, amounts) = (group.first_token(), group.amounts[..])
+    if (amounts.size - 1).any_below(
+      it => is_loose_side(scan.tokens, amounts[it], amounts[it + 1..])
+    ) {
+      _ = loose.add(token)
+    }
+
+    run = groups.get(at + 1) else continue
+    if not is_loose_side(scan.tokens, amounts[amounts.size - 1], run.amounts) { continue }
+    if finding_for(scan, group, listed.get(token), none, protections).facts.lock is none {
+      _ = loose.add(token)
+      _ = loose.add(run.first_token())
+    }
+  }
+
+  loose
 }
 
 // The trade of the list that a group is in, and that list's key if it has other groups.

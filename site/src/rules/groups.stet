@@ -2,7 +2,7 @@
 // a list. A number with no unit takes the one that follows it.
 import ./amounts { Amount, are_amounts_in_order, precedes }
 import ./figures { Quantity }
-import ./links { Link, is_bar, is_count, link_between }
+import ./links { Link, is_bar, is_count, is_stand_in, link_between }
 import ./spans { Span }
 import ./tokens { Token, are_tokens_in_order, is_joined_at, is_shape_at, text_at }
 import ./units { Unit, ticks_per_unit }
@@ -185,6 +185,14 @@ fn dangles(tokens: [Token], last: Amount, after: Amount) -> Bool {
     and not after.is_code
     and not is_counted
     and link_between(tokens, last, after) == :times
+}
+
+// Whether the first number of a run may instead be the last side of `length`, as the 36 of
+// `24" x 36 | 50 lb` may.
+pub fn is_loose_side(tokens: [Token], length: Amount, run: [Amount]) -> Bool {
+  if not dangles(tokens, length, run[0]) { return false }
+  bare = run.find_where(amount => amount.suffix != :bare) else return false
+  bare.any_below(at => is_stand_in(tokens, run[at], run[at + 1]))
 }
 
 fn group_of(tokens: [Token], amounts: [Amount]) -> Group {

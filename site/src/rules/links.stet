@@ -64,6 +64,12 @@ pub fn is_bar(tokens: [Token], at: Int) -> Bool {
   }
 }
 
+// Whether the link between two amounts has a bar, a slash or "thru" in it, and is no tolerance.
+pub fn is_stand_in(tokens: [Token], left: Amount, right: Amount) -> Bool {
+  tokens[left.next..right.first].any(token => token.text is "|" | "/" | "thru")
+    and link_between(tokens, left, right) != :tolerance
+}
+
 // A dash with a space after it may be a bullet.
 fn has_sign(tokens: [Token], amount: Amount) -> Bool {
   tokens[amount.first].is_joined or text_at(tokens, amount.first - 1) == "minus"

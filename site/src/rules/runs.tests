@@ -173,3 +173,15 @@ test "\"and/or\" is one word between a cue and its amount" {
   expect ready("Maximum table width 36 and/or 48 in", "Furniture")
     == "Maximum table width 91 and/or 121 cm"
 }
+
+test "a side that may have lost its unit is still held, and so is the run that it begins" {
+  text = each(`Rug 24" x 36 | 50 lb`, `Table 30" x 48 / 60 / 72"`, `Rug 24" x 6, 8 / 10 ft`)
+  expect metric(text, category: "Furniture") == text
+  expect verdicts(text, "Furniture").all(verdict => verdict == :held(:unreadable))
+}
+
+test "a run after a trade size, or after sides that have their unit, is converted" {
+  expect ready(`5/8" x 25 / 50 / 100 ft hose`, "Garden") == `5/8" x 7.6 / 15.2 / 30.5 m hose`
+  expect ready("24 x 36 / 30 x 40 in", "Furniture") == "61 x 91 / 76 x 102 cm"
+  expect ready(`24" x 36 in thru 48 in`, "Furniture") == "61 cm x 91 cm thru 122 cm"
+}
