@@ -33,7 +33,8 @@ pub data Finding {
   key: Text,
   // Whether a list of trade sizes is kept or converted is one answer, which is filed under this.
   list_key: Text?,
-  // Browsers may also hold answers under these, which cut a list short or take in a limit after it.
+  // Browsers may also hold answers under these, which cut a list or a run short, or take in a limit
+  // after a list.
   former_keys: List<Text>,
   // Whether its metric form would run into the text on either side, as in `2"x8'`.
   is_tight_before: Bool,
@@ -253,6 +254,8 @@ fn finding_for(
     may_be_load: group.unit?.kind == :weight and scan.department.bears_loads,
   }
 
+  part_keys = group.parts(scan.tokens)
+    .map(part => key_at(scan, context.sentence, part.first_token(), written(scan, part)))
   Finding {
     span,
     form: group.form,
@@ -262,7 +265,7 @@ fn finding_for(
     sighting,
     key: key_at(scan, context.sentence, group.first_token(), written(scan, group)),
     list_key: listed?.key,
-    former_keys: [listed?.former_key, range_key].filter_map(it => it),
+    former_keys: [listed?.former_key, range_key].filter_map(it => it) + part_keys,
     is_tight_before: is_tight_before(scan.tokens, group.first_token()),
     is_tight_after: is_tight_after(scan.tokens, group.next_token()),
   }

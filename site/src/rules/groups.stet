@@ -113,6 +113,25 @@ pub fn Group.split_at(self, tokens: [Token], token: Int) -> (Group, Group)? {
   (group_of(tokens, @amounts[..at]), group_of(tokens, @amounts[at..]))
 }
 
+// The parts of a run that have a unit of their own. A group that has no bar or the like has none.
+pub fn Group.parts(self, tokens: [Token]) -> List<Group> {
+  var parts = List<Group>(), first = 0
+  for next in 1..=@amounts.size {
+    if next < @amounts.size and not is_stand_in(tokens, @amounts[next - 1], @amounts[next]) {
+      continue
+    }
+
+    part = @amounts[first..next]
+    if part.size < @amounts.size and unit_from(part, 0) is not none {
+      parts.push(group_of(tokens, part))
+    }
+
+    first = next
+  }
+
+  parts
+}
+
 pub fn find_groups(tokens: [Token], amounts: [Amount]) -> List<Group> {
   proved require are_amounts_in_order(amounts)
   claim every group in result { is_gathered_from(group, amounts, tokens) }
