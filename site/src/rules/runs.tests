@@ -140,7 +140,8 @@ test "each sign is read just as the one that it stands for, whatever the sentenc
 }
 
 test "a sentence with a run in it gives its other amounts the keys that browsers hold" {
-  marks = rewrite("A 12 oz jar, 5 / 6 and/or 7 in tall", "Food", Rules {}).marks
+  run = each("5 / 6 and/or 7", "5 and 6 or 7")
+  marks = rewrite("A 12 oz jar, {run} in tall", "Food", Rules {}).marks
   expect marks[0].finding.key == "food / : a [12 oz] # jar and or # tall"
 }
 

@@ -96,7 +96,7 @@ fn part_in_run(tokens: [Token], at: Int) -> Part? {
   if is_bar(tokens, at) { return :pause }
   match tokens[at].text {
     "and" if text_at(tokens, at + 1) == "/" => :word("and or")
-    "or" if text_at(tokens, at - 2) == "and" => none
+    "or" if text_at(tokens, at - 1) == "/" and text_at(tokens, at - 2) == "and" => none
     else => part_for_token(tokens, at)
   }
 }
