@@ -79,10 +79,12 @@ fn stops(mention: Mention, item: Item) -> Bool {
   }
 }
 
-fn is_unbroken(items: [Item]) -> Bool {
-  between = items.filter(item => not item.is_in_run)
-  between.size <= closeness
-    and between.all(item => item.part != :pause and item.word() is not "and" | "with" | "but")
+fn is_unbroken(between: [Item]) -> Bool {
+  between.count(item => not item.is_in_run) <= closeness and not between.any(is_break)
+}
+
+fn is_break(item: Item) -> Bool {
+  not item.is_in_run and (item.part == :pause or item.word() is "and" | "with" | "but")
 }
 
 fn hint_for(mention: Mention, items: [Item], owner: Int, is_negated: Bool) -> Hint {

@@ -95,10 +95,11 @@ test "the signs inside a run don't part it from the word that makes it a limit" 
   expect verdicts(warning, "Clothing") == [:held(:limit)]
 }
 
-test "the signs inside a run don't part an earlier trade size from its noun" {
-  sign = each(" | ", " / ", ", ")
-  expect ready(`3/8" 50 | 80 | 100 ft-lb wrench`.replace(" | ", sign), "Tools")
-    == `3/8" 68 | 108 | 136 Nm wrench`.replace(" | ", sign)
+test "a run's slashes don't end the phrase of an earlier size, where commas and bars do" {
+  expect ready(`3/8" 50 / 80 / 100 ft-lb wrench`, "Tools") == `3/8" 68 / 108 / 136 Nm wrench`
+  run = each("24, 27, 32", "24 | 27 | 32")
+  expect ready("The 47\" top supports {run}\" monitors", "Office")
+    == "The 120 cm top supports {run}\" monitors"
 }
 
 const openings: List<Text> = [

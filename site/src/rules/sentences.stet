@@ -17,7 +17,7 @@ pub type Part = word(Text) | pause | colon | count | amount(Family)
 
 // `token` is the position of the item's first token. An amount's item stands where its unit does,
 // so what `is_in_run` comes before it, as the comma and the "or" of "8, 10 or 12 in" do.
-pub data Item { part: Part, token: Int, is_in_run: Bool = false }
+pub data Item { part: Part, token: Int, is_in_run: Bool = false, is_slash: Bool = false }
 
 // `heading` has the words of a line above that introduces this one, such as "Maximum load:".
 pub data Sentence { items: List<Item> = [], heading: List<Item> = [] }
@@ -64,7 +64,12 @@ pub fn find_sentences(text: Str, tokens: [Token], amounts: [Amount]) -> List<Sen
 
     if amounts_done > 0 and sharing[amounts_done - 1] is some(:comma | :conjunction | :to) {
       if part_in_run(tokens, at) is some(part) {
-        current.items.push(Item { part, token: at, is_in_run: true })
+        current.items.push(Item {
+          part,
+          token: at,
+          is_in_run: true,
+          is_slash: tokens[at].text == "/",
+        })
       }
     } else if ends_sentence(text, tokens, at, current.items) {
       next = Sentence { heading: heading_after(current, tokens, at, sentences) }

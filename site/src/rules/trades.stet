@@ -151,7 +151,8 @@ pub fn surest(found: [Sighting]) -> Sighting? {
 fn words_after(after: [Item]) -> List<Item> {
   var words = List<Item>()
   for item in after {
-    if item.part == :pause and item.is_in_run { continue }
+    // The slashes of `3/8" 50 / 80 ft-lb wrench` mustn't cost the 3/8" its noun.
+    if item.is_slash { continue }
     if item.part is :pause | :colon or ends_noun_phrase(item.word()) { break }
     if item.part is :word(_) { words.push(item) }
   }
