@@ -210,3 +210,8 @@ test "an answer for a run reaches no other run, and one about ounces comes from 
   lone = answered("Tumblers 20 oz", "Kitchen", [:fluid])
   expect metric(text, category: "Kitchen", rules: lone) == text
 }
+
+test "a count or a model number doesn't hide the first size of a run as the bottom of a fraction" {
+  expect verdicts("Set of 3 / 4 / 6 / 8 / 10 in", "Furniture") == [:held(:unreadable)]
+  expect ready("Model 3 / 4 / 6 / 10 in", "Furniture") == "Model 3 / 10.2 / 15.2 / 25.4 cm"
+}
