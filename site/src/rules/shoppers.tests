@@ -273,6 +273,25 @@ test "however its numbers are written, a run is held whole or is safe in every s
   }
 }
 
+test "after a count, a price or a model number, a run is held whole or is right in every size" (
+  first: u8,
+  second: u8,
+  format: Format,
+) {
+  (opening, sign) = (each("Set of ", "Seats ", "$", "Model "), each(" / ", " | "))
+  (count, size) = (first % 8 + 1, second % 8 + 1)
+  found = read_run("{opening}{count}{sign}{size}{sign}10{sign}20 ft", format) else {
+    expect sign == " / " and count < size
+    return
+  }
+
+  for at, feet in [F64(size), 10.0, 20.0] {
+    exact = feet * 0.3048
+    seen = found[found.size - 3 + at].0
+    expect is_right(seen, exact, :either, exact * allowed_error(format.precision))
+  }
+}
+
 test "each temperature of a run keeps its sign, unless a tight slash holds them all" (
   tens: (u8, u8, u8),
   has_plus: Bool,
