@@ -4,7 +4,7 @@ import ./codes { Shield }
 import ./numbers { Number, read_number, value_of }
 import ./spans { Span }
 import ./spellings { Spelled, Suffix, is_side_letter, read_unit }
-import ./tokens { Token, has_no_number, is_joined_at, is_shape_at, text_at }
+import ./tokens { Token, has_no_number, is_bar, is_joined_at, is_shape_at, text_at }
 import ./units { Unit, ticks_per_unit }
 
 // An amount takes up the tokens from `first` to just before `next`.
@@ -29,6 +29,11 @@ pub fn Amount.span(self, tokens: [Token]) -> Span {
 
 pub fn Amount.unit(self) -> Unit? {
   if @suffix is :imperial(unit) { unit } else { none }
+}
+
+// Whether this is a possible fraction whose bottom may begin a run, as the 4 of "3 / 4 / 6 in" may.
+pub fn Amount.may_hide_size(self, tokens: [Token]) -> Bool {
+  @suffix == :bare and @next == @first + 3 and is_bar(tokens, @first + 1) and is_bar(tokens, @next)
 }
 
 // Whether an amount's value accounts for every digit in it, either as one number or as feet and
@@ -103,7 +108,7 @@ fn read_code(text: Str, tokens: [Token], first: Int, code: Shield) -> Amount {
   while at < tokens.size and code.span.overlaps(tokens[at].span) {
     amount = read_amount(text, tokens, at)
     is_code = is_code or amount?.suffix is some(:imperial(_))
-    at = amount?.next else (at + 1)
+    at = if amount is some(it) and not it.may_hide_size(tokens) { it.next } else { at + 1 }
   }
 
   Amount { first, next: at, number: none, is_code }

@@ -2,9 +2,9 @@
 // a list. A number with no unit takes the one that follows it.
 import ./amounts { Amount, are_amounts_in_order, precedes }
 import ./figures { Quantity }
-import ./links { Link, is_bar, is_count, is_stand_in, link_between }
+import ./links { Link, is_count, is_stand_in, link_between }
 import ./spans { Span }
-import ./tokens { Token, are_tokens_in_order, is_joined_at, is_shape_at, text_at }
+import ./tokens { Token, are_tokens_in_order, is_bar, is_joined_at, is_shape_at, text_at }
 import ./units { Unit, ticks_per_unit }
 
 pub type Form = single | range | dimensions | list

@@ -2,7 +2,7 @@
 import ./amounts { Amount }
 import ./codes { is_extent_word }
 import ./spellings { is_side_letter }
-import ./tokens { Token, is_joined_at, is_shape_at, text_at }
+import ./tokens { Token, is_bar, is_shape_at, text_at }
 
 // `gap` is the space in "1 500 lb" or the slash in "1½/2 in", which may or may not be inside one
 // number.
@@ -55,15 +55,6 @@ fn words_between(tokens: [Token], left: Amount, right: Amount) -> Text {
   words.join(" ").replace("and / or", "or")
 }
 
-// A slash with a space before it counts as a bar, unless it's part of "+ / -" or "and / or".
-pub fn is_bar(tokens: [Token], at: Int) -> Bool {
-  match text_at(tokens, at) {
-    "|" => true
-    "/" => not is_joined_at(tokens, at) and text_at(tokens, at - 1) is not "+" | "and"
-    else => false
-  }
-}
-
 // Whether the link between two amounts has a bar, a slash or "thru" in it, and is no tolerance.
 pub fn is_stand_in(tokens: [Token], left: Amount, right: Amount) -> Bool {
   tokens[left.next..right.first].any(token => token.text is "|" | "/" | "thru")
@@ -101,6 +92,8 @@ fn is_after_between(tokens: [Token], amount: Amount) -> Bool {
 
 // Whether the words before a number make it a count or a name, as in "set of 4" and "seats 6".
 pub fn is_count(tokens: [Token], amount: Amount) -> Bool {
+  if amount.may_hide_size(tokens) { return false }
+
   // Both numbers of "seats 4-6" are counts.
   ends_range = text_at(tokens, amount.first - 1) is "-" | "to"
     and is_shape_at(tokens, amount.first - 2, :number)

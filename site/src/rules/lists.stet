@@ -3,10 +3,10 @@
 // Metric amounts take part too, so a list is the same once some of it has been converted.
 import ./amounts { Amount, ends_in_abbreviation }
 import ./codes { is_extent_word }
-import ./links { find_sharing_links, is_bar, link_between }
+import ./links { find_sharing_links, link_between }
 import ./sentences { Family, family_of }
 import ./spellings { Suffix, is_side_letter }
-import ./tokens { Token, is_shape_at, text_at }
+import ./tokens { Token, is_bar, is_shape_at, text_at }
 import ./trades { ends_noun_phrase, is_trade_noun }
 
 // A size, a range or a set of dimensions, in the tokens from `first` to just before `next`. It

@@ -4,9 +4,9 @@
 // and after it's converted. That's why a second run judges what's left just as the first did.
 import ./amounts { Amount }
 import ./codes { is_extent_word }
-import ./links { find_sharing_links, is_bar }
+import ./links { find_sharing_links }
 import ./spellings { is_side_letter }
-import ./tokens { Token, is_shape_at, text_at }
+import ./tokens { Token, is_bar, is_shape_at, text_at }
 import ./units { Kind }
 
 // Ounces may turn out to be a weight or a volume, so those are in one family.

@@ -90,6 +90,15 @@ pub fn is_joined_at(tokens: [Token], at: Int) -> Bool {
   0 <= at < tokens.size and tokens[at].is_joined
 }
 
+// A slash with a space before it counts as a bar, unless it's part of "+ / -" or "and / or".
+pub fn is_bar(tokens: [Token], at: Int) -> Bool {
+  match text_at(tokens, at) {
+    "|" => true
+    "/" => not is_joined_at(tokens, at) and text_at(tokens, at - 1) is not "+" | "and"
+    else => false
+  }
+}
+
 // The shape of the token that starts here, and where it ends.
 fn scan(text: Str, at: Int, first: Char, follows_word: Bool) -> (Shape, Int) {
   claim if result.0 == :number and 0 <= at < text.size and char_at(text, at) == first {
