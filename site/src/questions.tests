@@ -200,3 +200,39 @@ test "an amount that's too small to write is asked about, and a rounder precisio
   tab.click("Round")
   expect tab.is_visible("Nothing is waiting")
 }
+
+test "a run of sizes is one mark and one question, and its result survives being pasted back" {
+  tab = open_tab("/")
+  paste_rows(tab, [
+    "Furniture | Requires 30 / 36 / 42 in of clearance",
+    "Sports | Dumbbells 5 | 10 | 15 lb",
+    "Furniture | Capacity 250 / 300 lb",
+    "Furniture | Shelves: 4 / 48 in wide",
+    "Kitchen | Tumblers 12 / 16 / 20 oz",
+  ])
+  expect read(tab, "aside .verdict, aside h2")
+    == ["Minimum", "30 / 36 / 42 in → 76.2 / 92 / 107 cm"]
+
+  open_section(tab, 2)
+  expect read(tab, ".case h2") == [
+    "Is the first number a count?",
+    "Is the first number a count?",
+    "Ounces of weight or of volume?",
+  ]
+  answer(tab, 1, "No, a size")
+  answer(tab, 2, "Yes, a count")
+  answer(tab, 3, "Volume")
+  results = read(tab, ".case .sentence")
+  expect results
+    == ["Capacity 113 / 136 kg", "Shelves: 4 / 122 cm wide", "Tumblers 355 / 470 / 590 ml"]
+
+  paste_rows(tab, results.map(result => "Furniture | {result}"))
+  open_section(tab, 1)
+  expect read(tab, ".listings .shown") == [
+    "76.2 / 92 / 107 cm",
+    "2.26 | 4.5 | 6.8 kg",
+    "113 / 136 kg",
+    "4 / 122 cm",
+    "355 / 470 / 590 ml",
+  ]
+}

@@ -215,3 +215,10 @@ test "a count or a model number doesn't hide the first size of a run as the bott
   expect verdicts("Set of 3 / 4 / 6 / 8 / 10 in", "Furniture") == [:held(:unreadable)]
   expect ready("Model 3 / 4 / 6 / 10 in", "Furniture") == "Model 3 / 10.2 / 15.2 / 25.4 cm"
 }
+
+// README.md lists these.
+test "other signs still leave a run half converted" {
+  opening = each("5; 10; ", "5 • 10 • ", "5 + 10 + ", "5 10 ", "5 / 10 /\n", "5W / 10W / ")
+  expect ready("{opening}15 lb", "Sports") == "{opening}6.8 kg"
+  expect ready("20, -4°F or 20 thru -4°F", "Sports") == "20, −20 °C or 20 thru −20 °C"
+}
