@@ -183,6 +183,7 @@ pub fn find(text: Str, category: Str, protections: Protections) -> List<Finding>
   }
 
   proof groups_are_apart(groups, scan.tokens)
+  prove scan.shields == shields_in(text, protections)
   groups.map(group => {
     token = group.first_token()
     finding_for(
