@@ -16,7 +16,8 @@ pub type Family = length | load | heat | other
 pub type Part = word(Text) | pause | colon | count | amount(Family)
 
 // `token` is the position of the item's first token. An amount's item stands where its unit does,
-// so what `is_in_run` comes before it, as the comma and the "or" of "8, 10 or 12 in" do.
+// so what `is_in_run` comes before it, as the comma and the "or" of "8, 10 or 12 in" do. A
+// slash there is a pause too.
 pub data Item { part: Part, token: Int, is_in_run: Bool = false, is_slash: Bool = false }
 
 // `heading` has the words of a line above that introduces this one, such as "Maximum load:".
