@@ -1,6 +1,6 @@
 import ./marks { Format }
 import ./rewriting { Rules, rewrite }
-import ./verdicts { Choice }
+import ./verdicts { Choice, Verdict }
 
 // The tests write the space before a unit as a plain one.
 pub fn metric(text: Str, category: Str = "", rules: Rules = Rules {}) -> Text {
@@ -12,6 +12,21 @@ pub fn answered(text: Str, category: Str, choices: [Choice]) -> Rules {
   finding = rewrite(text, category, Rules {}).marks[0].finding
   for choice in choices { rules = rules.after(finding.key_for(choice), choice) }
   rules
+}
+
+pub fn verdicts_of(text: Str, category: Str) -> List<Verdict> {
+  rewrite(text, category, Rules {}).marks.map(mark => mark.verdict)
+}
+
+// The result of a description that needs no more answers than these, and survives being pasted
+// back.
+pub fn ready(text: Str, category: Str, choices: [Choice] = []) -> Text {
+  rules = answered(text, category, choices)
+  once = rewrite(text, category, rules)
+  twice = rewrite(once.text, category, rules)
+  expect twice.text == once.text
+  expect (once.marks + twice.marks).all(mark => mark.verdict is not :held(_))
+  once.text.replace("\u{a0}", " ")
 }
 
 pub fn one_of(texts: [Text], choice: u8) -> Str { texts[Int(choice) % texts.size] }

@@ -1,23 +1,8 @@
 // Runs of sizes that have slashes or bars between them, and one unit at the end.
-import ./helpers { answered, metric, one_of }
+import ./helpers { answered, metric, one_of, ready, verdicts_of }
 import ./marks { Format }
 import ./rewriting { Rules, rewrite }
-import ./verdicts { Choice, Verdict }
-
-fn verdicts(text: Str, category: Str) -> List<Verdict> {
-  rewrite(text, category, Rules {}).marks.map(mark => mark.verdict)
-}
-
-// The result of a description that needs no more answers than these, and survives being pasted
-// back.
-fn ready(text: Str, category: Str, choices: [Choice] = []) -> Text {
-  rules = answered(text, category, choices)
-  once = rewrite(text, category, rules)
-  twice = rewrite(once.text, category, rules)
-  expect twice.text == once.text
-  expect (once.marks + twice.marks).all(mark => mark.verdict is not :held(_))
-  once.text.replace("\u{a0}", " ")
-}
+import ./verdicts { Choice }
 
 test "a run is converted as a whole, and keeps the seller's signs and spaces" {
   expect ready("Hose in 25 / 50 / 100 ft", "Garden") == "Hose in 7.6 / 15.2 / 30.5 m"
@@ -29,14 +14,14 @@ test "a run is converted as a whole, and keeps the seller's signs and spaces" {
 test "each limit in a run rounds to its safe side" {
   clearance = "Requires 30 / 36 / 42 in of clearance"
   expect ready(clearance, "Furniture") == "Requires 76.2 / 92 / 107 cm of clearance"
-  expect verdicts(clearance, "Furniture") is [:convert(plan)] and plan.role == :minimum
+  expect verdicts_of(clearance, "Furniture") is [:convert(plan)] and plan.role == :minimum
   expect ready("Dumbbells 5 | 10 | 15 lb", "Sports") == "Dumbbells 2.26 | 4.5 | 6.8 kg"
 }
 
 test "the first of two numbers may be a count" {
   (capacity, shelves) = ("Capacity 250 / 300 lb", "Shelves: 4 / 48 in wide")
   text = each(capacity, shelves)
-  expect verdicts(text, "Furniture") == [:held(:count)]
+  expect verdicts_of(text, "Furniture") == [:held(:count)]
   expect metric(text, category: "Furniture") == text
   expect ready(capacity, "Furniture", choices: [:no_count]) == "Capacity 113 / 136 kg"
   expect ready(shelves, "Furniture", choices: [:count]) == "Shelves: 4 / 122 cm wide"
@@ -44,7 +29,7 @@ test "the first of two numbers may be a count" {
 
 test "one answer about ounces covers a run" {
   text = "Tumblers 12 / 16 / 20 oz"
-  expect verdicts(text, "Kitchen") == [:held(:ounces)]
+  expect verdicts_of(text, "Kitchen") == [:held(:ounces)]
   expect ready(text, "Kitchen", choices: [:fluid]) == "Tumblers 355 / 470 / 590 ml"
 }
 
@@ -61,15 +46,15 @@ test "a number that the words make a count, a name or a price is in no run" {
 }
 
 test "what may be a fraction is still held, and twins and trade sizes still stay" {
-  expect verdicts("1 / 2 in long", "Tools") == [:held(:unreadable)]
-  expect verdicts("Hose in 25/50/100 ft", "Garden") == [:held(:unreadable)]
+  expect verdicts_of("1 / 2 in long", "Tools") == [:held(:unreadable)]
+  expect verdicts_of("Hose in 25/50/100 ft", "Garden") == [:held(:unreadable)]
   expect ready("100 kg / 220 lb max", "Furniture") == "100 kg / 220 lb max"
   expect ready(`Fits 43 / 50 / 55" TVs`, "Electronics") == `Fits 43 / 50 / 55" TVs`
 }
 
 test "a run is held whole if two of its numbers may be a fraction" {
   text = each("Max load 1 / 2 / 1 lb", "Weights 5 / 8 / 10 lb", "4 / 5 / 8 in long")
-  expect verdicts(text, "Sports") == [:held(:unreadable)]
+  expect verdicts_of(text, "Sports") == [:held(:unreadable)]
 }
 
 test "bars part a list of trade sizes as commas do" {
@@ -92,7 +77,7 @@ test "the signs inside a run don't part it from the word that makes it a limit" 
   expect ready("Holds 50 lb min 24 | 36 | 48 in".replace(" | ", sign), "Furniture")
     == "Holds 22.6 kg min 61 | 92 | 122 cm".replace(" | ", sign)
   warning = "Not for users over 100 | 150 | 200 | 220 | 250 lb".replace(" | ", sign)
-  expect verdicts(warning, "Clothing") == [:held(:limit)]
+  expect verdicts_of(warning, "Clothing") == [:held(:limit)]
 }
 
 test "a run's slashes don't end the phrase of an earlier size, where commas and bars do" {
@@ -133,7 +118,7 @@ test "each sign is read just as the one that it stands for, whatever the sentenc
   [ours, theirs] = [sign, usual].map(link => {
     text = "{one_of(openings, opening)} {run.join(link)}{one_of(endings, ending)}"
     rules = answered(text, "Furniture", [if is_count { :count } else { :no_count }])
-    (verdicts(text, "Furniture"), rewrite(text, "Furniture", Rules { ..rules, format }).text)
+    (verdicts_of(text, "Furniture"), rewrite(text, "Furniture", Rules { ..rules, format }).text)
   }) else panic("there are two signs")
 
   expect ours.0 == theirs.0
@@ -163,12 +148,12 @@ test "a fraction after a slash isn't torn apart" {
   expect ready("Pack of 2 / 3/8 in wide", "Tools") == "Pack of 2 / 9.5 mm wide"
   expect ready("Sizes 1 / 2 ½ / 3 in", "Tools") == "Sizes 2.54 / 6.4 / 7.6 cm"
   expect ready("Sizes 1 / 2 1/2 in", "Tools", choices: [:no_count]) == "Sizes 2.54 / 6.4 cm"
-  expect verdicts(each("3/8 / 2 1/2 lb", "25/37 ½ ft"), "Tools") == [:held(:unreadable)]
+  expect verdicts_of(each("3/8 / 2 1/2 lb", "25/37 ½ ft"), "Tools") == [:held(:unreadable)]
 }
 
 test "sizes round a slash with no space before it are held together" {
   text = each("Bake at 350°/400°F", "½/¾ in wide", "1½/2 in wide", "From -4/+140°F", "0/-20°F")
-  expect verdicts(text, "Kitchen") == [:held(:unreadable)]
+  expect verdicts_of(text, "Kitchen") == [:held(:unreadable)]
 }
 
 test "\"and/or\" is one word between a cue and its amount" {
@@ -179,7 +164,7 @@ test "\"and/or\" is one word between a cue and its amount" {
 test "a side that may have lost its unit is still held, and so is the run that it begins" {
   text = each(`Rug 24" x 36 | 50 lb`, `Table 30" x 48 / 60 / 72"`, `Rug 24" x 6, 8 / 10 ft`)
   expect metric(text, category: "Furniture") == text
-  expect verdicts(text, "Furniture").all(verdict => verdict == :held(:unreadable))
+  expect verdicts_of(text, "Furniture").all(verdict => verdict == :held(:unreadable))
 }
 
 test "a run after a trade size, or after sides that have their unit, is converted" {
@@ -212,7 +197,7 @@ test "an answer for a run reaches no other run, and one about ounces comes from 
 }
 
 test "a count or a model number doesn't hide the first size of a run as the bottom of a fraction" {
-  expect verdicts("Set of 3 / 4 / 6 / 8 / 10 in", "Furniture") == [:held(:unreadable)]
+  expect verdicts_of("Set of 3 / 4 / 6 / 8 / 10 in", "Furniture") == [:held(:unreadable)]
   expect ready("Model 3 / 4 / 6 / 10 in", "Furniture") == "Model 3 / 10.2 / 15.2 / 25.4 cm"
 }
 
