@@ -1,5 +1,5 @@
 // Versions and lists of models that stand just before a size, as in "HDMI 2.1, 6 ft".
-import ./helpers { metric, ready, verdicts_of }
+import ./helpers { metric, one_of, ready, verdicts_of }
 
 fn asks(text: Str, category: Str) -> Bool {
   verdicts_of(text, category) == [:held(:count)] and metric(text, category: category) == text
@@ -43,4 +43,75 @@ test "a plain list, a lone size, a range and a known count need no question" {
     ("Furniture", "Seats 4 / 250 lb max per seat", "Seats 4 / 113 kg max per seat"),
   )
   expect ready(text, category) == shown
+}
+
+const naming_words: List<Text> = [
+  "HDMI", "USB", "USB-C", "DisplayPort", "Thunderbolt", "Bluetooth", "Wi-Fi", "Cat", "iPhone", "pH",
+  "zone", "zones",
+]
+
+const other_words: List<Text> = ["Lengths", "Air Zoom", "Vitamin C", "Hi-Fi", "USB cable", "Bobcat"]
+
+// No two of these make a fraction with a spaced slash between them.
+const numerals: List<(Text, F64)> = [
+  ("2.0", 2.0), ("2.1", 2.1), ("3.5", 3.5), ("6.0", 6.0), ("6", 6.0), ("10", 10.0), ("13", 13.0),
+  ("14", 14.0), ("1,500", 1500.0), ("2019", 2019.0), ("3/8", 0.375), ("2½", 2.5),
+]
+
+// What comes before a number. A `sign` and a `word` part two entries of a list, and the others
+// make one entry of two numbers.
+table Joint | text: Str | sign: Str | word: Str {
+  comma     | ", "      | ","       | ""
+  bar       | " | "     | "|"       | ""
+  slash     | " / "     | "/"       | ""
+  last_and  | " and "   | ""        | "and"
+  last_or   | " or "    | ""        | "or"
+  comma_and | ", and "  | ","       | "and"
+  to        | " to "    | ""        | ""
+  times     | " x "     | ""        | ""
+}
+
+fn Joint.parts_entries(self) -> Bool { @sign != "" or @word != "" }
+
+// The ticket's rule for lists, as it's worded there.
+fn is_vouched_for(first: Str, values: [F64], joints: [Joint]) -> Bool {
+  signs = Set.of(joints.map(it => Text(it.sign)).filter(sign => sign != ""))
+  if signs.size == 0 or first is "3/8" | "2½" { return true }
+
+  entries = joints.map(it => Text(if it.parts_entries() { ";" } else { "+" })).join("")
+  if entries.split(';').list().all(entry => entry != "") { return true }
+
+  values.size >= 3
+    and (values.size - 1).all_below(at => values[at] < values[at + 1])
+    and signs.size == 1
+    and joints.all(it => it.parts_entries())
+    and joints[..joints.size - 1].all(it => it.word == "")
+}
+
+test "no number that may be a name is converted unasked, and a plain list needs no question" (
+  word: u8,
+  is_naming: Bool,
+  first: u8,
+  second: (Joint, u8),
+  others: List<(Joint, u8)>,
+  is_tidy: Bool,
+) {
+  steps = [second].list() + others[..min(others.size, 3)]
+  joints = steps.map(it => if is_tidy { second.0 } else { it.0 })
+  var chosen = ([first].list() + steps.map(it => it.1)).map(it => Int(it) % numerals.size)
+  if is_tidy { chosen.sort() }
+
+  label = one_of(if is_naming { naming_words } else { other_words }, word)
+  var text = "{each(Text(label), label.upper_ascii())}{each(" ", ": ")}{numerals[chosen[0]].0}"
+  for at, joint in joints { text.add("{joint.text}{numerals[chosen[at + 1]].0}") }
+  text.add(" ft")
+
+  opening = numerals[chosen[0]].0
+  is_named = is_naming and joints.any(it => it != :times)
+  if is_named or not is_vouched_for(opening, chosen.map(at => numerals[at].1), joints) {
+    expect asks(text, "Decor")
+  } else if opening.to_int() is none and opening != "1,500" {
+    // A whole number may still be asked about as a count.
+    expect verdicts_of(text, "Decor") is [:convert(_)]
+  }
 }
