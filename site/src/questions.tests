@@ -18,7 +18,7 @@ test "each held amount is asked about, and each choice shows its sentence" {
   tab = open_questions()
   expect read(tab, ".case h2") == [
     "Ounces of weight or of volume?",
-    "Is the first number a count?",
+    "Is the first number a count or a name?",
     "Which kind of limit?",
     "Ounces of weight or of volume?",
   ]
@@ -38,7 +38,7 @@ test "an answered question stays in its place, and can be asked again" {
 
 test "one answer can lead to another question, which a double click doesn't answer" {
   tab = open_questions()
-  tab.double_click(css(".label", text: "Yes, a count"))
+  tab.double_click(css(".label", text: "Yes, a count or a name"))
   expect read(tab, ".case h2")[1] == "Ounces of weight or of volume?"
   answer(tab, 2, "Volume")
   expect read(tab, ".case .sentence .shown")[1] == "6-325 ml"
@@ -215,12 +215,12 @@ test "a run of sizes is one mark and one question, and its result survives being
 
   open_section(tab, 2)
   expect read(tab, ".case h2") == [
-    "Is the first number a count?",
-    "Is the first number a count?",
+    "Is the first number a count or a name?",
+    "Is the first number a count or a name?",
     "Ounces of weight or of volume?",
   ]
   answer(tab, 1, "No, a size")
-  answer(tab, 2, "Yes, a count")
+  answer(tab, 2, "Yes, a count or a name")
   answer(tab, 3, "Volume")
   results = read(tab, ".case .sentence")
   expect results

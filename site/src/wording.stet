@@ -37,7 +37,7 @@ pub table question_title(question: Question) -> Str {
   :unreadable => "No clear number"
   :trade_size => "Trade size or measurement?"
   :no_unit    => "Is this a measurement?"
-  :count      => "Is the first number a count?"
+  :count      => "Is the first number a count or a name?"
   :ounces     => "Ounces of weight or of volume?"
   :limit      => "Which kind of limit?"
   :too_small  => "Too small to write"
@@ -85,7 +85,7 @@ fn question_reason(question: Question, cues: Str, noun: Str) -> Text {
       "The number is missing, or could be read in two ways. Edit the description, or keep it."
     :trade_size => "Beside “{noun}”, this may be a size that shoppers know by name."
     :no_unit => "What follows the number may be a unit, or just a word or a mark."
-    :count => "It may say how many there are, and not how large."
+    :count => "It may say how many there are, or name a version or a model, and not say how large."
     :ounces => "Neither the words nor the category say which."
     :limit => "The seller says {cues}, so it isn't clear which way is safe to round."
     :too_small =>
@@ -97,7 +97,7 @@ fn question_reason(question: Question, cues: Str, noun: Str) -> Text {
 pub table choice_label(choice: Choice) -> Str {
   :keep        => "Keep as written"
   :measurement => "A measurement"
-  :count       => "Yes, a count"
+  :count       => "Yes, a count or a name"
   :no_count    => "No, a size"
   :weight      => "Weight"
   :fluid       => "Volume"

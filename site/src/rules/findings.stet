@@ -17,6 +17,7 @@ import ./tokens { Token, has_sellers_digits, is_joined_at, is_shape_at, text_at,
 import ./trades { Sighting, Trade, find_trade, find_trade_of_list, surest, trades_in }
 import ./units { Unit, ticks_per_unit }
 import ./verdicts { Answer, Choice, Facts, Lock, decide }
+import ./versions { may_start_with_name }
 
 // The editor's own names, and the trade sizes that they'd sooner be asked about than have kept.
 pub data Protections { phrases: List<Phrase> = [], asked_trades: List<Trade> = [] }
@@ -249,7 +250,8 @@ fn finding_for(
     is_readable: not has_loose_side and group.members.all(member => member.quantity is not none),
     may_be_trade_size: sighting is not none,
     may_be_no_unit: doubts.may_be_no_unit(scan.tokens, scan.amounts, group, cued.limit),
-    may_start_with_count: group.may_start_with_count,
+    may_start_with_count: group.may_start_with_count
+      or may_start_with_name(scan.tokens, group, listed?.key is not none),
     ounces: doubts.read_ounces(group, context.before, context.after, scan.department),
     limit: reading.limit,
     may_be_load: group.unit?.kind == :weight and scan.department.bears_loads,
@@ -325,11 +327,11 @@ fn split_off_limits(scan: Scan, lists: [SizeList], edit groups: List<Group>) -> 
     if sighting is none { continue }
 
     // A group that's kept or in doubt as a whole stays whole, or its limit would go unasked.
-    whole = finding_alone(scan, range)
-    if not whole.is_clear() { continue }
+    if not is_clear_alone(scan, range) { continue }
     if sighting_of_list(scan, list, sizing_of(range) else continue) is not none { continue }
 
-    for part in [size, limit] { keys[part.first_token()] = whole.key }
+    key = finding_alone(scan, range).key
+    for part in [size, limit] { keys[part.first_token()] = key }
     groups[at] = size
     groups.insert(at + 1, limit)
   }
@@ -394,7 +396,7 @@ fn find_listed(scan: Scan, lists: [SizeList], groups: [Group]) -> Map<Int, Liste
 
     for at, size in sizes {
       // An answer for the earlier sizes covers the last, unless that had a question of its own.
-      is_covered = former_key is none or at < earlier or finding_alone(scan, size.group).is_clear()
+      is_covered = former_key is none or at < earlier or is_clear_alone(scan, size.group)
       listed[size.group.first_token()] = Listed {
         sighting: size.sighting,
         key,
@@ -423,7 +425,12 @@ fn finding_alone(scan: Scan, group: Group) -> Finding {
   finding_for(scan, group, none, none, Protections {})
 }
 
-fn Finding.is_clear(self) -> Bool { decide(@facts, Answer {}) is :convert(_) }
+// That its first number may be a name has no say in what's a trade size, or which answers cover
+// one.
+fn is_clear_alone(scan: Scan, group: Group) -> Bool {
+  not group.may_start_with_count
+    and decide(finding_alone(scan, group).facts, Answer { starts_with_count: false }) is :convert(_)
+}
 
 // A noun that's found for any size in a list is found for them all.
 fn sighting_of_list(scan: Scan, list: SizeList, sizing: Sizing) -> Sighting? {

@@ -61,6 +61,15 @@ pub fn is_stand_in(tokens: [Token], left: Amount, right: Amount) -> Bool {
     and link_between(tokens, left, right) != :tolerance
 }
 
+// The comma, bar or spaced slash between two amounts.
+pub fn sign_between(tokens: [Token], left: Amount, right: Amount) -> Text? {
+  for at in left.next..right.first {
+    if tokens[at].text == "," or is_bar(tokens, at) { return tokens[at].text }
+  }
+
+  none
+}
+
 // A dash with a space after it may be a bullet.
 fn has_sign(tokens: [Token], amount: Amount) -> Bool {
   tokens[amount.first].is_joined or text_at(tokens, amount.first - 1) == "minus"

@@ -7,6 +7,9 @@ pub data Number { ticks: Int, grain: Grain }
 
 pub fn Number.is_whole(self) -> Bool { @grain == ticks_per_unit }
 
+// Whether it's written like 3/8 or 2½. No such fraction is in tenths, as a decimal is.
+pub fn Number.is_fraction(self) -> Bool { not @is_whole() and ticks_per_unit / @grain % 10 != 0 }
+
 pub fn Number.is_between(self, low: Int, high: Int) -> Bool {
   low * ticks_per_unit <= @ticks <= high * ticks_per_unit
 }

@@ -7,7 +7,8 @@ import ./verdicts { Choice }
 test "a run is converted as a whole, and keeps the seller's signs and spaces" {
   expect ready("Hose in 25 / 50 / 100 ft", "Garden") == "Hose in 7.6 / 15.2 / 30.5 m"
   expect ready("Hose in 25|50|100 ft", "Garden") == "Hose in 7.6|15.2|30.5 m"
-  expect ready("Hose in 25 /50 | 100 ft", "Garden") == "Hose in 7.6 /15.2 | 30.5 m"
+  expect ready("Hose in 25 /50 | 100 ft", "Garden", choices: [:no_count])
+    == "Hose in 7.6 /15.2 | 30.5 m"
   expect ready("10- | 12- | 14-inch pans", "Kitchen") == "25.4 | 30.5 | 35.6 cm pans"
 }
 

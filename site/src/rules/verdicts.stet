@@ -14,6 +14,7 @@ pub data Facts {
   may_be_trade_size: Bool = false,
   // The unit may be something else, as the "in" of "4 in walnut" is.
   may_be_no_unit: Bool = false,
+  // The first number may be a count, or a name such as the 2.1 of "HDMI 2.1, 6 ft".
   may_start_with_count: Bool = false,
   // This is none if the unit isn't a plain ounce.
   ounces: Ounces? = none,

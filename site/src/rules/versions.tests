@@ -1,5 +1,5 @@
 // Versions and lists of models that stand just before a size, as in "HDMI 2.1, 6 ft".
-import ./helpers { metric, one_of, ready, verdicts_of }
+import ./helpers { answered, metric, one_of, ready, verdicts_of }
 
 fn asks(text: Str, category: Str) -> Bool {
   verdicts_of(text, category) == [:held(:count)] and metric(text, category: category) == text
@@ -45,6 +45,37 @@ test "a plain list, a lone size, a range and a known count need no question" {
   expect ready(text, category) == shown
 }
 
+test "a naming word counts just before a list or a range whose first number has no unit" {
+  expect asks(each("wi-fi:6 - 25 ft", "Zones -20 to 40°F", "USB-C 3/8, 1/2 in"), "Decor")
+  expect asks(each("Cat 8 x 10, 11 x 14 in", "pH 6 or 7 ft", "Zones 4-9 ft"), "Decor")
+  text = each("Cat 6 ft - 25 ft", "Cat bed 6 - 25 ft", "Cat 12 x 18 in", "Cat, 6 - 25 ft")
+  expect verdicts_of(text, "Decor") is [:convert(_)]
+}
+
+test "a list is exempt only if all its entries are ranges or dimensions" {
+  expect asks(each("Fits 2019 to 2021 | 60 in long", "Gizmo 2.1, 24 x 36 in"), "Decor")
+  text = each("Widths 24 to 36, 40 to 48 in", "Bars 12 ± 1, 14 ± 1 in", `Table 30" x 48, 60 in`)
+  expect verdicts_of(text, "Decor") is [:convert(_)]
+}
+
+test "trade sizes, and what's held for another reason, stay as they were" {
+  expect ready(`Drives 3.5, 2.5"`, "Electronics") == `Drives 3.5, 2.5"`
+  expect ready(`Pipes 1.5, 2" up to 10 ft`, "Plumbing") == `Pipes 1.5, 2" up to 3.04 m`
+  expect verdicts_of(`Pipes 1.5, 2" up to 10 ft`, "Toys") is [:held(:trade_size), :convert(_)]
+  text = each("iPhone 15 / 16 | 6 ft", "USB 2.0/3.0, 6 ft", "Zones 4-9, 24 in")
+  expect verdicts_of(text, "Decor") == [:held(:unreadable)]
+}
+
+test "a possible trade size is asked about again, unless its answer covers a longer list" {
+  cable = `HDMI 2.1, 72" TV cable`
+  expect ready(cable, "Toys", choices: [:measurement, :count]) == "HDMI 2.1, 183 cm TV cable"
+  text = each(cable, `Gizmo 2.1, 72" TV cable`, `HDMI 2.1, 72" and 96" TV cables`)
+  expect metric(text, category: "Toys", rules: answered(text, "Toys", [:measurement]))
+    .contains(`2.1, 72"`)
+  expect ready(`Sockets 1.5, 1" and 2"`, "Toys", choices: [:measurement])
+    == "Sockets 3.8, 2.54 cm and 5.1 cm"
+}
+
 const naming_words: List<Text> = [
   "HDMI", "USB", "USB-C", "DisplayPort", "Thunderbolt", "Bluetooth", "Wi-Fi", "Cat", "iPhone", "pH",
   "zone", "zones",
@@ -59,12 +90,12 @@ const numerals: List<(Text, F64)> = [
 ]
 
 // What comes before a number. A `sign` and a `word` part two entries of a list, and the others
-// make one entry of two numbers.
+// make one entry of two numbers. A plain "and" would make one number of "6 and 3/8".
 table Joint | text: Str | sign: Str | word: Str {
   comma     | ", "      | ","       | ""
   bar       | " | "     | "|"       | ""
   slash     | " / "     | "/"       | ""
-  last_and  | " and "   | ""        | "and"
+  last_and  | " & "     | ""        | "and"
   last_or   | " or "    | ""        | "or"
   comma_and | ", and "  | ","       | "and"
   to        | " to "    | ""        | ""
@@ -108,7 +139,10 @@ test "no number that may be a name is converted unasked, and a plain list needs 
 
   opening = numerals[chosen[0]].0
   is_named = is_naming and joints.any(it => it != :times)
-  if is_named or not is_vouched_for(opening, chosen.map(at => numerals[at].1), joints) {
+  if text.contains("3/8 / ") {
+    // This could be a date, or a list with tight slashes.
+    expect verdicts_of(text, "Decor") == [:held(:unreadable)]
+  } else if is_named or not is_vouched_for(opening, chosen.map(at => numerals[at].1), joints) {
     expect asks(text, "Decor")
   } else if opening.to_int() is none and opening != "1,500" {
     // A whole number may still be asked about as a count.

@@ -625,7 +625,11 @@ test "one answer covers a list that a limit follows, and still does when it's pa
   listed = one_of(frames[2..], frame).replace("#", list_of(sizes))
   text = "{listed} {one_of(limits_after, limit)}"
   choice = each(Choice.keep, Choice.measurement)
-  rules = Rules { ..answered(text, "Toys", [choice]), format }
+
+  // Sizes that all share one unit, as `1.5, 1/4"` do, are then asked about like any others.
+  has_one_unit = rewrite(text, "Toys", Rules {}).marks[0].finding.list_key is none
+  choices = if has_one_unit { [Choice.no_count, choice].list() } else { [choice].list() }
+  rules = Rules { ..answered(text, "Toys", choices), format }
   once = rewrite(text, "Toys", rules)
   twice = rewrite(once.text, "Toys", rules)
   expect (once.marks + twice.marks).all(mark => mark.verdict is not :held(:trade_size | :unsteady))

@@ -1,0 +1,56 @@
+// Notices the lists and ranges that may begin with a version or a model, as "HDMI 2.1, 6 ft" does.
+import ./groups { Group }
+import ./links { Link, link_between, sign_between }
+import ./tokens { Token, text_at }
+
+// A group `shares_answer` with the rest of a list of possible trade sizes, and that one answer has
+// to go on converting them all.
+pub fn may_start_with_name(tokens: [Token], group: Group, shares_answer: Bool) -> Bool {
+  amounts = group.amounts[..]
+  if group.members[0].has_unit { return false }
+  links = List.filled_by(amounts.size - 1, at => link_between(tokens, amounts[at], amounts[at + 1]))
+  if follows_naming_word(tokens, group) { return links.any(link => link != :times) }
+
+  signs = List.filled_by(links.size, at => sign_between(tokens, amounts[at], amounts[at + 1]))
+  is_exempt = shares_answer
+    or signs.all(sign => sign is none)
+    or amounts[0].number?.is_fraction() == true
+    or has_no_lone_number(links)
+  not is_exempt and not (is_evenly_parted(links, signs) and rises(group))
+}
+
+fn follows_naming_word(tokens: [Token], group: Group) -> Bool {
+  // A temperature's sign is part of its number.
+  var at = tokens.partition_point(token => token.span.start < group.span().start) - 1
+  if text_at(tokens, at) == ":" { at -= 1 }
+  match text_at(tokens, at) {
+    "hdmi" | "usb" | "displayport" | "thunderbolt" | "bluetooth" | "cat" | "iphone" => true
+    "ph" | "zone" | "zones" => true
+    "c" => text_at(tokens, at - 1) == "-" and text_at(tokens, at - 2) == "usb"
+    "fi" => text_at(tokens, at - 1) == "-" and text_at(tokens, at - 2) == "wi"
+    else => false
+  }
+}
+
+// Whether each entry of a list is a range or a set of dimensions. In "2019 to 2021 | 60 in" only
+// one is.
+fn has_no_lone_number(links: [Link?]) -> Bool {
+  (links.size + 1).all_below(at => is_in_entry(links, at - 1) or is_in_entry(links, at))
+}
+
+fn is_in_entry(links: [Link?], at: Int) -> Bool {
+  0 <= at < links.size and links[at] is some(:times | :dash | :to | :tolerance)
+}
+
+// Whether one sign parts three numbers or more, apart from a last "and" or "or".
+fn is_evenly_parted(links: [Link?], signs: [Text?]) -> Bool {
+  links.size >= 2
+    and links[..links.size - 1].all(link => link == :comma)
+    and links[links.size - 1] is some(:comma | :conjunction)
+    and signs.all(sign => sign is none or sign == signs[0])
+}
+
+fn rises(group: Group) -> Bool {
+  ticks = group.members.filter_map(member => member.quantity?.ticks)
+  (ticks.size - 1).all_below(at => ticks[at] < ticks[at + 1])
+}
