@@ -149,3 +149,21 @@ test "no number that may be a name is converted unasked, and a plain list needs 
     expect verdicts_of(text, "Decor") is [:convert(_)]
   }
 }
+
+test "a clearance after a name or a count rounds up, though the two looked like a range" {
+  opening = each("Mount Bluetooth 5 - ", "Mount 40 - ")
+  expect ready("{opening}28\" above", "Decor", choices: [:count]) == "{opening}71.2 cm above"
+}
+
+test "a name doesn't decide which way a safe temperature rounds" {
+  expect ready("Safe in zone 5, 450°F", "Kitchen", choices: [:count]) == "Safe in zone 5, 232 °C"
+  expect ready("Rated zone 5 to 15°F", "Garden", choices: [:count]) == "Rated zone 5 to −9 °C"
+}
+
+test "a dash that may be a temperature's minus sign is held, once the number before it is a name" {
+  (text, category) = ("Hardy in zone 5 -20°F", "Garden")
+  expect asks(text, category)
+  expect metric(text, category: category, rules: answered(text, category, [:count])) == text
+  expect ready(text, category, choices: [:no_count]) == "Hardy in zone −15 to −7 °C"
+  expect ready("2-350°F ovens", "Kitchen", choices: [:count]) == "2-177 °C ovens"
+}
