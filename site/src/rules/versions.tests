@@ -1,5 +1,9 @@
 // Versions and lists of models that stand just before a size, as in "HDMI 2.1, 6 ft".
+import ./figures { Figure }
 import ./helpers { answered, metric, one_of, ready, verdicts_of }
+import ./marks { Format }
+import ./rewriting { Rules, rewrite }
+import ./verdicts { Choice, Verdict }
 
 fn asks(text: Str, category: Str) -> Bool {
   verdicts_of(text, category) == [:held(:count)] and metric(text, category: category) == text
@@ -166,4 +170,41 @@ test "a dash that may be a temperature's minus sign is held, once the number bef
   expect metric(text, category: category, rules: answered(text, category, [:count])) == text
   expect ready(text, category, choices: [:no_count]) == "Hardy in zone −15 to −7 °C"
   expect ready("2-350°F ovens", "Kitchen", choices: [:count]) == "2-177 °C ovens"
+}
+
+// The words before some numbers and after them.
+const settings: List<(Text, Text)> = [
+  ("Cable", " ft"), ("Holds", " lb"), ("Ram", " lb max"), ("Bench", " lb"), ("Weighs", " lb"),
+  ("Fits", " lb"), ("Not for", " lb or more"), ("Never over", " lb"), ("Max", " inches"),
+  ("Leave", " inches"), ("Fits", `" of clearance`), ("Mount", `" above it`),
+  ("Hang for", `" or higher`), ("Must fit", " inches"), ("Clearances:\n-", `"`), ("Safe in", "°F"),
+  ("Rated", "°F"), ("Works in", "°F"),
+]
+
+// The verdict and the figures of the one amount in a text, once these answers are given.
+fn outcome(text: Str, choices: [Choice], format: Format) -> (Verdict, List<Figure>, Text) {
+  rules = Rules { ..answered(text, "Furniture", choices), format }
+  once = rewrite(text, "Furniture", rules)
+  expect rewrite(once.text, "Furniture", rules).text == once.text
+  [mark] = once.marks else panic("there's one amount")
+  (mark.verdict, mark.figures, once.text)
+}
+
+test "after a name, a limit is just what it is without the name, and the name stays" (
+  name: u8,
+  size: u16,
+  format: Format,
+) {
+  (opening, ending) = each(settings)
+  sign = each(", ", " | ", " - ", " to ", " or ")
+  lead = "{opening} zone {numerals[Int(name) % numerals.size].0}{sign}"
+  amount = "{size % 500 + 1}{ending}"
+  (verdict, figures, shown) = outcome("{lead}{amount}", [:count], format)
+  (usual, usual_figures, _) = outcome("{opening} zone {amount}", [], format)
+  expect shown.starts_with(lead)
+  match usual {
+    :convert(plan) if plan.role == :measurement => expect verdict is :convert(_)
+    :convert(_) => expect figures == usual_figures
+    else => expect verdict == usual
+  }
 }
