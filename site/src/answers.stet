@@ -49,7 +49,9 @@ pub view Corrections(mark: Mark) {
 
   <div class="row corrections">
     if mark.verdict is :convert(plan) {
-      if stated_role(facts.limit) is none { <Roles mark={mark} current={plan.role}/> }
+      if stated_role(facts.limit_for(plan.sizes)) is none {
+        <Roles mark={mark} current={plan.role}/>
+      }
       if facts.ounces is not none {
         <button
           class="small link"

@@ -1,11 +1,11 @@
 // What the page says about each mark.
 import ./rules/figures { Role }
 import ./rules/marks { Mark }
-import ./rules/verdicts { Answer, Choice, Lock, Question, stated_role }
+import ./rules/verdicts { Answer, Choice, Lock, Plan, Question, stated_role }
 
 pub fn title_of(mark: Mark, answer: Answer) -> Text {
   match mark.verdict {
-    :convert(plan) if is_precaution(mark, plan.role, answer) => "Possible load"
+    :convert(plan) if is_precaution(mark, plan, answer) => "Possible load"
     :convert(plan) => role_label(plan.role)
     :locked(:trade_size) => mark.finding.sighting?.trade.label else "Trade size"
     :locked(lock) => lock_label(lock)
@@ -14,8 +14,10 @@ pub fn title_of(mark: Mark, answer: Answer) -> Text {
   }
 }
 
-fn is_precaution(mark: Mark, role: Role, answer: Answer) -> Bool {
-  role == :maximum and answer.role is none and mark.finding.facts.limit == :unstated
+fn is_precaution(mark: Mark, plan: Plan, answer: Answer) -> Bool {
+  plan.role == :maximum
+    and answer.role is none
+    and mark.finding.facts.limit_for(plan.sizes) == :unstated
 }
 
 pub table role_label(role: Role) -> Str {
@@ -45,12 +47,14 @@ pub table question_title(question: Question) -> Str {
 }
 
 pub fn reason_for(mark: Mark, answer: Answer) -> Text {
-  cues = mark.finding.cues.map(cue => "“{cue}”").join(" and ")
+  facts = mark.finding.facts
+  phrases = facts.rest_for(facts.sizes(answer))?.reading.phrases else mark.finding.cues
+  cues = phrases.map(cue => "“{cue}”").join(" and ")
   noun = mark.finding.sighting?.noun else ""
   match mark.verdict {
-    :convert(plan) if is_precaution(mark, plan.role, answer) =>
+    :convert(plan) if is_precaution(mark, plan, answer) =>
       "Nothing says what this weight is. It may be a load, so it only rounds down."
-    :convert(plan) if stated_role(mark.finding.facts.limit) is not none =>
+    :convert(plan) if stated_role(facts.limit_for(plan.sizes)) is not none =>
       "The seller says {cues}. {rounding_of(plan.role)}"
     :convert(plan) if answer.role is not none => "You chose this reading. {rounding_of(plan.role)}"
     :convert(plan) => rounding_of(plan.role)

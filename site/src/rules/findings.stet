@@ -5,10 +5,11 @@ import ./codes { Phrase, Shield, find_shields }
 import ./departments { Department, department_of }
 import ./doubts
 import ./groups {
-  Form, Group, Member, are_groups_in_order, borrow_units, find_groups, groups_are_apart,
+  Form, Group, Member, are_groups_in_order, borrow_units, find_groups, form_of, groups_are_apart,
   is_gathered_from, is_loose_side, stands_for,
 }
 import ./limits { Hint, Limit, Reading, find_hints, read_limit }
+import ./links { links_in }
 import ./lists { SizeList, find_lists }
 import ./phrasings { reread_length, reread_weight }
 import ./sentences { Item, Sentence, find_sentences }
@@ -16,8 +17,8 @@ import ./spans { Span }
 import ./tokens { Token, has_sellers_digits, is_joined_at, is_shape_at, text_at, tokenize }
 import ./trades { Sighting, Trade, find_trade, find_trade_of_list, surest, trades_in }
 import ./units { Unit, ticks_per_unit }
-import ./verdicts { Answer, Choice, Facts, Lock, decide }
-import ./versions { may_start_with_name }
+import ./verdicts { Answer, Choice, Facts, Lock, Rest, decide }
+import ./versions { may_hide_minus, may_start_with_name }
 
 // The editor's own names, and the trade sizes that they'd sooner be asked about than have kept.
 pub data Protections { phrases: List<Phrase> = [], asked_trades: List<Trade> = [] }
@@ -235,8 +236,8 @@ fn finding_for(
   context = context_of(scan, group.first_token(), group.next_token())
 
   // Only the cues can rule out a trade size or a doubt, so `TVs 55" and up` is still a screen size.
-  cued = reading_of(group, context)
-  reading = reread(scan, group, context, cued)
+  cued = reading_of(group.members[0], group.form == :range, context)
+  reading = reread(scan, group, group.form == :range, context, cued)
   own = if sizing_of(group) is some(sizing) {
     sighting_of(scan, context, sizing, cued.limit)
   } else {
@@ -245,13 +246,18 @@ fn finding_for(
 
   sighting = surest([own, listed?.sighting].filter_map(it => it))
   is_trade_size = sighting is some(it) and it.is_sure and not protections.asked_trades.has(it.trade)
+  is_first_in_doubt =
+    group.may_start_with_count or may_start_with_name(scan.tokens, group, listed?.key is not none)
   facts = Facts {
     lock: lock_for(scan, group, is_trade_size),
     is_readable: not has_loose_side and group.members.all(member => member.quantity is not none),
     may_be_trade_size: sighting is not none,
     may_be_no_unit: doubts.may_be_no_unit(scan.tokens, scan.amounts, group, cued.limit),
-    may_start_with_count: group.may_start_with_count
-      or may_start_with_name(scan.tokens, group, listed?.key is not none),
+    past_first: if is_first_in_doubt {
+      read_past_first(scan, group, context, reading)
+    } else {
+      none
+    },
     ounces: doubts.read_ounces(group, context.before, context.after, scan.department),
     limit: reading.limit,
     may_be_load: group.unit?.kind == :weight and scan.department.bears_loads,
@@ -283,9 +289,9 @@ fn written(scan: Scan, group: Group) -> Str {
   scan.text[group.span().start..group.span().end].trim_prefix("+")
 }
 
-fn reading_of(group: Group, context: Context) -> Reading {
-  is_cold = (group.members[0].quantity?.ticks else 0) < 70 * ticks_per_unit
-  reading = read_limit(context.hints, group.form == :range, is_cold)
+fn reading_of(first: Member, is_range: Bool, context: Context) -> Reading {
+  is_cold = (first.quantity?.ticks else 0) < 70 * ticks_per_unit
+  reading = read_limit(context.hints, is_range, is_cold)
 
   // "Weight: 12 lb" is the product's own, where "adult weight: 200 lb" may be a limit.
   clause = context.before[(context.before.find_last_where(it => it.part == :pause) else -1) + 1..]
@@ -297,14 +303,36 @@ fn reading_of(group: Group, context: Context) -> Reading {
   }
 }
 
-fn reread(scan: Scan, group: Group, context: Context, cued: Reading) -> Reading {
+fn reread(scan: Scan, group: Group, is_range: Bool, context: Context, cued: Reading) -> Reading {
   match group.unit?.kind {
     some(:weight) => reread_weight(cued, context.sentence.heading, context.before)
     some(:length) => {
       sign = text_at(scan.tokens, group.first_token() - 1)
-      reread_length(cued, context.before, context.after, sign, group.form == :range)
+      reread_length(cued, context.before, context.after, sign, is_range)
     }
     else => cued
+  }
+}
+
+// The numbers from this one on, as if the group had no others.
+fn read_rest(scan: Scan, group: Group, first: Int, context: Context) -> Rest {
+  is_range = form_of(links_in(scan.tokens, group.amounts[first..])) == :range
+  cued = reading_of(group.members[first], is_range, context)
+  Rest {
+    reading: reread(scan, group, is_range, context, cued),
+    is_readable: not may_hide_minus(scan.tokens, group, first),
+  }
+}
+
+fn read_past_first(scan: Scan, group: Group, context: Context, whole: Reading) -> Rest {
+  rest = read_rest(scan, group, 1, context)
+
+  // After a count, or if it's a weight, what "fits" is still the most that does.
+  is_top = whole.limit == :window and (group.may_start_with_count or group.unit?.kind == :weight)
+  if is_top and rest.reading.limit is :plain | :unstated {
+    Rest { ..rest, reading: whole }
+  } else {
+    rest
   }
 }
 

@@ -2,7 +2,7 @@
 // a list. A number with no unit takes the one that follows it.
 import ./amounts { Amount, are_amounts_in_order, precedes }
 import ./figures { Quantity }
-import ./links { Link, is_count, is_stand_in, link_between }
+import ./links { Link, is_count, is_stand_in, link_between, links_in }
 import ./spans { Span }
 import ./tokens { Token, are_tokens_in_order, is_bar, is_joined_at, is_shape_at, text_at }
 import ./units { Unit, ticks_per_unit }
@@ -218,20 +218,22 @@ fn group_of(tokens: [Token], amounts: [Amount]) -> Group {
   claim result.amounts == amounts and is_gathered_from(result, amounts, tokens)
   claim if are_amounts_in_order(amounts) { keeps_to_itself(result, tokens) }
 
-  links = List.filled_by(amounts.size - 1, at => link_between(tokens, amounts[at], amounts[at + 1]))
+  links = links_in(tokens, amounts)
   members = List.filled_by(amounts.size, at => member_at(tokens, amounts, at, links))
-  form: Form = match links {
-    [] => :single
-    [some(:dash | :to)] => :range
-    else => if links.has(:times) { :dimensions } else { :list }
-  }
-
   Group {
     amounts,
     members,
-    form,
+    form: form_of(links),
     unit: amounts.last_where(amount => amount.unit() is not none)?.unit(),
     may_start_with_count: may_start_with_count(tokens, amounts, members, links),
+  }
+}
+
+pub fn form_of(links: [Link?]) -> Form {
+  match links {
+    [] => :single
+    [some(:dash | :to)] => :range
+    else => if links.has(:times) { :dimensions } else { :list }
   }
 }
 

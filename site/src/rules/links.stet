@@ -37,6 +37,11 @@ pub fn link_between(tokens: [Token], left: Amount, right: Amount) -> Link? {
   }
 }
 
+// The link after each amount but the last.
+pub fn links_in(tokens: [Token], amounts: [Amount]) -> List<Link?> {
+  List.filled_by(amounts.size - 1, at => link_between(tokens, amounts[at], amounts[at + 1]))
+}
+
 // The last half of "3/8 / 2 1/2 in" may belong to the unreadable number before it.
 fn is_torn(left: Amount, right: Amount) -> Bool {
   is_part = right.number is some(part) and not part.is_whole() and part.is_between(0, 1)

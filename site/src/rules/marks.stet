@@ -35,22 +35,22 @@ pub type Mark {
   claim shares_units(@figures)
   // Each of the mark's own amounts has its figure, and a piece that reads as that figure.
   claim if @verdict is :convert(plan) {
-    @figures.size == @finding.members.size - skipped(plan)
+    @figures.size == @finding.members.size - plan.sizes.skipped()
       and @pieces.size == @figures.size
       and every at, figure in @figures {
-        is_figure_of(figure, @finding.members[skipped(plan) + at], plan)
-          and reads_as(@pieces[at], figure, @finding.members[skipped(plan) + at], @format.style)
+        is_figure_of(figure, @finding.members[plan.sizes.skipped() + at], plan)
+          and reads_as(
+            @pieces[at],
+            figure,
+            @finding.members[plan.sizes.skipped() + at],
+            @format.style,
+          )
       }
   }
   // What's shown is those pieces and nothing else.
   claim if @verdict is :convert(_) {
     @shown == printed(@pieces) + if @finding.is_tight_after { " " } else { "" }
   }
-
-// How many numbers at the start of a group are a count, and stay as they are.
-pub spec fn skipped(plan: Plan) -> Int {
-  if plan.skips_count { 1 } else { 0 }
-}
 
 pub spec fn is_figure_of(figure: Figure, member: Member, plan: Plan) -> Bool {
   quantity = member.quantity else return false
@@ -75,7 +75,7 @@ pub spec fn has_sellers_words(mark: Mark, text: Str) -> Bool {
   if not is_written_at(text, mark.finding.span, mark.written) { return false }
   :convert(plan) = mark.verdict else return true
   every at, piece in mark.pieces {
-    is_lead_of(piece.lead, text, mark.finding, skipped(plan) + at, at == 0)
+    is_lead_of(piece.lead, text, mark.finding, plan.sizes.skipped() + at, at == 0)
   }
 }
 
@@ -102,7 +102,7 @@ pub fn Mark.new(text: Str, take finding: Finding, answer: Answer, format: Format
   :convert(plan) = verdict
     else return Mark { finding, format, verdict, figures: [], written, shown: written }
 
-  members = finding.members[if plan.skips_count { 1 } else { 0 }..]
+  members = finding.members[plan.sizes.skipped()..]
   figures = convert(members.map(member => quantity_of(member, plan)), plan.role, format.precision)
   if figures.any(figure => figure.is_too_coarse(format.precision)) {
     // Nothing else is ever held for its precision.

@@ -1,12 +1,24 @@
 // Decides whether an amount is converted, kept or held, from the facts and the editor's answers.
 import json { Json }
 import ./figures { Role }
-import ./limits { Limit }
+import ./limits { Limit, Reading }
 
 // Why an amount has to stay. No answer can lift one of these.
 pub type Lock = model_number | thread | phrase | trade_size | already_metric
 
 pub type Ounces = weight | fluid | unclear
+
+// Which of a group's numbers are sizes. The others stay as they're written.
+pub type Sizes = every_number | past_first
+
+// How many numbers come before the sizes.
+pub table Sizes.skipped(self) -> Int {
+  :every_number => 0
+  :past_first   => 1
+}
+
+// How the sizes of a group are read once the numbers before them are set aside.
+pub data Rest { reading: Reading, is_readable: Bool = true }
 
 pub data Facts {
   lock: Lock? = none,
@@ -14,14 +26,33 @@ pub data Facts {
   may_be_trade_size: Bool = false,
   // The unit may be something else, as the "in" of "4 in walnut" is.
   may_be_no_unit: Bool = false,
-  // The first number may be a count, or a name such as the 2.1 of "HDMI 2.1, 6 ft".
-  may_start_with_count: Bool = false,
+  // This is none unless the first number may be a count, or a name as in "HDMI 2.1, 6 ft".
+  past_first: Rest? = none,
   // This is none if the unit isn't a plain ounce.
   ounces: Ounces? = none,
   limit: Limit = :unstated,
   // It's a weight, in a department whose products bear loads.
   may_be_load: Bool = false,
 }
+
+pub fn Facts.sizes(self, answer: Answer) -> Sizes {
+  if @past_first is not none and answer.starts_with_count == true {
+    :past_first
+  } else {
+    :every_number
+  }
+}
+
+pub fn Facts.rest_for(self, sizes: Sizes) -> read Rest? {
+  match sizes {
+    :every_number => none
+    :past_first => @past_first
+  }
+}
+
+// What the seller's words make of these sizes. The 28" of `mount 40 - 28" above` is a minimum if
+// it's the only one, and otherwise the end of a safe range.
+pub fn Facts.limit_for(self, sizes: Sizes) -> Limit { @rest_for(sizes)?.reading.limit else @limit }
 
 pub type Question =
   | unreadable
@@ -59,7 +90,7 @@ pub fn Answer.after(self, choice: Choice) -> Answer {
   }
 }
 
-pub data Plan { role: Role, is_fluid: Bool, skips_count: Bool }
+pub data Plan { role: Role, is_fluid: Bool, sizes: Sizes }
 
 // An amount that's `spared` was kept by the editor.
 pub type Verdict = convert(Plan) | locked(Lock) | spared | held(Question)
@@ -68,23 +99,30 @@ pub fn decide(facts: Facts, answer: Answer) -> Verdict {
   claim if facts.lock is some(lock) { result == :locked(lock) }
   claim if answer.keeps { result is :locked(_) | :spared }
 
+  spec limit = facts.limit_for(facts.sizes(answer))
+  claim if result is :convert(plan) { plan.sizes == facts.sizes(answer) }
+
   // Nothing is guessed: an amount in doubt waits for its answer.
   claim if result is :convert(plan) {
     facts.is_readable
       and (answer.is_measurement or not facts.may_be_trade_size and not facts.may_be_no_unit)
+      and (facts.past_first is none
+        or plan.sizes != :every_number
+        or answer.starts_with_count == false)
+      and facts.rest_for(plan.sizes)?.is_readable != false
       and (facts.ounces != :unclear or answer.is_fluid == plan.is_fluid)
-      and (facts.limit != :unclear or answer.role == plan.role)
+      and (limit != :unclear or answer.role == plan.role)
   }
 
   // No answer can take a limit that the seller has stated for anything else.
   claim if result is :convert(plan) {
-    (facts.limit != :maximum or plan.role == :maximum)
-      and (facts.limit != :minimum or plan.role == :minimum)
-      and (facts.limit != :window or plan.role == :window)
+    (limit != :maximum or plan.role == :maximum)
+      and (limit != :minimum or plan.role == :minimum)
+      and (limit != :window or plan.role == :window)
   }
 
   // A weight that may be a load is rounded as one, until the editor says that it isn't.
-  claim if result is :convert(plan) and facts.may_be_load and facts.limit == :unstated {
+  claim if result is :convert(plan) and facts.may_be_load and limit == :unstated {
     plan.role == :maximum or plan.is_fluid or answer.role == plan.role
   }
 
@@ -98,19 +136,20 @@ pub fn decide(facts: Facts, answer: Answer) -> Verdict {
   if open_question(facts, answer) is some(question) { return :held(question) }
 
   is_fluid = facts.ounces is some(ounces) and (answer.is_fluid else (ounces == :fluid))
-  role = stated_role(facts.limit)
+  sizes = facts.sizes(answer)
+  role = stated_role(facts.limit_for(sizes))
     else answer.role
-    else usual_role(facts.limit, facts.may_be_load and not is_fluid)
+    else usual_role(facts.limit_for(sizes), facts.may_be_load and not is_fluid)
     else return :held(:limit)
-  skips_count = facts.may_start_with_count and answer.starts_with_count == true
-  :convert(Plan { role, is_fluid, skips_count })
+  :convert(Plan { role, is_fluid, sizes })
 }
 
 fn open_question(facts: Facts, answer: Answer) -> Question? {
   if not facts.is_readable { return :unreadable }
   if facts.may_be_trade_size and not answer.is_measurement { return :trade_size }
   if facts.may_be_no_unit and not answer.is_measurement { return :no_unit }
-  if facts.may_start_with_count and answer.starts_with_count is none { return :count }
+  if facts.past_first is not none and answer.starts_with_count is none { return :count }
+  if facts.rest_for(facts.sizes(answer))?.is_readable == false { return :unreadable }
   if facts.ounces == :unclear and answer.is_fluid is none { return :ounces }
   none
 }

@@ -1,5 +1,10 @@
 test "questions come one at a time, and the answers add up" {
-  facts = Facts { may_start_with_count: true, ounces: :unclear, limit: :unclear }
+  facts = Facts {
+    past_first: Rest { reading: Reading { limit: :unclear } },
+    ounces: :unclear,
+    limit: :unclear,
+  }
+
   var answer = Answer {}
   expect decide(facts, answer) == :held(:count)
   answer = answer.after(:count)
@@ -8,7 +13,7 @@ test "questions come one at a time, and the answers add up" {
   expect decide(facts, answer) == :held(:limit)
   answer = answer.after(:role(:minimum))
   expect decide(facts, answer)
-    == :convert(Plan { role: :minimum, is_fluid: true, skips_count: true })
+    == :convert(Plan { role: :minimum, is_fluid: true, sizes: :past_first })
   expect decide(facts, answer.after(:keep)) == :spared
 }
 

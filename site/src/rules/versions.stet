@@ -1,14 +1,14 @@
 // Notices the lists and ranges that may begin with a version or a model, as "HDMI 2.1, 6 ft" does.
 import ./groups { Group }
-import ./links { Link, link_between, sign_between }
-import ./tokens { Token, text_at }
+import ./links { Link, links_in, sign_between }
+import ./tokens { Token, is_joined_at, text_at }
 
 // A group `shares_answer` with the rest of a list of possible trade sizes, and that one answer has
 // to go on converting them all.
 pub fn may_start_with_name(tokens: [Token], group: Group, shares_answer: Bool) -> Bool {
   amounts = group.amounts[..]
   if group.members[0].has_unit { return false }
-  links = List.filled_by(amounts.size - 1, at => link_between(tokens, amounts[at], amounts[at + 1]))
+  links = links_in(tokens, amounts)
   if follows_naming_word(tokens, group) { return links.any(link => link != :times) }
 
   signs = List.filled_by(links.size, at => sign_between(tokens, amounts[at], amounts[at + 1]))
@@ -53,4 +53,15 @@ fn is_evenly_parted(links: [Link?], signs: [Text?]) -> Bool {
 fn rises(group: Group) -> Bool {
   ticks = group.members.filter_map(member => member.quantity?.ticks)
   (ticks.size - 1).all_below(at => ticks[at] < ticks[at + 1])
+}
+
+// Whether the dash before this number of a group may be a minus sign, as in "zone 5 -20°F", once
+// the numbers before it are no sizes.
+pub fn may_hide_minus(tokens: [Token], group: Group, at: Int) -> Bool {
+  dash = group.amounts[at].first - 1
+  group.members[at].quantity?.unit == :fahrenheit
+    and dash == group.amounts[at - 1].next
+    and text_at(tokens, dash) == "-"
+    and not is_joined_at(tokens, dash)
+    and is_joined_at(tokens, dash + 1)
 }

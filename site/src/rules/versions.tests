@@ -164,6 +164,15 @@ test "a name doesn't decide which way a safe temperature rounds" {
   expect ready("Rated zone 5 to 15°F", "Garden", choices: [:count]) == "Rated zone 5 to −9 °C"
 }
 
+test "the top of a safe range still rounds down after a count, or if it's a weight" {
+  (text, shown) = each(
+    ("Fits 2 - 10 ft poles", "Fits 2 - 3.04 m poles"),
+    ("For Cat 2 - 220 lb", "For Cat 2 - 99.7 kg"),
+    ("For iPhone 8 - 10 ft", "For iPhone 8 - 3.05 m"),
+  )
+  expect ready(text, "Clothing", choices: [:count]) == shown
+}
+
 test "a dash that may be a temperature's minus sign is held, once the number before it is a name" {
   (text, category) = ("Hardy in zone 5 -20°F", "Garden")
   expect asks(text, category)
