@@ -13,7 +13,8 @@ pub view Choices(review: Review, index: Int, question: Question, reach: Int, on.
   answer = desk.rules.answer_to(mark.finding)
 
   <div class="options answers">
-    for choice in choices_for(question) + [Choice.keep] key choice_label(choice) {
+    for choice in choices_for(question, mark.finding.facts) + [Choice.keep]
+        key choice_label(choice) {
       outcome = Mark(
         review.product.listing.description,
         mark.finding,

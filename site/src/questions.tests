@@ -236,3 +236,45 @@ test "a run of sizes is one mark and one question, and its result survives being
     "355 / 470 / 590 ml",
   ]
 }
+
+test "three numbers or more can be models before a size, and each answer shows its sentence" {
+  tab = open_tab("/")
+  paste_rows(tab, [
+    "Electronics | Charger for iPhone 13 / 14 / 15 | 6 ft",
+    "Kitchen | Pots 1.5, 3 qt",
+  ])
+  open_section(tab, 2)
+  expect read(tab, ".case:nth-of-type(1) .label")
+    == ["Yes, a count or a name", "Only the last is a size", "No, a size", "Keep as written"]
+  expect read(tab, ".case:nth-of-type(1) .option .shown") == [
+    "13 / 4.3 / 4.6 | 1.83 m",
+    "13 / 14 / 15 | 1.83 m",
+    "4 / 4.3 / 4.6 | 1.83 m",
+    "13 / 14 / 15 | 6 ft",
+  ]
+  expect read(tab, ".case:nth-of-type(2) .label")
+    == ["Yes, a count or a name", "No, a size", "Keep as written"]
+
+  answer(tab, 1, "Only the last is a size")
+  answer(tab, 2, "No, a size")
+  results = read(tab, ".case .sentence")
+  expect results == ["Charger for iPhone 13 / 14 / 15 | 1.83 m", "Pots 1.42, 2.84 L"]
+
+  tab.reload()
+  paste_rows(tab, results.map(result => "Electronics | {result}"))
+  open_section(tab, 1)
+  expect read(tab, ".listings .shown") == ["13 / 14 / 15 | 1.83 m", "1.42, 2.84 L"]
+  expect read(tab, ".totals strong") == ["2", "0", "0", "0"]
+}
+
+test "a size after a name is explained by its own limit, which can't be turned round" {
+  tab = open_tab("/")
+  paste_rows(tab, [`Decor | Mount for zone 2 - 28" above`])
+  tab.click(css("aside .label", text: "Yes, a count or a name"))
+  expect read(tab, "aside .verdict, aside h2, aside .reason") == [
+    "Minimum",
+    `2 - 28" → 2 - 71.2 cm`,
+    "The seller says “mount” and “above”. A minimum only rounds up.",
+  ]
+  expect read(tab, ".corrections button") == ["Keep as written", "Forget my answer"]
+}

@@ -103,6 +103,7 @@ pub table choice_label(choice: Choice) -> Str {
   :measurement => "A measurement"
   :count       => "Yes, a count or a name"
   :no_count    => "No, a size"
+  :last_only   => "Only the last is a size"
   :weight      => "Weight"
   :fluid       => "Volume"
   :role(role)  => role_label(role)

@@ -184,6 +184,13 @@ pub fn find(text: Str, category: Str, protections: Protections) -> List<Finding>
     prove every at, member in group.members { stands_for(member, group.amounts[at], scan.tokens) }
   }
 
+  lasts = read_lasts(
+    scan,
+    groups.filter(
+      group => group.members.size >= 3
+        and is_first_in_doubt(scan, group, listed.get(group.first_token()))
+    ),
+  )
   proof groups_are_apart(groups, scan.tokens)
   prove scan.shields == shields_in(text, protections)
   groups.map(group => {
@@ -195,6 +202,7 @@ pub fn find(text: Str, category: Str, protections: Protections) -> List<Finding>
       range_keys.get(token),
       protections,
       has_loose_side: loose.has(token),
+      last_only: lasts.get(token),
     )
   })
 }
@@ -226,6 +234,7 @@ fn finding_for(
   range_key: Text?,
   protections: Protections,
   has_loose_side: Bool = false,
+  last_only: Rest? = none,
 ) -> Finding {
   claim is_locked_by(result, scan.shields)
   claim heeds_sighting(result, protections)
@@ -246,18 +255,17 @@ fn finding_for(
 
   sighting = surest([own, listed?.sighting].filter_map(it => it))
   is_trade_size = sighting is some(it) and it.is_sure and not protections.asked_trades.has(it.trade)
-  is_first_in_doubt =
-    group.may_start_with_count or may_start_with_name(scan.tokens, group, listed?.key is not none)
   facts = Facts {
     lock: lock_for(scan, group, is_trade_size),
     is_readable: not has_loose_side and group.members.all(member => member.quantity is not none),
     may_be_trade_size: sighting is not none,
     may_be_no_unit: doubts.may_be_no_unit(scan.tokens, scan.amounts, group, cued.limit),
-    past_first: if is_first_in_doubt {
+    past_first: if is_first_in_doubt(scan, group, listed) {
       read_past_first(scan, group, context, reading)
     } else {
       none
     },
+    last_only,
     ounces: doubts.read_ounces(group, context.before, context.after, scan.department),
     limit: reading.limit,
     may_be_load: group.unit?.kind == :weight and scan.department.bears_loads,
@@ -314,6 +322,10 @@ fn reread(scan: Scan, group: Group, is_range: Bool, context: Context, cued: Read
   }
 }
 
+fn is_first_in_doubt(scan: Scan, group: Group, listed: Listed?) -> Bool {
+  group.may_start_with_count or may_start_with_name(scan.tokens, group, listed?.key is not none)
+}
+
 // The numbers from this one on, as if the group had no others.
 fn read_rest(scan: Scan, group: Group, first: Int, context: Context) -> Rest {
   is_range = form_of(links_in(scan.tokens, group.amounts[first..])) == :range
@@ -334,6 +346,30 @@ fn read_past_first(scan: Scan, group: Group, context: Context, whole: Reading) -
   } else {
     rest
   }
+}
+
+// How the last number of each group is read alone, by the group's first token. What lies among the
+// earlier numbers is left out, so the "up to" of "2019 up to 2021 | 60 in" makes no limit of
+// the 60.
+fn read_lasts(scan: Scan, groups: [Group]) -> Map<Int, Rest> {
+  if groups.is_empty() { return Map() }
+  var earlier = Set<Int>()
+  for group in groups {
+    for token in group.first_token()..group.amounts[group.amounts.size - 2].next {
+      _ = earlier.add(token)
+    }
+  }
+
+  sentences = scan.sentences.map(it => Sentence {
+    ..it,
+    items: it.items.filter(item => not earlier.has(item.token)),
+  })
+
+  alone = Scan { ..scan, hints: sentences.map(find_hints), sentences }
+  Map.of(groups, group => {
+    context = context_of(alone, group.first_token(), group.next_token())
+    (group.first_token(), read_rest(alone, group, group.members.size - 1, context))
+  })
 }
 
 // `1" up to 10 ft` is no range if it ends a list of trade sizes. This splits each such group, and

@@ -35,14 +35,14 @@ pub type Mark {
   claim shares_units(@figures)
   // Each of the mark's own amounts has its figure, and a piece that reads as that figure.
   claim if @verdict is :convert(plan) {
-    @figures.size == @finding.members.size - plan.sizes.skipped()
+    @figures.size == @finding.members.size - skipped(@finding, plan)
       and @pieces.size == @figures.size
       and every at, figure in @figures {
-        is_figure_of(figure, @finding.members[plan.sizes.skipped() + at], plan)
+        is_figure_of(figure, @finding.members[skipped(@finding, plan) + at], plan)
           and reads_as(
             @pieces[at],
             figure,
-            @finding.members[plan.sizes.skipped() + at],
+            @finding.members[skipped(@finding, plan) + at],
             @format.style,
           )
       }
@@ -51,6 +51,11 @@ pub type Mark {
   claim if @verdict is :convert(_) {
     @shown == printed(@pieces) + if @finding.is_tight_after { " " } else { "" }
   }
+
+// How many numbers at the start of a finding are no sizes, and stay as they are.
+pub spec fn skipped(finding: Finding, plan: Plan) -> Int {
+  plan.sizes.skipped(finding.members.size)
+}
 
 pub spec fn is_figure_of(figure: Figure, member: Member, plan: Plan) -> Bool {
   quantity = member.quantity else return false
@@ -75,7 +80,7 @@ pub spec fn has_sellers_words(mark: Mark, text: Str) -> Bool {
   if not is_written_at(text, mark.finding.span, mark.written) { return false }
   :convert(plan) = mark.verdict else return true
   every at, piece in mark.pieces {
-    is_lead_of(piece.lead, text, mark.finding, plan.sizes.skipped() + at, at == 0)
+    is_lead_of(piece.lead, text, mark.finding, skipped(mark.finding, plan) + at, at == 0)
   }
 }
 
@@ -102,7 +107,7 @@ pub fn Mark.new(text: Str, take finding: Finding, answer: Answer, format: Format
   :convert(plan) = verdict
     else return Mark { finding, format, verdict, figures: [], written, shown: written }
 
-  members = finding.members[plan.sizes.skipped()..]
+  members = finding.members[plan.sizes.skipped(finding.members.size)..]
   figures = convert(members.map(member => quantity_of(member, plan)), plan.role, format.precision)
   if figures.any(figure => figure.is_too_coarse(format.precision)) {
     // Nothing else is ever held for its precision.
@@ -117,10 +122,10 @@ pub fn Mark.new(text: Str, take finding: Finding, answer: Answer, format: Format
     }
   }
 
-  count = text[finding.span.start..members[0].span.start]
+  kept = text[finding.span.start..members[0].span.start]
   before = if finding.is_tight_before { " " } else { "" }
   after = if finding.is_tight_after { " " } else { "" }
-  pieces = write_members(text, "{before}{count}", members, figures, format.style)
+  pieces = write_members(text, "{before}{kept}", members, figures, format.style)
   shown = "{join(pieces)}{after}"
   Mark { finding, format, verdict, figures, written, shown, pieces: proof_only(pieces) }
 }

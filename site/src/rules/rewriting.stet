@@ -3,7 +3,7 @@ import ./figures { shown_size, stated_size, stays_inside }
 import ./findings {
   Finding, Protections, find, has_sellers_values, heeds_sighting, is_protected_size, shields_in,
 }
-import ./marks { Format, Mark, has_sellers_words }
+import ./marks { Format, Mark, has_sellers_words, skipped }
 import ./splicing {
   Edit, idle_edits_change_nothing, is_spliced, is_written_at, place_of_edit, splice,
 }
@@ -259,7 +259,7 @@ spec fn reads_safely(mark: Mark) -> Bool {
   :convert(plan) = mark.verdict else return true
   limit = mark.finding.facts.limit_for(plan.sizes)
   (limit != :window or stays_inside(mark.figures)) and every at, figure in mark.figures {
-    has_unit = mark.finding.members[plan.sizes.skipped() + at].has_unit
+    has_unit = mark.finding.members[skipped(mark.finding, plan) + at].has_unit
     mark.format.style.read(mark.pieces[at].number) is some(number)
       and (has_unit or mark.figures.get(at + 1)?.metric == figure.metric)
       and (limit != :maximum or shown_size(number, figure.metric) <= stated_size(figure.source))

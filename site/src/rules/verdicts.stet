@@ -9,12 +9,15 @@ pub type Lock = model_number | thread | phrase | trade_size | already_metric
 pub type Ounces = weight | fluid | unclear
 
 // Which of a group's numbers are sizes. The others stay as they're written.
-pub type Sizes = every_number | past_first
+pub type Sizes = every_number | past_first | last_only
 
-// How many numbers come before the sizes.
-pub table Sizes.skipped(self) -> Int {
-  :every_number => 0
-  :past_first   => 1
+// How many of a group's numbers come before its sizes.
+pub fn Sizes.skipped(self, numbers: Size) -> Int {
+  match self {
+    :every_number => 0
+    :past_first => 1
+    :last_only => numbers - 1
+  }
 }
 
 // How the sizes of a group are read once the numbers before them are set aside.
@@ -28,6 +31,8 @@ pub data Facts {
   may_be_no_unit: Bool = false,
   // This is none unless the first number may be a count, or a name as in "HDMI 2.1, 6 ft".
   past_first: Rest? = none,
+  // And this is none unless such a group has three numbers or more.
+  last_only: Rest? = none,
   // This is none if the unit isn't a plain ounce.
   ounces: Ounces? = none,
   limit: Limit = :unstated,
@@ -36,17 +41,16 @@ pub data Facts {
 }
 
 pub fn Facts.sizes(self, answer: Answer) -> Sizes {
-  if @past_first is not none and answer.starts_with_count == true {
-    :past_first
-  } else {
-    :every_number
-  }
+  if @last_only is not none and answer.is_last_only { return :last_only }
+  if @past_first is not none and answer.starts_with_count == true { return :past_first }
+  :every_number
 }
 
 pub fn Facts.rest_for(self, sizes: Sizes) -> read Rest? {
   match sizes {
     :every_number => none
     :past_first => @past_first
+    :last_only => @last_only
   }
 }
 
@@ -69,21 +73,23 @@ pub data Answer {
   keeps: Bool = false,
   is_measurement: Bool = false,
   starts_with_count: Bool? = none,
+  is_last_only: Bool = false,
   is_fluid: Bool? = none,
   role: Role? = none,
 }
 
 pub Answer is Json
 
-pub type Choice = keep | measurement | count | no_count | weight | fluid | role(Role)
+pub type Choice = keep | measurement | count | no_count | last_only | weight | fluid | role(Role)
 
 pub fn Answer.after(self, choice: Choice) -> Answer {
   converting = Answer { ..self, keeps: false }
   match choice {
     :keep => Answer { ..self, keeps: true }
     :measurement => Answer { ..converting, is_measurement: true }
-    :count => Answer { ..converting, starts_with_count: true }
-    :no_count => Answer { ..converting, starts_with_count: false }
+    :count => Answer { ..converting, starts_with_count: true, is_last_only: false }
+    :no_count => Answer { ..converting, starts_with_count: false, is_last_only: false }
+    :last_only => Answer { ..converting, starts_with_count: true, is_last_only: true }
     :weight => Answer { ..converting, is_fluid: false }
     :fluid => Answer { ..converting, is_fluid: true }
     :role(role) => Answer { ..converting, role }
@@ -168,10 +174,11 @@ table usual_role(limit: Limit, may_be_load: Bool) -> Role? {
 }
 
 // The choices that settle a question. The editor can also keep any amount as it's written.
-pub fn choices_for(question: Question) -> List<Choice> {
+pub fn choices_for(question: Question, facts: Facts) -> List<Choice> {
   match question {
     :unreadable | :too_small | :unsteady => []
     :trade_size | :no_unit => [:measurement]
+    :count if facts.last_only is not none => [:count, :last_only, :no_count]
     :count => [:count, :no_count]
     :ounces => [:weight, :fluid]
     :limit => [:role(:maximum), :role(:minimum), :role(:measurement)]
@@ -180,7 +187,9 @@ pub fn choices_for(question: Question) -> List<Choice> {
 
 pub proof fn a_choice_settles_its_question(facts: Facts, answer: Answer, question: Question) {
   claim if decide(facts, answer) == :held(question) {
-    every choice in choices_for(question) { decide(facts, answer.after(choice)) != :held(question) }
+    every choice in choices_for(question, facts) {
+      decide(facts, answer.after(choice)) != :held(question)
+    }
   }
 }
 

@@ -1,9 +1,11 @@
 // Versions and lists of models that stand just before a size, as in "HDMI 2.1, 6 ft".
+import json
+import ./catalog { Settings }
 import ./figures { Figure }
 import ./helpers { answered, metric, one_of, ready, verdicts_of }
 import ./marks { Format }
 import ./rewriting { Rules, rewrite }
-import ./verdicts { Choice, Verdict }
+import ./verdicts { Choice, Plan, Verdict, choices_for }
 
 fn asks(text: Str, category: Str) -> Bool {
   verdicts_of(text, category) == [:held(:count)] and metric(text, category: category) == text
@@ -21,19 +23,48 @@ test "a version before a size is asked about, and stays if it's a name" {
   expect ready(text, category, choices: [:count]) == shown
 }
 
-test "a list of models before a size is asked about" {
-  (category, text) = each(
-    ("Electronics", "Charger for iPhone 13 / 14 / 15 | 6 ft"),
-    ("Garden", "Zones 4 to 9 | 24 in tall"),
-    ("Automotive", "Fits 2019 / 2020 / 2021 | 60 in long"),
-    ("Automotive", "Fits Ram 1500, 2500, 220 lb max"),
+test "a list of models before a size is asked about, and stays if only the last is a size" {
+  (category, models, size, shown) = each(
+    ("Electronics", "Charger for iPhone 13 / 14 / 15 |", "6 ft", "1.83 m"),
+    ("Garden", "Zones 4 to 9 |", "24 in tall", "61 cm tall"),
+    ("Automotive", "Fits 2019 / 2020 / 2021 |", "60 in long", "152 cm long"),
+    ("Automotive", "Fits Ram 1500, 2500,", "220 lb max", "99.7 kg max"),
+    ("Decor", "Mount in zones 4 up to 9 |", `28" above`, "71.2 cm above"),
+    ("Decor", "Bluetooth 5.0, 5.3 up to", "10 ft", "3.04 m"),
   )
-  expect asks(text, category)
+  expect asks("{models} {size}", category)
+  expect ready("{models} {size}", category, choices: [:last_only]) == "{models} {shown}"
 }
 
 test "two sizes are asked about, and both are converted if the first is no name" {
   expect asks("Pots 1.5, 3 qt", "Kitchen")
   expect ready("Pots 1.5, 3 qt", "Kitchen", choices: [:no_count]) == "Pots 1.42, 2.84 L"
+}
+
+test "the latest answer to the question is the one that counts" {
+  text = "Hose 50, 25, 100 ft"
+  expect ready(text, "Garden", choices: [:no_count, :last_only]) == "Hose 50, 25, 30.5 m"
+  expect ready(text, "Garden", choices: [:last_only, :count]) == "Hose 50, 7.6, 30.5 m"
+  expect ready(text, "Garden", choices: [:last_only, :no_count]) == "Hose 15.2, 7.6, 30.5 m"
+  expect ready("Jars 2.1, 2.0, 12 oz", "Food", choices: [:last_only, :fluid])
+    == "Jars 2.1, 2.0, 355 ml"
+}
+
+// These are the very keys and fields that browsers hold.
+test "answers that were saved before there was a third still apply" {
+  saved = json.decode<Settings>("""
+    \{"answers": \{
+      "decor / : hooks [2, 10, 20 ft] #": \{"keeps": false, "starts_with_count": true},
+      "decor / : pots [2, 3 qt] #": \{"keeps": false, "starts_with_count": false},
+      "decor / : hdmi [2.1, 6 ft] #": \{"keeps": true},
+      "decor / : jars [1.5, 3 oz] #": \{"keeps": false, "is_fluid": true}
+    }}
+    """)
+  rules = saved.rules().after("decor / : jars [1.5, 3 oz] #", :no_count)
+  text = "Hooks 2, 10, 20 ft. Pots 2, 3 qt. HDMI 2.1, 6 ft. Jars 1.5, 3 oz."
+  expect metric(text, category: "Decor", rules: rules)
+    == "Hooks 2, 3.05, 6.1 m. Pots 1.9, 2.84 L. HDMI 2.1, 6 ft. Jars 44, 89 ml."
+  expect rewrite(text, "Decor", rules).marks[2].verdict == :spared
 }
 
 test "a plain list, a lone size, a range and a known count need no question" {
@@ -148,6 +179,8 @@ test "no number that may be a name is converted unasked, and a plain list needs 
     expect verdicts_of(text, "Decor") == [:held(:unreadable)]
   } else if is_named or not is_vouched_for(opening, chosen.map(at => numerals[at].1), joints) {
     expect asks(text, "Decor")
+    facts = rewrite(text, "Decor", Rules {}).marks[0].finding.facts
+    expect choices_for(:count, facts).has(:last_only) == (chosen.size >= 3)
   } else if opening.to_int() is none and opening != "1,500" {
     // A whole number may still be asked about as a count.
     expect verdicts_of(text, "Decor") is [:convert(_)]
@@ -177,6 +210,7 @@ test "a dash that may be a temperature's minus sign is held, once the number bef
   (text, category) = ("Hardy in zone 5 -20°F", "Garden")
   expect asks(text, category)
   expect metric(text, category: category, rules: answered(text, category, [:count])) == text
+  expect outcome("Zones 4 to 9 -20°F", [:last_only], Format {}).0 == :held(:unreadable)
   expect ready(text, category, choices: [:no_count]) == "Hardy in zone −15 to −7 °C"
   expect ready("2-350°F ovens", "Kitchen", choices: [:count]) == "2-177 °C ovens"
 }
@@ -216,4 +250,25 @@ test "after a name, a limit is just what it is without the name, and the name st
     :convert(_) => expect figures == usual_figures
     else => expect verdict == usual
   }
+}
+
+const model_links: List<Text> = [", ", " | ", " / ", " or ", " to ", " up to ", " thru "]
+
+test "the last of a list is just what it is alone, and all that's before it stays" (
+  first: (u8, u8),
+  others: List<(u8, u8)>,
+  size: u16,
+  format: Format,
+) {
+  (opening, ending) = each(settings)
+  models = ([first].list() + others[..min(others.size, 5)]).map(
+    ((model, link)) => "{Int(model) + 100}{one_of(model_links, link)}"
+  )
+  lead = "{opening} zones {models.join("")}2.5{each(", ", " | ")}"
+  amount = "{size % 500 + 1}{ending}"
+  (verdict, figures, shown) = outcome("{lead}{amount}", [:last_only], format)
+  (usual, usual_figures, _) = outcome("{opening} zones {amount}", [], format)
+  expect shown.starts_with(lead) and figures == usual_figures
+  expect verdict
+    == if usual is :convert(plan) { :convert(Plan { ..plan, sizes: :last_only }) } else { usual }
 }
