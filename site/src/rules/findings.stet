@@ -234,7 +234,7 @@ fn finding_for(
   range_key: Text?,
   protections: Protections,
   has_loose_side: Bool = false,
-  last_only: Rest? = none,
+  take last_only: Rest? = none,
 ) -> Finding {
   claim is_locked_by(result, scan.shields)
   claim heeds_sighting(result, protections)
@@ -326,8 +326,16 @@ fn is_first_in_doubt(scan: Scan, group: Group, listed: Listed?) -> Bool {
   group.may_start_with_count or may_start_with_name(scan.tokens, group, listed?.key is not none)
 }
 
+// What a word calls a maximum is one or is asked about, and likewise a minimum.
+spec fn heeds_hints(limit: Limit, hints: [Hint]) -> Bool {
+  (limit is :maximum | :unclear or not hints.any(hint => hint.sense == :upper))
+    and (limit is :minimum | :unclear or not hints.any(hint => hint.sense == :lower))
+}
+
 // The numbers from this one on, as if the group had no others.
 fn read_rest(scan: Scan, group: Group, first: Int, context: Context) -> Rest {
+  claim heeds_hints(result.reading.limit, context.hints)
+
   is_range = form_of(links_in(scan.tokens, group.amounts[first..])) == :range
   cued = reading_of(group.members[first], is_range, context)
   Rest {
@@ -337,6 +345,8 @@ fn read_rest(scan: Scan, group: Group, first: Int, context: Context) -> Rest {
 }
 
 fn read_past_first(scan: Scan, group: Group, context: Context, whole: Reading) -> Rest {
+  claim heeds_hints(result.reading.limit, context.hints)
+
   rest = read_rest(scan, group, 1, context)
 
   // After a count, or if it's a weight, what "fits" is still the most that does.

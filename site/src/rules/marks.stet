@@ -35,7 +35,8 @@ pub type Mark {
   claim shares_units(@figures)
   // Each of the mark's own amounts has its figure, and a piece that reads as that figure.
   claim if @verdict is :convert(plan) {
-    @figures.size == @finding.members.size - skipped(@finding, plan)
+    0 <= skipped(@finding, plan) < @finding.members.size
+      and @figures.size == @finding.members.size - skipped(@finding, plan)
       and @pieces.size == @figures.size
       and every at, figure in @figures {
         is_figure_of(figure, @finding.members[skipped(@finding, plan) + at], plan)

@@ -3,7 +3,7 @@ import ./figures { shown_size, stated_size, stays_inside }
 import ./findings {
   Finding, Protections, find, has_sellers_values, heeds_sighting, is_protected_size, shields_in,
 }
-import ./marks { Format, Mark, has_sellers_words, skipped }
+import ./marks { Format, Mark, Piece, has_sellers_words, printed, skipped }
 import ./splicing {
   Edit, idle_edits_change_nothing, is_spliced, is_written_at, place_of_edit, splice,
 }
@@ -104,9 +104,14 @@ pub fn rewrite(text: Str, category: Str, rules: Rules) -> Rewritten {
   claim spares_trade_sizes(text, rules, result)
   claim every mark in result.marks { has_sellers_values(mark.finding, text, rules.protections) }
   claim every mark in result.marks { reads_safely(mark) }
+  claim every mark in result.marks { spares_names(mark, text, rules.answer_to(mark.finding)) }
   claim result.text == steady_text(text, category, rules)
 
   first = pass(text, category, rules)
+  prove every mark in first.marks { spares_names(mark, text, rules.answer_to(mark.finding)) } by {
+    names_come_first(mark, text, rules.answer_to(mark.finding))
+  }
+
   if first.text == text { return first }
 
   second = pass(first.text, category, rules)
@@ -239,6 +244,25 @@ spec fn spares_trade_sizes(text: Str, rules: Rules, rewritten: Rewritten) -> Boo
       or not is_protected_size(mark.finding, rules.protections)
         and rules.answer_to(mark.finding).is_measurement
   }
+}
+
+// A converted mark begins with the seller's very bytes for each number that the editor has said is
+// no size, though a space may be put in front of them.
+spec fn spares_names(mark: Mark, text: Str, answer: Answer) -> Bool {
+  (finding, facts) = (mark.finding, mark.finding.facts)
+  names = if facts.last_only is not none and answer.is_last_only {
+    finding.members.size - 1
+  } else if facts.past_first is not none and answer.starts_with_count == true {
+    1
+  } else {
+    0
+  }
+
+  if mark.verdict is not :convert(_) { return true }
+  size = finding.members.get(names) else return false
+  if not finding.span.start <= size.span.start <= text.size { return false }
+  kept = text.bytes[finding.span.start..size.span.start]
+  mark.shown.bytes.starts_with(kept) or mark.shown.bytes.starts_with(" " + kept)
 }
 
 spec fn has_every_finding(text: Str, category: Str, rules: Rules, marks: [Mark]) -> Bool {

@@ -1,4 +1,4 @@
-// Why one pass can't depend on an answer that it didn't look up.
+// Why one pass can't depend on an answer that it didn't look up, and why it spares names.
 part of rewriting
 
 proof fn answers_agree(finding: Finding, earlier: Rules, later: Rules) {
@@ -23,4 +23,24 @@ proof fn passes_agree(text: Str, category: Str, earlier: Rules, later: Rules) {
       }
     }
   }
+}
+
+// The names are the words that lead up to a mark's first piece.
+proof fn names_come_first(mark: Mark, text: Str, answer: Answer) {
+  require has_sellers_words(mark, text)
+  require if mark.verdict is :convert(plan) { plan.sizes == mark.finding.facts.sizes(answer) }
+  claim spares_names(mark, text, answer)
+
+  if mark.verdict is :convert(_) {
+    lead_comes_first(mark.pieces)
+    prove mark.shown.bytes.starts_with(printed(mark.pieces))
+  }
+}
+
+proof fn lead_comes_first(pieces: [Piece]) {
+  require pieces.size > 0
+  claim printed(pieces).starts_with(pieces[0].lead)
+
+  prove pieces == pieces[..1] + pieces[1..]
+  prove printed(pieces) == printed(pieces[..1]) + printed(pieces[1..])
 }
