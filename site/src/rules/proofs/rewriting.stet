@@ -31,16 +31,10 @@ proof fn names_come_first(mark: Mark, text: Str, answer: Answer) {
   require if mark.verdict is :convert(plan) { plan.sizes == mark.finding.facts.sizes(answer) }
   claim spares_names(mark, text, answer)
 
-  if mark.verdict is :convert(_) {
-    lead_comes_first(mark.pieces)
-    prove mark.shown.bytes.starts_with(printed(mark.pieces))
-  }
+  if mark.verdict is :convert(_) { lead_comes_first(mark.pieces) }
 }
 
 proof fn lead_comes_first(pieces: [Piece]) {
   require pieces.size > 0
   claim printed(pieces).starts_with(pieces[0].lead)
-
-  prove pieces == pieces[..1] + pieces[1..]
-  prove printed(pieces) == printed(pieces[..1]) + printed(pieces[1..])
 }
