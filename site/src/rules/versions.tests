@@ -206,6 +206,13 @@ test "the top of a safe range still rounds down after a count, or if it's a weig
   expect ready(text, "Clothing", choices: [:count]) == shown
 }
 
+test "a limit that's unclear is still asked about if a range is left, and its answer applies" {
+  text = "Not for users over 2, 220 - 250 lb"
+  expect outcome(text, [:count], Format {}).0 == :held(:limit)
+  expect ready(text, "Clothing", choices: [:count, :role(:maximum)])
+    == "Not for users over 2, 99.7 - 113 kg"
+}
+
 test "a dash that may be a temperature's minus sign is held, once the number before it is a name" {
   (text, category) = ("Hardy in zone 5 -20°F", "Garden")
   expect asks(text, category)
