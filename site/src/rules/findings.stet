@@ -346,6 +346,7 @@ fn read_rest(scan: Scan, group: Group, first: Int, context: Context) -> Rest {
 
 fn read_past_first(scan: Scan, group: Group, context: Context, whole: Reading) -> Rest {
   claim heeds_hints(result.reading.limit, context.hints)
+  claim whole.limit != :unclear or result.reading.limit == :unclear
 
   rest = read_rest(scan, group, 1, context)
 
