@@ -352,7 +352,7 @@ fn read_past_first(scan: Scan, group: Group, context: Context, whole: Reading) -
 
   // After a count, or if it's a weight, what "fits" is still the most that does.
   is_top = whole.limit == :window and (group.may_start_with_count or group.unit?.kind == :weight)
-  if is_top and rest.reading.limit is :plain | :unstated {
+  if whole.limit == :unclear or is_top and rest.reading.limit is :plain | :unstated {
     Rest { ..rest, reading: whole }
   } else {
     rest
