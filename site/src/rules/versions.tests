@@ -279,3 +279,24 @@ test "the last of a list is just what it is alone, and all that's before it stay
   expect verdict
     == if usual is :convert(plan) { :convert(Plan { ..plan, sizes: :last_only }) } else { usual }
 }
+
+// README.md lists these.
+test "some names are still converted as sizes" {
+  expect ready("Air Zoom 2.0 - 9 lb", "Sports") == "Air Zoom 0.9 - 4.08 kg"
+  text = each(
+    "Air Zoom 2.0 or 9 lb",
+    "WiFi 6 - 25 ft",
+    "HDMI® 2.1 - 6 ft",
+    "Bluetooth\n5.3 - 33 ft",
+    "Fits Galaxy 8, 9, 10 ft",
+    "Fits 2018 to 2020, 24 to 36 in",
+    "USB 3.0 x 6 ft",
+  )
+  expect verdicts_of(text, "Sports") is [:convert(plan)] and plan.sizes == :every_number
+}
+
+test "an earlier size with its own unit stays too, or else all is held" {
+  expect outcome(`Gizmo 2.1, 24" x 36"`, [:last_only], Format {}).2
+    == "Gizmo 2.1, 24\" x 91\u{a0}cm"
+  expect outcome("4, 5, 6 in to 2 ft", [:last_only], Format {}).0 == :held(:unsteady)
+}
