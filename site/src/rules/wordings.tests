@@ -692,3 +692,22 @@ test "a last size and its limit are still kept, if they were kept as a range" {
   rules = Rules {}.after(`hardware / : pipes # and [1" up to 10 ft] # up to #`, :keep)
   expect metric(text, category: "Hardware", rules: rules) == text
 }
+
+test "a trade size isn't converted for being the least that will do" {
+  (category, text) = each(
+    ("Electronics", `Minimum TV size: 32"`),
+    ("Electronics", `Fits TVs 32" or larger`),
+    ("Electronics", `Fits TVs 32"-55" from all brands`),
+    ("Electronics", "Requirements:\nScreen size: 32\""),
+    ("Plumbing", `Required pipe size: 1/2"`),
+  )
+  expect verdicts(text, category) == [:held(:trade_size)]
+  expect metric(`Needs 4" of clearance, TV size 55"`, category: "TVs")
+    == `Needs 10.2 cm of clearance, TV size 55"`
+  expect as_measurement(`Keep TV 36" min`, "TVs") == "Keep TV 92 cm min"
+}
+
+test "a trade's noun counts in the plural, whichever way that's spelled" {
+  text = each(`3/8" combination wrenches`, `Wrenches: 3/8", 1/2"`)
+  expect metric(text, category: "Tools") == text
+}
