@@ -41,3 +41,14 @@ test "a measurement near a trade's noun is still a measurement" {
   ) == "none"
   expect trade_in(`58" TV stand`, :furniture) == "screen?"
 }
+
+test "every noun of every trade is known in the plural too" {
+  irregular = Map.of([("wrench", "wrenches"), ("canvas", "canvases"), ("jeans", "jeans")], it => it)
+  for noun in nouns_of(each(Trade.all)).words() {
+    // A noun that's added with such an ending needs its plural written out above.
+    expect irregular.has(noun)
+      or not ["s", "x", "ch", "sh"].any(it => noun.ends_with(it))
+      or noun == "pex"
+    expect is_trade_noun(irregular.get(noun) else "{noun}s")
+  }
+}

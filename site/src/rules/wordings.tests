@@ -711,3 +711,18 @@ test "a trade's noun counts in the plural, whichever way that's spelled" {
   text = each(`3/8" combination wrenches`, `Wrenches: 3/8", 1/2"`)
   expect metric(text, category: "Tools") == text
 }
+
+// The words before a trade's noun and after its size. None makes a distance of it.
+const bounds: List<(Text, Text)> = [
+  ("Minimum", ""), ("Maximum", ""), ("Required", ""), ("Requires the", ""), ("Fits", " or larger"),
+  ("Fits your", " or smaller"), ("For the", " min"), ("Fits", " and over"), ("Fits", " and up"),
+  ("Fits", " from any maker"), ("Requirements:\n", ""), ("Leave 4 ft free, for", ""),
+  ("Holds at least 5 psi, for", ""),
+]
+
+test "no word of a limit can cost a shopper a trade size" {
+  (ware, (opening, ending)) = (ware_of(each(Trade.all)), each(bounds))
+  text = "{opening} {ware.noun}{each(" ", " size ", " size: ")}{ware.size}{ending}"
+  expect verdicts(text, each(ware.home, "Grocery")).last()
+    is some(:locked(:trade_size) | :held(:trade_size))
+}
