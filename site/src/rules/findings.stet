@@ -2,6 +2,7 @@
 import ./amounts { Amount, ends_in_abbreviation, find_amounts, is_read_right }
 import ./clauses { find_clause_words }
 import ./codes { Phrase, Shield, find_shields }
+import ./cues { find_mentions }
 import ./departments { Department, department_of }
 import ./doubts
 import ./groups {
@@ -538,7 +539,7 @@ fn Sizing.trades(self) -> List<Trade> {
 }
 
 fn sighting_of(scan: Scan, context: Context, sizing: Sizing, limit: Limit) -> Sighting? {
-  // "Keep the TV 4 in from the wall" gives no screen size.
+  // A minimum after a noun may be the least size, as in `TVs 32" or larger`, or else a clearance.
   before = if limit == :minimum { context.before[..0] } else { context.before }
   found = find_trade(
     before,
@@ -549,8 +550,25 @@ fn sighting_of(scan: Scan, context: Context, sizing: Sizing, limit: Limit) -> Si
   )
   if found is not none { return found }
 
-  find_trade([], words_past_point(scan, context), trades_in(sizing.unit), scan.department)
-    .map(it => Sighting { ..it, is_sure: false })
+  possible = if limit == :minimum and not is_distance(context) {
+    find_trade(context.before, context.after, sizing.trades(), scan.department)
+  } else {
+    none
+  }
+
+  (possible else find_trade(
+    [],
+    words_past_point(scan, context),
+    trades_in(sizing.unit),
+    scan.department,
+  )).map(it => Sighting { ..it, is_sure: false })
+}
+
+// "Keep the TV 4 in from the wall" gives no screen size.
+fn is_distance(context: Context) -> Bool {
+  [.., article, _] = context.before else return false
+  article.word() is "the" | "your"
+    and find_mentions(context.after).first()?.cue is some(:away | :clearance)
 }
 
 // The last point in "a 55 in. TV" or "3/4 in. x 10 ft. PVC pipe" was taken to end a sentence, and

@@ -60,7 +60,8 @@ fn list_trades() -> Map<Text, List<Trade>> {
   var all = Map<Text, List<Trade>>()
   for trade in Trade.all {
     for noun in nouns_of(trade).words() {
-      for form in [noun, "{noun}s"] { all.get_or_insert(form, []).push(trade) }
+      plural = if noun.ends_with("ch") or noun.ends_with("s") { "{noun}es" } else { "{noun}s" }
+      for form in [noun, plural] { all.get_or_insert(form, []).push(trade) }
     }
   }
 
