@@ -1,5 +1,8 @@
 // Limits that have another amount, a heading or an abbreviation beside them.
-import ./helpers { metric, ready, verdicts_of }
+import ./figures { Precision }
+import ./helpers { metric, read_back, ready, verdicts_of }
+import ./marks { Format }
+import ./rewriting { Rules, rewrite }
 
 test "a load isn't taken for the product's own weight because that came first" {
   expect ready("Weighs 12 lb, can handle 220 lb", "Furniture")
@@ -20,4 +23,58 @@ test "a clearance isn't rounded down because of the words of another length" {
   expect verdicts_of(text, "Appliances") is [:convert(_), :held(:limit)]
   expect ready(`Measures 20", 36" behind and 36" above for ventilation`, "Appliances")
     == "Measures 51 cm, 92 cm behind and 92 cm above for ventilation"
+}
+
+// Each has a # where its amount goes, and needs no question when it stands alone.
+const loads: List<Text> = ["can handle #", "sturdy enough for #", "rider #", "holds #", "# max"]
+
+const clearances: List<Text> = [
+  "mount # above it",
+  "ceilings # or higher",
+  "ceiling ≥ #",
+  "leave #",
+  "# of clearance",
+]
+
+// The neighbors' amounts are metric, so the limit is the only one that's converted.
+const weights: List<Text> = [
+  "Weighs 5 kg", "Net weight 5 kg", "Min weight 5 kg", "At least 5 kg", "5 kg minimum",
+  "Max load 5 kg", "Item weight", "Minimum assembly",
+]
+
+const lengths: List<Text> = [
+  "Measures 50 cm", "Max width 50 cm", "Extends up to 50 cm", "50 cm or less", "Min 50 cm",
+  "Dimensions", "Max reach",
+]
+
+// Each has an @ for the neighbor, and a # for the limit.
+const layouts: List<Text> = ["@, #", "@; #", "@ but #", "@\n#", "@:\n- #", "#, @", "@. #"]
+
+// What a shopper reads for the limit in a text, in grams or millimeters, unless it's asked about.
+fn limit_in(text: Str, category: Str, precision: Precision) -> F64? {
+  format = Format { precision }
+  [mark] = rewrite(text, category, Rules { format }).marks else panic("there's one limit")
+  if mark.verdict == :held(:limit) { none } else { read_back(mark.shown, format) }
+}
+
+// The nearest figures to these two amounts are on their unsafe sides.
+fn is_safe_load(text: Str, category: Str) -> Bool {
+  Precision.all.all(
+    it => (limit_in(text.replace("#", "220 lb"), category, it) else 0.0) <= 220.0 * 453.59237
+  )
+}
+
+fn is_safe_clearance(text: Str) -> Bool {
+  Precision.all.all(
+    it => (limit_in(text.replace("#", `36"`), "Appliances", it) else 1000.0) >= 36.0 * 25.4
+  )
+}
+
+test "whatever stands beside a load, it's rounded down or asked about" {
+  text = each(layouts).replace("#", each(loads)).replace("@", each(weights))
+  expect is_safe_load(text, "Furniture")
+}
+
+test "whatever stands beside a clearance, it's rounded up or asked about" {
+  expect is_safe_clearance(each(layouts).replace("#", each(clearances)).replace("@", each(lengths)))
 }
