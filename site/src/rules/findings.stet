@@ -314,7 +314,7 @@ fn reading_of(first: Member, is_range: Bool, context: Context) -> Reading {
 
 fn reread(scan: Scan, group: Group, is_range: Bool, context: Context, cued: Reading) -> Reading {
   match group.unit?.kind {
-    some(:weight) => reread_weight(cued, context.sentence.heading, context.before)
+    some(:weight) => reread_weight(cued, context.sentence.heading, context.before, is_range)
     some(:length) => {
       sign = text_at(scan.tokens, group.first_token() - 1)
       reread_length(cued, context.before, context.after, sign, is_range)

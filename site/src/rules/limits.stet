@@ -3,8 +3,9 @@
 import ./cues { Mention, Sense, find_mentions }
 import ./sentences { Family, Item, Sentence }
 
-// A word that bears on an amount, and what it means there.
-pub data Hint { sense: Sense, phrase: Text, is_after: Bool = false }
+// A word that bears on an amount, and what it means there. One that `is_remote` is a neighbor's or
+// a heading's, or has a comma or several words between it and the amount.
+pub data Hint { sense: Sense, phrase: Text, is_after: Bool = false, is_remote: Bool = false }
 
 // This many words can lie between a cue and an amount that it's close to.
 const closeness = 3
@@ -17,8 +18,8 @@ pub fn find_hints(sentence: Sentence) -> List<List<Hint>> {
   is_negated = has_negation(items, mentions)
   for mention in mentions {
     if mention.cue.sense == :idle { continue }
-    for owner in owners_of(mention, items, hints) {
-      hints[owner].push(hint_for(mention, items, owner, is_negated))
+    for rank, owner in owners_of(mention, items, hints) {
+      hints[owner].push(hint_for(mention, items, owner, is_negated, rank > 0))
     }
   }
 
@@ -67,7 +68,10 @@ fn amount_ahead(mention: Mention, items: [Item]) -> Int? {
   distance =
     items[mention.next..at].count(item => not item.is_in_run or mention.cue.sense == :plain)
   is_too_far = mention.cue.place == :just_before and distance > closeness
-  if is_too_far or items[at].part == :count { none } else { at }
+
+  // The weight in "weighs little, can handle 220 lb" is in another clause.
+  is_parted = mention.cue.sense == :plain and distance > 1 and items[mention.next..at].any(is_break)
+  if is_too_far or is_parted or items[at].part == :count { none } else { at }
 }
 
 // "Up to" is used up by the first number that it meets, but "load" passes over all but a load.
@@ -87,10 +91,18 @@ fn is_break(item: Item) -> Bool {
   not item.is_in_run and (item.part == :pause or item.word() is "and" | "with" | "but")
 }
 
-fn hint_for(mention: Mention, items: [Item], owner: Int, is_negated: Bool) -> Hint {
+// A cue `is_shared` if it may just be about the amount before it.
+fn hint_for(
+  mention: Mention,
+  items: [Item],
+  owner: Int,
+  is_negated: Bool,
+  is_shared: Bool,
+) -> Hint {
   cue = mention.cue
   is_after = owner < mention.first
-  distance = if is_after { mention.first - owner - 1 } else { owner - mention.next }
+  between = if is_after { items[owner + 1..mention.first] } else { items[mention.next..owner] }
+  is_remote = between.size > 1 or between.any(is_break)
 
   // A slip in one of these directions would overstate a load or understate a clearance, so it takes
   // a word that's close and plain. "Not for 250 lb or more" is a maximum.
@@ -101,9 +113,10 @@ fn hint_for(mention: Mention, items: [Item], owner: Int, is_negated: Bool) -> Hi
   }
 
   is_turned = is_negated and cue is :up_to | :or_less | :at_least | :or_more
-  is_loose = cue.family is none and (distance > closeness or cue == :or_more)
+  is_parted = cue.sense == :lower and (is_shared or between.any(is_break))
+  is_loose = cue.family is none and (between.size > closeness or cue == :or_more or is_parted)
   sense: Sense = if is_risky and (is_turned or is_loose) { :unsure } else { cue.sense }
-  Hint { sense, phrase: mention.phrase, is_after }
+  Hint { sense, phrase: mention.phrase, is_after, is_remote }
 }
 
 fn is_limit(hint: Hint) -> Bool { hint.sense is :upper | :lower | :mild | :unsure }
@@ -114,20 +127,40 @@ fn is_settled(hints: [Hint]) -> Bool { hints.any(hint => hint.sense != :window) 
 fn inherit(edit hints: List<List<Hint>>, sentence: Sentence) {
   items = sentence.items
   for at, item in items {
-    if item.part is not :amount(_) or is_settled(hints[at]) { continue }
+    :amount(family) = item.part else continue
+    if is_settled(hints[at]) { continue }
     previous = items[..at].find_last_where(other => other.part == item.part) else continue
-    hints[at] += copy hints[previous]
+    shared = borrow(hints[previous], family, is_alternative(items[previous + 1..at]))
+    hints[at] += shared
   }
 
+  has_words = items.any(item => item.part is :word(_))
   for at, item in reverse items {
     :amount(family) = item.part else continue
     if not is_settled(hints[at]) and partner_of(items, at, family) is some(partner) {
       shared = hints[partner].filter(hint => hint.is_after)
-      hints[at] += shared
+      hints[at] += borrow(shared, family, is_alternative(items[at + 1..partner]))
     }
 
-    if not is_settled(hints[at]) { hints[at] += hints_from_heading(sentence.heading, family) }
+    // A line with no words of its own can only be about its heading.
+    if not is_settled(hints[at]) {
+      hints[at] += borrow(hints_from_heading(sentence.heading, family), family, not has_words)
+    }
   }
+}
+
+fn is_alternative(between: [Item]) -> Bool { between is [only] and only.word() == "or" }
+
+// Unless they're surely about the same thing, borrowed words can't make an amount plain, or round a
+// load up. In "weighs 12 lb, can handle 220 lb" only one is the product's own weight.
+fn borrow(hints: [Hint], family: Family, is_same_thing: Bool) -> List<Hint> {
+  if is_same_thing { return hints.map(hint => Hint { ..hint, is_remote: true }) }
+  is_plain = has(hints, :plain)
+  hints.filter(hint => not (is_plain and hint.sense is :plain | :unsure)).map(hint => Hint {
+    ..hint,
+    sense: if family == :load and hint.sense == :lower { :unsure } else { hint.sense },
+    is_remote: true,
+  })
 }
 
 // The later amount whose words this one shares, as in "4 in behind and 6 in above for ventilation".
@@ -147,7 +180,7 @@ fn hints_from_heading(heading: [Item], family: Family) -> List<Hint> {
 // What the words make of a group. `unstated` means that they say nothing either way.
 pub type Limit = maximum | minimum | window | unclear | plain | unstated
 
-pub data Reading { limit: Limit, phrases: List<Text> = [] }
+pub data Reading { limit: Limit, phrases: List<Text> = [], is_remote_maximum: Bool = false }
 
 pub fn read_limit(hints: [Hint], is_range: Bool, is_cold: Bool) -> Reading {
   // No other word can make a plain measurement of a limit, or turn it round without a question.
@@ -165,7 +198,12 @@ pub fn read_limit(hints: [Hint], is_range: Bool, is_cold: Bool) -> Reading {
     _ => :unstated
   }
 
-  Reading { limit, phrases: phrases_behind(hints, limit) }
+  Reading {
+    limit,
+    phrases: phrases_behind(hints, limit),
+    is_remote_maximum: limit == :maximum
+      and hints.all(hint => hint.sense != :upper or hint.is_remote),
+  }
 }
 
 fn has(hints: [Hint], sense: Sense) -> Bool { hints.any(hint => hint.sense == sense) }

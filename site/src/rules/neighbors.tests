@@ -14,6 +14,8 @@ test "a load isn't taken for the product's own weight because that came first" {
 test "a load isn't rounded up because another weight is a minimum" {
   expect metric("Min weight 22 lb, top weight 220 lb") == "Min weight 10 kg, top weight 220 lb"
   expect metric("Top weight 220 lb, 22 lb minimum") == "Top weight 220 lb, 10 kg minimum"
+  expect metric("22 lb minimum\ncan handle 220 lb") == "10 kg minimum\ncan handle 220 lb"
+  expect ready("Minimum 23 lb or 220 lb", "Baby") == "Minimum 10.5 kg or 100 kg"
   expect verdicts_of("From a minimum of 22 lb to 220 lb", "Baby") == [:held(:limit)]
   expect ready("Minimum weight:\n23 lb", "Baby") == "Minimum weight:\n10.5 kg"
 }
@@ -25,14 +27,15 @@ test "a clearance isn't rounded down because of the words of another length" {
     == "Measures 51 cm, 92 cm behind and 92 cm above for ventilation"
 }
 
-// Each has a # where its amount goes, and needs no question when it stands alone.
-const loads: List<Text> = ["can handle #", "sturdy enough for #", "rider #", "holds #", "# max"]
+// Each has a # where its amount goes, and needs no question when it stands alone. It has a capital,
+// since a line or a sentence with none is read as the rest of the last.
+const loads: List<Text> = ["Can handle #", "Sturdy enough for #", "Rider #", "Holds #", "# max"]
 
 const clearances: List<Text> = [
-  "mount # above it",
-  "ceilings # or higher",
-  "ceiling ≥ #",
-  "leave #",
+  "Mount # above it",
+  "Ceilings # or higher",
+  "Ceiling ≥ #",
+  "Leave #",
   "# of clearance",
 ]
 

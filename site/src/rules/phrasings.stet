@@ -1,13 +1,18 @@
 // Finds the limits that no one word marks, as in "until baby weighs 22 lb". An amount is only read
-// this way if its cues have made no limit of it.
+// this way if its cues have made no limit of it. Otherwise it can only be put in doubt.
 import ./codes { is_extent_word }
 import ./cues { find_mentions }
 import ./limits { Reading }
 import ./sentences { Item }
 
 // A weight that's compared or made a condition is a limit, but the words don't say which kind.
-pub fn reread_weight(cued: Reading, heading: [Item], before: [Item]) -> Reading {
-  claim result == cued or (cued.limit is :plain | :unstated and result.limit == :unclear)
+pub fn reread_weight(cued: Reading, heading: [Item], before: [Item], is_range: Bool) -> Reading {
+  claim result == cued
+    or (cued.limit is :plain | :unstated or cued.limit == :minimum and is_range)
+      and result.limit == :unclear
+
+  // The top of "a minimum of 22 lb to 220 lb" may be a load.
+  if cued.limit == :minimum and is_range { return Reading { ..cued, limit: :unclear } }
 
   is_weighed = cued.limit == :unstated or cued.limit == :plain and cued.phrases.has("weighs")
   if not is_weighed { return cued }
@@ -47,15 +52,27 @@ pub fn reread_length(
   sign: Str,
   is_range: Bool,
 ) -> Reading {
-  claim result == cued or (cued.limit is :plain | :unstated and result.limit is :minimum | :window)
+  claim result == cued
+    or cued.limit is :plain | :unstated and result.limit is :minimum | :window
+    or cued.is_remote_maximum and result.limit == :unclear
 
-  if cued.limit is not :plain | :unstated { return cued }
+  if cued.limit is not :plain | :unstated and not cued.is_remote_maximum { return cued }
+  phrased = clearance_in(before, after, sign, is_range) else return cued
+
+  // The "max" of `max width 20", mount 28" above` may or may not be about the 28.
+  if cued.is_remote_maximum {
+    Reading { limit: :unclear, phrases: cued.phrases + phrased.phrases }
+  } else {
+    phrased
+  }
+}
+
+fn clearance_in(before: [Item], after: [Item], sign: Str, is_range: Bool) -> Reading? {
   if sign == "≥" { return Reading { limit: :minimum, phrases: [sign] } }
   words = next_words(after)
   if open_end_in(words) is some(phrase) { return Reading { limit: :minimum, phrases: [phrase] } }
 
-  position = position_in(words) else return cued
-  instruction = instruction_in(before) else return cued
+  (position, instruction) = (try position_in(words), try instruction_in(before))
   Reading { limit: if is_range { :window } else { :minimum }, phrases: [instruction, position] }
 }
 
