@@ -81,3 +81,28 @@ test "whatever stands beside a load, it's rounded down or asked about" {
 test "whatever stands beside a clearance, it's rounded up or asked about" {
   expect is_safe_clearance(each(layouts).replace("#", each(clearances)).replace("@", each(lengths)))
 }
+
+test "the point of an abbreviation doesn't part a limit from its word" {
+  (category, label, written, shown) = each(
+    ("Appliances", "Min. Ceiling Height:", "9 ft", "2.75 m"),
+    ("Appliances", "Min Ceiling Ht.:", "9 ft", "2.75 m"),
+    ("Appliances", "Clearance Dist.", "36 in", "92 cm"),
+    ("Appliances", "Max. Ceiling Height", "10 ft", "3.04 m"),
+    ("Clothing", "Max. Recommended Weight:", "220 lb", "99.7 kg"),
+  )
+  expect ready("{label} {written}", category) == "{label} {shown}"
+}
+
+test "a \"max\" that ends a sentence says nothing of the next" {
+  opening = each("Holds 5 kg on studs max.", "Turn it to the max.", "5 kg Max.")
+  expect ready("{opening} Mount 28\" above", "Decor") == "{opening} Mount 71.2 cm above"
+}
+
+test "a heading's limit reaches the lines under its subheadings, up to a blank one" {
+  text = "Minimum clearances:\nGas cooktop\n#\nElectric cooktop:\n- Top #\n\nCord\n36 in"
+  expect ready(text.replace("#", "36 in"), "Appliances")
+    == text.replace("36 in", "91 cm").replace("#", "92 cm")
+  expect ready("Max load:\nTop shelf:\n220 lb", "Clothing") == "Max load:\nTop shelf:\n99.7 kg"
+  expect ready("Clearances\nTop\n36 in\nDimensions\nWidth 36 in", "Appliances")
+    == "Clearances\nTop\n92 cm\nDimensions\nWidth 91 cm"
+}
