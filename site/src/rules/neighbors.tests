@@ -106,3 +106,18 @@ test "a heading's limit reaches the lines under its subheadings, up to a blank o
   expect ready("Clearances\nTop\n36 in\nDimensions\nWidth 36 in", "Appliances")
     == "Clearances\nTop\n92 cm\nDimensions\nWidth 91 cm"
 }
+
+// Each has a # for its amount, and an @ for the word that makes that a limit.
+const labels: List<Text> = [
+  "@ Ceiling Ht.: #", "@ Rec. Size #", "@ Overall #", "Color: Red, @ Overall: #", "Steel. @ Top: #",
+  "Recommended @ Overall: #", "@ Overall:\n#", "@ Overall\nTop\n#", "@ Overall:\nGas:\n- Top #",
+  "@ Overall:\nFor safe use\nGas\nTop: #", "@ Overall\nFront\n5 ml\nBack\n#",
+  "<h3>@ Overall</h3><p>Top</p><p>#</p>",
+]
+
+// Clothing has no second defense for loads, so only the word can make this one safe.
+test "however a limit's label is shortened or laid out, it's rounded to its safe side" {
+  label = each(labels)
+  expect is_safe_load(label.replace("@", each("Max.", "MAX.", "Max", "Maximum")), "Clothing")
+  expect is_safe_clearance(label.replace("@", each("Min.", "MIN.", "Min", "Minimum")))
+}
