@@ -12,17 +12,20 @@ const closeness = 3
 
 // The hints for each of a sentence's items. Only amounts have any.
 pub fn find_hints(sentence: Sentence) -> List<List<Hint>> {
-  items = sentence.items
+  items = sentence.lead + sentence.items
   var hints = List.filled(items.size, List<Hint>())
   mentions = find_mentions(items)
   is_negated = has_negation(items, mentions)
   for mention in mentions {
     if mention.cue.sense == :idle { continue }
     for rank, owner in owners_of(mention, items, hints) {
-      hints[owner].push(hint_for(mention, items, owner, is_negated, rank > 0))
+      hint = hint_for(mention, items, owner, is_negated, rank > 0)
+      is_in_lead = mention.first < sentence.lead.size
+      hints[owner].push(Hint { ..hint, is_remote: hint.is_remote or is_in_lead })
     }
   }
 
+  hints.remove_range(0, sentence.lead.size)
   inherit(edit hints, sentence)
   hints
 }
@@ -142,10 +145,12 @@ fn inherit(edit hints: List<List<Hint>>, sentence: Sentence) {
       hints[at] += borrow(shared, family, is_alternative(items[at + 1..partner]))
     }
 
+    if is_settled(hints[at]) { continue }
+
     // A line with no words of its own can only be about its heading.
-    if not is_settled(hints[at]) {
-      hints[at] += borrow(hints_from_heading(sentence.heading, family), family, not has_words)
-    }
+    headed = hints_from_heading(sentence.heading, family)
+    hints[at] += borrow(headed, family, not has_words)
+    if not has(headed, :plain) { hints[at] += hints_from_outer(sentence.outer, family) }
   }
 }
 
@@ -175,6 +180,12 @@ fn hints_from_heading(heading: [Item], family: Family) -> List<Hint> {
   find_mentions(heading)
     .filter(it => it.cue.suits(family) and it.cue.place != :after and it.cue.sense != :idle)
     .map(it => Hint { sense: it.cue.sense, phrase: it.phrase })
+}
+
+// A heading that's further off may be over, so it can only round a load down or a length up.
+fn hints_from_outer(outer: [Item], family: Family) -> List<Hint> {
+  borrow(hints_from_heading(outer, family), family, true)
+    .filter(hint => (family, hint.sense) is (:load, :upper) | (:length, :lower))
 }
 
 // What the words make of a group. `unstated` means that they say nothing either way.

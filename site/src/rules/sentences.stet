@@ -21,7 +21,18 @@ pub type Part = word(Text) | pause | colon | count | amount(Family)
 pub data Item { part: Part, token: Int, is_in_run: Bool = false, is_slash: Bool = false }
 
 // `heading` has the words of a line above that introduces this one, such as "Maximum load:".
-pub data Sentence { items: List<Item> = [], heading: List<Item> = [] }
+//
+// `lead` has the words that an abbreviation's point cut off, as in "Min. Ceiling Height", and
+// `outer` those of the headings over its heading. Browsers hold keys that have neither.
+pub data Sentence {
+  items: List<Item> = [],
+  heading: List<Item> = [],
+  lead: List<Item> = [],
+  outer: List<Item> = [],
+}
+
+// A lead and the outer headings keep only their last words, so that neither grows with the text.
+const most_carried = 12
 
 pub table family_of(kind: Kind) -> Family {
   :length                                    => :length
@@ -73,7 +84,13 @@ pub fn find_sentences(text: Str, tokens: [Token], amounts: [Amount]) -> List<Sen
         })
       }
     } else if ends_sentence(text, tokens, at, current.items) {
-      next = Sentence { heading: heading_after(current, tokens, at, sentences) }
+      heading = heading_after(current, tokens, at, sentences)
+      next = Sentence {
+        lead: lead_after(text, current, tokens, at),
+        outer: outer_after(current, heading, sentences),
+        heading,
+      }
+
       if not current.items.is_empty() { sentences.push(current) }
       current = next
     } else if part_for_token(tokens, at) is some(part) {
@@ -181,3 +198,31 @@ fn heading_after(ended: Sentence, tokens: [Token], at: Int, earlier: [Sentence])
     tokens[at].shape != :mark and ended.items.size <= 4 and not is_bullet and not has_amount
   if last.part == :colon or is_title { ended.items } else { ended.heading }
 }
+
+// The clause before this token, if that's a point which may just shorten a word of a label.
+fn lead_after(text: Str, ended: Sentence, tokens: [Token], at: Int) -> List<Item> {
+  pause = ended.items.find_last_where(item => item.part == :pause)
+  clause = if pause is some(it) { ended.items[it + 1..].list() } else { ended.lead + ended.items }
+  last = clause.last() else return []
+  if tokens[at].text != "." or clause.any(item => item.part is :amount(_)) { return [] }
+
+  is_short = match text_at(tokens, at - 1) {
+    // "Turn it to the max." is a whole sentence.
+    "max" | "min" => clause.size == 1 or tokens[last.token].is_capitalized(text)
+    "ht" | "hgt" | "dist" | "dia" | "rec" | "temp" => true
+    else => text_at(tokens, at + 1) == ":"
+  }
+
+  if is_short { last_words(clause) } else { [] }
+}
+
+// A heading that has another straight after it stays in force until a blank line.
+fn outer_after(ended: Sentence, heading: [Item], earlier: [Sentence]) -> List<Item> {
+  if heading.is_empty() { return [] }
+  if heading != ended.items { return ended.outer }
+  is_nested = earlier.last()?.items == ended.heading
+  parent = if is_nested { ended.heading[..] } else { [] }
+  last_words(ended.outer + parent + ended.lead)
+}
+
+fn last_words(items: [Item]) -> List<Item> { items[max(items.size - most_carried, 0)..] }
