@@ -726,3 +726,12 @@ test "no word of a limit can cost a shopper a trade size" {
   expect verdicts(text, each(ware.home, "Grocery")).last()
     is some(:locked(:trade_size) | :held(:trade_size))
 }
+
+test "a space that has to be kept empty isn't taken for the furthest that's allowed" {
+  text = each("Nothing within 36 in of the heater", "Remove curtains within 36 in")
+  expect verdicts(text, "Appliances") == [:held(:limit)]
+  expect metric(text, category: "Appliances", rules: answered(text, "Appliances", [
+    :role(:minimum),
+  ])) == text.replace("36 in", "92 cm")
+  expect metric("Works within 36 in") == "Works within 91 cm"
+}
