@@ -735,3 +735,18 @@ test "a space that has to be kept empty isn't taken for the furthest that's allo
   ])) == text.replace("36 in", "92 cm")
   expect metric("Works within 36 in") == "Works within 91 cm"
 }
+
+test "whatever the verb, no distance from something is rounded down unasked" (
+  letters: List<u8>,
+  inches: u8,
+) {
+  verb = each(
+    "Keep combustibles from coming",
+    "Dont put it",
+    "It's a hazard",
+    "Clear everything",
+    "Zap" + letters.map(it => "{Char('a' + it % 26)}").join(""),
+  )
+  text = "{verb} within {inches}{each(`"`, " in", " to 300 inches", `" to 300"`)} of the heater"
+  expect verdicts(text, "Appliances") == [:held(:limit)]
+}
