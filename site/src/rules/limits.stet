@@ -33,7 +33,9 @@ pub fn find_hints(sentence: Sentence) -> List<List<Hint>> {
 fn has_negation(items: [Item], mentions: [Mention]) -> Bool {
   items.size.any_below(at => {
     // The "t" is what's left of "don't" and "can't".
-    items[at].word() is "not" | "never" | "no" | "t" | "cannot" | "avoid" | "unsafe" | "unsuitable"
+    word = items[at].word()
+    (word is "not" | "never" | "no" | "t" | "cannot" | "avoid" | "unsafe" | "unsuitable"
+        or word is "nothing" | "dont" | "remove")
       and not mentions.any(mention => mention.first <= at < mention.next)
   })
 }
@@ -191,7 +193,8 @@ fn hints_from_outer(outer: [Item], family: Family) -> List<Hint> {
 // What the words make of a group. `unstated` means that they say nothing either way.
 pub type Limit = maximum | minimum | window | unclear | plain | unstated
 
-pub data Reading { limit: Limit, phrases: List<Text> = [], is_remote_maximum: Bool = false }
+// It `is_remote` if it's a maximum, and every word that says so is.
+pub data Reading { limit: Limit, phrases: List<Text> = [], is_remote: Bool = false }
 
 pub fn read_limit(hints: [Hint], is_range: Bool, is_cold: Bool) -> Reading {
   // No other word can make a plain measurement of a limit, or turn it round without a question.
@@ -212,8 +215,7 @@ pub fn read_limit(hints: [Hint], is_range: Bool, is_cold: Bool) -> Reading {
   Reading {
     limit,
     phrases: phrases_behind(hints, limit),
-    is_remote_maximum: limit == :maximum
-      and hints.all(hint => hint.sense != :upper or hint.is_remote),
+    is_remote: limit == :maximum and hints.all(hint => hint.sense != :upper or hint.is_remote),
   }
 }
 

@@ -54,13 +54,19 @@ pub fn reread_length(
 ) -> Reading {
   claim result == cued
     or cued.limit is :plain | :unstated and result.limit is :minimum | :window
-    or cued.is_remote_maximum and result.limit == :unclear
+    or cued.limit == :maximum and result.limit == :unclear
 
-  if cued.limit is not :plain | :unstated and not cued.is_remote_maximum { return cued }
+  // What's "within 36 in of" a heater may have to stay that close, or may have to go.
+  if cued.limit == :maximum and cued.phrases.has("within") and next_words(after).first() == "of" {
+    return Reading { limit: :unclear, phrases: ["within", "of"] }
+  }
+
+  is_remote_maximum = cued.limit == :maximum and cued.is_remote
+  if cued.limit is not :plain | :unstated and not is_remote_maximum { return cued }
   phrased = clearance_in(before, after, sign, is_range) else return cued
 
   // The "max" of `max width 20", mount 28" above` may or may not be about the 28.
-  if cued.is_remote_maximum {
+  if is_remote_maximum {
     Reading { limit: :unclear, phrases: cued.phrases + phrased.phrases }
   } else {
     phrased
