@@ -208,3 +208,33 @@ test "other signs still leave a run half converted" {
   expect ready("{opening}15 lb", "Sports") == "{opening}6.8 kg"
   expect ready("20, -4°F or 20 thru -4°F", "Sports") == "20, −20 °C or 20 thru −20 °C"
 }
+
+test "a side or the start of a range isn't left behind while its last number is converted" {
+  text = each(
+    "Size L: 24 x W: 30 x H: 5 in",
+    "A 24-by-30-inch rug",
+    "Size 24 &times; 30 in",
+    "Size <b>24</b> x <b>30 in</b>",
+    "Capacity 250 to\n300 lb",
+    "Clearance 30 → 36 in",
+    "Between -20 and -4°F",
+    "Bags for 20, -4°F",
+    "24W / 30W / 36W in",
+  )
+  expect verdicts_of(text, "Furniture") == [:held(:unreadable)]
+}
+
+test "a number that's only near a size doesn't hold it" {
+  opening = each(
+    "Drawers: 3\nWidth: ",
+    "Drawers: 3\n- ",
+    "Drawers: 3\nUp to ",
+    "<li>3</li><li>Up to ",
+    "(2) ",
+    "60W, ",
+    "2 rolls x ",
+    "Set of 4 x\n",
+    "Model 200 to\n",
+  )
+  expect ready("{opening}20 ft", "Furniture").starts_with("{opening}6.")
+}
