@@ -238,3 +238,38 @@ test "a number that's only near a size doesn't hold it" {
   )
   expect ready("{opening}20 ft", "Furniture").starts_with("{opening}6.")
 }
+
+const sides_links: List<Text> = ["x", "X", "×", "*", "by", "✕", "х", "&times;"]
+
+const range_links: List<Text> = [
+  "to", "up to", "up-to", "upto", "thru", "till", "~", "～", "…", "→", "->", "&ndash;",
+]
+
+// Each has a # for the link.
+const dressings: List<Text> = [
+  " # ", "-#-", " #\n", " #<br>", " # <b>", "</b> # <b>", "&nbsp;#&nbsp;",
+]
+
+// Whether a text's first number is converted if its last is.
+fn is_whole(text: Str) -> Bool {
+  shown = metric(text, category: "Furniture")
+  shown == text or not shown.contains("41")
+}
+
+test "however the link between two numbers is spelled, both are converted or neither is" {
+  (dressing, opening, side) = (each(dressings), each("Size", "Max"), each("", "H: ", "(H) "))
+  for link in sides_links {
+    expect is_whole("{opening} 41{dressing.replace("#", link)}{side}60 in")
+  }
+
+  for link in range_links {
+    for last in ["60 in", "60 lb", "60°F"] {
+      expect is_whole("{opening} 41{dressing.replace("#", link)}{last}")
+    }
+  }
+}
+
+test "a temperature's sign doesn't part it from the number before it" {
+  link = each(",", " or", " and", ", and", " to", " thru", " through", " up to", " |")
+  expect is_whole("For 41{link} {each("-", "−", "+", "minus ")}60°F")
+}
