@@ -15,6 +15,7 @@ import ./lists { SizeList, find_lists }
 import ./phrasings { reread_length, reread_weight }
 import ./sentences { Item, Sentence, find_sentences }
 import ./spans { Span }
+import ./strays { is_stray }
 import ./tokens { Token, has_sellers_digits, is_joined_at, is_shape_at, text_at, tokenize }
 import ./trades { Sighting, Trade, find_trade, find_trade_of_list, surest, trades_in }
 import ./units { Unit, ticks_per_unit }
@@ -417,6 +418,7 @@ fn split_off_limits(scan: Scan, lists: [SizeList], edit groups: List<Group>) -> 
 
 // The first token of each group that a number may belong to, if that's either a side or the start
 // of a run. After a size that's locked, as in `5/8" x 25 / 50 ft hose`, it's the start of a run.
+// A stray number before a group may belong to it too.
 fn find_loose_sides(
   scan: Scan,
   groups: [Group],
@@ -426,9 +428,10 @@ fn find_loose_sides(
   var loose = Set<Int>()
   for at, group in groups {
     (token, amounts) = (group.first_token(), group.amounts[..])
-    if (amounts.size - 1).any_below(
-      it => is_loose_side(scan.tokens, amounts[it], amounts[it + 1..])
-    ) {
+    if follows_stray(scan, group)
+        or (amounts.size - 1).any_below(
+          it => is_loose_side(scan.tokens, amounts[it], amounts[it + 1..])
+        ) {
       _ = loose.add(token)
     }
 
@@ -441,6 +444,12 @@ fn find_loose_sides(
   }
 
   loose
+}
+
+fn follows_stray(scan: Scan, group: Group) -> Bool {
+  kind = group.unit?.kind else return false
+  at = scan.amounts.partition_point(amount => amount.first < group.first_token())
+  at > 0 and is_stray(scan.tokens, scan.amounts[at - 1], group.amounts[0], kind)
 }
 
 // The trade of the list that a group is in, and that list's key if it has other groups.

@@ -76,7 +76,7 @@ pub fn sign_between(tokens: [Token], left: Amount, right: Amount) -> Text? {
 }
 
 // A dash with a space after it may be a bullet.
-fn has_sign(tokens: [Token], amount: Amount) -> Bool {
+pub fn has_sign(tokens: [Token], amount: Amount) -> Bool {
   tokens[amount.first].is_joined or text_at(tokens, amount.first - 1) == "minus"
 }
 
@@ -95,7 +95,7 @@ pub fn find_sharing_links(tokens: [Token], amounts: [Amount]) -> List<Link?> {
 }
 
 // These may stand round the x of a size, as in `24" (W) x 18" deep`.
-fn is_padding(word: Str) -> Bool {
+pub fn is_padding(word: Str) -> Bool {
   is_side_letter(word) or is_extent_word(word) or word is "(" | ")" | "." | "°"
 }
 

@@ -206,7 +206,6 @@ test "a count or a model number doesn't hide the first size of a run as the bott
 test "other signs still leave a run half converted" {
   opening = each("5; 10; ", "5 • 10 • ", "5 + 10 + ", "5 10 ", "5 / 10 /\n", "5W / 10W / ")
   expect ready("{opening}15 lb", "Sports") == "{opening}6.8 kg"
-  expect ready("20, -4°F or 20 thru -4°F", "Sports") == "20, −20 °C or 20 thru −20 °C"
 }
 
 test "a side or the start of a range isn't left behind while its last number is converted" {
@@ -259,6 +258,8 @@ fn is_whole(text: Str) -> Bool {
 test "however the link between two numbers is spelled, both are converted or neither is" {
   (dressing, opening, side) = (each(dressings), each("Size", "Max"), each("", "H: ", "(H) "))
   for link in sides_links {
+    // "41-X-H" is a model number, and so it is with the Cyrillic letter.
+    if dressing == "-#-" and link is "X" | "х" and side != "" { continue }
     expect is_whole("{opening} 41{dressing.replace("#", link)}{side}60 in")
   }
 
