@@ -1,0 +1,35 @@
+// Model numbers that are written like measurements, as 500LB is.
+import ./helpers { metric, ready, verdicts_of }
+
+test "a model number isn't converted because something lies between it and its label" {
+  text = each(
+    "<b>Model:</b> 500LB",
+    "<tr><th>SKU</th><td>12FT</td></tr>",
+    "Model:\n500 LB",
+    "Model - 500LB",
+    "Model name: 12FT",
+    "Model XR 12in",
+    "Item code 12FT",
+  )
+  expect verdicts_of(text, "Tools") == [:held(:no_unit)]
+  expect ready(text, "Tools", choices: [:keep]) == text
+  expect metric("Models 500LB, 600LB and 700LB") == "Models 500LB, 600LB and 700LB"
+}
+
+test "nor is one that ends in a hyphen and a number, as a thread does" {
+  expect verdicts_of(each("The 12FT-200", `9/16"-20 pedals`), "Bikes") == [:held(:no_unit)]
+  expect ready("A 6ft-2 pack", "Tools", choices: [:measurement]) == "A 1.83 m-2 pack"
+}
+
+test "a measurement near such a label needs no question" {
+  text = each(
+    "Floor model - 48 in wide",
+    "Our model is 5'9\"",
+    "A fine model. 48in wide",
+    "Model 200 / 48in wide",
+    "Model XR-2, 48in wide",
+    "Each item: 5lb",
+    "12in-24in",
+  )
+  expect verdicts_of(text, "Tools").last() is some(:convert(_))
+}
