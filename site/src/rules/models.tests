@@ -1,5 +1,5 @@
 // Model numbers that are written like measurements, as 500LB is.
-import ./helpers { metric, ready, verdicts_of }
+import ./helpers { metric, one_of, ready, verdicts_of }
 
 test "a model number isn't converted because something lies between it and its label" {
   text = each(
@@ -32,4 +32,23 @@ test "a measurement near such a label needs no question" {
     "12in-24in",
   )
   expect verdicts_of(text, "Tools").last() is some(:convert(_))
+}
+
+const labels: List<Text> = [
+  "Model", "MODEL NO.", "Model number", "Model name", "Models", "SKU", "MPN", "UPC", "Ref", "PN",
+  "P/N", "Part no.", "Part #", "Item number", "Item code", "Product code", "Style #",
+]
+
+const fillers: List<Text> = [
+  " ", ":", " -", " –", " =", " (", " \"", " |", "\t", "\n", "</b>", "</th><td>", "<br>", "&nbsp;",
+]
+
+test "whatever signs and tags follow its label, no model number is converted unasked" (
+  label: u8,
+  between: List<u8>,
+  number: u16,
+) {
+  gap = between[..min(between.size, 3)].map(it => one_of(fillers, it)).join("")
+  text = "{one_of(labels, label)}{gap} {number}{each("LB", "ft", "IN", " LB", "oz", "F", "GAL")}"
+  expect metric(text, category: "Electronics") == text
 }
