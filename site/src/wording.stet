@@ -88,7 +88,8 @@ fn question_reason(question: Question, cues: Str, noun: Str) -> Text {
     :unreadable =>
       "The number is missing, or could be read in two ways. Edit the description, or keep it."
     :trade_size => "Beside “{noun}”, this may be a size that shoppers know by name."
-    :no_unit => "What follows the number may be a unit, or just a word or a mark."
+    :no_unit =>
+      "What follows the number may be a unit, or a word, a mark or part of a model number."
     :count => "It may say how many there are, or name a version or a model, and not say how large."
     :ounces => "Neither the words nor the category say which."
     :limit => "The seller says {cues}, so it isn't clear which way is safe to round."

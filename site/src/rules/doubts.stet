@@ -6,7 +6,7 @@ import ./groups { Group }
 import ./limits { Limit }
 import ./links { is_count }
 import ./sentences { Item }
-import ./spellings { is_side_letter }
+import ./spellings { is_side_letter, read_unit }
 import ./tokens { Token, is_joined_at, is_shape_at, text_at }
 import ./verdicts { Ounces }
 
@@ -63,6 +63,44 @@ fn is_inside_quotes(tokens: [Token], amounts: [Amount], amount: Amount) -> Bool 
     is_unit = amounts[amounts.partition_point(other => other.next <= at)].first <= at
     if is_unit { continue }
     return not tokens[at].is_joined or text_at(tokens, at - 1) is "(" | "="
+  }
+
+  false
+}
+
+// An amount may be a model number if it runs on like 12FT-200, or if it's written like 500LB and
+// has a label that's too far off to be sure of.
+pub fn may_be_model_number(text: Str, tokens: [Token], group: Group) -> Bool {
+  next = group.next_token()
+  runs_on = text_at(tokens, next) == "-"
+    and is_joined_at(tokens, next)
+    and is_joined_at(tokens, next + 1)
+    and is_shape_at(tokens, next + 1, :number)
+  if runs_on and read_unit(tokens, next + 2) is none { return true }
+
+  unit = tokens[next - if tokens[next - 1].text == "." { 2 } else { 1 }]
+  is_like_code = unit.shape == :word and (unit.is_joined or unit.is_all_capitals(text))
+  is_like_code and follows_label(text, tokens, group.first_token(), unit.text)
+}
+
+// Signs and tags may lie between, and so may one series and the other models of a list, as in
+// "Models: XR 500LB or 600LB".
+fn follows_label(text: Str, tokens: [Token], first: Int, unit: Str) -> Bool {
+  var is_numbered = false, has_series = false
+  for at in reverse max(first - 30, 0)..first {
+    token = tokens[at]
+    match token.text {
+      "model" | "models" | "sku" | "skus" | "mpn" | "upc" | "ref" | "pn" => return true
+      "part" | "item" | "style" | "catalog" | "serial" | "product" => return is_numbered
+      "n" => return text_at(tokens, at - 2) == "p"
+      "#" | "no" | "number" | "code" => is_numbered = true
+      "name" | "nbsp" | "and" | "or" => {}
+      "." | "!" => if text_at(tokens, at - 1) is not "no" | "ref" { return false }
+      _ if token.shape == :number => if text_at(tokens, at + 1) != unit { return false }
+      _ if token.shape != :word or token.text == unit => {}
+      _ if token.is_all_capitals(text) and not has_series => has_series = true
+      else => return false
+    }
   }
 
   false

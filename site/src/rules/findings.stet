@@ -261,7 +261,8 @@ fn finding_for(
     lock: lock_for(scan, group, is_trade_size),
     is_readable: not has_loose_side and group.members.all(member => member.quantity is not none),
     may_be_trade_size: sighting is not none,
-    may_be_no_unit: doubts.may_be_no_unit(scan.tokens, scan.amounts, group, cued.limit),
+    may_be_no_unit: doubts.may_be_no_unit(scan.tokens, scan.amounts, group, cued.limit)
+      or doubts.may_be_model_number(scan.text, scan.tokens, group),
     past_first: if is_first_in_doubt(scan, group, listed) {
       read_past_first(scan, group, context, reading)
     } else {

@@ -27,7 +27,7 @@ pub data Facts {
   lock: Lock? = none,
   is_readable: Bool = true,
   may_be_trade_size: Bool = false,
-  // The unit may be something else, as the "in" of "4 in walnut" is.
+  // The unit may be something else, as the "in" of "4 in walnut" is, or part of a model number.
   may_be_no_unit: Bool = false,
   // This is none unless the first number may be a count, or a name as in "HDMI 2.1, 6 ft".
   past_first: Rest? = none,
