@@ -3,7 +3,7 @@
 import ./codes { Shield }
 import ./numbers { Number, read_number, value_of }
 import ./spans { Span }
-import ./spellings { Spelled, Suffix, is_side_letter, read_unit }
+import ./spellings { Spelled, Suffix, is_side_letter, read_unit, unit_spelled }
 import ./tokens { Token, has_no_number, is_bar, is_joined_at, is_shape_at, text_at }
 import ./units { Unit, ticks_per_unit }
 
@@ -30,6 +30,9 @@ pub fn Amount.span(self, tokens: [Token]) -> Span {
 pub fn Amount.unit(self) -> Unit? {
   if @suffix is :imperial(unit) { unit } else { none }
 }
+
+// Whether this is a compound such as 10 ft 2 in.
+pub fn Amount.ends_in_inches(self) -> Bool { @unit() == :foot and unit_spelled(@spelling) == :inch }
 
 // Whether this is a possible fraction whose bottom may begin a run, as the 4 of "3 / 4 / 6 in" may.
 pub fn Amount.may_hide_size(self, tokens: [Token]) -> Bool {
@@ -124,7 +127,7 @@ fn read_amount(text: Str, tokens: [Token], first: Int) -> Amount? {
     try read_stray_unit(tokens, first)
   }
 
-  if is_run_into(tokens, first) { amount.number = none }
+  if is_run_into(tokens, first) or may_hold_count(tokens, amount) { amount.number = none }
   has_point = amount.suffix is :imperial(_) and ends_in_abbreviation(tokens, amount.next)
   if has_point and continues_sentence(text, tokens, amount) { amount.next += 1 }
 
@@ -169,6 +172,22 @@ fn is_run_into(tokens: [Token], first: Int) -> Bool {
   }
 }
 
+// "Pack of 4 1/2 in" may be four things, or one of four and a half inches.
+fn may_hold_count(tokens: [Token], amount: Amount) -> Bool {
+  second = amount.first + 1
+  second < amount.next
+    and is_shape_at(tokens, second, :number)
+    and not is_joined_at(tokens, second)
+    and follows_how_many(tokens, amount.first)
+}
+
+pub fn follows_how_many(tokens: [Token], at: Int) -> Bool {
+  (earlier, before) = (text_at(tokens, at - 2), text_at(tokens, at - 1))
+  before == "qty"
+    or before == ":" and earlier == "qty"
+    or before == "of" and earlier is "set" | "pack" | "box" | "case" | "lot"
+}
+
 fn with_unit(amount: Amount, unit: Spelled) -> Amount {
   Amount { ..amount, next: unit.next, suffix: unit.suffix, spelling: unit.spelling }
 }
@@ -206,10 +225,16 @@ fn with_remainder(text: Str, tokens: [Token], whole: Amount) -> Amount {
   smaller = if is_tight and whole.spelling == "'" { some(Unit.inch) } else { part.unit() }
   if parts_in(whole.unit(), smaller) is some(parts) and is_remainder(whole, part, parts) {
     prove if whole.number is some(larger) { is_worth(tokens, whole.first, at, larger.ticks) }
+
+    // The 5/8" of `50 ft 5/8" hose` is more likely to be its thickness.
+    is_thickness = smaller == :inch
+      and not tokens[at].is_joined
+      and 0 < (part.number?.ticks else 0) < ticks_per_unit
+      and tokens[at].text != "0"
     return Amount {
       ..whole,
       next: part.next,
-      number: sum(whole, part, parts),
+      number: if is_thickness { none } else { sum(whole, part, parts) },
       spelling: part.spelling,
     }
   }

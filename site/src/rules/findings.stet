@@ -255,7 +255,8 @@ fn finding_for(
     none
   }
 
-  sighting = surest([own, listed?.sighting].filter_map(it => it))
+  sighting =
+    surest([own, listed?.sighting, sighting_of_inches(scan, group, context)].filter_map(it => it))
   is_trade_size = sighting is some(it) and it.is_sure and not protections.asked_trades.has(it.trade)
   facts = Facts {
     lock: lock_for(scan, group, is_trade_size),
@@ -572,6 +573,13 @@ fn sighting_of(scan: Scan, context: Context, sizing: Sizing, limit: Limit) -> Si
     trades_in(sizing.unit),
     scan.department,
   )).map(it => Sighting { ..it, is_sure: false })
+}
+
+// The inches of "10 ft 2 in pipe" may be part of its length, or its trade size.
+fn sighting_of_inches(scan: Scan, group: Group, context: Context) -> Sighting? {
+  if not group.amounts[group.amounts.size - 1].ends_in_inches() { return none }
+  find_trade([], context.after, trades_in(:inch), scan.department)
+    .map(it => Sighting { ..it, is_sure: false })
 }
 
 // "Keep the TV 4 in from the wall" gives no screen size.

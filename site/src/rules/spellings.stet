@@ -74,6 +74,10 @@ pub fn is_side_letter(word: Str) -> Bool { word is "w" | "h" | "d" | "l" }
 
 pub fn is_unit_word(word: Str) -> Bool { suffixes.has(word) }
 
+pub fn unit_spelled(spelling: Str) -> Unit? {
+  if suffixes.get(spelling) is some(:imperial(unit)) { unit } else { none }
+}
+
 // `next` is the position of the token after the unit.
 pub data Spelled { suffix: Suffix, spelling: Text, next: Int }
 

@@ -1,6 +1,6 @@
 // Notices a number that may share the next one's unit, though no link that's known joins them.
 // Converting just the second would leave the first to be read as metric.
-import ./amounts { Amount }
+import ./amounts { Amount, follows_how_many }
 import ./links { has_sign, is_count, is_padding, link_between }
 import ./spellings { is_side_letter }
 import ./tokens { Token }
@@ -8,7 +8,14 @@ import ./units { Kind }
 
 // `kind` is that of the unit which `right` has or shares.
 pub fn is_stray(tokens: [Token], left: Amount, right: Amount, kind: Kind) -> Bool {
-  if left.suffix != :bare or left.is_code or is_count(tokens, left) { return false }
+  if left.suffix != :bare or left.is_code { return false }
+  if is_count(tokens, left) {
+    // The 8.5 of "box of 8.5 x 11 in" can't say how many there are.
+    return follows_how_many(tokens, left.first)
+      and left.number?.is_whole() != true
+      and link_between(tokens, left, right) == :times
+  }
+
   between = tokens[left.next..right.first]
   if between.is_empty() or between.size > 12 { return false }
   if link_between(tokens, left, right) is not none { return false }
