@@ -384,3 +384,23 @@ test "a plus sign goes if its temperature falls below zero, and a saved answer s
     == "From −12 °C to 10 °C, or (−10 °C), or +10 °C"
   expect metric("At +10°F", rules: Rules {}.after(" / : at [10°F] #", :keep)) == "At +10°F"
 }
+
+test "a unit isn't converted without the part of it that comes after" {
+  text = each(
+    "Covers 100 ft^2",
+    "Covers 100 ft<sup>2</sup>",
+    "Holds 2 yd³",
+    "Covers 100 ft. sq.",
+    "Gives 50 foot-candles",
+    "Holds 5 gallons (imperial)",
+    "Lifts 2 tons metric",
+  )
+  expect rewrite(text, "", Rules {}).marks.map(mark => mark.verdict) == [:held(:unreadable)]
+  expect metric("10 ft<sup>1</sup>, 12 in square") == "3.05 m<sup>1</sup>, 30.5 cm square"
+}
+
+test "ounces aren't taken for a weight beside the seller's own milliliters" {
+  text = each("Spray, 12 oz (355 ml)", "355 ml / 12 oz")
+  expect rewrite(text, each("Clothing", "Grocery"), Rules {}).marks.map(mark => mark.verdict)
+    == [:locked(:already_metric)]
+}
