@@ -404,3 +404,16 @@ test "ounces aren't taken for a weight beside the seller's own milliliters" {
   expect rewrite(text, each("Clothing", "Grocery"), Rules {}).marks.map(mark => mark.verdict)
     == [:locked(:already_metric)]
 }
+
+test "a length with a power after it is right as an area or a volume, or else is left" {
+  (spellings, size, _) = each(imperial_units[..4].list())
+  (power, factor, base) = each((2, size * size, "m²"), (3, size * size * size * 1000.0, "L"))
+  signs = if power == 2 { ["²", " squared"] } else { ["³", " cubed"] }
+  sign = each(signs.list() + ["^{power}", "<sup>{power}</sup>", "&sup{power};"])
+  for spelling in spellings.split_text(", ") {
+    text = "Measures 2.5 {spelling}{sign}"
+    if metric(text, category: "Clothing") == text { continue }
+    [(seen, unit)] = convert(text, Format {}) else panic("there's one number")
+    expect unit == base and is_right(seen, 2.5 * factor, :either, 2.5 * factor * 0.01)
+  }
+}
