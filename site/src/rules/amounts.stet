@@ -3,7 +3,7 @@
 import ./codes { Shield }
 import ./numbers { Number, read_number, value_of }
 import ./spans { Span }
-import ./spellings { Spelled, Suffix, is_side_letter, read_unit, unit_spelled }
+import ./spellings { Spelled, Suffix, is_qualified, is_side_letter, read_unit, unit_spelled }
 import ./tokens { Token, has_no_number, is_bar, is_joined_at, is_shape_at, text_at }
 import ./units { Unit, ticks_per_unit }
 
@@ -128,6 +128,10 @@ fn read_amount(text: Str, tokens: [Token], first: Int) -> Amount? {
   }
 
   if is_run_into(tokens, first) or may_hold_count(tokens, amount) { amount.number = none }
+  if amount.unit() is some(unit) and is_qualified(tokens, unit, amount.next) {
+    amount.number = none
+  }
+
   has_point = amount.suffix is :imperial(_) and ends_in_abbreviation(tokens, amount.next)
   if has_point and continues_sentence(text, tokens, amount) { amount.next += 1 }
 

@@ -117,3 +117,19 @@ fn is_lookalike(tokens: [Token], spelling: Str, next: Int) -> Bool {
     else => false
   }
 }
+
+// Whether what comes at `next` may make another unit of this one, as the "^2" of "ft^2" does.
+pub fn is_qualified(tokens: [Token], unit: Unit, next: Int) -> Bool {
+  has_link = text_at(tokens, next) is "." | "-" and is_joined_at(tokens, next)
+  at = if has_link or text_at(tokens, next) == "(" { next + 1 } else { next }
+  match (unit.kind, text_at(tokens, at)) {
+    (:length, "²" | "³" | "squared" | "cubed") => true
+    (:length, "^" | "<sup>") => text_at(tokens, at + 1) is "2" | "3"
+    (:length, "&") => text_at(tokens, at + 1) == "sup"
+    (:length, "sq") => unit != :inch
+    (:length, "candle" | "candles") => unit == :foot and text_at(tokens, next) == "-"
+    (:volume, "imperial" | "imp" | "uk") => unit is :fluid_ounce | :pint | :quart | :gallon
+    (:weight, "metric") => unit == :ton
+    else => false
+  }
+}
