@@ -1,0 +1,31 @@
+// Temperatures, whose signs, ranges and changes are each easy to misread.
+import ./helpers { ready, verdicts_of }
+
+test "a change in temperature isn't shown as a temperature, or the other way round" {
+  text = each(
+    "Accuracy: 2°F",
+    "Adjusts in increments of 5°F",
+    "Cools 40°F below ambient",
+    "A 35°F temperature rise",
+    "Adds up to 25°F of warmth",
+    "Powered by 400°F heat",
+  )
+  expect verdicts_of(text, "Kitchen") == [:held(:unreadable)]
+}
+
+test "a temperature isn't shown without a sign that the seller gave it" {
+  text = each("Rated to negative 4°F", "Rated to − 4°F", "Rated to 4°F below.")
+  expect verdicts_of(text, "Sports") == [:held(:unreadable)]
+}
+
+test "other temperatures near those words need no question" {
+  expect ready("Accurate from -4°F to 140°F", "Kitchen") == "Accurate from −20 °C to 60 °C"
+  expect ready("Accuracy ±2°F. Drops to 50°F.", "Kitchen") == "Accuracy ±1.1 °C. Drops to 10 °C."
+  expect ready("Keep at 50°F or below", "Kitchen") == "Keep at 10 °C or below"
+  expect ready("Adds warmth. 50°F", "Kitchen") == "Adds warmth. 10 °C"
+}
+
+test "a tolerance isn't shown as a range" {
+  sign = each(" +-", " + / - ")
+  expect ready("20{sign}5°F", "Kitchen") == "−7{sign}2.8 °C"
+}
