@@ -93,7 +93,14 @@ spec fn is_lead_of(lead: [u8], text: [u8], finding: Finding, index: Int, is_firs
 }
 
 spec fn is_respaced(lead: [u8], words: [u8], is_link: Bool) -> Bool {
-  lead == words or lead == " " + words or is_link and (lead == " " + words + " " or lead == " to ")
+  lead == words
+    or lead == " " + words
+    or is_link and (lead == " " + words + " " or lead == " to " and makes_range(words))
+}
+
+// A dash that comes after a plus is part of a tolerance.
+spec fn makes_range(words: [u8]) -> Bool {
+  any sign in ["-", "–", "—", "~", "to"] { words.cut('+').0.contains(sign) }
 }
 
 // Makes the mark for a finding in `text`.

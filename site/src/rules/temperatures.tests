@@ -1,5 +1,5 @@
 // Temperatures, whose signs, ranges and changes are each easy to misread.
-import ./helpers { ready, verdicts_of }
+import ./helpers { metric, ready, verdicts_of }
 
 test "a change in temperature isn't shown as a temperature, or the other way round" {
   text = each(
@@ -28,4 +28,20 @@ test "other temperatures near those words need no question" {
 test "a tolerance isn't shown as a range" {
   sign = each(" +-", " + / - ")
   expect ready("20{sign}5°F", "Kitchen") == "−7{sign}2.8 °C"
+}
+
+// Each has a # for a change in temperature.
+const changes: List<Text> = [
+  "Accuracy #", "Accurate to #", "Resolution: #", "Tolerance of #", "In steps of #",
+  "In increments of #", "Temperature rise of #", "A difference of about #", "Adds #",
+  "Raises the temperature #", "Drops the water #", "Lowers it by #", "# above ambient",
+  "# below room temperature", "# below the outside air", "# temperature drop", "# warmer",
+]
+
+test "a change in temperature is never given the 32 degrees of a temperature" (fifths: u8) {
+  // Nine degrees Fahrenheit are five of Celsius.
+  count = Int(fifths % 10) + 1
+  wording = each(changes)
+  text = wording.replace("#", "{count * 9}°F")
+  expect [text, wording.replace("#", "{count * 5} °C")].has(metric(text))
 }
