@@ -4,6 +4,7 @@ import ./amounts { Amount, are_amounts_in_order, precedes }
 import ./figures { Quantity }
 import ./links { Link, is_count, is_stand_in, link_between, links_in }
 import ./spans { Span }
+import ./temperatures { largest_change, may_be_change, may_have_sign }
 import ./tokens { Token, are_tokens_in_order, is_bar, is_joined_at, is_shape_at, text_at }
 import ./units { Unit, ticks_per_unit }
 
@@ -304,7 +305,13 @@ fn read_temperature(edit member: Member, tokens: [Token], amounts: [Amount], at:
 
   // The dash of "-350°F" is a bullet, and "20°F below zero" has its sign in words.
   is_doubtful = quantity.ticks < -150 * ticks_per_unit or text_at(tokens, last.next + 1) == "zero"
-  member.quantity = if is_doubtful { none } else { quantity }
+  is_misread = if quantity.unit == :fahrenheit {
+    may_be_change(tokens, amounts) or may_have_sign(tokens, amount)
+  } else {
+    quantity.ticks > largest_change
+  }
+
+  member.quantity = if is_doubtful or is_misread { none } else { quantity }
 }
 
 fn is_change(tokens: [Token], amount: Amount) -> Bool {

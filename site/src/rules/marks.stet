@@ -205,8 +205,8 @@ fn join(pieces: [Piece]) -> Text {
 fn respace(link: Str, follows_unit: Bool, is_below_zero: Bool) -> Text {
   claim is_respaced(result, link, true)
 
-  // A dash or a plus can't stand beside a minus sign.
-  is_range = ["-", "–", "—", "~", "to"].any(sign => link.contains(sign)) and not link.contains("+/")
+  // A range's dash or plus can't stand beside a minus sign. The dash of "+/-" makes no range.
+  is_range = ["-", "–", "—", "~", "to"].any(sign => link.cut('+').0.contains(sign))
   if is_below_zero and is_range { return " to " }
 
   // A symbol can't touch the next word as an inch mark can, in `24"W` or `24"x36"`.
