@@ -45,3 +45,10 @@ test "a change in temperature is never given the 32 degrees of a temperature" (f
   text = wording.replace("#", "{count * 9}°F")
   expect [text, wording.replace("#", "{count * 5} °C")].has(metric(text))
 }
+
+test "a range of temperatures with no spaces is no model number" {
+  expect ready("Operating 32°F-104°F", "Kitchen") == "Operating 0 °C-40 °C"
+  expect ready("Operating -4°F–140°F", "Kitchen") == "Operating −20 °C to 60 °C"
+  expect verdicts_of("Bake at 350°F/177°C", "Kitchen") == [:locked(:already_metric)]
+  expect verdicts_of("Turns 360° F-150IN", "Kitchen").last() == :locked(:model_number)
+}
