@@ -417,3 +417,11 @@ test "a length with a power after it is right as an area or a volume, or else is
     expect unit == base and is_right(seen, 2.5 * factor, :either, 2.5 * factor * 0.01)
   }
 }
+
+test "in no unit is a range a model number, though its dash touches the first end's unit" {
+  (spellings, _, _) = each(imperial_units + [("°F, ℉, Fahrenheit", 1.0, "°C")])
+  for spelling in spellings.split_text(", ") {
+    marks = rewrite("Maximum 40 {spelling}-50 {spelling}", "Clothing", Rules {}).marks
+    expect marks.all(mark => mark.verdict is not :locked(_)) and not marks.is_empty()
+  }
+}
