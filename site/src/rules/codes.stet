@@ -1,7 +1,7 @@
 // Finds what has to stay exactly as it's written: model numbers, threads and the editor's own
 // names.
 import ./spans { Span }
-import ./spellings { is_side_letter, is_unit_word, read_unit }
+import ./spellings { is_side_letter, is_unit_word, most_tokens, read_unit }
 import ./tokens { Token, is_joined_at, is_shape_at, text_at, tokenize }
 
 pub type Protection = model_number | thread | phrase
@@ -107,7 +107,7 @@ fn is_code(text: Str, tokens: [Token], start: Int, end: Int) -> Bool {
 }
 
 // A chunk that starts with a word may still be part of a measurement, as in "Max-50lb", "24 x36in",
-// "W24 x D18" and "10 lb-20 lb".
+// "W24 x D18" and "32°F-104°F".
 fn opens_measurement(text: Str, tokens: [Token], at: Int) -> Bool {
   word = tokens[at].text
   if word == "x" { return ends_measurement(tokens, at - 1) }
@@ -115,11 +115,20 @@ fn opens_measurement(text: Str, tokens: [Token], at: Int) -> Bool {
     return 6.any_below(offset => text_at(tokens, at - 1 + offset) == "x")
   }
 
-  if is_unit_word(word) {
-    return is_shape_at(tokens, at - 1, :number) and not tokens[at].is_all_capitals(text)
-  }
+  // The F of a temperature is always a capital, but the number of "x1°F" is part of a code.
+  is_scale = tokens[at].is_joined
+    and text_at(tokens, at - 1) == "°"
+    and not (is_joined_at(tokens, at - 2) and is_shape_at(tokens, at - 3, :word))
+  is_in_unit(tokens, at) and (is_scale or not tokens[at].is_all_capitals(text))
+    or is_describing_word(word)
+}
 
-  is_describing_word(word)
+// Whether this word is part of a unit that follows a number.
+fn is_in_unit(tokens: [Token], at: Int) -> Bool {
+  most_tokens.any_below(
+    back => is_shape_at(tokens, at - back - 1, :number)
+      and (read_unit(tokens, at - back)?.next else 0) > at
+  )
 }
 
 fn ends_measurement(tokens: [Token], at: Int) -> Bool {

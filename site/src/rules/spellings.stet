@@ -54,7 +54,7 @@ table metric_spellings(kind: Kind) -> Str {
 }
 
 const suffixes: Map<Text, Suffix> = list_suffixes()
-const most_tokens = 4
+pub const most_tokens = 4
 
 fn list_suffixes() -> Map<Text, Suffix> {
   var all = Map<Text, Suffix>()
