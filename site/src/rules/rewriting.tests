@@ -218,3 +218,8 @@ test "a code that ends in \"minus\" doesn't share that word with the temperature
   expect code.finding.span.end <= temperature.finding.span.start
   expect rewritten.text == text and temperature.verdict == :held(:unreadable)
 }
+
+test "a point still ends its sentence once the temperature after it has a minus sign" {
+  expect metric("Not for users over 12 in. 10-20°F of clearance.")
+    == "Not for users over 12 in. −12 to −7 °C of clearance."
+}
