@@ -50,3 +50,22 @@ test "a description that's too long is refused" {
   expect read("A ball\n{longest}").size == 2
   expect read("A ball\n{longest}s") fails Problem.too_long(2)
 }
+
+test "a description isn't taken for a header because it has a column's name in it" {
+  expect read("Add your logo, text, or photo. 12 in wide\nA shelf, 12 in wide, oak")
+    == ["//Add your logo, text, or photo. 12 in wide", "//A shelf, 12 in wide, oak"]
+  expect read("Body\tA rich lotion, 5 fl oz\nHair\tA mild shampoo")
+    == ["/Body/A rich lotion, 5 fl oz", "/Hair/A mild shampoo"]
+  expect read(each("SKU, Unit price, Description\nS-1,9,A saw", "Name,Cost,Text\nS-1,9,A saw"))
+    == ["S-1//A saw"]
+}
+
+test "a CSV's description isn't cut short at a comma that has no quotes round it" {
+  expect read("Category,Description\nToys,A ball\nAuto,Tows 3,500 lb") fails _
+  expect read("Category,Description\nToys,A ball,,") == ["/Toys/A ball"]
+}
+
+test "a first cell of several lines doesn't keep the rows from being read as cells" {
+  expect read("\"Clearance:\n36\"\" above\"\tHoods\n\"A long saw\"\tTools")
+    == ["/Hoods/Clearance:\n36\" above", "/Tools/A long saw"]
+}
