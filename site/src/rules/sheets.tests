@@ -69,3 +69,34 @@ test "a first cell of several lines doesn't keep the rows from being read as cel
   expect read("\"Clearance:\n36\"\" above\"\tHoods\n\"A long saw\"\tTools")
     == ["/Hoods/Clearance:\n36\" above", "/Tools/A long saw"]
 }
+
+const scraps: List<Text> = [
+  "text", "body", "name", "title", "type", "description", "oak", "or photo", "3,500 lb", "12 in",
+]
+
+fn prose_of(chosen: [u8]) -> Text {
+  "Add a logo" + chosen.map(it => ", {scraps[Int(it) % scraps.size]}").join("")
+}
+
+test "whatever words a description has, it's read whole or the paste is refused" (
+  first: List<u8>,
+  second: List<u8>,
+) {
+  (a, b) = (prose_of(first), prose_of(second))
+  text = each(
+    "{a}\n{b}",
+    "Toys | {a}\nToys | {b}",
+    "Body\t{a}\nText\t{b}",
+    "Category,Description\nToys,{a}\nToys,{b}",
+    "Description,Category,Notes\n{a},Toys,\n{b},Toys,",
+    "Category;Description\nToys;{a}\nToys;{b}",
+  )
+  sheet = read_sheet(text, :lines, "") catch _ {
+    // Only a CSV can be broken by a comma.
+    expect text.contains(",Description") or text.starts_with("Description,")
+    expect a.has(',') or b.has(',')
+    return
+  }
+
+  expect sheet.listings.map(it => copy it.description) == [a, b]
+}
