@@ -29,6 +29,7 @@ fn try_reading(text: Str, by: Split, usual_category: Str) -> Outcome {
 fn explain(problem: Problem) -> Text {
   match problem {
     :broken_csv(line) => "The CSV can't be read at line {line}. A quote may be missing."
+    :extra_cells(position) => "Row {position} under the header has too many cells. Put quotes round a cell that has a comma."
     :too_long(position) => "Description {position} has over {most_characters.with_commas()} characters. Is it really several?"
   }
 }

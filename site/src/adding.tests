@@ -65,6 +65,14 @@ test "a dropped CSV is read, and one that's broken or isn't text says so" {
   expect read(tab, "dialog .alert")[0].starts_with("That file isn't UTF-8 text.")
 }
 
+test "a CSV whose description has been cut at a comma is refused" {
+  tab = open_dialog()
+  tab.paste(css("dialog textarea"), "Category,Description\nAuto,Tows 3,500 lb")
+  expect read(tab, "dialog .alert")
+    == ["Row 1 under the header has too many cells. Put quotes round a cell that has a comma."]
+  expect tab.is_disabled("Add 0 descriptions")
+}
+
 test "a long catalog is rewritten in batches, and a change midway reaches all of it" {
   tab = open_tab("/")
   paste_rows(tab, List.filled_by(600, at => "Toys | Rope {at}. It's 10 ft long. Max load 220 lb."))

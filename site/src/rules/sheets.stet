@@ -21,10 +21,14 @@ pub type Split = lines | paragraphs
 pub data Sheet { listings: List<Listing> = [], unused_columns: Int = 0 }
 
 // `position` counts descriptions from 1.
-pub type Problem = broken_csv(line: Int) | too_long(position: Int)
+pub type Problem = broken_csv(line: Int) | too_long(position: Int) | extra_cells(position: Int)
 
 // The positions of a table's columns.
 data Layout { reference: Int?, category: Int?, description: Int }
+
+fn Layout.count_columns(self) -> Int {
+  1 + [@reference, @category].count(column => column is not none)
+}
 
 const separators: List<csv.Separator> = [',', ';']
 const header: List<Text> = ["Reference", "Category", "Description", "Open questions"]
@@ -47,16 +51,28 @@ pub fn read_sheet(pasted: Str, split: Split, usual_category: Str) -> Sheet {
 
 // Commas are too common in prose to make a table, unless the first line names the columns.
 fn table_in(text: Str) -> List<List<Text>>? {
-  first_line = text.trim_start_chars(ascii_set("\r\n")).cut('\n').0
-  if first_line.has('\t') { return clipboard_text.read(text) }
+  body = text.trim_start_chars(ascii_set("\r\n"))
+  first_line = body.cut('\n').0
+
+  // A cell in quotes may run over several lines before the first tab.
+  if first_line.has('\t') or body.starts_with("\"") and clipboard_text.read(body)[0].size > 1 {
+    return clipboard_text.read(text)
+  }
+
   for separator in separators {
-    names =
-      first_line.split(separator).list().map(name => Text(name.trim().trim_chars(ascii_set("\""))))
-    if names.size < 2 or named_layout(names) is none { continue }
+    cells = first_line.split(separator).list()
+    names = cells.map(name => Text(name.trim().trim_chars(ascii_set("\""))))
+    layout = named_layout(names) else continue
+    if names.size < 2 or is_prose(cells, layout) { continue }
 
     // An inch mark is a bare quote to a CSV reader.
     repaired = csv.repair(text, separator, csv.Leniency { quotes: :allow_bare })
     rows = csv.rows(repaired, separator) catch error { fail Problem.broken_csv(error.line) }
+
+    filled = rows.filter(row => row.any(cell => not cell.is_blank()))
+    if filled.find_where(row => may_be_cut(row, filled[0].size, layout)) is some(at) {
+      fail Problem.extra_cells(at)
+    }
 
     return rows.map(row => row.map(cell => csv.unescape_formula(cell)))
   }
@@ -64,16 +80,27 @@ fn table_in(text: Str) -> List<List<Text>>? {
   none
 }
 
+// "Add a name, text, or logo" begins with a capital and goes on without, as a header doesn't.
+fn is_prose(cells: [Str], layout: Layout) -> Bool {
+  cells.size > layout.count_columns()
+    and cells[0].get(0) is not some('a'..='z')
+    and cells[1..].any(cell => cell.starts_with(" ") and cell.get(1) is some('a'..='z'))
+}
+
+// A row that's wider than the header may have had its description cut at a comma.
+fn may_be_cut(row: [Text], width: Int, layout: Layout) -> Bool {
+  row.size > width and row[layout.description + 1..].any(cell => not cell.is_blank())
+}
+
 fn read_table(all_rows: [List<Text>]) -> Sheet {
   rows = all_rows.filter(row => row.any(cell => not cell.is_blank()))
   first = rows.first() else return Sheet {}
   named = named_layout(first)
   layout = named else guess_layout(rows.filter(row => row.size > 1))
-  used = 1 + [layout.reference, layout.category].count(column => column is not none)
   ours = if named is not none and first.has(header[3]) { 1 } else { 0 }
   Sheet {
     listings: rows[if named is none { 0 } else { 1 }..].map(row => listing_in(row, layout)),
-    unused_columns: (rows.map(row => row.size).max() else 0) - used - ours,
+    unused_columns: (rows.map(row => row.size).max() else 0) - layout.count_columns() - ours,
   }
 }
 
@@ -93,11 +120,15 @@ fn cell_in(row: [Text], column: Int?) -> Str {
 
 fn named_layout(cells: [Text]) -> Layout? {
   names = cells.map(cell => Text(cell.trim().lower_ascii().trim_prefix("product ")))
-  Layout {
+  layout = Layout {
     description: try column_named(names, ["description", "desc", "body", "body (html)", "text"]),
     category: column_named(names, ["category", "department", "type"]),
     reference: column_named(names, ["reference", "sku", "id", "handle", "ref", "name", "title"]),
   }
+
+  // Alone, "Body" or "Text" may just be a category.
+  is_doubtful = names[layout.description] is "body" | "text" and layout.count_columns() == 1
+  if is_doubtful and names.size > 1 { none } else { layout }
 }
 
 fn column_named(names: [Text], choices: [Str]) -> Int? {

@@ -61,7 +61,7 @@ test "a description isn't taken for a header because it has a column's name in i
 }
 
 test "a CSV's description isn't cut short at a comma that has no quotes round it" {
-  expect read("Category,Description\nToys,A ball\nAuto,Tows 3,500 lb") fails _
+  expect read("Category,Description\nToys,A ball\nAuto,Tows 3,500 lb") fails Problem.extra_cells(2)
   expect read("Category,Description\nToys,A ball,,") == ["/Toys/A ball"]
 }
 
@@ -91,7 +91,12 @@ test "whatever words a description has, it's read whole or the paste is refused"
     "Description,Category,Notes\n{a},Toys,\n{b},Toys,",
     "Category;Description\nToys;{a}\nToys;{b}",
   )
-  sheet = read_sheet(text, :lines, "") catch _ {
+  sheet = read_sheet(text, :lines, "") catch problem {
+    if problem is :too_long(_) {
+      expect max(a.size, b.size) > 20_000
+      return
+    }
+
     // Only a CSV can be broken by a comma.
     expect text.contains(",Description") or text.starts_with("Description,")
     expect a.has(',') or b.has(',')
