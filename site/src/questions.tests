@@ -278,3 +278,13 @@ test "a size after a name is explained by its own limit, which can't be turned r
   ]
   expect read(tab, ".corrections button") == ["Keep as written", "Forget my answer"]
 }
+
+test "undoing the answers for a category's ounces keeps what was said since" {
+  tab = open_questions()
+  tab.click("All in Grocery are weights")
+  open_section(tab, 1)
+  tab.click(css("#mark-3-0"))
+  tab.click("Keep as written")
+  tab.click("Undo")
+  expect read(tab, "#mark-3-0.tone-kept .shown, #mark-11-0.tone-held .shown") == ["12 oz", "17 oz"]
+}
