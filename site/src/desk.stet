@@ -123,7 +123,9 @@ pub action choose_all(keys: List<Text>, choice: Choice) {
   choose(keys, choice)
   if await toasts.show_with_button("Answered {keys.size.with_noun("question")}.", "Undo") {
     @saved_settings.change(it => {
-      for (key, answer) in earlier { it.answers[key] = answer }
+      for (key, answer) in earlier {
+        if edit it.answers.get(key) is some(latest) { latest = latest.without(choice, answer) }
+      }
     })
   }
 }

@@ -96,6 +96,17 @@ pub fn Answer.after(self, choice: Choice) -> Answer {
   }
 }
 
+// Takes back a choice about ounces, which was made when the answer was `earlier`.
+pub fn Answer.without(self, choice: Choice, earlier: Answer) -> Answer {
+  // Whatever the editor has said since is kept, even about the ounces.
+  claim result == Answer { ..self, is_fluid: result.is_fluid }
+  claim result.is_fluid
+    == if @is_fluid == earlier.after(choice).is_fluid { earlier.is_fluid } else { @is_fluid }
+
+  _ = choice
+  earlier
+}
+
 pub data Plan { role: Role, is_fluid: Bool, sizes: Sizes }
 
 // An amount that's `spared` was kept by the editor.
