@@ -103,8 +103,8 @@ pub fn Answer.without(self, choice: Choice, earlier: Answer) -> Answer {
   claim result.is_fluid
     == if @is_fluid == earlier.after(choice).is_fluid { earlier.is_fluid } else { @is_fluid }
 
-  _ = choice
-  earlier
+  is_standing = @is_fluid == earlier.after(choice).is_fluid
+  if is_standing { Answer { ..self, is_fluid: earlier.is_fluid } } else { self }
 }
 
 pub data Plan { role: Role, is_fluid: Bool, sizes: Sizes }
