@@ -115,12 +115,18 @@ fn opens_measurement(text: Str, tokens: [Token], at: Int) -> Bool {
     return 6.any_below(offset => text_at(tokens, at - 1 + offset) == "x")
   }
 
+  if is_describing_word(word) { return true }
+  if not is_in_unit(tokens, at) { return false }
+  is_linked = text_at(tokens, at + 1) is "-" | "/"
+  if not tokens[at].is_all_capitals(text) {
+    return is_linked or is_shape_at(tokens, at - 1, :number)
+  }
+
   // The F of a temperature is always a capital, but the number of "x1°F" is part of a code.
-  is_scale = tokens[at].is_joined
+  is_linked
+    and tokens[at].is_joined
     and text_at(tokens, at - 1) == "°"
     and not (is_joined_at(tokens, at - 2) and is_shape_at(tokens, at - 3, :word))
-  is_in_unit(tokens, at) and (is_scale or not tokens[at].is_all_capitals(text))
-    or is_describing_word(word)
 }
 
 // Whether this word is part of a unit that follows a number.

@@ -50,5 +50,6 @@ test "a range of temperatures with no spaces is no model number" {
   expect ready("Operating 32°F-104°F", "Kitchen") == "Operating 0 °C-40 °C"
   expect ready("Operating -4°F–140°F", "Kitchen") == "Operating −20 °C to 60 °C"
   expect verdicts_of("Bake at 350°F/177°C", "Kitchen") == [:locked(:already_metric)]
-  expect verdicts_of("Turns 360° F-150IN", "Kitchen").last() == :locked(:model_number)
+  code = each("Turns 360° F-150IN", "The 90°F2", "A 10 sq ft200")
+  expect verdicts_of(code, "Kitchen").last() == :locked(:model_number)
 }
