@@ -69,11 +69,7 @@ fn table_in(text: Str) -> List<List<Text>>? {
     repaired = csv.repair(text, separator, csv.Leniency { quotes: :allow_bare })
     rows = csv.rows(repaired, separator) catch error { fail Problem.broken_csv(error.line) }
 
-    filled = rows.filter(row => row.any(cell => not cell.is_blank()))
-    if filled.find_where(row => may_be_cut(row, filled[0].size, layout)) is some(at) {
-      fail Problem.extra_cells(at)
-    }
-
+    if find_cut_row(filled_rows(rows)) is some(at) { fail Problem.extra_cells(at) }
     return rows.map(row => row.map(cell => csv.unescape_formula(cell)))
   }
 
@@ -88,12 +84,18 @@ fn is_prose(cells: [Str], layout: Layout) -> Bool {
 }
 
 // A row that's wider than the header may have had its description cut at a comma.
-fn may_be_cut(row: [Text], width: Int, layout: Layout) -> Bool {
-  row.size > width and row[layout.description + 1..].any(cell => not cell.is_blank())
+fn find_cut_row(rows: [List<Text>]) -> Int? {
+  names = try rows.first()
+  layout = try named_layout(names)
+  rows.find_where(row => row.size > names.size and has_text(row[layout.description + 1..]))
 }
 
+fn filled_rows(rows: [List<Text>]) -> List<List<Text>> { rows.filter(row => has_text(row)) }
+
+fn has_text(cells: [Text]) -> Bool { cells.any(cell => not cell.is_blank()) }
+
 fn read_table(all_rows: [List<Text>]) -> Sheet {
-  rows = all_rows.filter(row => row.any(cell => not cell.is_blank()))
+  rows = filled_rows(all_rows)
   first = rows.first() else return Sheet {}
   named = named_layout(first)
   layout = named else guess_layout(rows.filter(row => row.size > 1))

@@ -62,6 +62,7 @@ test "a description isn't taken for a header because it has a column's name in i
 
 test "a CSV's description isn't cut short at a comma that has no quotes round it" {
   expect read("Category,Description\nToys,A ball\nAuto,Tows 3,500 lb") fails Problem.extra_cells(2)
+  expect read("\"W,H,D\",Description\n1,Tows 3,500 lb") fails Problem.extra_cells(1)
   expect read("Category,Description\nToys,A ball,,") == ["/Toys/A ball"]
 }
 
