@@ -561,18 +561,15 @@ fn sighting_of(scan: Scan, context: Context, sizing: Sizing, limit: Limit) -> Si
   )
   if found is not none { return found }
 
-  possible = if limit == :minimum and not is_distance(context) {
+  least = if limit == :minimum and not is_distance(context) {
     find_trade(context.before, context.after, sizing.trades(), scan.department)
   } else {
     none
   }
 
-  (possible else find_trade(
-    [],
-    words_past_point(scan, context),
-    trades_in(sizing.unit),
-    scan.department,
-  )).map(it => Sighting { ..it, is_sure: false })
+  past_point = words_past_point(scan, context)
+  possible = least else find_trade([], past_point, trades_in(sizing.unit), scan.department)
+  possible.map(it => Sighting { ..it, is_sure: false })
 }
 
 // The inches of "10 ft 2 in pipe" may be part of its length, or its trade size.
