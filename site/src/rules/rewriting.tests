@@ -223,3 +223,8 @@ test "a point still ends its sentence once the temperature after it has a minus 
   expect metric("Not for users over 12 in. 10-20°F of clearance.")
     == "Not for users over 12 in. −12 to −7 °C of clearance."
 }
+
+test "a list is still one once the temperature in it has a minus sign" {
+  expect metric("12 in, 10-20°F up to 10 ft. Smart TV.", category: "TVs")
+    == "12 in, −12 to −7 °C up to 3.04 m. Smart TV."
+}
