@@ -153,7 +153,13 @@ type Separator = comma | conjunction | line
 fn separator_between(tokens: [Token], left: Entry, right: Entry) -> Separator? {
   // The point in "3/8 in. & 1/2 in." ends no list.
   has_point = right.first > left.next + 1 and ends_in_abbreviation(tokens, left.next)
-  between = tokens[left.next + if has_point { 1 } else { 0 }..right.first]
+  start = left.next + if has_point { 1 } else { 0 }
+
+  // A temperature may gain a minus sign when it's converted.
+  has_minus = right.first > start + 1
+    and text_at(tokens, right.first - 1) == "-"
+    and tokens[right.first].is_joined
+  between = tokens[start..right.first - if has_minus { 1 } else { 0 }]
   if between is [only] and only.text == "|" { return :comma }
   is_broken = between.any(token => token.shape is :line_break | :markup)
   for token in between {
