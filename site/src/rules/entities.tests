@@ -1,5 +1,9 @@
 // Descriptions whose characters are written as HTML's entities.
-import ./helpers { ready, verdicts_of }
+import html
+import ./helpers { one_of, ready, verdicts_of }
+import ./marks { Format }
+import ./rewriting { Rules, rewrite }
+import ./tokens { tokenize }
 
 test "an entity goes with the number or the unit that it's part of" {
   (category, text, shown) = each(
@@ -49,4 +53,68 @@ test "what only looks like one of those entities isn't read as it" {
   opening =
     each("&amp;minus;", "&ndash", "&#;", "&#x;", "&#0;", "&#xD800;", "&#99999999999999999999;")
   expect ready("{opening} 50°F", "") == "{opening} 10 °C"
+}
+
+// The names in the owner's list, with the characters that HTML gives them.
+const named: List<(Char, Text)> = [
+  ('\u{a0}', "nbsp"), ('"', "quot"), ('\'', "apos"), ('’', "rsquo"), ('”', "rdquo"),
+  ('\u{2032}', "prime"), ('\u{2033}', "Prime"), ('°', "deg"), ('×', "times"), ('–', "ndash"),
+  ('—', "mdash"), ('−', "minus"), ('±', "plusmn"), ('≥', "ge"), ('≤', "le"), ('²', "sup2"),
+  ('³', "sup3"), ('½', "frac12"), ('¼', "frac14"), ('¾', "frac34"),
+]
+
+type Spelling = itself | by_name | decimal | hex
+
+fn spell(char: Char, spelling: Spelling) -> Text {
+  match spelling {
+    :by_name if named.first_where(it => it.0 == char) is some((_, name)) => "&{name};"
+    :decimal => "&#{u32(char)};"
+    :hex => "&#x{Int(u32(char)).hex(4)};"
+    else => "{char}"
+  }
+}
+
+const openings: List<Text> = [
+  "", "Max load ", "Leave\u{a0}", "Ceiling ≥ ", "Up to ≤", "Safe to ", "Don’t put over ", "Model ",
+  "Clearances:\n— ", "TVs ", "Lodge ", "The ”Route ",
+]
+
+const quantities: List<Text> = [
+  "36\u{a0}in", `55"`, "55”", "5\u{2032} 3\u{2033}", "5'3\"", "6’", "24 × 36 in", `24"×36"`,
+  "2ftx4ft", "30H in", "8½ in", "¼ lb", "1¾ in.", ".5 oz", "1,500.5 LB", "1’500 lb", "−40°F",
+  "14–50°F", "14 — 50°F", "+10°F", "50 ±9°F", "100 ft²", "2 yd³", "25 / 50 / 100 ft", "XR-12in",
+]
+
+const endings: List<Text> = [
+  ". ", ", ", "\n", " max. ", "\u{a0}TV. ", " wide and ", " of clearance. ", " Cast Iron ",
+  " push-to-connect fitting. ", "—to fit a TV ",
+]
+
+// What a browser shows, with every kind of space as a plain one.
+fn seen(text: Str) -> Text { html.unescape(text).replace("\u{a0}", " ") }
+
+test "however its characters are spelled, a description is read and converted in the same way" (
+  clauses: List<(u8, u8, u8)>,
+  first: Spelling,
+  others: List<Spelling>,
+  format: Format,
+) {
+  plain = clauses[..min(clauses.size, 4)]
+    .map(it => "{one_of(openings, it.0)}{one_of(quantities, it.1)}{one_of(endings, it.2)}")
+    .join("")
+  spellings = [first].list() + others
+  var text = ""
+  for at, char in plain.char_list() { text.add(spell(char, spellings[at % spellings.size])) }
+
+  category = each("TVs", "Plumbing", "Grocery")
+  ours = rewrite(text, category, Rules { format })
+  theirs = rewrite(plain, category, Rules { format })
+  expect ours.marks.map(mark => mark.verdict) == theirs.marks.map(mark => mark.verdict)
+  expect seen(ours.text) == seen(theirs.text)
+}
+
+test "each name in the list is one character to the tokenizer" {
+  (char, name) = each(named)
+  expect tokenize("1&{name};1").map(it => copy it.text)
+    == tokenize("1{char}1").map(it => copy it.text)
 }
