@@ -300,7 +300,7 @@ fn continues_sentence(text: Str, tokens: [Token], amount: Amount) -> Bool {
   after = tokens.get(at) else return false
   match after.shape {
     // A minus sign begins a number, as the digit that it may have replaced did.
-    :mark if text[after.span.start..after.span.end] == "−" => false
+    :mark if after.written(text) == "−" => false
     :mark => after.text is "," | ";" | ":" | ")" | "(" | "/" | "-" | "."
     :word if not after.is_capitalized(text) or after.text == "x" or is_side_letter(after.text) =>
       true

@@ -29,7 +29,7 @@ fn is_clause_word(word: Str) -> Bool {
 // Whether this token is a hyphen inside a word. A dash has the same token, but parts two clauses.
 fn is_hyphen(text: Str, tokens: [Token], at: Int) -> Bool {
   token = tokens.get(at) else return false
-  text[token.span.start..token.span.end] is "-" | "\u{2010}" | "\u{2011}"
+  token.written(text) is "-" | "\u{2010}" | "\u{2011}"
     and token.is_joined
     and is_joined_at(tokens, at + 1)
     and [at - 1, at + 1].all(

@@ -451,7 +451,7 @@ fn find_loose_sides(
 fn follows_stray(scan: Scan, group: Group) -> Bool {
   kind = group.unit?.kind else return false
   at = scan.amounts.partition_point(amount => amount.first < group.first_token())
-  at > 0 and is_stray(scan.tokens, scan.amounts[at - 1], group.amounts[0], kind)
+  at > 0 and is_stray(scan.text, scan.tokens, scan.amounts[at - 1], group.amounts[0], kind)
 }
 
 // The trade of the list that a group is in, and that list's key if it has other groups.

@@ -1,4 +1,5 @@
 // A mark is a finding with its verdict, and the words that take its place.
+import ./entities { unescape }
 import ./figures {
   Figure, Precision, Quantity, convert, is_close, is_safe, is_tiny, shares_units, stays_inside,
 }
@@ -6,6 +7,7 @@ import ./findings { Finding }
 import ./groups { Member }
 import ./splicing { is_written_at }
 import ./styles { Style }
+import ./tokens { tokenize }
 import ./units { Unit }
 import ./verdicts { Answer, Plan, Verdict, decide }
 
@@ -85,17 +87,18 @@ pub spec fn has_sellers_words(mark: Mark, text: Str) -> Bool {
   }
 }
 
-spec fn is_lead_of(lead: [u8], text: [u8], finding: Finding, index: Int, is_first: Bool) -> Bool {
+spec fn is_lead_of(lead: [u8], text: Str, finding: Finding, index: Int, is_first: Bool) -> Bool {
   if not 0 <= index < finding.members.size or index == 0 and not is_first { return false }
   start = if is_first { finding.span.start } else { finding.members[index - 1].span.end }
   end = finding.members[index].span.start
   start <= end <= text.size and is_respaced(lead, text[start..end], not is_first)
 }
 
-spec fn is_respaced(lead: [u8], words: [u8], is_link: Bool) -> Bool {
-  lead == words
-    or lead == " " + words
-    or is_link and (lead == " " + words + " " or lead == " to " and makes_range(words))
+spec fn is_respaced(lead: [u8], words: Str, is_link: Bool) -> Bool {
+  lead == words.bytes
+    or lead == " " + words.bytes
+    or is_link and lead == " " + words.bytes + " "
+    or is_link and lead == spaced_to(words) and makes_range(unescape(words))
 }
 
 // A dash that comes after a plus is part of a tolerance.
@@ -170,11 +173,7 @@ fn write_members(
   claim result.size == 0 or result[0].lead == opening
   claim every at in 1..result.size {
     members[at - 1].span.end <= members[at].span.start <= text.size
-      and is_respaced(
-        result[at].lead,
-        text.bytes[members[at - 1].span.end..members[at].span.start],
-        true,
-      )
+      and is_respaced(result[at].lead, text[members[at - 1].span.end..members[at].span.start], true)
   }
 
   is_below_zero = figures.any(figure => figure.millionths < 0)
@@ -206,11 +205,24 @@ fn respace(link: Str, follows_unit: Bool, is_below_zero: Bool) -> Text {
   claim is_respaced(result, link, true)
 
   // A range's dash or plus can't stand beside a minus sign. The dash of "+/-" makes no range.
-  is_range = ["-", "–", "—", "~", "to"].any(sign => link.cut('+').0.contains(sign))
-  if is_below_zero and is_range { return " to " }
+  words = unescape(link)
+  is_range = ["-", "–", "—", "~", "to"].any(sign => words.cut('+').0.contains(sign))
+  if is_below_zero and is_range { return spaced_to(link) }
 
   // A symbol can't touch the next word as an inch mark can, in `24"W` or `24"x36"`.
-  starts_with_word = link.starts_with("×") or link.get(0) is some('a'..='z' | 'A'..='Z' | '*')
+  starts_with_word = words.starts_with("×") or words.get(0) is some('a'..='z' | 'A'..='Z' | '*')
   if not follows_unit or not starts_with_word { return link }
-  if link.ends_with(" ") or link.ends_with("-") { " {link}" } else { " {link} " }
+  if words.ends_with(" ") or words.ends_with("-") { " {link}" } else { " {link} " }
+}
+
+// The word that takes the place of a range's sign. A space beside it stays if it's an entity.
+fn spaced_to(link: Str) -> Text {
+  claim link.has('&') or result == " to "
+
+  if not link.has('&') { return " to " }
+  tokens = tokenize(link)
+  at = tokens.find_where(token => token.text is "-" | "~" | "to") else panic("a range has a sign")
+  before = link[(tokens.get(at - 1)?.span.end else 0)..tokens[at].span.start]
+  after = link[tokens[at].span.end..tokens.get(at + 1)?.span.start else link.size]
+  [before, after].map(space => if space.has('&') { space } else { " " }).join("to")
 }

@@ -212,7 +212,7 @@ test "a side or the start of a range isn't left behind while its last number is 
   text = each(
     "Size L: 24 x W: 30 x H: 5 in",
     "A 24-by-30-inch rug",
-    "Size 24 &times; 30 in",
+    "Size <span>24</span>–<span>30 in</span>",
     "Size <b>24</b> x <b>30 in</b>",
     "Capacity 250 to\n300 lb",
     "Clearance 30 → 36 in",

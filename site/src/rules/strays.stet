@@ -7,7 +7,7 @@ import ./tokens { Token }
 import ./units { Kind }
 
 // `kind` is that of the unit which `right` has or shares.
-pub fn is_stray(tokens: [Token], left: Amount, right: Amount, kind: Kind) -> Bool {
+pub fn is_stray(text: Str, tokens: [Token], left: Amount, right: Amount, kind: Kind) -> Bool {
   if left.suffix != :bare or left.is_code { return false }
   if is_count(tokens, left) {
     // The 8.5 of "box of 8.5 x 11 in" can't say how many there are.
@@ -27,7 +27,19 @@ pub fn is_stray(tokens: [Token], left: Amount, right: Amount, kind: Kind) -> Boo
   if is_listed and right.side != "" and words.any(word => is_side_letter(word)) { return true }
 
   has_own_sign = between[between.size - 1].text is "-" | "+" | "minus" and has_sign(tokens, right)
-  is_listed and kind == :temperature and has_own_sign or is_range(words.join(" "), between[0])
+  is_listed and kind == :temperature and has_own_sign
+    or is_range(words.join(" "), between[0])
+    or words.is_empty() and has_dash_after_tag(text, between)
+}
+
+// A hyphen after a tag may be a bullet, but the dash of "<b>24</b> – <b>30 in</b>" makes a range.
+fn has_dash_after_tag(text: Str, between: [Token]) -> Bool {
+  between.first_where(token => not is_inline_tag(token))?.written(text) is some("–" | "—")
+}
+
+fn is_inline_tag(token: Token) -> Bool {
+  name = token.text.trim_chars(ascii_set("</>")).cut(' ').0
+  token.shape == :markup and name is "b" | "strong" | "i" | "em" | "span"
 }
 
 // What's left without tags, line breaks, spaces, hyphens and signs.

@@ -1,11 +1,12 @@
 // The first stage, which cuts a description into words, numbers and marks.
 import unicode
+import ./entities { char_at, read_chars }
 import ./spans { Span }
 
 pub type Shape = word | number | mark | line_break | markup
 
-// `text` is in lower case, with each of the many quotes and dashes in its plain form. A token
-// `is_joined` if no space comes before it.
+// `text` is in lower case, with each entity as its character, and each of the many quotes and
+// dashes in its plain form. A token `is_joined` if no space comes before it.
 pub type Token {
   pub readonly shape: Shape,
   pub readonly span: Span,
@@ -23,21 +24,24 @@ pub spec fn has_no_number(tokens: [Token], first: Int, next: Int) -> Bool {
   0 <= first <= next <= tokens.size and every at in first..next { tokens[at].shape != :number }
 }
 
-// A number token has the bytes that stand in its place, and no digit of it is left behind.
-pub spec fn has_sellers_digits(token: Token, text: [u8]) -> Bool {
+// A number token has the characters that stand in its place, and no digit of it is left behind.
+pub spec fn has_sellers_digits(token: Token, text: Str) -> Bool {
   token.shape != :number
     or token.span.start < token.span.end <= text.size
-      and token.text == text[token.span.start..token.span.end]
-      and (text[token.span.start] >= 0x80 or text.get(token.span.end) is not some('0'..='9'))
+      and token.text == token.written(text)
+      and (token.text[0] >= 0x80 or not is_digit_at(text, token.span.end))
 }
 
-pub fn Token.is_capitalized(self, text: Str) -> Bool { text.bytes[@span.start] is 'A'..='Z' }
+// The characters that the seller wrote, in their own case and form.
+pub fn Token.written(self, text: Str) -> Text { read_chars(text, @span.start, @span.end) }
+
+pub fn Token.is_capitalized(self, text: Str) -> Bool {
+  char_at(text, @span.start) is some(('A'..='Z', _))
+}
 
 pub fn Token.is_all_capitals(self, text: Str) -> Bool {
-  @shape == :word and text[@span.start..@span.end] == @text.upper_ascii()
+  @shape == :word and @written(text) == @text.upper_ascii()
 }
-
-const fraction_signs: List<Text> = ["½", "⅓", "⅔", "¼", "¾", "⅛", "⅜", "⅝", "⅞"]
 
 pub spec fn are_tokens_in_order(tokens: [Token]) -> Bool {
   every later, token in tokens {
@@ -50,18 +54,20 @@ pub fn tokenize(text: Str) -> List<Token> {
   claim are_tokens_in_order(result)
   claim every token in result { has_sellers_digits(token, text) }
 
-  var tokens = List<Token>(), at = 0, is_joined = false
-  while char_at(text, at) is some(first) {
+  var tokens = List<Token>(), at = 0, is_joined = false, previous = ' '
+  while char_at(text, at) is some((first, next)) {
+    follows_amount = previous is not ' ' | '\n' | '-' | '('
+    previous = first
     if is_blank(first) {
-      at += first.utf8_size()
+      at = next
       is_joined = false
       continue
     }
 
     follows_word =
       is_joined and tokens.last() is some(last) and last.shape == :word and last.text != "x"
-    (shape, end) = scan(text, at, first, follows_word)
-    written = text[at..end]
+    (shape, end) = scan(text, at, follows_word, follows_amount)
+    written = read_chars(text, at, end)
     plain = if shape == :mark { plain_mark(first) else written } else { written }
     tokens.push(Token {
       shape: if plain == "x" { :word } else { shape },
@@ -100,25 +106,27 @@ pub fn is_bar(tokens: [Token], at: Int) -> Bool {
 }
 
 // The shape of the token that starts here, and where it ends.
-fn scan(text: Str, at: Int, first: Char, follows_word: Bool) -> (Shape, Int) {
-  claim if result.0 == :number and 0 <= at < text.size and char_at(text, at) == first {
+fn scan(text: Str, at: Int, follows_word: Bool, follows_amount: Bool) -> (Shape, Int) {
+  claim if result.0 == :number and read_chars(text, at, result.1) returns number {
     at < result.1 <= text.size
-      and may_be_number(text.bytes[at..result.1])
-      and (text.bytes[at] >= 0x80 or not is_digit_at(text, result.1))
+      and may_be_number(number)
+      and (number[0] >= 0x80 or not is_digit_at(text, result.1))
   }
 
-  next = at + first.utf8_size()
+  (first, next) = char_at(text, at) else panic("a token starts here")
   if first == '\n' { return (:line_break, next) }
   if first.is_digit() { return (:number, number_end(text, at)) }
-  if is_letter(first) { return (:word, word_end(text, at)) }
-  if first == '<' and tag_end(text, at) is some(end) { return (:markup, end) }
+  if is_letter(first) { return (:word, word_end(text, at, follows_amount)) }
+
+  // No entity begins a tag.
+  if text[at] == '<' and tag_end(text, at) is some(end) { return (:markup, end) }
 
   // The point in ".5 oz" begins a number, but the one in "approx.5 oz" ends a word.
   if first == '.' and is_digit_at(text, next) and not follows_word {
     return (:number, number_end(text, next))
   }
 
-  (if fraction_signs.any(sign => sign == text[at..next]) { :number } else { :mark }, next)
+  (if is_fraction_sign(first) { :number } else { :mark }, next)
 }
 
 // A number runs on over the separators of every style, so that a converted one is a single token.
@@ -127,12 +135,11 @@ fn number_end(text: Str, start: Int) -> Int {
 
   var at = start
   loop {
-    while is_digit_at(text, at) { at += 1 }
-    separator = char_at(text, at) else return at
-    next = at + separator.utf8_size()
-    is_inside = match separator {
+    (char, next) = char_at(text, at) else return at
+    is_inside = match char {
+      '0'..='9' => true
       '.' | ',' => is_digit_at(text, next)
-      '’' | '\'' | '\u{202f}' => 3.all_below(offset => is_digit_at(text, next + offset))
+      '’' | '\'' | '\u{202f}' => has_three_digits(text, next)
       else => false
     }
 
@@ -141,15 +148,24 @@ fn number_end(text: Str, start: Int) -> Int {
   }
 }
 
-fn word_end(text: Str, start: Int) -> Int {
+fn has_three_digits(text: Str, start: Int) -> Bool {
   var at = start
-  while char_at(text, at) is some(next) and is_letter(next) { at += next.utf8_size() }
+  for _ in 0..3 {
+    if char_at(text, at) is not some(('0'..='9', next)) { return false }
+    at = next
+  }
+
+  true
+}
+
+fn word_end(text: Str, start: Int, follows_amount: Bool) -> Int {
+  var at = start, last = start
+  while char_at(text, at) is some((char, next)) and is_letter(char) { (last, at) = (at, next) }
 
   // The x in "2ftx4ft" is a word of its own.
   is_before_times = is_digit_at(text, at)
-    and text[start..at].lower_ascii() is "inx" | "ftx" | "wx" | "hx" | "dx" | "lx"
-  follows_amount = start > 0 and text.bytes[start - 1] is not ' ' | '\n' | '-' | '('
-  if is_before_times and follows_amount { at - 1 } else { at }
+    and read_chars(text, start, at).lower_ascii() is "inx" | "ftx" | "wx" | "hx" | "dx" | "lx"
+  if is_before_times and follows_amount { last } else { at }
 }
 
 // Descriptions often hold HTML, and what's inside a tag isn't prose.
@@ -160,12 +176,11 @@ fn tag_end(text: Str, start: Int) -> Int? {
   if rest[close] == '>' { start + close + 2 } else { none }
 }
 
-fn char_at(text: Str, at: Int) -> Char? {
-  var rest = text[at..]
-  rest.next_char()
-}
+fn is_digit_at(text: Str, at: Int) -> Bool { char_at(text, at) is some(('0'..='9', _)) }
 
-fn is_digit_at(text: Str, at: Int) -> Bool { text.get(at) is some('0'..='9') }
+fn is_fraction_sign(char: Char) -> Bool {
+  char is '½' | '⅓' | '⅔' | '¼' | '¾' | '⅛' | '⅜' | '⅝' | '⅞'
+}
 
 fn is_letter(char: Char) -> Bool {
   char is 'a'..='z' | 'A'..='Z' or (char > '\u{bf}' and unicode.is_letter(char))
