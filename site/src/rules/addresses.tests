@@ -1,5 +1,5 @@
 // Web addresses, style sheets and scripts, none of which is prose.
-import ./helpers { metric, ready, verdicts_of }
+import ./helpers { metric, one_of, ready, verdicts_of }
 
 test "an address stays whole, and the amounts round it are converted" {
   address =
@@ -43,4 +43,33 @@ test "the point after an address still ends its sentence, and its line is no hea
     == "Minimum order at www.a.example. Bench 99.7 kg"
   line = each("See https://a.example/manual", "See: https://a.example/manual")
   expect metric("Clearances:\nSides 6 in\n{line}\nTop 36 in").ends_with("Top 92 cm")
+}
+
+// Amounts, and words that would sway one, with none of the signs that end an address.
+const scraps: List<Text> = [
+  "6ft", "12oz", "1/2in", "220", "lb", "5'", "°F", "max", "min", "over", "tv", "model", "cans", "/",
+  "-", ".", ",", ";", "=", "?", "(", "#", "&amp;", "&#39;", "é",
+]
+
+// What comes before the scraps, what may part them, and what comes after.
+const wrappings: List<(Text, Text, Text)> = [
+  ("https://", "", "/"), ("http:&#x2F;&#x2F;", "", "/"), ("WWW.", "", "/"),
+  ("<style>", " ", "</style>"), ("<script defer>", "\n", "</script>"),
+  ("<script>", "\"<", "</script>"),
+]
+
+// Each has a # for the address or the element.
+const settings: List<Text> = [
+  "#", "See# 36 in wide", `Shelf 36" #`, "Shelf 36 in #", "Ref: # 6 ft", "Bench # 220 lb",
+  "Poles 10-12 ft #", "# 12 oz jar", "Leave # 36 in", `# 55" TV`,
+]
+
+test "whatever an address or an element holds, it stays, and sways no amount outside it" (
+  chosen: List<u8>,
+) {
+  ((opening, gap, closing), setting) = (each(wrappings), each(settings))
+  inner = "{opening}{chosen.map(it => one_of(scraps, it)).join(gap)}{closing}"
+  (text, without) = (setting.replace("#", inner), setting.replace("#", ""))
+  expect metric(text, category: "TVs").replace(inner, "") == metric(without, category: "TVs")
+  expect verdicts_of(text, "TVs") == verdicts_of(without, "TVs")
 }
