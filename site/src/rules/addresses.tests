@@ -35,6 +35,7 @@ test "what only looks like an address or such an element is prose" {
 test "nothing in an address raises a question" {
   expect verdicts_of("https://a.example/12oz/lbs/1/2/3in", "Grocery") == []
   expect ready(`Shelf 36" www.a.example/tv`, "Toys") == "Shelf 91 cm www.a.example/tv"
+  expect ready("Ref: https://a.example 6ft", "Toys") == "Ref: https://a.example 1.83 m"
   expect ready("Poles 10-12 ft https://a.example", "Toys") == "Poles 3.05-3.66 m https://a.example"
 }
 
@@ -60,7 +61,7 @@ const wrappings: List<(Text, Text, Text)> = [
 
 // Each has a # for the address or the element.
 const settings: List<Text> = [
-  "#", "See# 36 in wide", `Shelf 36" #`, "Shelf 36 in #", "Ref: # 6 ft", "Bench # 220 lb",
+  "#", "See# 36 in wide", `Shelf 36" #`, "Shelf 36 in #", "Guide: # 6 ft", "Bench # 220 lb",
   "Poles 10-12 ft #", "# 12 oz jar", "Leave # 36 in", `# 55" TV`,
 ]
 

@@ -98,6 +98,7 @@ fn follows_label(text: Str, tokens: [Token], first: Int, unit: Str) -> Bool {
       "name" | "nbsp" | "and" | "or" => {}
       "." | "!" => if text_at(tokens, at - 1) is not "no" | "ref" { return false }
       _ if token.shape == :number => if text_at(tokens, at + 1) != unit { return false }
+      _ if token.shape == :address => return false
       _ if token.shape != :word or token.text == unit => {}
       _ if token.is_all_capitals(text) and not has_series => has_series = true
       else => return false

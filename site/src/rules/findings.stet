@@ -625,5 +625,5 @@ fn is_tight_before(tokens: [Token], first: Int) -> Bool {
 }
 
 fn is_tight_after(tokens: [Token], next: Int) -> Bool {
-  is_joined_at(tokens, next) and (tokens[next].shape is :word | :number)
+  is_joined_at(tokens, next) and (tokens[next].shape is :word | :number | :address)
 }

@@ -126,7 +126,7 @@ fn part_in_run(tokens: [Token], at: Int) -> Part? {
 
 fn part_for_token(tokens: [Token], at: Int) -> Part? {
   token = tokens[at]
-  if token.shape == :word {
+  if token.shape is :word | :address {
     return match token.text {
       "x" | "w" | "h" | "d" | "l" | "minus" => none
       "to" if is_range_word(tokens, at) => none
@@ -194,8 +194,9 @@ fn heading_after(ended: Sentence, tokens: [Token], at: Int, earlier: [Sentence])
 
   has_amount = ended.items.any(item => item.part is :amount(_))
   is_bullet = text_at(tokens, ended.items[0].token - 1) is "-" or ended.items[0].part == :pause
-  is_title =
-    tokens[at].shape != :mark and ended.items.size <= 4 and not is_bullet and not has_amount
+  has_address = ended.items.any(item => tokens[item.token].shape == :address)
+  is_short = ended.items.size <= 4 and not has_address
+  is_title = tokens[at].shape != :mark and is_short and not is_bullet and not has_amount
   if last.part == :colon or is_title { ended.items } else { ended.heading }
 }
 

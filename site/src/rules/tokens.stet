@@ -3,7 +3,8 @@ import unicode
 import ./entities { char_at, read_chars }
 import ./spans { Span }
 
-pub type Shape = word | number | mark | line_break | markup
+// A web address is one token. So is a tag, or a whole style or script element, which are `markup`.
+pub type Shape = word | number | mark | line_break | markup | address
 
 // `text` is in lower case, with each entity as its character, and each of the many quotes and
 // dashes in its plain form. A token `is_joined` if no space comes before it.
@@ -116,10 +117,13 @@ fn scan(text: Str, at: Int, follows_word: Bool, follows_amount: Bool) -> (Shape,
   (first, next) = char_at(text, at) else panic("a token starts here")
   if first == '\n' { return (:line_break, next) }
   if first.is_digit() { return (:number, number_end(text, at)) }
+  if may_begin_address(first) and address_end(text, at) is some(end) { return (:address, end) }
   if is_letter(first) { return (:word, word_end(text, at, follows_amount)) }
 
   // No entity begins a tag.
-  if text[at] == '<' and tag_end(text, at) is some(end) { return (:markup, end) }
+  if text[at] == '<' and (element_end(text, at) else tag_end(text, at)) is some(end) {
+    return (:markup, end)
+  }
 
   // The point in ".5 oz" begins a number, but the one in "approx.5 oz" ends a word.
   if first == '.' and is_digit_at(text, next) and not follows_word {
@@ -160,7 +164,10 @@ fn has_three_digits(text: Str, start: Int) -> Bool {
 
 fn word_end(text: Str, start: Int, follows_amount: Bool) -> Int {
   var at = start, last = start
-  while char_at(text, at) is some((char, next)) and is_letter(char) { (last, at) = (at, next) }
+  while char_at(text, at) is some((char, next)) and is_letter(char) {
+    if may_begin_address(char) and address_end(text, at) is not none { break }
+    (last, at) = (at, next)
+  }
 
   // The x in "2ftx4ft" is a word of its own.
   is_before_times = is_digit_at(text, at)
@@ -174,6 +181,55 @@ fn tag_end(text: Str, start: Int) -> Int? {
   rest = text[start + 1..]
   close = try rest.bytes.find_in(ascii_set("<>\n"))
   if rest[close] == '>' { start + close + 2 } else { none }
+}
+
+// As in a browser, a style or a script that isn't closed takes in the rest of the text.
+fn element_end(text: Str, start: Int) -> Int? {
+  name = try ["style", "script"].first_where(it => is_tag_at(text, start, "<{it}"))
+  closing = "</{name}"
+  for at in start + 1..text.size {
+    if is_tag_at(text, at, closing) { return at + 1 + try text.bytes[at..].find('>') }
+  }
+
+  text.size
+}
+
+// Whether a tag with this opening is here. Its attributes may run over several lines.
+fn is_tag_at(text: Str, at: Int, opening: Str) -> Bool {
+  next = at + opening.size
+  if next >= text.size or not text.bytes[at..next].equals_no_case_ascii(opening) { return false }
+  rest = text.bytes[next..]
+  close = rest.find_in(ascii_set("<>")) else return false
+  rest[close] == '>' and (close == 0 or rest[0].is_space() or rest[0] == '/')
+}
+
+fn may_begin_address(char: Char) -> Bool { char is 'h' | 'H' | 'w' | 'W' }
+
+// The punctuation at the end of an address is the sentence's.
+fn address_end(text: Str, start: Int) -> Int? {
+  var at = try (prefix_end(text, start, "http://")
+    else prefix_end(text, start, "https://")
+    else prefix_end(text, start, "www."))
+
+  var end: Int? = none
+  while char_at(text, at) is some((char, next)) {
+    if is_blank(char) or char is '\n' | '<' | '"' | '“' | '”' { break }
+    if char is not '.' | ',' | ';' | ':' | '!' | '?' | ')' { end = next }
+    at = next
+  }
+
+  end
+}
+
+fn prefix_end(text: Str, start: Int, prefix: Str) -> Int? {
+  var at = start
+  for wanted in prefix.chars {
+    (char, next) = try char_at(text, at)
+    if char.lower_ascii() != wanted { return none }
+    at = next
+  }
+
+  at
 }
 
 fn is_digit_at(text: Str, at: Int) -> Bool { char_at(text, at) is some(('0'..='9', _)) }
