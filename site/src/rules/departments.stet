@@ -55,6 +55,14 @@ pub fn department_of(category: Str) -> Department {
   tokenize(category).filter_map(token => departments_by_word.get(token.text)).last() else :other
 }
 
+// Any one word is enough, since a rack for shoes bears a load though a shoe doesn't.
+pub fn bears_loads(category: Str) -> Bool {
+  department_of(category).bears_loads or tokenize(category).any(token => {
+    token.text is "rack" | "racks" | "hanger" | "hangers"
+      or departments_by_word.get(token.text)?.bears_loads == true
+  })
+}
+
 expect department_of("Home & Kitchen > Furniture") == :furniture
 expect department_of("POWER TOOLS") == :hardware
 expect department_of(each("", "Carpets", "Miscellaneous")) == :other

@@ -3,7 +3,7 @@ import ./amounts { Amount, ends_in_abbreviation, find_amounts, is_read_right }
 import ./clauses { find_clause_words }
 import ./codes { Phrase, Shield, find_shields }
 import ./cues { find_mentions }
-import ./departments { Department, department_of }
+import ./departments { Department, bears_loads, department_of }
 import ./doubts
 import ./groups {
   Form, Group, Member, are_groups_in_order, borrow_units, find_groups, form_of, groups_are_apart,
@@ -70,6 +70,7 @@ data Scan {
   text: Str,
   category: Text,
   department: Department,
+  bears_loads: Bool,
   tokens: List<Token>,
   shields: List<Shield>,
   amounts: List<Amount>,
@@ -170,6 +171,7 @@ pub fn find(text: Str, category: Str, protections: Protections) -> List<Finding>
     text,
     category: category.trim().lower_ascii(),
     department: department_of(category),
+    bears_loads: bears_loads(category),
     clause_words: find_clause_words(text, tokens, amounts),
     tokens,
     shields,
@@ -272,7 +274,7 @@ fn finding_for(
     last_only,
     ounces: doubts.read_ounces(group, context.before, context.after, scan.department),
     limit: reading.limit,
-    may_be_load: group.unit?.kind == :weight and scan.department.bears_loads,
+    may_be_load: group.unit?.kind == :weight and scan.bears_loads,
   }
 
   part_keys = group.parts(scan.tokens)

@@ -36,7 +36,7 @@ pub data Facts {
   // This is none if the unit isn't a plain ounce.
   ounces: Ounces? = none,
   limit: Limit = :unstated,
-  // It's a weight, in a department whose products bear loads.
+  // It's a weight, in a category whose products bear loads.
   may_be_load: Bool = false,
 }
 
