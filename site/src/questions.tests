@@ -288,3 +288,31 @@ test "undoing the answers for a category's ounces keeps what was said since" {
   tab.click("Undo")
   expect read(tab, "#mark-3-0.tone-kept .shown, #mark-11-0.tone-held .shown") == ["12 oz", "17 oz"]
 }
+
+test "an answer about ounces reaches only the products with the same description" {
+  tab = open_tab("/")
+  honey = "Grocery | Honey. Size: 12 oz."
+  paste_rows(tab, [honey, honey, "Grocery | Apple juice. Size: 12 oz."])
+  open_section(tab, 2)
+  expect read(tab, ".case small") == ["Grocery · asked 2 times", "Grocery"]
+
+  answer(tab, 1, "Weight")
+  expect read(tab, ".case .sentence") == ["Honey. Size: 340 g.", "Apple juice. Size: 12 oz."]
+  expect read(tab, ".totals strong") == ["2", "0", "0", "1"]
+  answer(tab, 2, "Volume")
+  expect read(tab, ".case .sentence") == ["Honey. Size: 340 g.", "Apple juice. Size: 355 ml."]
+
+  tab.reload()
+  open_section(tab, 1)
+  expect read(tab, ".listings .shown") == ["340 g", "340 g", "355 ml"]
+}
+
+test "a correction of the ounces doesn't reach another description either" {
+  tab = open_tab("/")
+  paste_rows(tab, ["Clothing | Scarf. Size: 12 oz.", "Clothing | Dye. Size: 12 oz."])
+  tab.click(css("#mark-14-0"))
+  tab.click("It's a volume")
+  expect read(tab, ".listings .shown") == ["340 g", "355 ml"]
+  tab.click("Forget my answer")
+  expect read(tab, ".listings .shown") == ["340 g", "340 g"]
+}
