@@ -83,3 +83,37 @@ test "a list on lines of its own passes its answer to the same list with a last 
   expect changed("{shorter}\n- 55\" up to 88 lb", "Toys", rules) == [`32"`, `43"`, `55"`]
   expect changed("{shorter}\n- 55\"", "Toys", rules).is_empty()
 }
+
+// Two jars often differ in just one thing, however slight, or in nothing.
+data Jar { is_food: Bool, is_honey: Bool, detail: Detail }
+type Detail = plain | capitals | space | tall | taller
+
+fn Jar.category(self) -> Str {
+  if @is_food { "Grocery" } else { "Clothing" }
+}
+
+fn Jar.text(self) -> Text {
+  ending = match @detail {
+    :plain => " Raw."
+    :capitals => " RAW."
+    :space => " Raw. "
+    :tall => " 4 in tall."
+    :taller => " 5 in tall."
+  }
+
+  "{if @is_honey { "Honey" } else { "Juice" }}. Size: 12 oz. Refill: 8 or 9 oz.{ending}"
+}
+
+test "what's said of one description's ounces changes no description that differs from it" (
+  asked: Jar,
+  other: Jar,
+) {
+  (at, choice) = (each(0, 1), each(Choice.weight, Choice.fluid))
+  mark = rewrite(asked.text(), asked.category(), Rules {}).marks[at]
+  rules = Rules {}.after(mark.finding.key_for(choice), choice)
+
+  // Clothing's ounces are weights already.
+  is_changed = other == asked and (asked.is_food or choice == :fluid)
+  expect changed(other.text(), other.category(), rules).join("")
+    == if is_changed { mark.written } else { "" }
+}
