@@ -32,7 +32,7 @@ pub view Choices(review: Review, index: Int, question: Question, reach: Int, on.
         <span class="label">{choice_label(choice)}</span>
         if outcome.verdict is :held(_) {
           <span class="muted">"Then there's one more thing to ask"</span>
-        } else if key != mark.finding.key {
+        } else if key == mark.finding.list_key {
           // The rest of the list changes too.
           whole = Review(review.product, desk.rules.after(key, choice))
           <InSentence excerpt={whole.excerpt(index, reach)} mark={outcome}/>
@@ -46,7 +46,7 @@ pub view Choices(review: Review, index: Int, question: Question, reach: Int, on.
 
 // Lets the editor read a converted amount in another way, or take back what they've said.
 pub view Corrections(mark: Mark) {
-  (key, facts) = (mark.finding.key, mark.finding.facts)
+  facts = mark.finding.facts
 
   <div class="row corrections">
     if mark.verdict is :convert(plan) {
@@ -54,10 +54,8 @@ pub view Corrections(mark: Mark) {
         <Roles mark={mark} current={plan.role}/>
       }
       if facts.ounces is not none {
-        <button
-          class="small link"
-          on.click={desk.choose([key], if plan.is_fluid { :weight } else { :fluid })}
-        >
+        other = if plan.is_fluid { Choice.weight } else { Choice.fluid }
+        <button class="small link" on.click={desk.choose([mark.finding.key_for(other)], other)}>
           if plan.is_fluid { "It's a weight" } else { "It's a volume" }
         </button>
       }

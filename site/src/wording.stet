@@ -62,6 +62,8 @@ pub fn reason_for(mark: Mark, answer: Answer) -> Text {
     :spared => "You chose to keep this as the seller wrote it."
     :held(:trade_size) if mark.finding.list_key is not none =>
       "{question_reason(:trade_size, cues, noun)} Your answer covers its whole list."
+    :held(:ounces) if facts.ounces != :unclear =>
+      "You once corrected the ounces of this sentence, but maybe for another product."
     :held(question) => question_reason(question, cues, noun)
   }
 }

@@ -52,5 +52,9 @@ test "only reviews that are all current are exported" {
 
   expect finish(reviews, products[..1], Rules {}) is none
   expect finish(reviews, products.reversed(), Rules {}) is none
-  expect finish(reviews, products, Rules {}.after(reviews[1].marks[0].finding.key, :fluid)) is none
+  expect finish(
+    reviews,
+    products,
+    Rules {}.after(reviews[1].marks[0].finding.key_for(:fluid), :fluid),
+  ) is none
 }

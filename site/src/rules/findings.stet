@@ -1,4 +1,6 @@
 // Runs the stages over a description, and gathers all that's known about each group of amounts.
+import codec
+import sha256
 import ./amounts { Amount, ends_in_abbreviation, find_amounts, is_read_right }
 import ./clauses { find_clause_words }
 import ./codes { Phrase, Shield, find_shields }
@@ -35,6 +37,8 @@ pub data Finding {
   sighting: Sighting?,
   // An answer is filed under this, and so applies wherever the sentence appears in this category.
   key: Text,
+  // What its ounces are is filed under this, which no other description has.
+  ounces_key: Text?,
   // Whether a list of trade sizes is kept or converted is one answer, which is filed under this.
   list_key: Text?,
   // Browsers may also hold answers under these, which cut a list or a run short, or take in a limit
@@ -46,13 +50,16 @@ pub data Finding {
 }
 
 pub spec fn Finding.is_filed_under(self, key: Text) -> Bool {
-  key == @key or some(key) == @list_key or @former_keys.has(key)
+  key == @key or some(key) == @ounces_key or some(key) == @list_key or @former_keys.has(key)
 }
 
+// The key that has the shortest reach comes first.
 pub fn Finding.keys(self) -> List<Text> {
   claim every key: Text { result.has(key) == @is_filed_under(key) }
 
-  var keys: List<Text> = [@key]
+  var keys = List<Text>()
+  if @ounces_key is some(ounces_key) { keys.push(ounces_key) }
+  keys.push(@key)
   if @list_key is some(list_key) { keys.push(list_key) }
   keys.extend(@former_keys)
   keys
@@ -60,14 +67,21 @@ pub fn Finding.keys(self) -> List<Text> {
 
 pub fn Finding.key_for(self, choice: Choice) -> Text {
   claim @is_filed_under(result)
-  claim choice is :keep | :measurement or result == @key
+  claim choice is :keep | :measurement | :weight | :fluid or result == @key
+  claim if choice is :weight | :fluid and @ounces_key is some(key) { result == key }
 
-  if choice is :keep | :measurement and @list_key is some(list_key) { list_key } else { @key }
+  match choice {
+    :keep | :measurement => @list_key else @key
+    :weight | :fluid => @ounces_key else @key
+    else => @key
+  }
 }
 
 // What the early stages made of a description.
 data Scan {
   text: Str,
+  // This stands for the whole text in a key, where the text itself would soon fill the storage.
+  digest: Text,
   category: Text,
   department: Department,
   bears_loads: Bool,
@@ -169,6 +183,7 @@ pub fn find(text: Str, category: Str, protections: Protections) -> List<Finding>
   sentences = find_sentences(text, tokens, amounts)
   scan = Scan {
     text,
+    digest: codec.base64(sha256.sha256(text)),
     category: category.trim().lower_ascii(),
     department: department_of(category),
     bears_loads: bears_loads(category),
@@ -242,6 +257,7 @@ fn finding_for(
 ) -> Finding {
   claim is_locked_by(result, scan.shields)
   claim heeds_sighting(result, protections)
+  claim (result.ounces_key is none) == (result.facts.ounces is none)
   claim result.members == group.members and is_spanned(result)
   claim if listed?.sighting.is_sure == true { result.sighting?.is_sure == true }
 
@@ -279,6 +295,7 @@ fn finding_for(
 
   part_keys = group.parts(scan.tokens)
     .map(part => key_at(scan, context.sentence, part.first_token(), written(scan, part)))
+  key = key_at(scan, context.sentence, group.first_token(), written(scan, group))
   Finding {
     span,
     form: group.form,
@@ -286,7 +303,8 @@ fn finding_for(
     facts,
     cues: reading.phrases,
     sighting,
-    key: key_at(scan, context.sentence, group.first_token(), written(scan, group)),
+    key,
+    ounces_key: if facts.ounces is none { none } else { "{key} in {scan.digest}" },
     list_key: listed?.key,
     former_keys: [listed?.former_key, range_key].filter_map(it => it) + part_keys,
     is_tight_before: is_tight_before(scan.tokens, group.first_token()),

@@ -1,4 +1,5 @@
 // The claims say what an answer does under each key. These tests check who's given which key.
+import ./helpers { answered, metric, verdicts_of }
 import ./rewriting { Rules, rewrite }
 import ./verdicts { Choice }
 
@@ -72,7 +73,7 @@ test "an answer for an amount beside a list changes that amount alone" (shelf: S
 
 test "two like amounts in one sentence are answered apart" {
   text = each("A 12 oz jar and a 12 oz jar", "12 oz; 12 oz", "Jar:\n12 oz\n\nTin:\n12 oz")
-  rules = Rules {}.after(rewrite(text, "Food", Rules {}).marks[0].finding.key, :fluid)
+  rules = Rules {}.after(rewrite(text, "Food", Rules {}).marks[0].finding.key_for(:fluid), :fluid)
   expect rewrite(text, "Food", rules).marks.map(mark => mark.shown) == ["355\u{a0}ml", "12 oz"]
 }
 
@@ -116,4 +117,42 @@ test "what's said of one description's ounces changes no description that differ
   is_changed = other == asked and (asked.is_food or choice == :fluid)
   expect changed(other.text(), other.category(), rules).join("")
     == if is_changed { mark.written } else { "" }
+}
+
+test "any other answer for some ounces still reaches each copy of their sentence" {
+  (honey, juice) = ("Honey. In 6-12 oz cans.", "Juice. In 6-12 oz cans.")
+  expect verdicts_of(juice, "Grocery") == [:held(:count)]
+  counted = answered(honey, "Grocery", [:count, :weight])
+  expect rewrite(juice, "Grocery", counted).marks[0].verdict == :held(:ounces)
+  expect rewrite(juice, "Grocery", answered(honey, "Grocery", [:keep])).marks[0].verdict == :spared
+}
+
+// These are the very keys under which browsers hold such answers.
+test "ounces that were corrected for a sentence are asked about, and don't just change back" {
+  text = "Dye. Size: 12 oz."
+  corrected = Rules {}.after("clothing / : size [12 oz] #", :fluid)
+  mark = rewrite(text, "Clothing", corrected).marks[0]
+  expect mark.verdict == :held(:ounces)
+  rules = corrected.after(mark.finding.key_for(:weight), :weight)
+  expect metric(text, category: "Clothing", rules: rules) == "Dye. Size: 340 g."
+
+  agreed = Rules {}.after("clothing / : size [12 oz] #", :weight)
+  expect metric(text, category: "Clothing", rules: agreed) == "Dye. Size: 340 g."
+}
+
+test "a description with some of its ounces answered comes through a second run unchanged" {
+  text = "A 12 oz jar and a 9 oz tin"
+  rules = answered(text, "Grocery", [:weight])
+  once = rewrite(text, "Grocery", rules).text
+  expect once == "A 340\u{a0}g jar and a 9 oz tin" and rewrite(once, "Grocery", rules).text == once
+}
+
+// README.md asks the owner about this.
+test "a description is held if its result has been pasted back, and the ounces answered there" {
+  text = "A 12 oz jar, 4 in tall"
+  rules = answered(rewrite(text, "Grocery", Rules {}).text, "Grocery", [:weight])
+  marks = rewrite(text, "Grocery", rules).marks
+  expect marks.map(mark => mark.verdict) == [:held(:ounces), :held(:unsteady)]
+  settled = rules.after(marks[0].finding.key_for(:fluid), :fluid)
+  expect metric(text, category: "Grocery", rules: settled) == "A 355 ml jar, 10.2 cm tall"
 }

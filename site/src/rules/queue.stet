@@ -25,6 +25,7 @@ pub fn list_cases(reviews: [Frozen<Review>], answered: Set<Text>) -> List<Case> 
 fn case_key(mark: Mark, answered: Set<Text>) -> Text? {
   match mark.verdict {
     :held(:trade_size) => mark.finding.key_for(:measurement)
+    :held(:ounces) => mark.finding.key_for(:fluid)
     :held(_) => mark.finding.key
     else => mark.finding.keys().first_where(key => answered.has(key))
   }
@@ -40,7 +41,8 @@ pub fn list_batches(reviews: [Frozen<Review>]) -> List<Batch> {
     category = review.product.listing.category
     for mark in review.marks {
       if mark.verdict != :held(:ounces) { continue }
-      batches.get_or_insert(category, Batch { category, keys: [] }).keys.push(mark.finding.key)
+      key = mark.finding.key_for(:fluid)
+      batches.get_or_insert(category, Batch { category, keys: [] }).keys.push(key)
     }
   }
 

@@ -19,8 +19,18 @@ fn shop() -> List<Frozen<Review>> {
 }
 
 test "a sentence that's repeated in one category is asked about once" {
+  reviews = reviews_of([
+    ("Food", "Not over 5 lb."),
+    ("Paint", "Not over 5 lb."),
+    ("Food", "Red! Not over 5 lb."),
+  ])
+  expect list_cases(reviews, Set()).map(it => (it.id, it.index, it.copies))
+    == [(1, 0, 2), (2, 0, 1)]
+}
+
+test "but its ounces are asked about for each description" {
   expect list_cases(shop(), Set()).map(it => (it.id, it.index, it.copies))
-    == [(1, 0, 2), (2, 0, 1), (4, 1, 1), (4, 2, 1)]
+    == [(1, 0, 1), (2, 0, 1), (3, 0, 1), (4, 1, 1), (4, 2, 1)]
 }
 
 test "a batch has only the unclear ounces of its category" {

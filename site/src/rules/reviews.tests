@@ -28,7 +28,7 @@ test "a review is out of date when anything that it was made from changes, and o
     protections: Protections { phrases: [Phrase("jar")] },
   })
 
-  rules.answers[review.marks[1].finding.key] = Answer { is_fluid: true }
+  rules.answers[review.marks[1].finding.key_for(:fluid)] = Answer { is_fluid: true }
   expect not review.is_current(product(jar), rules)
 }
 

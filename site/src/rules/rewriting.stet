@@ -24,21 +24,25 @@ pub fn Rules.answer_for(self, key: Str) -> Answer { @answers.get(key) else Answe
 pub fn Rules.answer_to(self, finding: Finding) -> Answer {
   claim result.keeps == any key in finding.keys() { @answer_for(key).keeps }
   claim result.is_measurement == any key in finding.keys() { @answer_for(key).is_measurement }
+  claim result.is_fluid == @answer_for(finding.key_for(:fluid)).is_fluid
 
-  // How it rounds, and what its ounces and its first number are, is never shared.
+  // How it rounds, and what its first number is, is never shared.
   claim result == Answer {
     ..@answer_for(finding.key),
     keeps: result.keeps,
     is_measurement: result.is_measurement,
+    is_fluid: result.is_fluid,
+    was_fluid: result.was_fluid,
   }
 
   own = @answer_for(finding.key)
-  var shared = finding.former_keys.map(key => @answer_for(key))
-  if finding.list_key is some(key) { shared.push(@answer_for(key)) }
+  all = finding.keys().map(key => @answer_for(key))
   Answer {
     ..own,
-    keeps: own.keeps or shared.any(answer => answer.keeps),
-    is_measurement: own.is_measurement or shared.any(answer => answer.is_measurement),
+    keeps: all.any(answer => answer.keeps),
+    is_measurement: all.any(answer => answer.is_measurement),
+    is_fluid: @answer_for(finding.key_for(:fluid)).is_fluid,
+    was_fluid: own.is_fluid,
   }
 }
 

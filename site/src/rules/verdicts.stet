@@ -75,6 +75,9 @@ pub data Answer {
   starts_with_count: Bool? = none,
   is_last_only: Bool = false,
   is_fluid: Bool? = none,
+  // Browsers hold answers about ounces that were given for a sentence, and not for a description.
+  // Such an answer settles nothing, but it does cast doubt on the opposite reading.
+  was_fluid: Bool? = none,
   role: Role? = none,
 }
 
@@ -128,6 +131,9 @@ pub fn decide(facts: Facts, answer: Answer) -> Verdict {
         or answer.starts_with_count == false)
       and facts.rest_for(plan.sizes)?.is_readable != false
       and (facts.ounces != :unclear or answer.is_fluid == plan.is_fluid)
+      and (facts.ounces is none
+        or answer.is_fluid is not none
+        or answer.was_fluid != not plan.is_fluid)
       and (limit != :unclear or answer.role == plan.role)
   }
 
@@ -167,8 +173,15 @@ fn open_question(facts: Facts, answer: Answer) -> Question? {
   if facts.may_be_no_unit and not answer.is_measurement { return :no_unit }
   if facts.past_first is not none and answer.starts_with_count is none { return :count }
   if facts.rest_for(facts.sizes(answer))?.is_readable == false { return :unreadable }
-  if facts.ounces == :unclear and answer.is_fluid is none { return :ounces }
+  if answer.is_fluid is none and are_in_doubt(facts.ounces, answer.was_fluid) { return :ounces }
   none
+}
+
+table are_in_doubt(ounces: Ounces?, was_fluid: Bool?) -> Bool {
+  some(:unclear) | _           => true
+  some(:weight)  | some(true)  => true
+  some(:fluid)   | some(false) => true
+  _              | _           => false
 }
 
 pub table stated_role(limit: Limit) -> Role? {

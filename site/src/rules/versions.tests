@@ -60,8 +60,13 @@ test "answers that were saved before there was a third still apply" {
       "decor / : jars [1.5, 3 oz] #": \{"keeps": false, "is_fluid": true}
     }}
     """)
-  rules = saved.rules().after("decor / : jars [1.5, 3 oz] #", :no_count)
   text = "Hooks 2, 10, 20 ft. Pots 2, 3 qt. HDMI 2.1, 6 ft. Jars 1.5, 3 oz."
+
+  // Only the ounces are asked about again.
+  var rules = saved.rules().after("decor / : jars [1.5, 3 oz] #", :no_count)
+  jars = rewrite(text, "Decor", rules).marks[3]
+  expect jars.verdict == :held(:ounces)
+  rules = rules.after(jars.finding.key_for(:fluid), :fluid)
   expect metric(text, category: "Decor", rules: rules)
     == "Hooks 2, 3.05, 6.1 m. Pots 1.9, 2.84 L. HDMI 2.1, 6 ft. Jars 44, 89 ml."
   expect rewrite(text, "Decor", rules).marks[2].verdict == :spared
