@@ -1,0 +1,55 @@
+// Runs of sizes that have semicolons, bullets or spaced pluses between them.
+import ./helpers { answered, metric, one_of, ready, verdicts_of }
+
+fn asks(text: Str, category: Str) -> Bool {
+  verdicts_of(text, category) == [:held(:count)] and metric(text, category: category) == text
+}
+
+test "a load isn't half converted, whichever of those signs parts it" {
+  sign = each("; ", ";", " • ", "·", " + ", " &#8226; ", "&nbsp;+&nbsp;")
+  text = "Capacity 250{sign}300 lb"
+  expect asks(text, "Furniture")
+  expect ready(text, "Furniture", choices: [:no_count]) == "Capacity 113{sign}136 kg"
+  expect ready(text, "Furniture", choices: [:count]) == "Capacity 250{sign}136 kg"
+}
+
+test "even a list that commas would vouch for is asked about" {
+  (text, shown) = each(
+    ("Plates 5 • 10 • 15 lb", "Plates 2.26 • 4.5 • 6.8 kg"),
+    ("Plates 5, 10; and 15 lb", "Plates 2.26, 4.5; and 6.8 kg"),
+    ("Thickness 3/8; 1/2 in", "Thickness 9.5; 12.7 mm"),
+    ("Sizes 8 x 10; 11 x 14 in", "Sizes 20.3 x 25.4; 28 x 35.6 cm"),
+    ("In 10-; 12-inch sizes", "In 25.4; 30.5 cm sizes"),
+  )
+  expect asks(text, "Sports")
+  expect ready(text, "Sports", choices: [:no_count]) == shown
+}
+
+test "a count, or what a comma would make unreadable, is left out of the run" {
+  (category, opening, size, shown) = each(
+    ("Furniture", "Seats 4;", "250 lb max per seat", "113 kg max per seat"),
+    ("Furniture", "Ages 3+", "36 in tall", "91 cm tall"),
+    ("Tools", "Cord 12/3;", "50 ft", "15.2 m"),
+    ("Garden", "Fertilizer 10-10-10 •", "40 lb bag", "18 kg bag"),
+    ("Garden", "Zone 5;", "-4°F", "−20 °C"),
+    ("Furniture", "Drawers: 3\n•", "20 ft", "6.1 m"),
+    ("Furniture", "Drawers: 3;<br>", "20 ft", "6.1 m"),
+  )
+  expect ready("{opening} {size}", category) == "{opening} {shown}"
+}
+
+test "the sizes after such a number are still a run" {
+  expect asks("Cord 12/3; 25; 50 ft", "Tools")
+  expect ready("Cord 12/3; 25; 50 ft", "Tools", choices: [:no_count]) == "Cord 12/3; 7.6; 15.2 m"
+}
+
+test "a side that may have lost its unit is still held, unless it follows a trade size" {
+  expect metric(`Rug 24" x 36; 50 lb`) == `Rug 24" x 36; 22.6 kg`
+  expect verdicts_of(`5/8" x 25; 50 ft hose`, "Garden") == [:locked(:trade_size), :held(:count)]
+}
+
+test "no trade size is lost to such a run" {
+  text = each("Grade 2; 2 x 4 x 8 ft stud", `1/4; 3/8" drive`)
+  expect ready(text, "Tools") == text
+  expect verdicts_of(`3/8" 50 {each("+", "·")} 80 ft-lb wrench`, "Tools")[0] == :locked(:trade_size)
+}
