@@ -1,5 +1,8 @@
 // Runs of sizes that have semicolons, bullets or spaced pluses between them.
-import ./helpers { answered, metric, one_of, ready, verdicts_of }
+import ./helpers { metric, one_of, ready, verdicts_of }
+import ./marks { Format }
+import ./rewriting { Rules, rewrite }
+import ./verdicts { Choice, Verdict }
 
 fn asks(text: Str, category: Str) -> Bool {
   verdicts_of(text, category) == [:held(:count)] and metric(text, category: category) == text
@@ -51,5 +54,52 @@ test "a side that may have lost its unit is still held, unless it follows a trad
 test "no trade size is lost to such a run" {
   text = each("Grade 2; 2 x 4 x 8 ft stud", `1/4; 3/8" drive`)
   expect ready(text, "Tools") == text
-  expect verdicts_of(`3/8" 50 {each("+", "·")} 80 ft-lb wrench`, "Tools")[0] == :locked(:trade_size)
+  wrench = each(`3/8" 50 + 80 ft-lb wrench`, `3/8" 50 · 80 ft-lb wrench`)
+  expect verdicts_of(wrench, "Tools")[0] == :locked(:trade_size)
+}
+
+const openings: List<Text> = [
+  "", "Max", "Capacity", "Weighs about", "Leave a space of", "Not for users over",
+  "Holds 50 lb min", "TV sizes:", "Mount", "It's 30 in wide", "Clearances:\n-", "HDMI",
+]
+
+const entries: List<Text> = ["2", "7.5", "10", "36", "250", "1,500", "3/8", "2½", "4 to 9"]
+
+const endings: List<Text> = [
+  " in", " in wide", " in of clearance", " in above it", `" TVs`, " ft", " lb", " lb max", " oz",
+  "°F", " lb (9 kg)", " in, 12 oz",
+]
+
+const signs: List<Text> = ["; ", " ;", " • ", "•", " · ", " + "]
+
+// The verdicts and the result, once the run's first number has been answered for.
+fn outcome(text: Str, choice: Choice, format: Format) -> (List<Verdict>, Text) {
+  var rules = Rules { format }
+  for mark in rewrite(text, "Furniture", rules).marks {
+    rules = rules.after(mark.finding.key, choice)
+  }
+
+  rewritten = rewrite(text, "Furniture", rules)
+  (rewritten.marks.map(mark => mark.verdict), rewritten.text)
+}
+
+test "in any sentence, such a run waits for its answer, and is then just what commas make of it" (
+  opening: u8,
+  first: u8,
+  others: List<u8>,
+  last: u8,
+  ending: u8,
+  choice: u8,
+  format: Format,
+) {
+  sign = one_of(signs, choice)
+  run = ([first].list() + others[..min(others.size, 4)] + [last]).map(it => one_of(entries, it))
+  [ours, theirs] = [sign, ", "].map(
+    link => "{one_of(openings, opening)} {run.join(link)}{one_of(endings, ending)}"
+  ) else panic("there are two signs")
+
+  if verdicts_of(theirs, "Furniture").has(:held(:unreadable)) { return }
+  expect metric(ours, category: "Furniture").contains(run.join(sign))
+  (found, usual) = (outcome(ours, :no_count, format), outcome(theirs, :no_count, format))
+  expect found.0 == usual.0 and found.1.replace(sign, ", ") == usual.1
 }
