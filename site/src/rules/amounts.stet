@@ -21,6 +21,8 @@ pub data Amount {
   is_code: Bool = false,
   // No token lies between this amount and the one before it.
   is_crowded: Bool = false,
+  // The semicolon, bullet or plus between this amount and the one before it is read as a comma.
+  follows_weak_comma: Bool = false,
 }
 
 pub fn Amount.span(self, tokens: [Token]) -> Span {

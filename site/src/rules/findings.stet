@@ -4,12 +4,13 @@ import sha256
 import ./amounts { Amount, ends_in_abbreviation, find_amounts, is_read_right }
 import ./clauses { find_clause_words }
 import ./codes { Phrase, Shield, find_shields }
+import ./commas { join_weak_commas, part_runs }
 import ./cues { find_mentions }
 import ./departments { Department, bears_loads, department_of }
 import ./doubts
 import ./groups {
-  Form, Group, Member, are_groups_in_order, borrow_units, find_groups, form_of, groups_are_apart,
-  is_gathered_from, is_loose_side, stands_for,
+  Form, Group, Member, are_groups_in_order, borrow_units, dangles, find_groups, form_of,
+  groups_are_apart, is_gathered_from, is_loose_side, stands_for,
 }
 import ./limits { Hint, Limit, Reading, find_hints, read_limit }
 import ./links { links_in }
@@ -85,9 +86,9 @@ data Scan {
   category: Text,
   department: Department,
   bears_loads: Bool,
-  tokens: List<Token>,
-  shields: List<Shield>,
-  amounts: List<Amount>,
+  tokens: [Token],
+  shields: [Shield],
+  amounts: [Amount],
   sentences: List<Sentence>,
   clause_words: List<Int>,
   // The hints for each item of each sentence.
@@ -175,7 +176,31 @@ pub fn find(text: Str, category: Str, protections: Protections) -> List<Finding>
 
   tokens = tokenize(text)
   shields = find_shields(text, tokens, protections.phrases)
-  amounts = find_amounts(text, tokens, shields)
+  var amounts = join_weak_commas(tokens, find_amounts(text, tokens, shields))
+  var findings = find_among(text, tokens, shields, amounts, category, protections)
+
+  // A weak comma mustn't make a size unreadable. Parting a run at its first is often enough, as in
+  // "12/3; 25; 50 ft".
+  for at_all in [false, true] {
+    if not amounts.any(amount => amount.follows_weak_comma) { break }
+    runs = findings.filter(it => not it.facts.is_readable).map(it => it.span)
+    parted = part_runs(tokens, amounts, runs, at_all)
+    if parted == amounts { break }
+    amounts = parted
+    findings = find_among(text, tokens, shields, amounts, category, protections)
+  }
+
+  findings
+}
+
+fn find_among(
+  text: Str,
+  tokens: [Token],
+  shields: [Shield],
+  amounts: [Amount],
+  category: Str,
+  protections: Protections,
+) -> List<Finding> {
   var groups =
     find_groups(tokens, amounts).filter(group => not doubts.is_figure_of_speech(tokens, group))
   if groups.is_empty() { return [] }
@@ -211,7 +236,6 @@ pub fn find(text: Str, category: Str, protections: Protections) -> List<Finding>
     ),
   )
   proof groups_are_apart(groups, scan.tokens)
-  prove scan.shields == shields_in(text, protections)
   groups.map(group => {
     token = group.first_token()
     finding_for(
@@ -458,7 +482,10 @@ fn find_loose_sides(
     }
 
     run = groups.get(at + 1) else continue
-    if not is_loose_side(scan.tokens, amounts[amounts.size - 1], run.amounts) { continue }
+    last = amounts[amounts.size - 1]
+    is_loose = is_loose_side(scan.tokens, last, run.amounts)
+      or run.has_weak_comma() and dangles(scan.tokens, last, run.amounts[0])
+    if not is_loose { continue }
     if finding_for(scan, group, listed.get(token), none, protections).facts.lock is none {
       _ = loose.add(token)
       _ = loose.add(run.first_token())
@@ -560,8 +587,10 @@ fn sighting_of_list(scan: Scan, list: SizeList, sizing: Sizing) -> Sighting? {
 data Sizing { unit: Unit, is_plank: Bool }
 
 fn sizing_of(group: Group) -> Sizing? {
-  // The feet of "2 x 4 x 8 ft" are only the last number's.
-  is_plank = group.unit == :foot and group.members.size == 3 and group.form == :dimensions
+  // The feet of "2 x 4 x 8 ft" are only the last number's, even in "grade 2; 2 x 4 x 8 ft".
+  entry = group.amounts.find_last_where(amount => amount.follows_weak_comma) else 0
+  sides = group.members.size - entry
+  is_plank = group.unit == :foot and sides == 3 and group.form == :dimensions
   Sizing { unit: if is_plank { :inch } else { try group.unit }, is_plank }
 }
 

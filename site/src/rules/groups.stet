@@ -27,6 +27,8 @@ pub fn Group.first_token(self) -> Int { @amounts[0].first }
 pub fn Group.next_token(self) -> Int { @amounts[@amounts.size - 1].next }
 pub fn Group.span(self) -> Span { @members[0].span.through(@members[@members.size - 1].span) }
 
+pub fn Group.has_weak_comma(self) -> Bool { @amounts[1..].any(amount => amount.follows_weak_comma) }
+
 // Whether a member has this amount's place, value and unit. A sign goes with its number.
 pub spec fn stands_for(member: Member, amount: Amount, tokens: [Token]) -> Bool {
   quantity = member.quantity else return true
@@ -197,7 +199,7 @@ fn joins(tokens: [Token], left: Amount, right: Amount, unit: Unit) -> Bool {
 }
 
 // The 36 of `24" x 36` may be a length that has lost its unit.
-fn dangles(tokens: [Token], last: Amount, after: Amount) -> Bool {
+pub fn dangles(tokens: [Token], last: Amount, after: Amount) -> Bool {
   is_counted =
     text_at(tokens, after.next) is "-" | "pack" | "pk" | "pcs" | "pieces" | "count" | "ct"
   last.unit()?.kind == :length
@@ -277,7 +279,7 @@ fn unit_from(amounts: [Amount], at: Int) -> Unit? {
 fn hangs_hyphen(tokens: [Token], amount: Amount) -> Bool {
   text_at(tokens, amount.next) == "-"
     and is_joined_at(tokens, amount.next)
-    and (text_at(tokens, amount.next + 1) is "to" | "and" | "or" | ","
+    and (text_at(tokens, amount.next + 1) is "to" | "and" | "or" | "," | ";" | "•" | "·"
       or is_bar(tokens, amount.next + 1))
 }
 

@@ -2,7 +2,7 @@
 import ./amounts { Amount }
 import ./codes { is_extent_word }
 import ./spellings { is_side_letter }
-import ./tokens { Token, is_bar, is_shape_at, text_at }
+import ./tokens { Token, is_bar, is_joined_at, is_shape_at, text_at }
 
 // `gap` is the space in "1 500 lb" or the slash in "1½/2 in", which may or may not be inside one
 // number.
@@ -54,10 +54,20 @@ fn words_between(tokens: [Token], left: Amount, right: Amount) -> Text {
   for at in left.next..right.first {
     word = text_at(tokens, at)
     if is_padding(word) { continue }
-    words.push(if is_bar(tokens, at) { "," } else if word == "thru" { "through" } else { word })
+    is_comma = is_bar(tokens, at) or right.follows_weak_comma and is_weak_comma(tokens, at)
+    words.push(if is_comma { "," } else if word == "thru" { "through" } else { word })
   }
 
   words.join(" ").replace("and / or", "or")
+}
+
+// A plus needs a space on both sides, since "3+" and "+10°F" mean something else.
+pub fn is_weak_comma(tokens: [Token], at: Int) -> Bool {
+  match text_at(tokens, at) {
+    ";" | "•" | "·" => true
+    "+" => not is_joined_at(tokens, at) and not is_joined_at(tokens, at + 1)
+    else => false
+  }
 }
 
 // Whether the link between two amounts has a bar, a slash or "thru" in it, and is no tolerance.

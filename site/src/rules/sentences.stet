@@ -4,7 +4,7 @@
 // and after it's converted. That's why a second run judges what's left just as the first did.
 import ./amounts { Amount }
 import ./codes { is_extent_word }
-import ./links { find_sharing_links }
+import ./links { find_sharing_links, is_weak_comma }
 import ./spellings { is_side_letter }
 import ./tokens { Token, is_bar, is_shape_at, text_at }
 import ./units { Kind }
@@ -17,8 +17,8 @@ pub type Part = word(Text) | pause | colon | count | amount(Family)
 
 // `token` is the position of the item's first token. An amount's item stands where its unit does,
 // so what `is_in_run` comes before it, as the comma and the "or" of "8, 10 or 12 in" do. A
-// slash there is a pause too.
-pub data Item { part: Part, token: Int, is_in_run: Bool = false, is_slash: Bool = false }
+// slash, a plus or a middle dot there is a pause too, but one that `is_light`: it ends no phrase.
+pub data Item { part: Part, token: Int, is_in_run: Bool = false, is_light: Bool = false }
 
 // `heading` has the words of a line above that introduces this one, such as "Maximum load:".
 //
@@ -75,12 +75,12 @@ pub fn find_sentences(text: Str, tokens: [Token], amounts: [Amount]) -> List<Sen
     }
 
     if amounts_done > 0 and sharing[amounts_done - 1] is some(:comma | :conjunction | :to) {
-      if part_in_run(tokens, at) is some(part) {
+      if part_in_run(tokens, at, amounts[amounts_done]) is some(part) {
         current.items.push(Item {
           part,
           token: at,
           is_in_run: true,
-          is_slash: tokens[at].text == "/",
+          is_light: tokens[at].text is "/" | "+" | "·",
         })
       }
     } else if ends_sentence(text, tokens, at, current.items) {
@@ -115,8 +115,8 @@ fn part_for_amount(tokens: [Token], amount: Amount) -> Part? {
 }
 
 // "And/or" is one item, as "or" is. It has both words, since browsers hold keys that have both.
-fn part_in_run(tokens: [Token], at: Int) -> Part? {
-  if is_bar(tokens, at) { return :pause }
+fn part_in_run(tokens: [Token], at: Int, next: Amount) -> Part? {
+  if is_bar(tokens, at) or next.follows_weak_comma and is_weak_comma(tokens, at) { return :pause }
   match tokens[at].text {
     "and" if text_at(tokens, at + 1) == "/" => :word("and or")
     "or" if text_at(tokens, at - 1) == "/" and text_at(tokens, at - 2) == "and" => none

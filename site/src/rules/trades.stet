@@ -153,7 +153,7 @@ fn words_after(after: [Item]) -> List<Item> {
   var words = List<Item>()
   for item in after {
     // The slashes of `3/8" 50 / 80 ft-lb wrench` mustn't cost the 3/8" its noun.
-    if item.is_slash { continue }
+    if item.is_light { continue }
     if item.part is :pause | :colon or ends_noun_phrase(item.word()) { break }
     if item.part is :word(_) { words.push(item) }
   }

@@ -7,6 +7,7 @@ import ./tokens { Token, is_joined_at, text_at }
 // to go on converting them all.
 pub fn may_start_with_name(tokens: [Token], group: Group, shares_answer: Bool) -> Bool {
   amounts = group.amounts[..]
+  if group.has_weak_comma() { return true }
   if group.members[0].has_unit { return false }
   links = links_in(tokens, amounts)
   if follows_naming_word(tokens, group) { return links.any(link => link != :times) }
