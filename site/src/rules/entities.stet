@@ -10,13 +10,17 @@ const names: List<Text> = [
 
 const name_bytes = ascii_set_where(byte => byte is 'a'..='z' | 'A'..='Z' | '0'..='9' | '#')
 
-// The character that starts here, and the position after it.
-pub fn char_at(text: Str, at: Int) -> (Char, Int)? {
-  claim if result is some((_, next)) { at < next <= text.size }
+// A text that `is_literal` has no entities, addresses, style sheets or scripts. Browsers hold
+// answers under the keys that such a reading gives.
+pub data Source { text: Str, is_literal: Bool = false }
 
-  var rest = text[at..]
+// The character that starts here, and the position after it.
+pub fn Source.char_at(self, at: Int) -> (Char, Int)? {
+  claim if result is some((_, next)) { at < next <= @text.size }
+
+  var rest = @text[at..]
   char = try rest.next_char()
-  if char == '&' and entity_at(text, at) is some(entity) { return entity }
+  if char == '&' and not @is_literal and entity_at(@text, at) is some(entity) { return entity }
   (char, at + char.utf8_size())
 }
 
@@ -35,12 +39,12 @@ fn is_numbered(name: Str) -> Bool {
 }
 
 // The characters that are written from `start` to just before `end`.
-pub fn read_chars(text: Str, start: Int, end: Int) -> Text {
-  claim if not text[start..end].has('&') { result == text[start..end] }
+pub fn Source.chars_in(self, start: Int, end: Int) -> Text {
+  claim if not @text[start..end].has('&') { result == @text[start..end] }
 
-  if not text[start..end].has('&') { return text[start..end] }
+  if not @text[start..end].has('&') { return @text[start..end] }
   var chars = "", at = start
-  while at < end and char_at(text, at) is some((char, next)) {
+  while at < end and @char_at(at) is some((char, next)) {
     chars.push_char(char)
     at = next
   }
@@ -48,4 +52,4 @@ pub fn read_chars(text: Str, start: Int, end: Int) -> Text {
   chars
 }
 
-pub fn unescape(text: Str) -> Text { read_chars(text, 0, text.size) }
+pub fn unescape(text: Str) -> Text { Source { text }.chars_in(0, text.size) }

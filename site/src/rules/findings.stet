@@ -42,16 +42,24 @@ pub data Finding {
   ounces_key: Text?,
   // Whether a list of trade sizes is kept or converted is one answer, which is filed under this.
   list_key: Text?,
-  // Browsers may also hold answers under these, which cut a list or a run short, or take in a limit
-  // after a list.
+  // Browsers may also hold answers under these, which cut a list or a run short, take in a limit
+  // after a list, or read the text literally.
   former_keys: List<Text>,
+  literal: LiteralKey? = none,
   // Whether its metric form would run into the text on either side, as in `2"x8'`.
   is_tight_before: Bool,
   is_tight_after: Bool,
 }
 
+// The key of a finding's last size when the text is read literally, and no weak comma joins a run.
+pub data LiteralKey { key: Text, has_same_start: Bool }
+
 pub spec fn Finding.is_filed_under(self, key: Text) -> Bool {
-  key == @key or some(key) == @ounces_key or some(key) == @list_key or @former_keys.has(key)
+  key == @key
+    or some(key) == @ounces_key
+    or some(key) == @list_key
+    or @former_keys.has(key)
+    or some(key) == @literal?.key
 }
 
 // The key that has the shortest reach comes first.
@@ -63,6 +71,7 @@ pub fn Finding.keys(self) -> List<Text> {
   keys.push(@key)
   if @list_key is some(list_key) { keys.push(list_key) }
   keys.extend(@former_keys)
+  if @literal is some(literal) { keys.push(literal.key) }
   keys
 }
 
@@ -190,7 +199,36 @@ pub fn find(text: Str, category: Str, protections: Protections) -> List<Finding>
     findings = find_among(text, tokens, shields, amounts, category, protections)
   }
 
-  findings
+  if findings.is_empty() or is_read_literally(text, tokens, amounts) { return findings }
+  literals = find_literally(text, category, protections)
+  findings.map(finding => with_literal_keys(finding, literals))
+}
+
+fn is_read_literally(text: Str, tokens: [Token], amounts: [Amount]) -> Bool {
+  may_differ = text.has('&') or tokens.any(token => token.shape is :markup | :address)
+  not amounts.any(amount => amount.follows_weak_comma)
+    and not (may_differ and tokenize(text, is_literal: true) != tokens)
+}
+
+fn find_literally(text: Str, category: Str, protections: Protections) -> List<Finding> {
+  tokens = tokenize(text, is_literal: true)
+  shields = find_shields(text, tokens, protections.phrases)
+  find_among(text, tokens, shields, find_amounts(text, tokens, shields), category, protections)
+}
+
+fn with_literal_keys(finding: Finding, literals: [Finding]) -> Finding {
+  claim result == Finding { ..finding, former_keys: result.former_keys, literal: result.literal }
+
+  first = literals.partition_point(it => it.span.end <= finding.span.start)
+  next = literals.partition_point(it => it.span.start < finding.span.end)
+  last = literals[first..next].last() else return finding
+  known = finding.keys()
+  keys = literals[first..next].flat_map(it => it.keys().filter(key => key != it.ounces_key))
+  Finding {
+    ..finding,
+    former_keys: finding.former_keys + keys.filter(key => key != last.key and not known.has(key)),
+    literal: LiteralKey { key: last.key, has_same_start: last.span.start == finding.span.start },
+  }
 }
 
 fn find_among(

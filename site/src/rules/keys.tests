@@ -156,3 +156,43 @@ test "a description is held if its result has been pasted back, and the ounces a
   settled = rules.after(marks[0].finding.key_for(:fluid), :fluid)
   expect metric(text, category: "Grocery", rules: settled) == "A 355 ml jar, 10.2 cm tall"
 }
+
+// These are the very keys under which browsers hold such answers.
+test "an answer that was saved before entities, addresses and weak commas were read still applies" {
+  (text, key, choice, shown) = each(
+    ("Levi&rsquo;s 12 in Classic", "levi rsquo s [12 in] # classic", Choice.keep, ""),
+    (`The 12" Classic www.a.example/12`, `the [12"] # classic www a example`, Choice.keep, ""),
+    (`<style>p \{ color: red }</style>The 12"`, `p color red the [12"] #`, Choice.keep, ""),
+    ("Size 24 &times; 36 in", "size times [36 in] #", Choice.keep, ""),
+    ("Capacity 250; 300 lb", "capacity [300 lb] #", Choice.keep, ""),
+    ("Side&nbsp;at 36 in", "side nbsp at [36 in] #", Choice.role(:minimum), "Side&nbsp;at 92 cm"),
+    ("A&nbsp;2, 10 ft", "a nbsp [2, 10 ft] #", Choice.count, "A&nbsp;2, 3.05 m"),
+    (
+      `New&nbsp;3/8" and 1/2" sockets`,
+      `new nbsp [3/8", 1/2"] # and # sockets`,
+      Choice.measurement,
+      "New&nbsp;9.5 mm and 12.7 mm sockets",
+    ),
+  )
+  rewritten = rewrite(text, "Toys", Rules {}.after("toys / : {key}", choice))
+  expect rewritten.text.replace("\u{a0}", " ") == if choice == :keep { text } else { shown }
+  expect rewritten.marks.all(mark => mark.verdict is not :held(_))
+}
+
+test "a run that a weak comma has lengthened keeps its rounding, but is asked about afresh" {
+  (text, key) = ("Side 4; 2, 36 in", "toys / : side [2, 36 in] #")
+  saved = Rules {}.after(key, :count).after(key, :role(:minimum))
+  mark = rewrite(text, "Toys", saved).marks[0]
+  expect mark.verdict == :held(:count)
+  rules = saved.after(mark.finding.key, :last_only)
+  expect metric(text, category: "Toys", rules: rules) == "Side 4; 2, 92 cm"
+  expect metric(text, category: "Toys", rules: rules.after(mark.finding.key, :role(:measurement)))
+    == "Side 4; 2, 91 cm"
+}
+
+// README.md lists this.
+test "such an older \"Keep\" holds its description, if the entity beside it is converted away" {
+  text = `The 12" Classic, 14&nbsp;in wide`
+  rules = Rules {}.after(`toys / : the [12"] # classic nbsp in wide`, :keep)
+  expect rewrite(text, "Toys", rules).marks.map(mark => mark.verdict) == [:spared, :held(:unsteady)]
+}

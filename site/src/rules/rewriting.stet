@@ -28,14 +28,14 @@ pub fn Rules.answer_to(self, finding: Finding) -> Answer {
 
   // How it rounds, and what its first number is, is never shared.
   claim result == Answer {
-    ..@answer_for(finding.key),
+    ..@own_answer(finding),
     keeps: result.keeps,
     is_measurement: result.is_measurement,
     is_fluid: result.is_fluid,
     was_fluid: result.was_fluid,
   }
 
-  own = @answer_for(finding.key)
+  own = @own_answer(finding)
   all = finding.keys().map(key => @answer_for(key))
   Answer {
     ..own,
@@ -44,6 +44,22 @@ pub fn Rules.answer_to(self, finding: Finding) -> Answer {
     is_fluid: @answer_for(finding.key_for(:fluid)).is_fluid,
     was_fluid: own.is_fluid,
   }
+}
+
+// An answer that was saved for the literal reading fills in whatever hasn't been said since.
+fn Rules.own_answer(self, finding: Finding) -> Answer {
+  claim finding.literal is not none or result == @answer_for(finding.key)
+
+  var own = @answer_for(finding.key)
+  literal = finding.literal else return own
+  saved = @answer_for(literal.key)
+  own.role = own.role else saved.role
+  own.is_fluid = own.is_fluid else saved.is_fluid
+  if literal.has_same_start and own.starts_with_count is none {
+    (own.starts_with_count, own.is_last_only) = (saved.starts_with_count, saved.is_last_only)
+  }
+
+  own
 }
 
 pub fn Rules.after(self, key: Str, choice: Choice) -> Rules {

@@ -204,7 +204,7 @@ test "a count or a model number doesn't hide the first size of a run as the bott
 
 // README.md lists these.
 test "other signs still leave a run half converted" {
-  opening = each("5+10+", "5 10 ", "5 / 10 /\n", "5W / 10W / ")
+  opening = each("5+10+", "5 &bull; ", "5-10; ", "5 10 ", "5 / 10 /\n", "5W / 10W / ")
   expect ready("{opening}15 lb", "Sports") == "{opening}6.8 kg"
 }
 

@@ -1,6 +1,6 @@
 // The first stage, which cuts a description into words, numbers and marks.
 import unicode
-import ./entities { char_at, read_chars }
+import ./entities { Source }
 import ./spans { Span }
 
 // A web address is one token. So is a tag, or a whole style or script element, which are `markup`.
@@ -30,14 +30,14 @@ pub spec fn has_sellers_digits(token: Token, text: Str) -> Bool {
   token.shape != :number
     or token.span.start < token.span.end <= text.size
       and token.text == token.written(text)
-      and (token.text[0] >= 0x80 or not is_digit_at(text, token.span.end))
+      and (token.text[0] >= 0x80 or not is_digit_at(Source { text }, token.span.end))
 }
 
 // The characters that the seller wrote, in their own case and form.
-pub fn Token.written(self, text: Str) -> Text { read_chars(text, @span.start, @span.end) }
+pub fn Token.written(self, text: Str) -> Text { Source { text }.chars_in(@span.start, @span.end) }
 
 pub fn Token.is_capitalized(self, text: Str) -> Bool {
-  char_at(text, @span.start) is some(('A'..='Z', _))
+  Source { text }.char_at(@span.start) is some(('A'..='Z', _))
 }
 
 pub fn Token.is_all_capitals(self, text: Str) -> Bool {
@@ -51,12 +51,13 @@ pub spec fn are_tokens_in_order(tokens: [Token]) -> Bool {
   }
 }
 
-pub fn tokenize(text: Str) -> List<Token> {
+pub fn tokenize(text: Str, is_literal: Bool = false) -> List<Token> {
   claim are_tokens_in_order(result)
-  claim every token in result { has_sellers_digits(token, text) }
+  claim is_literal or every token in result { has_sellers_digits(token, text) }
 
+  source = Source { text, is_literal }
   var tokens = List<Token>(), at = 0, is_joined = false, previous = ' '
-  while char_at(text, at) is some((first, next)) {
+  while source.char_at(at) is some((first, next)) {
     follows_amount = previous is not ' ' | '\n' | '-' | '('
     previous = first
     if is_blank(first) {
@@ -67,8 +68,8 @@ pub fn tokenize(text: Str) -> List<Token> {
 
     follows_word =
       is_joined and tokens.last() is some(last) and last.shape == :word and last.text != "x"
-    (shape, end) = scan(text, at, follows_word, follows_amount)
-    written = read_chars(text, at, end)
+    (shape, end) = scan(source, at, follows_word, follows_amount)
+    written = source.chars_in(at, end)
     plain = if shape == :mark { plain_mark(first) else written } else { written }
     tokens.push(Token {
       shape: if plain == "x" { :word } else { shape },
@@ -107,43 +108,41 @@ pub fn is_bar(tokens: [Token], at: Int) -> Bool {
 }
 
 // The shape of the token that starts here, and where it ends.
-fn scan(text: Str, at: Int, follows_word: Bool, follows_amount: Bool) -> (Shape, Int) {
-  claim if result.0 == :number and read_chars(text, at, result.1) returns number {
-    at < result.1 <= text.size
+fn scan(source: Source, at: Int, follows_word: Bool, follows_amount: Bool) -> (Shape, Int) {
+  claim if result.0 == :number and source.chars_in(at, result.1) returns number {
+    at < result.1 <= source.text.size
       and may_be_number(number)
-      and (number[0] >= 0x80 or not is_digit_at(text, result.1))
+      and (number[0] >= 0x80 or not is_digit_at(source, result.1))
   }
 
-  (first, next) = char_at(text, at) else panic("a token starts here")
+  (first, next) = source.char_at(at) else panic("a token starts here")
   if first == '\n' { return (:line_break, next) }
-  if first.is_digit() { return (:number, number_end(text, at)) }
-  if may_begin_address(first) and address_end(text, at) is some(end) { return (:address, end) }
-  if is_letter(first) { return (:word, word_end(text, at, follows_amount)) }
+  if first.is_digit() { return (:number, number_end(source, at)) }
+  if may_begin_address(first) and address_end(source, at) is some(end) { return (:address, end) }
+  if is_letter(first) { return (:word, word_end(source, at, follows_amount)) }
 
   // No entity begins a tag.
-  if text[at] == '<' and (element_end(text, at) else tag_end(text, at)) is some(end) {
-    return (:markup, end)
-  }
+  if source.text[at] == '<' and markup_end(source, at) is some(end) { return (:markup, end) }
 
   // The point in ".5 oz" begins a number, but the one in "approx.5 oz" ends a word.
-  if first == '.' and is_digit_at(text, next) and not follows_word {
-    return (:number, number_end(text, next))
+  if first == '.' and is_digit_at(source, next) and not follows_word {
+    return (:number, number_end(source, next))
   }
 
   (if is_fraction_sign(first) { :number } else { :mark }, next)
 }
 
 // A number runs on over the separators of every style, so that a converted one is a single token.
-fn number_end(text: Str, start: Int) -> Int {
-  claim start <= result <= text.size and not is_digit_at(text, result)
+fn number_end(source: Source, start: Int) -> Int {
+  claim start <= result <= source.text.size and not is_digit_at(source, result)
 
   var at = start
   loop {
-    (char, next) = char_at(text, at) else return at
+    (char, next) = source.char_at(at) else return at
     is_inside = match char {
       '0'..='9' => true
-      '.' | ',' => is_digit_at(text, next)
-      '’' | '\'' | '\u{202f}' => has_three_digits(text, next)
+      '.' | ',' => is_digit_at(source, next)
+      '’' | '\'' | '\u{202f}' => has_three_digits(source, next)
       else => false
     }
 
@@ -152,30 +151,35 @@ fn number_end(text: Str, start: Int) -> Int {
   }
 }
 
-fn has_three_digits(text: Str, start: Int) -> Bool {
+fn has_three_digits(source: Source, start: Int) -> Bool {
   var at = start
   for _ in 0..3 {
-    if char_at(text, at) is not some(('0'..='9', next)) { return false }
+    if source.char_at(at) is not some(('0'..='9', next)) { return false }
     at = next
   }
 
   true
 }
 
-fn word_end(text: Str, start: Int, follows_amount: Bool) -> Int {
+fn word_end(source: Source, start: Int, follows_amount: Bool) -> Int {
   var at = start, last = start
-  while char_at(text, at) is some((char, next)) and is_letter(char) {
-    if may_begin_address(char) and address_end(text, at) is not none { break }
+  while source.char_at(at) is some((char, next)) and is_letter(char) {
+    if may_begin_address(char) and address_end(source, at) is not none { break }
     (last, at) = (at, next)
   }
 
   // The x in "2ftx4ft" is a word of its own.
-  is_before_times = is_digit_at(text, at)
-    and read_chars(text, start, at).lower_ascii() is "inx" | "ftx" | "wx" | "hx" | "dx" | "lx"
+  is_before_times = is_digit_at(source, at)
+    and source.chars_in(start, at).lower_ascii() is "inx" | "ftx" | "wx" | "hx" | "dx" | "lx"
   if is_before_times and follows_amount { last } else { at }
 }
 
 // Descriptions often hold HTML, and what's inside a tag isn't prose.
+fn markup_end(source: Source, start: Int) -> Int? {
+  if not source.is_literal and element_end(source.text, start) is some(end) { return end }
+  tag_end(source.text, start)
+}
+
 fn tag_end(text: Str, start: Int) -> Int? {
   if text.get(start + 1) is not some('a'..='z' | 'A'..='Z' | '/') { return none }
   rest = text[start + 1..]
@@ -206,13 +210,14 @@ fn is_tag_at(text: Str, at: Int, opening: Str) -> Bool {
 fn may_begin_address(char: Char) -> Bool { char is 'h' | 'H' | 'w' | 'W' }
 
 // The punctuation at the end of an address is the sentence's.
-fn address_end(text: Str, start: Int) -> Int? {
-  var at = try (prefix_end(text, start, "http://")
-    else prefix_end(text, start, "https://")
-    else prefix_end(text, start, "www."))
+fn address_end(source: Source, start: Int) -> Int? {
+  if source.is_literal { return none }
+  var at = try (prefix_end(source, start, "http://")
+    else prefix_end(source, start, "https://")
+    else prefix_end(source, start, "www."))
 
   var end: Int? = none
-  while char_at(text, at) is some((char, next)) {
+  while source.char_at(at) is some((char, next)) {
     if is_blank(char) or char is '\n' | '<' | '"' | '“' | '”' { break }
     if char is not '.' | ',' | ';' | ':' | '!' | '?' | ')' { end = next }
     at = next
@@ -221,10 +226,10 @@ fn address_end(text: Str, start: Int) -> Int? {
   end
 }
 
-fn prefix_end(text: Str, start: Int, prefix: Str) -> Int? {
+fn prefix_end(source: Source, start: Int, prefix: Str) -> Int? {
   var at = start
   for wanted in prefix.chars {
-    (char, next) = try char_at(text, at)
+    (char, next) = try source.char_at(at)
     if char.lower_ascii() != wanted { return none }
     at = next
   }
@@ -232,7 +237,7 @@ fn prefix_end(text: Str, start: Int, prefix: Str) -> Int? {
   at
 }
 
-fn is_digit_at(text: Str, at: Int) -> Bool { char_at(text, at) is some(('0'..='9', _)) }
+fn is_digit_at(source: Source, at: Int) -> Bool { source.char_at(at) is some(('0'..='9', _)) }
 
 fn is_fraction_sign(char: Char) -> Bool {
   char is '½' | '⅓' | '⅔' | '¼' | '¾' | '⅛' | '⅜' | '⅝' | '⅞'

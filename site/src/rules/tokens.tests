@@ -12,9 +12,9 @@ test "tokens are in order, and only spaces lie between them" (text: Text) {
   var at = 0
   for token in tokenize(text) {
     expect at <= token.span.start < token.span.end
-    expect read_chars(text, at, token.span.start).char_list().all(is_blank)
+    expect Source { text }.chars_in(at, token.span.start).char_list().all(is_blank)
     at = token.span.end
   }
 
-  expect read_chars(text, at, text.size).char_list().all(is_blank)
+  expect Source { text }.chars_in(at, text.size).char_list().all(is_blank)
 }
