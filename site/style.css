@@ -191,6 +191,7 @@ dialog.roomy textarea { min-height: 7rem; max-height: 12rem }
 .preview { padding: 0.5rem 0.9rem; border-radius: 0.5rem; background: var(--paper) }
 footer .remove { margin-inline-end: auto }
 dialog.export { width: min(34rem, 100vw - 2rem); max-width: none }
+dialog.export .upload small { flex: 1 1 14rem }
 dialog.export footer p { flex: 1; margin: 0; font-weight: 600 }
 
 .trial { display: grid; gap: 0.15rem }

@@ -4,7 +4,7 @@ import icons { Icon }
 import widgets/dialog
 import ./desk
 import ./rules/exports { count_second_changes, finish }
-import ./rules/sheets { Finished, write_csv, write_for_clipboard }
+import ./rules/sheets { Finished, write_csv, write_for_clipboard, write_for_upload }
 
 // Reviews that are catching up with another tab's change mustn't be exported.
 pub view ExportDialog(on.close, on.review) {
@@ -63,6 +63,19 @@ view Export(finished: List<Finished>, on.close, on.review) {
         </button>
         <button on.click={copy_rows()}><Icon name={icons.clipboard_copy}/>"Copy rows"</button>
         <button on.click={run_again()}><Icon name={icons.repeat}/>"Run it through again"</button>
+      </div>
+      <div class="row upload">
+        <button
+          aria-describedby="upload-note"
+          on.click={Files.download(
+            File([write_for_upload(finished)], "metric-descriptions-for-upload.csv")
+          )}
+        >
+          <Icon name={icons.download}/>"Download for upload"
+        </button>
+        <small id="upload-note" class="muted">
+          "This file is for the marketplace, and isn't safe to open in a spreadsheet."
+        </small>
       </div>
       <footer class="row">
         <p role="status">{@notice}</p>

@@ -27,6 +27,32 @@ test "the file has the rewritten text, and held amounts as they were written" {
   ]
 }
 
+test "the file for upload has no apostrophe before a bullet, and says what it's for" {
+  tab = open_tab("/")
+  tab.click("Paste yours")
+  tab.paste(css("dialog textarea"), "Category,Description\nFurniture,\"- Oak top\n- 36 in wide\"")
+  tab.click("Add 1 description")
+  tab.click("Export")
+  expect read(tab, ".upload small")
+    == ["This file is for the marketplace, and isn't safe to open in a spreadsheet."]
+
+  tab.click("Download for upload")
+  tab.click("Download CSV")
+  [upload, download] = tab.downloads() else panic("two files were downloaded")
+  expect upload.name == "metric-descriptions-for-upload.csv"
+  expect download.text().contains("\"'- Oak top\n'- 91\u{a0}cm wide\"")
+  expect upload.text() == download.text().replace("'", "")
+  tab.click("Done")
+
+  tab.click("Paste yours")
+  tab.paste(css("dialog textarea"), each(upload, download).text())
+  tab.click("Add 1 description")
+  expect read(tab, ".listings .status") == ["Ready", "Unchanged"]
+  tab.click("Export")
+  tab.click("Download for upload")
+  expect tab.downloads().last()?.text().count("\"- Oak top\n- 91\u{a0}cm wide\"") == 2
+}
+
 test "the warning leads to the questions" {
   tab = open_export()
   tab.click("Answer them first")

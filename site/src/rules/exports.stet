@@ -2,7 +2,7 @@
 import ./catalog { Product }
 import ./reviews { Review }
 import ./rewriting { Rules, rewrite }
-import ./sheets { Finished, Listing, read_sheet, write_csv }
+import ./sheets { Finished, Listing, read_sheet, write_csv, write_for_upload }
 
 // The rows to export, or none if the reviews haven't caught up with the products and the rules.
 pub fn finish(reviews: [Frozen<Review>], products: [Product], rules: Rules) -> List<Finished>? {
@@ -26,12 +26,14 @@ pub fn finish(reviews: [Frozen<Review>], products: [Product], rules: Rules) -> L
   })
 }
 
-// Writes the file, reads it as if it had been pasted, and counts the descriptions that don't come
-// back out as they went in.
+// Writes both files, reads them as if they had been pasted, and counts the descriptions that don't
+// come back out as they went in.
 pub fn count_second_changes(finished: [Finished], rules: Rules) -> Int {
   again = read_sheet(write_csv(finished), :lines, "").listings
+  uploaded = read_sheet(write_for_upload(finished), :lines, "").listings
   List.filled_by(finished.size, at => at).count(at => {
     listing = again.get(at) else return true
+    if uploaded.get(at) != listing { return true }
     rewrite(listing.description, listing.category, rules).text != finished[at].listing.description
   })
 }

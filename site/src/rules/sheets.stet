@@ -33,6 +33,9 @@ fn Layout.count_columns(self) -> Int {
 const separators: List<csv.Separator> = [',', ';']
 const header: List<Text> = ["Reference", "Category", "Description", "Open questions"]
 
+// The quotes mean nothing to a CSV reader. They tell this page that every ' below is the seller's.
+const exact_header = `Reference,Category,"Description",Open questions`
+
 // A listing that has no category of its own gets `usual_category`.
 pub fn read_sheet(pasted: Str, split: Split, usual_category: Str) -> Sheet {
   text = pasted.trim_prefix("\u{feff}")
@@ -70,6 +73,7 @@ fn table_in(text: Str) -> List<List<Text>>? {
     rows = csv.rows(repaired, separator) catch error { fail Problem.broken_csv(error.line) }
 
     if find_cut_row(filled_rows(rows)) is some(at) { fail Problem.extra_cells(at) }
+    if first_line.trim() == exact_header { return rows }
     return rows.map(row => row.map(cell => csv.unescape_formula(cell)))
   }
 
@@ -200,4 +204,21 @@ pub fn write_csv(finished: [Finished]) -> Text {
 
   // Without this mark, Excel would misread the ° and the ².
   "\u{feff}{writer.take_text()}"
+}
+
+// The same CSV, without the apostrophes that keep a spreadsheet from running a cell as a formula.
+pub fn write_for_upload(finished: [Finished]) -> Text {
+  rows = rows_of(finished)
+  var changes = List<csv.Change>()
+  for at, row in rows {
+    for column, cell in row { changes.push(:set(at + 1, column, cell)) }
+  }
+
+  text = csv.with_changes(write_csv(finished), csv.Writer.for_programs(','), changes) catch _ {
+    panic("the CSV has just those rows")
+  }
+
+  // The seller's own ' before a dash would pass for an added one, if the file were pasted back.
+  has_lookalike = rows.any(row => row.any(cell => csv.unescape_formula(cell) != cell))
+  if has_lookalike { text.replace_first(header.join(","), exact_header) } else { text }
 }

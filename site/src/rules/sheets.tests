@@ -42,6 +42,7 @@ test "what's exported reads back as it was" (descriptions: List<Text>) {
   finished = listings.map(listing => Finished { listing, open_questions: 1 })
   expected = Sheet { listings }
   expect read_sheet(write_csv(finished), :lines, "") == expected
+  expect read_sheet(write_for_upload(finished), :lines, "") == expected
   expect read_sheet(write_for_clipboard(finished), :lines, "") == expected
 }
 
@@ -105,4 +106,35 @@ test "whatever words a description has, it's read whole or the paste is refused"
   }
 
   expect sheet.listings.map(it => copy it.description) == [a, b]
+}
+
+const marks: List<Text> = [
+  "'", "'", "- ", "=", "+", "@", "\n", "\r\n", "\t", ",", ";", "\"", "Oak", "5",
+]
+
+fn marked(chosen: [u8]) -> Text { chosen.map(it => copy marks[Int(it) % marks.size]).join("") }
+
+test "the file for upload has each cell as it is, and both files read back as they were" (
+  cells: List<(List<u8>, List<u8>)>,
+) {
+  listings = cells.map(((name, text)) => Listing {
+    reference: marked(name).trim(),
+    category: marked(name).trim(),
+    description: "{marked(text)}.",
+  })
+
+  finished = listings.map(listing => Finished { listing, open_questions: 0 })
+  (upload, download) = (write_for_upload(finished), write_csv(finished))
+  expect csv.rows(upload, ',')[1..]
+    == listings.map(it => [it.reference, it.category, it.description, "0"].list())
+  expect read_sheet(each(upload, download), :lines, "") == Sheet { listings }
+
+  // Only apostrophes are taken out, though the header may gain some quotes.
+  expect upload.cut('\n').1?.replace("'", "") == download.cut('\n').1?.replace("'", "")
+}
+
+test "the seller's own apostrophe before a dash is told from an added one" {
+  (own, bullet) = (Listing { description: "'- Oak" }, Listing { description: "- Oak" })
+  expect read(write_for_upload([Finished { listing: own, open_questions: 0 }])) == ["//'- Oak"]
+  expect read(write_csv([Finished { listing: bullet, open_questions: 0 }])) == ["//- Oak"]
 }
