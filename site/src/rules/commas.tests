@@ -54,6 +54,7 @@ test "a side that may have lost its unit is still held, unless it follows a trad
 test "no trade size is lost to such a run" {
   text = each("Grade 2; 2 x 4 x 8 ft stud", `1/4; 3/8" drive`)
   expect ready(text, "Tools") == text
+  expect verdicts_of(`3/4" 100 + 150 psi. PVC pipe`, "Plumbing")[0] == :held(:trade_size)
   wrench = each(`3/8" 50 + 80 ft-lb wrench`, `3/8" 50 · 80 ft-lb wrench`)
   expect verdicts_of(wrench, "Tools")[0] == :locked(:trade_size)
 }

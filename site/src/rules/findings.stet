@@ -679,7 +679,7 @@ fn words_past_point(scan: Scan, context: Context) -> List<Item> {
   is_at_point = if context.after.is_empty() {
     ends_in_abbreviation(scan.tokens, context.next_token)
   } else {
-    context.after.all(item => item.part is :amount(_))
+    context.after.all(item => item.part is :amount(_) or item.is_light)
   }
 
   // A title may go on with "4K", where "4 screws" begins a sentence.
