@@ -2,7 +2,6 @@
 // since they part two facts as often as two sizes.
 import ./amounts { Amount }
 import ./links { find_sharing_links, is_weak_comma, link_between }
-import ./spans { Span }
 import ./tokens { Token }
 
 // Whether these are the same amounts, apart from what joins them.
@@ -13,12 +12,15 @@ pub spec fn are_rejoined(joined: [Amount], amounts: [Amount]) -> Bool {
 }
 
 // Joins each number to the next, if a comma in that sign's place would make them share a unit.
-pub fn join_weak_commas(tokens: [Token], amounts: [Amount]) -> List<Amount> {
+// An amount that begins at a `parted` token is joined to none before it.
+pub fn join_weak_commas(tokens: [Token], amounts: [Amount], parted: Set<Int>) -> List<Amount> {
   claim are_rejoined(result, amounts)
 
   possible = List.filled_by(amounts.size, at => Amount {
     ..amounts[at],
-    follows_weak_comma: at > 0 and may_be_joined(tokens, amounts[at - 1], amounts[at]),
+    follows_weak_comma: at > 0
+      and not parted.has(amounts[at].first)
+      and may_be_joined(tokens, amounts[at - 1], amounts[at]),
   })
 
   if not possible.any(amount => amount.follows_weak_comma) { return possible }
@@ -33,23 +35,4 @@ fn may_be_joined(tokens: [Token], left: Amount, right: Amount) -> Bool {
   left.suffix == :bare
     and (right.first - left.next).any_below(at => is_weak_comma(tokens, left.next + at))
     and link_between(tokens, left, right) is none
-}
-
-// Parts each of these runs, which are in order, at its first weak comma or else at them all.
-pub fn part_runs(tokens: [Token], amounts: [Amount], runs: [Span], at_all: Bool) -> List<Amount> {
-  claim are_rejoined(result, amounts)
-
-  var parted = List<Amount>(), done = Set<Int>()
-  for amount in amounts {
-    span = amount.span(tokens)
-    run = runs.partition_point(it => it.end <= span.start)
-    is_inside = amount.follows_weak_comma and runs.get(run)?.overlaps(span) == true
-    is_parted = is_inside and (done.add(run) or at_all)
-    parted.push(Amount {
-      ..amount,
-      follows_weak_comma: amount.follows_weak_comma and not is_parted,
-    })
-  }
-
-  parted
 }

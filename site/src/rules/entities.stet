@@ -41,15 +41,27 @@ fn is_numbered(name: Str) -> Bool {
 // The characters that are written from `start` to just before `end`.
 pub fn Source.chars_in(self, start: Int, end: Int) -> Text {
   claim if not @text[start..end].has('&') { result == @text[start..end] }
+  claim if start < end and @char_at(start) is some((first, next)) {
+    begins_with(result, first) and (next >= end or result.size > 1)
+  }
 
   if not @text[start..end].has('&') { return @text[start..end] }
   var chars = "", at = start
   while at < end and @char_at(at) is some((char, next)) {
+    invariant start <= at and (at == start) == chars.is_empty()
+    invariant if at > start and @char_at(start) is some((first, second)) {
+      begins_with(chars, first) and second <= at and (at == second or chars.size > 1)
+    }
+
     chars.push_char(char)
     at = next
   }
 
   chars
+}
+
+spec fn begins_with(chars: [u8], first: Char) -> Bool {
+  chars.size > 0 and if u32(first) < 0x80 { chars[0] == u32(first) } else { chars[0] >= 0x80 }
 }
 
 pub fn unescape(text: Str) -> Text { Source { text }.chars_in(0, text.size) }

@@ -4,7 +4,7 @@ import sha256
 import ./amounts { Amount, ends_in_abbreviation, find_amounts, is_read_right }
 import ./clauses { find_clause_words }
 import ./codes { Phrase, Shield, find_shields }
-import ./commas { join_weak_commas, part_runs }
+import ./commas { are_rejoined, join_weak_commas }
 import ./cues { find_mentions }
 import ./departments { Department, bears_loads, department_of }
 import ./doubts
@@ -19,7 +19,9 @@ import ./phrasings { reread_length, reread_weight }
 import ./sentences { Item, Sentence, find_sentences }
 import ./spans { Span }
 import ./strays { is_stray }
-import ./tokens { Token, has_sellers_digits, is_joined_at, is_shape_at, text_at, tokenize }
+import ./tokens {
+  Token, has_sellers_digits, is_joined_at, is_shape_at, reads_literally, text_at, tokenize,
+}
 import ./trades { Sighting, Trade, find_trade, find_trade_of_list, surest, trades_in }
 import ./units { Unit, ticks_per_unit }
 import ./verdicts { Answer, Choice, Facts, Lock, Rest, decide }
@@ -46,6 +48,8 @@ pub data Finding {
   // after a list, or read the text literally.
   former_keys: List<Text>,
   literal: LiteralKey? = none,
+  // The first token of each of its numbers that a weak comma joins to the one before.
+  weak_commas: List<Int>,
   // Whether its metric form would run into the text on either side, as in `2"x8'`.
   is_tight_before: Bool,
   is_tight_after: Bool,
@@ -95,9 +99,9 @@ data Scan {
   category: Text,
   department: Department,
   bears_loads: Bool,
-  tokens: [Token],
-  shields: [Shield],
-  amounts: [Amount],
+  tokens: List<Token>,
+  shields: List<Shield>,
+  amounts: List<Amount>,
   sentences: List<Sentence>,
   clause_words: List<Int>,
   // The hints for each item of each sentence.
@@ -146,6 +150,10 @@ pub spec fn heeds_sighting(finding: Finding, protections: Protections) -> Bool {
     and (finding.list_key is none or finding.sighting is not none)
 }
 
+spec fn has_key_for_ounces(finding: Finding) -> Bool {
+  (finding.ounces_key is none) == (finding.facts.ounces is none)
+}
+
 // Each number of a finding is an amount that's written in that place, with the value of its digits.
 pub spec fn has_sellers_values(finding: Finding, text: Str, protections: Protections) -> Bool {
   tokens = tokenize(text)
@@ -177,43 +185,40 @@ spec fn are_apart(findings: [Finding]) -> Bool {
   }
 }
 
+proof fn joining_keeps_values(
+  members: [Member],
+  joined: [Amount],
+  amounts: [Amount],
+  tokens: [Token],
+) {
+  require are_rejoined(joined, amounts) and is_made_of(members, joined, tokens)
+  claim is_made_of(members, amounts, tokens)
+}
+
 pub fn find(text: Str, category: Str, protections: Protections) -> List<Finding> {
   claim every finding in result { is_locked_by(finding, shields_in(text, protections)) }
   claim are_apart(result)
   claim every finding in result { heeds_sighting(finding, protections) }
+  claim every finding in result { has_key_for_ounces(finding) }
   claim every finding in result { has_sellers_values(finding, text, protections) }
 
-  tokens = tokenize(text)
-  shields = find_shields(text, tokens, protections.phrases)
-  var amounts = join_weak_commas(tokens, find_amounts(text, tokens, shields))
-  var findings = find_among(text, tokens, shields, amounts, category, protections)
+  var parted = Set<Int>(), findings = find_once(text, category, protections)
 
   // A weak comma mustn't make a size unreadable. Parting a run at its first is often enough, as in
   // "12/3; 25; 50 ft".
-  for at_all in [false, true] {
-    if not amounts.any(amount => amount.follows_weak_comma) { break }
-    runs = findings.filter(it => not it.facts.is_readable).map(it => it.span)
-    parted = part_runs(tokens, amounts, runs, at_all)
-    if parted == amounts { break }
-    amounts = parted
-    findings = find_among(text, tokens, shields, amounts, category, protections)
+  for most in [1, Int.max_value()] {
+    stuck = findings
+      .filter(it => not it.facts.is_readable)
+      .flat_map(it => it.weak_commas[..min(most, it.weak_commas.size)].list())
+    if stuck.is_empty() { break }
+    for token in stuck { _ = parted.add(token) }
+    findings = find_once(text, category, protections, parted: parted)
   }
 
-  if findings.is_empty() or is_read_literally(text, tokens, amounts) { return findings }
-  literals = find_literally(text, category, protections)
+  has_weak_comma = findings.any(it => not it.weak_commas.is_empty())
+  if findings.is_empty() or not has_weak_comma and reads_literally(text) { return findings }
+  literals = find_once(text, category, protections, is_literal: true)
   findings.map(finding => with_literal_keys(finding, literals))
-}
-
-fn is_read_literally(text: Str, tokens: [Token], amounts: [Amount]) -> Bool {
-  may_differ = text.has('&') or tokens.any(token => token.shape is :markup | :address)
-  not amounts.any(amount => amount.follows_weak_comma)
-    and not (may_differ and tokenize(text, is_literal: true) != tokens)
-}
-
-fn find_literally(text: Str, category: Str, protections: Protections) -> List<Finding> {
-  tokens = tokenize(text, is_literal: true)
-  shields = find_shields(text, tokens, protections.phrases)
-  find_among(text, tokens, shields, find_amounts(text, tokens, shields), category, protections)
 }
 
 fn with_literal_keys(finding: Finding, literals: [Finding]) -> Finding {
@@ -231,14 +236,28 @@ fn with_literal_keys(finding: Finding, literals: [Finding]) -> Finding {
   }
 }
 
-fn find_among(
+// No weak comma joins an amount that begins at a `parted` token, or any in a literal reading.
+fn find_once(
   text: Str,
-  tokens: [Token],
-  shields: [Shield],
-  amounts: [Amount],
   category: Str,
   protections: Protections,
+  parted: Set<Int> = Set(),
+  is_literal: Bool = false,
 ) -> List<Finding> {
+  claim every finding in result {
+    is_literal or is_locked_by(finding, shields_in(text, protections))
+  }
+
+  claim are_apart(result)
+  claim every finding in result { heeds_sighting(finding, protections) }
+  claim every finding in result { has_key_for_ounces(finding) }
+  claim every finding in result { is_literal or has_sellers_values(finding, text, protections) }
+
+  tokens = tokenize(text, is_literal: is_literal)
+  shields = find_shields(text, tokens, protections.phrases)
+  var amounts = find_amounts(text, tokens, shields)
+  spec unjoined = amounts
+  if not is_literal { amounts = join_weak_commas(tokens, amounts, parted) }
   var groups =
     find_groups(tokens, amounts).filter(group => not doubts.is_figure_of_speech(tokens, group))
   if groups.is_empty() { return [] }
@@ -262,8 +281,9 @@ fn find_among(
   range_keys = split_off_limits(scan, lists, edit groups)
   listed = find_listed(scan, lists, groups)
   loose = find_loose_sides(scan, groups, listed, protections)
-  prove every group in groups { is_made_of(group.members, scan.amounts, scan.tokens) } by {
+  prove every group in groups { is_made_of(group.members, unjoined, scan.tokens) } by {
     prove every at, member in group.members { stands_for(member, group.amounts[at], scan.tokens) }
+    joining_keeps_values(group.members, scan.amounts, unjoined, scan.tokens)
   }
 
   lasts = read_lasts(
@@ -274,18 +294,28 @@ fn find_among(
     ),
   )
   proof groups_are_apart(groups, scan.tokens)
-  groups.map(group => {
+  prove is_literal or scan.shields == shields_in(text, protections)
+  var findings = List<Finding>()
+  for at, group in groups {
+    invariant findings.size == at and every done, finding in findings {
+      finding.members == groups[done].members and is_spanned(finding)
+    }
+
     token = group.first_token()
-    finding_for(
-      scan,
-      group,
-      listed.get(token),
-      range_keys.get(token),
-      protections,
-      has_loose_side: loose.has(token),
-      last_only: lasts.get(token),
+    findings.push(
+      finding_for(
+        scan,
+        group,
+        listed.get(token),
+        range_keys.get(token),
+        protections,
+        has_loose_side: loose.has(token),
+        last_only: lasts.get(token),
+      )
     )
-  })
+  }
+
+  findings
 }
 
 fn context_of(scan: Scan, first_token: Int, next_token: Int) -> Context {
@@ -319,7 +349,7 @@ fn finding_for(
 ) -> Finding {
   claim is_locked_by(result, scan.shields)
   claim heeds_sighting(result, protections)
-  claim (result.ounces_key is none) == (result.facts.ounces is none)
+  claim has_key_for_ounces(result)
   claim result.members == group.members and is_spanned(result)
   claim if listed?.sighting.is_sure == true { result.sighting?.is_sure == true }
 
@@ -369,6 +399,7 @@ fn finding_for(
     ounces_key: if facts.ounces is none { none } else { "{key} in {scan.digest}" },
     list_key: listed?.key,
     former_keys: [listed?.former_key, range_key].filter_map(it => it) + part_keys,
+    weak_commas: group.amounts[1..].filter(it => it.follows_weak_comma).map(it => it.first),
     is_tight_before: is_tight_before(scan.tokens, group.first_token()),
     is_tight_after: is_tight_after(scan.tokens, group.next_token()),
   }

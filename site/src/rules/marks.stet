@@ -87,18 +87,23 @@ pub spec fn has_sellers_words(mark: Mark, text: Str) -> Bool {
   }
 }
 
-spec fn is_lead_of(lead: [u8], text: Str, finding: Finding, index: Int, is_first: Bool) -> Bool {
+spec fn is_lead_of(lead: [u8], text: [u8], finding: Finding, index: Int, is_first: Bool) -> Bool {
   if not 0 <= index < finding.members.size or index == 0 and not is_first { return false }
   start = if is_first { finding.span.start } else { finding.members[index - 1].span.end }
   end = finding.members[index].span.start
   start <= end <= text.size and is_respaced(lead, text[start..end], not is_first)
 }
 
-spec fn is_respaced(lead: [u8], words: Str, is_link: Bool) -> Bool {
-  lead == words.bytes
-    or lead == " " + words.bytes
-    or is_link and lead == " " + words.bytes + " "
-    or is_link and lead == spaced_to(words) and makes_range(unescape(words))
+spec fn is_respaced(lead: [u8], words: [u8], is_link: Bool) -> Bool {
+  lead == words
+    or lead == " " + words
+    or is_link and (lead == " " + words + " " or lead == " to " and makes_range(words))
+    or is_link and words.has('&') and is_to_among_entities(lead, words)
+}
+
+spec fn is_to_among_entities(lead: [u8], words: [u8]) -> Bool {
+  opaque
+  words.utf8() is some(link) and lead == spaced_to(link) and makes_range(unescape(link))
 }
 
 // A dash that comes after a plus is part of a tolerance.
@@ -173,7 +178,11 @@ fn write_members(
   claim result.size == 0 or result[0].lead == opening
   claim every at in 1..result.size {
     members[at - 1].span.end <= members[at].span.start <= text.size
-      and is_respaced(result[at].lead, text[members[at - 1].span.end..members[at].span.start], true)
+      and is_respaced(
+        result[at].lead,
+        text.bytes[members[at - 1].span.end..members[at].span.start],
+        true,
+      )
   }
 
   is_below_zero = figures.any(figure => figure.millionths < 0)

@@ -85,6 +85,13 @@ pub fn tokenize(text: Str, is_literal: Bool = false) -> List<Token> {
   tokens
 }
 
+// Whether a text has no entity, address, style sheet or script.
+pub fn reads_literally(text: Str) -> Bool {
+  lower = text.lower_ascii()
+  may_differ = ["&", "://", "www.", "<style", "<script"].any(sign => lower.contains(sign))
+  not may_differ or tokenize(text) == tokenize(text, is_literal: true)
+}
+
 // The text of a token, which is empty past either end.
 pub fn text_at(tokens: [Token], at: Int) -> Str {
   if 0 <= at < tokens.size { tokens[at].text } else { "" }
