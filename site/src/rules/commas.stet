@@ -5,7 +5,7 @@ import ./links { find_sharing_links, is_weak_comma, link_between }
 import ./tokens { Token }
 
 // Whether these are the same amounts, apart from what joins them.
-pub spec fn are_rejoined(joined: [Amount], amounts: [Amount]) -> Bool {
+spec fn are_rejoined(joined: [Amount], amounts: [Amount]) -> Bool {
   joined.size == amounts.size and every at, amount in joined {
     amount == Amount { ..amounts[at], follows_weak_comma: amount.follows_weak_comma }
   }

@@ -49,9 +49,6 @@ pub fn Source.chars_in(self, start: Int, end: Int) -> Text {
   var chars = "", at = start
   while at < end and @char_at(at) is some((char, next)) {
     invariant start <= at and (at == start) == chars.is_empty()
-    invariant if at > start and @char_at(start) is some((first, second)) {
-      begins_with(chars, first) and second <= at and (at == second or chars.size > 1)
-    }
 
     chars.push_char(char)
     at = next

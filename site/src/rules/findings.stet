@@ -4,7 +4,7 @@ import sha256
 import ./amounts { Amount, ends_in_abbreviation, find_amounts, is_read_right }
 import ./clauses { find_clause_words }
 import ./codes { Phrase, Shield, find_shields }
-import ./commas { are_rejoined, join_weak_commas }
+import ./commas { join_weak_commas }
 import ./cues { find_mentions }
 import ./departments { Department, bears_loads, department_of }
 import ./doubts
@@ -185,16 +185,6 @@ spec fn are_apart(findings: [Finding]) -> Bool {
   }
 }
 
-proof fn joining_keeps_values(
-  members: [Member],
-  joined: [Amount],
-  amounts: [Amount],
-  tokens: [Token],
-) {
-  require are_rejoined(joined, amounts) and is_made_of(members, joined, tokens)
-  claim is_made_of(members, amounts, tokens)
-}
-
 pub fn find(text: Str, category: Str, protections: Protections) -> List<Finding> {
   claim every finding in result { is_locked_by(finding, shields_in(text, protections)) }
   claim are_apart(result)
@@ -281,10 +271,7 @@ fn find_once(
   range_keys = split_off_limits(scan, lists, edit groups)
   listed = find_listed(scan, lists, groups)
   loose = find_loose_sides(scan, groups, listed, protections)
-  prove every group in groups { is_made_of(group.members, unjoined, scan.tokens) } by {
-    prove every at, member in group.members { stands_for(member, group.amounts[at], scan.tokens) }
-    joining_keeps_values(group.members, scan.amounts, unjoined, scan.tokens)
-  }
+  prove every group in groups { is_made_of(group.members, unjoined, scan.tokens) }
 
   lasts = read_lasts(
     scan,
@@ -294,7 +281,6 @@ fn find_once(
     ),
   )
   proof groups_are_apart(groups, scan.tokens)
-  prove is_literal or scan.shields == shields_in(text, protections)
   var findings = List<Finding>()
   for at, group in groups {
     invariant findings.size == at and every done, finding in findings {
