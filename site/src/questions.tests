@@ -316,3 +316,24 @@ test "a correction of the ounces doesn't reach another description either" {
   tab.click("Forget my answer")
   expect read(tab, ".listings .shown") == ["340 g", "340 g"]
 }
+
+test "one question about a count leads to one about ounces for each description, and each stays" {
+  tab = open_tab("/")
+  paste_rows(tab, ["Grocery | Honey. In 6-12 oz cans.", "Grocery | Juice. In 6-12 oz cans."])
+  open_section(tab, 2)
+  expect read(tab, ".case small") == ["Grocery · asked 2 times"]
+  answer(tab, 1, "Yes, a count or a name")
+  answer(tab, 2, "Volume")
+  answer(tab, 1, "Weight")
+  expect read(tab, ".case .sentence") == ["Honey. In 6-340 g cans.", "Juice. In 6-355 ml cans."]
+}
+
+test "ounces that were once corrected for their sentence are asked about, and the page says why" {
+  tab = open_tab("/")
+  paste_rows(tab, ["Clothing | Dye. Size: 12 oz."])
+  tab.store(:local, "settings", `{"answers":{"clothing / : size [12 oz] #":{"is_fluid":true}}}`)
+  expect read(tab, "aside .reason")
+    == ["You once corrected the ounces of this sentence, but maybe for another product."]
+  tab.click(css("aside .label", text: "Volume"))
+  expect read(tab, ".listings .shown") == ["355 ml"]
+}
