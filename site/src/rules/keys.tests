@@ -147,7 +147,7 @@ test "a description with some of its ounces answered comes through a second run 
   expect once == "A 340\u{a0}g jar and a 9 oz tin" and rewrite(once, "Grocery", rules).text == once
 }
 
-// README.md asks the owner about this.
+// README.md lists this among the limits.
 test "a description is held if its result has been pasted back, and the ounces answered there" {
   text = "A 12 oz jar, 4 in tall"
   rules = answered(rewrite(text, "Grocery", Rules {}).text, "Grocery", [:weight])
