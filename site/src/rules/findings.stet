@@ -12,6 +12,7 @@ import ./groups {
   Form, Group, Member, are_groups_in_order, borrow_units, dangles, find_groups, form_of,
   groups_are_apart, is_gathered_from, is_loose_side, stands_for,
 }
+import ./labels { Label }
 import ./limits { Hint, Limit, Reading, find_hints, read_limit }
 import ./links { links_in }
 import ./lists { SizeList, find_lists }
@@ -29,6 +30,9 @@ import ./versions { may_hide_minus, may_start_with_name }
 
 // The editor's own names, and the trade sizes that they'd sooner be asked about than have kept.
 pub data Protections { phrases: List<Phrase> = [], asked_trades: List<Trade> = [] }
+
+// Where a text stands in its sheet. A description that's on its own has no label.
+pub data Place { label: Label = Label {} }
 
 pub data Finding {
   span: Span,
@@ -97,6 +101,7 @@ data Scan {
   // This stands for the whole text in a key, where the text itself would soon fill the storage.
   digest: Text,
   category: Text,
+  label: read Label,
   department: Department,
   bears_loads: Bool,
   tokens: List<Token>,
@@ -185,14 +190,14 @@ spec fn are_apart(findings: [Finding]) -> Bool {
   }
 }
 
-pub fn find(text: Str, category: Str, protections: Protections) -> List<Finding> {
+pub fn find(text: Str, category: Str, protections: Protections, place: Place = Place {}) -> List<Finding> {
   claim every finding in result { is_locked_by(finding, shields_in(text, protections)) }
   claim are_apart(result)
   claim every finding in result { heeds_sighting(finding, protections) }
   claim every finding in result { has_key_for_ounces(finding) }
   claim every finding in result { has_sellers_values(finding, text, protections) }
 
-  var parted = Set<Int>(), findings = find_once(text, category, protections)
+  var parted = Set<Int>(), findings = find_once(text, category, protections, place)
 
   // A weak comma mustn't make a size unreadable. Parting a run at its first is often enough, as in
   // "12/3; 25; 50 ft".
@@ -202,12 +207,12 @@ pub fn find(text: Str, category: Str, protections: Protections) -> List<Finding>
       .flat_map(it => it.weak_commas[..min(most, it.weak_commas.size)].list())
     if stuck.is_empty() { break }
     for token in stuck { _ = parted.add(token) }
-    findings = find_once(text, category, protections, parted: parted)
+    findings = find_once(text, category, protections, place, parted: parted)
   }
 
   has_weak_comma = findings.any(it => not it.weak_commas.is_empty())
   if findings.is_empty() or not has_weak_comma and reads_literally(text) { return findings }
-  literals = find_once(text, category, protections, is_literal: true)
+  literals = find_once(text, category, protections, place, is_literal: true)
   findings.map(finding => with_literal_keys(finding, literals))
 }
 
@@ -231,6 +236,7 @@ fn find_once(
   text: Str,
   category: Str,
   protections: Protections,
+  place: Place,
   parted: Set<Int> = Set(),
   is_literal: Bool = false,
 ) -> List<Finding> {
@@ -257,13 +263,14 @@ fn find_once(
     text,
     digest: codec.base64(sha256.sha256(text)),
     category: category.trim().lower_ascii(),
+    label: place.label,
     department: department_of(category),
     bears_loads: bears_loads(category),
     clause_words: find_clause_words(text, tokens, amounts),
     tokens,
     shields,
     amounts,
-    hints: sentences.map(find_hints),
+    hints: hints_in(sentences, place.label),
     sentences,
   }
 
@@ -302,6 +309,10 @@ fn find_once(
   }
 
   findings
+}
+
+fn hints_in(sentences: [Sentence], label: Label) -> List<List<List<Hint>>> {
+  sentences.map(sentence => label.add_hints(sentence, find_hints(sentence)))
 }
 
 fn context_of(scan: Scan, first_token: Int, next_token: Int) -> Context {
@@ -416,10 +427,10 @@ fn reading_of(first: Member, is_range: Bool, context: Context) -> Reading {
 
 fn reread(scan: Scan, group: Group, is_range: Bool, context: Context, cued: Reading) -> Reading {
   match group.unit?.kind {
-    some(:weight) => reread_weight(cued, context.sentence.heading, context.before, is_range)
+    some(:weight) => reread_weight(cued, scan.label.words + context.sentence.heading, context.before, is_range)
     some(:length) => {
       sign = text_at(scan.tokens, group.first_token() - 1)
-      reread_length(cued, context.before, context.after, sign, is_range)
+      reread_length(cued, scan.label.words, context.before, context.after, sign, is_range)
     }
     else => cued
   }
@@ -479,7 +490,7 @@ fn read_lasts(scan: Scan, groups: [Group]) -> Map<Int, Rest> {
     items: it.items.filter(item => not earlier.has(item.token)),
   })
 
-  alone = Scan { ..scan, hints: sentences.map(find_hints), sentences }
+  alone = Scan { ..scan, hints: hints_in(sentences, scan.label), sentences }
   Map.of(groups, group => {
     context = context_of(alone, group.first_token(), group.next_token())
     (group.first_token(), read_rest(alone, group, group.members.size - 1, context))

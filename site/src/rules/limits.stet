@@ -190,6 +190,12 @@ fn hints_from_outer(outer: [Item], family: Family) -> List<Hint> {
     .filter(hint => (family, hint.sense) is (:load, :upper) | (:length, :lower))
 }
 
+// A column's label bears on every amount in a cell. But it's only surely about one that `is_first`,
+// with no words of the cell's own before it.
+pub fn hints_from_label(label: [Item], family: Family, is_first: Bool) -> List<Hint> {
+  borrow(hints_from_heading(label, family), family, is_first)
+}
+
 // What the words make of a group. `unstated` means that they say nothing either way.
 pub type Limit = maximum | minimum | window | unclear | plain | unstated
 

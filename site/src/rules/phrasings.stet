@@ -47,6 +47,7 @@ fn past_own_weight(lead: [Item]) -> [Item] {
 // A length is a minimum if it's left open above, or if it's how far off something has to be put.
 pub fn reread_length(
   cued: Reading,
+  label: [Item],
   before: [Item],
   after: [Item],
   sign: Str,
@@ -63,7 +64,7 @@ pub fn reread_length(
 
   is_remote_maximum = cued.limit == :maximum and cued.is_remote
   if cued.limit is not :plain | :unstated and not is_remote_maximum { return cued }
-  phrased = clearance_in(before, after, sign, is_range) else return cued
+  phrased = clearance_in(label, before, after, sign, is_range) else return cued
 
   // The "max" of `max width 20", mount 28" above` may or may not be about the 28.
   if is_remote_maximum {
@@ -73,12 +74,12 @@ pub fn reread_length(
   }
 }
 
-fn clearance_in(before: [Item], after: [Item], sign: Str, is_range: Bool) -> Reading? {
+fn clearance_in(label: [Item], before: [Item], after: [Item], sign: Str, is_range: Bool) -> Reading? {
   if sign == "≥" { return Reading { limit: :minimum, phrases: [sign] } }
   words = next_words(after)
   if open_end_in(words) is some(phrase) { return Reading { limit: :minimum, phrases: [phrase] } }
 
-  (position, instruction) = (try position_in(words), try instruction_in(before))
+  (position, instruction) = (try position_in(words), try (instruction_in(before) else instruction_in(label)))
   Reading { limit: if is_range { :window } else { :minimum }, phrases: [instruction, position] }
 }
 

@@ -1,6 +1,6 @@
 // A product beside its rewritten description, and the totals over a catalog of them.
 import ./catalog { Product }
-import ./findings { Protections }
+import ./findings { Place, Protections }
 import ./marks { Format, Mark }
 import ./rewriting { Rules, only_its_own_answers_matter, rewrite }
 import ./trades { Trade }
@@ -50,7 +50,7 @@ pub fn Review.is_current(self, product: Product, rules: Rules) -> Bool {
   }
 
   proof only_its_own_answers_matter(
-    product.listing.description, product.listing.category, @made_with, rules,
+    product.listing.description, product.listing.category, @made_with, rules, Place {},
   )
   @format == rules.format
     and @protections == rules.protections

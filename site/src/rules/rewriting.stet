@@ -1,7 +1,7 @@
 // Rewrites a whole description.
 import ./figures { shown_size, stated_size, stays_inside }
 import ./findings {
-  Finding, Protections, find, has_sellers_values, heeds_sighting, is_protected_size, shields_in,
+  Finding, Place, Protections, find, has_sellers_values, heeds_sighting, is_protected_size, shields_in,
 }
 import ./marks { Format, Mark, Piece, has_sellers_words, printed, skipped }
 import ./splicing {
@@ -112,9 +112,9 @@ pub data Rewritten { text: Text, marks: List<Mark>, keys: List<Text> }
 
 // The stages are made so that a second pass finds nothing to do, but that's checked each time. If
 // it would, the description stays as it is and the editor is told.
-pub fn rewrite(text: Str, category: Str, rules: Rules) -> Rewritten {
+pub fn rewrite(text: Str, category: Str, rules: Rules, place: Place = Place {}) -> Rewritten {
   claim is_in_place(text, result)
-  claim has_every_finding(text, category, rules, result.marks)
+  claim has_every_finding(text, category, rules, place, result.marks)
   claim every mark in result.marks { follows_answer(mark, rules) }
   claim every mark in result.marks {
     mark.format == rules.format and has_sellers_words(mark, text)
@@ -125,16 +125,16 @@ pub fn rewrite(text: Str, category: Str, rules: Rules) -> Rewritten {
   claim every mark in result.marks { has_sellers_values(mark.finding, text, rules.protections) }
   claim every mark in result.marks { reads_safely(mark) }
   claim every mark in result.marks { spares_names(mark, text, rules.answer_to(mark.finding)) }
-  claim result.text == steady_text(text, category, rules)
+  claim result.text == steady_text(text, category, rules, place)
 
-  first = pass(text, category, rules)
+  first = pass(text, category, rules, place: place)
   prove every mark in first.marks { spares_names(mark, text, rules.answer_to(mark.finding)) } by {
     names_come_first(mark, text, rules.answer_to(mark.finding))
   }
 
   if first.text == text { return first }
 
-  second = pass(first.text, category, rules)
+  second = pass(first.text, category, rules, place: place)
   keys = merge_keys(first.keys, second.keys)
   if second.text == first.text { return Rewritten { ..first, keys } }
   marks = hold_back(first.marks)
@@ -152,14 +152,14 @@ fn merge_keys(first: [Text], second: [Text]) -> List<Text> {
 fn hold_back(marks: [Mark]) -> List<Mark> { marks.map(mark => mark.held_back()) }
 
 // What one pass gives if a second agrees with it, and otherwise the original.
-spec fn steady_text(text: Str, category: Str, rules: Rules) -> Text {
-  once = pass(text, category, rules).text
-  if once == text or pass(once, category, rules).text == once { once } else { text }
+spec fn steady_text(text: Str, category: Str, rules: Rules, place: Place) -> Text {
+  once = pass(text, category, rules, place: place).text
+  if once == text or pass(once, category, rules, place: place).text == once { once } else { text }
 }
 
-pub proof fn a_second_run_changes_nothing(text: Str, category: Str, rules: Rules) {
-  claim if rewrite(text, category, rules) returns once {
-    if rewrite(once.text, category, rules) returns twice { twice.text == once.text }
+pub proof fn a_second_run_changes_nothing(text: Str, category: Str, rules: Rules, place: Place) {
+  claim if rewrite(text, category, rules, place: place) returns once {
+    if rewrite(once.text, category, rules, place: place) returns twice { twice.text == once.text }
   }
 }
 
@@ -170,28 +170,28 @@ pub spec fn agree_on(keys: [Text], a: Rules, b: Rules) -> Bool {
     and every key in keys { a.answer_for(key) == b.answer_for(key) }
 }
 
-pub proof fn only_its_own_answers_matter(text: Str, category: Str, earlier: Rules, later: Rules) {
-  claim if rewrite(text, category, earlier) returns saved and agree_on(saved.keys, earlier, later) {
-    if rewrite(text, category, later) returns fresh { identical(fresh, saved) }
+pub proof fn only_its_own_answers_matter(text: Str, category: Str, earlier: Rules, later: Rules, place: Place) {
+  claim if rewrite(text, category, earlier, place: place) returns saved and agree_on(saved.keys, earlier, later) {
+    if rewrite(text, category, later, place: place) returns fresh { identical(fresh, saved) }
   } by {
-    if rewrite(text, category, earlier) returns _ and rewrite(text, category, later) returns _ {
-      first = pass(text, category, earlier)
+    if rewrite(text, category, earlier, place: place) returns _ and rewrite(text, category, later, place: place) returns _ {
+      first = pass(text, category, earlier, place: place)
       prove agree_on(first.keys, earlier, later)
-      passes_agree(text, category, earlier, later)
-      prove identical(pass(text, category, later), first)
+      passes_agree(text, category, earlier, later, place)
+      prove identical(pass(text, category, later, place: place), first)
       if first.text != text {
-        prove agree_on(pass(first.text, category, earlier).keys, earlier, later)
+        prove agree_on(pass(first.text, category, earlier, place: place).keys, earlier, later)
 
         // The second pass looks up answers too, and they decide whether the first one stands.
-        passes_agree(first.text, category, earlier, later)
+        passes_agree(first.text, category, earlier, later, place)
       }
     }
   }
 }
 
-fn pass(text: Str, category: Str, rules: Rules) -> Rewritten {
+fn pass(text: Str, category: Str, rules: Rules, place: Place = Place {}) -> Rewritten {
   claim is_in_place(text, result)
-  claim has_every_finding(text, category, rules, result.marks)
+  claim has_every_finding(text, category, rules, place, result.marks)
   claim every mark in result.marks { follows_answer(mark, rules) }
   claim every mark in result.marks {
     mark.format == rules.format and has_sellers_words(mark, text)
@@ -211,7 +211,7 @@ fn pass(text: Str, category: Str, rules: Rules) -> Rewritten {
     every key: Text { not mark.finding.is_filed_under(key) or result.keys.has(key) }
   }
 
-  marks = find(text, category, rules.protections)
+  marks = find(text, category, rules.protections, place: place)
     .map(finding => Mark(text, finding, rules.answer_to(finding), rules.format))
   assemble(text, marks)
 }
@@ -285,8 +285,8 @@ spec fn spares_names(mark: Mark, text: Str, answer: Answer) -> Bool {
   mark.shown.bytes.starts_with(kept) or mark.shown.bytes.starts_with(" " + kept)
 }
 
-spec fn has_every_finding(text: Str, category: Str, rules: Rules, marks: [Mark]) -> Bool {
-  found = find(text, category, rules.protections)
+spec fn has_every_finding(text: Str, category: Str, rules: Rules, place: Place, marks: [Mark]) -> Bool {
+  found = find(text, category, rules.protections, place: place)
   marks.size == found.size and every at, mark in marks { mark.finding == found[at] }
 }
 

@@ -9,11 +9,11 @@ proof fn answers_agree(finding: Finding, earlier: Rules, later: Rules) {
   claim if earlier.answer_to(finding) returns a and later.answer_to(finding) returns b { a == b }
 }
 
-proof fn passes_agree(text: Str, category: Str, earlier: Rules, later: Rules) {
-  claim if pass(text, category, earlier) returns saved and agree_on(saved.keys, earlier, later) {
-    if pass(text, category, later) returns fresh { identical(fresh, saved) }
+proof fn passes_agree(text: Str, category: Str, earlier: Rules, later: Rules, place: Place) {
+  claim if pass(text, category, earlier, place: place) returns saved and agree_on(saved.keys, earlier, later) {
+    if pass(text, category, later, place: place) returns fresh { identical(fresh, saved) }
   } by {
-    if pass(text, category, earlier) returns saved and pass(text, category, later) returns fresh {
+    if pass(text, category, earlier, place: place) returns saved and pass(text, category, later, place: place) returns fresh {
       prove saved.marks.size == fresh.marks.size
       prove every mark in saved.marks {
         earlier.answer_to(mark.finding) == later.answer_to(mark.finding)

@@ -1,0 +1,101 @@
+import ./figures { Precision }
+import ./findings { Place }
+import ./helpers { metric, one_of, read_back }
+import ./marks { Format }
+import ./rewriting { Rewritten, Rules, rewrite }
+import ./verdicts { Verdict }
+
+fn rewrite_under(heading: Str, cell: Str, category: Str, rules: Rules = Rules {}) -> Rewritten {
+  rewrite(cell, category, rules, place: Place { label: Label.of(heading) })
+}
+
+fn under(heading: Str, cell: Str, category: Str = "Beauty", rules: Rules = Rules {}) -> Text {
+  rewrite_under(heading, cell, category, rules: rules).text.replace("\u{a0}", " ")
+}
+
+fn verdicts_under(heading: Str, cell: Str, category: Str = "Beauty") -> List<Verdict> {
+  rewrite_under(heading, cell, category).marks.map(mark => mark.verdict)
+}
+
+test "a heading marks a load or a clearance, however it's spelled" {
+  load = each("Max User Weight", "max_load", "WeightCapacity", "Weight Limit (lbs)", "Wt. (max)")
+  expect under(load, "330 lb") == "149.6 kg"
+  expect under("Depth", "330 lb") == "149.7 kg"
+}
+
+test "it marks every amount in the cell, whatever lines and headings come between" {
+  heading = each("Minimum Clearance", "CLEARANCE", "min-height", "Required Space (in)")
+  expect under(heading, "28 in\n9 ft") == "71.2 cm\n2.75 m"
+  expect under(heading, "Sides:\n28 in\n\nDimensions: 28 in. Top 9 ft!")
+    == "Sides:\n71.2 cm\n\nDimensions: 71.2 cm. Top 2.75 m!"
+  expect under("Depth", "28 in\n9 ft") == "71 cm\n2.74 m"
+}
+
+test "a cell whose own words go against its heading is asked about" {
+  (heading, cell) = each(
+    ("Minimum Clearance", "up to 28 in"),
+    ("Max Load", "at least 220 lb"),
+    ("Max Height", `mount 28" above`),
+    ("Min/Max Height", "28 in"),
+    ("Stop when child weighs", "22 lb"),
+  )
+  expect verdicts_under(heading, cell) == [:held(:limit)]
+}
+
+test "a heading can't round up a load that the cell speaks of" {
+  own = each("Weight", "Item Weight", "Weight (lb)")
+  expect under(own, "220 lb", category: "Furniture") == "100 kg"
+  expect under(own, each("220 lb, can handle 220 lb", "220 lb\nRider:\n220 lb"), category: "Toys")
+    .ends_with("99.7 kg")
+  expect under("Min Height", "28 in, 220 lb") == "71.2 cm, 220 lb"
+  expect under("Min Weight", "22 lb per child") == "10 kg per child"
+}
+
+test "a bare number stays, with no question" {
+  expect verdicts_under(each("Width (in)", "Max Load (lb)"), each("36", "24 x 36", "2-3")) == []
+}
+
+test "a lone amount is read as it would be after its heading and a colon" {
+  heading = each(
+    "Depth",
+    "Max Height",
+    "Min Weight",
+    "Ground Clearance",
+    "Height Limit",
+    "Operating Range",
+    "Net Weight",
+    "Weight",
+    "Rider Weight",
+    "Distance to wall",
+    "Oven Safe",
+    "Capacity",
+  )
+  cell = each(`28"`, "220 lb", "22-48 lb", `20-28"`, "450°F", "5 gal")
+  expect "{heading}: {under(heading, cell, category: "Toys")}"
+    == metric("{heading}: {cell}", category: "Toys")
+}
+
+const openings: List<Text> = [
+  "", "- ", "Top: ", "About ", "Rear\n", "Sides:\n", "\n\n", "Weighs ", "Dimensions: ", "Min ",
+  "Up to ", "Yes. ", "<p>", "Measures ", "</p>", "Net weight:\n", "Fits ", "Over ",
+]
+
+test "whatever else a cell says, no load under its heading rounds up, and no clearance down" (
+  words: List<u8>,
+  number: u16,
+  precision: Precision,
+) {
+  (heading, unit, scale) = each(("Max Load", "lb", 453.59237), ("Clearance", "ft", 304.8))
+  opening = words[..min(words.size, 4)].map(it => one_of(openings, it)).join("")
+  rules = Rules { format: Format { precision } }
+  amount = Int(number) % 3000 + 1
+  [mark] = rewrite_under(heading, "{opening}{amount} {unit}", "Beauty", rules: rules).marks
+    else panic("the cell has one amount")
+  if mark.verdict == :held(:limit) {
+    expect ["Min", "Up to"].any(it => opening.contains(it))
+    return
+  }
+
+  excess = read_back(mark.shown, rules.format) / (F64(amount) * scale) - 1.0
+  expect if unit == "lb" { excess < 1e-12 } else { excess > -1e-12 }
+}
