@@ -3,6 +3,7 @@ import ./amounts { Amount }
 import ./codes { is_extent_word }
 import ./departments { Department }
 import ./groups { Group }
+import ./labels { Label }
 import ./limits { Limit }
 import ./links { is_count }
 import ./sentences { Item }
@@ -71,7 +72,7 @@ fn is_inside_quotes(tokens: [Token], amounts: [Amount], amount: Amount) -> Bool 
 
 // An amount may be a model number if it runs on like 12FT-200, or if it's written like 500LB and
 // has a label that's too far off to be sure of.
-pub fn may_be_model_number(text: Str, tokens: [Token], group: Group) -> Bool {
+pub fn may_be_model_number(text: Str, tokens: [Token], group: Group, label: Label) -> Bool {
   next = group.next_token()
   runs_on = text_at(tokens, next) == "-"
     and is_joined_at(tokens, next)
@@ -81,7 +82,8 @@ pub fn may_be_model_number(text: Str, tokens: [Token], group: Group) -> Bool {
 
   unit = tokens[next - if tokens[next - 1].text == "." { 2 } else { 1 }]
   is_like_code = unit.shape == :word and (unit.is_joined or unit.is_all_capitals(text))
-  is_like_code and follows_label(text, tokens, group.first_token(), unit.text)
+  is_like_code
+    and (label.names_model == :maybe or follows_label(text, tokens, group.first_token(), unit.text))
 }
 
 // Signs and tags may lie between, and so may one series and the other models of a list, as in
@@ -137,11 +139,20 @@ fn are_twins(tokens: [Token], opening: Int, closing: Int) -> Bool {
 }
 
 // An ounce is a weight or a volume only if something says so, and nothing says the opposite.
-pub fn read_ounces(group: Group, before: [Item], after: [Item], department: Department) -> Ounces? {
+pub fn read_ounces(
+  group: Group,
+  label: [Item],
+  before: [Item],
+  after: [Item],
+  department: Department,
+) -> Ounces? {
   units = group.amounts.filter_map(amount => amount.unit())
   if units.is_empty() or units.any(unit => unit != :ounce) { return none }
 
-  nearby = before[max(before.size - 3, 0)..] + after[..min(after.size, 1)]
+  // Under "Volume", no department can make weights of them.
+  if label.any(item => item.word() is "volume" | "fluid" | "fl") { return :unclear }
+
+  nearby = label + before[max(before.size - 3, 0)..] + after[..min(after.size, 1)]
   is_weighed = nearby.any(item => item.word() is "weighs" | "weighing" | "weight" | "wt")
   is_vessel = after[..min(after.size, 4)].any(item => is_drinkware(item.word()))
   match (is_weighed, is_vessel) {

@@ -3,7 +3,7 @@ import codec
 import sha256
 import ./amounts { Amount, ends_in_abbreviation, find_amounts, is_read_right }
 import ./clauses { find_clause_words }
-import ./codes { Phrase, Shield, find_shields }
+import ./codes { Phrase, Shield, find_shields, is_extent_word }
 import ./commas { join_weak_commas }
 import ./cues { find_mentions }
 import ./departments { Department, bears_loads, department_of }
@@ -20,10 +20,13 @@ import ./phrasings { reread_length, reread_weight }
 import ./sentences { Item, Sentence, find_sentences }
 import ./spans { Span }
 import ./strays { is_stray }
+import ./temperatures { names_change }
 import ./tokens {
   Token, has_sellers_digits, is_joined_at, is_shape_at, reads_literally, text_at, tokenize,
 }
-import ./trades { Sighting, Trade, find_trade, find_trade_of_list, surest, trades_in }
+import ./trades {
+  Sighting, Trade, find_trade, find_trade_of_label, find_trade_of_list, surest, trades_in,
+}
 import ./units { Unit, ticks_per_unit }
 import ./verdicts { Answer, Choice, Facts, Lock, Rest, decide }
 import ./versions { may_hide_minus, may_start_with_name }
@@ -190,7 +193,12 @@ spec fn are_apart(findings: [Finding]) -> Bool {
   }
 }
 
-pub fn find(text: Str, category: Str, protections: Protections, place: Place = Place {}) -> List<Finding> {
+pub fn find(
+  text: Str,
+  category: Str,
+  protections: Protections,
+  place: Place = Place {},
+) -> List<Finding> {
   claim every finding in result { is_locked_by(finding, shields_in(text, protections)) }
   claim are_apart(result)
   claim every finding in result { heeds_sighting(finding, protections) }
@@ -367,17 +375,21 @@ fn finding_for(
   is_trade_size = sighting is some(it) and it.is_sure and not protections.asked_trades.has(it.trade)
   facts = Facts {
     lock: lock_for(scan, group, is_trade_size),
-    is_readable: not has_loose_side and group.members.all(member => member.quantity is not none),
+    is_readable: not has_loose_side
+      and not may_be_change(scan.label, group)
+      and group.members.all(member => member.quantity is not none),
     may_be_trade_size: sighting is not none,
     may_be_no_unit: doubts.may_be_no_unit(scan.tokens, scan.amounts, group, cued.limit)
-      or doubts.may_be_model_number(scan.text, scan.tokens, group),
+      or doubts.may_be_model_number(scan.text, scan.tokens, group, scan.label),
     past_first: if is_first_in_doubt(scan, group, listed) {
       read_past_first(scan, group, context, reading)
     } else {
       none
     },
     last_only,
-    ounces: doubts.read_ounces(group, context.before, context.after, scan.department),
+    ounces: doubts.read_ounces(
+      group, scan.label.words, context.before, context.after, scan.department,
+    ),
     limit: reading.limit,
     may_be_load: group.unit?.kind == :weight and scan.bears_loads,
   }
@@ -400,6 +412,12 @@ fn finding_for(
     is_tight_before: is_tight_before(scan.tokens, group.first_token()),
     is_tight_after: is_tight_after(scan.tokens, group.next_token()),
   }
+}
+
+// The 2°F under "Accuracy" may be a change in temperature.
+fn may_be_change(label: Label, group: Group) -> Bool {
+  label.words.any(item => names_change(item.word()))
+    and group.members.any(member => member.quantity?.unit == :fahrenheit)
 }
 
 fn key_at(scan: Scan, sentence: Sentence, token: Int, written: Str) -> Text {
@@ -427,7 +445,8 @@ fn reading_of(first: Member, is_range: Bool, context: Context) -> Reading {
 
 fn reread(scan: Scan, group: Group, is_range: Bool, context: Context, cued: Reading) -> Reading {
   match group.unit?.kind {
-    some(:weight) => reread_weight(cued, scan.label.words + context.sentence.heading, context.before, is_range)
+    some(:weight) =>
+      reread_weight(cued, scan.label.words + context.sentence.heading, context.before, is_range)
     some(:length) => {
       sign = text_at(scan.tokens, group.first_token() - 1)
       reread_length(cued, scan.label.words, context.before, context.after, sign, is_range)
@@ -437,7 +456,8 @@ fn reread(scan: Scan, group: Group, is_range: Bool, context: Context, cued: Read
 }
 
 fn is_first_in_doubt(scan: Scan, group: Group, listed: Listed?) -> Bool {
-  group.may_start_with_count or may_start_with_name(scan.tokens, group, listed?.key is not none)
+  group.may_start_with_count
+    or may_start_with_name(scan.tokens, group, scan.label.words, listed?.key is not none)
 }
 
 // What a word calls a maximum is one or is asked about, and likewise a minimum.
@@ -665,6 +685,13 @@ fn Sizing.trades(self) -> List<Trade> {
 }
 
 fn sighting_of(scan: Scan, context: Context, sizing: Sizing, limit: Limit) -> Sighting? {
+  // Under "Screen Size", the 48 of `55" (48" wide)` may still be a measurement.
+  is_plain = limit != :minimum and not is_extent_word(context.after.first()?.word() else "")
+  labeled = find_trade_of_label(scan.label.words, sizing.trades(), scan.department, is_plain)
+  surest([sighting_in_sentence(scan, context, sizing, limit), labeled].filter_map(it => it))
+}
+
+fn sighting_in_sentence(scan: Scan, context: Context, sizing: Sizing, limit: Limit) -> Sighting? {
   // A minimum after a noun may be the least size, as in `TVs 32" or larger`, or else a clearance.
   before = if limit == :minimum { context.before[..0] } else { context.before }
   found = find_trade(
@@ -728,6 +755,7 @@ fn lock_for(scan: Scan, group: Group, is_trade_size: Bool) -> Lock? {
     }
   }
 
+  if scan.label.names_model == :surely { return :model_number }
   if is_trade_size { return :trade_size }
   if doubts.has_metric_twin(scan.tokens, scan.amounts, group) { :already_metric } else { none }
 }

@@ -1,26 +1,36 @@
 // Reads a column's heading as the label of all that's in its cells, as in "Max User Weight".
+import ./codes { is_extent_word }
+import ./cues { find_mentions }
 import ./limits { Hint, hints_from_label }
 import ./sentences { Item, Sentence }
 import ./spellings { is_unit_word }
 import ./tokens { tokenize }
 
+// Whether a heading says that its cells are model numbers.
+pub type Naming = no | maybe | surely
+
 // `words` are the heading's own. A description has none.
-pub data Label { words: List<Item> = [] }
+pub data Label { words: List<Item> = [], names_model: Naming = :no }
 
 pub fn Label.of(heading: Str) -> Label {
+  words = words_of(heading)
+  Label { words, names_model: naming_of(words, words_of(heading.cut('(').0)) }
+}
+
+fn words_of(heading: Str) -> List<Item> {
   var words = List<Item>()
   for token in tokenize(spaced(heading)) {
-    if token.shape != :word { continue }
     word = match token.text {
       "maximum" => "max"
       "minimum" => "min"
-      else => token.text
+      "#" => "number"
+      else => if token.shape == :word { token.text } else { continue }
     }
 
     words.push(Item { part: :word(word), token: words.size })
   }
 
-  Label { words }
+  words
 }
 
 // "MaxLoad" has two words.
@@ -33,6 +43,32 @@ fn spaced(heading: Str) -> Text {
   }
 
   text
+}
+
+// "Model No. (US)" ends in a model's label, but for its brackets. "Model Height" and "Load by
+// Model" only have one, and "Vendor Code" may be one.
+fn naming_of(words: [Item], unbracketed: [Item]) -> Naming {
+  is_measuring = not find_mentions(unbracketed).all(it => it.cue.sense == :window)
+    or unbracketed.any(it => is_extent_word(it.word()) or it.word() is "weight" | "size")
+  if ends_in_model(unbracketed) and not is_measuring { return :surely }
+  is_number = is_numbering(unbracketed.last()?.word() else "")
+  if is_number or words.size.any_below(at => ends_in_model(words[..=at])) { :maybe } else { :no }
+}
+
+fn ends_in_model(words: [Item]) -> Bool {
+  at = words.find_last_where(it => not is_numbering(it.word()) and it.word() != "name")
+    else return false
+  match words[at].word() {
+    "model" | "models" | "sku" | "skus" | "mpn" | "upc" | "ref" | "reference" | "pn" => true
+    "part" | "item" | "style" | "catalog" | "serial" | "product" =>
+      is_numbering(words.get(at + 1)?.word() else "")
+    "n" => words.get(at - 1)?.word() == "p"
+    else => false
+  }
+}
+
+fn is_numbering(word: Str) -> Bool {
+  word.trim_suffix("s") is "no" | "num" | "number" | "code" | "id"
 }
 
 // A sentence's hints, with those that the label gives to each of its amounts.

@@ -99,3 +99,63 @@ test "whatever else a cell says, no load under its heading rounds up, and no cle
   excess = read_back(mark.shown, rules.format) / (F64(amount) * scale) - 1.0
   expect if unit == "lb" { excess < 1e-12 } else { excess > -1e-12 }
 }
+
+test "under a model's label, all that's in the cell stays, with no question" {
+  heading = each(
+    "Model",
+    "MODEL NO.",
+    "Model #",
+    "Model Name",
+    "item_model_number",
+    "Compatible Models (US)",
+    "Variant SKU",
+    "MPN",
+    "P/N",
+    "Manufacturer Part Number",
+    "Item #",
+    "ProductCode",
+    "Model 2",
+    "Fits Models",
+  )
+  cell = each("500LB", "500 lb", "XR 12in", "500LB, 600LB\n\nNew: 12FT", `Oak 48" bench`, "12 oz")
+  expect under(heading, cell) == cell
+  expect verdicts_under(heading, cell).all(verdict => verdict == :locked(:model_number))
+}
+
+test "a heading that only mentions a model asks about what's written like one" {
+  heading =
+    each("Model Height", "Max Load by Model", "Weight per SKU", "Model / Series", "Vendor Code")
+  expect verdicts_under(heading, "500LB") == [:held(:no_unit)]
+  expect verdicts_under(heading, "500 lb") is [:convert(_)]
+  expect verdicts_under(each("Item Weight", "Part Length", "Style"), "500LB") is [:convert(_)]
+}
+
+test "a heading marks every trade size in the cell, which is kept at home and asked about elsewhere" {
+  heading = each("Screen Size", "display_size", "Screen Size (in)", "Fits TVs", "Max TV Size")
+  cell = each(`55"`, "15.6 in", `43", 50" or 55"`, "Small: 43 in\n\nLarge: 55 in", `About 32-55"`)
+  expect under(heading, cell, category: "Electronics") == cell
+  expect verdicts_under(heading, cell, category: "Electronics")
+    .all(it => it == :locked(:trade_size))
+  expect verdicts_under(heading, cell, category: "Toys").all(it => it == :held(:trade_size))
+}
+
+test "a size that may be a measurement too is asked about" {
+  (heading, cell) =
+    each(("Screen Diameter", `26"`), ("Min TV Size", `32"`), ("Screen Size", `48" wide`))
+  expect verdicts_under(heading, cell, category: "Electronics") == [:held(:trade_size)]
+}
+
+test "a trade's noun in a heading doesn't lock a measurement of something else" {
+  heading = each("Screen Width", "Height with Screen", "TV Stand Size", "Laptop Sleeve")
+  expect under(heading, "28 in", category: "Electronics") == "71 cm"
+  expect under("Screen Size", `55", 30 lb`, category: "Electronics") == `55", 13.6 kg`
+}
+
+test "a heading bears on ounces, a change in temperature and a version as a label in prose does" {
+  expect under("Net Weight", "12 oz", category: "Grocery") == "340 g"
+  expect verdicts_under(each("Size", "Volume"), "12 oz", category: "Grocery") == [:held(:ounces)]
+  expect verdicts_under("Volume", "12 oz", category: "Electronics") == [:held(:ounces)]
+  expect verdicts_under("Accuracy", "2°F") == [:held(:unreadable)]
+  expect under("Accuracy", "±9°F") == "±5 °C"
+  expect verdicts_under(each("Bluetooth", "Wi-Fi"), "5.0 - 33 ft") == [:held(:count)]
+}

@@ -74,12 +74,19 @@ pub fn reread_length(
   }
 }
 
-fn clearance_in(label: [Item], before: [Item], after: [Item], sign: Str, is_range: Bool) -> Reading? {
+fn clearance_in(
+  label: [Item],
+  before: [Item],
+  after: [Item],
+  sign: Str,
+  is_range: Bool,
+) -> Reading? {
   if sign == "≥" { return Reading { limit: :minimum, phrases: [sign] } }
   words = next_words(after)
   if open_end_in(words) is some(phrase) { return Reading { limit: :minimum, phrases: [phrase] } }
 
-  (position, instruction) = (try position_in(words), try (instruction_in(before) else instruction_in(label)))
+  (position, instruction) =
+    (try position_in(words), try (instruction_in(before) else instruction_in(label)))
   Reading { limit: if is_range { :window } else { :minimum }, phrases: [instruction, position] }
 }
 

@@ -50,7 +50,11 @@ pub fn Review.is_current(self, product: Product, rules: Rules) -> Bool {
   }
 
   proof only_its_own_answers_matter(
-    product.listing.description, product.listing.category, @made_with, rules, Place {},
+    product.listing.description,
+    product.listing.category,
+    @made_with,
+    rules,
+    Place {},
   )
   @format == rules.format
     and @protections == rules.protections

@@ -1,7 +1,8 @@
 // Rewrites a whole description.
 import ./figures { shown_size, stated_size, stays_inside }
 import ./findings {
-  Finding, Place, Protections, find, has_sellers_values, heeds_sighting, is_protected_size, shields_in,
+  Finding, Place, Protections, find, has_sellers_values, heeds_sighting, is_protected_size,
+  shields_in,
 }
 import ./marks { Format, Mark, Piece, has_sellers_words, printed, skipped }
 import ./splicing {
@@ -170,11 +171,19 @@ pub spec fn agree_on(keys: [Text], a: Rules, b: Rules) -> Bool {
     and every key in keys { a.answer_for(key) == b.answer_for(key) }
 }
 
-pub proof fn only_its_own_answers_matter(text: Str, category: Str, earlier: Rules, later: Rules, place: Place) {
-  claim if rewrite(text, category, earlier, place: place) returns saved and agree_on(saved.keys, earlier, later) {
+pub proof fn only_its_own_answers_matter(
+  text: Str,
+  category: Str,
+  earlier: Rules,
+  later: Rules,
+  place: Place,
+) {
+  claim if rewrite(text, category, earlier, place: place) returns saved
+      and agree_on(saved.keys, earlier, later) {
     if rewrite(text, category, later, place: place) returns fresh { identical(fresh, saved) }
   } by {
-    if rewrite(text, category, earlier, place: place) returns _ and rewrite(text, category, later, place: place) returns _ {
+    if rewrite(text, category, earlier, place: place) returns _
+        and rewrite(text, category, later, place: place) returns _ {
       first = pass(text, category, earlier, place: place)
       prove agree_on(first.keys, earlier, later)
       passes_agree(text, category, earlier, later, place)
@@ -285,7 +294,13 @@ spec fn spares_names(mark: Mark, text: Str, answer: Answer) -> Bool {
   mark.shown.bytes.starts_with(kept) or mark.shown.bytes.starts_with(" " + kept)
 }
 
-spec fn has_every_finding(text: Str, category: Str, rules: Rules, place: Place, marks: [Mark]) -> Bool {
+spec fn has_every_finding(
+  text: Str,
+  category: Str,
+  rules: Rules,
+  place: Place,
+  marks: [Mark],
+) -> Bool {
   found = find(text, category, rules.protections, place: place)
   marks.size == found.size and every at, mark in marks { mark.finding == found[at] }
 }

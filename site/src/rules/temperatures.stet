@@ -19,8 +19,7 @@ pub fn may_be_change(tokens: [Token], amounts: [Amount]) -> Bool {
 fn follows_change(tokens: [Token], first: Int) -> Bool {
   for at in reverse max(first - 5, 0)..first {
     match text_at(tokens, at) {
-      "accuracy" | "accurate" | "resolution" | "tolerance" | "increments" | "steps" => return true
-      "rise" | "difference" | "adds" => return true
+      word if names_change(word) => return true
       "raises" | "lowers" | "drops" => return text_at(tokens, first - 1) != "to"
       "." | "," | ";" | "at" | "from" | "between" => return false
       else => if is_shape_at(tokens, at, :number) { return false }
@@ -28,6 +27,11 @@ fn follows_change(tokens: [Token], first: Int) -> Bool {
   }
 
   false
+}
+
+pub fn names_change(word: Str) -> Bool {
+  word is "accuracy" | "accurate" | "resolution" | "tolerance" | "increments" | "steps"
+    or word is "rise" | "difference" | "adds"
 }
 
 // The dash of "rated to - 4°F" is no bullet, but it's too far off to be sure of.

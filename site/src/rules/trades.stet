@@ -3,6 +3,7 @@
 import ./codes { is_extent_word }
 import ./departments { Department }
 import ./sentences { Item }
+import ./spellings { is_unit_word }
 import ./units { Unit }
 
 pub table Trade | label: Str                    | example: Str       | unit: Unit {
@@ -117,6 +118,32 @@ pub fn find_trade_of_list(
   at = try before.find_last_where(item => not introduces_list(item))
   if at == before.size - 1 { return none }
   surest(sightings_of(before[at].word(), trades, department, is_plain))
+}
+
+// Looks for a trade's noun in a column's label, as in "Screen Size (in)" or "Fits TVs".
+pub fn find_trade_of_label(
+  label: [Item],
+  trades: [Trade],
+  department: Department,
+  is_plain: Bool,
+) -> Sighting? {
+  if label.is_empty() { return none }
+
+  // "Height with Wheels" gives no wheel size.
+  words = label.map(item => item.word()).filter(word => not is_unit_word(word))
+  if words.any(word => word is "length" | "width" | "height" | "depth") { return none }
+  var found = List<Sighting>()
+  for at, noun in words {
+    match words.get(at + 1)?.trim_suffix("s") {
+      none | some("size" | "set" | "max" | "min" | "class") =>
+        found.append(sightings_of(noun, trades, department, is_plain))
+      some("diameter" | "dia" | "weight") =>
+        found.append(sightings_of(noun, trades, department, false))
+      else => {}
+    }
+  }
+
+  surest(found)
 }
 
 fn introduces_list(item: Item) -> Bool {

@@ -1,16 +1,24 @@
 // Notices the lists and ranges that may begin with a version or a model, as "HDMI 2.1, 6 ft" does.
 import ./groups { Group }
 import ./links { Link, links_in, sign_between }
+import ./sentences { Item }
 import ./tokens { Token, is_joined_at, text_at }
 
 // A group `shares_answer` with the rest of a list of possible trade sizes, and that one answer has
 // to go on converting them all.
-pub fn may_start_with_name(tokens: [Token], group: Group, shares_answer: Bool) -> Bool {
+pub fn may_start_with_name(
+  tokens: [Token],
+  group: Group,
+  label: [Item],
+  shares_answer: Bool,
+) -> Bool {
   amounts = group.amounts[..]
   if group.has_weak_comma() { return true }
   if group.members[0].has_unit { return false }
   links = links_in(tokens, amounts)
-  if follows_naming_word(tokens, group) { return links.any(link => link != :times) }
+  if follows_naming_word(tokens, group) or ends_in_naming_word(label) {
+    return links.any(link => link != :times)
+  }
 
   signs = List.filled_by(links.size, at => sign_between(tokens, amounts[at], amounts[at + 1]))
   is_exempt = shares_answer
@@ -24,11 +32,23 @@ fn follows_naming_word(tokens: [Token], group: Group) -> Bool {
   // A temperature's sign is part of its number.
   var at = tokens.partition_point(token => token.span.start < group.span().start) - 1
   if text_at(tokens, at) == ":" { at -= 1 }
-  match text_at(tokens, at) {
+  is_naming(
+    if text_at(tokens, at - 1) == "-" { text_at(tokens, at - 2) } else { "" },
+    text_at(tokens, at),
+  )
+}
+
+fn ends_in_naming_word(label: [Item]) -> Bool {
+  is_naming(label.get(label.size - 2)?.word() else "", label.last()?.word() else "")
+}
+
+// `stem` is the word before, for the names that have a hyphen.
+fn is_naming(stem: Str, word: Str) -> Bool {
+  match word {
     "hdmi" | "usb" | "displayport" | "thunderbolt" | "bluetooth" | "cat" | "iphone" => true
     "ph" | "zone" | "zones" => true
-    "c" => text_at(tokens, at - 1) == "-" and text_at(tokens, at - 2) == "usb"
-    "fi" => text_at(tokens, at - 1) == "-" and text_at(tokens, at - 2) == "wi"
+    "c" => stem == "usb"
+    "fi" => stem == "wi"
     else => false
   }
 }

@@ -10,10 +10,12 @@ proof fn answers_agree(finding: Finding, earlier: Rules, later: Rules) {
 }
 
 proof fn passes_agree(text: Str, category: Str, earlier: Rules, later: Rules, place: Place) {
-  claim if pass(text, category, earlier, place: place) returns saved and agree_on(saved.keys, earlier, later) {
+  claim if pass(text, category, earlier, place: place) returns saved
+      and agree_on(saved.keys, earlier, later) {
     if pass(text, category, later, place: place) returns fresh { identical(fresh, saved) }
   } by {
-    if pass(text, category, earlier, place: place) returns saved and pass(text, category, later, place: place) returns fresh {
+    if pass(text, category, earlier, place: place) returns saved
+        and pass(text, category, later, place: place) returns fresh {
       prove saved.marks.size == fresh.marks.size
       prove every mark in saved.marks {
         earlier.answer_to(mark.finding) == later.answer_to(mark.finding)
