@@ -34,8 +34,12 @@ import ./versions { may_hide_minus, may_start_with_name }
 // The editor's own names, and the trade sizes that they'd sooner be asked about than have kept.
 pub data Protections { phrases: List<Phrase> = [], asked_trades: List<Trade> = [] }
 
-// Where a text stands in its sheet. A description that's on its own has no label.
-pub data Place { label: Label = Label {} }
+// Where a text stands in its sheet. A description that's on its own has none of these.
+pub data Place {
+  label: Label = Label {},
+  // Answers stay under this. Prose has none, so its columns all share theirs.
+  heading: Text? = none,
+}
 
 pub data Finding {
   span: Span,
@@ -103,7 +107,8 @@ data Scan {
   text: Str,
   // This stands for the whole text in a key, where the text itself would soon fill the storage.
   digest: Text,
-  category: Text,
+  // Each key begins with this, which has the category and any heading.
+  scope: Text,
   label: read Label,
   department: Department,
   bears_loads: Bool,
@@ -270,7 +275,7 @@ fn find_once(
   scan = Scan {
     text,
     digest: codec.base64(sha256.sha256(text)),
-    category: category.trim().lower_ascii(),
+    scope: scope_of(category, place),
     label: place.label,
     department: department_of(category),
     bears_loads: bears_loads(category),
@@ -317,6 +322,12 @@ fn find_once(
   }
 
   findings
+}
+
+// A category is in lower case here, so none can pass for one with a heading.
+fn scope_of(category: Str, place: Place) -> Text {
+  name = category.trim().lower_ascii()
+  if place.heading is some(heading) { "{name} UNDER {heading} THEN" } else { name }
 }
 
 fn hints_in(sentences: [Sentence], label: Label) -> List<List<List<Hint>>> {
@@ -421,7 +432,7 @@ fn may_be_change(label: Label, group: Group) -> Bool {
 }
 
 fn key_at(scan: Scan, sentence: Sentence, token: Int, written: Str) -> Text {
-  "{scan.category} / {sentence.outline(token, written)}"
+  "{scan.scope} / {sentence.outline(token, written)}"
 }
 
 // Browsers hold answers under keys that have no plus sign.

@@ -5,6 +5,7 @@ import ./limits { Hint, hints_from_label }
 import ./sentences { Item, Sentence }
 import ./spellings { is_unit_word }
 import ./tokens { tokenize }
+import ./trades { Trade, find_trade_of_label }
 
 // Whether a heading says that its cells are model numbers.
 pub type Naming = no | maybe | surely
@@ -69,6 +70,16 @@ fn ends_in_model(words: [Item]) -> Bool {
 
 fn is_numbering(word: Str) -> Bool {
   word.trim_suffix("s") is "no" | "num" | "number" | "code" | "id"
+}
+
+// Whether it names a load, a clearance, a model number or a trade size. The "max" and the
+// "required" of "Title (required, max 80)" name none.
+pub fn Label.is_telling(self) -> Bool {
+  has_limit = find_mentions(@words)
+    .any(it => it.cue is :load | :clearance and it.phrase is not "required" | "limit")
+  has_limit
+    or @names_model == :surely
+    or find_trade_of_label(@words, Trade.all, :other, false) is not none
 }
 
 // A sentence's hints, with those that the label gives to each of its amounts.

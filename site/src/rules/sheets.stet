@@ -2,6 +2,7 @@
 import csv
 import json { Json }
 import extra/data_table/clipboard_text
+import ./columns { Layout, named_layout }
 
 // The reference is the marketplace's own, such as a SKU. It's passed through untouched.
 pub data Listing { reference: Text = "", category: Text = "", description: Text }
@@ -22,13 +23,6 @@ pub data Sheet { listings: List<Listing> = [], unused_columns: Int = 0 }
 
 // `position` counts descriptions from 1.
 pub type Problem = broken_csv(line: Int) | too_long(position: Int) | extra_cells(position: Int)
-
-// The positions of a table's columns.
-data Layout { reference: Int?, category: Int?, description: Int }
-
-fn Layout.count_columns(self) -> Int {
-  1 + [@reference, @category].count(column => column is not none)
-}
 
 const separators: List<csv.Separator> = [',', ';']
 const header: List<Text> = ["Reference", "Category", "Description", "Open questions"]
@@ -122,23 +116,6 @@ fn listing_in(row: [Text], layout: Layout) -> Listing {
 fn cell_in(row: [Text], column: Int?) -> Str {
   at = column else return ""
   if at < row.size { row[at] } else { "" }
-}
-
-fn named_layout(cells: [Text]) -> Layout? {
-  names = cells.map(cell => Text(cell.trim().lower_ascii().trim_prefix("product ")))
-  layout = Layout {
-    description: try column_named(names, ["description", "desc", "body", "body (html)", "text"]),
-    category: column_named(names, ["category", "department", "type"]),
-    reference: column_named(names, ["reference", "sku", "id", "handle", "ref", "name", "title"]),
-  }
-
-  // Alone, "Body" or "Text" may just be a category.
-  is_doubtful = names[layout.description] is "body" | "text" and layout.count_columns() == 1
-  if is_doubtful and names.size > 1 { none } else { layout }
-}
-
-fn column_named(names: [Text], choices: [Str]) -> Int? {
-  choices.filter_map(choice => names.find_where(name => name == choice)).first()
 }
 
 // With no header, the wordiest column has the descriptions. Of the others, the last of the first

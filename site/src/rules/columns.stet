@@ -1,0 +1,121 @@
+// What a sheet's headings say about its columns, and which of them are converted.
+import csv
+import json { Json }
+import ./findings { Place }
+import ./labels { Label }
+
+pub table Separator | sign: csv.Separator {
+  comma             | ','
+  semicolon         | ';'
+}
+
+// The headings are just as they were pasted. `ticked` has the positions of columns.
+pub data Sheet { headings: List<Text>, separator: Separator = :comma, ticked: List<Int> = [] }
+
+pub Sheet is Json
+
+// Descriptions that came with no header go under this one.
+pub const plain_sheet = Sheet { headings: ["Reference", "Category", "Description"] }
+
+// A sheet that's new has its prose ticked.
+pub fn Sheet.of(headings: [Text], separator: Separator = :comma) -> Sheet {
+  ticked = List.filled_by(headings.size, at => at).filter(at => is_prose(headings[at]))
+  Sheet { headings, separator, ticked }
+}
+
+pub fn Sheet.set_ticked(edit self, column: Int, is_ticked: Bool) {
+  @ticked.retain(other => other != column)
+  if is_ticked { @ticked.push(column) }
+}
+
+// The positions of the columns that the page knows by name.
+pub data Layout { reference: Int?, category: Int?, description: Int }
+
+pub fn Layout.count_columns(self) -> Int {
+  1 + [@reference, @category].count(column => column is not none)
+}
+
+// This is none unless the cells are a header.
+pub fn named_layout(cells: [Text]) -> Layout? {
+  names = cells.map(cell => Text(name_of(cell).trim_prefix("product ")))
+  layout = Layout {
+    description: try column_named(names, ["description", "desc", "body", "body (html)", "text"]),
+    category: column_named(names, ["category", "department", "type"]),
+    reference: column_named(names, ["reference", "sku", "id", "handle", "ref", "name", "title"]),
+  }
+
+  // Alone, "Body" or "Text" may just be a category.
+  is_doubtful = names[layout.description] is "body" | "text" and layout.count_columns() == 1
+  if is_doubtful and names.size > 1 { none } else { layout }
+}
+
+fn column_named(names: [Text], choices: [Str]) -> Int? {
+  choices.filter_map(choice => names.find_where(name => name == choice)).first()
+}
+
+fn name_of(heading: Str) -> Text { heading.replace("_", " ").trim().lower_ascii() }
+
+fn is_title(heading: Str) -> Bool {
+  name_of(heading).words().list() is ["title" | "name"] | ["product" | "item", "title" | "name"]
+}
+
+fn is_prose(heading: Str) -> Bool {
+  is_title(heading) or ["description", "bullet", "feature"].any(it => name_of(heading).contains(it))
+}
+
+// How each row of a sheet is read. It's worked out once, and shared by them all.
+pub data Columns {
+  sheet: Sheet,
+  layout: Layout,
+  title: Int?,
+  // There's one for each column, which is none unless that's ticked.
+  places: List<Place?>,
+  // It has only a description, and maybe a category and an unticked reference.
+  is_simple: Bool,
+}
+
+pub fn Columns.new(sheet: Sheet) -> Columns {
+  headings = sheet.headings[..]
+  layout = named_layout(headings) else panic("a sheet has a description column")
+  places = List.filled_by(headings.size, at => {
+    is_ticked =
+      at == layout.description or sheet.ticked.has(at) and is_optional(headings, layout, at)
+    if is_ticked { some(place_under(headings[at], at == layout.description)) } else { none }
+  })
+
+  Columns {
+    sheet,
+    layout,
+    title: headings.find_where(heading => is_title(heading)),
+    is_simple: headings.size == layout.count_columns() and places.count(it => it is not none) == 1,
+    places,
+  }
+}
+
+fn is_optional(headings: [Text], layout: Layout, column: Int) -> Bool {
+  column != layout.description
+    and layout.category != column
+    and (layout.reference != column or is_title(headings[column]))
+}
+
+// Whether the editor may tick this column and untick it.
+pub fn Columns.is_optional(self, column: Int) -> Bool {
+  is_optional(@sheet.headings, @layout, column)
+}
+
+pub fn Columns.is_ticked(self, column: Int) -> Bool { @places.get(column) is some(some(_)) }
+
+// The positions of the ticked columns, in order.
+pub fn Columns.ticked(self) -> List<Int> {
+  List.filled_by(@places.size, at => at).filter(at => @is_ticked(at))
+}
+
+fn place_under(heading: Str, is_description: Bool) -> Place {
+  label = Label.of(heading)
+  if not is_description and not is_prose(heading) {
+    return Place { label, heading: name_of(heading) }
+  }
+
+  // Prose has no label, but a load under "Feature: Max Load" still mustn't round up.
+  if label.is_telling() { Place { label } } else { Place {} }
+}
