@@ -39,6 +39,8 @@ pub data Place {
   label: Label = Label {},
   // Answers stay under this. Prose has none, so its columns all share theirs.
   heading: Text? = none,
+  // This stands for every cell of the row, unless the sheet has nothing else to tell products by.
+  row: Text = "",
 }
 
 pub data Finding {
@@ -51,7 +53,7 @@ pub data Finding {
   sighting: Sighting?,
   // An answer is filed under this, and so applies wherever the sentence appears in this category.
   key: Text,
-  // What its ounces are is filed under this, which no other description has.
+  // What its ounces are is filed under this, which no other text or row has.
   ounces_key: Text?,
   // Whether a list of trade sizes is kept or converted is one answer, which is filed under this.
   list_key: Text?,
@@ -105,7 +107,7 @@ pub fn Finding.key_for(self, choice: Choice) -> Text {
 // What the early stages made of a description.
 data Scan {
   text: Str,
-  // This stands for the whole text in a key, where the text itself would soon fill the storage.
+  // This stands for the whole text and its row in a key, where they would soon fill the storage.
   digest: Text,
   // Each key begins with this, which has the category and any heading.
   scope: Text,
@@ -274,7 +276,7 @@ fn find_once(
   sentences = find_sentences(text, tokens, amounts)
   scan = Scan {
     text,
-    digest: codec.base64(sha256.sha256(text)),
+    digest: codec.base64(sha256.sha256(text)) + place.row,
     scope: scope_of(category, place),
     label: place.label,
     department: department_of(category),

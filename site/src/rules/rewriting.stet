@@ -150,7 +150,7 @@ fn merge_keys(first: [Text], second: [Text]) -> List<Text> {
   first + second.filter(key => not known.has(key))
 }
 
-fn hold_back(marks: [Mark]) -> List<Mark> { marks.map(mark => mark.held_back()) }
+pub fn hold_back(marks: [Mark]) -> List<Mark> { marks.map(mark => mark.held_back()) }
 
 // What one pass gives if a second agrees with it, and otherwise the original.
 spec fn steady_text(text: Str, category: Str, rules: Rules, place: Place) -> Text {
