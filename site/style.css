@@ -99,6 +99,9 @@ html, body { background: var(--paper) }
   overflow-wrap: anywhere;
 }
 
+.cell + .cell { margin-top: 0.35rem }
+.heading { display: block; font-weight: 600; color: var(--muted-foreground); overflow-wrap: anywhere }
+
 .mark {
   display: inline-block;
   max-width: 100%;

@@ -3,11 +3,12 @@ import icons { Icon }
 import uploads
 import widgets/dialog
 import ./desk
-import ./prose { Prose }
+import ./prose { Cells }
 import ./rules/catalog { Product }
+import ./rules/columns { Columns }
 import ./rules/departments { department_of }
 import ./rules/reviews { Review }
-import ./rules/sheets { Listing, Problem, Sheet, Split, most_characters, read_sheet }
+import ./rules/sheets { Problem, Sheet, Split, most_characters, read_sheet }
 
 const previewed = 3
 
@@ -122,30 +123,31 @@ view SheetPreview(sheet: Sheet) {
     </p>
   }
   for at, listing in sheet.listings[..min(previewed, sheet.listings.size)] key at {
-    <ListingPreview listing={listing}/>
+    <ProductPreview product={Product { id: 0, cells: listing.cells() }} columns={desk.sheets[0]}/>
   }
   if sheet.listings.size > previewed {
     <small class="muted">"And {(sheet.listings.size - previewed).with_commas()} more."</small>
   }
 }
 
-pub view ListingPreview(listing: Listing) {
-  live review = Review(Product { id: 0, listing }, desk.rules)
-  department = department_of(listing.category)
-  place = if listing.category.is_blank() {
+pub view ProductPreview(product: Product, columns: Frozen<Columns>) {
+  live review = Review(product, columns, desk.rules)
+  (reference, its_category) = (product.reference(columns), product.category(columns))
+  department = department_of(its_category)
+  place = if its_category.is_blank() {
     "No category"
-  } else if listing.category == department.label {
-    listing.category
+  } else if its_category == department.label {
+    its_category
   } else if department == :other {
-    "{listing.category}, which has no trade sizes of its own"
+    "{its_category}, which has no trade sizes of its own"
   } else {
-    "{listing.category}, read as {department.label}"
+    "{its_category}, read as {department.label}"
   }
 
   <div class="preview">
     <small class="muted">
-      if not listing.reference.is_empty() { "{listing.reference} · " } {place}
+      if not reference.is_empty() { "{reference} · " } {place}
     </small>
-    <Prose review={@review}/>
+    <Cells review={@review}/>
   </div>
 }

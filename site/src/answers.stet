@@ -3,24 +3,27 @@ import ./desk
 import ./prose { InSentence }
 import ./rules/figures { Role }
 import ./rules/marks { Mark }
-import ./rules/reviews { Review }
+import ./rules/reviews { Review, excerpt_of }
 import ./rules/verdicts { Answer, Choice, Question, choices_for, stated_role }
 import ./wording { choice_label, role_label }
 
 // Each choice shows the sentence that it would give. `reach` is how much of that sentence fits.
-pub view Choices(review: Review, index: Int, question: Question, reach: Int, on.answer) {
-  mark = review.marks.get(index) else return
+pub view Choices(
+  review: Review,
+  column: Int,
+  index: Int,
+  question: Question,
+  reach: Int,
+  on.answer,
+) {
+  mark = review.mark(column, index) else return
   answer = desk.rules.answer_to(mark.finding)
 
   <div class="options answers">
     for choice in choices_for(question, mark.finding.facts) + [Choice.keep]
         key choice_label(choice) {
-      outcome = Mark(
-        review.product.listing.description,
-        mark.finding,
-        answer.after(choice),
-        desk.rules.format,
-      )
+      outcome =
+        Mark(review.product.cells[column], mark.finding, answer.after(choice), desk.rules.format)
       key = mark.finding.key_for(choice)
       <button
         class="plain option"
@@ -34,10 +37,10 @@ pub view Choices(review: Review, index: Int, question: Question, reach: Int, on.
           <span class="muted">"Then there's one more thing to ask"</span>
         } else if key == mark.finding.list_key {
           // The rest of the list changes too.
-          whole = Review(review.product, desk.rules.after(key, choice))
-          <InSentence excerpt={whole.excerpt(index, reach)} mark={outcome}/>
+          whole = review.preview(column, desk.rules.after(key, choice))
+          <InSentence excerpt={excerpt_of(whole, index, reach)} mark={outcome}/>
         } else {
-          <InSentence excerpt={review.excerpt(index, reach)} mark={outcome}/>
+          <InSentence excerpt={excerpt_of(review.cells[column], index, reach)} mark={outcome}/>
         }
       </button>
     }

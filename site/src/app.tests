@@ -56,3 +56,22 @@ test "a description with even one held amount is waiting, and can be found by th
   expect read(tab, ".product-cell strong")
     == ["Wildflower honey", "Cold brew", "Step stool", "Olive oil"]
 }
+
+// This is just what the release before sheets wrote.
+test "a product and its answer that were saved before there were sheets still apply" {
+  tab = open_tab("/")
+  tab.store(
+    :local,
+    "catalog",
+    `{"products":[{"id":13,"listing":{"reference":"H1","category":"Grocery","description":"Honey. Size: 12 oz."},"is_sample":false}],"next_id":14}`,
+  )
+  tab.store(
+    :local,
+    "settings",
+    `{"answers":{"grocery / : size [12 oz] # in K+AXjqxNfA0Zt5OHSRTyoKmbuLzHwZvnx4u2Z6nQoio=":{"keeps":false,"is_measurement":false,"is_last_only":false,"is_fluid":false}}}`,
+  )
+  tab.reload()
+  expect read(tab, ".product-cell strong, .product-cell small, .listings .shown")
+    == ["H1", "Grocery", "340 g"]
+  expect read(tab, ".totals strong") == ["1", "0", "0", "0"]
+}

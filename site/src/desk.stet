@@ -2,6 +2,7 @@
 import storage
 import widgets/toasts
 import ./rules/catalog { Catalog, Product, Settings }
+import ./rules/columns { Columns }
 import ./rules/figures { Precision }
 import ./rules/marks { Mark }
 import ./rules/reviews { Review, tone_of }
@@ -11,13 +12,15 @@ import ./rules/styles { Style }
 import ./rules/trades { Trade }
 import ./rules/verdicts { Choice }
 
-// The page is drawn again after this many reviews, so that it stays alive during a long run.
+// The page is drawn again after this many cells have been rewritten, so that it stays alive during
+// a long run.
 const batch_size = 250
 
 live saved_catalog = storage.slot("catalog", Catalog.of_samples())
 live saved_settings = storage.slot("settings", Settings {})
 
 pub live products = @saved_catalog.value.products
+pub live sheets = @saved_catalog.value.sheets.map(sheet => Frozen.of(Columns(sheet)))
 pub live settings = @saved_settings.value
 pub live rules = @settings.rules()
 
@@ -27,21 +30,23 @@ pub var reviews = List<Frozen<Review>>()
 pub var progress: Int? = 0
 
 task keep_reviews_current {
-  restart on @products, @rules
+  restart on @products, @sheets, @rules
 
-  (wanted, current_rules) = (copy @products, copy @rules)
+  (wanted, current_sheets, current_rules) = (copy @products, copy @sheets, copy @rules)
   earlier = Map.of(@reviews, review => (review.product.id, review))
   var fresh = List<Frozen<Review>>(), redone = 0
   for product in wanted {
-    if earlier.get(product.id) is some(review) and review.is_current(product, current_rules) {
+    columns = current_sheets[product.sheet]
+    if earlier.get(product.id) is some(review)
+        and review.is_current(product, columns, current_rules) {
       fresh.push(review)
       continue
     }
 
-    fresh.push(Frozen.of(Review(product, current_rules)))
-    redone += 1
-    if redone % batch_size == 0 {
-      @progress = fresh.size
+    fresh.push(Frozen.of(Review(product, columns, current_rules)))
+    redone += columns.ticked().size
+    if redone >= batch_size {
+      (@progress, redone) = (fresh.size, 0)
       await sleep(1ms)
     }
   }
@@ -65,7 +70,7 @@ pub fn add_samples() {
   @saved_catalog.change(it => if it.products.is_empty() { it.add_samples() })
 }
 
-pub fn revise(id: Int, listing: Listing) { @saved_catalog.change(it => it.revise(id, listing)) }
+pub fn revise(product: Product) { @saved_catalog.change(it => it.revise(product)) }
 
 pub action remove(ids: List<Int>) {
   overlap if running
@@ -130,14 +135,15 @@ pub action choose_all(keys: List<Text>, choice: Choice) {
   }
 }
 
-// A mark, by its product and its position in that description.
-pub data Spot { id: Int, index: Int }
+// A mark, by its product, its column and its position in that cell.
+pub data Spot { id: Int, column: Int, index: Int }
 
 pub var picked: Spot? = none
 
 // Until a mark is picked, the panel shows the first limit, or else the first mark of any kind.
 pub live inspected = if @picked is some(spot)
-    and review_of(spot.id)?.marks.get(spot.index) is not none {
+    and review_of(spot.id) is some(review)
+    and review.mark(spot.column, spot.index) is not none {
   spot
 } else {
   first_spot(mark => tone_of(mark) == :limit) else first_spot(_ => true)
@@ -145,8 +151,10 @@ pub live inspected = if @picked is some(spot)
 
 fn first_spot(is_wanted: fn(Mark) -> Bool) -> Spot? {
   for review in @reviews {
-    if review.marks.find_where(is_wanted) is some(index) {
-      return Spot { id: review.product.id, index }
+    for column, cell in review.cells {
+      if cell.marks.find_where(is_wanted) is some(index) {
+        return Spot { id: review.product.id, column, index }
+      }
     }
   }
 

@@ -1,19 +1,19 @@
 // The dialog in which one description is reworded, moved to another category or removed.
 import widgets/dialog
-import ./adding { ListingPreview }
+import ./adding { ProductPreview }
 import ./desk
 import ./rules/catalog { Product }
-import ./rules/sheets { Listing, most_characters }
+import ./rules/sheets { most_characters }
 
 pub view EditDialog(product: Product, on.close) {
-  var category = product.listing.category
-  var description = product.listing.description
-  live draft = Listing { ..product.listing, category: @category.trim(), description: @description }
-  live is_valid = not @description.is_blank() and not @draft.is_too_long()
+  var category = product.cells[1]
+  var description = product.cells[2]
+  live draft = Product { ..product, cells: [product.cells[0], @category.trim(), @description] }
+  live is_valid = not @description.is_blank() and @description.char_count() <= most_characters
 
   fn save() {
     if not @is_valid { return }
-    desk.revise(product.id, @draft)
+    desk.revise(@draft)
     on.close()
   }
 
@@ -24,7 +24,7 @@ pub view EditDialog(product: Product, on.close) {
       <label>"Category" <input value={edit @category}/></label>
       <label>"The seller's text" <textarea autofocus value={edit @description}></textarea></label>
       if @is_valid {
-        <ListingPreview listing={@draft}/>
+        <ProductPreview product={@draft} columns={desk.sheets[product.sheet]}/>
       } else {
         <p class="alert warning">
           "A description needs from 1 to {most_characters.with_commas()} characters."

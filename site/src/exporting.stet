@@ -8,7 +8,7 @@ import ./rules/sheets { Finished, write_csv, write_for_clipboard, write_for_uplo
 
 // Reviews that are catching up with another tab's change mustn't be exported.
 pub view ExportDialog(on.close, on.review) {
-  live finished = finish(desk.reviews, desk.products, desk.rules)
+  live finished = finish(desk.reviews, desk.products, desk.sheets, desk.rules)
 
   if @finished is some(finished) {
     <Export finished={finished} on.close={on.close()} on.review={on.review()}/>

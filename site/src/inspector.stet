@@ -6,7 +6,7 @@ import ./prose { InSentence }
 import ./ruler { Ruler }
 import ./rules/figures { Precision }
 import ./rules/marks { Format }
-import ./rules/reviews { Review, tone_of }
+import ./rules/reviews { Review, excerpt_of, tone_of }
 import ./rules/rewriting { Rules }
 import ./rules/styles { Style }
 import ./wording { reason_for, title_of }
@@ -17,7 +17,7 @@ const most_rulers = 3
 pub view Inspector() {
   spot = desk.inspected else return
   review = desk.review_of(spot.id) else return
-  mark = review.marks.get(spot.index) else return
+  mark = review.mark(spot.column, spot.index) else return
   answer = desk.rules.answer_to(mark.finding)
 
   // Until something is picked, a narrow screen has no room for the panel.
@@ -29,7 +29,7 @@ pub view Inspector() {
     tabindex="-1"
     // The panel mustn't move on to another limit while this one is being corrected.
     on.pointerdown={desk.pick(spot)}
-    on.keydown={if event.key == "Escape" { close(spot) } else { desk.pick(spot) }}
+    on.keydown={if event.key == "Escape" { close(review, spot) } else { desk.pick(spot) }}
   >
     <header>
       <div>
@@ -39,7 +39,7 @@ pub view Inspector() {
           if mark.verdict is :convert(_) { " → " <span class="result">{mark.shown.trim()}</span> }
         </h2>
       </div>
-      <button class="ghost icon close" aria-label="Close" on.click={close(spot)}>
+      <button class="ghost icon close" aria-label="Close" on.click={close(review, spot)}>
         <Icon name={icons.x}/>
       </button>
     </header>
@@ -48,20 +48,28 @@ pub view Inspector() {
       <Ruler figure={figure} style={desk.settings.style}/>
     }
     if mark.verdict is :held(question) {
-      <Choices review={review} index={spot.index} question={question} reach={14}/>
+      <Choices
+        review={review}
+        column={spot.column}
+        index={spot.index}
+        question={question}
+        reach={14}
+      />
     }
     <Corrections mark={mark}/>
-    if mark.verdict is :convert(_) { <Previews review={review} index={spot.index}/> }
+    if mark.verdict is :convert(_) {
+      <Previews review={review} column={spot.column} index={spot.index}/>
+    }
   </aside>
 }
 
 // The focus goes back to the mark, so that someone on the keyboard keeps their place.
-fn close(spot: desk.Spot) {
-  Window.focus("mark-{spot.id}-{spot.index}")
+fn close(review: Review, spot: desk.Spot) {
+  Window.focus("mark-{spot.id}-{review.position_of(spot.column, spot.index)}")
   desk.pick(none)
 }
 
-view Previews(review: Review, index: Int) {
+view Previews(review: Review, column: Int, index: Int) {
   format = desk.rules.format
 
   <section class="options precisions">
@@ -73,7 +81,12 @@ view Previews(review: Review, index: Int) {
         on.click={desk.set_precision(precision)}
       >
         <span class="label">{precision.label}</span>
-        <Preview review={review} index={index} format={Format { ..format, precision }}/>
+        <Preview
+          review={review}
+          column={column}
+          index={index}
+          format={Format { ..format, precision }}
+        />
       </button>
     }
   </section>
@@ -86,16 +99,16 @@ view Previews(review: Review, index: Int) {
         on.click={desk.set_style(style)}
       >
         <span class="label">{style.places.cut(',').0}</span>
-        <Preview review={review} index={index} format={Format { ..format, style }}/>
+        <Preview review={review} column={column} index={index} format={Format { ..format, style }}/>
       </button>
     }
   </section>
 }
 
-view Preview(review: Review, index: Int, format: Format) {
-  live preview = Review(review.product, Rules { ..desk.rules, format })
+view Preview(review: Review, column: Int, index: Int, format: Format) {
+  live preview = review.preview(column, Rules { ..desk.rules, format })
 
   if @preview.marks.get(index) is some(mark) {
-    <InSentence excerpt={@preview.excerpt(index, 14)} mark={mark}/>
+    <InSentence excerpt={excerpt_of(@preview, index, 14)} mark={mark}/>
   }
 }

@@ -3,10 +3,11 @@ import fields
 import icons { Icon }
 import extra/data_table
 import ./desk
-import ./prose { PickableProse }
+import ./prose { Cells }
 import ./rules/reviews { Review }
 
-// `original` and `description` are here to be searched. The cell draws them both from the review.
+// `original` and `description` have all the ticked cells, to be searched. The cell draws them both
+// from the review.
 data Row {
   id: Int,
   reference: Text,
@@ -19,20 +20,23 @@ data Row {
 Row is fields.Fields
 
 fn row_for(review: Review, position: Int) -> Row {
-  listing = review.product.listing
+  (product, ticked) = (review.product, review.columns.ticked())
+  names = [product.reference(review.columns), product.title(review.columns)]
   Row {
-    id: review.product.id,
-    reference: if listing.reference.is_empty() { "No. {position + 1}" } else { listing.reference },
-    category: listing.category,
-    original: listing.description,
-    description: review.text,
+    id: product.id,
+    reference: names.first_where(name => not name.is_empty()) else "No. {position + 1}",
+    category: review.category(),
+    original: ticked.map(column => product.cells[column][..]).join("\n"),
+    description: ticked.map(column => review.cells[column].text[..]).join("\n"),
     status: status_of(review),
   }
 }
 
 fn status_of(review: Review) -> Str {
   if review.count(:held) > 0 { return "Waiting" }
-  if review.text == review.product.listing.description { "Unchanged" } else { "Ready" }
+  is_unchanged =
+    review.cells.size.all_below(at => review.cells[at].text == review.product.cells[at])
+  if is_unchanged { "Unchanged" } else { "Ready" }
 }
 
 pub view Listings() {
@@ -68,7 +72,7 @@ pub view Listings() {
         "reference" => <div>
           <strong>{row.reference}</strong><small class="muted">{row.category}</small>
         </div>
-        "description" => <PickableProse review={review}/>
+        "description" => <div><Cells review={review} is_pickable={true}/></div>
         else => <Status row={row} on.open={desk.open_editor(review.product)}/>
       }
     }

@@ -1,26 +1,41 @@
-// Draws a description as a proofreader would, with each original above the words that replace it.
+// Draws a cell as a proofreader would, with each original above the words that replace it.
 import ./desk { Spot }
 import ./rules/marks { Mark }
 import ./rules/reviews { Excerpt, Review, tone_of }
 
-pub view Prose(review: Review) {
+// A product's ticked cells under their headings, apart from those that are blank.
+pub view Cells(review: Review, is_pickable: Bool = false) {
+  for column in review.columns.ticked() {
+    if review.product.cells[column].is_blank() { continue }
+    <div class="cell">
+      if not review.columns.is_plain() { <small class="heading">{review.heading(column)}</small> }
+      if is_pickable {
+        <PickableProse review={review} column={column}/>
+      } else {
+        <Prose review={review} column={column}/>
+      }
+    </div>
+  }
+}
+
+view Prose(review: Review, column: Int) {
   <p class="prose">
-    for index, mark in review.marks key index {
-      {gap_before(review, index)}
+    for index, mark in review.cells[column].marks key index {
+      {gap_before(review, column, index)}
       <span class="mark tone-{tone_of(mark).name}"><MarkWords mark={mark}/></span>
     }
-    {gap_before(review, review.marks.size)}
+    {gap_before(review, column, review.cells[column].marks.size)}
   </p>
 }
 
 // The same, but each mark is a button that selects it.
-pub view PickableProse(review: Review) {
+view PickableProse(review: Review, column: Int) {
   <p class="prose">
-    for index, mark in review.marks key index {
-      spot = Spot { id: review.product.id, index }
-      {gap_before(review, index)}
+    for index, mark in review.cells[column].marks key index {
+      spot = Spot { id: review.product.id, column, index }
+      {gap_before(review, column, index)}
       <button
-        id="mark-{spot.id}-{spot.index}"
+        id="mark-{spot.id}-{review.position_of(column, index)}"
         class="plain mark tone-{tone_of(mark).name}"
         aria-current={desk.inspected == spot}
         aria-controls="inspector"
@@ -34,7 +49,7 @@ pub view PickableProse(review: Review) {
         <MarkWords mark={mark}/>
       </button>
     }
-    {gap_before(review, review.marks.size)}
+    {gap_before(review, column, review.cells[column].marks.size)}
   </p>
 }
 
@@ -50,8 +65,9 @@ view MarkWords(mark: Mark) {
 }
 
 // A space that a mark has gained is drawn outside its highlight.
-fn gap_before(review: Review, index: Int) -> Text {
-  opening = if index > 0 and review.marks[index - 1].shown.ends_with(" ") { " " } else { "" }
-  closing = if review.marks.get(index)?.shown.starts_with(" ") == true { " " } else { "" }
-  "{opening}{review.words_before(index)}{closing}"
+fn gap_before(review: Review, column: Int, index: Int) -> Text {
+  marks = review.cells[column].marks[..]
+  opening = if index > 0 and marks[index - 1].shown.ends_with(" ") { " " } else { "" }
+  closing = if marks.get(index)?.shown.starts_with(" ") == true { " " } else { "" }
+  "{opening}{review.words_before(column, index)}{closing}"
 }

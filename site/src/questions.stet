@@ -4,7 +4,7 @@ import ./answers { Choices }
 import ./desk
 import ./prose { InSentence }
 import ./rules/queue { Batch, Case, list_batches, list_cases }
-import ./rules/reviews { tone_of }
+import ./rules/reviews { excerpt_of, tone_of }
 import ./wording { reason_for, title_of }
 
 const cases_at_a_time = 20
@@ -59,19 +59,20 @@ view BatchRow(batch: Batch) {
 
 view Card(case: Case, on.answer) {
   review = desk.review_of(case.id) else return
-  mark = review.marks.get(case.index) else return
+  mark = review.mark(case.column, case.index) else return
   answer = desk.rules.answer_to(mark.finding)
-  listing = review.product.listing
   details = [
-    listing.reference,
-    listing.category,
+    review.product.reference(review.columns),
+    review.category(),
     if case.copies > 1 { "asked {case.copies} times" } else { "" },
   ]
 
   <article class="case tone-{tone_of(mark).name}" tabindex="-1">
     <div>
       <h2>{title_of(mark, answer)}</h2>
-      <p class="sentence"><InSentence excerpt={review.excerpt(case.index, 70)} mark={mark}/></p>
+      <p class="sentence">
+        <InSentence excerpt={excerpt_of(review.cells[case.column], case.index, 70)} mark={mark}/>
+      </p>
       <p class="muted">{reason_for(mark, answer)}</p>
       <small class="muted">{details.filter(detail => not detail.is_empty()).join(" · ")}</small>
       <button class="small link reword" on.click={desk.open_editor(review.product)}>
@@ -81,6 +82,7 @@ view Card(case: Case, on.answer) {
     if mark.verdict is :held(question) {
       <Choices
         review={review}
+        column={case.column}
         index={case.index}
         question={question}
         reach={32}

@@ -1,22 +1,64 @@
-// What's saved: the descriptions as they were pasted, and the editor's choices.
+// What's saved: the sheets as they were pasted, and the editor's choices.
 import json { Json }
 import ./codes { Phrase }
+import ./columns { Columns, Sheet, plain_sheet }
 import ./figures { Precision }
 import ./findings { Protections }
 import ./marks { Format }
 import ./rewriting { Rules }
+import ./rows { Row }
 import ./samples { samples }
 import ./sheets { Listing }
 import ./styles { Style }
 import ./trades { Trade }
 import ./verdicts { Answer }
 
-pub data Product { key id: Int, listing: Listing, is_sample: Bool = false }
+// One row of the sheet that's in the position `sheet`, with a cell for each of its headings.
+pub data Product {
+  key id: Int,
+  sheet: Int = 0,
+  cells: List<Text>,
+  // This stands in if the row has no category, and is no part of an export.
+  usual_category: Text = "",
+  is_sample: Bool = false,
+}
 
-// An id is never used twice, and products are in the order of their ids.
-pub data Catalog { products: List<Product> = [], next_id: Int = 1 }
+pub Product is Json {
+  version = 2
+  fn upgrade(take old: ProductV1) -> Product {
+    Product { id: old.id, cells: old.listing.cells(), is_sample: old.is_sample }
+  }
+}
 
-pub Catalog is Json
+// Browsers hold products from before there were sheets.
+data ProductV1 { key id: Int, listing: Listing, is_sample: Bool = false }
+
+pub ProductV1 is Json
+
+pub fn Product.category(self, columns: Columns) -> Str {
+  own = @cell_in(columns.layout.category)
+  if own.is_empty() { @usual_category.trim() } else { own }
+}
+
+pub fn Product.reference(self, columns: Columns) -> Str { @cell_in(columns.layout.reference) }
+
+pub fn Product.title(self, columns: Columns) -> Str { @cell_in(columns.title) }
+
+fn Product.cell_in(self, column: Int?) -> Str { @cells[column else return ""].trim() }
+
+pub fn Product.row(self, columns: Columns) -> Row {
+  Row { cells: @cells, category: @category(columns) }
+}
+
+// An id is never used twice, and products are in the order of their ids. A sheet keeps its position
+// when its products are removed, so that they can be put back.
+pub data Catalog {
+  sheets: List<Sheet> = [plain_sheet],
+  products: List<Product> = [],
+  next_id: Int = 1,
+}
+
+pub Catalog is Json { is_saved = true }
 
 pub fn Catalog.of_samples() -> Catalog {
   var catalog = Catalog {}
@@ -25,24 +67,27 @@ pub fn Catalog.of_samples() -> Catalog {
 }
 
 pub fn Catalog.add_samples(edit self) {
-  for listing in samples { @push(listing, true) }
+  for listing in samples {
+    @push(Product { id: 0, cells: listing.cells(), is_sample: true })
+  }
 }
 
 // The samples make way for the editor's own descriptions.
 pub fn Catalog.add(edit self, listings: [Listing]) {
   @products.retain(product => not product.is_sample)
-  for listing in listings { @push(listing, false) }
+  for listing in listings { @push(Product { id: 0, cells: listing.cells() }) }
 }
 
-fn Catalog.push(edit self, listing: Listing, is_sample: Bool) {
-  @products.push(Product { id: @next_id, listing, is_sample })
+fn Catalog.push(edit self, take product: Product) {
+  product.id = @next_id
+  @products.push(product)
   @next_id += 1
 }
 
 // A sample that's been reworded is the editor's own, and no longer makes way.
-pub fn Catalog.revise(edit self, id: Int, listing: Listing) {
-  at = @products.find_where(product => product.id == id) else return
-  if @products[at].listing != listing { @products[at] = Product { id, listing } }
+pub fn Catalog.revise(edit self, revised: Product) {
+  at = @products.find_where(product => product.id == revised.id) else return
+  if @products[at] != revised { @products[at] = Product { ..revised, is_sample: false } }
 }
 
 // Returns the products that were removed.

@@ -110,6 +110,9 @@ pub fn Columns.ticked(self) -> List<Int> {
   List.filled_by(@places.size, at => at).filter(at => @is_ticked(at))
 }
 
+// Whether it's the sheet that descriptions with no header go under.
+pub fn Columns.is_plain(self) -> Bool { @sheet.headings == plain_sheet.headings }
+
 fn place_under(heading: Str, is_description: Bool) -> Place {
   label = Label.of(heading)
   if not is_description and not is_prose(heading) {

@@ -4,18 +4,21 @@ import ./reviews { Review }
 
 // One question, by the first mark that asks it. `copies` counts every mark or list that its answer
 // settles.
-pub data Case { key key: Text, id: Int, index: Int, copies: Int }
+pub data Case { key key: Text, id: Int, column: Int, index: Int, copies: Int }
 
 // The open questions in the catalog's order, along with those that are `answered` but still on
 // show.
 pub fn list_cases(reviews: [Frozen<Review>], answered: Set<Text>) -> List<Case> {
   var cases = Map<Text, Case>()
   for review in reviews {
-    var lists = Set<Text>()
-    for index, mark in review.marks {
-      key = case_key(mark, answered) else continue
-      if key != mark.finding.key and not lists.add(key) { continue }
-      cases.get_or_insert(key, Case { key, id: review.product.id, index, copies: 0 }).copies += 1
+    for column, cell in review.cells {
+      var lists = Set<Text>()
+      for index, mark in cell.marks {
+        key = case_key(mark, answered) else continue
+        if key != mark.finding.key and not lists.add(key) { continue }
+        first = Case { key, id: review.product.id, column, index, copies: 0 }
+        cases.get_or_insert(key, first).copies += 1
+      }
     }
   }
 
@@ -38,11 +41,13 @@ pub data Batch { key category: Text, keys: List<Text> }
 pub fn list_batches(reviews: [Frozen<Review>]) -> List<Batch> {
   var batches = Map<Text, Batch>()
   for review in reviews {
-    category = review.product.listing.category
-    for mark in review.marks {
-      if mark.verdict != :held(:ounces) { continue }
-      key = mark.finding.key_for(:fluid)
-      batches.get_or_insert(category, Batch { category, keys: [] }).keys.push(key)
+    category = review.category()
+    for cell in review.cells {
+      for mark in cell.marks {
+        if mark.verdict != :held(:ounces) { continue }
+        key = mark.finding.key_for(:fluid)
+        batches.get_or_insert(category, Batch { category, keys: [] }).keys.push(key)
+      }
     }
   }
 

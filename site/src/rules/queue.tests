@@ -1,11 +1,17 @@
 import ./catalog { Product }
+import ./columns { Columns, plain_sheet }
 import ./rewriting { Rules }
-import ./sheets { Listing }
 
 fn reviews_of(listings: [(Str, Str)]) -> List<Frozen<Review>> {
   List.filled_by(listings.size, at => {
     (category, description) = listings[at]
-    Frozen.of(Review(Product { id: at + 1, listing: Listing { category, description } }, Rules {}))
+    Frozen.of(
+      Review(
+        Product { id: at + 1, cells: ["", category, description] },
+        Frozen.of(Columns(plain_sheet)),
+        Rules {},
+      )
+    )
   })
 }
 

@@ -1,16 +1,19 @@
-// A product beside its rewritten description, and the totals over a catalog of them.
+// A product beside its rewritten cells, and the totals over a catalog of them.
 import ./catalog { Product }
-import ./findings { Place, Protections }
+import ./columns { Columns }
+import ./findings { Protections }
 import ./marks { Format, Mark }
-import ./rewriting { Rules, only_its_own_answers_matter, rewrite }
+import ./rewriting { Rewritten, Rules }
+import ./rows { rewrite_cell, rewrite_row }
 import ./trades { Trade }
 import ./verdicts { Answer }
 
 // A review remembers what it was made from, so that an answer redoes only the reviews it touches.
 pub type Review {
   pub readonly product: Product,
-  pub readonly text: Text,
-  pub readonly marks: List<Mark>,
+  pub readonly columns: Frozen<Columns>,
+  // There's one for each column. One that isn't ticked has no marks.
+  pub readonly cells: List<Rewritten>,
   format: Format,
   protections: Protections,
   answers: List<(Text, Answer)>,
@@ -18,55 +21,63 @@ pub type Review {
 }
   // It's the rewriting of its product by those rules, and has every answer that was looked up.
   claim @format == @made_with.format and @protections == @made_with.protections
-  claim rewrite(@product.listing.description, @product.listing.category, @made_with) returns _
-  claim if rewrite(
-    @product.listing.description, @product.listing.category, @made_with,
-  ) returns made {
-    made.text == @text
-      and made.marks == @marks
+  claim rewrite_row(@product.row(@columns), @columns, @made_with) returns _
+  claim if rewrite_row(@product.row(@columns), @columns, @made_with) returns made {
+    made.cells == @cells
       and every key in made.keys { @answers.has((key, @made_with.answer_for(key))) }
   }
 
-pub fn Review.new(product: Product, rules: Rules) -> Review {
-  claim result.is_current(product, rules)
+pub fn Review.new(product: Product, columns: Frozen<Columns>, rules: Rules) -> Review {
+  claim result.is_current(product, columns, rules)
 
-  rewritten = rewrite(product.listing.description, product.listing.category, rules)
+  rewritten = rewrite_row(product.row(columns), columns, rules)
   Review {
     product,
-    text: rewritten.text,
-    marks: rewritten.marks,
+    columns,
+    answers: rewritten.keys.map(key => (key, rules.answer_for(key))),
+    cells: rewritten.cells,
     format: rules.format,
     protections: rules.protections,
-    answers: rewritten.keys.map(key => (key, rules.answer_for(key))),
     made_with: proof_only(rules),
   }
 }
 
-pub fn Review.is_current(self, product: Product, rules: Rules) -> Bool {
+pub fn Review.is_current(self, product: Product, columns: Frozen<Columns>, rules: Rules) -> Bool {
   // A review that passes for current has just what rewriting the product afresh would give.
-  claim if result
-      and rewrite(product.listing.description, product.listing.category, rules) returns fresh {
-    @product == product and @text == fresh.text and @marks == fresh.marks
+  claim if result and rewrite_row(product.row(columns), columns, rules) returns fresh {
+    @product == product and @columns == columns and @cells == fresh.cells
   }
 
-  proof only_its_own_answers_matter(
-    product.listing.description,
-    product.listing.category,
-    @made_with,
-    rules,
-    Place {},
-  )
   @format == rules.format
     and @protections == rules.protections
     and @product == product
+    and @columns == columns
     and @answers.all(((key, answer)) => rules.answer_for(key) == answer)
 }
 
-// The seller's words that lead up to a mark. Past the last mark, they're the rest of the text.
-pub fn Review.words_before(self, index: Int) -> Str {
-  description = @product.listing.description
-  start = if index == 0 { 0 } else { @marks[index - 1].finding.span.end }
-  description[start..@marks.get(index)?.finding.span.start else description.size]
+// How one of its cells would come out under other rules.
+pub fn Review.preview(self, column: Int, rules: Rules) -> Rewritten {
+  rewrite_cell(@product.row(@columns), column, @columns, rules)
+}
+
+pub fn Review.mark(self, column: Int, index: Int) -> read Mark? {
+  (try @cells.get(column)).marks.get(index)
+}
+
+// How many of the row's marks come before this one.
+pub fn Review.position_of(self, column: Int, index: Int) -> Int {
+  @cells[..column].sum(cell => cell.marks.size) + index
+}
+
+pub fn Review.category(self) -> Str { @product.category(@columns) }
+
+pub fn Review.heading(self, column: Int) -> Str { @columns.sheet.headings[column] }
+
+// The seller's words that lead up to a mark. Past the last mark, they're the rest of the cell.
+pub fn Review.words_before(self, column: Int, index: Int) -> Str {
+  (original, marks) = (@product.cells[column][..], @cells[column].marks[..])
+  start = if index == 0 { 0 } else { marks[index - 1].finding.span.end }
+  original[start..marks.get(index)?.finding.span.start else original.size]
 }
 
 // How a mark is colored and counted.
@@ -80,14 +91,20 @@ pub fn tone_of(mark: Mark) -> Tone {
   }
 }
 
-pub fn Review.count(self, tone: Tone) -> Int { @marks.count(mark => tone_of(mark) == tone) }
+pub fn Review.count(self, tone: Tone) -> Int { @count_marks(mark => tone_of(mark) == tone) }
+
+fn Review.count_marks(self, is_wanted: fn(Mark) -> Bool) -> Int {
+  @cells.sum(cell => cell.marks.count(is_wanted))
+}
 
 // The sizes of a list that may be trade sizes are asked about together.
 pub fn Review.count_questions(self) -> Int {
-  lists = @marks
-    .filter(mark => mark.verdict == :held(:trade_size))
-    .filter_map(mark => copy mark.finding.list_key)
-  @count(:held) - lists.size + Set.of(lists).size
+  @count(:held) - @cells.sum(cell => {
+    lists = cell.marks
+      .filter(mark => mark.verdict == :held(:trade_size))
+      .filter_map(mark => copy mark.finding.list_key)
+    lists.size - Set.of(lists).size
+  })
 }
 
 pub fn total(reviews: [Frozen<Review>], tone: Tone) -> Int {
@@ -96,7 +113,7 @@ pub fn total(reviews: [Frozen<Review>], tone: Tone) -> Int {
 
 pub fn count_trade_sizes(reviews: [Frozen<Review>], trade: Trade) -> Int {
   reviews.sum(
-    review => review.marks.count(
+    review => review.count_marks(
       mark => mark.verdict == :locked(:trade_size) and mark.finding.sighting?.trade == trade
     )
   )
@@ -105,11 +122,11 @@ pub fn count_trade_sizes(reviews: [Frozen<Review>], trade: Trade) -> Int {
 // A few of the rewritten words on each side of a mark.
 pub data Excerpt { before: Text, after: Text }
 
-pub fn Review.excerpt(self, index: Int, reach: Int) -> Excerpt {
-  start = @marks[..index].sum(mark => mark.shown.size - mark.written.size)
-    + @marks[index].finding.span.start
-  before = @text[..start].replace("\n", " ")
-  after = @text[start + @marks[index].shown.size..].replace("\n", " ")
+pub fn excerpt_of(cell: Rewritten, index: Int, reach: Int) -> Excerpt {
+  start = cell.marks[..index].sum(mark => mark.shown.size - mark.written.size)
+    + cell.marks[index].finding.span.start
+  before = cell.text[..start].replace("\n", " ")
+  after = cell.text[start + cell.marks[index].shown.size..].replace("\n", " ")
 
   // A word that's cut in two is dropped.
   near_before = before.last_bytes(reach)

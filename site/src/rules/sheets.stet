@@ -9,6 +9,8 @@ pub data Listing { reference: Text = "", category: Text = "", description: Text 
 
 pub Listing is Json
 
+pub fn Listing.cells(self) -> List<Text> { [@reference, @category, @description] }
+
 // The work on one sentence grows faster than its length, so a whole catalog that's pasted as one
 // description by mistake would stall the page.
 pub const most_characters = 20_000
@@ -157,18 +159,11 @@ fn read_plain(text: Str, split: Split) -> Sheet {
 }
 
 // A listing as it's exported, with how many of its amounts are still waiting for an answer.
-pub data Finished { listing: Listing, open_questions: Int }
+pub data Finished { cells: List<Text>, open_questions: Int }
 
 fn rows_of(finished: [Finished]) -> List<List<Text>> {
   var rows = [header].list()
-  for it in finished {
-    rows.push([
-      it.listing.reference,
-      it.listing.category,
-      it.listing.description,
-      "{it.open_questions}",
-    ])
-  }
+  for it in finished { rows.push(it.cells + ["{it.open_questions}"]) }
 
   rows
 }

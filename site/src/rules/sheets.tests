@@ -39,7 +39,7 @@ test "what's exported reads back as it was" (descriptions: List<Text>) {
   listings = (descriptions + ["- 12\" wide,\n\t\"deep\"", "=A1", "'Tis 5'"])
     .filter(description => not description.is_blank())
     .map(description => Listing { reference: "007", category: "A, B", description })
-  finished = listings.map(listing => Finished { listing, open_questions: 1 })
+  finished = listings.map(listing => Finished { cells: listing.cells(), open_questions: 1 })
   expected = Sheet { listings }
   expect read_sheet(write_csv(finished), :lines, "") == expected
   expect read_sheet(write_for_upload(finished), :lines, "") == expected
@@ -123,7 +123,7 @@ test "the file for upload has each cell as it is, and both files read back as th
     description: "{marked(text)}.",
   })
 
-  finished = listings.map(listing => Finished { listing, open_questions: 0 })
+  finished = listings.map(listing => Finished { cells: listing.cells(), open_questions: 0 })
   (upload, download) = (write_for_upload(finished), write_csv(finished))
   expect csv.rows(upload, ',')[1..]
     == listings.map(it => [it.reference, it.category, it.description, "0"].list())
@@ -135,6 +135,7 @@ test "the file for upload has each cell as it is, and both files read back as th
 
 test "the seller's own apostrophe before a dash is told from an added one" {
   (own, bullet) = (Listing { description: "'- Oak" }, Listing { description: "- Oak" })
-  expect read(write_for_upload([Finished { listing: own, open_questions: 0 }])) == ["//'- Oak"]
-  expect read(write_csv([Finished { listing: bullet, open_questions: 0 }])) == ["//- Oak"]
+  expect read(write_for_upload([Finished { cells: own.cells(), open_questions: 0 }]))
+    == ["//'- Oak"]
+  expect read(write_csv([Finished { cells: bullet.cells(), open_questions: 0 }])) == ["//- Oak"]
 }
