@@ -5,10 +5,10 @@ import widgets/dialog
 import ./desk
 import ./prose { Cells }
 import ./rules/catalog { Product }
-import ./rules/columns { Columns }
+import ./rules/columns { Columns, most_characters, plain_sheet }
 import ./rules/departments { department_of }
 import ./rules/reviews { Review }
-import ./rules/sheets { Problem, Sheet, Split, most_characters, read_sheet }
+import ./rules/sheets { Paste, Problem, Split, read_sheet }
 
 const previewed = 3
 
@@ -18,21 +18,34 @@ var category = ""
 var split = Split.lines
 var notice = ""
 
-type Outcome = read(Sheet) | refused(Problem)
+type Outcome = read(Paste) | refused(Problem)
 
 live outcome = try_reading(@pasted, @split, @category)
 
 fn try_reading(text: Str, by: Split, usual_category: Str) -> Outcome {
-  sheet = read_sheet(text, by, usual_category) catch problem { return :refused(problem) }
-  :read(sheet)
+  paste = read_sheet(text, by, usual_category) catch problem { return :refused(problem) }
+  :read(paste)
 }
 
 fn explain(problem: Problem) -> Text {
   match problem {
     :broken_csv(line) => "The CSV can't be read at line {line}. A quote may be missing."
     :extra_cells(position) => "Row {position} under the header has too many cells. Put quotes round a cell that has a comma."
-    :too_long(position) => "Description {position} has over {most_characters.with_commas()} characters. Is it really several?"
   }
+}
+
+fn explain_too_long(paste: Paste, columns: Columns) -> Text? {
+  limit = "over {most_characters.with_commas()} characters"
+  for at, cells in paste.rows {
+    column = columns.find_too_long(cells) else continue
+    if columns.is_plain() {
+      return "Description {at + 1} has {limit}. Is it really several?"
+    }
+
+    return "Row {at + 1} has {limit} under “{columns.sheet.headings[column]}”."
+  }
+
+  none
 }
 
 action open_file(file: File) {
@@ -46,12 +59,16 @@ action open_file(file: File) {
 }
 
 pub view AddDialog(on.close, on.add) {
-  live count = if @outcome is :read(sheet) { sheet.listings.size } else { 0 }
+  live columns = Frozen.of(
+    Columns(desk.sheet_for(if @outcome is :read(paste) { paste.sheet } else { plain_sheet }))
+  )
+  live too_long = if @outcome is :read(paste) { explain_too_long(paste, @columns) } else { none }
+  live count = if @outcome is :read(paste) and @too_long is none { paste.rows.size } else { 0 }
 
   fn add() {
-    :read(sheet) = @outcome else return
-    if sheet.listings.is_empty() { return }
-    desk.add(sheet.listings)
+    :read(paste) = @outcome else return
+    if @count == 0 { return }
+    desk.add(Paste { ..paste, sheet: @columns.sheet })
     (@pasted, @notice) = ("", "")
     on.add()
   }
@@ -75,14 +92,18 @@ pub view AddDialog(on.close, on.add) {
           ></textarea>
         </label>
         <small class="muted">
-          "Paste a category and a description from each row of a spreadsheet, or lines such as “Category | Description”. "
-          "A CSV needs a header with a Description column, and may have Category and SKU."
+          "Paste a whole sheet or a CSV, with a header that has a Description column, and every column is kept. "
+          "With no header, paste a category and a description from each row, or lines such as “Category | Description”."
         </small>
       </uploads.DropZone>
       <PasteOptions/>
       if not @notice.is_empty() { <p class="alert danger" role="alert">{@notice}</p> }
       match @outcome {
-        :read(sheet) => <SheetPreview sheet={sheet}/>
+        :read(paste) => if @too_long is some(words) {
+          <p class="alert danger" role="alert">{words}</p>
+        } else {
+          <SheetPreview paste={paste} columns={@columns}/>
+        }
         :refused(problem) => <p class="alert danger" role="alert">{explain(problem)}</p>
       }
       <footer>
@@ -115,18 +136,15 @@ view PasteOptions() {
   </div>
 }
 
-view SheetPreview(sheet: Sheet) {
-  if sheet.listings.is_empty() { return }
-  if sheet.unused_columns > 0 {
-    <p class="alert warning">
-      "The export will leave out {sheet.unused_columns.with_noun("other column")}."
-    </p>
+view SheetPreview(paste: Paste, columns: Frozen<Columns>) {
+  for at, cells in paste.rows[..min(previewed, paste.rows.size)] key at {
+    <ProductPreview
+      product={Product { id: 0, cells, usual_category: paste.usual_category }}
+      columns={columns}
+    />
   }
-  for at, listing in sheet.listings[..min(previewed, sheet.listings.size)] key at {
-    <ProductPreview product={Product { id: 0, cells: listing.cells() }} columns={desk.sheets[0]}/>
-  }
-  if sheet.listings.size > previewed {
-    <small class="muted">"And {(sheet.listings.size - previewed).with_commas()} more."</small>
+  if paste.rows.size > previewed {
+    <small class="muted">"And {(paste.rows.size - previewed).with_commas()} more."</small>
   }
 }
 

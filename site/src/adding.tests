@@ -56,8 +56,7 @@ test "a dropped CSV is read, and one that's broken or isn't text says so" {
   tab.add_file("sheet.xlsx", "application/zip", [0x50, 0xff, 0xfe])
 
   tab.drop_files(css(".paste-zone"), ["good.csv"])
-  expect read(tab, "dialog .alert, .preview .shown")
-    == ["The export will leave out 1 other column.", "3.05 m"]
+  expect read(tab, "dialog .alert, .preview .shown") == ["3.05 m"]
   tab.drop_files(css(".paste-zone"), ["broken.csv"])
   expect read(tab, "dialog .alert") == ["The CSV can't be read at line 2. A quote may be missing."]
   expect tab.is_disabled("Add 0 descriptions")

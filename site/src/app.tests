@@ -1,5 +1,5 @@
 import test_tabs { css, open_tab }
-import ./helpers { read }
+import ./helpers { cells_of, download, read }
 
 with test_tabs
 
@@ -74,4 +74,6 @@ test "a product and its answer that were saved before there were sheets still ap
   expect read(tab, ".product-cell strong, .product-cell small, .listings .shown")
     == ["H1", "Grocery", "340 g"]
   expect read(tab, ".totals strong") == ["1", "0", "0", "0"]
+  expect cells_of(download(tab))
+    == cells_of("Reference,Category,Description\nH1,Grocery,Honey. Size: 340 g.")
 }

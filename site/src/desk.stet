@@ -2,12 +2,12 @@
 import storage
 import widgets/toasts
 import ./rules/catalog { Catalog, Product, Settings }
-import ./rules/columns { Columns }
+import ./rules/columns { Columns, Sheet }
 import ./rules/figures { Precision }
 import ./rules/marks { Mark }
 import ./rules/reviews { Review, tone_of }
 import ./rules/rewriting { file_choice }
-import ./rules/sheets { Listing }
+import ./rules/sheets { Paste }
 import ./rules/styles { Style }
 import ./rules/trades { Trade }
 import ./rules/verdicts { Choice }
@@ -61,9 +61,23 @@ pub fn review_of(id: Int) -> Frozen<Review>? {
   if review.product.id == id { review } else { none }
 }
 
-pub fn add(listings: [Listing]) {
-  @saved_catalog.change(it => it.add(listings))
-  toasts.show("Added {listings.size.with_noun("description")}.", kind: :success)
+// The positions of the sheets that have products, in the order in which those were added.
+pub live filled_sheets = list_filled(@products)
+
+fn list_filled(all: [Product]) -> List<Int> {
+  var seen = Set<Int>(), sheets_in_use = List<Int>()
+  for product in all {
+    if seen.add(product.sheet) { sheets_in_use.push(product.sheet) }
+  }
+
+  sheets_in_use
+}
+
+pub fn sheet_for(pasted: Sheet) -> Sheet { @saved_catalog.value.sheet_for(pasted) }
+
+pub fn add(paste: Paste) {
+  @saved_catalog.change(it => it.add(paste))
+  toasts.show("Added {paste.rows.size.with_noun("description")}.", kind: :success)
 }
 
 pub fn add_samples() {

@@ -3,7 +3,7 @@ import widgets/dialog
 import ./adding { ProductPreview }
 import ./desk
 import ./rules/catalog { Product }
-import ./rules/sheets { most_characters }
+import ./rules/columns { most_characters }
 
 pub view EditDialog(product: Product, on.close) {
   var category = product.cells[1]

@@ -3,26 +3,55 @@ import browser
 import icons { Icon }
 import widgets/dialog
 import ./desk
+import ./rules/catalog { Product }
 import ./rules/exports { count_second_changes, finish }
 import ./rules/sheets { Finished, write_csv, write_for_clipboard, write_for_upload }
 
 // Reviews that are catching up with another tab's change mustn't be exported.
 pub view ExportDialog(on.close, on.review) {
-  live finished = finish(desk.reviews, desk.products, desk.sheets, desk.rules)
+  var chosen = -1
+  live sheet = if desk.filled_sheets.has(@chosen) {
+    @chosen
+  } else {
+    desk.filled_sheets.first() else 0
+  }
+
+  live products = desk.products.filter(product => product.sheet == @sheet)
+  live finished = finish(
+    desk.reviews.filter(review => review.product.sheet == @sheet),
+    @products,
+    desk.sheets[@sheet],
+    desk.rules,
+  )
 
   if @finished is some(finished) {
-    <Export finished={finished} on.close={on.close()} on.review={on.review()}/>
+    <Export
+      sheet={@sheet}
+      products={@products}
+      finished={finished}
+      on.choose={@chosen = value}
+      on.close={on.close()}
+      on.review={on.review()}
+    />
   }
 }
 
-view Export(finished: List<Finished>, on.close, on.review) {
+view Export(
+  sheet: Int,
+  products: List<Product>,
+  finished: List<Finished>,
+  on.choose: Int,
+  on.close,
+  on.review,
+) {
   var notice = ""
+  live columns = desk.sheets[sheet]
   live waiting = finished.count(it => it.open_questions > 0)
 
   action copy_rows() {
     skip if running
 
-    is_copied = await Clipboard.write(write_for_clipboard(finished))
+    is_copied = await Clipboard.write(write_for_clipboard(@columns.sheet, finished))
     @notice = if is_copied {
       "Copied. Paste it into a spreadsheet."
     } else {
@@ -31,7 +60,7 @@ view Export(finished: List<Finished>, on.close, on.review) {
   }
 
   fn run_again() {
-    changes = count_second_changes(finished, desk.rules) catch _ {
+    changes = count_second_changes(finished, products, @columns, desk.rules) catch _ {
       @notice = "A description has grown too long to be pasted back in."
       return
     }
@@ -43,8 +72,27 @@ view Export(finished: List<Finished>, on.close, on.review) {
   <dialog.Dialog class="export" aria-label="Export" on.close={on.close()}>
     <div class="stack">
       <h2>"Export {finished.size.with_noun("description")}"</h2>
+      if desk.filled_sheets.size > 1 {
+        <fieldset class="sheets">
+          <legend>"Which sheet"</legend>
+          for other in desk.filled_sheets {
+            <label>
+              <input
+                type="radio"
+                name="sheet"
+                checked={other == sheet}
+                on.change={
+                  @notice = ""
+                  on.choose(other)
+                }
+              />
+              <span>{desk.sheets[other].sheet.headings.join(", ")}</span>
+            </label>
+          }
+        </fieldset>
+      }
       <p class="muted">
-        "Each row has its reference, its category, the rewritten text and how many questions are still open."
+        "You get the whole sheet, with its ticked cells rewritten. The CSV and the copied rows also say how many of each row's questions are still open."
       </p>
       if @waiting > 0 {
         <p class="alert warning">
@@ -57,7 +105,9 @@ view Export(finished: List<Finished>, on.close, on.review) {
       <div class="row">
         <button
           class="primary"
-          on.click={Files.download(File([write_csv(finished)], "metric-descriptions.csv"))}
+          on.click={Files.download(
+            File([write_csv(@columns.sheet, finished)], "metric-descriptions.csv")
+          )}
         >
           <Icon name={icons.download}/>"Download CSV"
         </button>
@@ -68,7 +118,7 @@ view Export(finished: List<Finished>, on.close, on.review) {
         <button
           aria-describedby="upload-note"
           on.click={Files.download(
-            File([write_for_upload(finished)], "metric-descriptions-for-upload.csv")
+            File([write_for_upload(@columns.sheet, finished)], "metric-descriptions-for-upload.csv")
           )}
         >
           <Icon name={icons.download}/>"Download for upload"

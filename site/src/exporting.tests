@@ -1,5 +1,5 @@
 import test_tabs { BrowserTab, css, open_tab, wait }
-import ./helpers { open_section, paste_rows, read }
+import ./helpers { cells_of, download, open_section, paste_rows, paste_sheet, read, shop_sheet }
 
 with test_tabs
 
@@ -41,7 +41,8 @@ test "the file for upload has no apostrophe before a bullet, and says what it's 
   [upload, download] = tab.downloads() else panic("two files were downloaded")
   expect upload.name == "metric-descriptions-for-upload.csv"
   expect download.text().contains("\"'- Oak top\n'- 91\u{a0}cm wide\"")
-  expect upload.text() == download.text().replace("'", "")
+  expect upload.text().lines()
+    == ["Category,Description", "Furniture,\"- Oak top", "- 91\u{a0}cm wide\""]
   tab.click("Done")
 
   tab.click("Paste yours")
@@ -129,4 +130,75 @@ test "nothing can be exported while a large catalog catches up" {
   expect tab.count(css(".progress")) == 1 and not tab.is_visible("Copy rows")
   wait(1s)
   expect copied_row(tab, 300) == "Holds 99 kg"
+}
+
+const shop_upload = """
+  SKU,Category,Title,Bullet 1,Description,Tags,Price
+  007,Furniture,"Oak bench, 122 cm",Holds 99.7 kg,Seat is 46 cm high.,48 in," 199.00"
+  008,Garden,"Hose, 15.2 m",,,,29.00
+  009,Garden,,,,,5.00
+  """
+
+test "a sheet comes back whole, with its titles and bullets converted" {
+  tab = open_tab("/")
+  paste_sheet(tab, shop_sheet, 3)
+  expect read(tab, ".product-cell strong") == ["007", "008", "009"]
+  expect cells_of(download(tab)) == cells_of(shop_upload)
+}
+
+test "the CSV has the open questions last, and they're no part of the sheet when it's pasted back" {
+  tab = open_tab("/")
+  paste_sheet(tab, shop_sheet, 3)
+  (upload, counted) = (download(tab), download(tab, button: "Download CSV"))
+  expect cells_of(counted).map(row => row[..7].list()) == cells_of(shop_upload)
+  expect cells_of(counted).map(row => row[7..].join("|")) == ["Open questions", "0", "0", "0"]
+
+  tab.click("Remove all")
+  paste_sheet(tab, counted, 3)
+  expect download(tab) == upload and download(tab, button: "Download CSV") == counted
+}
+
+test "each header makes one sheet, with its own separator, and the export offers them all" {
+  tab = open_tab("/")
+  header = "item_sku;item_name;product_description"
+  paste_sheet(tab, "{header}\nL1;6 ft ladder;Holds 220 lb", 1)
+  paste_rows(tab, ["Toys | A 10 ft rope"])
+  expect cells_of(download(tab), separator: ';')
+    == cells_of("{header}\nL1;1.83 m ladder;Holds 99.7 kg", separator: ';')
+
+  paste_sheet(tab, "{header}\nL2;Stool;".replace(";", each(";", "\t")), 1)
+  tab.click("Export")
+  expect read(tab, ".sheets label")
+    == ["item_sku, item_name, product_description", "Reference, Category, Description"]
+  tab.click("Download for upload")
+  tab.click("Reference, Category, Description")
+  expect read(tab, "dialog h2") == ["Export 1 description"]
+  tab.click("Download for upload")
+  [_, first, second] = tab.downloads() else panic("three files were downloaded")
+  expect cells_of(first.text(), separator: ';')
+    == cells_of("{header}\nL1;1.83 m ladder;Holds 99.7 kg\nL2;Stool;", separator: ';')
+  expect cells_of(second.text()) == cells_of("Reference,Category,Description\n,Toys,A 3.05 m rope")
+}
+
+test "the seller's own apostrophe stays, and one that guards a spreadsheet comes off again" {
+  tab = open_tab("/")
+  paste_sheet(tab, "SKU,Description,Note\nA1,- 36 in wide,'- ours", 1)
+  (upload, counted) = (download(tab), download(tab, button: "Download CSV"))
+  expect cells_of(upload) == cells_of("SKU,Description,Note\nA1,- 91 cm wide,'- ours")
+  expect cells_of(counted)[1][1] == "'- 91 cm wide"
+
+  tab.click("Remove all")
+  paste_sheet(tab, each(upload, counted), 1)
+  expect download(tab) == upload
+}
+
+test "the category for rows that have none is used to read them, and isn't exported" {
+  tab = open_tab("/")
+  tab.click("Paste yours")
+  tab.type("Category, if a row has none", "Bikes")
+  tab.press("escape")
+  text = "Category,Description\n,It has 26\" wheels\n Food ,It has 26\" wheels"
+  paste_sheet(tab, text, 2)
+  expect read(tab, ".listings .status") == ["Unchanged", "Waiting"]
+  expect cells_of(download(tab)).map(row => copy row[0]) == ["Category", "", " Food "]
 }

@@ -1,3 +1,4 @@
+import csv
 import test_tabs { BrowserTab, css }
 
 // Every kind of space comes back as a plain one.
@@ -17,3 +18,31 @@ pub fn paste_rows(tab: BrowserTab, rows: [Text]) {
   tab.paste(css("dialog textarea"), rows.join("\n"))
   tab.click("Add {rows.size.with_noun("description")}")
 }
+
+// Adds a sheet that has this many rows, after pressing the checkboxes of these columns.
+pub fn paste_sheet(tab: BrowserTab, text: Str, rows: Int, toggled: [Text] = []) {
+  tab.click("Paste yours")
+  tab.paste(css("dialog textarea"), text)
+  for heading in toggled { tab.click("Convert {heading}") }
+  tab.click("Add {rows.with_noun("description")}")
+}
+
+// The file that a button of the export gives.
+pub fn download(tab: BrowserTab, button: Str = "Download for upload") -> Text {
+  tab.click("Export")
+  tab.click(button)
+  tab.click("Done")
+  (tab.downloads().last() else panic("a file was downloaded")).text()
+}
+
+// The cells of a CSV, where the space before a unit is a plain one.
+pub fn cells_of(text: Str, separator: csv.Separator = ',') -> List<List<Text>> {
+  csv.rows(text.replace("\u{a0}", " "), separator) catch _ { panic("that's no CSV") }
+}
+
+pub const shop_sheet = """
+  SKU,Category,Title,Bullet 1,Description,Tags,Price
+  007,Furniture,"Oak bench, 48 in",Holds 220 lb,Seat is 18 in high.,48 in," 199.00"
+  008,Garden,"Hose, 50 ft",,,,29.00
+  009,Garden,,,,,5.00
+  """

@@ -8,7 +8,7 @@ import ./marks { Format }
 import ./rewriting { Rules }
 import ./rows { Row }
 import ./samples { samples }
-import ./sheets { Listing }
+import ./sheets { Listing, Paste }
 import ./styles { Style }
 import ./trades { Trade }
 import ./verdicts { Answer }
@@ -72,10 +72,26 @@ pub fn Catalog.add_samples(edit self) {
   }
 }
 
-// The samples make way for the editor's own descriptions.
-pub fn Catalog.add(edit self, listings: [Listing]) {
+// The sheet that a paste would go into, as it stands. Pastes with the same header make one sheet,
+// which keeps its separator and its ticks for as long as it has products.
+pub fn Catalog.sheet_for(self, pasted: Sheet) -> Sheet {
+  at = @position_of(pasted) else return pasted
+  if @products.any(it => it.sheet == at and not it.is_sample) { @sheets[at] } else { pasted }
+}
+
+fn Catalog.position_of(self, sheet: Sheet) -> Int? {
+  @sheets.find_where(it => it.headings == sheet.headings)
+}
+
+// The samples make way for the editor's own rows. The sheet takes the paste's ticks.
+pub fn Catalog.add(edit self, paste: Paste) {
   @products.retain(product => not product.is_sample)
-  for listing in listings { @push(Product { id: 0, cells: listing.cells() }) }
+  joined = Sheet { ..@sheet_for(paste.sheet), ticked: paste.sheet.ticked }
+  sheet = @position_of(joined) else @sheets.size
+  if sheet == @sheets.size { @sheets.push(joined) } else { @sheets[sheet] = joined }
+  for cells in paste.rows {
+    @push(Product { id: 0, sheet, cells, usual_category: paste.usual_category })
+  }
 }
 
 fn Catalog.push(edit self, take product: Product) {

@@ -63,6 +63,10 @@ fn is_prose(heading: Str) -> Bool {
   is_title(heading) or ["description", "bullet", "feature"].any(it => name_of(heading).contains(it))
 }
 
+// The work on one sentence grows faster than its length, so a whole catalog that's pasted as one
+// cell by mistake would stall the page.
+pub const most_characters = 20_000
+
 // How each row of a sheet is read. It's worked out once, and shared by them all.
 pub data Columns {
   sheet: Sheet,
@@ -108,6 +112,11 @@ pub fn Columns.is_ticked(self, column: Int) -> Bool { @places.get(column) is som
 // The positions of the ticked columns, in order.
 pub fn Columns.ticked(self) -> List<Int> {
   List.filled_by(@places.size, at => at).filter(at => @is_ticked(at))
+}
+
+// The first ticked cell of a row that has too many characters.
+pub fn Columns.find_too_long(self, cells: [Text]) -> Int? {
+  @ticked().first_where(at => cells[at].char_count() > most_characters)
 }
 
 // Whether it's the sheet that descriptions with no header go under.

@@ -81,3 +81,10 @@ test "an answer reaches every prose column, or else stays under its heading" {
   expect metric("28 in", category: "Electronics", rules: rules)
     == if group == 0 { "28 in" } else { "71 cm" }
 }
+
+test "a ticked cell that's too long is found, and one that isn't ticked has no limit" {
+  (longest, columns) = ("é".repeat(20_000), Columns(Sheet.of(["Title", "Description", "Notes"])))
+  expect columns.find_too_long([longest, longest, "{longest}s"]) is none
+  expect columns.find_too_long(["", "{longest}s", ""]) == 1
+  expect columns.find_too_long(["{longest}s", "", ""]) == 0
+}

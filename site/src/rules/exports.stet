@@ -1,38 +1,33 @@
 // What leaves the page, and a check of it that the editor can run.
 import ./catalog { Product }
-import ./columns { Columns, plain_sheet }
+import ./columns { Columns }
 import ./reviews { Review }
-import ./rewriting { Rules, rewrite }
+import ./rewriting { Rules }
 import ./rows { rewrite_row, texts_of }
 import ./sheets { Finished, read_sheet, write_csv, write_for_upload }
 
-// The rows to export, or none if the reviews haven't caught up with the products, the ticks and the
-// rules.
+// The rows to export from one sheet's products, or none if their reviews haven't caught up with
+// them, the ticks and the rules.
 pub fn finish(
   reviews: [Frozen<Review>],
   products: [Product],
-  sheets: [Frozen<Columns>],
+  columns: Frozen<Columns>,
   rules: Rules,
 ) -> List<Finished>? {
   claim if result is some(rows) {
     rows.size == products.size and every at, product in products {
-      sheets.get(product.sheet) is some(columns)
-        and if rewrite_row(product.row(columns), columns, rules) returns fresh {
-          rows[at].cells == texts_of(fresh.cells)
-        }
+      if rewrite_row(product.row(columns), columns, rules) returns fresh {
+        rows[at].cells == texts_of(fresh.cells)
+      }
     }
   }
 
   claim (result is not none)
-    == (reviews.size == products.size and every at, review in reviews {
-      sheets.get(products[at].sheet) is some(columns)
-        and review.is_current(products[at], columns, rules)
-    })
+    == (reviews.size == products.size
+      and every at, review in reviews { review.is_current(products[at], columns, rules) })
 
   if reviews.size != products.size { return none }
-  are_current = reviews.size.all_below(
-    at => reviews[at].is_current(products[at], sheets[products[at].sheet], rules)
-  )
+  are_current = reviews.size.all_below(at => reviews[at].is_current(products[at], columns, rules))
   if not are_current { return none }
   reviews.map(review => Finished {
     cells: texts_of(review.cells),
@@ -40,39 +35,28 @@ pub fn finish(
   })
 }
 
-// Writes both files, reads them as if they had been pasted, and counts the descriptions that don't
-// come back out as they went in.
-pub fn count_second_changes(finished: [Finished], rules: Rules) -> Int {
-  again = read_sheet(write_csv(finished), :lines, "").listings
-  uploaded = read_sheet(write_for_upload(finished), :lines, "").listings
+// A row that has grown too long to be pasted back in.
+pub data TooLong {}
+
+// Writes both files of these products, reads them as if they had been pasted, and counts the rows
+// that don't come back out as they went in.
+pub fn count_second_changes(
+  finished: [Finished],
+  products: [Product],
+  columns: Columns,
+  rules: Rules,
+) -> Int {
+  again = read_sheet(write_csv(columns.sheet, finished), :lines, "")
+  uploaded = read_sheet(write_for_upload(columns.sheet, finished), :lines, "")
+  if again.sheet != uploaded.sheet or again.sheet.headings != columns.sheet.headings {
+    return finished.size
+  }
+
+  if again.rows.any(cells => columns.find_too_long(cells) is not none) { fail TooLong {} }
   List.filled_by(finished.size, at => at).count(at => {
-    listing = again.get(at) else return true
-    if uploaded.get(at) != listing { return true }
-    rewrite(listing.description, listing.category, rules).text != finished[at].cells[2]
+    cells = again.rows.get(at) else return true
+    if uploaded.rows.get(at) != cells { return true }
+    row = Product { ..products[at], cells }.row(columns)
+    texts_of(rewrite_row(row, columns, rules).cells) != finished[at].cells
   })
-}
-
-test "a second run counts what it would change" {
-  finished = ["A 3 m rope", "A 10 ft rope", "A 12 oz jar"].map(description => Finished {
-    cells: ["", "", description],
-    open_questions: 0,
-  })
-
-  expect count_second_changes(finished, Rules {}) == 1
-}
-
-test "only reviews that are all current are exported" {
-  products = [1, 2].map(id => Product { id, cells: ["", "", "{id}2 oz jar"] })
-  sheets = [Frozen.of(Columns(plain_sheet))]
-  reviews = products.map(product => Frozen.of(Review(product, sheets[0], Rules {})))
-  expect finish(reviews, products, sheets, Rules {})?.map(row => row.open_questions) == [1, 1]
-
-  expect finish(reviews, products[..1], sheets, Rules {}) is none
-  expect finish(reviews, products.reversed(), sheets, Rules {}) is none
-  expect finish(
-    reviews,
-    products,
-    sheets,
-    Rules {}.after(reviews[1].cells[2].marks[0].finding.key_for(:fluid), :fluid),
-  ) is none
 }

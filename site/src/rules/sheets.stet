@@ -1,79 +1,87 @@
-// Reads the descriptions that an editor pastes, and writes them out again for a spreadsheet.
+// Reads what an editor pastes, and writes it out again for a spreadsheet or for upload.
 import csv
 import json { Json }
 import extra/data_table/clipboard_text
-import ./columns { Layout, named_layout }
+import ./columns { Layout, Separator, Sheet, named_layout, plain_sheet }
+import ./grids { first_cells, is_quoted, quote, read_tabbed }
 
-// The reference is the marketplace's own, such as a SKU. It's passed through untouched.
+// A description that came with no header. The reference is the marketplace's own, such as a SKU.
 pub data Listing { reference: Text = "", category: Text = "", description: Text }
 
 pub Listing is Json
 
 pub fn Listing.cells(self) -> List<Text> { [@reference, @category, @description] }
 
-// The work on one sentence grows faster than its length, so a whole catalog that's pasted as one
-// description by mistake would stall the page.
-pub const most_characters = 20_000
-
-pub fn Listing.is_too_long(self) -> Bool { @description.char_count() > most_characters }
-
 // Where plain text is cut into descriptions.
 pub type Split = lines | paragraphs
 
-// `unused_columns` counts the columns that were pasted but won't be in the export.
-pub data Sheet { listings: List<Listing> = [], unused_columns: Int = 0 }
-
-// `position` counts descriptions from 1.
-pub type Problem = broken_csv(line: Int) | too_long(position: Int) | extra_cells(position: Int)
-
-const separators: List<csv.Separator> = [',', ';']
-const header: List<Text> = ["Reference", "Category", "Description", "Open questions"]
-
-// The quotes mean nothing to a CSV reader. They tell this page that every ' below is the seller's.
-const exact_header = `Reference,Category,"Description",Open questions`
-
-// A listing that has no category of its own gets `usual_category`.
-pub fn read_sheet(pasted: Str, split: Split, usual_category: Str) -> Sheet {
-  text = pasted.trim_prefix("\u{feff}")
-  var sheet = if table_in(text) is some(rows) { read_table(rows) } else { read_plain(text, split) }
-  sheet.listings.retain(listing => not listing.description.is_blank())
-  if sheet.listings.find_where(listing => listing.is_too_long()) is some(at) {
-    fail Problem.too_long(at + 1)
-  }
-
-  for edit listing in sheet.listings {
-    if listing.category.is_empty() { listing.category = usual_category.trim() }
-  }
-
-  sheet
+// Each row has a cell for each of the sheet's headings. `usual_category` is for the rows that have
+// none, where it can't be put in their cells.
+pub data Paste {
+  sheet: Sheet = plain_sheet,
+  rows: List<List<Text>> = [],
+  usual_category: Text = "",
 }
 
-// Commas are too common in prose to make a table, unless the first line names the columns.
-fn table_in(text: Str) -> List<List<Text>>? {
-  body = text.trim_start_chars(ascii_set("\r\n"))
-  first_line = body.cut('\n').0
+// `position` counts the rows under the header from 1.
+pub type Problem = broken_csv(line: Int) | extra_cells(position: Int)
 
-  // A cell in quotes may run over several lines before the first tab.
-  if first_line.has('\t') or body.starts_with("\"") and clipboard_text.read(body)[0].size > 1 {
-    return clipboard_text.read(text)
+// This column is the page's own. Where a paste has it, the page wrote the guarding apostrophes too.
+const questions_heading = "Open questions"
+
+// Files for upload once had that column. These quotes said that every ' below is the seller's.
+const exact_header = `Reference,Category,"Description",Open questions`
+
+pub fn read_sheet(pasted: Str, split: Split, usual_category: Str) -> Paste {
+  text = pasted.trim_prefix("\u{feff}")
+  (all_rows, separator) =
+    table_in(text) else return headerless(read_plain(text, split), usual_category)
+  var rows = filled_rows(all_rows)
+  first = rows.first() else return Paste {}
+  is_guarded = first.has(questions_heading) and text.trim_start().cut('\n').0.trim() != exact_header
+  if is_guarded {
+    rows = rows.map(row => row.map(cell => csv.unescape_formula(cell)))
   }
 
-  for separator in separators {
-    cells = first_line.split(separator).list()
-    names = cells.map(name => Text(name.trim().trim_chars(ascii_set("\""))))
-    layout = named_layout(names) else continue
-    if names.size < 2 or is_prose(cells, layout) { continue }
+  paste = read_table(rows, separator) else return headerless(guess_listings(rows), usual_category)
+  Paste { ..paste, usual_category: usual_category.trim() }
+}
+
+fn headerless(listings: [Listing], usual_category: Str) -> Paste {
+  rows = listings.filter(it => not it.description.is_blank()).map(it => {
+    category = if it.category.is_empty() { usual_category.trim() } else { it.category[..] }
+    Listing { ..it, category }.cells()
+  })
+
+  Paste { rows }
+}
+
+// Commas are too common in prose to make a table, unless the first row names the columns. Cells
+// that tabs parted are written out with commas.
+fn table_in(text: Str) -> (List<List<Text>>, Separator)? {
+  body = text.trim_start_chars(ascii_set("\r\n"))
+  has_tabs = first_cells(body, '\t').size > 1
+  for separator in Separator.all {
+    if has_tabs or not is_header(first_cells(body, separator.sign)) { continue }
 
     // An inch mark is a bare quote to a CSV reader.
-    repaired = csv.repair(text, separator, csv.Leniency { quotes: :allow_bare })
-    rows = csv.rows(repaired, separator) catch error { fail Problem.broken_csv(error.line) }
+    repaired = csv.repair(text, separator.sign, csv.Leniency { quotes: :allow_bare })
+    rows = csv.rows(repaired, separator.sign) catch error { fail Problem.broken_csv(error.line) }
 
     if find_cut_row(filled_rows(rows)) is some(at) { fail Problem.extra_cells(at) }
-    if first_line.trim() == exact_header { return rows }
-    return rows.map(row => row.map(cell => csv.unescape_formula(cell)))
+    return (rows, separator)
   }
 
-  none
+  // A cell in quotes may run over several lines before the first tab.
+  is_tabbed = body.cut('\n').0.has('\t') or body.starts_with("\"") and has_tabs
+  if is_tabbed { (read_tabbed(text), Separator.comma) } else { none }
+}
+
+// A line that says just "Description" may be the top of one, unless it's in quotes.
+fn is_header(cells: [Str]) -> Bool {
+  names = cells.map(name => csv.unescape_formula(name.trim().trim_chars(ascii_set("\""))))
+  layout = named_layout(without_questions(names, names)) else return false
+  if cells is [only] { is_quoted(only) } else { not is_prose(cells, layout) }
 }
 
 // "Add a name, text, or logo" begins with a capital and goes on without, as a header doesn't.
@@ -86,24 +94,46 @@ fn is_prose(cells: [Str], layout: Layout) -> Bool {
 // A row that's wider than the header may have had its description cut at a comma.
 fn find_cut_row(rows: [List<Text>]) -> Int? {
   names = try rows.first()
-  layout = try named_layout(names)
-  rows.find_where(row => row.size > names.size and has_text(row[layout.description + 1..]))
+  description = named_layout(names)?.description else 0
+  rows.find_where(row => row.size > names.size and has_text(row[description + 1..]))
 }
 
 fn filled_rows(rows: [List<Text>]) -> List<List<Text>> { rows.filter(row => has_text(row)) }
 
 fn has_text(cells: [Text]) -> Bool { cells.any(cell => not cell.is_blank()) }
 
-fn read_table(all_rows: [List<Text>]) -> Sheet {
-  rows = filled_rows(all_rows)
-  first = rows.first() else return Sheet {}
-  named = named_layout(first)
-  layout = named else guess_layout(rows.filter(row => row.size > 1))
-  ours = if named is not none and first.has(header[3]) { 1 } else { 0 }
-  Sheet {
-    listings: rows[if named is none { 0 } else { 1 }..].map(row => listing_in(row, layout)),
-    unused_columns: (rows.map(row => row.size).max() else 0) - layout.count_columns() - ours,
+// This is none unless the first row is a header. A column that goes past it gets a blank heading.
+fn read_table(all_rows: [List<Text>], separator: Separator) -> Paste? {
+  var rows = all_rows.map(row => without_questions(row, all_rows[0]))
+  longest = rows.filter_map(row => row.find_last_where(cell => not cell.is_blank())).max()
+  width = max(rows[0].size, (longest else 0) + 1)
+  for edit row in rows {
+    row.truncate(width)
+    row.grow_by(width - row.size, "")
   }
+
+  headings = rows.remove(0)
+  if named_layout(headings) is none { return none }
+
+  // Nothing in a file of one column would say that it has semicolons.
+  Paste {
+    sheet: Sheet.of(headings, separator: if width == 1 { :comma } else { separator }),
+    rows: filled_rows(rows),
+  }
+}
+
+fn without_questions(row: [Text], header: [Text]) -> List<Text> {
+  var kept = List<Text>()
+  for at, cell in row {
+    if header.get(at) != questions_heading { kept.push(cell) }
+  }
+
+  kept
+}
+
+fn guess_listings(rows: [List<Text>]) -> List<Listing> {
+  layout = guess_layout(rows.filter(row => row.size > 1))
+  rows.map(row => listing_in(row, layout))
 }
 
 fn listing_in(row: [Text], layout: Layout) -> Listing {
@@ -132,7 +162,7 @@ fn guess_layout(rows: [List<Text>]) -> Layout {
   }
 }
 
-fn read_plain(text: Str, split: Split) -> Sheet {
+fn read_plain(text: Str, split: Split) -> List<Listing> {
   var parts = List<Text>(), is_open = false
   for line in text.lines() {
     if line.is_blank() {
@@ -147,50 +177,59 @@ fn read_plain(text: Str, split: Split) -> Sheet {
 
   // Sellers use bars too, so one only marks off a category if every description has it.
   has_categories = parts.all(part => part.cut('\n').0.has('|'))
-  listings = parts.map(part => match part.cut('|') {
+  parts.map(part => match part.cut('|') {
     (category, some(rest)) if has_categories => Listing {
       category: category.trim(),
       description: rest.trim_start(),
     }
     else => Listing { description: part }
   })
-
-  Sheet { listings }
 }
 
-// A listing as it's exported, with how many of its amounts are still waiting for an answer.
+// A row as it's exported, with how many of its amounts are still waiting for an answer.
 pub data Finished { cells: List<Text>, open_questions: Int }
 
-fn rows_of(finished: [Finished]) -> List<List<Text>> {
-  var rows = [header].list()
+fn counted_rows(sheet: Sheet, finished: [Finished]) -> List<List<Text>> {
+  var rows = [sheet.headings + [Text(questions_heading)]].list()
   for it in finished { rows.push(it.cells + ["{it.open_questions}"]) }
-
   rows
 }
 
-pub fn write_for_clipboard(finished: [Finished]) -> Text { clipboard_text.write(rows_of(finished)) }
-
-pub fn write_csv(finished: [Finished]) -> Text {
-  var writer = csv.Writer.for_people(',')
-  for row in rows_of(finished) { writer.write_row(row) }
-
-  // Without this mark, Excel would misread the ° and the ².
-  "\u{feff}{writer.take_text()}"
+pub fn write_for_clipboard(sheet: Sheet, finished: [Finished]) -> Text {
+  clipboard_text.write(counted_rows(sheet, finished))
 }
 
-// The same CSV, without the apostrophes that keep a spreadsheet from running a cell as a formula.
-pub fn write_for_upload(finished: [Finished]) -> Text {
-  rows = rows_of(finished)
-  var changes = List<csv.Change>()
-  for at, row in rows {
-    for column, cell in row { changes.push(:set(at + 1, column, cell)) }
+pub fn write_csv(sheet: Sheet, finished: [Finished]) -> Text {
+  rows = counted_rows(sheet, finished)
+  write_file(csv.Writer.for_people(sheet.separator.sign), sheet.separator, rows[0], rows[1..])
+}
+
+// Just the sheet, without the apostrophes that keep a spreadsheet from running a cell as a formula.
+pub fn write_for_upload(sheet: Sheet, finished: [Finished]) -> Text {
+  rows = finished.map(it => copy it.cells)
+  write_file(csv.Writer.for_programs(sheet.separator.sign), sheet.separator, sheet.headings, rows)
+}
+
+fn write_file(
+  take writer: csv.Writer,
+  separator: Separator,
+  headings: [Text],
+  rows: [List<Text>],
+) -> Text {
+  writer.write_row(headings)
+  var header = writer.take_text()
+
+  // In quotes, an odd header can't pass for prose, or for one with another separator.
+  if headings.size == 1
+      or headings.any(
+        it => it.starts_with(" ") or it.bytes.find_in(ascii_set(",;\t")) is not none
+      ) {
+    cells = csv.rows(header, separator.sign) catch _ { panic("the header has just been written") }
+    header = "{cells[0].map(cell => quote(cell)).join("{Char(separator.sign)}")}\r\n"
   }
 
-  text = csv.with_changes(write_csv(finished), csv.Writer.for_programs(','), changes) catch _ {
-    panic("the CSV has just those rows")
-  }
+  for row in rows { writer.write_row(row) }
 
-  // The seller's own ' before a dash would pass for an added one, if the file were pasted back.
-  has_lookalike = rows.any(row => row.any(cell => csv.unescape_formula(cell) != cell))
-  if has_lookalike { text.replace_first(header.join(","), exact_header) } else { text }
+  // Without this mark, Excel would misread the ° and the ².
+  "\u{feff}{header}{writer.take_text()}"
 }

@@ -1,6 +1,24 @@
+import ./columns { Columns }
+import ./helpers { one_of }
+
+// Each row's reference, category and description.
 fn read(text: Str, split: Split = :lines, category: Str = "") -> List<Text> {
-  read_sheet(text, split, category).listings
+  listings_in(read_sheet(text, split, category))
     .map(it => "{it.reference}/{it.category}/{it.description}")
+}
+
+fn listings_in(paste: Paste) -> List<Listing> {
+  paste.rows.map(row => listing_in(row, Columns(paste.sheet).layout))
+}
+
+// The header, and then the rows.
+fn table_of(text: Str) -> List<List<Text>> {
+  paste = read_sheet(text, :lines, "")
+  [paste.sheet.headings].list() + paste.rows
+}
+
+fn finished_from(rows: [List<Text>]) -> List<Finished> {
+  rows.map(cells => Finished { cells, open_questions: 1 })
 }
 
 test "plain text has a description on each line, or in each paragraph" {
@@ -25,31 +43,94 @@ test "cells from a spreadsheet need no header" {
     == ["/Signs/\"Route 66\" sign, 12\"", "/Toys/A ball"]
 }
 
-test "a header names the columns, and the ones that aren't used are counted" {
+test "a header names the columns, and every one is kept" {
   text = each(
     "Price,Product Description,Title,SKU,Category\n9,\"A saw, 7\"\"\",Saw,S-1,Tools",
     "Price;Description;Title;SKU;Category\r\n9;A saw, 7\";Saw;S-1;Tools\r\n",
     "Price\tDescription\tTitle\tSKU\tCategory\n9\tA saw, 7\"\tSaw\tS-1\tTools",
   )
   expect read(text) == ["S-1/Tools/A saw, 7\""]
-  expect read_sheet(text, :lines, "").unused_columns == 2
+  expect table_of(text) == [
+    [
+      "Price",
+      if text.has(';') or text.has('\t') { "Description" } else { "Product Description" },
+      "Title",
+      "SKU",
+      "Category",
+    ],
+    ["9", "A saw, 7\"", "Saw", "S-1", "Tools"],
+  ]
+  expect (read_sheet(text, :lines, "").sheet.separator == :semicolon) == text.has(';')
+}
+
+test "every row that isn't wholly blank is kept as it was pasted, even with no description" {
+  text = " SKU ,Category,Description,,Note\n 007 , Toys ,,, a \n , ,,,\n\n8\n,,,x,".replace(
+    ",",
+    each(",", ";", "\t"),
+  )
+  expect table_of(text) == [
+    [" SKU ", "Category", "Description", "", "Note"],
+    [" 007 ", " Toys ", "", "", " a "],
+    ["8", "", "", "", ""],
+    ["", "", "", "x", ""],
+  ]
+}
+
+test "the category for rows that have none isn't put in the cells of a sheet" {
+  paste = read_sheet("Category,Description\n,A ball", :lines, " Toys ")
+  expect paste.rows == [["", "A ball"]] and paste.usual_category == "Toys"
+}
+
+test "a header still needs a description column" {
+  expect read("SKU,Title\nA1,A ball") == ["//SKU,Title", "//A1,A ball"]
+  expect read("Description\nA ball, red") == ["//Description", "//A ball, red"]
+}
+
+test "a heading in quotes may have a comma, a tab or a line break" {
+  heading = each("Size, in inches", "Max\nload", "a\tb", "a,Description,b")
+  separator = each(",", ";")
+  expect table_of("SKU{separator}\"{heading}\"{separator}Description\nA1")
+    == [["SKU", heading, "Description"], ["A1", "", ""]]
+}
+
+test "a spreadsheet's column that goes past its header is kept" {
+  expect table_of("SKU\tDescription\nA1\tA ball\t\t9\t\nA2")
+    == [["SKU", "Description", "", ""], ["A1", "A ball", "", "9"], ["A2", "", "", ""]]
+}
+
+test "an inch mark in one of a spreadsheet's cells doesn't cut another's lines into rows" {
+  text = "Description\tScreen\r\n\"28\"\" wide\n9 ft\"\t55\"\r\n\"Route\" 66\t\"TV\"\r\n"
+  expect table_of(text)
+    == [["Description", "Screen"], ["28\" wide\n9 ft", "55\""], ["\"Route\" 66", "\"TV\""]]
+}
+
+test "apostrophes are taken off only if the paste has the open questions, which are left out" {
+  separator = each(",", ";", "\t")
+  expect table_of("Description,'=Note\n'- a,'=b".replace(",", separator))
+    == [["Description", "'=Note"], ["'- a", "'=b"]]
+  guarded = each(
+    "Description,'=Note,Open questions\n'- a,'=b,2\n,,0",
+    "Description,Open questions,'=Note\n'- a,2,'=b",
+  )
+  expect table_of(guarded.replace(",", separator)) == [["Description", "=Note"], ["- a", "=b"]]
+  expect read("Toys\t'- A ball") == ["/Toys/'- A ball"]
+}
+
+test "a file for upload that the last release wrote keeps the seller's apostrophes" {
+  expect read("\u{feff}Reference,Category,\"Description\",Open questions\r\n,,'- Oak,0\r\n")
+    == ["//'- Oak"]
 }
 
 test "what's exported reads back as it was" (descriptions: List<Text>) {
   listings = (descriptions + ["- 12\" wide,\n\t\"deep\"", "=A1", "'Tis 5'"])
     .filter(description => not description.is_blank())
     .map(description => Listing { reference: "007", category: "A, B", description })
-  finished = listings.map(listing => Finished { cells: listing.cells(), open_questions: 1 })
-  expected = Sheet { listings }
-  expect read_sheet(write_csv(finished), :lines, "") == expected
-  expect read_sheet(write_for_upload(finished), :lines, "") == expected
-  expect read_sheet(write_for_clipboard(finished), :lines, "") == expected
-}
-
-test "a description that's too long is refused" {
-  longest = "é".repeat(20_000)
-  expect read("A ball\n{longest}").size == 2
-  expect read("A ball\n{longest}s") fails Problem.too_long(2)
+  rows = listings.map(listing => listing.cells())
+  (finished, expected) =
+    (finished_from(rows), Paste { sheet: Sheet.of(plain_sheet.headings), rows })
+  expect read_sheet(write_csv(plain_sheet, finished), :lines, "") == expected
+  expect read_sheet(write_for_upload(plain_sheet, finished), :lines, "") == expected
+  expect read_sheet(write_for_clipboard(plain_sheet, finished), :lines, "") == expected
 }
 
 test "a description isn't taken for a header because it has a column's name in it" {
@@ -93,19 +174,14 @@ test "whatever words a description has, it's read whole or the paste is refused"
     "Description,Category,Notes\n{a},Toys,\n{b},Toys,",
     "Category;Description\nToys;{a}\nToys;{b}",
   )
-  sheet = read_sheet(text, :lines, "") catch problem {
-    if problem is :too_long(_) {
-      expect max(a.size, b.size) > 20_000
-      return
-    }
-
+  paste = read_sheet(text, :lines, "") catch _ {
     // Only a CSV can be broken by a comma.
     expect text.contains(",Description") or text.starts_with("Description,")
     expect a.has(',') or b.has(',')
     return
   }
 
-  expect sheet.listings.map(it => copy it.description) == [a, b]
+  expect listings_in(paste).map(it => copy it.description) == [a, b]
 }
 
 const marks: List<Text> = [
@@ -114,28 +190,51 @@ const marks: List<Text> = [
 
 fn marked(chosen: [u8]) -> Text { chosen.map(it => copy marks[Int(it) % marks.size]).join("") }
 
-test "the file for upload has each cell as it is, and both files read back as they were" (
-  cells: List<(List<u8>, List<u8>)>,
+const names: List<Text> = [
+  "SKU", "Category", "Title", "Description", "Text", " notes", "Size, in", "a;b", "",
+]
+
+// A heading is a name, some marks or both, and a row may be shorter than the header.
+test "the file for upload has each heading and cell as it is, and each export reads back as it was" (
+  others: List<(u8, List<u8>, Bool)>,
+  position: u8,
+  cells: List<List<List<u8>>>,
+  separator: Separator,
 ) {
-  listings = cells.map(((name, text)) => Listing {
-    reference: marked(name).trim(),
-    category: marked(name).trim(),
-    description: "{marked(text)}.",
-  })
+  var headings = others[..min(others.size, 6)].map(
+    ((name, signs, has_name)) => marked(signs[..min(signs.size, 3)])
+      + if has_name { one_of(names, name) } else { "" }
+  )
+  headings.insert(
+    Int(position) % (headings.size + 1),
+    each("Description", " product_desc", "\nDesc"),
+  )
+  sheet = Sheet.of(headings, separator: if headings.size == 1 { :comma } else { separator })
+  rows = filled_rows(cells.map(row => List.filled_by(headings.size, at => if at < row.size {
+    marked(row[at])
+  } else {
+    ""
+  })))
 
-  finished = listings.map(listing => Finished { cells: listing.cells(), open_questions: 0 })
-  (upload, download) = (write_for_upload(finished), write_csv(finished))
-  expect csv.rows(upload, ',')[1..]
-    == listings.map(it => [it.reference, it.category, it.description, "0"].list())
-  expect read_sheet(each(upload, download), :lines, "") == Sheet { listings }
+  finished = finished_from(rows)
+  (upload, download) = (write_for_upload(sheet, finished), write_csv(sheet, finished))
+  expect csv.rows(upload, sheet.separator.sign) == [headings].list() + rows
+  expect read_sheet(upload, :lines, "") == Paste { sheet, rows }
+  expect read_sheet(download, :lines, "") == Paste { sheet, rows }
+  expect read_sheet(write_for_clipboard(sheet, finished), :lines, "")
+    == Paste { sheet: Sheet.of(headings), rows }
 
-  // Only apostrophes are taken out, though the header may gain some quotes.
-  expect upload.cut('\n').1?.replace("'", "") == download.cut('\n').1?.replace("'", "")
+  // The download differs by its apostrophes and its last column.
+  counted = csv.rows(download, sheet.separator.sign)
+  expect counted.map(row => row[headings.size..].join("|")).join(" ")
+    == "Open questions{" 1".repeat(rows.size)}"
+  expect counted.map(row => row[..headings.size].map(cell => cell.replace("'", "")))
+    == ([headings].list() + rows).map(row => row.map(cell => cell.replace("'", "")))
 }
 
 test "the seller's own apostrophe before a dash is told from an added one" {
-  (own, bullet) = (Listing { description: "'- Oak" }, Listing { description: "- Oak" })
-  expect read(write_for_upload([Finished { cells: own.cells(), open_questions: 0 }]))
-    == ["//'- Oak"]
-  expect read(write_csv([Finished { cells: bullet.cells(), open_questions: 0 }])) == ["//- Oak"]
+  description = each("'- Oak", "- Oak")
+  finished = finished_from([Listing { description }.cells()])
+  expect read(write_for_upload(plain_sheet, finished)) == ["//{description}"]
+  expect read(write_csv(plain_sheet, finished)) == ["//{description}"]
 }
