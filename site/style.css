@@ -192,6 +192,11 @@ dialog.roomy textarea { min-height: 7rem; max-height: 12rem }
 .paste-options { align-items: end }
 .paste-options label { flex: 1 1 12rem }
 .preview { padding: 0.5rem 0.9rem; border-radius: 0.5rem; background: var(--paper) }
+.ticks { display: flex; flex-flow: row wrap; gap: 0.4rem 1.25rem; max-width: none }
+.ticks label { min-width: 0; overflow-wrap: anywhere }
+.sheet-ticks { padding-top: 0.5rem }
+.sheet-ticks :is(h2, p) { margin: 0 }
+.sheets label { overflow-wrap: anywhere }
 footer .remove { margin-inline-end: auto }
 dialog.export { width: min(34rem, 100vw - 2rem); max-width: none }
 dialog.export .upload small { flex: 1 1 14rem }

@@ -5,10 +5,11 @@ import widgets/dialog
 import ./desk
 import ./prose { Cells }
 import ./rules/catalog { Product }
-import ./rules/columns { Columns, most_characters, plain_sheet }
+import ./rules/columns { Columns, Sheet, most_characters, plain_sheet }
 import ./rules/departments { department_of }
 import ./rules/reviews { Review }
 import ./rules/sheets { Paste, Problem, Split, read_sheet }
+import ./ticks { Ticks }
 
 const previewed = 3
 
@@ -17,6 +18,9 @@ var pasted = ""
 var category = ""
 var split = Split.lines
 var notice = ""
+
+// The pasted sheet, once the editor has changed its ticks.
+var ticked: Sheet? = none
 
 type Outcome = read(Paste) | refused(Problem)
 
@@ -42,10 +46,14 @@ fn explain_too_long(paste: Paste, columns: Columns) -> Text? {
       return "Description {at + 1} has {limit}. Is it really several?"
     }
 
-    return "Row {at + 1} has {limit} under “{columns.sheet.headings[column]}”."
+    return "Row {at + 1} has {limit} under “{columns.heading(column)}”."
   }
 
-  none
+  if desk.has_too_long(columns) {
+    "A row that's already in this sheet has {limit} in a ticked cell."
+  } else {
+    none
+  }
 }
 
 action open_file(file: File) {
@@ -59,8 +67,15 @@ action open_file(file: File) {
 }
 
 pub view AddDialog(on.close, on.add) {
+  live pasted_sheet = if @outcome is :read(paste) { paste.sheet } else { plain_sheet }
   live columns = Frozen.of(
-    Columns(desk.sheet_for(if @outcome is :read(paste) { paste.sheet } else { plain_sheet }))
+    Columns(
+      if @ticked is some(sheet) and sheet.headings == @pasted_sheet.headings {
+        Sheet { ..@pasted_sheet, ticked: sheet.ticked }
+      } else {
+        desk.sheet_for(@pasted_sheet)
+      }
+    )
   )
   live too_long = if @outcome is :read(paste) { explain_too_long(paste, @columns) } else { none }
   live count = if @outcome is :read(paste) and @too_long is none { paste.rows.size } else { 0 }
@@ -69,7 +84,7 @@ pub view AddDialog(on.close, on.add) {
     :read(paste) = @outcome else return
     if @count == 0 { return }
     desk.add(Paste { ..paste, sheet: @columns.sheet })
-    (@pasted, @notice) = ("", "")
+    (@pasted, @notice, @ticked) = ("", "", none)
     on.add()
   }
 
@@ -98,6 +113,9 @@ pub view AddDialog(on.close, on.add) {
       </uploads.DropZone>
       <PasteOptions/>
       if not @notice.is_empty() { <p class="alert danger" role="alert">{@notice}</p> }
+      if not @columns.is_plain() {
+        <Ticks columns={@columns} on.toggle={@ticked = @columns.toggled(value).sheet}/>
+      }
       match @outcome {
         :read(paste) => if @too_long is some(words) {
           <p class="alert danger" role="alert">{words}</p>

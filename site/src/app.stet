@@ -11,12 +11,14 @@ import ./listings { Listings }
 import ./names { Names }
 import ./overview { FormatChoices, Progress, Totals }
 import ./questions { Questions }
+import ./ticks { SheetTicks }
 import ./trial { Trial }
 
 table Section  | label: Str {
   descriptions | "Descriptions"
   questions    | "Questions"
   names        | "Protected"
+  columns      | "Columns"
 }
 
 var section = Section.descriptions
@@ -97,6 +99,7 @@ view Sections() {
       :descriptions => if desk.products.is_empty() { <NoListings/> } else { <Listings/> }
       :questions => <Questions/>
       :names => <Names/>
+      :columns => <SheetTicks/>
     }
   </tabs.Panel>
 }

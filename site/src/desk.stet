@@ -75,6 +75,12 @@ fn list_filled(all: [Product]) -> List<Int> {
 
 pub fn sheet_for(pasted: Sheet) -> Sheet { @saved_catalog.value.sheet_for(pasted) }
 
+pub fn has_too_long(columns: Columns) -> Bool { @saved_catalog.value.has_too_long(columns) }
+
+pub fn set_ticked(sheet: Int, column: Int, is_ticked: Bool) {
+  @saved_catalog.change(it => it.sheets[sheet].set_ticked(column, is_ticked))
+}
+
 pub fn add(paste: Paste) {
   @saved_catalog.change(it => it.add(paste))
   toasts.show("Added {paste.rows.size.with_noun("description")}.", kind: :success)

@@ -8,7 +8,9 @@ pub view Cells(review: Review, is_pickable: Bool = false) {
   for column in review.columns.ticked() {
     if review.product.cells[column].is_blank() { continue }
     <div class="cell">
-      if not review.columns.is_plain() { <small class="heading">{review.heading(column)}</small> }
+      if not review.columns.is_plain() {
+        <small class="heading">{review.columns.heading(column)}</small>
+      }
       if is_pickable {
         <PickableProse review={review} column={column}/>
       } else {

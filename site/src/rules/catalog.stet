@@ -79,6 +79,12 @@ pub fn Catalog.sheet_for(self, pasted: Sheet) -> Sheet {
   if @products.any(it => it.sheet == at and not it.is_sample) { @sheets[at] } else { pasted }
 }
 
+// Whether a sheet that's already here would have a cell that's too long under these ticks.
+pub fn Catalog.has_too_long(self, columns: Columns) -> Bool {
+  at = @position_of(columns.sheet) else return false
+  @products.any(it => it.sheet == at and columns.find_too_long(it.cells) is not none)
+}
+
 fn Catalog.position_of(self, sheet: Sheet) -> Int? {
   @sheets.find_where(it => it.headings == sheet.headings)
 }

@@ -114,6 +114,17 @@ pub fn Columns.ticked(self) -> List<Int> {
   List.filled_by(@places.size, at => at).filter(at => @is_ticked(at))
 }
 
+pub fn Columns.toggled(self, column: Int) -> Columns {
+  var sheet = @sheet
+  sheet.set_ticked(column, not @is_ticked(column))
+  Columns(sheet)
+}
+
+// What the page calls a column.
+pub fn Columns.heading(self, column: Int) -> Text {
+  if @sheet.headings[column].is_blank() { "Column {column + 1}" } else { @sheet.headings[column] }
+}
+
 // The first ticked cell of a row that has too many characters.
 pub fn Columns.find_too_long(self, cells: [Text]) -> Int? {
   @ticked().first_where(at => cells[at].char_count() > most_characters)

@@ -71,8 +71,6 @@ pub fn Review.position_of(self, column: Int, index: Int) -> Int {
 
 pub fn Review.category(self) -> Str { @product.category(@columns) }
 
-pub fn Review.heading(self, column: Int) -> Str { @columns.sheet.headings[column] }
-
 // The seller's words that lead up to a mark. Past the last mark, they're the rest of the cell.
 pub fn Review.words_before(self, column: Int, index: Int) -> Str {
   (original, marks) = (@product.cells[column][..], @cells[column].marks[..])
