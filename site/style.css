@@ -100,7 +100,7 @@ html, body { background: var(--paper) }
 }
 
 .cell + .cell { margin-top: 0.35rem }
-.heading { display: block; font-weight: 600; color: var(--muted-foreground); overflow-wrap: anywhere }
+.heading { display: block; margin: 0; font-size: 0.8rem; font-weight: 600; color: var(--muted-foreground); overflow-wrap: anywhere }
 
 .mark {
   display: inline-block;
@@ -188,6 +188,7 @@ button.mark[aria-current="true"] .shown { box-shadow: 0 0 0 2px var(--ink) }
 dialog.roomy { width: min(46rem, 100vw - 2rem); max-width: none }
 dialog.roomy form { max-width: none }
 dialog.roomy textarea { min-height: 7rem; max-height: 12rem }
+dialog.roomy .short textarea { min-height: 0 }
 .paste-zone { display: grid; gap: 0.35rem }
 .paste-options { align-items: end }
 .paste-options label { flex: 1 1 12rem }

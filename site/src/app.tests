@@ -1,5 +1,5 @@
 import test_tabs { css, open_tab }
-import ./helpers { cells_of, download, read }
+import ./helpers { cells_of, download, paste_sheet, pick, read, shop_sheet }
 
 with test_tabs
 
@@ -76,4 +76,29 @@ test "a product and its answer that were saved before there were sheets still ap
   expect read(tab, ".totals strong") == ["1", "0", "0", "0"]
   expect cells_of(download(tab))
     == cells_of("Reference,Category,Description\nH1,Grocery,Honey. Size: 340 g.")
+}
+
+test "a product shows its ticked cells under their headings, and the page counts them all" {
+  tab = open_tab("/")
+  paste_sheet(tab, shop_sheet, 3)
+  expect read(tab, ".listings .heading, .listings .shown")
+    == ["Title", "122 cm", "Bullet 1", "99.7 kg", "Description", "46 cm", "Title", "15.2 m"]
+  expect read(tab, ".listings .status") == ["Ready", "Ready", "Unchanged"]
+  expect read(tab, ".totals strong") == ["3", "1", "0", "0"]
+  pick(tab, "46 cm")
+  expect read(tab, "aside h2, aside .heading")
+    == ["18 in → 46 cm", "Description · Oak bench, 48 in"]
+  expect read(tab, ".precisions .excerpt")[2] == "Seat is 45.7 cm high."
+
+  tab.type("Search descriptions", each("50 ft", "15.2", "hose"))
+  test_tabs.wait(1s)
+  expect read(tab, ".product-cell strong") == ["008"]
+}
+
+test "nothing that a person clicks or types breaks a page that has several sheets" {
+  set_time_limit(120s)
+  tab = open_tab("/")
+  paste_sheet(tab, shop_sheet, 3)
+  paste_sheet(tab, "Description;Max Load\nA 12 oz jar;5 lb", 1)
+  tab.run_random_steps(60)
 }

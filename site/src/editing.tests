@@ -1,5 +1,5 @@
 import test_tabs { css, open_tab }
-import ./helpers { open_section, paste_rows, read }
+import ./helpers { cells_of, download, open_section, paste_rows, paste_sheet, read, shop_sheet }
 
 with test_tabs
 
@@ -62,4 +62,54 @@ test "the samples can be brought back, and one that's been reworded outlasts the
   tab.click("Save")
   paste_rows(tab, ["Toys | A 10 ft rope"])
   expect read(tab, ".listings .shown") == ["3.8 L", "3.05 m"]
+}
+
+test "ticks, an edit and a removal all outlast a reload" {
+  tab = open_tab("/")
+  paste_sheet(tab, shop_sheet, 3)
+  open_section(tab, 4)
+  tab.click("Convert Title")
+  tab.click("Convert Tags")
+  open_section(tab, 1)
+  tab.click("Edit 007")
+  tab.type("Bullet 1", "Holds 250 lb")
+  tab.click("Save")
+  tab.click("Edit 008")
+  tab.click("Remove")
+  tab.reload()
+  expect cells_of(download(tab)) == cells_of("""
+    SKU,Category,Title,Bullet 1,Description,Tags,Price
+    007,Furniture,"Oak bench, 48 in",Holds 113 kg,Seat is 46 cm high.,122 cm," 199.00"
+    009,Garden,,,,,5.00
+    """)
+}
+
+test "an edit changes just its own cell, in a row that needn't have a description" {
+  tab = open_tab("/")
+  paste_sheet(tab, "Category,Name,Description,Note\n\" Toys\n\",Rope,, a ", 1)
+  tab.click("Edit Rope")
+  tab.type("Name", "Rope, 10 ft")
+  tab.click("Save")
+  expect cells_of(download(tab))[1] == [" Toys\n", "Rope, 3.05 m", "", " a "]
+}
+
+test "a sheet with no category column can be given a category, which isn't exported" {
+  tab = open_tab("/")
+  paste_sheet(tab, "SKU,Description\nB1,It has 26\" wheels", 1)
+  tab.click("Edit B1")
+  tab.type("Category", "Bikes")
+  tab.click("Save")
+  expect read(tab, ".totals strong") == ["0", "0", "1", "0"]
+  expect cells_of(download(tab)) == [["SKU", "Description"], ["B1", `It has 26" wheels`]]
+}
+
+test "a cell can't be made too long, or a row wholly blank" {
+  tab = open_tab("/")
+  paste_sheet(tab, "Title,Description\nRope,", 1)
+  tab.click("Edit Rope")
+  tab.type("Title", " ")
+  expect read(tab, "dialog .alert") == ["A row can't be wholly blank."] and tab.is_disabled("Save")
+  tab.paste("Title", "x".repeat(20_001))
+  expect read(tab, "dialog .alert") == ["“Title” has over 20,000 characters."]
+  expect tab.is_disabled("Save")
 }

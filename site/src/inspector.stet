@@ -2,7 +2,7 @@
 import icons { Icon }
 import ./answers { Choices, Corrections }
 import ./desk
-import ./prose { InSentence }
+import ./prose { InSentence, Whereabouts }
 import ./ruler { Ruler }
 import ./rules/figures { Precision }
 import ./rules/marks { Format }
@@ -43,6 +43,7 @@ pub view Inspector() {
         <Icon name={icons.x}/>
       </button>
     </header>
+    <Whereabouts review={review} column={spot.column}/>
     <p class="reason">{reason_for(mark, answer)}</p>
     for at, figure in mark.figures[..min(mark.figures.size, most_rulers)] key at {
       <Ruler figure={figure} style={desk.settings.style}/>

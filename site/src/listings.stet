@@ -21,7 +21,7 @@ Row is fields.Fields
 
 fn row_for(review: Review, position: Int) -> Row {
   (product, ticked) = (review.product, review.columns.ticked())
-  names = [product.reference(review.columns), product.title(review.columns)]
+  names = [product.reference(review.columns), product.name(review.columns)]
   Row {
     id: product.id,
     reference: names.first_where(name => not name.is_empty()) else "No. {position + 1}",

@@ -20,6 +20,15 @@ pub view Cells(review: Review, is_pickable: Bool = false) {
   }
 }
 
+// Which cell an amount is in, and whose.
+pub view Whereabouts(review: Review, column: Int) {
+  name = review.product.name(review.columns)
+
+  <p class="heading">
+    {review.columns.heading(column)} if not name.is_empty() { " · {name}" }
+  </p>
+}
+
 view Prose(review: Review, column: Int) {
   <p class="prose">
     for index, mark in review.cells[column].marks key index {

@@ -2,7 +2,7 @@
 import icons { Icon }
 import ./answers { Choices }
 import ./desk
-import ./prose { InSentence }
+import ./prose { InSentence, Whereabouts }
 import ./rules/queue { Batch, Case, list_batches, list_cases }
 import ./rules/reviews { excerpt_of, tone_of }
 import ./wording { reason_for, title_of }
@@ -61,8 +61,9 @@ view Card(case: Case, on.answer) {
   review = desk.review_of(case.id) else return
   mark = review.mark(case.column, case.index) else return
   answer = desk.rules.answer_to(mark.finding)
+  reference = review.product.reference(review.columns)
   details = [
-    review.product.reference(review.columns),
+    if reference == review.product.name(review.columns) { "" } else { reference },
     review.category(),
     if case.copies > 1 { "asked {case.copies} times" } else { "" },
   ]
@@ -70,6 +71,7 @@ view Card(case: Case, on.answer) {
   <article class="case tone-{tone_of(mark).name}" tabindex="-1">
     <div>
       <h2>{title_of(mark, answer)}</h2>
+      <Whereabouts review={review} column={case.column}/>
       <p class="sentence">
         <InSentence excerpt={excerpt_of(review.cells[case.column], case.index, 70)} mark={mark}/>
       </p>

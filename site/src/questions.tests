@@ -1,5 +1,5 @@
 import test_tabs { BrowserTab, css, open_tab }
-import ./helpers { open_section, paste_rows, pick, read }
+import ./helpers { cells_of, download, open_section, paste_rows, paste_sheet, pick, read }
 
 with test_tabs
 
@@ -336,4 +336,32 @@ test "ounces that were once corrected for their sentence are asked about, and th
     == ["You once corrected the ounces of this sentence, but maybe for another product."]
   tab.click(css("aside .label", text: "Volume"))
   expect read(tab, ".listings .shown") == ["355 ml"]
+}
+
+test "two rows with one description make two questions about ounces, and each shows its title" {
+  tab = open_tab("/")
+  paste_sheet(
+    tab,
+    "Category,Title,Description\nGrocery,Honey,Size: 12 oz.\nGrocery,Apple juice,Size: 12 oz.",
+    2,
+  )
+  open_section(tab, 2)
+  expect read(tab, ".case .heading") == ["Description · Honey", "Description · Apple juice"]
+  answer(tab, 1, "Weight")
+  expect cells_of(download(tab, button: "Download CSV"))[1..]
+    == [["Grocery", "Honey", "Size: 340 g.", "0"], ["Grocery", "Apple juice", "Size: 12 oz.", "1"]]
+}
+
+test "each ticked cell has its questions, which the row counts together" {
+  tab = open_tab("/")
+  text = "SKU,Title,Description,Size,Note\nJ1,Jam 9 oz,A 6 ft vine,8 oz,7 oz\nJ2,,,6 oz,"
+  paste_sheet(tab, text, 2, toggled: ["Size"])
+  expect read(tab, ".listings .status, [role=tab] .badge") == ["3", "Waiting", "Waiting"]
+  expect cells_of(download(tab, button: "Download CSV")).map(row => copy row[5])
+    == ["Open questions", "2", "1"]
+  open_section(tab, 2)
+  expect read(tab, ".case .heading") == ["Title · Jam 9 oz", "Size · Jam 9 oz", "Size · J2"]
+  expect read(tab, ".case small") == ["J1", "J1", ""]
+  answer(tab, 2, "Volume")
+  expect read(tab, ".case .sentence") == ["Jam 9 oz", "237 ml", "6 oz"]
 }

@@ -42,7 +42,12 @@ pub fn Product.category(self, columns: Columns) -> Str {
 
 pub fn Product.reference(self, columns: Columns) -> Str { @cell_in(columns.layout.reference) }
 
-pub fn Product.title(self, columns: Columns) -> Str { @cell_in(columns.title) }
+fn Product.title(self, columns: Columns) -> Str { @cell_in(columns.title) }
+
+// Its title, or else its reference.
+pub fn Product.name(self, columns: Columns) -> Str {
+  if @title(columns).is_empty() { @reference(columns) } else { @title(columns) }
+}
 
 fn Product.cell_in(self, column: Int?) -> Str { @cells[column else return ""].trim() }
 
