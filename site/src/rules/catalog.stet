@@ -96,6 +96,16 @@ fn Catalog.position_of(self, sheet: Sheet) -> Int? {
 
 // The samples make way for the editor's own rows. The sheet takes the paste's ticks.
 pub fn Catalog.add(edit self, paste: Paste) {
+  // Every row goes after the editor's own products, in order and under its own header.
+  spec own = (old @products).filter(product => not product.is_sample)
+  claim @products.size == own.size + paste.rows.size and @products[..own.size] == own
+  claim every at, cells in paste.rows {
+    product = @products[own.size + at]
+    product.cells == cells and @sheets.get(product.sheet)?.headings == paste.sheet.headings
+  }
+
+  claim every at, sheet in old @sheets { @sheets.get(at)?.headings == sheet.headings }
+
   @products.retain(product => not product.is_sample)
   joined = Sheet { ..@sheet_for(paste.sheet), ticked: paste.sheet.ticked }
   sheet = @position_of(joined) else @sheets.size

@@ -79,6 +79,15 @@ pub data Columns {
 }
 
 pub fn Columns.new(sheet: Sheet) -> Columns {
+  claim result.sheet == sheet and result.is_ticked(result.layout.description)
+  claim every at in 0..sheet.headings.size {
+    at == result.layout.description
+      or result.is_ticked(at)
+        == (sheet.ticked.has(at)
+          and result.layout.category != at
+          and (result.layout.reference != at or is_title(sheet.headings[at])))
+  }
+
   headings = sheet.headings[..]
   layout = named_layout(headings) else panic("a sheet has a description column")
   places = List.filled_by(headings.size, at => {

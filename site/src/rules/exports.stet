@@ -22,6 +22,15 @@ pub fn finish(
     }
   }
 
+  // Each product has its row, in its place, and every cell that isn't ticked is just as it's saved.
+  claim if result is some(rows) {
+    every at, product in products {
+      rows[at].cells.size == product.cells.size and every column, cell in product.cells {
+        columns.is_ticked(column) or rows[at].cells[column] == cell
+      }
+    }
+  }
+
   claim (result is not none)
     == (reviews.size == products.size
       and every at, review in reviews { review.is_current(products[at], columns, rules) })

@@ -165,6 +165,11 @@ pub spec fn heeds_sighting(finding: Finding, protections: Protections) -> Bool {
     and (finding.list_key is none or finding.sighting is not none)
 }
 
+// Under a heading such as "Model", every finding is locked.
+pub spec fn heeds_model_label(finding: Finding, label: Label) -> Bool {
+  label.names_model != :surely or finding.facts.lock is not none
+}
+
 spec fn has_key_for_ounces(finding: Finding) -> Bool {
   (finding.ounces_key is none) == (finding.facts.ounces is none)
 }
@@ -210,6 +215,7 @@ pub fn find(
   claim are_apart(result)
   claim every finding in result { heeds_sighting(finding, protections) }
   claim every finding in result { has_key_for_ounces(finding) }
+  claim every finding in result { heeds_model_label(finding, place.label) }
   claim every finding in result { has_sellers_values(finding, text, protections) }
 
   var parted = Set<Int>(), findings = find_once(text, category, protections, place)
@@ -262,6 +268,7 @@ fn find_once(
   claim are_apart(result)
   claim every finding in result { heeds_sighting(finding, protections) }
   claim every finding in result { has_key_for_ounces(finding) }
+  claim every finding in result { heeds_model_label(finding, place.label) }
   claim every finding in result { is_literal or has_sellers_values(finding, text, protections) }
 
   tokens = tokenize(text, is_literal: is_literal)
@@ -368,6 +375,7 @@ fn finding_for(
   claim is_locked_by(result, scan.shields)
   claim heeds_sighting(result, protections)
   claim has_key_for_ounces(result)
+  claim heeds_model_label(result, scan.label)
   claim result.members == group.members and is_spanned(result)
   claim if listed?.sighting.is_sure == true { result.sighting?.is_sure == true }
 

@@ -84,6 +84,12 @@ pub fn Label.is_telling(self) -> Bool {
 
 // A sentence's hints, with those that the label gives to each of its amounts.
 pub fn Label.add_hints(self, sentence: Sentence, take hints: List<List<Hint>>) -> List<List<Hint>> {
+  // The cell's own words all still count.
+  claim result.size == old hints.size
+  claim every at, own in old hints {
+    every hint in own { result[at].has(hint) }
+  }
+
   if @words.is_empty() { return hints }
 
   // "Weight (lb)" is the product's own, where "Adult Weight" may be a limit.

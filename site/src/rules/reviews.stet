@@ -4,7 +4,7 @@ import ./columns { Columns }
 import ./findings { Protections }
 import ./marks { Format, Mark }
 import ./rewriting { Rewritten, Rules }
-import ./rows { rewrite_cell, rewrite_row }
+import ./rows { only_a_rows_own_answers_matter, rewrite_cell, rewrite_row }
 import ./trades { Trade }
 import ./verdicts { Answer }
 
@@ -19,6 +19,9 @@ pub type Review {
   answers: List<(Text, Answer)>,
   made_with: ProofOnly<Rules>,
 }
+  // Every cell that isn't ticked is just as it's saved.
+  claim @cells.size == @product.cells.size
+    and every at, cell in @cells { @columns.is_ticked(at) or cell.text == @product.cells[at] }
   // It's the rewriting of its product by those rules, and has every answer that was looked up.
   claim @format == @made_with.format and @protections == @made_with.protections
   claim rewrite_row(@product.row(@columns), @columns, @made_with) returns _
@@ -43,11 +46,14 @@ pub fn Review.new(product: Product, columns: Frozen<Columns>, rules: Rules) -> R
 }
 
 pub fn Review.is_current(self, product: Product, columns: Frozen<Columns>, rules: Rules) -> Bool {
+  claim if result { @product == product and @columns == columns }
+
   // A review that passes for current has just what rewriting the product afresh would give.
   claim if result and rewrite_row(product.row(columns), columns, rules) returns fresh {
-    @product == product and @columns == columns and @cells == fresh.cells
+    @cells == fresh.cells
   }
 
+  proof only_a_rows_own_answers_matter(product.row(columns), columns, @made_with, rules)
   @format == rules.format
     and @protections == rules.protections
     and @product == product

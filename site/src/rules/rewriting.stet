@@ -1,8 +1,8 @@
 // Rewrites a whole description.
 import ./figures { shown_size, stated_size, stays_inside }
 import ./findings {
-  Finding, Place, Protections, find, has_sellers_values, heeds_sighting, is_protected_size,
-  shields_in,
+  Finding, Place, Protections, find, has_sellers_values, heeds_model_label, heeds_sighting,
+  is_protected_size, shields_in,
 }
 import ./marks { Format, Mark, Piece, has_sellers_words, printed, skipped }
 import ./splicing {
@@ -126,11 +126,16 @@ pub fn rewrite(text: Str, category: Str, rules: Rules, place: Place = Place {}) 
   claim every mark in result.marks { has_sellers_values(mark.finding, text, rules.protections) }
   claim every mark in result.marks { reads_safely(mark) }
   claim every mark in result.marks { spares_names(mark, text, rules.answer_to(mark.finding)) }
+  claim if place.label.names_model == :surely { result.text == text }
   claim result.text == steady_text(text, category, rules, place)
 
   first = pass(text, category, rules, place: place)
   prove every mark in first.marks { spares_names(mark, text, rules.answer_to(mark.finding)) } by {
     names_come_first(mark, text, rules.answer_to(mark.finding))
+  }
+
+  if place.label.names_model == :surely {
+    proof idle_edits_change_nothing(text, edits_for(first.marks))
   }
 
   if first.text == text { return first }
@@ -208,6 +213,7 @@ fn pass(text: Str, category: Str, rules: Rules, place: Place = Place {}) -> Rewr
 
   claim spares_shields(text, rules, result.marks)
   claim every mark in result.marks { heeds_sighting(mark.finding, rules.protections) }
+  claim every mark in result.marks { heeds_model_label(mark.finding, place.label) }
   claim every mark in result.marks { has_sellers_values(mark.finding, text, rules.protections) }
 
   // The answers come in only through the marks, and only by the keys that are listed.
