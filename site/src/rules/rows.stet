@@ -4,10 +4,7 @@ import json
 import sha256
 import ./columns { Columns }
 import ./findings { Place }
-import ./rewriting {
-  Rewritten, Rules, a_second_run_changes_nothing, agree_on, hold_back, only_its_own_answers_matter,
-  rewrite,
-}
+import ./rewriting { Rewritten, Rules, agree_on, hold_back, only_its_own_answers_matter, rewrite }
 
 part proofs/rows
 

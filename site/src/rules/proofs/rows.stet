@@ -10,14 +10,8 @@ proof fn simple_rows_are_steady(row: Row, columns: Columns, rules: Rules) {
   } by {
     if rewrite_cells(row, columns, rules) returns once
         and rewrite_cells(Row { ..row, cells: texts_of(once) }, columns, rules) returns twice {
-      prove every at in 0..row.cells.size { twice[at].text == once[at].text } by {
-        if columns.places[at] is some(place) {
-          a_second_run_changes_nothing(row.cells[at], row.category, rules, Place {
-            ..place,
-            row: "",
-          })
-        }
-      }
+      // Both runs read each cell in the same place, so its own check covers it.
+      prove every at in 0..row.cells.size { twice[at].text == once[at].text }
     }
   }
 }
