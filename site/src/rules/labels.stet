@@ -2,7 +2,7 @@
 import ./codes { is_extent_word }
 import ./cues { find_mentions }
 import ./limits { Hint, hints_from_label }
-import ./sentences { Item, Sentence }
+import ./sentences { Item, Part, Sentence }
 import ./spellings { is_unit_word }
 import ./tokens { tokenize }
 import ./trades { Trade, find_trade_of_label }
@@ -10,25 +10,26 @@ import ./trades { Trade, find_trade_of_label }
 // Whether a heading says that its cells are model numbers.
 pub type Naming = no | maybe | surely
 
-// `words` are the heading's own. A description has none.
+// `words` are the heading's own, with a pause where a bracket opens. A description has none.
 pub data Label { words: List<Item> = [], names_model: Naming = :no }
 
 pub fn Label.of(heading: Str) -> Label {
   words = words_of(heading)
-  Label { words, names_model: naming_of(words, words_of(heading.cut('(').0)) }
+  Label { words, names_model: naming_of(words) }
 }
 
 fn words_of(heading: Str) -> List<Item> {
   var words = List<Item>()
   for token in tokenize(spaced(heading)) {
-    word = match token.text {
-      "maximum" => "max"
-      "minimum" => "min"
-      "#" => "number"
-      else => if token.shape == :word { token.text } else { continue }
+    part: Part = match token.text {
+      "maximum" => :word("max")
+      "minimum" => :word("min")
+      "(" | "[" => :pause
+      word if token.shape == :word or word == "#" => :word(word)
+      else => continue
     }
 
-    words.push(Item { part: :word(word), token: words.size })
+    words.push(Item { part, token: words.size })
   }
 
   words
@@ -48,7 +49,8 @@ fn spaced(heading: Str) -> Text {
 
 // "Model No. (US)" ends in a model's label, but for its brackets. "Model Height" and "Load by
 // Model" only have one, and "Vendor Code" may be one.
-fn naming_of(words: [Item], unbracketed: [Item]) -> Naming {
+fn naming_of(words: [Item]) -> Naming {
+  unbracketed = words[..words.find_where(it => it.part == :pause) else words.size]
   is_measuring = not find_mentions(unbracketed).all(it => it.cue.sense == :window)
     or unbracketed.any(it => is_extent_word(it.word()) or it.word() is "weight" | "size")
   if ends_in_model(unbracketed) and not is_measuring { return :surely }
@@ -57,6 +59,7 @@ fn naming_of(words: [Item], unbracketed: [Item]) -> Naming {
 }
 
 fn ends_in_model(words: [Item]) -> Bool {
+  if words.last()?.word() == "#" { return true }
   at = words.find_last_where(it => not is_numbering(it.word()) and it.word() != "name")
     else return false
   match words[at].word() {
@@ -93,7 +96,8 @@ pub fn Label.add_hints(self, sentence: Sentence, take hints: List<List<Hint>>) -
   if @words.is_empty() { return hints }
 
   // "Weight (lb)" is the product's own, where "Adult Weight" may be a limit.
-  is_own_weight = @words.map(it => it.word()).filter(word => not is_unit_word(word)) == ["weight"]
+  is_own_weight =
+    @words.map(it => it.word()).filter(word => word != "" and not is_unit_word(word)) == ["weight"]
   var is_first = sentence.heading.is_empty() and sentence.lead.is_empty()
   for at, item in sentence.items {
     if item.part is :amount(family) {

@@ -115,6 +115,7 @@ test "under a model's label, all that's in the cell stays, with no question" {
     "Item #",
     "ProductCode",
     "Model 2",
+    "Mfr #",
     "Fits Models",
   )
   cell = each("500LB", "500 lb", "XR 12in", "500LB, 600LB\n\nNew: 12FT", `Oak 48" bench`, "12 oz")
@@ -131,7 +132,14 @@ test "a heading that only mentions a model asks about what's written like one" {
 }
 
 test "a heading marks every trade size in the cell, which is kept at home and asked about elsewhere" {
-  heading = each("Screen Size", "display_size", "Screen Size (in)", "Fits TVs", "Max TV Size")
+  heading = each(
+    "Screen Size",
+    "display_size",
+    "Screen Size (in)",
+    "Fits TVs",
+    "Screen (rear)",
+    "Max TV Size",
+  )
   cell = each(`55"`, "15.6 in", `43", 50" or 55"`, "Small: 43 in\n\nLarge: 55 in", `About 32-55"`)
   expect under(heading, cell, category: "Electronics") == cell
   expect verdicts_under(heading, cell, category: "Electronics")
@@ -140,8 +148,12 @@ test "a heading marks every trade size in the cell, which is kept at home and as
 }
 
 test "a size that may be a measurement too is asked about" {
-  (heading, cell) =
-    each(("Screen Diameter", `26"`), ("Min TV Size", `32"`), ("Screen Size", `48" wide`))
+  (heading, cell) = each(
+    ("Screen Diameter", `26"`),
+    ("TV Compatibility", `32-55"`),
+    ("Min TV Size", `32"`),
+    ("Screen Size", `48" wide`),
+  )
   expect verdicts_under(heading, cell, category: "Electronics") == [:held(:trade_size)]
 }
 

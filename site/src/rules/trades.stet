@@ -135,9 +135,9 @@ pub fn find_trade_of_label(
   var found = List<Sighting>()
   for at, noun in words {
     match words.get(at + 1)?.trim_suffix("s") {
-      none | some("size" | "set" | "max" | "min" | "class") =>
+      none | some("" | "size" | "set" | "max" | "min" | "class") =>
         found.append(sightings_of(noun, trades, department, is_plain))
-      some("diameter" | "dia" | "weight") =>
+      some("diameter" | "dia" | "weight" | "type" | "measurement" | "compatibility") =>
         found.append(sightings_of(noun, trades, department, false))
       else => {}
     }
