@@ -185,10 +185,19 @@ button.mark[aria-current="true"] .shown { box-shadow: 0 0 0 2px var(--ink) }
 .empty .row { justify-content: center; margin-top: 0.75rem }
 .panel { display: grid; grid-template-columns: minmax(0, 1fr); gap: 0.75rem; padding: 0 }
 
-dialog.roomy { width: min(46rem, 100vw - 2rem); max-width: none }
+dialog.roomy { width: min(46rem, 100vw - 2rem); max-width: none; background: var(--background) }
 dialog.roomy form { max-width: none }
 dialog.roomy textarea { min-height: 7rem; max-height: 12rem }
 dialog.roomy .short textarea { min-height: 0 }
+
+/* A row of many cells mustn't push the buttons out of sight. */
+dialog.roomy footer {
+  position: sticky;
+  bottom: 0;
+  background: var(--background);
+  box-shadow: 0 0.75rem 0 1.25rem var(--background);
+}
+
 .paste-zone { display: grid; gap: 0.35rem }
 .paste-options { align-items: end }
 .paste-options label { flex: 1 1 12rem }
@@ -211,6 +220,7 @@ dialog.export footer p { flex: 1; margin: 0; font-weight: 600 }
 @media (max-width: 40rem) {
   .masthead .name { font-size: 1.05rem }
   .sheet { padding: 0.75rem }
+  .sheet [role=tablist] { gap: 0.25rem; justify-content: space-between }
   .totals { display: grid; grid-template-columns: auto auto; font-size: 0.8rem }
   .choices { flex-wrap: nowrap; width: 100% }
   .choices select { flex: 1; width: 0 }

@@ -29,7 +29,7 @@ pub view Whereabouts(review: Review, column: Int) {
   </p>
 }
 
-view Prose(review: Review, column: Int) {
+pub view Prose(review: Review, column: Int) {
   <p class="prose">
     for index, mark in review.cells[column].marks key index {
       {gap_before(review, column, index)}

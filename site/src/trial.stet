@@ -1,6 +1,6 @@
 // A line on which to try a sentence, without adding it to the catalog.
 import ./desk
-import ./prose { Cells }
+import ./prose { Prose }
 import ./rules/catalog { Product }
 import ./rules/columns { Columns, plain_sheet }
 import ./rules/reviews { Review }
@@ -17,6 +17,6 @@ pub view Trial() {
     <label>
       "Try a sentence" <input maxlength="300" spellcheck="false" value={edit @sentence}/>
     </label>
-    <Cells review={@review}/>
+    <Prose review={@review} column={@review.columns.layout.description}/>
   </div>
 }
