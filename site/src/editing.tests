@@ -113,3 +113,31 @@ test "a cell can't be made too long, or a row wholly blank" {
   expect read(tab, "dialog .alert") == ["“Title” has over 20,000 characters."]
   expect tab.is_disabled("Save")
 }
+
+test "a sheet that's too large to save can still be ticked, edited and exported" {
+  tab = open_tab("/")
+  tab.set_storage_full(true)
+  paste_sheet(tab, "SKU,Description,Depth\nA1,Rope,28 in\nA2,,9 ft", 2)
+  expect tab.screen().contains("be saved")
+  open_section(tab, 4)
+  tab.click("Convert Depth")
+  open_section(tab, 1)
+  tab.click("Edit A2")
+  tab.type("Description", "Pole")
+  tab.click("Save")
+  expect cells_of(download(tab)) == cells_of("SKU,Description,Depth\nA1,Rope,71 cm\nA2,Pole,2.74 m")
+}
+
+test "two tabs can tick and edit one sheet at the same time" {
+  tab = open_tab("/")
+  paste_sheet(tab, "SKU,Description,Depth,Width\nA1,Rope,28 in,9 ft", 1)
+  other = open_tab("/")
+  tab.click("Edit A1")
+  tab.type("Description", "Pole")
+  open_section(other, 4)
+  other.click("Convert Depth")
+  tab.click("Save")
+  open_section(tab, 4)
+  tab.click("Convert Width")
+  expect cells_of(download(other))[1] == ["A1", "Pole", "71 cm", "2.74 m"]
+}

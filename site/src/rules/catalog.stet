@@ -124,7 +124,13 @@ fn Catalog.push(edit self, take product: Product) {
 // A sample that's been reworded is the editor's own, and no longer makes way.
 pub fn Catalog.revise(edit self, revised: Product) {
   at = @products.find_where(product => product.id == revised.id) else return
+  if not @fits(revised) { return }
   if @products[at] != revised { @products[at] = Product { ..revised, is_sample: false } }
+}
+
+// A sheet that was too large to save is gone once another tab saves, and its rows fit no other.
+fn Catalog.fits(self, product: Product) -> Bool {
+  @sheets.get(product.sheet)?.headings.size == product.cells.size
 }
 
 // Returns the products that were removed.
@@ -136,7 +142,7 @@ pub fn Catalog.remove(edit self, ids: Set<Int>) -> List<Product> {
 
 // Puts removed products back in their places, and keeps whatever has been added since.
 pub fn Catalog.restore(edit self, removed: [Product]) {
-  @products.extend(removed)
+  @products.extend(removed.filter(product => @fits(product)))
   @products.sort_by(product => product.id)
 }
 

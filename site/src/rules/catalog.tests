@@ -24,3 +24,13 @@ test "removed rows come back to their own sheet, among those that were added sin
   catalog.restore(removed)
   expect catalog.products.map(it => "{it.cells[0]}{it.sheet}") == ["A1", "B1", "C0", "D1", "E2"]
 }
+
+test "a row of a sheet that was never saved isn't put into another tab's sheet" {
+  var unsaved = Catalog {}, saved = Catalog {}
+  add(edit unsaved, "SKU,Description,Depth\nA,,")
+  add(edit saved, "SKU,Description\nB,")
+  before = saved
+  saved.revise(unsaved.products[0])
+  saved.restore(unsaved.products)
+  expect saved == before
+}
