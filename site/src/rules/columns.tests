@@ -53,6 +53,9 @@ test "prose is read as a description is" {
   heading = each(
     "Title",
     "Bullet 2",
+    "Bullet #1",
+    "Feature #",
+    "Description (Display)",
     "Description (required, max 2000)",
     "Model Description",
     "Screen Features",

@@ -59,12 +59,11 @@ fn naming_of(words: [Item]) -> Naming {
 }
 
 fn ends_in_model(words: [Item]) -> Bool {
-  if words.last()?.word() == "#" { return true }
   at = words.find_last_where(it => not is_numbering(it.word()) and it.word() != "name")
     else return false
   match words[at].word() {
     "model" | "models" | "sku" | "skus" | "mpn" | "upc" | "ref" | "reference" | "pn" => true
-    "part" | "item" | "style" | "catalog" | "serial" | "product" =>
+    "part" | "item" | "style" | "catalog" | "serial" | "product" | "mfr" | "mfg" =>
       is_numbering(words.get(at + 1)?.word() else "")
     "n" => words.get(at - 1)?.word() == "p"
     else => false
@@ -72,17 +71,18 @@ fn ends_in_model(words: [Item]) -> Bool {
 }
 
 fn is_numbering(word: Str) -> Bool {
-  word.trim_suffix("s") is "no" | "num" | "number" | "code" | "id"
+  word.trim_suffix("s") is "#" | "no" | "num" | "number" | "code" | "id"
 }
 
 // Whether it names a load, a clearance, a model number or a trade size. The "max" and the
 // "required" of "Title (required, max 80)" name none.
 pub fn Label.is_telling(self) -> Bool {
+  has_size = @words.any(item => item.word() is "size" | "sizes")
   has_limit = find_mentions(@words)
     .any(it => it.cue is :load | :clearance and it.phrase is not "required" | "limit")
   has_limit
     or @names_model == :surely
-    or find_trade_of_label(@words, Trade.all, :other, false) is not none
+    or has_size and find_trade_of_label(@words, Trade.all, :other, false) is not none
 }
 
 // A sentence's hints, with those that the label gives to each of its amounts.
