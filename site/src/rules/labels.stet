@@ -85,8 +85,14 @@ pub fn Label.is_telling(self) -> Bool {
     or has_size and find_trade_of_label(@words, Trade.all, :other, false) is not none
 }
 
-// A sentence's hints, with those that the label gives to each of its amounts.
-pub fn Label.add_hints(self, sentence: Sentence, take hints: List<List<Hint>>) -> List<List<Hint>> {
+// A sentence's hints, with those that the label gives to each of its amounts. Unless it `opens` the
+// cell, a sentence that has words may be about something else.
+pub fn Label.add_hints(
+  self,
+  sentence: Sentence,
+  opens: Bool,
+  take hints: List<List<Hint>>,
+) -> List<List<Hint>> {
   // The cell's own words all still count.
   claim result.size == old hints.size
   claim every at, own in old hints {
@@ -98,7 +104,9 @@ pub fn Label.add_hints(self, sentence: Sentence, take hints: List<List<Hint>>) -
   // "Weight (lb)" is the product's own, where "Adult Weight" may be a limit.
   is_own_weight =
     @words.map(it => it.word()).filter(word => word != "" and not is_unit_word(word)) == ["weight"]
-  var is_first = sentence.heading.is_empty() and sentence.lead.is_empty()
+  var is_first = sentence.heading.is_empty()
+    and sentence.lead.is_empty()
+    and (opens or sentence.items.all(item => item.part is not :word(_)))
   for at, item in sentence.items {
     if item.part is :amount(family) {
       hints[at] += hints_from_label(@words, family, is_first)

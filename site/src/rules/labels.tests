@@ -45,7 +45,12 @@ test "a cell whose own words go against its heading is asked about" {
 test "a heading can't round up a load that the cell speaks of" {
   own = each("Weight", "Item Weight", "Weight (lb)")
   expect under(own, "220 lb", category: "Furniture") == "100 kg"
-  expect under(own, each("220 lb, can handle 220 lb", "220 lb\nRider:\n220 lb"), category: "Toys")
+  expect under(
+    own,
+    each("220 lb, can handle 220 lb", "220 lb\nRider:\n220 lb", "220 lb\n220 lb rider"),
+    category: "Toys",
+  )
+    .trim_suffix(" rider")
     .ends_with("99.7 kg")
   expect under("Min Height", "28 in, 220 lb") == "71.2 cm, 220 lb"
   expect under("Min Weight", "22 lb per child") == "10 kg per child"
