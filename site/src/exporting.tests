@@ -202,3 +202,27 @@ test "the category for rows that have none is used to read them, and isn't expor
   expect read(tab, ".listings .status") == ["Unchanged", "Waiting"]
   expect cells_of(download(tab)).map(row => copy row[0]) == ["Category", "", " Food "]
 }
+
+// The dropped file takes this to Chromium, whose storage it's too large for.
+test "a sheet of 5,000 rows and 30 columns is exported whole, though it can't be saved" {
+  set_time_limit(300s)
+  header = "SKU,Title,Description,{List.filled_by(27, at => "Note {at}").join(",")}"
+  notes = List.filled(27, "It is 6 ft long and made of solid oak").join(",")
+  rows = List.filled_by(5000, at => "S{at},Rope 10 ft,Holds 220 lb,{notes}")
+  text = "{header}\r\n{rows.join("\r\n")}\r\n"
+
+  tab = open_tab("/")
+  tab.click("Paste yours")
+  tab.add_file("shop.csv", "text/csv", text.bytes)
+  tab.drop_files(css(".paste-zone"), ["shop.csv"])
+  tab.click("Add 5,000 descriptions")
+  wait(1s)
+  expect read(tab, ".totals strong") == ["5,000", "5,000", "0", "0"]
+  expect read(tab, "[role=alert]").any(alert => alert.contains("be saved"))
+
+  tab.click("Export")
+  tab.click("Download for upload")
+  converted = text.replace("10 ft", "3.05\u{a0}m").replace("220 lb", "99.7\u{a0}kg")
+  is_whole = tab.downloads()[0].body == "\u{feff}{converted}".bytes
+  expect is_whole
+}
