@@ -24,6 +24,7 @@ fn words_of(heading: Str) -> List<Item> {
     part: Part = match token.text {
       "maximum" => :word("max")
       "minimum" => :word("min")
+      "supported" => :word("supports")
       "(" | "[" => :pause
       word if token.shape == :word or word == "#" => :word(word)
       else => continue

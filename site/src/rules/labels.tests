@@ -18,7 +18,14 @@ fn verdicts_under(heading: Str, cell: Str, category: Str = "Beauty") -> List<Ver
 }
 
 test "a heading marks a load or a clearance, however it's spelled" {
-  load = each("Max User Weight", "max_load", "WeightCapacity", "Weight Limit (lbs)", "Wt. (max)")
+  load = each(
+    "Max User Weight",
+    "max_load",
+    "WeightCapacity",
+    "Weight Limit (lbs)",
+    "Wt. (max)",
+    "Weight Supported",
+  )
   expect under(load, "330 lb") == "149.6 kg"
   expect under("Depth", "330 lb") == "149.7 kg"
 }
