@@ -98,3 +98,14 @@ test "descriptions that the browser has no room to save are still rewritten, and
   expect read(tab, ".listings .shown") == ["3.05 m"]
   expect tab.screen().contains("be saved")
 }
+
+test "a file's cells keep their own line endings" {
+  tab = open_dialog()
+  text = "\u{feff}Description,Note\r\nA rope,\"a\r\nb\nc\"\r\n"
+  tab.add_file("shop.csv", "text/csv", text.bytes)
+  tab.drop_files(css(".paste-zone"), ["shop.csv"])
+  tab.click("Add 1 description")
+  tab.click("Export")
+  tab.click("Download for upload")
+  expect tab.downloads()[0].body == text.bytes
+}

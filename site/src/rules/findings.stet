@@ -340,7 +340,10 @@ fn scope_of(category: Str, place: Place) -> Text {
 }
 
 fn hints_in(sentences: [Sentence], label: Label) -> List<List<List<Hint>>> {
-  List.filled_by(sentences.size, at => label.add_hints(sentences[at], at == 0, find_hints(sentences[at])))
+  List.filled_by(
+    sentences.size,
+    at => label.add_hints(sentences[at], at == 0, find_hints(sentences[at])),
+  )
 }
 
 fn context_of(scan: Scan, first_token: Int, next_token: Int) -> Context {
