@@ -146,6 +146,18 @@ test "a sheet comes back whole, with its titles and bullets converted" {
   expect cells_of(download(tab)) == cells_of(shop_upload)
 }
 
+test "a cell that has both systems stays, and the same size in the next row is converted" {
+  tab = open_tab("/")
+  header = "Category,Description,Dimensions"
+  both = `Home,Mat,"24"" x 36"" (61 cm x 91 cm)"`
+  paste_sheet(tab, "{header}\n{both}\n" + `Home,Rug,"24"" x 36"""`, 2, toggled: ["Dimensions"])
+  expect cells_of(download(tab)) == cells_of("{header}\n{both}\nHome,Rug,61 cm x 91 cm")
+  expect read(tab, ".listings .status") == ["Unchanged", "Ready"]
+  tab.click("Export")
+  tab.click("Run it through again")
+  expect read(tab, "dialog [role=status]") == ["A second run changed 0 of 2 descriptions."]
+}
+
 test "the CSV has the open questions last, and they're no part of the sheet when it's pasted back" {
   tab = open_tab("/")
   paste_sheet(tab, shop_sheet, 3)

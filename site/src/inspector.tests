@@ -1,5 +1,5 @@
 import test_tabs { css, open_tab }
-import ./helpers { pick, read }
+import ./helpers { paste_rows, pick, read }
 
 with test_tabs
 
@@ -50,6 +50,16 @@ test "a kept amount says why it's kept" {
   pick(tab, "PH-48IN")
   expect read(tab, "aside .verdict") == ["Model number"]
   expect tab.count(css(".precisions")) == 0
+}
+
+test "a size that the seller gave in metric too says so" {
+  tab = open_tab("/")
+  paste_rows(tab, [
+    "Home | Mat 24 x 36 inches (60cm x 90cm). Weighs 31 lb. Leave 28 in of clearance.",
+  ])
+  expect read(tab, ".listings .shown") == ["24 x 36 inches", "14 kg", "71.2 cm"]
+  pick(tab, "24 x 36 inches")
+  expect read(tab, "aside .verdict, aside h2") == ["Already has metric", "24 x 36 inches"]
 }
 
 test "on a phone the panel waits for a pick, and can be closed" {
