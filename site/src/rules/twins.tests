@@ -1,5 +1,5 @@
 // The amounts that a seller has given in both systems.
-import ./helpers { ready, verdicts_of }
+import ./helpers { one_of, ready, verdicts_of }
 
 // Whether a text stays with no question, and for no other reason than its metric.
 fn stays(text: Str, category: Str = "Home") -> Bool {
@@ -31,5 +31,96 @@ test "a set of dimensions stays whole beside a metric one, whichever comes first
       "Tape 48 mm x 55 m / 2 in x 60 yd",
       "Poster 24&quot; x 36&quot; (61&nbsp;cm x 91&nbsp;cm)",
     )
+  )
+}
+
+// Where a seller puts the units and the letters of a size that has several numbers.
+type Manner = last_unit | each_unit | tight_units | letter_after | letter_before | letter_inside
+
+// A size in one system. The numbers take their units from `units` in turn.
+fn write_size(numbers: [Text], units: [Text], link: Str, manner: Manner) -> Text {
+  List
+    .filled_by(numbers.size, at => {
+      (number, unit, letter) = (numbers[at], units[at % units.size], ["W", "H", "D"][at % 3])
+      match manner {
+        :last_unit => if at == numbers.size - 1 { "{number} {unit}" } else { number }
+        :each_unit => "{number} {unit}"
+        :tight_units => "{number}{unit}"
+        :letter_after => "{number} {unit} {letter}"
+        :letter_before => "{letter} {number} {unit}"
+        :letter_inside => "{number} {unit} ({letter})"
+      }
+    })
+    .join(link)
+}
+
+// The harm is either that one size comes out twice, or that keeping it spoils its neighbors.
+fn expect_kept(pair: Str) {
+  expect ready("Holds 220 lb, size {pair}, leave 28 in of clearance.", "Home")
+    == "Holds 99.7 kg, size {pair}, leave 71.2 cm of clearance."
+}
+
+fn expect_kept_as_asides(imperial: Str, metric: Str) {
+  for (opening, closing) in [(" (", ")"), (" [", "]"), (" / ", ""), ("/", "")] {
+    expect_kept("{imperial}{opening}{metric}{closing}")
+    expect_kept("{metric}{opening}{imperial}{closing}")
+  }
+}
+
+data Side { imperial: u8, metric: u8 }
+type Sides = List<Side> where 2 <= it.size <= 4
+
+test "dimensions in brackets or after a slash stay, whatever their figures, units and letters" (
+  sides: Sides,
+  manners: (Manner, Manner),
+  links: (u8, u8),
+  is_mixed: Bool,
+) {
+  signs: List<Text> = [" x ", " × ", " X ", " * ", " by "]
+  expect_kept_as_asides(
+    write_size(
+      sides.map(it => "{it.imperial}"),
+      if is_mixed { ["inches", "ft", "yd"] } else { [`"`] },
+      one_of(signs, links.0),
+      manners.0,
+    ),
+    write_size(
+      sides.map(it => "{it.metric}"),
+      if is_mixed { ["mm", "m"] } else { ["cm"] },
+      one_of(signs, links.1),
+      manners.1,
+    ),
+  )
+}
+
+const unit_pairs: List<(Text, Text)> = [
+  (`"`, "cm"), ("ft", "m"), ("lb", "kg"), ("oz", "g"), ("oz", "ml"), ("gal", "L"), ("psi", "bar"),
+  ("°F", "°C"), ("℉", "℃"),
+]
+
+test "a range in brackets or after a slash stays, whatever its figures, units and signs" (
+  ends: (Side, Side),
+  manners: (u8, u8),
+  links: (u8, u8),
+  minuses: (Bool, Bool),
+) {
+  (imperial, metric) = each(unit_pairs)
+  signs: List<Text> = ["-", " - ", "–", "~", " ~ ", " to "]
+  is_heat = imperial is "°F" | "℉"
+  low = if is_heat and minuses.0 { "-" } else { "" }
+  high = if is_heat and minuses.1 { "-" } else { "" }
+  expect_kept_as_asides(
+    write_size(
+      ["{low}{ends.0.imperial}", "{high}{ends.1.imperial}"],
+      [imperial],
+      one_of(signs, links.0),
+      Manner.all[Int(manners.0) % 3],
+    ),
+    write_size(
+      ["{low}{ends.0.metric}", "{high}{ends.1.metric}"],
+      [metric],
+      one_of(signs, links.1),
+      Manner.all[Int(manners.1) % 3],
+    ),
   )
 }
