@@ -137,6 +137,15 @@ fn is_in_unit(tokens: [Token], at: Int) -> Bool {
   )
 }
 
+// Whether a code that begins here may be the unit or the letter of the amount before it, running on
+// into the next, as in "4 L-8 L".
+pub fn may_end_amount(tokens: [Token], at: Int) -> Bool {
+  is_shape_at(tokens, at, :word)
+    and text_at(tokens, at + 1) is "-" | "/"
+    and ends_measurement(tokens, at)
+    and ends_measurement(tokens, at - 1)
+}
+
 fn ends_measurement(tokens: [Token], at: Int) -> Bool {
   last = text_at(tokens, if text_at(tokens, at) == "." { at - 1 } else { at })
   is_shape_at(tokens, at, :number) or is_unit_word(last) or is_side_letter(last)

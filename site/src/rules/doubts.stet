@@ -9,7 +9,6 @@ import ./links { is_count }
 import ./sentences { Item }
 import ./spellings { is_side_letter, read_unit }
 import ./tokens { Token, is_joined_at, is_shape_at, text_at }
-import ./units { Unit }
 import ./verdicts { Ounces }
 
 // "3-in-1", "5 in stock" and "a set of 4 in walnut" have no inches in them.
@@ -108,34 +107,6 @@ fn follows_label(text: Str, tokens: [Token], first: Int, unit: Str) -> Bool {
   }
 
   false
-}
-
-// Whether the seller has already put a metric amount beside this one, as in "12 in (30 cm)".
-pub fn has_metric_twin(tokens: [Token], amounts: [Amount], group: Group) -> Bool {
-  unit = group.unit else return false
-  (first, next) = (group.first_token(), group.next_token())
-  if amounts.last_where(it => it.next < first) is some(twin) and is_metric_for(twin, unit) {
-    if twin.next + 1 == first and are_twins(tokens, twin.next, next) { return true }
-  }
-
-  twin = amounts.first_where(it => it.first > next and it.suffix != :bare) else return false
-  is_one_amount =
-    tokens[next + 1..twin.first].all(it => it.shape != :word or it.text is "x" | "to" | "approx")
-  is_metric_for(twin, unit) and is_one_amount and are_twins(tokens, next, twin.next)
-}
-
-// A plain ounce may be a volume.
-fn is_metric_for(twin: Amount, unit: Unit) -> Bool {
-  twin.suffix == :metric(unit.kind) or unit == :ounce and twin.suffix == :metric(:volume)
-}
-
-// The second of two twins follows a slash, or fills a pair of brackets.
-fn are_twins(tokens: [Token], opening: Int, closing: Int) -> Bool {
-  match text_at(tokens, opening) {
-    "/" => true
-    "(" | "[" => text_at(tokens, closing) is ")" | "]"
-    else => false
-  }
 }
 
 // An ounce is a weight or a volume only if something says so, and nothing says the opposite.

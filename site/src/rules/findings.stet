@@ -27,6 +27,7 @@ import ./tokens {
 import ./trades {
   Sighting, Trade, find_trade, find_trade_of_label, find_trade_of_list, surest, trades_in,
 }
+import ./twins { find_twinned, has_metric_aside }
 import ./units { Unit, ticks_per_unit }
 import ./verdicts { Answer, Choice, Facts, Lock, Rest, decide }
 import ./versions { may_hide_minus, may_start_with_name }
@@ -119,6 +120,8 @@ data Scan {
   amounts: List<Amount>,
   sentences: List<Sentence>,
   clause_words: List<Int>,
+  // The first byte of each number that the seller has given in metric too.
+  twinned: Set<Int>,
   // The hints for each item of each sentence.
   hints: List<List<List<Hint>>>,
 }
@@ -280,6 +283,10 @@ fn find_once(
     find_groups(tokens, amounts).filter(group => not doubts.is_figure_of_speech(tokens, group))
   if groups.is_empty() { return [] }
 
+  // What passes for a model number may be a twin. A literal reading only gives keys.
+  may_have_twin = not shields.is_empty() or amounts.any(amount => amount.suffix is :metric(_))
+  twinned = if may_have_twin and not is_literal { find_twinned(text, groups) } else { Set() }
+
   sentences = find_sentences(text, tokens, amounts)
   scan = Scan {
     text,
@@ -289,6 +296,7 @@ fn find_once(
     department: department_of(category),
     bears_loads: bears_loads(category),
     clause_words: find_clause_words(text, tokens, amounts),
+    twinned,
     tokens,
     shields,
     amounts,
@@ -781,7 +789,12 @@ fn lock_for(scan: Scan, group: Group, is_trade_size: Bool) -> Lock? {
 
   if scan.label.names_model == :surely { return :model_number }
   if is_trade_size { return :trade_size }
-  if doubts.has_metric_twin(scan.tokens, scan.amounts, group) { :already_metric } else { none }
+  has_metric = have_twins(scan, group.members) or has_metric_aside(scan.tokens, scan.amounts, group)
+  if has_metric { :already_metric } else { none }
+}
+
+fn have_twins(scan: Scan, members: [Member]) -> Bool {
+  members.all(member => scan.twinned.has(member.span.start))
 }
 
 fn is_tight_before(tokens: [Token], first: Int) -> Bool {

@@ -34,6 +34,25 @@ test "a set of dimensions stays whole beside a metric one, whichever comes first
   )
 }
 
+test "a twin is found however tightly it's written" {
+  expect stays(each(`24"x36" (60cmx90cm)`, "48MMX55M (2 in x 60 yd)", `W24" x H36" [W6cm x H9cm]`))
+  expect stays(each("Tank 1-2 gal (4 L-8 L)", `71 CM-122 CM (28"-48")`))
+  expect ready("Tank 4 - 8 L/1 - 2 gal", "Home") == "Tank 4 - 8 L/1 - 2 gal"
+}
+
+test "a size is converted beside a metric one that has more numbers or fewer, or is no twin" {
+  (text, converted) = each(
+    ("Tape 2 in x 60 yd (55 m)", "Tape 5.1 cm x 60 yd (55 m)"),
+    ("Mat 24 x 36 inches (60cm x 90cm x 5mm)", "Mat 61 x 91 cm (60cm x 90cm x 5mm)"),
+    ("Box 24 x 36 x 2 in (60cm x 90cm)", "Box 61 x 91 x 5.1 cm (60cm x 90cm)"),
+    ("Mat 24 x 36 in (2kg-3kg)", "Mat 61 x 91 cm (2kg-3kg)"),
+    ("Mat 24 x 36 in (30cm, 40cm)", "Mat 61 x 91 cm (30cm, 40cm)"),
+    ("Mat 24 x 36 in (30cm x 45cm when folded)", "Mat 61 x 91 cm (30cm x 45cm when folded)"),
+    ("Mat 24 x 36 in (box 30cm x 45cm)", "Mat 61 x 91 cm (box 30cm x 45cm)"),
+  )
+  expect ready(text, "Home") == converted
+}
+
 // Where a seller puts the units and the letters of a size that has several numbers.
 type Manner = last_unit | each_unit | tight_units | letter_after | letter_before | letter_inside
 

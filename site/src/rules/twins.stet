@@ -1,0 +1,191 @@
+// Finds the imperial amounts that the seller has given in metric too.
+import ./amounts { Amount, ends_in_abbreviation, find_amounts }
+import ./codes { find_shields, may_end_amount }
+import ./groups { Group, Member }
+import ./links { Link, is_count, link_between }
+import ./spellings { Suffix, is_side_letter }
+import ./tokens { Token, text_at, tokenize }
+import ./units { Unit }
+
+// Whether a group has a metric amount in brackets or after a slash, as in "12 in (30 cm)", or is
+// there itself.
+pub fn has_metric_aside(tokens: [Token], amounts: [Amount], group: Group) -> Bool {
+  unit = group.unit else return false
+  (first, next) = (group.first_token(), group.next_token())
+  if amounts.last_where(it => it.next < first) is some(twin) and is_metric_for(twin.suffix, unit) {
+    if twin.next + 1 == first and is_aside(tokens, twin.next, next) { return true }
+  }
+
+  twin = amounts.first_where(it => it.first > next and it.suffix != :bare) else return false
+  is_one_amount =
+    tokens[next + 1..twin.first].all(it => it.shape != :word or it.text is "x" | "to" | "approx")
+  is_metric_for(twin.suffix, unit) and is_one_amount and is_aside(tokens, next, twin.next)
+}
+
+// A plain ounce may be a volume.
+fn is_metric_for(twin: Suffix, unit: Unit) -> Bool {
+  twin == :metric(unit.kind) or unit == :ounce and twin == :metric(:volume)
+}
+
+// An aside follows a slash, or fills a pair of brackets.
+fn is_aside(tokens: [Token], opening: Int, closing: Int) -> Bool {
+  match text_at(tokens, opening) {
+    "/" => true
+    "(" | "[" => text_at(tokens, closing) is ")" | "]"
+    else => false
+  }
+}
+
+// A number in either system. `bearer` is the amount that has its unit, which may be a later one.
+data Term { amount: Amount, bearer: Amount, link_to_next: Link?, member: Member? }
+
+fn Term.is_metric(self) -> Bool { @bearer.suffix is :metric(_) }
+
+// The terms from `first` to just before `next`.
+data Run { first: Int, next: Int }
+
+fn Run.size(self) -> Int { @next - @first }
+
+data Reader { text: Str, tokens: List<Token>, terms: List<Term> }
+
+// The members of these groups that have a twin, each by its first byte.
+pub fn find_twinned(text: Str, groups: [Group]) -> Set<Int> {
+  reader = Reader(text, groups.flat_map(group => copy group.members))
+  var twinned = Set<Int>()
+  for run in reader.tied_runs() {
+    if not reader.has_twin_aside(run) { continue }
+    for term in reader.terms[run.first..run.next] {
+      if term.member is some(member) { _ = twinned.add(member.span.start) }
+    }
+  }
+
+  twinned
+}
+
+// The text is read afresh, since the other stages take "60cmx90cm" for a model number, and likewise
+// the "L-8" of "4 L-8 L". Every byte keeps its place.
+fn Reader.new(text: Str, members: [Member]) -> Reader {
+  respelled = text.replace("mx", "m*").replace("MX", "M*")
+  tokens = tokenize(respelled)
+  shields = find_shields(respelled, tokens, []).filter(shield => {
+    not may_end_amount(
+      tokens,
+      tokens.partition_point(token => token.span.start < shield.span.start),
+    )
+  })
+
+  terms = find_terms(tokens, find_amounts(respelled, tokens, shields), members)
+  Reader { text, tokens, terms }
+}
+
+fn find_terms(tokens: [Token], amounts: [Amount], members: [Member]) -> List<Term> {
+  // A unit comes after its numbers, so this works from the end.
+  var terms = List<Term>()
+  for amount in reverse amounts {
+    link = if terms.last() is some(after) { link_of(tokens, amount, after.amount) } else { none }
+    is_sharing = amount.suffix == :bare
+    if amount.is_code or is_sharing and (link is none or is_count(tokens, amount)) { continue }
+
+    span = tokens[amount.first].span
+    member = members.get(members.partition_point(it => it.span.end <= span.start))
+    terms.push(Term {
+      amount,
+      bearer: if is_sharing { terms[terms.size - 1].bearer } else { amount },
+      link_to_next: link,
+      member: if member?.span.overlaps(span) == true { member } else { none },
+    })
+  }
+
+  terms.reversed()
+}
+
+// The ends of "-40°F~-4°F" are in no group together, but they're one range.
+fn link_of(tokens: [Token], left: Amount, right: Amount) -> Link? {
+  match tokens[left.next..right.first] {
+    [tilde, sign] if tilde.text == "~" and sign.text == "-" => :dash
+    else => link_between(tokens, left, right)
+  }
+}
+
+// Whether this term and the next are in one range or set of dimensions, and in one system.
+fn Reader.is_tied(self, at: Int) -> Bool {
+  (left, right) = (@terms.get(at) else return false, @terms.get(at + 1) else return false)
+  kind = left.bearer.suffix.kind()
+  if left.is_metric() != right.is_metric() or kind != right.bearer.suffix.kind() { return false }
+  if left.link_to_next is not some(:dash | :to | :times) { return false }
+
+  // The x of "(61 cm) x 91 cm" is outside the brackets, and that of "2 x 50 ml" follows a count.
+  between = @tokens[left.amount.next..right.amount.first]
+  between.count(it => it.text == "(") == between.count(it => it.text == ")")
+    and (left.link_to_next != :times or kind == :length)
+}
+
+// Each range and set of dimensions, whatever units its numbers have.
+fn Reader.tied_runs(self) -> List<Run> {
+  var runs = List<Run>(), first = 0
+  for next in 1..=@terms.size {
+    if @is_tied(next - 1) { continue }
+    if next - first > 1 { runs.push(Run { first, next }) }
+    first = next
+  }
+
+  runs
+}
+
+type Way = before | after
+
+// As many terms again, just before or after a run, if they're linked and end in a unit.
+fn Reader.beside(self, run: Run, way: Way) -> Run? {
+  shift = if way == :before { -run.size() } else { run.size() }
+  (first, next) = (run.first + shift, run.next + shift)
+  if first < 0 or next > @terms.size or @terms[next - 1].amount.suffix == :bare { return none }
+  is_linked = @terms[first..next - 1].all(term => term.link_to_next is not none | some(:gap))
+  if is_linked { Run { first, next } } else { none }
+}
+
+// Whether `twin` has a metric number of the right kind for each of these, and no more.
+fn Reader.is_counterpart(self, run: Run, twin: Run) -> Bool {
+  has_kinds = run.size().all_below(
+    at => @terms[run.first + at].bearer.unit() is some(unit)
+      and is_metric_for(@terms[twin.first + at].bearer.suffix, unit)
+  )
+
+  has_kinds and not @runs_on(twin.first - 1, twin.first) and not @runs_on(twin.next, twin.next - 1)
+}
+
+// Whether the term just outside a twin is more of the same size. One that the page may have written
+// isn't, or a twin could be lost on a second run, once its imperial neighbor had been converted.
+fn Reader.runs_on(self, outside: Int, inside: Int) -> Bool {
+  if not @is_tied(min(outside, inside)) { return false }
+  span = @terms[outside].bearer.span(@tokens)
+  not @text[span.start..span.end].contains("\u{a0}")
+}
+
+// Whether a range or a set of dimensions has a metric one in brackets or after a slash, or is there
+// itself. The figures aren't compared.
+fn Reader.has_twin_aside(self, run: Run) -> Bool {
+  Way.all.any(way => {
+    twin = @beside(run, way) else return false
+    (earlier, later) = if way == :before { (twin, run) } else { (run, twin) }
+    opening = @end_of(earlier)
+    is_aside(@tokens, opening, @end_of(later))
+      and @tokens[opening + 1..@terms[later.first].amount.first].all(it => may_open_aside(it.text))
+      and (twin.size() - 1).all_below(at => @is_tied(twin.first + at))
+      and @is_counterpart(run, twin)
+  })
+}
+
+fn may_open_aside(word: Str) -> Bool {
+  is_side_letter(word) or word is "approx" | "." | "~" | "-" | "+" | "minus"
+}
+
+// The token after a run, past its unit's point and its last letter, as in "30 in. (H)".
+fn Reader.end_of(self, run: Run) -> Int {
+  var at = @terms[run.next - 1].amount.next
+  if ends_in_abbreviation(@tokens, at) { at += 1 }
+  if is_side_letter(text_at(@tokens, at)) { return at + 1 }
+  has_letter = text_at(@tokens, at) == "("
+    and is_side_letter(text_at(@tokens, at + 1))
+    and text_at(@tokens, at + 2) == ")"
+  if has_letter { at + 3 } else { at }
+}
