@@ -143,3 +143,38 @@ test "a range in brackets or after a slash stays, whatever its figures, units an
     ),
   )
 }
+
+test "an amount stays if its metric equal is just before or after it" {
+  expect stays(
+    each(
+      "Serum 50 ml | 1.7 fl oz",
+      `Shelf 48" wide (122 cm)`,
+      "Shelf 122 cm (about 48 in)",
+      "Shelf <b>48 in</b> (122 cm)",
+      "Bake at 350°F or 180°C",
+      "Pole 100 inches | 241.3 cm",
+    )
+  )
+}
+
+test "a second imperial equal stays too, and ounces that match need no question" {
+  text = each(
+    "Net Wt 16 oz (1 lb) 454 g",
+    "Net Wt 24 oz (1 lb 8 oz) 680 g",
+    "64 FL OZ (2 QT) 1.89 L",
+    "Size: 12 oz | 355 ml",
+  )
+  expect stays(text, category: "Grocery")
+  expect verdicts_of("Size: 12 oz | 500 ml", "Grocery") == [:held(:ounces)]
+}
+
+test "an amount is converted if the metric one is too far off, in size or in words" {
+  (text, converted) = each(
+    ("Pole 100 inches or 241 cm", "Pole 254 cm or 241 cm"),
+    ("Cord 6 ft long (2 m)", "Cord 1.83 m long (2 m)"),
+    ("Shelf 24 in wide, 60 cm deep", "Shelf 61 cm wide, 60 cm deep"),
+    ("Weighs 10 kg and holds 22 lb", "Weighs 10 kg and holds 9.9 kg"),
+    ("Pole 72 in (6 ft)", "Pole 183 cm (1.83 m)"),
+  )
+  expect ready(text, "Home") == converted
+}
