@@ -1,5 +1,5 @@
 // The amounts that a seller has given in both systems.
-import ./helpers { one_of, ready, verdicts_of }
+import ./helpers { metric, one_of, ready, verdicts_of }
 
 // Whether a text stays with no question, and for no other reason than its metric.
 fn stays(text: Str, category: Str = "Home") -> Bool {
@@ -177,4 +177,99 @@ test "an amount is converted if the metric one is too far off, in size or in wor
     ("Pole 72 in (6 ft)", "Pole 183 cm (1.83 m)"),
   )
   expect ready(text, "Home") == converted
+}
+
+// An imperial unit, some spellings of a metric one, and how many of those it makes, from a
+// handbook.
+const rates: List<(Text, Text, F64)> = [
+  ("inches", "mm", 25.4),
+  (`"`, "cm, centimeters, centimetres", 2.54),
+  ("ft", "m, meter, meters, metre, metres", 0.3048),
+  ("miles", "km", 1.609344),
+  ("sq in", "cm²", 6.4516),
+  ("sq ft", "m², sq m, sqm", 0.09290304),
+  ("fl oz", "ml, mL", 29.5735295625),
+  ("pints", "cl", 47.3176473),
+  ("gal", "L, liter, liters, litre, litres", 3.785411784),
+  ("oz", "g, grams", 28.349523125),
+  ("oz", "ml", 29.5735295625),
+  ("lb", "kg, kgs, kilograms", 0.45359237),
+  ("mph", "km/h, kph", 1.609344),
+  ("psi", "bar", 0.06894757293168361),
+  ("psi", "kPa", 6.894757293168361),
+  ("ft-lb", "Nm", 1.3558179483314004),
+]
+
+// What may lie between two equals, and what then closes it. No twin is taken on trust after these.
+const near_gaps: List<(Text, Text)> = [
+  (" ", ""), (" | ", ""), ("|", ""), (" - ", ""), (" — ", ""), (" = ", ""), (" or ", ""),
+  (" OR about ", ""), (" approx. ", ""), (" (approximately ", ")"), (" / about ", ""),
+  (" wide (", ")"), (" long [", "]"), (") ", ""), ("</b> <i>", "</i>"), ("</td><td>", ""),
+  (" | (", ")"), ("&nbsp;&ndash;&nbsp;", ""),
+]
+
+const far_gaps: List<Text> = [
+  ", ", "; ", ": ", " and ", " with ", " wide, ", " | 5 cups | ", "\n", " |\n", "<br>", "<BR />",
+  "</p><p>", "</li><li>", "</td></tr><tr><td>", "! About ", " www.example.com ",
+]
+
+// One number of a size. Its metric is off by an odd number of thousandths, so never by just 5%.
+data Drawn { count: u8, error: u8 }
+type Numbers = List<Drawn> where 1 <= it.size <= 2
+
+fn Drawn.thousandths(self) -> Int { (Int(@error) + 35) % 70 * 2 - 69 }
+
+fn expect_judged(imperial: Str, twin: Str, is_equal: Bool, gaps: (u8, u8)) {
+  (gap, closing) = near_gaps[Int(gaps.0) % near_gaps.size]
+  for (between, end, is_twin) in [
+    (gap, closing, is_equal),
+    (Text(one_of(far_gaps, gaps.1)), "", false),
+  ] {
+    for pair in ["{imperial}{between}{twin}{end}", "{twin}{between}{imperial}{end}"] {
+      if is_twin { expect_kept(pair) }
+      expect verdicts_of(pair, "Home").has(:locked(:already_metric)) == is_twin
+      expect metric(pair, category: "Home").contains(twin)
+    }
+  }
+}
+
+test "in any unit, an amount stays just if each metric number is within 5% and close by" (
+  numbers: Numbers,
+  spelling: u8,
+  manners: (Bool, Bool),
+  gaps: (u8, u8),
+) {
+  (unit, spellings, rate) = each(rates)
+  link = if unit is `"` | "ft" { " x " } else { " to " }
+  figures = numbers.map(
+    it => ((F64(it.count) + 1.0) * rate * (1.0 + F64(it.thousandths()) / 1000.0)).to_fixed(6)
+  )
+  expect_judged(
+    write_size(
+      numbers.map(it => "{Int(it.count) + 1}"),
+      [unit],
+      link,
+      if manners.0 { :each_unit } else { :last_unit },
+    ),
+    write_size(
+      figures,
+      [one_of(spellings.split_text(", ").list().map(it => Text(it)), spelling)],
+      link,
+      if manners.1 { :each_unit } else { :last_unit },
+    ),
+    numbers.all(it => it.thousandths().abs() < 50),
+    gaps,
+  )
+}
+
+test "a temperature stays just if the metric one is within 5 °C and close by" (
+  step: u8,
+  error: u8,
+  gaps: (u8, u8),
+) {
+  // Nine degrees Fahrenheit are five Celsius, and the scales meet at −40.
+  (steps, degrees_off) = (Int(step % 70), Int(error % 15) - 7)
+  unit = each("°C", "℃", " degrees C", " degrees Celsius")
+  twin = "{steps * 5 - 40 + degrees_off}{unit}"
+  expect_judged("{steps * 9 - 40}°F", twin, degrees_off.abs() <= 5, gaps)
 }
