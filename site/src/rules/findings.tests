@@ -54,7 +54,8 @@ test "a group that touches a protected name is kept whole" {
 test "an amount that already has its metric twin is kept" {
   expect fates(each("12 in (30 cm)", "30 cm (12 in)", "5 lb/2.3 kg", "4 x 8 in (10 x 20 cm)"))
     == ["already_metric"]
-  expect fates(each("12 in (3 kg)", "12 in (30 cm when folded)")) == ["measurement"]
+  expect fates(each("12 in (3 kg)", "12 in (20 cm when folded)")) == ["measurement"]
+  expect fates("12 in (30 cm when folded)") == ["already_metric"]
 }
 
 test "an inch that may be a word, or a quotation mark, is held or passed over" {

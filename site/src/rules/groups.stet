@@ -331,11 +331,11 @@ fn is_comparative(word: Str) -> Bool {
 }
 
 // `link_start` is where the link from the member before begins, since a dash there isn't a sign.
-fn has_minus(tokens: [Token], amount: Amount, link_start: Int) -> Bool {
+pub fn has_minus(tokens: [Token], amount: Amount, link_start: Int) -> Bool {
   sign = amount.first - 1
   if text_at(tokens, sign) == "minus" { return true }
   is_hyphen = is_joined_at(tokens, sign)
-    and (is_shape_at(tokens, sign - 1, :word) or text_at(tokens, sign - 1) == "°")
+    and (is_shape_at(tokens, sign - 1, :word) or text_at(tokens, sign - 1) is "°" | "℃" | "℉")
   text_at(tokens, sign) == "-"
     and tokens[amount.first].is_joined
     and sign != link_start

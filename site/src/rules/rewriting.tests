@@ -87,7 +87,7 @@ const scraps: List<Text> = [
   "(", ")", "/", "±", "\n", "W", "L", "max", "min", "up to", "over", "load", "clearance", "holds",
   "leave", "not", "weighs", "for", "wide", "TV", "mug", "cans", "stud", "Model", "XR", "#",
   "set of", "The", "by", "<br>", "if", "mount", "above", "or higher", "≥", "sizes", "includes",
-  "your", "fits",
+  "your", "fits", "|", "~", "30 cm", "5.4 kg", "°C",
 ]
 
 data Scrap { choice: u16, spacing: u8 }
@@ -160,6 +160,10 @@ const quantities: List<Text> = [
   "2 in x 4 in x 8 ft",
   "3,500 lb",
   "12 in (30 cm)",
+  "2 x 3 ft (60cm x 90cm)",
+  "48 in | 122 cm",
+  "10 kg or 22 lb",
+  "16 oz (1 lb) 454 g",
   "six feet",
 ]
 

@@ -1,6 +1,6 @@
 // The ways in which sellers spell units.
 import ./tokens { Token, has_no_number, is_joined_at, is_shape_at, text_at }
-import ./units { Kind, Unit }
+import ./units { Kind, Metric, Unit }
 
 // Metric amounts are found too, so that a converted sentence is read just as its original was.
 pub type Suffix = bare | imperial(Unit) | metric(Kind)
@@ -42,15 +42,24 @@ table imperial_spellings(unit: Unit) -> Str {
   :foot_pound        => "ft lb, ft lbs, lb ft, lbs ft, foot pound, foot pounds"
 }
 
-table metric_spellings(kind: Kind) -> Str {
-  :length      => "mm, cm, m, km, centimeters, centimetres, meter, meters, metre, metres"
-  :area        => "cm ², m ², sq m, sqm"
-  :volume      => "ml, cl, l, liter, liters, litre, litres"
-  :weight      => "g, kg, kgs, grams, kilograms"
-  :temperature => "° c, ℃, degrees c, degrees celsius"
-  :speed       => "km / h, kph"
-  :pressure    => "bar, kpa"
-  :torque      => "nm"
+// The metric units that sellers write, with their sizes in specks.
+table SellersMetric  | kind: Kind   | specks: Int                      | spellings: Str {
+  millimeter         | :length      | Metric.millimeter.specks         | "mm"
+  centimeter         | :length      | Metric.centimeter.specks         | "cm, centimeters, centimetres"
+  meter              | :length      | Metric.meter.specks              | "m, meter, meters, metre, metres"
+  kilometer          | :length      | Metric.kilometer.specks          | "km"
+  square_centimeter  | :area        | Metric.square_centimeter.specks  | "cm ²"
+  square_meter       | :area        | Metric.square_meter.specks       | "m ², sq m, sqm"
+  milliliter         | :volume      | Metric.milliliter.specks         | "ml"
+  centiliter         | :volume      | Metric.liter.specks / 100        | "cl"
+  liter              | :volume      | Metric.liter.specks              | "l, liter, liters, litre, litres"
+  gram               | :weight      | Metric.gram.specks               | "g, grams"
+  kilogram           | :weight      | Metric.kilogram.specks           | "kg, kgs, kilograms"
+  celsius            | :temperature | Metric.celsius.specks            | "° c, ℃, degrees c, degrees celsius"
+  kilometer_per_hour | :speed       | Metric.kilometer_per_hour.specks | "km / h, kph"
+  bar                | :pressure    | Metric.bar.specks                | "bar"
+  kilopascal         | :pressure    | Metric.bar.specks / 100          | "kpa"
+  newton_meter       | :torque      | Metric.newton_meter.specks       | "nm"
 }
 
 const suffixes: Map<Text, Suffix> = list_suffixes()
@@ -62,8 +71,8 @@ fn list_suffixes() -> Map<Text, Suffix> {
     for spelling in imperial_spellings(unit).split_text(", ") { all[spelling] = :imperial(unit) }
   }
 
-  for kind in Kind.all {
-    for spelling in metric_spellings(kind).split_text(", ") { all[spelling] = :metric(kind) }
+  for metric in SellersMetric.all {
+    for spelling in metric.spellings.split_text(", ") { all[spelling] = :metric(metric.kind) }
   }
 
   all
@@ -76,6 +85,10 @@ pub fn is_unit_word(word: Str) -> Bool { suffixes.has(word) }
 
 pub fn unit_spelled(spelling: Str) -> Unit? {
   if suffixes.get(spelling) is some(:imperial(unit)) { unit } else { none }
+}
+
+pub fn specks_of_metric(spelling: Str) -> Int? {
+  SellersMetric.all.first_where(it => it.spellings.split_text(", ").list().has(spelling))?.specks
 }
 
 // `next` is the position of the token after the unit.

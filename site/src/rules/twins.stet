@@ -1,11 +1,12 @@
 // Finds the imperial amounts that the seller has given in metric too.
 import ./amounts { Amount, ends_in_abbreviation, find_amounts }
-import ./codes { find_shields, may_end_amount }
-import ./groups { Group, Member }
+import ./codes { find_shields, is_extent_word, may_end_amount }
+import ./figures { Quantity }
+import ./groups { Group, Member, has_minus }
 import ./links { Link, is_count, link_between }
-import ./spellings { Suffix, is_side_letter }
-import ./tokens { Token, text_at, tokenize }
-import ./units { Unit }
+import ./spellings { Suffix, is_side_letter, specks_of_metric }
+import ./tokens { Token, is_joined_at, is_shape_at, text_at, tokenize }
+import ./units { Metric, Unit }
 
 // Whether a group has a metric amount in brackets or after a slash, as in "12 in (30 cm)", or is
 // there itself.
@@ -51,9 +52,14 @@ data Reader { text: Str, tokens: List<Token>, terms: List<Term> }
 // The members of these groups that have a twin, each by its first byte.
 pub fn find_twinned(text: Str, groups: [Group]) -> Set<Int> {
   reader = Reader(text, groups.flat_map(group => copy group.members))
+  var runs = reader.tied_runs().filter(run => reader.has_twin_aside(run) or reader.has_equal(run))
+
+  // A group may be a list, or part of a longer run. And "16 oz - 1 lb" may be no range at all.
+  runs += groups.map(group => reader.run_of(group)).filter(run => reader.has_equal(run))
+  runs += reader.lone_runs().filter(run => reader.has_equal(run))
+
   var twinned = Set<Int>()
-  for run in reader.tied_runs() {
-    if not reader.has_twin_aside(run) { continue }
+  for run in runs {
     for term in reader.terms[run.first..run.next] {
       if term.member is some(member) { _ = twinned.add(member.span.start) }
     }
@@ -132,13 +138,28 @@ fn Reader.tied_runs(self) -> List<Run> {
   runs
 }
 
+// Each imperial number that has a unit of its own.
+fn Reader.lone_runs(self) -> List<Run> {
+  List
+    .filled_by(@terms.size, at => Run { first: at, next: at + 1 })
+    .filter(run => @terms[run.first].amount.unit() is not none)
+}
+
+fn Reader.run_of(self, group: Group) -> Run {
+  span = group.span()
+  Run {
+    first: @terms.partition_point(term => term.amount.span(@tokens).end <= span.start),
+    next: @terms.partition_point(term => term.amount.span(@tokens).start < span.end),
+  }
+}
+
 type Way = before | after
 
 // As many terms again, just before or after a run, if they're linked and end in a unit.
 fn Reader.beside(self, run: Run, way: Way) -> Run? {
   shift = if way == :before { -run.size() } else { run.size() }
   (first, next) = (run.first + shift, run.next + shift)
-  if first < 0 or next > @terms.size or @terms[next - 1].amount.suffix == :bare { return none }
+  if not 0 <= first < next <= @terms.size or @terms[next - 1].amount.suffix == :bare { return none }
   is_linked = @terms[first..next - 1].all(term => term.link_to_next is not none | some(:gap))
   if is_linked { Run { first, next } } else { none }
 }
@@ -156,7 +177,14 @@ fn Reader.is_counterpart(self, run: Run, twin: Run) -> Bool {
 // Whether the term just outside a twin is more of the same size. One that the page may have written
 // isn't, or a twin could be lost on a second run, once its imperial neighbor had been converted.
 fn Reader.runs_on(self, outside: Int, inside: Int) -> Bool {
-  if not @is_tied(min(outside, inside)) { return false }
+  at = min(outside, inside)
+  left = @terms.get(at) else return false
+
+  // The dash of "SPF 30 - 50 ml" needn't make a range.
+  is_loose = left.amount.suffix == :bare
+    and text_at(@tokens, left.amount.next) == "-"
+    and not is_joined_at(@tokens, left.amount.next)
+  if is_loose or not @is_tied(at) { return false }
   span = @terms[outside].bearer.span(@tokens)
   not @text[span.start..span.end].contains("\u{a0}")
 }
@@ -188,4 +216,85 @@ fn Reader.end_of(self, run: Run) -> Int {
     and is_side_letter(text_at(@tokens, at + 1))
     and text_at(@tokens, at + 2) == ")"
   if has_letter { at + 3 } else { at }
+}
+
+// Whether a run has its metric equal close by, or just past another imperial equal.
+fn Reader.has_equal(self, run: Run) -> Bool {
+  Way.all.any(way => {
+    near = @close_to(run, way) else return false
+    @is_equal(run, near)
+      or @close_to(near, way) is some(far) and @is_equal(near, far) and @is_equal(run, far)
+  })
+}
+
+fn Reader.is_equal(self, run: Run, twin: Run) -> Bool {
+  @is_counterpart(run, twin) and run.size().all_below(at => {
+    quantity = @terms[run.first + at].member?.quantity else return false
+    size = @metric_size(twin, twin.first + at) else return false
+    is_fluid = @terms[twin.first + at].bearer.suffix == :metric(:volume) and quantity.unit == :ounce
+    is_about(if is_fluid { Quantity { ..quantity, unit: :fluid_ounce } } else { quantity }, size)
+  })
+}
+
+// The size of one of a twin's terms, on the scale of `exact_size`.
+fn Reader.metric_size(self, twin: Run, at: Int) -> i128? {
+  term = @terms[at]
+  size = i128((try term.amount.number).ticks) * try specks_of_metric(term.bearer.spelling)
+  is_negative = term.bearer.suffix == :metric(:temperature)
+    and has_minus(
+      @tokens,
+      term.amount,
+      if at > twin.first { @terms[at - 1].amount.next } else { -1 },
+    )
+  if is_negative { -size } else { size }
+}
+
+// Whether a metric size is within 5% of a quantity, or within 5 °C of a temperature.
+fn is_about(quantity: Quantity, size: i128) -> Bool {
+  error = (size - quantity.size()).abs()
+  if quantity.unit.kind == :temperature {
+    error <= Metric.celsius.millionth() * 5_000_000
+  } else {
+    error * 100 <= quantity.size() * 5
+  }
+}
+
+// The run beside this one, if they're on one line and nothing between them says anything new.
+fn Reader.close_to(self, run: Run, way: Way) -> Run? {
+  other = try @beside(run, way)
+  (earlier, later) = if way == :before { (other, run) } else { (run, other) }
+  (last, opening) = (@terms[earlier.next - 1], @terms[later.first])
+  var (first, next) = (last.amount.next, opening.amount.first)
+  if ends_in_abbreviation(@tokens, first) and not @may_begin_sentence(first + 1, later) {
+    first += 1
+  }
+
+  if opening.bearer.suffix.kind() == :temperature and text_at(@tokens, next - 1) is "+" | "minus" {
+    next -= 1
+  }
+
+  if (next - first).all_below(at => may_part_equals(@tokens, first + at)) { other } else { none }
+}
+
+// A sentence may begin after the point of "22 lb. 10 kg is the most", but not of "8 oz. 227 g".
+fn Reader.may_begin_sentence(self, start: Int, later: Run) -> Bool {
+  opening = @tokens[start..].first_where(token => token.shape != :markup) else return false
+  opening.is_capitalized(@text)
+    or opening.shape == :number and is_shape_at(@tokens, @terms[later.next - 1].amount.next, :word)
+}
+
+fn may_part_equals(tokens: [Token], at: Int) -> Bool {
+  match tokens[at].text {
+    "(" | ")" | "[" | "]" | "\{" | "}" | "|" | "/" | "-" | "=" => true
+    "or" | "about" | "approx" | "approximately" => true
+    "." => text_at(tokens, at - 1) is "approx" | "dia"
+    tag if tokens[at].shape == :markup => not breaks_line(tag)
+    word => is_extent_word(word) or is_side_letter(word)
+  }
+}
+
+fn breaks_line(tag: Str) -> Bool {
+  name = tag.trim_chars(ascii_set("</>")).cut(' ').0
+  name is "br" | "hr" | "p" | "div" | "li" | "ul" | "ol" | "dt" | "dd" | "tr" | "table"
+    or name is "h1" | "h2" | "h3" | "h4" | "h5" | "h6"
 }

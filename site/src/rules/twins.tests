@@ -179,6 +179,58 @@ test "an amount is converted if the metric one is too far off, in size or in wor
   expect ready(text, "Home") == converted
 }
 
+test "an equal is found past a unit's point, a letter, a sign or a number that's no size" {
+  expect stays(
+    each(
+      "1.7 fl. oz. | 50 ml",
+      "454 g. (16 oz)",
+      "NET WT 8 OZ. 227 g",
+      "<b>48 in.</b> (122 cm)",
+      `12" dia. (30 cm)`,
+      `24"W/61cm`,
+      "104°F | +40°C",
+      "minus 20°C or minus 4°F",
+      "20℃-68℉",
+      "Warmer by 9°F or 5°C",
+      "SPF 30 | 50 ml | 1.7 fl oz",
+      "SPF 30 - 50 ml | 1.7 fl oz",
+      "SPF 30 100 ml | 3.4 fl oz",
+      "2 x 50 ml | 1.7 fl oz",
+      "16 oz - 1 lb - 454 g",
+      "454 g (1 lb) 16 oz",
+      "8, 10 or 12 in | 20, 25 or 30 cm",
+      "Tape 2 in x 60 yd | 50 mm x 55 m",
+      `24" wide (61 cm) x 91 cm high`,
+    )
+  )
+}
+
+test "what only looks like an equal keeps nothing" {
+  (text, converted) = each(
+    ("Weighs 22 lb. 10 kg is the most", "Weighs 10 kg. 10 kg is the most"),
+    ("Top 24 in. About 60 cm of cord", "Top 61 cm. About 60 cm of cord"),
+    ("Rug 60 cm x 90 cm | 36 inches", "Rug 60 cm x 90 cm | 91 cm"),
+    ("Rug 24 inches | 61 x 91 cm", "Rug 61 cm | 61 x 91 cm"),
+    ("Rug 24 x 36 in | 91 cm", "Rug 61 x 91 cm | 91 cm"),
+    ("At 68°F | -20°C", "At 20 °C | -20°C"),
+    ("At 500°F or 250°C", "At 260 °C or 250°C"),
+    ("Part XR-30cm | 12 inches", "Part XR-30cm | 30.5 cm"),
+    ("Weighs 2 lb (1 lb) 454 g", "Weighs 900 g (1 lb) 454 g"),
+    ("128 fl oz = 4 qt = 1 gal = 3.78 L", "3.8 L = 4 qt = 1 gal = 3.78 L"),
+  )
+  expect ready(text, "Home") == converted
+}
+
+test "a twin is still one on a second run, once the amount next to it has been converted" {
+  (text, converted) = each(
+    (`Mat 24" | 61 cm x 36"`, `Mat 24" | 61 cm x 91 cm`),
+    ("From 4 ft to 2 m or 79 inches", "From 1.22 m to 2 m or 79 inches"),
+    ("Mat 2 x 3 ft (6cm x 9cm) x 2 in", "Mat 2 x 3 ft (6cm x 9cm) x 5.1 cm"),
+    ("Tape 2 in x 60 yd | 55 m", "Tape 5.1 cm x 60 yd | 55 m"),
+  )
+  expect ready(text, "Home") == converted
+}
+
 // An imperial unit, some spellings of a metric one, and how many of those it makes, from a
 // handbook.
 const rates: List<(Text, Text, F64)> = [
