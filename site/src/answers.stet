@@ -66,7 +66,7 @@ pub view Corrections(mark: Mark) {
         "Keep as written"
       </button>
     }
-    if desk.rules.answer_to(mark.finding) != Answer {} and mark.verdict is not :locked(_) {
+    if desk.rules.answer_to(mark.finding) != Answer {} and facts.lock is none {
       <button class="small link" on.click={desk.forget(mark.finding.keys())}>
         "Forget my answer"
       </button>

@@ -62,6 +62,16 @@ test "a size that the seller gave in metric too says so" {
   expect read(tab, "aside .verdict, aside h2") == ["Already has metric", "24 x 36 inches"]
 }
 
+test "an answer that leaves a size beside its twin can be taken back" {
+  tab = open_tab("/")
+  paste_rows(tab, ["Beauty | Cream SPF 30 | 1.7 fl oz | 50 ml"])
+  pick(tab, "30 | 1.7 fl oz")
+  tab.click(css("aside .answers .option:nth-of-type(1)"))
+  expect read(tab, "aside .verdict, .listings .status") == ["Unchanged", "Already has metric"]
+  tab.click("Forget my answer")
+  expect read(tab, "aside .verdict") == ["Is the first number a count or a name?"]
+}
+
 test "on a phone the panel waits for a pick, and can be closed" {
   tab = open_tab("/")
   tab.resize(390, 800)

@@ -507,6 +507,7 @@ fn read_rest(scan: Scan, group: Group, first: Int, context: Context) -> Rest {
   Rest {
     reading: reread(scan, group, is_range, context, cued),
     is_readable: not may_hide_minus(scan.tokens, group, first),
+    has_twin: have_twins(scan, group.members[first..]),
   }
 }
 

@@ -1,5 +1,6 @@
 // The amounts that a seller has given in both systems.
 import ./helpers { metric, one_of, ready, verdicts_of }
+import ./verdicts { Choice }
 
 // Whether a text stays with no question, and for no other reason than its metric.
 fn stays(text: Str, category: Str = "Home") -> Bool {
@@ -229,6 +230,21 @@ test "a twin is still one on a second run, once the amount next to it has been c
     ("Tape 2 in x 60 yd | 55 m", "Tape 5.1 cm x 60 yd | 55 m"),
   )
   expect ready(text, "Home") == converted
+}
+
+test "a size stays for its twin once you say that the numbers before it are no sizes" {
+  (text, choice) = each(
+    ("SPF 30 | 1.7 fl oz | 50 ml", Choice.count),
+    ("Cans 24-12 oz | 355 ml", Choice.count),
+    ("Grade 2, 24 x 36 in (60cm x 90cm)", Choice.count),
+    ("Zones 4 to 9 | 24 in | 61 cm", Choice.last_only),
+  )
+  expect verdicts_of(text, "Home") == [:held(:count)]
+  expect ready(text, "Home", choices: [choice]) == text
+}
+
+test "a list is converted whole if only its last size has a twin" {
+  expect ready("Hose 50, 100 ft | 30 m", "Home", choices: [:no_count]) == "Hose 15.2, 30.5 m | 30 m"
 }
 
 // An imperial unit, some spellings of a metric one, and how many of those it makes, from a

@@ -21,7 +21,7 @@ pub fn Sizes.skipped(self, numbers: Size) -> Int {
 }
 
 // How the sizes of a group are read once the numbers before them are set aside.
-pub data Rest { reading: Reading, is_readable: Bool = true }
+pub data Rest { reading: Reading, is_readable: Bool = true, has_twin: Bool = false }
 
 pub data Facts {
   lock: Lock? = none,
@@ -137,6 +137,9 @@ pub fn decide(facts: Facts, answer: Answer) -> Verdict {
       and (limit != :unclear or answer.role == plan.role)
   }
 
+  // Sizes that have a metric twin never come out twice, whatever number comes before them.
+  claim if result is :convert(plan) { facts.rest_for(plan.sizes)?.has_twin != true }
+
   // No answer can take a limit that the seller has stated for anything else.
   claim if result is :convert(plan) {
     (limit != :maximum or plan.role == :maximum)
@@ -156,6 +159,7 @@ pub fn decide(facts: Facts, answer: Answer) -> Verdict {
 
   if facts.lock is some(lock) { return :locked(lock) }
   if answer.keeps { return :spared }
+  if facts.rest_for(facts.sizes(answer))?.has_twin == true { return :locked(:already_metric) }
   if open_question(facts, answer) is some(question) { return :held(question) }
 
   is_fluid = facts.ounces is some(ounces) and (answer.is_fluid else (ounces == :fluid))
