@@ -137,9 +137,10 @@ fn is_in_unit(tokens: [Token], at: Int) -> Bool {
   )
 }
 
-// Whether a code that begins here may be the unit or the letter of the amount before it, running on
-// into the next, as in "4 L-8 L".
-pub fn may_end_amount(tokens: [Token], at: Int) -> Bool {
+// Whether a code may just be the unit or the letter of the amount before it, running on into the
+// next, as in "4 L-8 L".
+pub fn Shield.may_end_amount(self, tokens: [Token]) -> Bool {
+  at = tokens.partition_point(token => token.span.start < @span.start)
   is_shape_at(tokens, at, :word)
     and text_at(tokens, at + 1) is "-" | "/"
     and ends_measurement(tokens, at)

@@ -27,7 +27,7 @@ import ./tokens {
 import ./trades {
   Sighting, Trade, find_trade, find_trade_of_label, find_trade_of_list, surest, trades_in,
 }
-import ./twins { find_twinned, has_metric_aside }
+import ./twins { find_twinned, has_metric_aside, may_have_metric }
 import ./units { Unit, ticks_per_unit }
 import ./verdicts { Answer, Choice, Facts, Lock, Rest, decide }
 import ./versions { may_hide_minus, may_start_with_name }
@@ -283,9 +283,9 @@ fn find_once(
     find_groups(tokens, amounts).filter(group => not doubts.is_figure_of_speech(tokens, group))
   if groups.is_empty() { return [] }
 
-  // What passes for a model number may be a twin. A literal reading only gives keys.
-  may_have_twin = not shields.is_empty() or amounts.any(amount => amount.suffix is :metric(_))
-  twinned = if may_have_twin and not is_literal { find_twinned(text, groups) } else { Set() }
+  // A literal reading only gives keys, so it needs no twins.
+  has_metric = not is_literal and may_have_metric(text, tokens, shields, amounts)
+  twinned = if has_metric { find_twinned(text, groups) } else { Set() }
 
   sentences = find_sentences(text, tokens, amounts)
   scan = Scan {

@@ -1,6 +1,6 @@
 // Finds the imperial amounts that the seller has given in metric too.
 import ./amounts { Amount, ends_in_abbreviation, find_amounts }
-import ./codes { find_shields, is_extent_word, may_end_amount }
+import ./codes { Shield, find_shields, is_extent_word }
 import ./figures { Quantity }
 import ./groups { Group, Member, has_minus }
 import ./links { Link, is_count, link_between }
@@ -68,21 +68,25 @@ pub fn find_twinned(text: Str, groups: [Group]) -> Set<Int> {
   twinned
 }
 
-// The text is read afresh, since the other stages take "60cmx90cm" for a model number, and likewise
-// the "L-8" of "4 L-8 L". Every byte keeps its place.
-fn Reader.new(text: Str, members: [Member]) -> Reader {
-  respelled = text.replace("mx", "m*").replace("MX", "M*")
-  tokens = tokenize(respelled)
-  shields = find_shields(respelled, tokens, []).filter(shield => {
-    not may_end_amount(
-      tokens,
-      tokens.partition_point(token => token.span.start < shield.span.start),
-    )
-  })
+// Whether it's worth reading a text afresh for its twins.
+pub fn may_have_metric(text: Str, tokens: [Token], shields: [Shield], amounts: [Amount]) -> Bool {
+  amounts.any(amount => amount.suffix is :metric(_))
+    or shields.any(shield => shield.may_end_amount(tokens))
+    or not shields.is_empty() and respell(text) != text
+}
 
+// The text is read afresh, since the other stages take "60cmx90cm" for a model number, and likewise
+// the "L-8" of "4 L-8 L".
+fn Reader.new(text: Str, members: [Member]) -> Reader {
+  respelled = respell(text)
+  tokens = tokenize(respelled)
+  shields = find_shields(respelled, tokens, []).filter(shield => not shield.may_end_amount(tokens))
   terms = find_terms(tokens, find_amounts(respelled, tokens, shields), members)
   Reader { text, tokens, terms }
 }
+
+// A star is read as an x that's a word of its own, and every byte keeps its place.
+fn respell(text: Str) -> Text { text.replace("mx", "m*").replace("MX", "M*") }
 
 fn find_terms(tokens: [Token], amounts: [Amount], members: [Member]) -> List<Term> {
   // A unit comes after its numbers, so this works from the end.
