@@ -112,10 +112,13 @@ fn find_terms(tokens: [Token], amounts: [Amount], members: [Member]) -> List<Ter
 // The ends of "-40°F~-4°F" are in no group together, but they're one range.
 fn link_of(tokens: [Token], left: Amount, right: Amount) -> Link? {
   match tokens[left.next..right.first] {
-    [tilde, sign] if tilde.text == "~" and sign.text == "-" => :dash
+    [tilde] if is_tilde(tilde) => :dash
+    [tilde, sign] if is_tilde(tilde) and sign.text is "-" | "+" => :dash
     else => link_between(tokens, left, right)
   }
 }
+
+fn is_tilde(token: Token) -> Bool { token.text is "~" | "～" }
 
 // Whether this term and the next are in one range or set of dimensions, and in one system.
 fn Reader.is_tied(self, at: Int) -> Bool {
@@ -289,7 +292,7 @@ fn Reader.may_begin_sentence(self, start: Int, later: Run) -> Bool {
 
 fn may_part_equals(tokens: [Token], at: Int) -> Bool {
   match tokens[at].text {
-    "(" | ")" | "[" | "]" | "\{" | "}" | "|" | "/" | "-" | "=" => true
+    "(" | ")" | "[" | "]" | "\{" | "}" | "（" | "）" | "|" | "/" | "-" | "=" => true
     "or" | "about" | "approx" | "approximately" => true
     "." => text_at(tokens, at - 1) is "approx" | "dia"
     tag if tokens[at].shape == :markup => not breaks_line(tag)

@@ -125,7 +125,7 @@ test "a range in brackets or after a slash stays, whatever its figures, units an
   minuses: (Bool, Bool),
 ) {
   (imperial, metric) = each(unit_pairs)
-  signs: List<Text> = ["-", " - ", "–", "~", " ~ ", " to "]
+  signs: List<Text> = ["-", " - ", "–", "~", " ~ ", "～", " to "]
   is_heat = imperial is "°F" | "℉"
   low = if is_heat and minuses.0 { "-" } else { "" }
   high = if is_heat and minuses.1 { "-" } else { "" }
@@ -273,7 +273,7 @@ const near_gaps: List<(Text, Text)> = [
   (" ", ""), (" | ", ""), ("|", ""), (" - ", ""), (" — ", ""), (" = ", ""), (" or ", ""),
   (" OR about ", ""), (" approx. ", ""), (" (approximately ", ")"), (" / about ", ""),
   (" wide (", ")"), (" long [", "]"), (") ", ""), ("</b> <i>", "</i>"), ("</td><td>", ""),
-  (" | (", ")"), ("&nbsp;&ndash;&nbsp;", ""),
+  (" | (", ")"), ("（", "）"), ("&nbsp;&ndash;&nbsp;", ""),
 ]
 
 const far_gaps: List<Text> = [
