@@ -4,6 +4,7 @@ import ./codes { Shield, find_shields, is_extent_word }
 import ./figures { Quantity }
 import ./groups { Group, Member, has_minus }
 import ./links { Link, is_count, link_between }
+import ./spans { Span }
 import ./spellings { Suffix, is_side_letter, specks_of_metric }
 import ./tokens { Token, is_joined_at, is_shape_at, text_at, tokenize }
 import ./units { Metric, Unit }
@@ -29,7 +30,7 @@ fn is_metric_for(twin: Suffix, unit: Unit) -> Bool {
 }
 
 // An aside follows a slash, or fills a pair of brackets.
-fn is_aside(tokens: [Token], opening: Int, closing: Int) -> Bool {
+pub fn is_aside(tokens: [Token], opening: Int, closing: Int) -> Bool {
   match text_at(tokens, opening) {
     "/" => true
     "(" | "[" => text_at(tokens, closing) is ")" | "]"
@@ -38,16 +39,16 @@ fn is_aside(tokens: [Token], opening: Int, closing: Int) -> Bool {
 }
 
 // A number in either system. `bearer` is the amount that has its unit, which may be a later one.
-data Term { amount: Amount, bearer: Amount, link_to_next: Link?, member: Member? }
+pub data Term { amount: Amount, bearer: Amount, link_to_next: Link?, member: Member? }
 
 fn Term.is_metric(self) -> Bool { @bearer.suffix is :metric(_) }
 
 // The terms from `first` to just before `next`.
-data Run { first: Int, next: Int }
+pub data Run { first: Int, next: Int }
 
-fn Run.size(self) -> Int { @next - @first }
+pub fn Run.size(self) -> Int { @next - @first }
 
-data Reader { text: Str, tokens: List<Token>, terms: List<Term> }
+pub data Reader { text: Str, tokens: List<Token>, terms: List<Term> }
 
 // The members of these groups that have a twin, each by its first byte.
 pub fn find_twinned(text: Str, groups: [Group]) -> Set<Int> {
@@ -55,7 +56,7 @@ pub fn find_twinned(text: Str, groups: [Group]) -> Set<Int> {
   var runs = reader.tied_runs().filter(run => reader.has_twin_aside(run) or reader.has_equal(run))
 
   // A group may be a list, or part of a longer run. And "16 oz - 1 lb" may be no range at all.
-  runs += groups.map(group => reader.run_of(group)).filter(run => reader.has_equal(run))
+  runs += groups.map(group => reader.run_in(group.span())).filter(run => reader.has_equal(run))
   runs += reader.lone_runs().filter(run => reader.has_equal(run))
 
   var twinned = Set<Int>()
@@ -77,7 +78,7 @@ pub fn may_have_metric(text: Str, tokens: [Token], shields: [Shield], amounts: [
 
 // The text is read afresh, since the other stages take "60cmx90cm" for a model number, and likewise
 // the "L-8" of "4 L-8 L".
-fn Reader.new(text: Str, members: [Member]) -> Reader {
+pub fn Reader.new(text: Str, members: [Member]) -> Reader {
   respelled = respell(text)
   tokens = tokenize(respelled)
   shields = find_shields(respelled, tokens, []).filter(shield => not shield.may_end_amount(tokens))
@@ -134,7 +135,7 @@ fn Reader.is_tied(self, at: Int) -> Bool {
 }
 
 // Each range and set of dimensions, whatever units its numbers have.
-fn Reader.tied_runs(self) -> List<Run> {
+pub fn Reader.tied_runs(self) -> List<Run> {
   var runs = List<Run>(), first = 0
   for next in 1..=@terms.size {
     if @is_tied(next - 1) { continue }
@@ -146,24 +147,23 @@ fn Reader.tied_runs(self) -> List<Run> {
 }
 
 // Each imperial number that has a unit of its own.
-fn Reader.lone_runs(self) -> List<Run> {
+pub fn Reader.lone_runs(self) -> List<Run> {
   List
     .filled_by(@terms.size, at => Run { first: at, next: at + 1 })
     .filter(run => @terms[run.first].amount.unit() is not none)
 }
 
-fn Reader.run_of(self, group: Group) -> Run {
-  span = group.span()
+pub fn Reader.run_in(self, span: Span) -> Run {
   Run {
     first: @terms.partition_point(term => term.amount.span(@tokens).end <= span.start),
     next: @terms.partition_point(term => term.amount.span(@tokens).start < span.end),
   }
 }
 
-type Way = before | after
+pub type Way = before | after
 
 // As many terms again, just before or after a run, if they're linked and end in a unit.
-fn Reader.beside(self, run: Run, way: Way) -> Run? {
+pub fn Reader.beside(self, run: Run, way: Way) -> Run? {
   shift = if way == :before { -run.size() } else { run.size() }
   (first, next) = (run.first + shift, run.next + shift)
   if not 0 <= first < next <= @terms.size or @terms[next - 1].amount.suffix == :bare { return none }
@@ -215,7 +215,7 @@ fn may_open_aside(word: Str) -> Bool {
 }
 
 // The token after a run, past its unit's point and its last letter, as in "30 in. (H)".
-fn Reader.end_of(self, run: Run) -> Int {
+pub fn Reader.end_of(self, run: Run) -> Int {
   var at = @terms[run.next - 1].amount.next
   if ends_in_abbreviation(@tokens, at) { at += 1 }
   if is_side_letter(text_at(@tokens, at)) { return at + 1 }
@@ -235,12 +235,26 @@ fn Reader.has_equal(self, run: Run) -> Bool {
 }
 
 fn Reader.is_equal(self, run: Run, twin: Run) -> Bool {
-  @is_counterpart(run, twin) and run.size().all_below(at => {
-    quantity = @terms[run.first + at].member?.quantity else return false
-    size = @metric_size(twin, twin.first + at) else return false
-    is_fluid = @terms[twin.first + at].bearer.suffix == :metric(:volume) and quantity.unit == :ounce
-    is_about(if is_fluid { Quantity { ..quantity, unit: :fluid_ounce } } else { quantity }, size)
-  })
+  @is_counterpart(run, twin) and @has_equal_figures(run, twin)
+}
+
+pub fn Reader.has_equal_figures(self, run: Run, twin: Run) -> Bool {
+  run.size()
+    .all_below(at => @equation(run, twin, at) is some(it) and is_about(it.quantity, it.size))
+}
+
+// An imperial number, and the metric size that the seller gave for it.
+pub data Equation { quantity: Quantity, size: i128 }
+
+pub fn Reader.equation(self, run: Run, twin: Run, at: Int) -> Equation? {
+  quantity = try @terms[run.first + at].member?.quantity
+  suffix = @terms[twin.first + at].bearer.suffix
+  if not is_metric_for(suffix, quantity.unit) { return none }
+  is_fluid = suffix == :metric(:volume) and quantity.unit == :ounce
+  Equation {
+    quantity: if is_fluid { Quantity { ..quantity, unit: :fluid_ounce } } else { quantity },
+    size: try @metric_size(twin, twin.first + at),
+  }
 }
 
 // The size of one of a twin's terms, on the scale of `exact_size`.
@@ -257,7 +271,7 @@ fn Reader.metric_size(self, twin: Run, at: Int) -> i128? {
 }
 
 // Whether a metric size is within 5% of a quantity, or within 5 °C of a temperature.
-fn is_about(quantity: Quantity, size: i128) -> Bool {
+pub fn is_about(quantity: Quantity, size: i128) -> Bool {
   error = (size - quantity.size()).abs()
   if quantity.unit.kind == :temperature {
     error <= Metric.celsius.millionth() * 5_000_000
@@ -267,7 +281,7 @@ fn is_about(quantity: Quantity, size: i128) -> Bool {
 }
 
 // The run beside this one, if they're on one line and nothing between them says anything new.
-fn Reader.close_to(self, run: Run, way: Way) -> Run? {
+pub fn Reader.close_to(self, run: Run, way: Way) -> Run? {
   other = try @beside(run, way)
   (earlier, later) = if way == :before { (other, run) } else { (run, other) }
   (last, opening) = (@terms[earlier.next - 1], @terms[later.first])

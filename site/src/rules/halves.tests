@@ -1,0 +1,29 @@
+import ./findings { Protections, find }
+
+// The words of each pair's halves.
+fn halves_in(text: Str) -> List<List<Text>> {
+  twinned = find(text, "Home", Protections {}).filter(it => it.facts.lock == :already_metric)
+  reader = Reader(text, twinned.flat_map(it => copy it.members))
+  find_halves(reader, twinned.map(it => it.span)).map(halves => halves.runs.map(run => {
+    (first, last) = (reader.terms[run.first].amount, reader.terms[run.next - 1].amount)
+    Text(text[first.span(reader.tokens).start..last.span(reader.tokens).end])
+  }))
+}
+
+test "a pair has its halves in the seller's order, with any second imperial equal" {
+  expect halves_in("Shelf 122 cm (about 48 in)") == [["122 cm", "48 in"]]
+  expect halves_in("Net Wt 16 oz (1 lb) 454 g") == [["16 oz", "1 lb", "454 g"]]
+  expect halves_in("6 ft (1.83 m) / 72 in") == [["6 ft", "1.83 m", "72 in"]]
+  expect halves_in("2 in x 60 yd (~50 mm x 55 m)") == [["2 in x 60 yd", "50 mm x 55 m"]]
+}
+
+test "an aside that isn't equal is no half" {
+  expect halves_in(each("6 ft (2 m)", "6 ft / 3.5 mm", "24 x 36 in (91 x 61 cm)", "")).is_empty()
+}
+
+test "an amount that equals two neighbors goes with the one that it's bound to" {
+  expect halves_in(`10" x 10" (25 cm x 25 cm)`) == [[`10" x 10"`, "25 cm x 25 cm"]]
+  expect halves_in(`25 cm or 10" (26 cm)`) == [[`10"`, "26 cm"]]
+  expect halves_in(each(`10" (25 cm) or 10.2" (26 cm)`, `10" | 25 cm | 10.2" | 26 cm`))
+    == [[`10"`, "25 cm"], [`10.2"`, "26 cm"]]
+}
