@@ -1,10 +1,9 @@
-import ./findings { Protections, find }
+import ./helpers { read_pairs }
 
 // The words of each pair's halves.
 fn halves_in(text: Str) -> List<List<Text>> {
-  twinned = find(text, "Home", Protections {}).filter(it => it.facts.lock == :already_metric)
-  reader = Reader(text, twinned.flat_map(it => copy it.members))
-  find_halves(reader, twinned.map(it => it.span)).map(halves => halves.runs.map(run => {
+  (reader, pairs) = read_pairs(text)
+  pairs.map(halves => halves.runs.map(run => {
     (first, last) = (reader.terms[run.first].amount, reader.terms[run.next - 1].amount)
     Text(text[first.span(reader.tokens).start..last.span(reader.tokens).end])
   }))

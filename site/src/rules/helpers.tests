@@ -1,5 +1,8 @@
+import ./findings { Protections, find }
+import ./halves { Halves, find_halves }
 import ./marks { Format }
 import ./rewriting { Rules, rewrite }
+import ./twins { Reader }
 import ./verdicts { Choice, Verdict }
 
 // The tests write the space before a unit as a plain one.
@@ -27,6 +30,13 @@ pub fn ready(text: Str, category: Str, choices: [Choice] = []) -> Text {
   expect twice.text == once.text
   expect (once.marks + twice.marks).all(mark => mark.verdict is not :held(_))
   once.text.replace("\u{a0}", " ")
+}
+
+pub fn read_pairs(text: Str) -> (Reader, List<Halves>) {
+  twinned = find(text, "Home", Protections {}).filter(it => it.facts.lock == :already_metric)
+  reader = Reader(text, twinned.flat_map(it => copy it.members))
+  pairs = find_halves(reader, twinned.map(it => it.span))
+  (reader, pairs)
 }
 
 pub fn one_of(texts: [Text], choice: u8) -> Str { texts[Int(choice) % texts.size] }

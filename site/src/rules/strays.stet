@@ -37,7 +37,7 @@ fn has_dash_after_tag(text: Str, between: [Token]) -> Bool {
   between.first_where(token => not is_inline_tag(token))?.written(text) is some("–" | "—")
 }
 
-fn is_inline_tag(token: Token) -> Bool {
+pub fn is_inline_tag(token: Token) -> Bool {
   name = token.text.trim_chars(ascii_set("</>")).cut(' ').0
   token.shape == :markup and name is "b" | "strong" | "i" | "em" | "span"
 }

@@ -79,6 +79,8 @@ pub fn may_have_metric(text: Str, tokens: [Token], shields: [Shield], amounts: [
 // The text is read afresh, since the other stages take "60cmx90cm" for a model number, and likewise
 // the "L-8" of "4 L-8 L".
 pub fn Reader.new(text: Str, members: [Member]) -> Reader {
+  from text
+
   respelled = respell(text)
   tokens = tokenize(respelled)
   shields = find_shields(respelled, tokens, []).filter(shield => not shield.may_end_amount(tokens))
@@ -119,7 +121,7 @@ fn link_of(tokens: [Token], left: Amount, right: Amount) -> Link? {
   }
 }
 
-fn is_tilde(token: Token) -> Bool { token.text is "~" | "～" }
+pub fn is_tilde(token: Token) -> Bool { token.text is "~" | "～" }
 
 // Whether this term and the next are in one range or set of dimensions, and in one system.
 fn Reader.is_tied(self, at: Int) -> Bool {
