@@ -16,6 +16,7 @@ import ./labels { Label }
 import ./limits { Hint, Limit, Reading, find_hints, read_limit }
 import ./links { links_in }
 import ./lists { SizeList, find_lists }
+import ./pairs { Obstacle, Pair }
 import ./phrasings { reread_length, reread_weight }
 import ./sentences { Item, Sentence, find_sentences }
 import ./spans { Span }
@@ -67,6 +68,9 @@ pub data Finding {
   // Whether its metric form would run into the text on either side, as in `2"x8'`.
   is_tight_before: Bool,
   is_tight_after: Bool,
+  // With "Metric only" on, a finding that has a twin has one of these.
+  pair: Pair? = none,
+  obstacle: Obstacle? = none,
 }
 
 // The key of a finding's last size when the text is read literally, and no weak comma joins a run.
@@ -405,14 +409,16 @@ fn finding_for(
   sighting =
     surest([own, listed?.sighting, sighting_of_inches(scan, group, context)].filter_map(it => it))
   is_trade_size = sighting is some(it) and it.is_sure and not protections.asked_trades.has(it.trade)
+  may_be_model_number = doubts.may_be_model_number(scan.text, scan.tokens, group, scan.label)
   facts = Facts {
     lock: lock_for(scan, group, is_trade_size),
     is_readable: not has_loose_side
       and not may_be_change(scan.label, group)
       and group.members.all(member => member.quantity is not none),
     may_be_trade_size: sighting is not none,
-    may_be_no_unit: doubts.may_be_no_unit(scan.tokens, scan.amounts, group, cued.limit)
-      or doubts.may_be_model_number(scan.text, scan.tokens, group, scan.label),
+    may_be_no_unit: may_be_model_number
+      or doubts.may_be_no_unit(scan.tokens, scan.amounts, group, cued.limit),
+    may_be_model_number,
     past_first: if is_first_in_doubt(scan, group, listed) {
       read_past_first(scan, group, context, reading)
     } else {

@@ -3,21 +3,23 @@ import ./spans { Span }
 import ./tokens { text_at }
 import ./twins { Reader, Run, Way, is_aside }
 
-// The runs of one size, in the text's order. One of them is `metric`, and the others are its
-// equals.
-pub data Halves { runs: List<Run>, metric: Run }
+// The runs of one size, in the text's order. One of them is `metric`. Only a half in brackets or
+// after a slash needn't be equal.
+pub data Halves { runs: List<Run>, metric: Run, is_equal: Bool }
 
 pub fn Halves.imperial(self) -> List<Run> { @runs.filter(run => run != @metric) }
 
-// The reader has members only for the numbers that have a twin, and `sizes` are their groups. No
-// term is in two pairs, so `10" (25 cm) or 10.2" (26 cm)` is still two sizes.
+// The reader has members only for the numbers that may have a twin, and `sizes` are their groups.
+// No term is in two pairs, so `10" (25 cm) or 10.2" (26 cm)` is still two sizes.
 pub fn find_halves(reader: Reader, sizes: [Span]) -> List<Halves> {
   var candidates = List<Halves>()
   for run in reader.tied_runs() + sizes.map(span => reader.run_in(span)) + reader.lone_runs() {
     candidates += Way.all.filter_map(way => halves_of(reader, run, way))
   }
 
-  candidates.sort_by(it => (-it.metric.size(), looseness(reader, it), it.runs[0].first))
+  candidates.sort_by(
+    it => (-it.metric.size(), not it.is_equal, looseness(reader, it), it.runs[0].first)
+  )
   var taken = Set<Int>(), pairs = List<Halves>()
   for candidate in candidates {
     both = Run { first: candidate.runs[0].first, next: candidate.runs[1].next }
@@ -26,6 +28,7 @@ pub fn find_halves(reader: Reader, sizes: [Span]) -> List<Halves> {
 
   pairs.sort_by(it => it.metric.first)
   for edit pair in pairs {
+    if not pair.is_equal { continue }
     for way in Way.all { add_equals(reader, edit pair, way, edit taken) }
   }
 
@@ -34,9 +37,15 @@ pub fn find_halves(reader: Reader, sizes: [Span]) -> List<Halves> {
 
 fn halves_of(reader: Reader, run: Run, way: Way) -> Halves? {
   metric = try reader.beside(run, way)
-  if not reader.has_equal_figures(run, metric) { return none }
-  halves = Halves { runs: if way == :before { [metric, run] } else { [run, metric] }, metric }
-  is_close = reader.close_to(run, way) is not none or looseness(reader, halves) < 2
+  if run.size().any_below(at => reader.equation(run, metric, at) is none) { return none }
+  halves = Halves {
+    runs: if way == :before { [metric, run] } else { [run, metric] },
+    metric,
+    is_equal: reader.has_equal_figures(run, metric),
+  }
+
+  is_close =
+    looseness(reader, halves) < 2 or halves.is_equal and reader.close_to(run, way) is not none
   if is_close { halves } else { none }
 }
 

@@ -16,8 +16,11 @@ test "a pair has its halves in the seller's order, with any second imperial equa
   expect halves_in("2 in x 60 yd (~50 mm x 55 m)") == [["2 in x 60 yd", "50 mm x 55 m"]]
 }
 
-test "an aside that isn't equal is no half" {
-  expect halves_in(each("6 ft (2 m)", "6 ft / 3.5 mm", "24 x 36 in (91 x 61 cm)", "")).is_empty()
+test "an aside is a half even if it isn't equal, and says so" {
+  text = each("6 ft (2 m)", "6 ft / 3.5 mm", "24 x 36 in (91 x 61 cm)")
+  expect read_pairs(text).1.map(halves => halves.is_equal) == [false]
+  expect halves_in("2 in x 60 yd / 55 m x 48 mm") == [["2 in x 60 yd", "55 m x 48 mm"]]
+  expect halves_in("2 m / 4 ft / 1.2 m") == [["4 ft", "1.2 m"]]
 }
 
 test "an amount that equals two neighbors goes with the one that it's bound to" {

@@ -47,4 +47,10 @@ pub fn Style.write(self, millionths: i128) -> Text {
   if decimals.is_empty() { "{sign}{whole}" } else { "{sign}{whole}{@point}{decimals}" }
 }
 
+// Writes a number whose decimals are given, with any zeros at their end.
+pub fn Style.write_digits(self, whole: Int, decimals: Str) -> Text {
+  grouped = whole.with_commas().replace(",", @gap)
+  if decimals.is_empty() { grouped } else { "{grouped}{@point}{decimals}" }
+}
+
 pub fn Style.example(self) -> Text { @write(1_234_500_000) }

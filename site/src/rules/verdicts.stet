@@ -29,6 +29,8 @@ pub data Facts {
   may_be_trade_size: Bool = false,
   // The unit may be something else, as the "in" of "4 in walnut" is, or part of a model number.
   may_be_no_unit: Bool = false,
+  // That doubt is about a model number, so no metric twin can settle it.
+  may_be_model_number: Bool = false,
   // This is none unless the first number may be a count, or a name as in "HDMI 2.1, 6 ft".
   past_first: Rest? = none,
   // And this is none unless such a group has three numbers or more.
@@ -38,6 +40,8 @@ pub data Facts {
   limit: Limit = :unstated,
   // It's a weight, in a category whose products bear loads.
   may_be_load: Bool = false,
+  // With "Metric only" on, these sizes are half of a pair that can be shortened.
+  paired: Sizes? = none,
 }
 
 pub fn Facts.sizes(self, answer: Answer) -> Sizes {

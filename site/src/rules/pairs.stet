@@ -1,0 +1,264 @@
+// Decides which sizes in both systems can come out once, in the seller's own metric.
+import ./codes { Shield, find_shields }
+import ./findings { Finding, Place, Protections, find }
+import ./groups { Member }
+import ./halves { Halves, find_halves }
+import ./joints { Cut, cut_for }
+import ./limits { Limit }
+import ./numerals { Numeral, numerals_in, restyle }
+import ./spans { Span }
+import ./splicing { Edit, splice }
+import ./styles { Style }
+import ./tokens { tokenize }
+import ./twins { Equation, Reader, is_about }
+import ./verdicts { Facts, Sizes, stated_role }
+
+// Why a pair stays whole. One that's `unsafe(:unstated)` is a weight that may be a load.
+pub type Obstacle = unequal | says_more | in_doubt | protected | trade_size | unsafe(Limit)
+
+// A number of a pair. It `is_top` if it's the largest of its range.
+pub data Compared { equation: Equation, is_top: Bool, may_be_load: Bool }
+
+// A pair that can be shortened. `limits` are all the ways in which its words were read.
+pub type Pair {
+  pub readonly cut: Cut,
+  pub readonly numerals: List<Numeral>,
+  pub readonly sizes: Sizes,
+  pub readonly numbers: List<Compared>,
+  pub readonly limits: List<Limit>,
+}
+
+pub fn Pair.shortened(self, text: Str, style: Style) -> Text {
+  restyle(text, @cut.metric, @numerals, style) + @cut.kept
+}
+
+// Whether someone who trusts the metric figure is still inside the imperial limit.
+fn Compared.is_safe(self, limit: Limit) -> Bool {
+  (metric, imperial) = (@equation.size, @equation.quantity.size())
+  match limit {
+    :maximum => metric <= imperial
+    :minimum => metric >= imperial
+    :window => if @is_top { metric <= imperial } else { metric >= imperial }
+    :unclear => metric == imperial
+    :unstated => metric <= imperial or not @may_be_load
+    :plain => true
+  }
+}
+
+// A pair that nothing but its halves and their joint would be cut from.
+data Draft { halves: Halves, cut: Cut, sizes: Sizes }
+
+// The same findings, but that each pair which can be shortened is one finding, and any other that
+// has a twin says why it can't be.
+pub fn pair_up(
+  text: Str,
+  category: Str,
+  protections: Protections,
+  place: Place,
+  found: [Finding],
+) -> List<Finding> {
+  if found.all(finding => twinned_members(finding).is_empty()) { return found }
+
+  // A trade size's twin has to be read past too, or it would hide the rest of its list.
+  twinned = found
+    .map(it => if it.facts.lock == :trade_size { it.members } else { twinned_members(it) })
+    .filter(members => not members.is_empty())
+  reader = Reader(text, twinned.flat_map(members => copy members))
+  shields = find_shields(text, tokenize(text), protections.phrases)
+
+  var obstacles = Map<Int, Obstacle>(), drafts = List<Draft>()
+  for halves in find_halves(reader, twinned.map(it => it[0].span.through(it[it.size - 1].span))) {
+    drafts.push(draft_for(reader, halves, found) catch obstacle {
+      note(edit obstacles, found, span_of(reader, halves), obstacle)
+      continue
+    })
+  }
+
+  var pairs = List<Pair>(), unsafe_ranges = Set<Int>(), ranges = List<Int?>()
+  for at, alone in read_alone(text, category, protections, place, drafts) {
+    range = alone.first_where(it => it.facts.limit == :window)?.span.start
+    pairs.push(pair_for(reader, drafts[at], found, alone, shields) catch obstacle {
+      note(edit obstacles, found, drafts[at].cut.span, obstacle)
+      if range is some(start) { _ = unsafe_ranges.add(start) }
+      continue
+    })
+
+    ranges.push(range)
+  }
+
+  // The ends of `fits 28" (72 cm) to 48" (122 cm)` go together, or they'd be no range any more.
+  var kept = List<Pair>()
+  for at, pair in pairs {
+    if ranges[at] is some(start) and unsafe_ranges.has(start) {
+      note(edit obstacles, found, pair.cut.span, :unsafe(:window))
+    } else {
+      kept.push(pair)
+    }
+  }
+
+  found.filter_map(finding => paired(finding, found, kept, obstacles.get(finding.span.start)))
+}
+
+// The numbers that stay for a twin, if only once the editor has said that the first is no size.
+fn twinned_members(finding: Finding) -> List<Member> {
+  if finding.facts.lock is some(lock) {
+    return if lock == :already_metric { finding.members } else { [] }
+  }
+
+  sizes = Sizes.all.first_where(it => finding.facts.rest_for(it)?.has_twin == true) else return []
+  finding.members[sizes.skipped(finding.members.size)..]
+}
+
+fn span_of(reader: Reader, halves: Halves) -> Span {
+  (first, last) = (halves.runs[0].first, halves.runs[halves.runs.size - 1].next - 1)
+  reader.terms[first].amount.span(reader.tokens)
+    .through(reader.terms[last].amount.span(reader.tokens))
+}
+
+fn findings_in(span: Span, found: [Finding]) -> List<Finding> {
+  found.filter(finding => finding.span.overlaps(span))
+}
+
+fn note(edit obstacles: Map<Int, Obstacle>, found: [Finding], span: Span, obstacle: Obstacle) {
+  for finding in findings_in(span, found) { obstacles[finding.span.start] = obstacle }
+}
+
+fn draft_for(reader: Reader, halves: Halves, found: [Finding]) -> Draft fails Obstacle {
+  cut = cut_for(reader, halves) else fail Obstacle.says_more
+  covered = findings_in(cut.span, found)
+
+  // Any other number of these findings would be left without its unit, as in "50, 100 ft (30 m)".
+  names = covered[0].members.count(member => member.span.end <= cut.span.start)
+  numbers = covered.sum(finding => finding.members.size)
+  if numbers - names != halves.imperial().sum(run => run.size()) { fail Obstacle.says_more }
+  sizes = Sizes.all.first_where(it => it.skipped(numbers) == names) else fail Obstacle.says_more
+  has_twins = if sizes == :every_number {
+    covered.all(finding => finding.facts.lock is not none)
+  } else {
+    covered is [only] and only.facts.lock is none and only.facts.rest_for(sizes)?.has_twin == true
+  }
+
+  if not has_twins { fail Obstacle.says_more }
+  if covered.any(finding => finding.facts.may_be_model_number) { fail Obstacle.protected }
+  if covered.any(finding => finding.facts.may_be_no_unit) and may_be_no_unit(reader, halves) {
+    fail Obstacle.in_doubt
+  }
+
+  Draft { halves, cut, sizes }
+}
+
+// An equal twin shows that the F of "350F" is a unit. But a mark may still close a quotation, and a
+// last "in" may be a word, as in "10 cm | 4 in each box".
+fn may_be_no_unit(reader: Reader, halves: Halves) -> Bool {
+  halves.imperial().any(run => match reader.terms[run.next - 1].bearer.spelling {
+    "\"" | "'" => true
+    "in" => halves.runs.last() == run
+    else => false
+  })
+}
+
+// What each imperial half would be if every pair were just that half. A twin can stand between it
+// and its words, as in `TV 140 cm (55")` or "≥ 71 cm (28 in)".
+fn read_alone(
+  text: Str,
+  category: Str,
+  protections: Protections,
+  place: Place,
+  drafts: [Draft],
+) -> List<List<Finding>> {
+  if drafts.is_empty() { return [] }
+  var edits = List<Edit>(), spans = List<Span>(), growth = 0
+  for draft in drafts {
+    cut = draft.cut
+    imperial = text[cut.imperial.start..cut.imperial.end].trim_suffix(".")
+    start = cut.span.start + growth
+    spans.push(Span { start, end: start + imperial.size })
+    edits.push(Edit { span: cut.span, text: imperial + cut.kept })
+    growth += imperial.size + cut.kept.size - (cut.span.end - cut.span.start)
+  }
+
+  found = find(splice(text, edits), category, protections, place: place)
+  spans.map(span => findings_in(span, found))
+}
+
+fn pair_for(
+  reader: Reader,
+  draft: Draft,
+  found: [Finding],
+  alone: [Finding],
+  shields: [Shield],
+) -> Pair fails Obstacle {
+  (cut, sizes) = (draft.cut, draft.sizes)
+  own = findings_in(cut.span, found)
+  if own.filter_map(it => obstacle_in(it, sizes)).first() is some(obstacle) { fail obstacle }
+  if alone.filter_map(it => obstacle_in(it, sizes)).first() is some(obstacle) { fail obstacle }
+
+  // A metric half such as "60cmx90cm" passes for a model number, and may move but not change.
+  numerals = numerals_in(reader, draft.halves.metric)
+  is_shielded = shields.any(
+    it => it.span.overlaps(cut.span) and not (cut.metric.covers(it.span) and numerals.is_empty())
+  )
+  if is_shielded { fail Obstacle.protected }
+
+  limits = limits_of(own, alone, sizes)
+  numbers = compare(reader, draft.halves, if alone.is_empty() { own } else { alone })
+  if not numbers.all(it => is_about(it.equation.quantity, it.equation.size)) {
+    fail Obstacle.unequal
+  }
+
+  if limits.first_where(limit => not numbers.all(it => it.is_safe(limit))) is some(limit) {
+    fail Obstacle.unsafe(limit)
+  }
+
+  Pair { cut, numerals, sizes, numbers, limits }
+}
+
+fn obstacle_in(finding: Finding, sizes: Sizes) -> Obstacle? {
+  if finding.sighting is not none { return :trade_size }
+  if finding.facts.lock is not none | some(:already_metric) { return :protected }
+  is_readable = finding.facts.is_readable and finding.facts.rest_for(sizes)?.is_readable != false
+  if is_readable { none } else { :in_doubt }
+}
+
+// A limit that's stated in either reading counts. Where they stand, the later half only borrows the
+// words of the earlier, so the 22 lb of "weighs 10 kg (22 lb)" would be a possible load.
+fn limits_of(own: [Finding], alone: [Finding], sizes: Sizes) -> List<Limit> {
+  (in_place, apart) =
+    (own.map(it => it.facts.limit_for(sizes)), alone.map(it => it.facts.limit_for(sizes)))
+  is_settled = apart.any(limit => limit != :unstated)
+  apart + in_place.filter(limit => stated_role(limit) is not none or not is_settled)
+}
+
+// Each imperial number beside its metric one. `groups` have all the numbers of its range.
+fn compare(reader: Reader, halves: Halves, groups: [Finding]) -> List<Compared> {
+  top = groups.flat_map(it => it.members.filter_map(member => member.quantity?.size())).max()
+  halves.imperial().flat_map(run => List.filled_by(run.size(), at => {
+    equation = reader.equation(run, halves.metric, at) else panic("the halves can be compared")
+    Compared {
+      equation,
+      is_top: reader.terms[halves.imperial()[0].first + at].member?.quantity?.size() == top,
+      may_be_load: equation.quantity.unit.kind == :weight
+        and groups.any(it => it.facts.may_be_load),
+    }
+  }))
+}
+
+// The first finding of a pair stands for them all.
+fn paired(finding: Finding, found: [Finding], pairs: [Pair], obstacle: Obstacle?) -> Finding? {
+  pair = pairs.first_where(it => it.cut.span.overlaps(finding.span)) else {
+    if twinned_members(finding).is_empty() { return finding }
+    usual: Obstacle = if finding.facts.is_readable { :unequal } else { :in_doubt }
+    return Finding { ..finding, obstacle: obstacle else usual }
+  }
+
+  covered = findings_in(pair.cut.span, found)
+  if covered[0].span != finding.span { return none }
+  var facts = Facts { ..finding.facts, lock: none, paired: pair.sizes }
+  if pair.sizes == :every_number { (facts.past_first, facts.last_only) = (none, none) }
+  Finding {
+    ..finding,
+    facts,
+    pair,
+    former_keys: finding.former_keys + covered[1..].flat_map(it => it.keys()),
+  }
+}
