@@ -1,12 +1,14 @@
 // What the page says about each mark.
 import ./rules/figures { Role }
 import ./rules/marks { Mark }
+import ./rules/pairs { Obstacle }
 import ./rules/verdicts { Answer, Choice, Lock, Plan, Question, stated_role }
 
 pub fn title_of(mark: Mark, answer: Answer) -> Text {
   match mark.verdict {
     :convert(plan) if is_precaution(mark, plan, answer) => "Possible load"
     :convert(plan) => role_label(plan.role)
+    :shortened => "Shortened to metric"
     :locked(:trade_size) => mark.finding.sighting?.trade.label else "Trade size"
     :locked(lock) => lock_label(lock)
     :spared => "Kept by you"
@@ -58,6 +60,12 @@ pub fn reason_for(mark: Mark, answer: Answer) -> Text {
       "The seller says {cues}. {rounding_of(plan.role)}"
     :convert(plan) if answer.role is not none => "You chose this reading. {rounding_of(plan.role)}"
     :convert(plan) => rounding_of(plan.role)
+    :shortened =>
+      "The seller gave this size in both systems, so only their own metric figure stays."
+    :locked(:already_metric) if facts.is_paired(answer) =>
+      "This pair stays whole, since you once said that it's a limit."
+    :locked(:already_metric) if mark.finding.obstacle is some(obstacle) =>
+      "This pair stays whole. {obstacle_reason(obstacle)}"
     :locked(lock) => lock_reason(lock, noun)
     :spared => "You chose to keep this as the seller wrote it."
     :held(:trade_size) if mark.finding.list_key is not none =>
@@ -82,6 +90,23 @@ fn lock_reason(lock: Lock, noun: Str) -> Text {
     :phrase => "It's part of one of your protected names, so it stays exactly as it's written."
     :trade_size => "Beside “{noun}”, this is the size that shoppers search for, so it stays."
     :already_metric => "The seller gave a metric amount beside it. That one hasn't been checked."
+  }
+}
+
+fn obstacle_reason(obstacle: Obstacle) -> Str {
+  match obstacle {
+    :unequal => "The metric amount beside it isn't its equal, within 5% or 5 °C."
+    :says_more => "Shortening it would lose or change something else that the text says."
+    :in_doubt => "Its number or its unit could be read in two ways."
+    :protected => "It may be part of a model number, or of one of your protected names."
+    :trade_size => "It may be a trade size, which shoppers know by name."
+    :other_end => "The other end of its range has to stay whole."
+    :unsafe(:maximum) => "It's a maximum, and the seller's metric figure is above it."
+    :unsafe(:minimum) => "It's a minimum, and the seller's metric figure is below it."
+    :unsafe(:window) => "It's a safe range, and the seller's metric figures may go outside it."
+    :unsafe(:unclear) =>
+      "It may be a maximum or a minimum, and the seller's metric figure is rounded."
+    :unsafe(:unstated | :plain) => "It may be a load, and the seller's metric figure is above it."
   }
 }
 

@@ -6,6 +6,7 @@ fn fates(text: Str, category: Str = "", protections: Protections = Protections {
     :convert(plan) => if plan.is_fluid { "fluid" } else { plan.role.name }
     :locked(lock) => lock.name
     :held(question) => "{question.name}?"
+    :shortened => "shortened"
     :spared => "spared"
   })
 }

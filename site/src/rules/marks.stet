@@ -5,13 +5,18 @@ import ./figures {
 }
 import ./findings { Finding }
 import ./groups { Member }
+import ./spans { Span }
 import ./splicing { is_written_at }
 import ./styles { Style }
 import ./tokens { tokenize }
 import ./units { Unit }
 import ./verdicts { Answer, Plan, Verdict, decide }
 
-pub data Format { style: Style = :english, precision: Precision = :natural }
+pub data Format {
+  style: Style = :english,
+  precision: Precision = :natural,
+  is_metric_only: Bool = false,
+}
 
 // One converted number as it's printed, with the words that lead up to it and the unit after it.
 pub data Piece { lead: Text, number: Text, unit: Text }
@@ -21,12 +26,15 @@ pub type Mark {
   pub readonly format: Format,
   pub readonly verdict: Verdict,
   pub readonly figures: List<Figure>,
+  // This is its finding's, or else its whole pair's.
+  pub readonly span: Span,
   pub readonly written: Text,
   pub readonly shown: Text,
   pub readonly pieces: ProofOnly<List<Piece>> = proof_only([]),
 }
-  // Only an amount that's converted differs from what the seller wrote, and a locked one never is.
-  claim @verdict is :convert(_) or @shown == @written
+  // Only an amount that's converted or shortened differs from what the seller wrote, and a locked
+  // one never is.
+  claim @verdict is :convert(_) | :shortened or @shown == @written
   claim if @finding.facts.lock is some(lock) { @verdict == :locked(lock) }
   // No maximum is above the seller's, and no minimum is below it.
   claim if @verdict is :convert(plan) {
@@ -80,7 +88,7 @@ pub spec fn printed(pieces: [Piece]) -> [u8] {
 // Whether a mark has the words that stand in its place in `text`, and shows the seller's own before
 // each number, give or take a space or a "to".
 pub spec fn has_sellers_words(mark: Mark, text: Str) -> Bool {
-  if not is_written_at(text, mark.finding.span, mark.written) { return false }
+  if not is_written_at(text, mark.span, mark.written) { return false }
   :convert(plan) = mark.verdict else return true
   every at, piece in mark.pieces {
     is_lead_of(piece.lead, text, mark.finding, skipped(mark.finding, plan) + at, at == 0)
@@ -118,10 +126,12 @@ pub fn Mark.new(text: Str, take finding: Finding, answer: Answer, format: Format
     or result.verdict == :held(:too_small) and decide(finding.facts, answer) is :convert(_)
   claim has_sellers_words(result, text)
 
-  written = text[finding.span.start..finding.span.end]
+  if finding.facts.is_paired(answer) { return mark_pair(text, finding, answer, format) }
+  span = finding.span
+  written = text[span.start..span.end]
   verdict = decide(finding.facts, answer)
   :convert(plan) = verdict
-    else return Mark { finding, format, verdict, figures: [], written, shown: written }
+    else return Mark { finding, format, verdict, figures: [], span, written, shown: written }
 
   members = finding.members[plan.sizes.skipped(finding.members.size)..]
   figures = convert(members.map(member => quantity_of(member, plan)), plan.role, format.precision)
@@ -133,6 +143,7 @@ pub fn Mark.new(text: Str, take finding: Finding, answer: Answer, format: Format
       format,
       verdict: :held(:too_small),
       figures: [],
+      span,
       written,
       shown: written,
     }
@@ -143,15 +154,26 @@ pub fn Mark.new(text: Str, take finding: Finding, answer: Answer, format: Format
   after = if finding.is_tight_after { " " } else { "" }
   pieces = write_members(text, "{before}{kept}", members, figures, format.style)
   shown = "{join(pieces)}{after}"
-  Mark { finding, format, verdict, figures, written, shown, pieces: proof_only(pieces) }
+  Mark { finding, format, verdict, figures, span, written, shown, pieces: proof_only(pieces) }
 }
 
-// The same mark, but waiting for the editor where it would have been converted.
-pub fn Mark.held_back(self) -> Mark {
-  claim result.verdict == if @verdict is :convert(_) { :held(:unsteady) } else { @verdict }
-  claim result.finding == @finding and result.format == @format and result.written == @written
+fn mark_pair(text: Str, take finding: Finding, answer: Answer, format: Format) -> Mark {
+  pair = finding.pair else panic("paired sizes have their pair")
+  (span, verdict) = (pair.cut.span, decide(finding.facts, answer))
+  written = text[span.start..span.end]
+  shown = if verdict == :shortened { pair.shortened(text, format.style) } else { written }
+  Mark { finding, format, verdict, figures: [], span, written, shown }
+}
 
-  if @verdict is not :convert(_) { return self }
+pub fn Mark.is_changed(self) -> Bool { @verdict is :convert(_) | :shortened }
+
+// The same mark, but waiting for the editor where it would have been changed.
+pub fn Mark.held_back(self) -> Mark {
+  claim result.verdict == if @is_changed() { :held(:unsteady) } else { @verdict }
+  claim result.finding == @finding and result.format == @format and result.written == @written
+  claim result.span == @span
+
+  if not @is_changed() { return self }
   Mark { ..self, verdict: :held(:unsteady), figures: [], shown: @written }
 }
 

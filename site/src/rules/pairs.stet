@@ -11,10 +11,18 @@ import ./splicing { Edit, splice }
 import ./styles { Style }
 import ./tokens { tokenize }
 import ./twins { Equation, Reader, is_about }
+import ./units { metric_for }
 import ./verdicts { Facts, Sizes, stated_role }
 
 // Why a pair stays whole. One that's `unsafe(:unstated)` is a weight that may be a load.
-pub type Obstacle = unequal | says_more | in_doubt | protected | trade_size | unsafe(Limit)
+pub type Obstacle =
+  | unequal
+  | says_more
+  | in_doubt
+  | protected
+  | trade_size
+  | unsafe(Limit)
+  | other_end
 
 // A number of a pair. It `is_top` if it's the largest of its range.
 pub data Compared { equation: Equation, is_top: Bool, may_be_load: Bool }
@@ -74,23 +82,23 @@ pub fn pair_up(
     })
   }
 
-  var pairs = List<Pair>(), unsafe_ranges = Set<Int>(), ranges = List<Int?>()
-  for at, alone in read_alone(text, category, protections, place, drafts) {
-    range = alone.first_where(it => it.facts.limit == :window)?.span.start
-    pairs.push(pair_for(reader, drafts[at], found, alone, shields) catch obstacle {
+  var pairs = List<(Pair, Int?)>(), broken_ranges = Set<Int>()
+  for at, alone in read_alone(text, category, protections, place, found, drafts) {
+    range = alone.first_where(is_limiting_range)?.span.start
+    pair = pair_for(reader, drafts[at], found, alone, shields) catch obstacle {
       note(edit obstacles, found, drafts[at].cut.span, obstacle)
-      if range is some(start) { _ = unsafe_ranges.add(start) }
+      if range is some(start) { _ = broken_ranges.add(start) }
       continue
-    })
+    }
 
-    ranges.push(range)
+    pairs.push((pair, range))
   }
 
-  // The ends of `fits 28" (72 cm) to 48" (122 cm)` go together, or they'd be no range any more.
+  // The ends of `fits 28" (72 cm) to 48" (122 cm)` go together, or a second run would see no range.
   var kept = List<Pair>()
-  for at, pair in pairs {
-    if ranges[at] is some(start) and unsafe_ranges.has(start) {
-      note(edit obstacles, found, pair.cut.span, :unsafe(:window))
+  for (pair, range) in pairs {
+    if range is some(start) and broken_ranges.has(start) {
+      note(edit obstacles, found, pair.cut.span, :other_end)
     } else {
       kept.push(pair)
     }
@@ -164,21 +172,45 @@ fn read_alone(
   category: Str,
   protections: Protections,
   place: Place,
+  found: [Finding],
   drafts: [Draft],
 ) -> List<List<Finding>> {
   if drafts.is_empty() { return [] }
-  var edits = List<Edit>(), spans = List<Span>(), growth = 0
-  for draft in drafts {
-    cut = draft.cut
-    imperial = text[cut.imperial.start..cut.imperial.end].trim_suffix(".")
-    start = cut.span.start + growth
-    spans.push(Span { start, end: start + imperial.size })
-    edits.push(Edit { span: cut.span, text: imperial + cut.kept })
-    growth += imperial.size + cut.kept.size - (cut.span.end - cut.span.start)
+
+  // The space keeps a sentence's point from passing for the unit's.
+  halves = drafts.map(it => Edit {
+    span: it.cut.span,
+    text: text[it.cut.imperial.start..it.cut.imperial.end].trim_suffix(".") + " " + it.cut.kept,
+  })
+
+  others = found.filter(it => not drafts.any(draft => draft.cut.span.overlaps(it.span)))
+  edits = (halves + others.filter_map(as_if_converted)).sorted_by(it => it.span.start)
+  again = find(splice(text, edits), category, protections, place: place)
+  var alone = List<List<Finding>>(), growth = 0
+  for change in edits {
+    start = change.span.start + growth
+    if drafts.get(alone.size)?.cut.span == change.span {
+      alone.push(findings_in(Span { start, end: start + change.text.size }, again))
+    }
+
+    growth += change.text.size - (change.span.end - change.span.start)
   }
 
-  found = find(splice(text, edits), category, protections, place: place)
-  spans.map(span => findings_in(span, found))
+  alone
+}
+
+// A second run has to judge a pair as the first did, so it's read beside its neighbors as they may
+// come out. Otherwise "16 oz (454 g) up to 88 lb" would be a range the first time only.
+fn as_if_converted(finding: Finding) -> Edit? {
+  if finding.facts.lock is not none or finding.sighting is not none { return none }
+  quantity = try (try finding.members.last()).quantity
+  Edit { span: finding.span, text: " 1 {metric_for(quantity.unit, quantity.size()).symbol} " }
+}
+
+fn is_limiting_range(finding: Finding) -> Bool {
+  finding.form == :range
+    and finding.facts.limit != :plain
+    and (finding.facts.limit != :unstated or finding.facts.may_be_load)
 }
 
 fn pair_for(

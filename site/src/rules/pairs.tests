@@ -72,8 +72,8 @@ test "a limit holds for a second imperial equal too" {
 
 test "the ends of a safe range are shortened together or not at all" {
   expect shortened(`Fits 28" (72 cm) to 48" (121 cm)`) == ["72 cm", "121 cm"]
-  expect obstacles(each(`Fits 28" (71 cm) to 48" (121 cm)`, `Fits 28" (72 cm) to 48" (122 cm)`))
-    == [some(:unsafe(:window)), some(:unsafe(:window))]
+  expect obstacles(`Fits 28" (71 cm) to 48" (121 cm)`) == [some(:unsafe(:window)), some(:other_end)]
+  expect obstacles(`Fits 28" (72 cm) to 48" (122 cm)`) == [some(:other_end), some(:unsafe(:window))]
 }
 
 test "a trade size is found though its twin stands between it and its noun" {

@@ -80,8 +80,8 @@ pub fn Review.category(self) -> Str { @product.category(@columns) }
 // The seller's words that lead up to a mark. Past the last mark, they're the rest of the cell.
 pub fn Review.words_before(self, column: Int, index: Int) -> Str {
   (original, marks) = (@product.cells[column][..], @cells[column].marks[..])
-  start = if index == 0 { 0 } else { marks[index - 1].finding.span.end }
-  original[start..marks.get(index)?.finding.span.start else original.size]
+  start = if index == 0 { 0 } else { marks[index - 1].span.end }
+  original[start..marks.get(index)?.span.start else original.size]
 }
 
 // How a mark is colored and counted.
@@ -90,6 +90,7 @@ pub type Tone = converted | limit | kept | held
 pub fn tone_of(mark: Mark) -> Tone {
   match mark.verdict {
     :convert(plan) => if plan.role == :measurement { :converted } else { :limit }
+    :shortened => :converted
     :locked(_) | :spared => :kept
     :held(_) => :held
   }
@@ -128,7 +129,7 @@ pub data Excerpt { before: Text, after: Text }
 
 pub fn excerpt_of(cell: Rewritten, index: Int, reach: Int) -> Excerpt {
   start = cell.marks[..index].sum(mark => mark.shown.size - mark.written.size)
-    + cell.marks[index].finding.span.start
+    + cell.marks[index].span.start
   before = cell.text[..start].replace("\n", " ")
   after = cell.text[start + cell.marks[index].shown.size..].replace("\n", " ")
 

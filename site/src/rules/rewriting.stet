@@ -5,6 +5,7 @@ import ./findings {
   is_protected_size, shields_in,
 }
 import ./marks { Format, Mark, Piece, has_sellers_words, printed, skipped }
+import ./pairs { pair_up }
 import ./splicing {
   Edit, idle_edits_change_nothing, is_spliced, is_written_at, place_of_edit, splice,
 }
@@ -226,9 +227,20 @@ fn pass(text: Str, category: Str, rules: Rules, place: Place = Place {}) -> Rewr
     every key: Text { not mark.finding.is_filed_under(key) or result.keys.has(key) }
   }
 
-  marks = find(text, category, rules.protections, place: place)
+  marks = findings_for(text, category, rules.protections, rules.format, place)
     .map(finding => Mark(text, finding, rules.answer_to(finding), rules.format))
   assemble(text, marks)
+}
+
+fn findings_for(
+  text: Str,
+  category: Str,
+  protections: Protections,
+  format: Format,
+  place: Place,
+) -> List<Finding> {
+  found = find(text, category, protections, place: place)
+  if format.is_metric_only { pair_up(text, category, protections, place, found) } else { found }
 }
 
 fn assemble(text: Str, take marks: List<Mark>) -> Rewritten {
@@ -248,10 +260,10 @@ fn assemble(text: Str, take marks: List<Mark>) -> Rewritten {
 fn edits_for(marks: [Mark]) -> List<Edit> {
   claim result.size == marks.size
   claim every at, mark in marks {
-    result[at].span == mark.finding.span and result[at].text == mark.shown
+    result[at].span == mark.span and result[at].text == mark.shown
   }
 
-  marks.map(mark => Edit { span: mark.finding.span, text: mark.shown })
+  marks.map(mark => Edit { span: mark.span, text: mark.shown })
 }
 
 // The result has what each mark shows in that mark's place, and the seller's bytes everywhere else.
@@ -272,7 +284,7 @@ spec fn spares_shields(text: Str, rules: Rules, marks: [Mark]) -> Bool {
 // possible is converted only if the editor has said that it's a measurement.
 spec fn spares_trade_sizes(text: Str, rules: Rules, rewritten: Rewritten) -> Bool {
   every at, mark in rewritten.marks {
-    is_spared = is_written_at(text, mark.finding.span, mark.written)
+    is_spared = is_written_at(text, mark.span, mark.written)
       and appears_at(rewritten.text, mark.written, place_of_edit(edits_for(rewritten.marks), at))
     mark.finding.sighting is none
       or is_spared
@@ -307,7 +319,7 @@ spec fn has_every_finding(
   place: Place,
   marks: [Mark],
 ) -> Bool {
-  found = find(text, category, rules.protections, place: place)
+  found = findings_for(text, category, rules.protections, rules.format, place)
   marks.size == found.size and every at, mark in marks { mark.finding == found[at] }
 }
 
@@ -316,6 +328,7 @@ spec fn follows_answer(mark: Mark, rules: Rules) -> Bool {
   decided = decide(mark.finding.facts, rules.answer_to(mark.finding))
   mark.verdict == decided
     or decided is :convert(_) and mark.verdict is :held(:too_small | :unsteady)
+    or decided == :shortened and mark.verdict == :held(:unsteady)
 }
 
 // The harm, from the shopper's side. Each printed number is read in the unit that follows it or the

@@ -50,7 +50,7 @@ pub fn rewrite_row(row: Row, columns: Columns, rules: Rules) -> RewrittenRow {
 fn hold_row(row: Row, cells: [Rewritten]) -> List<Rewritten> {
   require cells.size == row.cells.size
   claim result.size == cells.size and every at, cell in result {
-    cell.text == row.cells[at] and every mark in cell.marks { mark.verdict is not :convert(_) }
+    cell.text == row.cells[at] and every mark in cell.marks { not mark.is_changed() }
   }
 
   List.filled_by(cells.size, at => Rewritten {

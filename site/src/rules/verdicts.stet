@@ -50,6 +50,8 @@ pub fn Facts.sizes(self, answer: Answer) -> Sizes {
   :every_number
 }
 
+pub fn Facts.is_paired(self, answer: Answer) -> Bool { @paired == @sizes(answer) }
+
 pub fn Facts.rest_for(self, sizes: Sizes) -> read Rest? {
   match sizes {
     :every_number => none
@@ -116,8 +118,9 @@ pub fn Answer.without(self, choice: Choice, earlier: Answer) -> Answer {
 
 pub data Plan { role: Role, is_fluid: Bool, sizes: Sizes }
 
-// An amount that's `spared` was kept by the editor.
-pub type Verdict = convert(Plan) | locked(Lock) | spared | held(Question)
+// An amount that's `spared` was kept by the editor, and one that's `shortened` gives way to its
+// twin.
+pub type Verdict = convert(Plan) | shortened | locked(Lock) | spared | held(Question)
 
 pub fn decide(facts: Facts, answer: Answer) -> Verdict {
   claim if facts.lock is some(lock) { result == :locked(lock) }
@@ -163,6 +166,12 @@ pub fn decide(facts: Facts, answer: Answer) -> Verdict {
 
   if facts.lock is some(lock) { return :locked(lock) }
   if answer.keeps { return :spared }
+  if facts.is_paired(answer) {
+    // The seller's figure was checked against the seller's words, and not against the editor's.
+    is_limit = answer.role is not none | some(:measurement)
+    return if is_limit { :locked(:already_metric) } else { :shortened }
+  }
+
   if facts.rest_for(facts.sizes(answer))?.has_twin == true { return :locked(:already_metric) }
   if open_question(facts, answer) is some(question) { return :held(question) }
 
