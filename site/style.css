@@ -77,6 +77,7 @@ html, body { background: var(--paper) }
 
 .summary { justify-content: space-between; row-gap: 0.9rem }
 .choices select { width: auto; max-width: 100% }
+.choices label { width: auto; white-space: nowrap }
 
 .totals {
   display: flex;
@@ -222,8 +223,8 @@ dialog.export footer p { flex: 1; margin: 0; font-weight: 600 }
   .sheet { padding: 0.75rem }
   .sheet [role=tablist] { gap: 0.25rem; justify-content: space-between }
   .totals { display: grid; grid-template-columns: auto auto; font-size: 0.8rem }
-  .choices { flex-wrap: nowrap; width: 100% }
-  .choices select { flex: 1; width: 0 }
+  .choices { width: 100% }
+  .choices select { flex: 1 1 6rem; width: 0 }
   .choices .segmented { flex: none }
 
   /* Each row is a card here, and its description gets the whole width. */

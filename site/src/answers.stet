@@ -35,8 +35,8 @@ pub view Choices(
         <span class="label">{choice_label(choice)}</span>
         if outcome.verdict is :held(_) {
           <span class="muted">"Then there's one more thing to ask"</span>
-        } else if key == mark.finding.list_key {
-          // The rest of the list changes too.
+        } else if key == mark.finding.list_key or outcome.span != mark.span {
+          // The rest of the list or the pair changes too.
           whole = review.preview(column, desk.rules.after(key, choice))
           <InSentence excerpt={excerpt_of(whole, index, reach)} mark={outcome}/>
         } else {
@@ -62,6 +62,8 @@ pub view Corrections(mark: Mark) {
           if plan.is_fluid { "It's a weight" } else { "It's a volume" }
         </button>
       }
+    }
+    if mark.is_changed() {
       <button class="small link" on.click={desk.choose([mark.finding.key_for(:keep)], :keep)}>
         "Keep as written"
       </button>

@@ -114,6 +114,8 @@ pub fn set_precision(precision: Precision) {
   @saved_settings.change(it => it.precision = precision)
 }
 
+pub fn set_metric_only(is_on: Bool) { @saved_settings.change(it => it.is_metric_only = is_on) }
+
 pub fn protect(phrase: Str) {
   @saved_settings.change(it => if not it.phrases.has(phrase) { it.phrases.push(phrase) })
 }

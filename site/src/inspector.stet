@@ -36,7 +36,7 @@ pub view Inspector() {
         <p class="verdict">{title_of(mark, answer)}</p>
         <h2>
           {mark.written}
-          if mark.verdict is :convert(_) { " → " <span class="result">{mark.shown.trim()}</span> }
+          if mark.is_changed() { " → " <span class="result">{mark.shown.trim()}</span> }
         </h2>
       </div>
       <button class="ghost icon close" aria-label="Close" on.click={close(review, spot)}>
@@ -58,7 +58,7 @@ pub view Inspector() {
       />
     }
     <Corrections mark={mark}/>
-    if mark.verdict is :convert(_) {
+    if mark.is_changed() {
       <Previews review={review} column={spot.column} index={spot.index}/>
     }
   </aside>

@@ -46,6 +46,14 @@ pub view FormatChoices() {
         <option value={style.name}>"{style.example()} · {style.places}"</option>
       }
     </select>
+    <label>
+      <input
+        type="checkbox"
+        checked={desk.settings.is_metric_only}
+        on.change={desk.set_metric_only(checked)}
+      />
+      "Metric only"
+    </label>
   </div>
 }
 

@@ -71,7 +71,7 @@ pub view InSentence(excerpt: Excerpt, mark: Mark) {
 }
 
 view MarkWords(mark: Mark) {
-  if mark.verdict is :convert(_) { <del>{mark.written}</del> }
+  if mark.is_changed() { <del>{mark.written}</del> }
   <span class="shown">{mark.shown.trim()}</span>
 }
 

@@ -149,6 +149,7 @@ pub fn Catalog.restore(edit self, removed: [Product]) {
 pub data Settings {
   style: Style = :english,
   precision: Precision = :natural,
+  is_metric_only: Bool = false,
   phrases: List<Text> = [],
   asked_trades: List<Trade> = [],
   answers: Map<Text, Answer> = Map(),
@@ -158,7 +159,7 @@ pub Settings is Json
 
 pub fn Settings.rules(self) -> Rules {
   Rules {
-    format: Format { style: @style, precision: @precision },
+    format: Format { style: @style, precision: @precision, is_metric_only: @is_metric_only },
     protections: Protections {
       phrases: @phrases.map(phrase => Phrase(phrase)),
       asked_trades: @asked_trades,
