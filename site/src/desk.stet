@@ -6,7 +6,7 @@ import ./rules/columns { Columns, Sheet }
 import ./rules/figures { Precision }
 import ./rules/marks { Mark }
 import ./rules/reviews { Review, tone_of }
-import ./rules/rewriting { file_choice }
+import ./rules/rewriting { Carry, file_choice }
 import ./rules/sheets { Paste }
 import ./rules/styles { Style }
 import ./rules/trades { Trade }
@@ -34,7 +34,7 @@ task keep_reviews_current {
 
   (wanted, current_sheets, current_rules) = (copy @products, copy @sheets, copy @rules)
   earlier = Map.of(@reviews, review => (review.product.id, review))
-  var fresh = List<Frozen<Review>>(), redone = 0
+  var fresh = List<Frozen<Review>>(), carries = List<Carry>(), redone = 0
   for product in wanted {
     columns = current_sheets[product.sheet]
     if earlier.get(product.id) is some(review)
@@ -43,7 +43,9 @@ task keep_reviews_current {
       continue
     }
 
-    fresh.push(Frozen.of(Review(product, columns, current_rules)))
+    made = Review(product, columns, current_rules)
+    carries += made.missing_carries(current_rules)
+    fresh.push(Frozen.of(made))
     redone += columns.ticked().size
     if redone >= batch_size {
       (@progress, redone) = (fresh.size, 0)
@@ -53,6 +55,9 @@ task keep_reviews_current {
 
   @reviews = fresh
   @progress = none
+
+  // This changes the rules, so the reviews that needed them are made again.
+  if not carries.is_empty() { @saved_settings.change(it => it.add_carries(carries)) }
 }
 
 // Products are in the order of their ids, and so are their reviews.
@@ -137,11 +142,7 @@ pub fn choose(keys: [Text], choice: Choice) {
   })
 }
 
-pub fn forget(keys: [Text]) {
-  @saved_settings.change(it => {
-    for key in keys { _ = it.answers.swap_remove(key) }
-  })
-}
+pub fn forget(keys: [Text]) { @saved_settings.change(it => it.forget(keys)) }
 
 pub action choose_all(keys: List<Text>, choice: Choice) {
   overlap if running

@@ -132,3 +132,53 @@ test "an answer that would shorten a pair shows the sentence that it gives" {
   tab.click(css("aside .answers .option:nth-of-type(1)"))
   expect exported(tab) == ["Cream SPF 30 | 50 ml jar"]
 }
+
+test "one pair of a sentence can be kept, and is still kept when the result is pasted back alone" {
+  tab = open_with([`Home | Box 10" (25 cm) x 8" (20 cm) x 10" or 25 cm, weighs 31 lb`])
+  pick(tab, "20 cm")
+  tab.click("Keep as written")
+  kept = `Box 25 cm x 8" (20 cm) x 25 cm, weighs 14 kg`
+  expect exported(tab) == [kept] and read(tab, ".listings .status") == ["Ready"]
+  expect second_run(tab) == ["A second run changed 0 of 1 description."]
+
+  file = download(tab)
+  tab.click("Remove all")
+  tab.reload()
+  paste_sheet(tab, file, 1)
+  expect download(tab) == file
+  pick(tab, `8" (20 cm)`)
+  tab.click("Forget my answer")
+  expect exported(tab) == ["Box 25 cm x 20 cm x 25 cm, weighs 14 kg"]
+}
+
+test "an amount that was kept with the box off is kept beside a shortened pair, and only then" {
+  tab = open_tab("/")
+  paste_rows(tab, [
+    `Home | The 12" Classic is 14 in (36 cm) wide`,
+    `Home | The 12" Classic is 15 in wide`,
+  ])
+  tab.click(css("#mark-13-0"))
+  tab.click("Keep as written")
+  off: List<Text> = [`The 12" Classic is 14 in (36 cm) wide`, "The 30.5 cm Classic is 38 cm wide"]
+  expect exported(tab) == off
+
+  // The second is now the first one's sentence, as that comes out.
+  tab.click("Metric only")
+  expect exported(tab) == [`The 12" Classic is 36 cm wide`, `The 12" Classic is 38 cm wide`]
+  expect second_run(tab) == ["A second run changed 0 of 2 descriptions."]
+  tab.click("Metric only")
+  expect exported(tab) == off
+
+  tab.click("Forget my answer")
+  tab.click("Metric only")
+  expect exported(tab) == ["The 30.5 cm Classic is 36 cm wide", off[1]]
+}
+
+test "two tabs share the box, and what's kept beside a pair" {
+  tab = open_with([`Home | Box 10" (25 cm) x 8" (20 cm)`])
+  other = open_tab("/")
+  pick(other, "20 cm")
+  other.click("Keep as written")
+  expect tab.is_checked("Metric only") and other.is_checked("Metric only")
+  expect exported(tab) + exported(other) == [`Box 25 cm x 8" (20 cm)`, `Box 25 cm x 8" (20 cm)`]
+}

@@ -5,7 +5,7 @@ import ./columns { Columns, Sheet, plain_sheet }
 import ./figures { Precision }
 import ./findings { Protections }
 import ./marks { Format }
-import ./rewriting { Rules }
+import ./rewriting { Carry, Rules, file_choice }
 import ./rows { Row }
 import ./samples { samples }
 import ./sheets { Listing, Paste }
@@ -153,17 +153,47 @@ pub data Settings {
   phrases: List<Text> = [],
   asked_trades: List<Trade> = [],
   answers: Map<Text, Answer> = Map(),
+  // These only count with "Metric only" on. A later one may carry on from an earlier.
+  carries: List<Carry> = [],
 }
 
 pub Settings is Json
 
 pub fn Settings.rules(self) -> Rules {
+  // With the box off, nothing that was saved for it has any say.
+  claim result.format.is_metric_only == @is_metric_only
+  claim @is_metric_only or result.answers == @answers
+
+  var answers = copy @answers
+  for carry in @carries {
+    if @is_metric_only and answers.get(carry.original)?.keeps == true {
+      file_choice(edit answers, carry.shortened, :keep)
+    }
+  }
+
   Rules {
     format: Format { style: @style, precision: @precision, is_metric_only: @is_metric_only },
     protections: Protections {
       phrases: @phrases.map(phrase => Phrase(phrase)),
       asked_trades: @asked_trades,
     },
-    answers: @answers,
+    answers,
   }
+}
+
+pub fn Settings.add_carries(edit self, carries: [Carry]) {
+  for carry in carries {
+    if not @carries.has(carry) { @carries.push(carry) }
+  }
+}
+
+// An answer that was carried is forgotten where it was given.
+pub fn Settings.forget(edit self, keys: [Text]) {
+  var forgotten = Set.of(keys)
+  for carry in reverse @carries {
+    if @is_metric_only and forgotten.has(carry.shortened) { _ = forgotten.add(carry.original) }
+  }
+
+  for key in forgotten { _ = @answers.swap_remove(key) }
+  @carries.retain(carry => not forgotten.has(carry.original))
 }

@@ -3,8 +3,8 @@ import ./catalog { Product }
 import ./columns { Columns }
 import ./findings { Protections }
 import ./marks { Format, Mark }
-import ./rewriting { Rewritten, Rules }
-import ./rows { only_a_rows_own_answers_matter, rewrite_cell, rewrite_row }
+import ./rewriting { Carry, Rewritten, Rules }
+import ./rows { carries_for, only_a_rows_own_answers_matter, rewrite_cell, rewrite_row }
 import ./trades { Trade }
 import ./verdicts { Answer }
 
@@ -64,6 +64,18 @@ pub fn Review.is_current(self, product: Product, columns: Frozen<Columns>, rules
 // How one of its cells would come out under other rules.
 pub fn Review.preview(self, column: Int, rules: Rules) -> Rewritten {
   rewrite_cell(@product.row(@columns), column, @columns, rules)
+}
+
+// What has to be saved for the amounts that are kept beside a shortened pair to stay kept.
+pub fn Review.missing_carries(self, rules: Rules) -> List<Carry> {
+  var carries = List<Carry>()
+  for column, cell in @cells {
+    if rules.format.is_metric_only and cell.marks.any(mark => mark.verdict == :spared) {
+      carries += carries_for(@product.row(@columns), column, @columns, rules)
+    }
+  }
+
+  carries
 }
 
 pub fn Review.mark(self, column: Int, index: Int) -> read Mark? {

@@ -1,4 +1,5 @@
 // Rewrites a whole description.
+import json { Json }
 import ./figures { shown_size, stated_size, stays_inside }
 import ./findings {
   Finding, Place, Protections, find, has_sellers_values, heeds_model_label, heeds_sighting,
@@ -147,6 +148,36 @@ pub fn rewrite(text: Str, category: Str, rules: Rules, place: Place = Place {}) 
   marks = hold_back(first.marks)
   proof idle_edits_change_nothing(text, edits_for(marks))
   Rewritten { text, marks, keys }
+}
+
+// A key has its sentence's words and amounts, so shortening a pair gives the rest of that sentence
+// new keys. What's kept under `original` has to be kept under `shortened` too, for a second run.
+pub data Carry { original: Text, shortened: Text }
+
+pub Carry is Json
+
+// The carries that these rules still lack for a text.
+pub fn find_carries(text: Str, category: Str, rules: Rules, place: Place) -> List<Carry> {
+  first = pass(text, category, rules, place: place)
+  if not first.marks.any(mark => mark.verdict == :shortened) { return [] }
+  second = Map.of(
+    findings_for(first.text, category, rules.protections, rules.format, place),
+    finding => (Int(finding.span.start), finding),
+  )
+
+  var carries = List<Carry>(), growth = 0
+  for mark in first.marks {
+    if mark.verdict == :spared
+        and second.get(mark.finding.span.start + growth) is some(again)
+        and not rules.answer_to(again).keeps
+        and mark.finding.keys().first_where(key => rules.answer_for(key).keeps) is some(original) {
+      carries.push(Carry { original, shortened: again.key })
+    }
+
+    growth += mark.shown.size - mark.written.size
+  }
+
+  carries
 }
 
 fn merge_keys(first: [Text], second: [Text]) -> List<Text> {
