@@ -100,7 +100,7 @@ fn obstacle_reason(obstacle: Obstacle) -> Str {
     :in_doubt => "Its number or its unit could be read in two ways."
     :protected => "It may be part of a model number, or of one of your protected names."
     :trade_size => "It may be a trade size, which shoppers know by name."
-    :other_end => "The other end of its range has to stay whole."
+    :other_part => "It's part of one limit with another pair, which can't be shortened."
     :unsafe(:maximum) => "It's a maximum, and the seller's metric figure is above it."
     :unsafe(:minimum) => "It's a minimum, and the seller's metric figure is below it."
     :unsafe(:window) => "It's a safe range, and the seller's metric figures may go outside it."

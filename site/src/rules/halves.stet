@@ -44,10 +44,11 @@ fn halves_of(reader: Reader, run: Run, way: Way) -> Halves? {
     is_equal: reader.has_equal_figures(run, metric),
   }
 
-  is_close =
-    looseness(reader, halves) < 2 or halves.is_equal and reader.close_to(run, way) is not none
+  is_close = halves.is_aside(reader) or halves.is_equal and reader.close_to(run, way) is not none
   if is_close { halves } else { none }
 }
+
+pub fn Halves.is_aside(self, reader: Reader) -> Bool { looseness(reader, self) < 2 }
 
 // Brackets bind tighter than a slash, and a slash than anything else.
 fn looseness(reader: Reader, halves: Halves) -> Int {

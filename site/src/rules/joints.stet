@@ -120,8 +120,7 @@ fn Joint.pass(edit self, tokens: [Token], at: Int, half: Int) -> Int? {
     // Neither a unit's point nor the hyphens of "48-inch-wide" part anything.
     is_hyphen = word == "-" and tokens[at].is_joined and is_joined_at(tokens, at + 1)
     @is_parted = @is_parted or word != "." and not is_hyphen
-  } else if at + 1 != half or word != text_at(tokens, @first - 1) {
-    // Anything else may only be said of both halves, as the ± of "±1 in (±25 mm)" is.
+  } else if at + 1 != half or word != text_at(tokens, @first - 1) or not may_lead_both(word) {
     return none
   }
 
@@ -145,6 +144,11 @@ fn only_joins(tokens: [Token], at: Int, is_parted: Bool) -> Bool {
     "-" => not is_parted or not is_joined_at(tokens, at + 1)
     else => is_tilde(tokens[at])
   }
+}
+
+// These can go from the later half if the first has them too, as in "±1 in (±25 mm)".
+fn may_lead_both(word: Str) -> Bool {
+  side_named(word) is not none or word is "±" | "-" | "+" | "≥" | "≤" | ">" | "<"
 }
 
 // A word or a letter that says which way something was measured.

@@ -64,6 +64,8 @@ test "a pair isn't cut down if that would lose or change something else" {
   expect cut_down(
     each(
       "1 inch = 2.54 cm",
+      "1 unit = 1 inch = 2.54 cm",
+      "<td>48 in<td>122 cm",
       "48 in (122 cm with arms)",
       "122 cm (48 in, with arms)",
       "(with arms 48 in) 122 cm",

@@ -22,7 +22,7 @@ pub type Obstacle =
   | protected
   | trade_size
   | unsafe(Limit)
-  | other_end
+  | other_part
 
 // A number of a pair. It `is_top` if it's the largest of its range.
 pub data Compared { equation: Equation, is_top: Bool, may_be_load: Bool }
@@ -82,23 +82,24 @@ pub fn pair_up(
     })
   }
 
-  var pairs = List<(Pair, Int?)>(), broken_ranges = Set<Int>()
+  var pairs = List<(Pair, Int?)>(), broken = Set<Int>()
   for at, alone in read_alone(text, category, protections, place, found, drafts) {
-    range = alone.first_where(is_limiting_range)?.span.start
+    limit = alone.first_where(may_be_limit)?.span.start
     pair = pair_for(reader, drafts[at], found, alone, shields) catch obstacle {
       note(edit obstacles, found, drafts[at].cut.span, obstacle)
-      if range is some(start) { _ = broken_ranges.add(start) }
+      if limit is some(start) { _ = broken.add(start) }
       continue
     }
 
-    pairs.push((pair, range))
+    pairs.push((pair, limit))
   }
 
-  // The ends of `fits 28" (72 cm) to 48" (122 cm)` go together, or a second run would see no range.
+  // The parts of one limit go together, or a second run would find no range in
+  // `fits 28" (71 cm) to 48" (121 cm)`.
   var kept = List<Pair>()
-  for (pair, range) in pairs {
-    if range is some(start) and broken_ranges.has(start) {
-      note(edit obstacles, found, pair.cut.span, :other_end)
+  for (pair, limit) in pairs {
+    if limit is some(start) and broken.has(start) {
+      note(edit obstacles, found, pair.cut.span, :other_part)
     } else {
       kept.push(pair)
     }
@@ -152,6 +153,14 @@ fn draft_for(reader: Reader, halves: Halves, found: [Finding]) -> Draft fails Ob
     fail Obstacle.in_doubt
   }
 
+  // The page may have written the metric of "16 oz (450 g)" itself, from "16 oz (1 lb)", while the
+  // ounces were held. And the 3M of "3M 10 ft tape" may be its maker.
+  metric = reader.text[cut.metric.start..cut.metric.end]
+  may_be_held = covered.any(it => it.facts.ounces == :unclear or it.facts.may_be_no_unit)
+  if may_be_held and metric.contains("\u{a0}") or metric == "3M" and not halves.is_aside(reader) {
+    fail Obstacle.in_doubt
+  }
+
   Draft { halves, cut, sizes }
 }
 
@@ -184,7 +193,7 @@ fn read_alone(
   })
 
   others = found.filter(it => not drafts.any(draft => draft.cut.span.overlaps(it.span)))
-  edits = (halves + others.filter_map(as_if_converted)).sorted_by(it => it.span.start)
+  edits = (halves + others.flat_map(as_if_converted)).sorted_by(it => it.span.start)
   again = find(splice(text, edits), category, protections, place: place)
   var alone = List<List<Finding>>(), growth = 0
   for change in edits {
@@ -201,16 +210,16 @@ fn read_alone(
 
 // A second run has to judge a pair as the first did, so it's read beside its neighbors as they may
 // come out. Otherwise "16 oz (454 g) up to 88 lb" would be a range the first time only.
-fn as_if_converted(finding: Finding) -> Edit? {
-  if finding.facts.lock is not none or finding.sighting is not none { return none }
-  quantity = try (try finding.members.last()).quantity
-  Edit { span: finding.span, text: " 1 {metric_for(quantity.unit, quantity.size()).symbol} " }
+fn as_if_converted(finding: Finding) -> List<Edit> {
+  if finding.facts.lock is not none or finding.sighting is not none { return [] }
+  finding.members.filter(member => member.has_unit).filter_map(member => {
+    quantity = try member.quantity
+    Edit { span: member.span, text: "1 {metric_for(quantity.unit, quantity.size()).symbol} " }
+  })
 }
 
-fn is_limiting_range(finding: Finding) -> Bool {
-  finding.form == :range
-    and finding.facts.limit != :plain
-    and (finding.facts.limit != :unstated or finding.facts.may_be_load)
+fn may_be_limit(finding: Finding) -> Bool {
+  finding.facts.limit != :plain and (finding.facts.limit != :unstated or finding.facts.may_be_load)
 }
 
 fn pair_for(

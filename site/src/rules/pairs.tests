@@ -62,6 +62,7 @@ test "it does if it's on the safe side, or the amount is no limit" {
     "Bottle 12 oz (355 ml)",
     "Bake at 180°C/350F",
     "A 48 in (122 cm) shelf",
+    "Cord 10FT/3M",
   )
   expect obstacles(text) == [none]
 }
@@ -72,8 +73,10 @@ test "a limit holds for a second imperial equal too" {
 
 test "the ends of a safe range are shortened together or not at all" {
   expect shortened(`Fits 28" (72 cm) to 48" (121 cm)`) == ["72 cm", "121 cm"]
-  expect obstacles(`Fits 28" (71 cm) to 48" (121 cm)`) == [some(:unsafe(:window)), some(:other_end)]
-  expect obstacles(`Fits 28" (72 cm) to 48" (122 cm)`) == [some(:other_end), some(:unsafe(:window))]
+  expect obstacles(`Fits 28" (71 cm) to 48" (121 cm)`)
+    == [some(:unsafe(:window)), some(:other_part)]
+  expect obstacles(`Fits 28" (72 cm) to 48" (122 cm)`)
+    == [some(:other_part), some(:unsafe(:window))]
 }
 
 test "a trade size is found though its twin stands between it and its noun" {
@@ -94,6 +97,7 @@ test "any other pair that stays says why" {
     ("<b>Model:</b> 500LB (226 kg)", Obstacle.protected),
     (`24"x36" (60.9cmx90cm)`, Obstacle.protected),
     (`The "Route 66" (168 cm)`, Obstacle.in_doubt),
+    ("3M 10 ft tape", Obstacle.in_doubt),
     ("Tiles 10 cm | 4 in each box", Obstacle.in_doubt),
     (`Mat 24" (61 cm) x 36`, Obstacle.in_doubt),
     ("Hose 25/50/100 ft (30 m)", Obstacle.in_doubt),
