@@ -147,10 +147,13 @@ pub spec fn shields_in(text: Str, protections: Protections) -> [Shield] {
   find_shields(text, tokenize(text), protections.phrases)
 }
 
+// Such a lock holds even with "Metric only" on.
+pub spec fn is_locked_as_name(lock: Lock?) -> Bool { lock is not none | some(:already_metric) }
+
 // A finding that so much as touches a shield is locked.
 pub spec fn is_locked_by(finding: Finding, shields: [Shield]) -> Bool {
   every shield in shields {
-    not shield.span.overlaps(finding.span) or finding.facts.lock is not none
+    not shield.span.overlaps(finding.span) or is_locked_as_name(finding.facts.lock)
   }
 }
 
@@ -174,7 +177,7 @@ pub spec fn heeds_sighting(finding: Finding, protections: Protections) -> Bool {
 
 // Under a heading such as "Model", every finding is locked.
 pub spec fn heeds_model_label(finding: Finding, label: Label) -> Bool {
-  label.names_model != :surely or finding.facts.lock is not none
+  label.names_model != :surely or is_locked_as_name(finding.facts.lock)
 }
 
 spec fn has_key_for_ounces(finding: Finding) -> Bool {
@@ -224,6 +227,7 @@ pub fn find(
   claim every finding in result { has_key_for_ounces(finding) }
   claim every finding in result { heeds_model_label(finding, place.label) }
   claim every finding in result { has_sellers_values(finding, text, protections) }
+  claim every finding in result { finding.facts.paired is none }
 
   var parted = Set<Int>(), findings = find_once(text, category, protections, place)
 
@@ -277,6 +281,7 @@ fn find_once(
   claim every finding in result { has_key_for_ounces(finding) }
   claim every finding in result { heeds_model_label(finding, place.label) }
   claim every finding in result { is_literal or has_sellers_values(finding, text, protections) }
+  claim every finding in result { finding.facts.paired is none }
 
   tokens = tokenize(text, is_literal: is_literal)
   shields = find_shields(text, tokens, protections.phrases)
@@ -391,6 +396,7 @@ fn finding_for(
   claim heeds_sighting(result, protections)
   claim has_key_for_ounces(result)
   claim heeds_model_label(result, scan.label)
+  claim result.facts.paired is none
   claim result.members == group.members and is_spanned(result)
   claim if listed?.sighting.is_sure == true { result.sighting?.is_sure == true }
 
@@ -784,7 +790,9 @@ fn words_past_point(scan: Scan, context: Context) -> List<Item> {
 }
 
 fn lock_for(scan: Scan, group: Group, is_trade_size: Bool) -> Lock? {
-  claim if scan.shields.any(shield => shield.span.overlaps(group.span())) { result is not none }
+  claim if scan.shields.any(shield => shield.span.overlaps(group.span())) {
+    is_locked_as_name(result)
+  }
 
   if scan.shields.first_where(it => it.span.overlaps(group.span())) is some(shield) {
     return match shield.protection {

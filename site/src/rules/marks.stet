@@ -36,6 +36,10 @@ pub type Mark {
   // one never is.
   claim @verdict is :convert(_) | :shortened or @shown == @written
   claim if @finding.facts.lock is some(lock) { @verdict == :locked(lock) }
+  claim @span == @finding.span or @finding.facts.paired is not none and @verdict is not :convert(_)
+  claim if @verdict == :shortened {
+    @finding.facts.paired is not none and @finding.pair?.cut.span == @span
+  }
   // No maximum is above the seller's, and no minimum is below it.
   claim if @verdict is :convert(plan) {
     (every figure in @figures { is_safe(figure, plan.role) })
@@ -89,6 +93,10 @@ pub spec fn printed(pieces: [Piece]) -> [u8] {
 // each number, give or take a space or a "to".
 pub spec fn has_sellers_words(mark: Mark, text: Str) -> Bool {
   if not is_written_at(text, mark.span, mark.written) { return false }
+  if mark.verdict == :shortened {
+    return mark.finding.pair is some(pair) and mark.shown == pair.shortened(text, mark.format.style)
+  }
+
   :convert(plan) = mark.verdict else return true
   every at, piece in mark.pieces {
     is_lead_of(piece.lead, text, mark.finding, skipped(mark.finding, plan) + at, at == 0)
@@ -158,6 +166,8 @@ pub fn Mark.new(text: Str, take finding: Finding, answer: Answer, format: Format
 }
 
 fn mark_pair(text: Str, take finding: Finding, answer: Answer, format: Format) -> Mark {
+  proved require finding.facts.is_paired(answer)
+
   pair = finding.pair else panic("paired sizes have their pair")
   (span, verdict) = (pair.cut.span, decide(finding.facts, answer))
   written = text[span.start..span.end]

@@ -1,6 +1,7 @@
 // Decides which sizes in both systems can come out once, in the seller's own metric.
 import ./codes { Shield, find_shields }
-import ./findings { Finding, Place, Protections, find }
+import ./figures { shown_size, stated_size }
+import ./findings { Finding, Place, Protections, find, is_locked_as_name, shields_in }
 import ./groups { Member }
 import ./halves { Halves, find_halves }
 import ./joints { Cut, cut_for }
@@ -27,13 +28,63 @@ pub type Obstacle =
 // A number of a pair. It `is_top` if it's the largest of its range.
 pub data Compared { equation: Equation, is_top: Bool, may_be_load: Bool }
 
-// A pair that can be shortened. `limits` are all the ways in which its words were read.
+// A pair that can be shortened.
 pub type Pair {
   pub readonly cut: Cut,
   pub readonly numerals: List<Numeral>,
   pub readonly sizes: Sizes,
   pub readonly numbers: List<Compared>,
-  pub readonly limits: List<Limit>,
+}
+
+// The harm, from the shopper's side. Whatever limit the seller stated for a finding, each metric
+// figure of its pair is inside it.
+spec fn is_inside(numbers: [Compared], limit: Limit) -> Bool {
+  every it in numbers {
+    (metric, imperial) = (it.equation.size, stated_size(it.equation.quantity))
+    (limit != :maximum or metric <= imperial)
+      and (limit != :minimum or metric >= imperial)
+      and (limit != :window or if it.is_top { metric <= imperial } else { metric >= imperial })
+  }
+}
+
+spec fn is_equal(it: Equation) -> Bool {
+  error = (Int(it.size) - stated_size(it.quantity)).abs()
+  if it.quantity.unit.kind == :temperature {
+    error <= shown_size(5_000_000, :celsius)
+  } else {
+    error * 20 <= stated_size(it.quantity)
+  }
+}
+
+// A pair is equal, and takes in no name, no possible trade size and no limit that it would break.
+// A shield may only lie inside a metric half that no style changes.
+pub spec fn is_harmless(pair: Pair, found: [Finding], shields: [Shield]) -> Bool {
+  (every it in pair.numbers { is_equal(it.equation) })
+    and (every shield in shields {
+      not shield.span.overlaps(pair.cut.span)
+        or pair.cut.metric.covers(shield.span) and pair.numerals.is_empty()
+    })
+    and every finding in found {
+      not finding.span.overlaps(pair.cut.span)
+        or finding.sighting is none
+          and not is_locked_as_name(finding.facts.lock)
+          and is_inside(pair.numbers, finding.facts.limit_for(pair.sizes))
+    }
+}
+
+// Whether this is that finding, apart from what's said of its twin.
+pub spec fn is_paired_from(it: Finding, finding: Finding) -> Bool {
+  it == Finding { ..finding, obstacle: it.obstacle }
+    or finding.sighting is none
+      and not is_locked_as_name(finding.facts.lock)
+      and stands_for_pair(it, finding)
+}
+
+spec fn stands_for_pair(it: Finding, finding: Finding) -> Bool {
+  it.facts.paired is not none
+    and it.facts.lock is none
+    and it.facts.may_be_trade_size == finding.facts.may_be_trade_size
+    and it == Finding { ..finding, facts: it.facts, pair: it.pair, former_keys: it.former_keys }
 }
 
 pub fn Pair.shortened(self, text: Str, style: Style) -> Text {
@@ -65,7 +116,40 @@ pub fn pair_up(
   place: Place,
   found: [Finding],
 ) -> List<Finding> {
+  proved require every finding in found { finding.facts.paired is none }
+  claim every it in result {
+    any finding in found { is_paired_from(it, finding) }
+  }
+
+  claim every it in result {
+    it.facts.paired is none
+      or it.pair is some(pair) and is_harmless(pair, found, shields_in(text, protections))
+  }
+
+  // A finding is only left out if it's in a pair, so no name or possible trade size is.
+  claim every finding in found {
+    finding.sighting is none and not is_locked_as_name(finding.facts.lock)
+      or any it in result { it == Finding { ..finding, obstacle: it.obstacle } }
+  }
+
   if found.all(finding => twinned_members(finding).is_empty()) { return found }
+  judged = judge(text, category, protections, place, found)
+  found.filter_map(
+    finding => paired(finding, found, judged.pairs, judged.obstacles.get(finding.span.start))
+  )
+}
+
+// The pairs that can be shortened, and the obstacle to each other finding, by its first byte.
+data Judged { pairs: List<Pair>, obstacles: Map<Int, Obstacle> }
+
+fn judge(
+  text: Str,
+  category: Str,
+  protections: Protections,
+  place: Place,
+  found: [Finding],
+) -> Judged {
+  claim every pair in result.pairs { is_harmless(pair, found, shields_in(text, protections)) }
 
   // A trade size's twin has to be read past too, or it would hide the rest of its list.
   twinned = found
@@ -105,7 +189,7 @@ pub fn pair_up(
     }
   }
 
-  found.filter_map(finding => paired(finding, found, kept, obstacles.get(finding.span.start)))
+  Judged { pairs: kept, obstacles }
 }
 
 // The numbers that stay for a twin, if only once the editor has said that the first is no size.
@@ -229,6 +313,8 @@ fn pair_for(
   alone: [Finding],
   shields: [Shield],
 ) -> Pair fails Obstacle {
+  claim if succeeds { is_harmless(result, found, shields) }
+
   (cut, sizes) = (draft.cut, draft.sizes)
   own = findings_in(cut.span, found)
   if own.filter_map(it => obstacle_in(it, sizes)).first() is some(obstacle) { fail obstacle }
@@ -251,7 +337,7 @@ fn pair_for(
     fail Obstacle.unsafe(limit)
   }
 
-  Pair { cut, numerals, sizes, numbers, limits }
+  Pair { cut, numerals, sizes, numbers }
 }
 
 fn obstacle_in(finding: Finding, sizes: Sizes) -> Obstacle? {
@@ -286,6 +372,15 @@ fn compare(reader: Reader, halves: Halves, groups: [Finding]) -> List<Compared> 
 
 // The first finding of a pair stands for them all.
 fn paired(finding: Finding, found: [Finding], pairs: [Pair], obstacle: Obstacle?) -> Finding? {
+  claim if every pair in pairs { not pair.cut.span.overlaps(finding.span) } {
+    result is some(it) and it == Finding { ..finding, obstacle: it.obstacle }
+  } else if result is some(it) {
+    it.pair is some(pair)
+      and pairs.has(pair)
+      and pair.cut.span.overlaps(finding.span)
+      and stands_for_pair(it, finding)
+  }
+
   pair = pairs.first_where(it => it.cut.span.overlaps(finding.span)) else {
     if twinned_members(finding).is_empty() { return finding }
     usual: Obstacle = if finding.facts.is_readable { :unequal } else { :in_doubt }

@@ -3,10 +3,10 @@ import json { Json }
 import ./figures { shown_size, stated_size, stays_inside }
 import ./findings {
   Finding, Place, Protections, find, has_sellers_values, heeds_model_label, heeds_sighting,
-  is_protected_size, shields_in,
+  is_locked_by, is_protected_size, shields_in,
 }
 import ./marks { Format, Mark, Piece, has_sellers_words, printed, skipped }
-import ./pairs { pair_up }
+import ./pairs { is_harmless, is_paired_from, pair_up }
 import ./splicing {
   Edit, idle_edits_change_nothing, is_spliced, is_written_at, place_of_edit, splice,
 }
@@ -128,6 +128,7 @@ pub fn rewrite(text: Str, category: Str, rules: Rules, place: Place = Place {}) 
   claim every mark in result.marks { has_sellers_values(mark.finding, text, rules.protections) }
   claim every mark in result.marks { reads_safely(mark) }
   claim every mark in result.marks { spares_names(mark, text, rules.answer_to(mark.finding)) }
+  claim shortens_harmlessly(text, category, rules, place, result.marks)
   claim if place.label.names_model == :surely { result.text == text }
   claim result.text == steady_text(text, category, rules, place)
 
@@ -244,6 +245,7 @@ fn pass(text: Str, category: Str, rules: Rules, place: Place = Place {}) -> Rewr
   }
 
   claim spares_shields(text, rules, result.marks)
+  claim shortens_harmlessly(text, category, rules, place, result.marks)
   claim every mark in result.marks { heeds_sighting(mark.finding, rules.protections) }
   claim every mark in result.marks { heeds_model_label(mark.finding, place.label) }
   claim every mark in result.marks { has_sellers_values(mark.finding, text, rules.protections) }
@@ -270,8 +272,24 @@ fn findings_for(
   format: Format,
   place: Place,
 ) -> List<Finding> {
+  spec plain = find(text, category, protections, place: place)
+  claim format.is_metric_only or result == plain
+  claim every finding in result { is_read_soundly(finding, text, protections, place) }
+  claim every finding in result {
+    finding.facts.paired is none
+      or format.is_metric_only
+        and finding.pair is some(pair)
+        and is_harmless(pair, plain, shields_in(text, protections))
+  }
+
   found = find(text, category, protections, place: place)
-  if format.is_metric_only { pair_up(text, category, protections, place, found) } else { found }
+  if not format.is_metric_only { return found }
+  paired = pair_up(text, category, protections, place, found)
+  prove every it in paired { is_read_soundly(it, text, protections, place) } by {
+    pairing_is_sound(it, found, text, protections, place)
+  }
+
+  paired
 }
 
 fn assemble(text: Str, take marks: List<Mark>) -> Rewritten {
@@ -302,12 +320,43 @@ spec fn is_in_place(text: Str, rewritten: Rewritten) -> Bool {
   is_spliced(rewritten.text, text, edits_for(rewritten.marks))
 }
 
+spec fn is_read_soundly(
+  finding: Finding,
+  text: Str,
+  protections: Protections,
+  place: Place,
+) -> Bool {
+  is_locked_by(finding, shields_in(text, protections))
+    and heeds_sighting(finding, protections)
+    and heeds_model_label(finding, place.label)
+    and has_sellers_values(finding, text, protections)
+}
+
 // No converted amount touches a model number, a thread or a protected name.
 spec fn spares_shields(text: Str, rules: Rules, marks: [Mark]) -> Bool {
   every mark in marks {
     every shield in shields_in(text, rules.protections) {
       mark.verdict is not :convert(_) or not shield.span.overlaps(mark.finding.span)
     }
+  }
+}
+
+// With "Metric only" off, no mark is shortened or reaches past its own amount. With it on, one
+// that's shortened is a pair that does no harm to anything else that was found.
+spec fn shortens_harmlessly(
+  text: Str,
+  category: Str,
+  rules: Rules,
+  place: Place,
+  marks: [Mark],
+) -> Bool {
+  found = find(text, category, rules.protections, place: place)
+  every mark in marks {
+    (rules.format.is_metric_only or mark.verdict != :shortened and mark.span == mark.finding.span)
+      and (mark.verdict != :shortened
+        or mark.finding.pair is some(pair)
+          and mark.span == pair.cut.span
+          and is_harmless(pair, found, shields_in(text, rules.protections)))
   }
 }
 

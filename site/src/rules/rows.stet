@@ -4,7 +4,9 @@ import json
 import sha256
 import ./columns { Columns }
 import ./findings { Place }
-import ./rewriting { Carry, Rewritten, Rules, agree_on, find_carries, hold_back, only_its_own_answers_matter, rewrite }
+import ./rewriting {
+  Carry, Rewritten, Rules, agree_on, find_carries, hold_back, only_its_own_answers_matter, rewrite,
+}
 
 part proofs/rows
 
@@ -140,7 +142,10 @@ pub fn rewrite_cell(row: Row, column: Int, columns: Columns, rules: Rules) -> Re
 
 pub fn carries_for(row: Row, column: Int, columns: Columns, rules: Rules) -> List<Carry> {
   place = columns.places[column] else return []
-  find_carries(row.cells[column], row.category, rules, Place { ..place, row: digest_of(row, columns) })
+  find_carries(row.cells[column], row.category, rules, Place {
+    ..place,
+    row: digest_of(row, columns),
+  })
 }
 
 fn rewrite_in(text: Str, category: Str, column: Place?, digest: Str, rules: Rules) -> Rewritten {

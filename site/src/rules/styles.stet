@@ -49,7 +49,13 @@ pub fn Style.write(self, millionths: i128) -> Text {
 
 // Writes a number whose decimals are given, with any zeros at their end.
 pub fn Style.write_digits(self, whole: Int, decimals: Str) -> Text {
+  require whole >= 0 and decimals.size <= 6 and decimals.bytes.all(byte => '0' <= byte <= '9')
+  claim @read(result)
+    == some(whole * 1_000_000 + value_of_digits(decimals, 10) * 10.power(6 - decimals.size))
+
   grouped = whole.with_commas().replace(",", @gap)
+  proof reads_whole(self, whole)
+  proof reads_parts(self, grouped, decimals)
   if decimals.is_empty() { grouped } else { "{grouped}{@point}{decimals}" }
 }
 

@@ -147,6 +147,13 @@ pub fn decide(facts: Facts, answer: Answer) -> Verdict {
   // Sizes that have a metric twin never come out twice, whatever number comes before them.
   claim if result is :convert(plan) { facts.rest_for(plan.sizes)?.has_twin != true }
 
+  // Only a pair is shortened, and the page never writes a figure of its own for one.
+  claim if result == :shortened { facts.is_paired(answer) }
+  claim if facts.is_paired(answer) { result is not :convert(_) | :held(_) }
+  claim if facts.is_paired(answer) and facts.lock is none and answer == Answer {} {
+    result == :shortened
+  }
+
   // No answer can take a limit that the seller has stated for anything else.
   claim if result is :convert(plan) {
     (limit != :maximum or plan.role == :maximum)
