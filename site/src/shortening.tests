@@ -174,6 +174,12 @@ test "an amount that was kept with the box off is kept beside a shortened pair, 
   expect exported(tab) == ["The 30.5 cm Classic is 36 cm wide", off[1]]
 }
 
+test "the longest description that's allowed has each of its pairs shortened" {
+  set_time_limit(120s)
+  tab = open_with(["Home | {"4 ft (1.2 m) rod. ".repeat(1_111).trim()}"])
+  expect exported(tab) == ["1.2 m rod. ".repeat(1_111).trim()]
+}
+
 test "two tabs share the box, and what's kept beside a pair" {
   tab = open_with([`Home | Box 10" (25 cm) x 8" (20 cm)`])
   other = open_tab("/")

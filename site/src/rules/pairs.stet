@@ -73,7 +73,7 @@ pub spec fn is_harmless(pair: Pair, found: [Finding], shields: [Shield]) -> Bool
 }
 
 // Whether this is that finding, apart from what's said of its twin.
-pub spec fn is_paired_from(it: Finding, finding: Finding) -> Bool {
+spec fn is_paired_from(it: Finding, finding: Finding) -> Bool {
   it == Finding { ..finding, obstacle: it.obstacle }
     or finding.sighting is none
       and not is_locked_as_name(finding.facts.lock)

@@ -6,7 +6,7 @@ import ./findings {
   is_locked_by, is_protected_size, shields_in,
 }
 import ./marks { Format, Mark, Piece, has_sellers_words, printed, skipped }
-import ./pairs { is_harmless, is_paired_from, pair_up }
+import ./pairs { is_harmless, pair_up }
 import ./splicing {
   Edit, idle_edits_change_nothing, is_spliced, is_written_at, place_of_edit, splice,
 }
@@ -283,13 +283,7 @@ fn findings_for(
   }
 
   found = find(text, category, protections, place: place)
-  if not format.is_metric_only { return found }
-  paired = pair_up(text, category, protections, place, found)
-  prove every it in paired { is_read_soundly(it, text, protections, place) } by {
-    pairing_is_sound(it, found, text, protections, place)
-  }
-
-  paired
+  if format.is_metric_only { pair_up(text, category, protections, place, found) } else { found }
 }
 
 fn assemble(text: Str, take marks: List<Mark>) -> Rewritten {

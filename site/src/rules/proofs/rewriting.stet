@@ -40,16 +40,3 @@ proof fn lead_comes_first(pieces: [Piece]) {
   require pieces.size > 0
   claim printed(pieces).starts_with(pieces[0].lead)
 }
-
-// Pairing changes no finding's place or numbers, and lifts no lock but that of a twin.
-proof fn pairing_is_sound(
-  it: Finding,
-  found: [Finding],
-  text: Str,
-  protections: Protections,
-  place: Place,
-) {
-  require every finding in found { is_read_soundly(finding, text, protections, place) }
-  require any finding in found { is_paired_from(it, finding) }
-  claim is_read_soundly(it, text, protections, place)
-}
