@@ -115,3 +115,127 @@ README.md names these, or they may be deliberate. Each could hurt a shopper or a
   dropped. The preview hints at it, but nothing says that a column is lost.
 - **Bare quotes in pasted cells.** An unticked cell `"Classic"` is exported as `Classic`. Two rows that each have a
   cell of just `"`, a ditto mark, become one row, with the first's SKU and the second's description.
+
+## 2027-01-09, a second review, at 1a6dcb7
+
+The code is the same as for the review above, whose bugs aren't repeated here.
+
+### What was tried
+
+- About 800 hand-written descriptions: units with two parts, abbreviations, headings, temperatures, odd
+  characters, HTML over several lines, and pairs with "Metric only" on. Also 35 column headings.
+- About 45 odd pastes and files: cut short, UTF-16, with CR for a line break, with a title above the header,
+  and with stray quotes.
+- Three sheets of 2,000 rows, parted by commas, semicolons and tabs, whose cells were jumbles of quotes,
+  apostrophes, formula signs and line breaks. Both downloads, pasted back in, gave the same upload file.
+  The unticked cells of the comma and tab sheets were compared with the paste, and none had changed.
+- 2,000 narrow safe ranges in each precision. None went outside the seller's, or lost its order.
+- Protected names, Undo after another paste, and removing a row that another tab is editing.
+- 20,000 rows took 5 seconds, and answering all their ounces 2, with a warning that it couldn't be saved.
+  2,000 rows of 300 columns took 2 seconds. Nothing panicked.
+
+Each result below was seen in a download from the built page, in Chromium. It's at Natural, in the UK
+style, with "Metric only" off and in the category Home. None raised a question. Exceptions are noted.
+
+### Bugs, worst first
+
+1. **A stated limit rounds the wrong way when an abbreviation's point is near it.** SPEC.md says that it never
+   does. 28 in is 71.12 cm, and 220 lb is 99.79 kg.
+
+   | Input | Right | The page gave |
+   |-|-|-|
+   | `Range Hood, 28 in. Min. Clearance` | 71.2 cm | `Range Hood, 71 cm. Min. Clearance` |
+   | `Min. Clearance: 28 in. Top, 28 in. Sides, 28 in. Rear` | 71.2 cm for each | `Min. Clearance: 71.2 cm. Top, 71 cm. Sides, 71 cm. Rear` |
+   | `Required clearance in the U.S. is 28 in` | 71.2 cm | `Required clearance in the U.S. is 71 cm` |
+   | `Min. Mtg. Height 28 in` | 71.2 cm | `Min. Mtg. Height 71 cm` |
+   | `Max. Occ. Weight: 220 lb` | 99.7 kg | `Max. Occ. Weight: 100 kg` |
+
+   `28 in Min. Clearance`, `in the US` and `Max Occ Weight` all round safely. With "Metric only" on,
+   `Max. Occ. Weight: 220 lb (100 kg)` loses its 220 lb, though README.md says that such a pair stays whole.
+
+2. **Other stated limits round the wrong way too.**
+   - One cell with the lines `Minimum clearances:`, `Rear: 28 in`, `Front: open` and `Sides: 28 in` gave
+     71.2 cm for the rear and `Sides: 71 cm`. Both should be 71.2, as they are without the third line.
+   - `Load 22 lb min to 220 lb` gave `Load 9.9 kg min to 100 kg`, which is wider at both ends. It should be
+     10 and 99.7, or be asked about.
+   - `Keeps food safe below 40°F` gave `below 5 °C`, where the limit is 4.4. `Food is safe above 145°F` gave
+     `above 62 °C`, where it's 62.8. They should be 4 and 63, or be asked about, as `Keep below 40°F` is.
+
+3. **A unit of two parts is converted by its first,** so the amount is of the wrong kind. Each should come
+   out as below, or be left whole.
+
+   | Category | Input | Right | The page gave |
+   |-|-|-|-|
+   | Hardware | `Max torque 150 ft-lbf` | 203 Nm | `Max torque 45.7 m-lbf` |
+   | Automotive | `400 pound-feet of torque` | 542 Nm | `181 kg-feet of torque` |
+   | Appliances | `Microwave 1.1 ft. cu.` | 31 L | `Microwave 33.5 cm cu.` |
+   | Electronics | `Screen cleaner 8 oz. fl.` | 237 ml | `Screen cleaner 226 g fl.` |
+   | Jewelry | `Silver bar 10 oz t` | 311 g, as they're troy ounces | `Silver bar 283 g t` |
+
+   `150 ft/lbs` gives `45.7 m/lbs`, and `150 inch-lbs` gives `3.8 m-lbs`. Those two raise a question, but
+   only about the "lbs", and its one answer, "Keep as written", leaves the meters.
+
+4. **Inches that have no mark are left out of a height, or read as feet.** Each should come out as below, or be
+   held.
+
+   | Category | Input | Right | The page gave |
+   |-|-|-|-|
+   | Home | `Fits riders up to 5 ft 10` | 1.77 m | `Fits riders up to 1.52 m 10` |
+   | Home | `Rug 5' 3 x 7' 6"` | 1.6 m x 2.29 m | `Rug 1.52 m 0.91 x 2.29 m` |
+   | Hardware | `Hose 5/8 x 50 ft` | A bore of 5/8 in | `Hose 0.19 x 15.2 m` |
+   | Hardware | `Drywall 1/2 x 4 x 8 ft` | 12.7 mm thick | `Drywall 0.152 x 1.22 x 2.44 m` |
+
+5. **A temperature is left half in Fahrenheit, or loses its sign.** Each should be converted, or held.
+   - `Operating range 32°F to 104°` gave `0 °C to 104°`. The top is 40 °C, and now reads as 104 °C.
+   - `Bath water 98°F ± 2°` gave `37 °C ± 2°`. The tolerance is 1.1 °C.
+   - `Operating range －40°F`, with a full-width minus, gave `－4 °C`. It's −40 °C.
+
+6. **A tag or a file's name is rewritten, and broken.** README.md says that a tag stays.
+   - `<a`, a line break and `href="/shop?size=6ft">Ladders</a>` gave `href="/shop?size=1.83 m"`. So did
+     `<a title="Home > Ladders" href="/shop?size=6ft">Ladders</a>`, on one line.
+   - In an `<img` tag of several lines, `style="width: 6in"` gave `style="width: 15.2 cm"`, which is no CSS.
+   - `See manual 48in.pdf` gave `See manual 122 cm pdf`. A column headed "Featured Image" starts ticked, and
+     its `48in.jpg` was exported as `122 cm jpg`.
+
+7. **A paste of categories and descriptions can be exported with the two swapped.** Paste, with no header,
+   `Home & Kitchen > Furniture > Benches`, a tab and `Oak bench, 48 in. Holds 220 lb.`, as the dialog says to.
+   The description should be converted. The upload file had it unconverted under Category, and the category
+   under Description. The row's status was Unchanged, and the dialog has no way to swap them.
+
+8. **Names are converted.** Each should stay, or be asked about.
+   - `<p>"Route 66" sign</p>` gave `<p>"Route 168 cm sign</p>`, and so did curly quotes. Without the tag it's held.
+   - In Baby, `3in1 crib` gave `7.6 cm 1 crib`. In Electronics, `7in1 USB hub` gave `17.8 cm 1 USB hub`.
+   - In Hardware, the thread in `7/8"-9 x 2 ft threaded rod` gave `22.2 mm-2.74 x 0.61 m threaded rod`.
+     `3/4-10` stays there. `Schedule 40 x 10 ft pipe` gave `Schedule 12.2 x 3.05 m pipe`.
+
+9. **Only the bottom of a fraction is converted.** `Width 1／2 in`, with a full-width slash, gave
+   `Width 1／5.1 cm`. So did the division slash `∕`. It's 12.7 mm, or should be held.
+
+10. **A row of pasted cells is cut in two.** Paste cells under SKU, Description and Price. The first row is `1`,
+    the quoted cell `"Width:⇥24 in⏎Depth:⇥12 in"` and `10`, where ⇥ is a tab and ⏎ a line break. The second
+    is `2`, `"Big" hose` and `5`. The upload file should have two rows, as it does if the second says `Big hose`.
+    It had three. SKU 1 had the price `24 in`, and its own price went to a new SKU, `Depth:`.
+
+### Gaps for the owner to decide
+
+README.md or the ticket names these, or they may be deliberate. Each could hurt a shopper or an editor.
+
+- **The rule of 5 °C lets "Metric only" drop the right figure for a harmful one.** `Baby bath 98.6°F (42°C)`
+  gives `Baby bath 42°C`, for 37. `Cook to 165°F (70°C)` gives `70°C`, for 73.9. `Store at 28°F (2°C)` gives `2°C`,
+  for −2.2, and `Accuracy ±0.2°F (±1°C)` gives `±1°C`, for 0.11.
+- **A nutrient taken for a twin.** With the box on, `Sugar 27 g / 1 oz serving` in Grocery gives `Sugar 27 g serving`.
+- **Bullion loses a tenth of its weight** if its metal isn't next to the size. In Jewelry, `Gold Eagle coin 1 oz`
+  gives 28.3 g, for 31.1.
+- **Trade units taken at face value.** `3 ton heat pump` in Appliances gives `2,700 kg heat pump`, and
+  `Fits 3/4-ton pickups` gives `Fits 680 kg pickups`. `8 lbs of pressure` gives `3.6 kg of pressure`, and
+  `2 yards of mulch` gives `1.83 m of mulch`.
+- **An entity that isn't listed.** `12 1&frasl;2 in` gives `12 1&frasl;5.1 cm`, and `&ldquo;Route 66&rdquo; sign`
+  gives `&ldquo;Route 168 cm sign`.
+- **A row's own model number.** Where the SKU is `500LB`, the title `Acme 500LB Hoist` gives `Acme 226.7 kg Hoist`.
+  A ticked `500LB` under "modelnumber" or "Mfr Part" is converted too.
+- **A protected name has to match sign for sign.** With `9 Inch Nails` protected, `9-Inch Nails` gives `23 cm Nails`.
+- **The last paste's category is still filled in for the next.** After one with "Electronics", `Shampoo, 12 oz`
+  gave 340 g with no question.
+- **Undo doesn't bring back a sheet's ticks.** Tick Max Load, remove all, paste a row under the same header
+  and press Undo. The first row comes back with its `220 lb` unconverted, and a semicolon's sheet with commas.
+- **An edit is dropped with no word** if another tab has removed its row. Undo there brings back the old text.
