@@ -32,6 +32,15 @@ pub fn ready(text: Str, category: Str, choices: [Choice] = []) -> Text {
   once.text.replace("\u{a0}", " ")
 }
 
+// The same with "Metric only" on, and no answers.
+pub fn shortened(text: Str, category: Str) -> Text {
+  rules = Rules { format: Format { is_metric_only: true } }
+  once = rewrite(text, category, rules)
+  expect rewrite(once.text, category, rules).text == once.text
+  expect once.marks.all(mark => mark.verdict is not :held(_))
+  once.text.replace("\u{a0}", " ")
+}
+
 pub fn read_pairs(text: Str) -> (Reader, List<Halves>) {
   twinned = find(text, "Home", Protections {}).filter(it => it.facts.lock == :already_metric)
   reader = Reader(text, twinned.flat_map(it => copy it.members))
