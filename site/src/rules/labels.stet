@@ -22,7 +22,7 @@ fn words_of(heading: Str) -> List<Item> {
   var words = List<Item>()
   for token in tokenize(spaced(heading)) {
     part: Part = match token.text {
-      "maximum" => :word("max")
+      "maximum" | "≤" => :word("max")
       "minimum" => :word("min")
       "supported" => :word("supports")
       "(" | "[" => :pause

@@ -10,12 +10,22 @@ pub data Hint { sense: Sense, phrase: Text, is_after: Bool = false, is_remote: B
 // This many words can lie between a cue and an amount that it's close to.
 const closeness = 3
 
+const at_most_sign = "≤"
+
 // The hints for each of a sentence's items. Only amounts have any.
 pub fn find_hints(sentence: Sentence) -> List<List<Hint>> {
   items = sentence.lead + sentence.items
   var hints = List.filled(items.size, List<Hint>())
   mentions = find_mentions(items)
   is_negated = has_negation(items, mentions)
+  for at, item in items {
+    if item.bound != :at_most { continue }
+
+    // The sign is read as "up to" is, though it's no item.
+    sign = Mention { cue: :up_to, phrase: at_most_sign, first: at, next: at }
+    hints[at].push(hint_for(sign, items, at, is_negated, false))
+  }
+
   for mention in mentions {
     if mention.cue.sense == :idle { continue }
     for rank, owner in owners_of(mention, items, hints) {
@@ -136,7 +146,7 @@ fn inherit(edit hints: List<List<Hint>>, sentence: Sentence) {
     if is_settled(hints[at]) { continue }
     previous = items[..at].find_last_where(other => other.part == item.part) else continue
     shared = borrow(hints[previous], family, is_alternative(items[previous + 1..at]))
-    hints[at] += shared
+    hints[at] += shared.filter(hint => item.bound is none or hint.phrase != at_most_sign)
   }
 
   has_words = items.any(item => item.part is :word(_))

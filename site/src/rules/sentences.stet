@@ -5,6 +5,7 @@
 import ./amounts { Amount }
 import ./codes { is_extent_word }
 import ./links { find_sharing_links, is_weak_comma }
+import ./signs { Bound, bound_before }
 import ./spellings { is_side_letter }
 import ./tokens { Token, is_bar, is_shape_at, text_at }
 import ./units { Kind }
@@ -18,7 +19,14 @@ pub type Part = word(Text) | pause | colon | count | amount(Family)
 // `token` is the position of the item's first token. An amount's item stands where its unit does,
 // so what `is_in_run` comes before it, as the comma and the "or" of "8, 10 or 12 in" do. A
 // slash, a plus or a middle dot there is a pause too, but one that `is_light`: it ends no phrase.
-pub data Item { part: Part, token: Int, is_in_run: Bool = false, is_light: Bool = false }
+pub data Item {
+  part: Part,
+  token: Int,
+  is_in_run: Bool = false,
+  is_light: Bool = false,
+  // The sign before an amount, or before the numbers that share its unit.
+  bound: Bound? = none,
+}
 
 // `heading` has the words of a line above that introduces this one, such as "Maximum load:".
 //
@@ -64,12 +72,15 @@ fn outline_of(items: [Item]) -> Text {
 pub fn find_sentences(text: Str, tokens: [Token], amounts: [Amount]) -> List<Sentence> {
   sharing = find_sharing_links(tokens, amounts)
   var sentences = List<Sentence>(), current = Sentence {}, at = 0, amounts_done = 0
+  var bound: Bound? = none
   while at < tokens.size {
     if amounts.get(amounts_done) is some(amount) and amount.first == at {
+      bound = bound_before(tokens, at) else bound
       if part_for_amount(tokens, amount) is some(part) {
-        current.items.push(Item { part, token: at })
+        current.items.push(Item { part, token: at, bound })
       }
 
+      if sharing[amounts_done] is none { bound = none }
       (at, amounts_done) = (amount.next, amounts_done + 1)
       continue
     }
