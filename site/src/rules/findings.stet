@@ -14,7 +14,7 @@ import ./groups {
 }
 import ./labels { Label }
 import ./limits { Hint, Limit, Reading, find_hints, read_limit }
-import ./links { links_in }
+import ./links { Link, links_in }
 import ./lists { SizeList, find_lists }
 import ./pairs { Obstacle, Pair }
 import ./phrasings { reread_length, reread_weight }
@@ -32,6 +32,7 @@ import ./twins { find_twinned, has_metric_aside, may_have_metric }
 import ./units { Unit, ticks_per_unit }
 import ./verdicts { Answer, Choice, Facts, Lock, Rest, decide }
 import ./versions { may_hide_minus, may_start_with_name }
+import ./weights { caption_of, clause_of, find_first_limit, reread_plain_weight }
 
 // The editor's own names, and the trade sizes that they'd sooner be asked about than have kept.
 pub data Protections { phrases: List<Phrase> = [], asked_trades: List<Trade> = [] }
@@ -122,12 +123,19 @@ data Scan {
   tokens: List<Token>,
   shields: List<Shield>,
   amounts: List<Amount>,
-  sentences: List<Sentence>,
+  prose: Prose,
   clause_words: List<Int>,
   // The first byte of each number that the seller has given in metric too.
   twinned: Set<Int>,
+}
+
+// A text's sentences, and what their words say of its amounts.
+data Prose {
+  sentences: List<Sentence>,
   // The hints for each item of each sentence.
   hints: List<List<List<Hint>>>,
+  // For each sentence, the token from which a plain weight follows a limit.
+  first_limits: List<Int?>,
 }
 
 // The place of a group, or of an entry in a list, in its sentence.
@@ -140,6 +148,7 @@ data Context {
   clause_end: Int,
   next_sentence: [Item],
   hints: List<Hint>,
+  follows_limit: Bool,
 }
 
 // The model numbers, threads and protected names in a text.
@@ -296,7 +305,6 @@ fn find_once(
   has_metric = not is_literal and may_have_metric(text, tokens, shields, amounts)
   twinned = if has_metric { find_twinned(text, groups) } else { Set() }
 
-  sentences = find_sentences(text, tokens, amounts)
   scan = Scan {
     text,
     digest: codec.base64(sha256.sha256(text)) + place.row,
@@ -305,12 +313,11 @@ fn find_once(
     department: department_of(category),
     bears_loads: bears_loads(category),
     clause_words: find_clause_words(text, tokens, amounts),
+    prose: prose_of(find_sentences(text, tokens, amounts), tokens, place.label),
     twinned,
     tokens,
     shields,
     amounts,
-    hints: hints_in(sentences, place.label),
-    sentences,
   }
 
   lists = find_lists(scan.tokens, scan.amounts)
@@ -356,18 +363,25 @@ fn scope_of(category: Str, place: Place) -> Text {
   if place.heading is some(heading) { "{name} UNDER {heading} THEN" } else { name }
 }
 
-fn hints_in(sentences: [Sentence], label: Label) -> List<List<List<Hint>>> {
-  List.filled_by(
+fn prose_of(take sentences: List<Sentence>, tokens: [Token], label: Label) -> Prose {
+  hints = List.filled_by(
     sentences.size,
     at => label.add_hints(sentences[at], at == 0, find_hints(sentences[at])),
   )
+
+  first_limits = List.filled_by(
+    sentences.size,
+    at => find_first_limit(tokens, label.words, sentences[at], hints[at]),
+  )
+
+  Prose { sentences, hints, first_limits }
 }
 
 fn context_of(scan: Scan, first_token: Int, next_token: Int) -> Context {
-  at = scan.sentences.find_last_where(
+  at = scan.prose.sentences.find_last_where(
     it => (it.items.first()?.token else Int.max_value()) < next_token
   ) else 0
-  sentences = scan.sentences[at..]
+  sentences = scan.prose.sentences[at..]
   items = sentences[0].items
   first = items.partition_point(item => item.token < first_token)
   next = items.partition_point(item => item.token < next_token)
@@ -379,7 +393,8 @@ fn context_of(scan: Scan, first_token: Int, next_token: Int) -> Context {
     next_token,
     clause_end: scan.clause_words.get(passed) else scan.tokens.size,
     next_sentence: if sentences.size > 1 { sentences[1].items } else { items[..0] },
-    hints: scan.hints[at][first..next].flat_map(it => copy it),
+    hints: scan.prose.hints[at][first..next].flat_map(it => copy it),
+    follows_limit: scan.prose.first_limits[at] is some(token) and token < first_token,
   }
 }
 
@@ -405,7 +420,7 @@ fn finding_for(
 
   // Only the cues can rule out a trade size or a doubt, so `TVs 55" and up` is still a screen size.
   cued = reading_of(group.members[0], group.form == :range, context)
-  reading = reread(scan, group, group.form == :range, context, cued)
+  reading = reread(scan, group, links_in(scan.tokens, group.amounts), context, cued)
   own = if sizing_of(group) is some(sizing) {
     sighting_of(scan, context, sizing, cued.limit)
   } else {
@@ -478,19 +493,24 @@ fn reading_of(first: Member, is_range: Bool, context: Context) -> Reading {
   reading = read_limit(context.hints, is_range, is_cold)
 
   // "Weight: 12 lb" is the product's own, where "adult weight: 200 lb" may be a limit.
-  clause = context.before[(context.before.find_last_where(it => it.part == :pause) else -1) + 1..]
-  is_own_weight = clause.filter(item => item.part != :colon).map(item => item.word()) == ["weight"]
-  if reading.limit == :unstated and is_own_weight {
+  if reading.limit == :unstated and clause_of(context.before) == ["weight"] {
     Reading { limit: :plain, phrases: ["weight"] }
   } else {
     reading
   }
 }
 
-fn reread(scan: Scan, group: Group, is_range: Bool, context: Context, cued: Reading) -> Reading {
+// `links` are those between the numbers that are read.
+fn reread(scan: Scan, group: Group, links: [Link?], context: Context, cued: Reading) -> Reading {
+  is_range = form_of(links) == :range
   match group.unit?.kind {
-    some(:weight) =>
-      reread_weight(cued, scan.label.words + context.sentence.heading, context.before, is_range)
+    some(:weight) => {
+      (label, heading) = (scan.label.words[..], context.sentence.heading[..])
+      weighed = reread_weight(cued, label + heading, context.before, is_range)
+      if not scan.bears_loads { return weighed }
+      caption = caption_of(label, heading, context.before)
+      reread_plain_weight(weighed, caption, links, context.follows_limit)
+    }
     some(:length) => {
       sign = text_at(scan.tokens, group.first_token() - 1)
       reread_length(cued, scan.label.words, context.before, context.after, sign, is_range)
@@ -514,10 +534,10 @@ spec fn heeds_hints(limit: Limit, hints: [Hint]) -> Bool {
 fn read_rest(scan: Scan, group: Group, first: Int, context: Context) -> Rest {
   claim heeds_hints(result.reading.limit, context.hints)
 
-  is_range = form_of(links_in(scan.tokens, group.amounts[first..])) == :range
-  cued = reading_of(group.members[first], is_range, context)
+  links = links_in(scan.tokens, group.amounts[first..])
+  cued = reading_of(group.members[first], form_of(links) == :range, context)
   Rest {
-    reading: reread(scan, group, is_range, context, cued),
+    reading: reread(scan, group, links, context, cued),
     is_readable: not may_hide_minus(scan.tokens, group, first),
     has_twin: have_twins(scan, group.members[first..]),
   }
@@ -550,12 +570,12 @@ fn read_lasts(scan: Scan, groups: [Group]) -> Map<Int, Rest> {
     }
   }
 
-  sentences = scan.sentences.map(it => Sentence {
+  sentences = scan.prose.sentences.map(it => Sentence {
     ..it,
     items: it.items.filter(item => not earlier.has(item.token)),
   })
 
-  alone = Scan { ..scan, hints: hints_in(sentences, scan.label), sentences }
+  alone = Scan { ..scan, prose: prose_of(sentences, scan.tokens, scan.label) }
   Map.of(groups, group => {
     context = context_of(alone, group.first_token(), group.next_token())
     (group.first_token(), read_rest(alone, group, group.members.size - 1, context))

@@ -134,7 +134,7 @@ fn hint_for(
   Hint { sense, phrase: mention.phrase, is_after, is_remote }
 }
 
-fn is_limit(hint: Hint) -> Bool { hint.sense is :upper | :lower | :mild | :unsure }
+pub fn is_limit(hint: Hint) -> Bool { hint.sense is :upper | :lower | :mild | :unsure }
 
 fn is_settled(hints: [Hint]) -> Bool { hints.any(hint => hint.sense != :window) }
 

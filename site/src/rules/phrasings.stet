@@ -74,7 +74,7 @@ pub fn reread_length(
   }
 }
 
-fn clearance_in(
+pub fn clearance_in(
   label: [Item],
   before: [Item],
   after: [Item],

@@ -31,13 +31,19 @@ pub data Item {
 // `heading` has the words of a line above that introduces this one, such as "Maximum load:".
 //
 // `lead` has the words that an abbreviation's point cut off, as in "Min. Ceiling Height", and
-// `outer` those of the headings over its heading. Browsers hold keys that have neither.
+// `outer` those of the headings over its heading. A line such as "Age: 8+" may be a heading or just
+// an entry under one, so `section` has the last that's no entry. Browsers hold keys that have none
+// of these three.
 pub data Sentence {
   items: List<Item> = [],
   heading: List<Item> = [],
   lead: List<Item> = [],
   outer: List<Item> = [],
+  section: List<Item> = [],
 }
+
+// Both of the headings that it may be under.
+pub fn Sentence.headings(self) -> List<List<Item>> { [@section, @heading] }
 
 // A lead and the outer headings keep only their last words, so that neither grows with the text.
 const most_carried = 12
@@ -72,7 +78,7 @@ fn outline_of(items: [Item]) -> Text {
 pub fn find_sentences(text: Str, tokens: [Token], amounts: [Amount]) -> List<Sentence> {
   sharing = find_sharing_links(tokens, amounts)
   var sentences = List<Sentence>(), current = Sentence {}, at = 0, amounts_done = 0
-  var bound: Bound? = none
+  var start = 0, bound: Bound? = none
   while at < tokens.size {
     if amounts.get(amounts_done) is some(amount) and amount.first == at {
       bound = bound_before(tokens, at) else bound
@@ -99,11 +105,12 @@ pub fn find_sentences(text: Str, tokens: [Token], amounts: [Amount]) -> List<Sen
       next = Sentence {
         lead: lead_after(text, current, tokens, at),
         outer: outer_after(current, heading, sentences),
+        section: section_after(current, heading, tokens[start..=at], sentences),
         heading,
       }
 
       if not current.items.is_empty() { sentences.push(current) }
-      current = next
+      (current, start) = (next, at + 1)
     } else if part_for_token(tokens, at) is some(part) {
       current.items.push(Item { part, token: at })
     }
@@ -209,6 +216,26 @@ fn heading_after(ended: Sentence, tokens: [Token], at: Int, earlier: [Sentence])
   is_short = ended.items.size <= 4 and not has_address
   is_title = tokens[at].shape != :mark and is_short and not is_bullet and not has_amount
   if last.part == :colon or is_title { ended.items } else { ended.heading }
+}
+
+// `line` has the tokens of the sentence that has ended. A subheading doesn't end a section.
+fn section_after(
+  ended: Sentence,
+  heading: [Item],
+  line: [Token],
+  earlier: [Sentence],
+) -> List<Item> {
+  if heading.is_empty() { return [] }
+  if heading != ended.items or is_entry(line) { return ended.section }
+  is_nested = earlier.last()?.items.last() == ended.section.last()
+  last_words(if is_nested { ended.section } else { [] }) + ended.lead + heading
+}
+
+// Whether a line is like "Age: 8+" or "1 x Manual", or is an item of an HTML list.
+fn is_entry(line: [Token]) -> Bool {
+  words = line.filter(token => token.shape is not :markup | :line_break)
+  words.last()?.text != ":"
+    and (line.last()?.text == "</li>" or words.any(it => it.shape == :number or it.text == ":"))
 }
 
 // The clause before this token, if that's a point which may just shorten a word of a label.

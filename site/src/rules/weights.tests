@@ -93,6 +93,7 @@ test "a plain weight that follows no limit is the product's own" {
     "Max height 6 feet. ",
     "Rider requirements:\nHeight: 6 ft\n\n",
     "Rider requirements:\nHeight: 6 ft\nThe bike:\n",
+    "Rider requirements:\nAge: 8+\nThe bike:\n",
   )
   expect ready("{opening}Weight: 22 lb", "Sports").ends_with("Weight: 10 kg")
 }
