@@ -14,11 +14,14 @@ import ./groups {
 }
 import ./labels { Label }
 import ./limits { Hint, Limit, Reading, find_hints, read_limit }
-import ./links { Link, links_in }
+import ./links { links_in }
 import ./lists { SizeList, find_lists }
 import ./pairs { Obstacle, Pair }
 import ./phrasings { reread_length, reread_weight }
-import ./sentences { Item, Sentence, find_sentences }
+import ./points {
+  follows_load, hints_that_count, is_bare_label, is_doubtful_point, read_past_points,
+}
+import ./sentences { Item, Sentence, family_of, find_sentences }
 import ./spans { Span }
 import ./strays { is_stray }
 import ./temperatures { names_change }
@@ -124,6 +127,8 @@ data Scan {
   shields: List<Shield>,
   amounts: List<Amount>,
   prose: Prose,
+  // The same, read straight past each point that may be an abbreviation's, if that's any different.
+  joined: Prose?,
   clause_words: List<Int>,
   // The first byte of each number that the seller has given in metric too.
   twinned: Set<Int>,
@@ -305,6 +310,7 @@ fn find_once(
   has_metric = not is_literal and may_have_metric(text, tokens, shields, amounts)
   twinned = if has_metric { find_twinned(text, groups) } else { Set() }
 
+  prose = prose_of(find_sentences(text, tokens, amounts), tokens, place.label)
   scan = Scan {
     text,
     digest: codec.base64(sha256.sha256(text)) + place.row,
@@ -313,7 +319,8 @@ fn find_once(
     department: department_of(category),
     bears_loads: bears_loads(category),
     clause_words: find_clause_words(text, tokens, amounts),
-    prose: prose_of(find_sentences(text, tokens, amounts), tokens, place.label),
+    joined: join_prose(text, tokens, amounts, prose, place.label),
+    prose,
     twinned,
     tokens,
     shields,
@@ -377,11 +384,33 @@ fn prose_of(take sentences: List<Sentence>, tokens: [Token], label: Label) -> Pr
   Prose { sentences, hints, first_limits }
 }
 
+fn join_prose(text: Str, tokens: [Token], amounts: [Amount], prose: Prose, label: Label) -> Prose? {
+  points = List.filled_by(tokens.size, at => at).filter(at => is_doubtful_point(text, tokens, at))
+  if points.is_empty() { return none }
+  sentences = find_sentences(text, tokens, amounts, passed: Set.of(points))
+  if sentences == prose.sentences { none } else { prose_of(sentences, tokens, label) }
+}
+
 fn context_of(scan: Scan, first_token: Int, next_token: Int) -> Context {
-  at = scan.prose.sentences.find_last_where(
+  var context = context_in(scan, scan.prose, first_token, next_token)
+  if context.after.is_empty() and scan.joined is some(prose) {
+    joined = context_in(scan, prose, first_token, next_token)
+    if is_bare_label(joined.after, joined.next_sentence) { context.hints = joined.hints }
+  }
+
+  context
+}
+
+// This is none if the text has no point that may be an abbreviation's.
+fn joined_context(scan: Scan, group: Group) -> Context? {
+  context_in(scan, try scan.joined, group.first_token(), group.next_token())
+}
+
+fn context_in(scan: Scan, prose: Prose, first_token: Int, next_token: Int) -> Context {
+  at = prose.sentences.find_last_where(
     it => (it.items.first()?.token else Int.max_value()) < next_token
   ) else 0
-  sentences = scan.prose.sentences[at..]
+  sentences = prose.sentences[at..]
   items = sentences[0].items
   first = items.partition_point(item => item.token < first_token)
   next = items.partition_point(item => item.token < next_token)
@@ -393,8 +422,8 @@ fn context_of(scan: Scan, first_token: Int, next_token: Int) -> Context {
     next_token,
     clause_end: scan.clause_words.get(passed) else scan.tokens.size,
     next_sentence: if sentences.size > 1 { sentences[1].items } else { items[..0] },
-    hints: scan.prose.hints[at][first..next].flat_map(it => copy it),
-    follows_limit: scan.prose.first_limits[at] is some(token) and token < first_token,
+    hints: prose.hints[at][first..next].flat_map(it => copy it),
+    follows_limit: prose.first_limits[at] is some(token) and token < first_token,
   }
 }
 
@@ -420,7 +449,7 @@ fn finding_for(
 
   // Only the cues can rule out a trade size or a doubt, so `TVs 55" and up` is still a screen size.
   cued = reading_of(group.members[0], group.form == :range, context)
-  reading = reread(scan, group, links_in(scan.tokens, group.amounts), context, cued)
+  reading = read_sizes(scan, group, 0, context)
   own = if sizing_of(group) is some(sizing) {
     sighting_of(scan, context, sizing, cued.limit)
   } else {
@@ -500,9 +529,34 @@ fn reading_of(first: Member, is_range: Bool, context: Context) -> Reading {
   }
 }
 
-// `links` are those between the numbers that are read.
-fn reread(scan: Scan, group: Group, links: [Link?], context: Context, cued: Reading) -> Reading {
+// What all the words make of a group's numbers from this one on.
+fn read_sizes(scan: Scan, group: Group, first: Int, context: Context) -> Reading {
+  claim heeds_hints(result.limit, context.hints)
+
+  own = read_in(scan, group, first, context)
+  (some(kind), some(joined)) = (group.unit?.kind, joined_context(scan, group)) else return own
+  is_plain = own.limit == :plain
+  if is_plain and kind == :weight and follows_load(joined.before) { return own }
+
+  follows_limit = context.follows_limit or joined.follows_limit
+
+  // A label that was cut short says what its weight is, as "Min. Occ. Weight" does.
+  may_be_load = kind == :weight and clause_of(context.before) is not ["weight" | "wt"]
+  read_past_points(
+    read_in(scan, group, first, Context { ..context, follows_limit }),
+    hints_that_count(joined.hints, joined.after, family_of(kind), is_plain),
+    kind == :length,
+    may_be_load,
+    hints => read_in(scan, group, first, Context { ..joined, hints }),
+  )
+}
+
+fn read_in(scan: Scan, group: Group, first: Int, context: Context) -> Reading {
+  claim heeds_hints(result.limit, context.hints)
+
+  links = links_in(scan.tokens, group.amounts[first..])
   is_range = form_of(links) == :range
+  cued = reading_of(group.members[first], is_range, context)
   match group.unit?.kind {
     some(:weight) => {
       (label, heading) = (scan.label.words[..], context.sentence.heading[..])
@@ -534,10 +588,8 @@ spec fn heeds_hints(limit: Limit, hints: [Hint]) -> Bool {
 fn read_rest(scan: Scan, group: Group, first: Int, context: Context) -> Rest {
   claim heeds_hints(result.reading.limit, context.hints)
 
-  links = links_in(scan.tokens, group.amounts[first..])
-  cued = reading_of(group.members[first], form_of(links) == :range, context)
   Rest {
-    reading: reread(scan, group, links, context, cued),
+    reading: read_sizes(scan, group, first, context),
     is_readable: not may_hide_minus(scan.tokens, group, first),
     has_twin: have_twins(scan, group.members[first..]),
   }
@@ -570,16 +622,25 @@ fn read_lasts(scan: Scan, groups: [Group]) -> Map<Int, Rest> {
     }
   }
 
-  sentences = scan.prose.sentences.map(it => Sentence {
-    ..it,
-    items: it.items.filter(item => not earlier.has(item.token)),
-  })
+  alone = Scan {
+    ..scan,
+    prose: leave_out(scan, scan.prose, earlier),
+    joined: scan.joined.map(prose => leave_out(scan, prose, earlier)),
+  }
 
-  alone = Scan { ..scan, prose: prose_of(sentences, scan.tokens, scan.label) }
   Map.of(groups, group => {
     context = context_of(alone, group.first_token(), group.next_token())
     (group.first_token(), read_rest(alone, group, group.members.size - 1, context))
   })
+}
+
+fn leave_out(scan: Scan, prose: Prose, tokens: Set<Int>) -> Prose {
+  sentences = prose.sentences.map(it => Sentence {
+    ..it,
+    items: it.items.filter(item => not tokens.has(item.token)),
+  })
+
+  prose_of(sentences, scan.tokens, scan.label)
 }
 
 // `1" up to 10 ft` is no range if it ends a list of trade sizes. This splits each such group, and

@@ -57,7 +57,8 @@ fn owners_of(mention: Mention, items: [Item], hints: [List<Hint>]) -> List<Int> 
   is_label = items.get(mention.next)?.part == :colon
   if behind is some(previous) and is_unbroken(items[previous + 1..mention.first]) and not is_label {
     next = ahead else return [previous]
-    if not is_unbroken(items[mention.next..next]) { return [previous] }
+    may_open_sentence = items[previous..mention.first].any(item => item.has_point)
+    if not may_open_sentence and not is_unbroken(items[mention.next..next]) { return [previous] }
 
     // In "min 22 lb max 48 lb" the first amount is spoken for, but in "300 lb max 12 lb" it isn't.
     return if hints[previous].any(is_limit) { [next] } else { [previous, next] }

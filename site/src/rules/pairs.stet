@@ -7,6 +7,7 @@ import ./halves { Halves, find_halves }
 import ./joints { Cut, cut_for }
 import ./limits { Limit }
 import ./numerals { Numeral, numerals_in, restyle }
+import ./points { is_doubtful_point }
 import ./spans { Span }
 import ./splicing { Edit, splice }
 import ./styles { Style }
@@ -167,7 +168,7 @@ fn judge(
   }
 
   var pairs = List<(Pair, Int?)>(), broken = Set<Int>()
-  for at, alone in read_alone(text, category, protections, place, found, drafts) {
+  for at, alone in read_alone(reader, category, protections, place, found, drafts) {
     limit = alone.first_where(may_be_limit)?.span.start
     pair = pair_for(reader, drafts[at], found, alone, shields) catch obstacle {
       note(edit obstacles, found, drafts[at].cut.span, obstacle)
@@ -261,7 +262,7 @@ fn may_be_no_unit(reader: Reader, halves: Halves) -> Bool {
 // What each imperial half would be if every pair were just that half. A twin can stand between it
 // and its words, as in `TV 140 cm (55")` or "≥ 71 cm (28 in)".
 fn read_alone(
-  text: Str,
+  reader: Reader,
   category: Str,
   protections: Protections,
   place: Place,
@@ -270,14 +271,16 @@ fn read_alone(
 ) -> List<List<Finding>> {
   if drafts.is_empty() { return [] }
 
-  // The space keeps a sentence's point from passing for the unit's.
-  halves = drafts.map(it => Edit {
-    span: it.cut.span,
-    text: text[it.cut.imperial.start..it.cut.imperial.end].trim_suffix(".") + " " + it.cut.kept,
+  text = reader.text
+  halves = drafts.map(it => {
+    (span, imperial) = (it.cut.span, it.cut.imperial)
+    gap = if imperial.end == span.end { gap_after(reader, imperial) } else { " " }
+    Edit { span, text: text[imperial.start..imperial.end].trim_suffix(".") + gap + it.cut.kept }
   })
 
   others = found.filter(it => not drafts.any(draft => draft.cut.span.overlaps(it.span)))
-  edits = (halves + others.flat_map(as_if_converted)).sorted_by(it => it.span.start)
+  edits =
+    (halves + others.flat_map(it => as_if_converted(reader, it))).sorted_by(it => it.span.start)
   again = find(splice(text, edits), category, protections, place: place)
   var alone = List<List<Finding>>(), growth = 0
   for change in edits {
@@ -294,12 +297,19 @@ fn read_alone(
 
 // A second run has to judge a pair as the first did, so it's read beside its neighbors as they may
 // come out. Otherwise "16 oz (454 g) up to 88 lb" would be a range the first time only.
-fn as_if_converted(finding: Finding) -> List<Edit> {
+fn as_if_converted(reader: Reader, finding: Finding) -> List<Edit> {
   if finding.facts.lock is not none or finding.sighting is not none { return [] }
   finding.members.filter(member => member.has_unit).filter_map(member => {
     quantity = try member.quantity
-    Edit { span: member.span, text: "1 {metric_for(quantity.unit, quantity.size()).symbol} " }
+    symbol = metric_for(quantity.unit, quantity.size()).symbol
+    Edit { span: member.span, text: "1 {symbol}{gap_after(reader, member.span)}" }
   })
+}
+
+// A space keeps a sentence's point from passing for the unit's, unless it already may be.
+fn gap_after(reader: Reader, amount: Span) -> Text {
+  next = reader.tokens.partition_point(token => token.span.start < amount.end)
+  if is_doubtful_point(reader.text, reader.tokens, next) { "" } else { " " }
 }
 
 fn may_be_limit(finding: Finding) -> Bool {

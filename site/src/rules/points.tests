@@ -34,10 +34,13 @@ const wordings: List<(Text, Text)> = [
   ("Clearance, @ Models: #", "in"),
   ("Min. @ Height:\n#", "in"),
   ("Hood, #. Min. Clearance", "in"),
+  ("Hood, <b>#</b>. Min. Clearance", "in"),
+  ("Min. install. Height #", "in"),
   ("Hood, #. Min. @ Clearance", "ft"),
   ("Hood, # @ Clearance", "ft"),
   ("Max Width 50 cm, #. Min. Clearance", "in"),
   ("Min. Clearance: #. Top, #. @ Sides, #. Rear", "in"),
+  ("Clearances:\n#. Top\n#. Sides", "in"),
   ("Mount #. Above the cooktop", "in"),
   ("Ceilings #. Or Higher", "ft"),
   ("Max. @ Height #", "ft"),
@@ -50,7 +53,7 @@ const wordings: List<(Text, Text)> = [
   ("Max. Load: #. Top, #. Base", "lb"),
   ("Stool, #. Capacity", "lb"),
   ("Weight: #. Max.", "lb"),
-  ("Min. @ Weight: #", "lb"),
+  ("Min. @ Weight #", "lb"),
   ("Child, #. Min. Weight", "lb"),
   ("Max. @ Temp. #", "°F"),
   ("Min. @ Temp. #", "°F"),
@@ -102,6 +105,12 @@ test "no sentence beside it can round a load up or a clearance down, or raise a 
   expect ready(text.replace("#", written), "Home") == text.replace("#", shown)
 }
 
+test "a limit that opens a sentence isn't spent on the amount before it" {
+  opening = each("Weighs 5 kg.", "Max width 50 cm.", "Depth 50 cm.")
+  expect ready("{opening} Min. Vert. Mtg. Height: 28 in", "Home").ends_with(" 71.2 cm")
+  expect ready("{opening} Max. Rec. Occ. Weight: 330 lb", "Beauty").ends_with(" 149.6 kg")
+}
+
 test "a point that plainly ends a sentence carries no limit" {
   opening = each(
     "Leave 4 inches.",
@@ -129,5 +138,17 @@ test "a plain weight may be a load if only such a point parts it from a limit" {
 }
 
 test "a length is asked about if a far maximum and a word past its point disagree" {
-  expect verdicts_of("Max width 50 cm, 28 in. Vertical Clearance", "Home") == [:held(:limit)]
+  text =
+    each("Max width 50 cm, 28 in. Vertical Clearance", "Max width 50 cm, mount 28 in. Above it")
+  expect verdicts_of(text, "Home") == [:held(:limit)]
+  expect ready("Max height: 30.3 in. Assembly required.", "Home").contains("76.9 cm")
+}
+
+test "where the words past a point disagree, a length rounds up" {
+  expect ready("Max width 50 cm. Mount 28 in. Above it", "Home").contains("71.2 cm")
+}
+
+test "a second run is in doubt about the same points, once a unit's point or a bracket has gone" {
+  opening = each("12 in. max.", "12 in (30 cm) max.")
+  expect shortened("{opening} Clearances:\n12 in. 10 kg or 22 lb.", "Grocery").ends_with(" 10 kg.")
 }

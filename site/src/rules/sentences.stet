@@ -26,6 +26,8 @@ pub data Item {
   is_light: Bool = false,
   // The sign before an amount, or before the numbers that share its unit.
   bound: Bound? = none,
+  // A point after it may have ended the sentence.
+  has_point: Bool = false,
 }
 
 // `heading` has the words of a line above that introduces this one, such as "Maximum load:".
@@ -75,7 +77,13 @@ fn outline_of(items: [Item]) -> Text {
   kept.map(item => if item.part is :word(word) { word } else { "#" }).join(" ")
 }
 
-pub fn find_sentences(text: Str, tokens: [Token], amounts: [Amount]) -> List<Sentence> {
+// No sentence ends at a token that's `passed`.
+pub fn find_sentences(
+  text: Str,
+  tokens: [Token],
+  amounts: [Amount],
+  passed: Set<Int> = Set(),
+) -> List<Sentence> {
   sharing = find_sharing_links(tokens, amounts)
   var sentences = List<Sentence>(), current = Sentence {}, at = 0, amounts_done = 0
   var start = 0, bound: Bound? = none
@@ -100,7 +108,11 @@ pub fn find_sentences(text: Str, tokens: [Token], amounts: [Amount]) -> List<Sen
           is_light: tokens[at].text is "/" | "+" | "·",
         })
       }
-    } else if ends_sentence(text, tokens, at, current.items) {
+    } else if not ends_sentence(text, tokens, at, current.items) {
+      if part_for_token(tokens, at) is some(part) { current.items.push(Item { part, token: at }) }
+    } else if passed.has(at) {
+      if edit current.items.last() is some(last) { last.has_point = true }
+    } else {
       heading = heading_after(current, tokens, at, sentences)
       next = Sentence {
         lead: lead_after(text, current, tokens, at),
@@ -111,8 +123,6 @@ pub fn find_sentences(text: Str, tokens: [Token], amounts: [Amount]) -> List<Sen
 
       if not current.items.is_empty() { sentences.push(current) }
       (current, start) = (next, at + 1)
-    } else if part_for_token(tokens, at) is some(part) {
-      current.items.push(Item { part, token: at })
     }
 
     at += 1
@@ -198,7 +208,7 @@ fn is_abbreviation(tokens: [Token], at: Int) -> Bool {
   }
 }
 
-fn names_quantity(word: Str) -> Bool {
+pub fn names_quantity(word: Str) -> Bool {
   is_extent_word(word) or word is "load" | "weight" | "capacity" | "clearance" | "distance" | "user"
 }
 

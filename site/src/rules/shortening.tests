@@ -99,8 +99,12 @@ test "a pair stays whole if you once called its imperial half a limit" {
 
 test "a pair is judged the same before and after its neighbors change" {
   expect short("16 oz (1 lb) 454 g up to 88 lb", category: "Grocery") == "454 g up to 39.9\u{a0}kg"
-  expect short("Clearances:\n48 in | 122 cm. Clearances:\n12 cm. Mat\n2 x 3 ft (60cm x 90cm)")
-    == "Clearances:\n122 cm. Clearances:\n12 cm. Mat\n60cm x 90cm"
+
+  // If "cm." ends no sentence, "Mat" is no heading, and the size under it is a clearance.
+  (end, mat) = each((".", "2 x 3 ft (60cm x 90cm)"), ("!", "60cm x 90cm"))
+  expect short(
+    "Clearances:\n48 in | 122 cm{end} Clearances:\n12 cm{end} Mat\n2 x 3 ft (60cm x 90cm)"
+  ) == "Clearances:\n122 cm{end} Clearances:\n12 cm{end} Mat\n{mat}"
   expect short("Clearances:\n12 in (30 cm) mugs; Load 8, 10 or 12 inches max.").ends_with("cm max.")
   text = each("16 oz (454 g) up to 88 lb (39 kg)", `2 ft to 3 ft (61-91 cm) up to 10" (25 cm)`)
   expect short(text, category: "Grocery") == text

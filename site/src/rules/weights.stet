@@ -80,7 +80,7 @@ fn marks_limit(heading: [Item]) -> Bool {
 }
 
 // "From" and the like only mark the length that they follow.
-fn is_limit_word(mention: Mention) -> Bool {
+pub fn is_limit_word(mention: Mention) -> Bool {
   mention.cue.sense is not :plain | :idle and mention.cue != :away
 }
 
