@@ -365,3 +365,14 @@ test "each ticked cell has its questions, which the row counts together" {
   answer(tab, 2, "Volume")
   expect read(tab, ".case .sentence") == ["Jam 9 oz", "237 ml", "6 oz"]
 }
+
+test "a count under a column's heading is asked about, and stays in the upload file" {
+  tab = open_tab("/")
+  header = "SKU,Description,Package Contents"
+  paste_sheet(tab, "{header}\n1,A lamp,2 x 6 ft cable", 1, toggled: ["Package Contents"])
+  expect cells_of(download(tab))[1] == ["1", "A lamp", "2 x 6 ft cable"]
+  open_section(tab, 2)
+  expect read(tab, ".case h2") == ["Is the first number a count or a name?"]
+  answer(tab, 1, "Yes, a count or a name")
+  expect cells_of(download(tab))[1] == ["1", "A lamp", "2 x 1.83 m cable"]
+}
