@@ -1,5 +1,7 @@
 // Counts that stand before an x, as in "1 x 6 ft cable".
-import ./helpers { metric, ready, verdicts_of }
+import ./columns { Columns, Sheet }
+import ./helpers { metric, one_of, ready, verdicts_of }
+import ./rewriting { Rewritten, Rules, rewrite }
 import ./verdicts { Choice }
 
 test "a count before an x is asked about, and stays if it's one" {
@@ -18,4 +20,83 @@ test "a count before an x is asked about, and stays if it's one" {
 test "other dimensions need no question" {
   expect ready("Rug 5 x 7 ft", "Home") == "Rug 1.52 x 2.13 m"
   expect ready(`Includes 24" x 36" mat`, "Home") == "Includes 61 cm x 91 cm mat"
+}
+
+const words_for_contents: List<Text> = [
+  "include", "includes", "included", "including", "contents", "comes with", "in the box",
+]
+
+// Each is a column's heading and the start of its cell, with an @ for one of those words.
+const places: List<(Text, Text)> = [
+  ("Description", "@ "),
+  ("Description", "Package @: a lamp, a 2 m cord and "),
+  ("Description", "@ a U.S. Plug, "),
+  ("Description", "@:\n"),
+  ("Description", "@\n- 1 x Lamp\n- "),
+  ("Description", "@:\nCables:\n1 x 2 m cable\n"),
+  ("Description", "@:\n1 x 2 m cord\n{"1 x Small spare part\n".repeat(6)}"),
+  ("Description", "<h3>@</h3><ul><li>2 m cord</li><li>Manual</li><li>"),
+  ("Package @", ""),
+  ("@", "Lamp. "),
+  ("Feature: @", ""),
+]
+
+const sizes: List<Text> = [
+  " x 6ft",
+  "x6 ft",
+  ` × 10"`,
+  " * 24 x 36 inch",
+  ` X 24" x 36"`,
+  " x 6-10 ft",
+]
+
+fn rewrite_under(heading: Str, cell: Str, rules: Rules) -> Rewritten {
+  columns = Columns(Sheet { headings: ["Description", heading], ticked: [1] })
+  rewrite(cell, "Home", rules, place: columns.places[1] else panic("it's ticked"))
+}
+
+// Whether a cell stays as it is until it's asked about, and then keeps its count and no more.
+fn keeps_count(heading: Str, opening: Str, size: Str) -> Bool {
+  cell = "{opening}{size} cable"
+  asked = rewrite_under(heading, cell, Rules {})
+  [mark] = asked.marks else return false
+  answered = rewrite_under(heading, cell, Rules {}.after(mark.finding.key_for(:count), :count))
+  asked.text == cell
+    and mark.verdict == :held(:count)
+    and answered.text.starts_with(opening)
+    and answered.text.ends_with("m cable")
+}
+
+test "however a box's contents are listed, no count is converted unasked" (
+  word: u8,
+  count: u8,
+  size: u8,
+  is_shouted: Bool,
+) {
+  (heading, opening) = each(places)
+  plain = one_of(words_for_contents, word)
+  spelled = if is_shouted { plain.upper_ascii() } else { Text(plain) }
+  expect keeps_count(
+    heading.replace("@", spelled),
+    "{opening.replace("@", spelled)}{Int(count) + 1}",
+    one_of(sizes, size),
+  )
+}
+
+test "a 1 is asked about anywhere" {
+  expect keeps_count("Description", each("1", "Lamp with 1", "Size:\n1"), each(sizes))
+}
+
+test "nothing is asked of a number that has a unit or isn't whole, or that no such word is about" {
+  text = each(
+    "Includes 1 ft x 6 ft mat",
+    "Includes 1.5 x 6 ft mat",
+    "Includes 1 1/2 x 6 ft mat",
+    "Rug 5 x 7 ft, pad included",
+    "Includes a pad. Rug 5 x 7 ft",
+    "In the box:\nA pad\n\nRug 5 x 7 ft",
+    "In the box:\n1 x Pad\nSize:\n5 x 7 ft",
+    "Box 5 x 7 ft",
+  )
+  expect verdicts_of(text, "Home") is [:convert(_)]
 }
