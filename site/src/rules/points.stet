@@ -13,13 +13,18 @@ import ./weights { is_limit_word }
 // second run is in doubt wherever the first was.
 pub fn is_doubtful_point(text: Str, tokens: [Token], at: Int) -> Bool {
   if text_at(tokens, at) != "." or not is_joined_at(tokens, at) { return false }
-  if text_at(tokens, at + 1) is "" | "the" | "this" | "these" | "it" | "our" { return false }
+  if at + 1 == tokens.size or opens_sentence(tokens[at + 1].text) { return false }
   last = tokens[..at].find_last_where(token => not is_inline_tag(token)) else return false
   if tokens[last].shape == :word {
     may_be_short(text, tokens, last)
   } else {
     tokens[last].text == "²"
   }
+}
+
+fn opens_sentence(word: Str) -> Bool {
+  word is "the" | "this" | "these" | "it" | "our"
+    or word is "weighs" | "measures" | "comes" | "includes" | "made"
 }
 
 fn may_be_short(text: Str, tokens: [Token], at: Int) -> Bool {

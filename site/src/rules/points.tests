@@ -128,6 +128,7 @@ test "a point that plainly ends a sentence carries no limit" {
 test "a product's own weight isn't taken for the load beside it" {
   expect ready("Weight: 22 lb. Max load 220 lb.", "Home") == "Weight: 10 kg. Max load 99.7 kg."
   expect ready("Max load 220 lb. Weight: 22 lb.", "Home") == "Max load 99.7 kg. Weight: 10 kg."
+  expect ready("Supports shelves of 28 in. Weighs 22 lb", "Home").ends_with(" 10 kg")
   expect ready("Width 28 in. Weight: 22 lb", "Home") == "Width 71 cm. Weight: 10 kg"
 }
 
