@@ -32,6 +32,7 @@ const places: List<(Text, Text)> = [
   ("Description", "Package @: a lamp, a 2 m cord and "),
   ("Description", "@ a U.S. Plug, "),
   ("Description", "@:\n"),
+  ("Description", "@:\n\n1 x Lamp\n"),
   ("Description", "@\n- 1 x Lamp\n- "),
   ("Description", "@:\nCables:\n1 x 2 m cable\n"),
   ("Description", "@:\n1 x 2 m cord\n{"1 x Small spare part\n".repeat(6)}"),

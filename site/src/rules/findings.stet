@@ -5,6 +5,7 @@ import ./amounts { Amount, ends_in_abbreviation, find_amounts, is_read_right }
 import ./clauses { find_clause_words }
 import ./codes { Phrase, Shield, find_shields, is_extent_word }
 import ./commas { join_weak_commas }
+import ./counts { follows_contents, leading_number, names_contents }
 import ./cues { find_mentions }
 import ./departments { Department, bears_loads, department_of }
 import ./doubts
@@ -575,7 +576,17 @@ fn read_in(scan: Scan, group: Group, first: Int, context: Context) -> Reading {
 
 fn is_first_in_doubt(scan: Scan, group: Group, listed: Listed?) -> Bool {
   group.may_start_with_count
+    or may_count_contents(scan, group)
     or may_start_with_name(scan.tokens, group, scan.label.words, listed?.key is not none)
+}
+
+fn may_count_contents(scan: Scan, group: Group) -> Bool {
+  number = leading_number(scan.tokens, group) else return false
+  own = context_of(scan, group.first_token(), group.next_token())
+  number == 1
+    or names_contents(scan.label.words)
+    or follows_contents(own.sentence, own.before)
+    or joined_context(scan, group) is some(it) and follows_contents(it.sentence, it.before)
 }
 
 // What a word calls a maximum is one or is asked about, and likewise a minimum.

@@ -1,5 +1,6 @@
 // Reads a column's heading as the label of all that's in its cells, as in "Max User Weight".
 import ./codes { is_extent_word }
+import ./counts { names_contents }
 import ./cues { find_mentions }
 import ./limits { Hint, hints_from_label }
 import ./sentences { Item, Part, Sentence }
@@ -75,13 +76,14 @@ fn is_numbering(word: Str) -> Bool {
   word.trim_suffix("s") is "#" | "no" | "num" | "number" | "code" | "id"
 }
 
-// Whether it names a load, a clearance, a model number or a trade size. The "max" and the
-// "required" of "Title (required, max 80)" name none.
+// Whether it names a load, a clearance, a model number, a trade size or a box's contents. The "max"
+// and the "required" of "Title (required, max 80)" name none.
 pub fn Label.is_telling(self) -> Bool {
   has_size = @words.any(item => item.word() is "size" | "sizes")
   has_limit = find_mentions(@words)
     .any(it => it.cue is :load | :clearance and it.phrase is not "required" | "limit")
   has_limit
+    or names_contents(@words)
     or @names_model == :surely
     or has_size and find_trade_of_label(@words, Trade.all, :other, false) is not none
 }

@@ -117,7 +117,7 @@ pub fn find_sentences(
       next = Sentence {
         lead: lead_after(text, current, tokens, at),
         outer: outer_after(current, heading, sentences),
-        section: section_after(current, heading, tokens[start..=at], sentences),
+        section: section_after(current, heading, tokens, start, at, sentences),
         heading,
       }
 
@@ -215,9 +215,8 @@ pub fn names_quantity(word: Str) -> Bool {
 // The heading for what follows the sentence that ends at this token. One lasts until a blank line.
 fn heading_after(ended: Sentence, tokens: [Token], at: Int, earlier: [Sentence]) -> List<Item> {
   last = ended.items.last() else {
-    is_blank_line = tokens[at].shape == :line_break and is_shape_at(tokens, at - 1, :line_break)
     is_unused = earlier.last()?.items == ended.heading
-    return if is_blank_line and not is_unused { [] } else { ended.heading }
+    return if is_blank_line(tokens, at) and not is_unused { [] } else { ended.heading }
   }
 
   has_amount = ended.items.any(item => item.part is :amount(_))
@@ -228,15 +227,25 @@ fn heading_after(ended: Sentence, tokens: [Token], at: Int, earlier: [Sentence])
   if last.part == :colon or is_title { ended.items } else { ended.heading }
 }
 
-// `line` has the tokens of the sentence that has ended. A subheading doesn't end a section.
+fn is_blank_line(tokens: [Token], at: Int) -> Bool {
+  tokens[at].shape == :line_break and is_shape_at(tokens, at - 1, :line_break)
+}
+
+// The sentence that has ended has the tokens from `start` to `at`. A subheading ends no section.
 fn section_after(
   ended: Sentence,
   heading: [Item],
-  line: [Token],
+  tokens: [Token],
+  start: Int,
+  at: Int,
   earlier: [Sentence],
 ) -> List<Item> {
-  if heading.is_empty() { return [] }
-  if heading != ended.items or is_entry(line) { return ended.section }
+  // Only a heading that has nothing under it yet outlasts a blank line.
+  if heading.is_empty() or is_blank_line(tokens, at) {
+    return if heading.last() == ended.section.last() { heading } else { [] }
+  }
+
+  if heading != ended.items or is_entry(tokens[start..=at]) { return ended.section }
   is_nested = earlier.last()?.items.last() == ended.section.last()
   last_words(if is_nested { ended.section } else { [] }) + ended.lead + heading
 }

@@ -155,7 +155,11 @@ test "the sides of a size, and the parts of a compound, each count" (
       [(F64(pounds) + F64(sixteenths % 16) / 16.0) * 0.45359237].list(),
     ),
   )
-  found = convert("{opening_for(side)} {text}", format)
+
+  // A first side of 1 is asked about as a count.
+  sentence = "{opening_for(side)} {text}"
+  rules = answered(sentence, "Clothing", if text.starts_with("1 x") { [:no_count] } else { [] })
+  found = read_all(rewrite(sentence, "Clothing", Rules { ..rules, format }).text, format)
   expect found.size == exact.size
   for at, value in exact {
     expect is_right(found[at].0, value, side, value * allowed_error(format.precision))
