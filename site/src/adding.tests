@@ -1,5 +1,5 @@
 import test_tabs { BrowserTab, css, open_tab, wait }
-import ./helpers { paste_rows, read }
+import ./helpers { cells_of, download, paste_rows, paste_sheet, read }
 
 with test_tabs
 
@@ -108,4 +108,46 @@ test "a file's cells keep their own line endings" {
   tab.click("Export")
   tab.click("Download for upload")
   expect tab.downloads()[0].body == text.bytes
+}
+
+test "a sheet whose description has a longer heading keeps every column" {
+  heading = each(
+    "Long Description",
+    "Item Description",
+    "*Description",
+    "long_description",
+    "Description (HTML)",
+  )
+  text = each(
+    "SKU\tTitle\t{heading}\tPrice\n1\tBench\tOak bench, 48 in wide. Holds 220 lb.\t99",
+    "SKU,Title,{heading},Price\n1,Bench,\"Oak bench, 48 in wide. Holds 220 lb.\",99",
+  )
+  tab = open_tab("/")
+  paste_sheet(tab, text, 1)
+  expect cells_of(download(tab)) == [
+    ["SKU", "Title", heading, "Price"],
+    ["1", "Bench", "Oak bench, 122 cm wide. Holds 99.7 kg.", "99"],
+  ]
+}
+
+test "of two descriptions both are converted, and only the second can be unticked" {
+  tab = open_dialog()
+  tab.paste(css("dialog textarea"), "SKU\tShort Description\tLong Description\n1\t48 in\t6 ft")
+  expect tab.is_disabled("Convert Short Description")
+  expect not tab.is_disabled("Convert Long Description")
+  tab.click("Add 1 description")
+  expect cells_of(download(tab))[1] == ["1", "122 cm", "1.83 m"]
+}
+
+test "four columns with no header are refused, and three are added" {
+  cells = "1\tFurniture\tOak bench, 48 in wide. Holds 220 lb."
+  tab = open_dialog()
+  tab.type(css("dialog textarea"), "{cells}\t99")
+  expect read(tab, "dialog .alert")
+    == ["This paste has more than three columns, so it needs a header with a Description column."]
+  expect tab.is_disabled("Add 0 descriptions")
+
+  tab.type(css("dialog textarea"), cells)
+  tab.click("Add 1 description")
+  expect cells_of(download(tab))[1] == ["1", "Furniture", "Oak bench, 122 cm wide. Holds 99.7 kg."]
 }

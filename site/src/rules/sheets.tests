@@ -238,3 +238,8 @@ test "the seller's own apostrophe before a dash is told from an added one" {
   expect read(write_for_upload(plain_sheet, finished)) == ["//{description}"]
   expect read(write_csv(plain_sheet, finished)) == ["//{description}"]
 }
+
+test "a blank column doesn't take the place of one that has something in it" {
+  expect read("1\t\tFurniture\tAn oak bench") == ["1/Furniture/An oak bench"]
+  expect read("1\t\tAn oak bench\t") == ["1//An oak bench"]
+}
