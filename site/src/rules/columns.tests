@@ -91,3 +91,14 @@ test "a ticked cell that's too long is found, and one that isn't ticked has no l
   expect columns.find_too_long(["", "{longest}s", ""]) == 1
   expect columns.find_too_long(["{longest}s", "", ""]) == 0
 }
+
+test "of several descriptions, a plain one is the description or else the first, and all start ticked" {
+  (first, second, description) = each(
+    ("Short Description", "Long Description", 1),
+    ("Short Description", "Product Description", 2),
+    ("LongDescription", "Body (HTML)", 2),
+    ("Meta Description", "Text", 2),
+  )
+  columns = Columns(Sheet.of(["SKU", first, second]))
+  expect columns.layout.description == description and columns.ticked() == [1, 2]
+}

@@ -243,3 +243,67 @@ test "a blank column doesn't take the place of one that has something in it" {
   expect read("1\t\tFurniture\tAn oak bench") == ["1/Furniture/An oak bench"]
   expect read("1\t\tAn oak bench\t") == ["1//An oak bench"]
 }
+
+test "cells with no header all reach the sheet, or else the paste is refused" (
+  before: List<Bool>,
+  after: List<Bool>,
+) {
+  others = before[..min(before.size, 4)].list() + [false] + after[..min(after.size, 4)]
+  var cells = List.filled_by(others.size, at => if others[at] { "Cell {at}" } else { "" })
+  cells.insert(min(before.size, 4), "An oak bench")
+  filled = cells.filter(cell => cell != "")
+  paste = read_sheet(cells.join("\t"), :lines, "") catch _ {
+    expect filled.size > 3
+    return
+  }
+
+  expect paste.rows[0].filter(cell => cell != "").sorted() == filled.sorted()
+}
+
+const heading_signs: List<Text> = [" ", "_", "-", " (", ") ", "*", ": ", ".", "/", " <", "; ", ", "]
+
+test "a heading of up to three words names the description, whatever signs it has" (
+  signs: (u8, u8, u8, u8),
+  is_shouted: Bool,
+  separator: Separator,
+) {
+  words = each("Description", "Long Description", "description 2", "Seller's Description Français")
+  var heading = Text(one_of(heading_signs, signs.3))
+  for at, word in words.words().list() {
+    heading.add(word + one_of(heading_signs, [signs.0, signs.1, signs.2][at]))
+  }
+
+  if is_shouted { heading = heading.upper_ascii() }
+  headings: List<Text> = ["Item", heading, "Cost", "Notes"]
+  row: List<Text> = ["1", "Oak, 48 in", "99", "New"]
+  paste = read_sheet("{headings.join("\t")}\n{row.join("\t")}", :lines, "")
+  expect paste == Paste { sheet: Sheet.of(headings), rows: [row] }
+  expect Columns(paste.sheet).layout.description == 1
+
+  sheet = Sheet.of(headings, separator: separator)
+  written =
+    each(write_csv(sheet, finished_from([row])), write_for_upload(sheet, finished_from([row])))
+  expect read_sheet(written, :lines, "") == Paste { sheet, rows: [row] }
+}
+
+test "a file's separator isn't taken for a sign in its description's heading" {
+  expect table_of("SKU;Description;Price,EUR\n1;Oak;9")[1] == ["1", "Oak", "9"]
+  expect table_of("ID;*Description;A,B\n1;Oak;9")[1] == ["1", "Oak", "9"]
+  expect table_of("SKU;Long Description\n1;Oak")[1] == ["1", "Oak"]
+}
+
+test "a first line that only speaks of a description is no header" {
+  line = each(
+    "Bench, see the description, 48 in wide",
+    "bench, see the description, oak",
+    "See the description, Oak",
+    "Great description, 48 in wide",
+    `Description: Oak bench, 48"`,
+    "Description: 48 in; Oak",
+    "Oak bench with description,Brown",
+    "Long Description",
+  )
+  expect read("{line}\nStool, 18 in high") == ["//{line}", "//Stool, 18 in high"]
+  cell = each("No description", "See the description.", "Description: 48 in")
+  expect read("Toys\t{cell}\nToys\tA ball") == ["/Toys/{cell}", "/Toys/A ball"]
+}
