@@ -35,6 +35,8 @@ fn explain(problem: Problem) -> Text {
   match problem {
     :broken_csv(line) => "The CSV can't be read at line {line}. A quote may be missing."
     :extra_cells(position) => "Row {position} under the header has too many cells. Put quotes round a cell that has a comma."
+    :needs_header =>
+      "This paste has more than three columns, so it needs a header with a Description column."
   }
 }
 

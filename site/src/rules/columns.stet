@@ -1,8 +1,11 @@
 // What a sheet's headings say about its columns, and which of them are converted.
 import csv
 import json { Json }
+import unicode
+import ./amounts { find_amounts }
 import ./findings { Place }
-import ./labels { Label }
+import ./labels { Label, spaced }
+import ./tokens { tokenize }
 
 pub table Separator | sign: csv.Separator {
   comma             | ','
@@ -38,15 +41,47 @@ pub fn Layout.count_columns(self) -> Int {
 // This is none unless the cells are a header.
 pub fn named_layout(cells: [Text]) -> Layout? {
   names = cells.map(cell => Text(name_of(cell).trim_prefix("product ")))
-  layout = Layout {
-    description: try column_named(names, ["description", "desc", "body", "body (html)", "text"]),
-    category: column_named(names, ["category", "department", "type"]),
-    reference: column_named(names, ["reference", "sku", "id", "handle", "ref", "name", "title"]),
+  category = column_named(names, ["category", "department", "type"])
+  reference = column_named(names, ["reference", "sku", "id", "handle", "ref", "name", "title"])
+
+  // Alone, "Body" or "Text" may just be a category, and "No description" a product's.
+  is_alone = category is none and reference is none
+  if column_named(names, ["description", "desc", "body", "body (html)", "text"]) is some(description) {
+    is_doubtful = is_alone and names.size > 1 and names[description] is "body" | "text"
+    if not is_doubtful { return Layout { reference, category, description } }
   }
 
-  // Alone, "Body" or "Text" may just be a category.
-  is_doubtful = names[layout.description] is "body" | "text" and layout.count_columns() == 1
-  if is_doubtful and names.size > 1 { none } else { layout }
+  description = try cells.find_where(cell => names_description(cell))
+  if is_alone and reads_like_product(cells, description) { return none }
+  Layout { reference, category, description }
+}
+
+fn names_description(heading: Str) -> Bool {
+  words = words_in(heading)
+  words.size <= 3 and words.has("description")
+}
+
+// Any sign but an apostrophe parts two words, and a number is one too.
+fn words_in(heading: Str) -> List<Text> {
+  var text = "", previous = ' '
+  for char in spaced(heading).chars {
+    if char is '\'' | '’' { continue }
+    if char.is_digit() != previous.is_digit() { text.push(' ') }
+    text.push_char(if char.is_digit() or unicode.is_letter(char) { char } else { ' ' })
+    previous = char
+  }
+
+  text.lower_ascii().words().list().map(word => Text(word))
+}
+
+fn reads_like_product(cells: [Text], description: Int) -> Bool {
+  words_in(cells[description]).any(word => word is "see" | "read" | "check" | "no")
+    or cells.any(cell => has_amount(cell))
+}
+
+fn has_amount(cell: Str) -> Bool {
+  tokens = tokenize(cell)
+  find_amounts(cell, tokens, []).any(it => it.number is not none and it.suffix != :bare)
 }
 
 fn column_named(names: [Text], choices: [Str]) -> Int? {

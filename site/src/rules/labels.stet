@@ -38,7 +38,7 @@ fn words_of(heading: Str) -> List<Item> {
 }
 
 // "MaxLoad" has two words.
-fn spaced(heading: Str) -> Text {
+pub fn spaced(heading: Str) -> Text {
   var text = "", previous = ' '
   for char in heading.chars {
     if previous is 'a'..='z' and char is 'A'..='Z' { text.push(' ') }

@@ -24,7 +24,7 @@ pub data Paste {
 }
 
 // `position` counts the rows under the header from 1.
-pub type Problem = broken_csv(line: Int) | extra_cells(position: Int)
+pub type Problem = broken_csv(line: Int) | extra_cells(position: Int) | needs_header
 
 // This column is the page's own. Where a paste has it, the page wrote the guarding apostrophes too.
 const questions_heading = "Open questions"
@@ -61,9 +61,7 @@ fn headerless(listings: [Listing], usual_category: Str) -> Paste {
 fn table_in(text: Str) -> (List<List<Text>>, Separator)? {
   body = text.trim_start_chars(ascii_set("\r\n"))
   has_tabs = first_cells(body, '\t').size > 1
-  for separator in Separator.all {
-    if has_tabs or not is_header(first_cells(body, separator.sign)) { continue }
-
+  if not has_tabs and separator_of(body) is some(separator) {
     // An inch mark is a bare quote to a CSV reader.
     repaired = csv.repair(text, separator.sign, csv.Leniency { quotes: :allow_bare })
     rows = csv.rows(repaired, separator.sign) catch error { fail Problem.broken_csv(error.line) }
@@ -77,11 +75,32 @@ fn table_in(text: Str) -> (List<List<Text>>, Separator)? {
   if is_tabbed { (read_tabbed(text), Separator.comma) } else { none }
 }
 
-// A line that says just "Description" may be the top of one, unless it's in quotes.
-fn is_header(cells: [Str]) -> Bool {
-  names = cells.map(name => csv.unescape_formula(name.trim().trim_chars(ascii_set("\""))))
-  layout = named_layout(without_questions(names, names)) else return false
-  if cells is [only] { is_quoted(only) } else { not is_prose(cells, layout) }
+// The separator that makes a header of the first line. "SKU;Description;Price,EUR" is one with
+// either, so a description whose heading has neither comes first, and then the header with more
+// columns.
+fn separator_of(body: Str) -> Separator? {
+  Separator.all
+    .filter_map(separator => {
+      cells = first_cells(body, separator.sign)
+      heading = try description_heading(cells)
+      (separator, heading.has(',') or heading.has(';'), cells.size)
+    })
+    .min_by(((_, is_mixed, size)) => (is_mixed, -size))?.0
+}
+
+// This is none unless the cells are a header. A line that says just "Description" may be the top of
+// one, unless it's in quotes.
+fn description_heading(cells: [Str]) -> Text? {
+  all = cells.map(cell => csv.unescape_formula(unquoted(cell.trim())))
+  names = without_questions(all, all)
+  layout = try named_layout(names)
+  is_header = if cells is [only] { is_quoted(only) } else { not is_prose(cells, layout) }
+  if is_header { names[layout.description] } else { none }
+}
+
+// A last quote by itself is an inch mark.
+fn unquoted(cell: Str) -> Str {
+  if cell.starts_with("\"") { cell.trim_chars(ascii_set("\"")) } else { cell }
 }
 
 // "Add a name, text, or logo" begins with a capital and goes on without, as a header doesn't.
@@ -150,12 +169,18 @@ fn cell_in(row: [Text], column: Int?) -> Str {
   if at < row.size { row[at] } else { "" }
 }
 
-// With no header, the wordiest column has the descriptions. Of the others, the last of the first
-// two has the categories.
+// With no header, the wordiest column has the descriptions. Of two others, the last has the
+// categories. There's no place for a third, so that has to be blank.
 fn guess_layout(rows: [List<Text>]) -> Layout {
   columns = List.filled_by(rows.map(row => row.size).max() else 0, column => column)
   description = columns.max_by(column => rows.sum(row => cell_in(row, column).size)) else 0
-  match columns.filter(column => column != description) {
+  var others = columns.filter(column => column != description)
+  while others.size > 2 {
+    blank = others.find_last_where(column => rows.all(row => cell_in(row, column).is_blank()))
+    _ = others.remove(blank else fail Problem.needs_header)
+  }
+
+  match others {
     [reference, category, ..] => Layout { reference, category, description }
     [category] => Layout { reference: none, category, description }
     [] => Layout { reference: none, category: none, description }
