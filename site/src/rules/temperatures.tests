@@ -1,5 +1,5 @@
 // Temperatures, whose signs, ranges and changes are each easy to misread.
-import ./helpers { metric, ready, verdicts_of }
+import ./helpers { metric, ready, shortened, verdicts_of }
 
 test "a change in temperature isn't shown as a temperature, or the other way round" {
   text = each(
@@ -52,4 +52,28 @@ test "a range of temperatures with no spaces is no model number" {
   expect verdicts_of("Bake at 350°F/177°C", "Kitchen") == [:locked(:already_metric)]
   code = each("Turns 360° F-150IN", "The 90°F2", "A 10 sq ft200")
   expect verdicts_of(code, "Kitchen").last() == :locked(:model_number)
+}
+
+test "a temperature is held if the dash before it may be its minus sign" {
+  text = "Operating temperature: {each("−", "-")} 40°F to 140°F"
+  expect metric(text) == text and verdicts_of(text, "Home") == [:held(:unreadable)]
+}
+
+test "a pair stays whole if it has such a dash, or is a change in temperature" {
+  text = each("Store at 28°F (− 2°C)", "Store at 28°F (- 2°C)", "Stays 20°F (-7°C) cooler")
+  expect shortened(text, "Home") == text
+  expect shortened("Store at 28°F (-2°C)", "Home") == "Store at -2°C"
+}
+
+test "a dash that's a pause, a bullet or part of a range needs no question" {
+  (text, shown) = each(
+    ("Oven safe - 450°F", "Oven safe - 232 °C"),
+    ("Operating temperature: 32°F - 104°F", "Operating temperature: 0 °C - 40 °C"),
+    ("Operating temperature: 32° − 104°F", "Operating temperature: 0° − 40 °C"),
+    ("Range: 0°C − 104°F", "Range: 0°C − 40 °C"),
+    ("Settings:\n- 104°F", "Settings:\n- 40 °C"),
+    ("Accuracy: +/− 9°F", "Accuracy: +/− 5 °C"),
+    ("Width: - 28 in", "Width: - 71 cm"),
+  )
+  expect ready(text, "Home") == shown
 }
