@@ -1,5 +1,7 @@
 // Temperatures, whose signs, ranges and changes are each easy to misread.
-import ./helpers { metric, ready, shortened, verdicts_of }
+import ./helpers { answered, metric, ready, shortened, verdicts_of }
+import ./marks { Format }
+import ./rewriting { Rules }
 
 test "a change in temperature isn't shown as a temperature, or the other way round" {
   text = each(
@@ -76,4 +78,57 @@ test "a dash that's a pause, a bullet or part of a range needs no question" {
     ("Width: - 28 in", "Width: - 71 cm"),
   )
   expect ready(text, "Home") == shown
+}
+
+// Each has a # for a temperature, and a dash before it that may be its minus sign.
+const loose_signs: List<Text> = [
+  "Keep − #", "− #", "Low &minus;&nbsp;#", "Low:- #", "Low: – #", "<b>Low:</b> &mdash; #",
+  "Low (- #)", "Low [ - #]", "Low: approx. - #", "Low: - <b>#</b>", "Low −<b>#</b>", "Low －#",
+  "Seats 4 − #", "Low -50°F − − #",
+]
+
+test "a temperature that may be below zero is never shown as one above it" (degrees: u8) {
+  amount = each("{degrees}°F", "{degrees} degrees F", "{degrees} to 300°F")
+  text = each(loose_signs).replace("#", amount)
+  expect metric(text) == text
+  expect verdicts_of(text, "Home").last() == :held(:unreadable)
+}
+
+test "nor is it once the number before its minus sign is said to be a name" {
+  text = "Hardy in zone 5 − 20°F"
+  expect metric(text, rules: answered(text, "", [:count])) == text
+}
+
+test "a pair never comes out without a minus sign that either half may have" (degrees: u8) {
+  celsius = Int(degrees % 30) + 1
+  fahrenheit = 32 - celsius * 9 / 5
+  text = each(
+    "At #F (− #C)",
+    "At #F [- #C]",
+    "At #F (approx. – #C)",
+    "At #F − #C",
+    "At #F | − #C",
+    "At #F to 86°F (- #C to 30°C)",
+    "At: - #C (#F)",
+    "At − #C / #F",
+  )
+    .replace("#F", "{fahrenheit}°F")
+    .replace("#C", "{celsius}°C")
+  expect shortened(text, "Home") == text
+}
+
+test "a dash in a pair only goes if nothing else joins its halves" {
+  text = each("At 28°F / - 2°C", "At 28°F or - 2°C", "At -2°C (− 28°F)", "At: − 28°F (-2°C)")
+  expect shortened(text, "Home") == text
+  expect shortened("At 350°F - 180°C", "Home") == "At 180°C"
+  expect shortened("From 32°F (0°C) − 104°F (40°C)", "Home") == "From 0°C − 40°C"
+}
+
+test "a pair for a change in temperature never comes out as a temperature" (fifths: u8) {
+  count = Int(fifths % 10) + 1
+  (change, temperature) = ("{count * 9}°F", "{(count * 9 - 32) * 5 / 9}°C")
+  pair = each("{change} ({temperature})", "{temperature} ({change})", "{change} / {temperature}")
+  rules = Rules { format: Format { is_metric_only: true } }
+  text = each(changes).replace("#", pair)
+  expect metric(text, rules: rules) == text
 }
