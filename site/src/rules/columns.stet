@@ -46,7 +46,8 @@ pub fn named_layout(cells: [Text]) -> Layout? {
 
   // Alone, "Body" or "Text" may just be a category, and "No description" a product's.
   is_alone = category is none and reference is none
-  if column_named(names, ["description", "desc", "body", "body (html)", "text"]) is some(description) {
+  if column_named(names, ["description", "desc", "body", "body (html)", "text"])
+      is some(description) {
     is_doubtful = is_alone and names.size > 1 and names[description] is "body" | "text"
     if not is_doubtful { return Layout { reference, category, description } }
   }

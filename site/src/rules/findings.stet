@@ -23,6 +23,7 @@ import ./points {
   follows_load, hints_that_count, is_bare_label, is_doubtful_point, read_past_points,
 }
 import ./sentences { Item, Sentence, family_of, find_sentences }
+import ./signs { may_lose_minus }
 import ./spans { Span }
 import ./strays { is_stray }
 import ./temperatures { names_change }
@@ -465,6 +466,7 @@ fn finding_for(
     lock: lock_for(scan, group, is_trade_size),
     is_readable: not has_loose_side
       and not may_be_change(scan.label, group)
+      and not has_loose_minus(scan, group)
       and group.members.all(member => member.quantity is not none),
     may_be_trade_size: sighting is not none,
     may_be_no_unit: may_be_model_number
@@ -507,6 +509,20 @@ fn finding_for(
 fn may_be_change(label: Label, group: Group) -> Bool {
   label.words.any(item => names_change(item.word()))
     and group.members.any(member => member.quantity?.unit == :fahrenheit)
+}
+
+fn has_loose_minus(scan: Scan, group: Group) -> Bool {
+  if group.unit?.kind != :temperature { return false }
+  first = scan.amounts.partition_point(amount => amount.first < group.first_token())
+  group.amounts.size.any_below(
+    at => may_lose_minus(
+      scan.text,
+      scan.tokens,
+      scan.amounts.get(first + at - 1),
+      group.amounts[at],
+      at > 0,
+    )
+  )
 }
 
 fn key_at(scan: Scan, sentence: Sentence, token: Int, written: Str) -> Text {
@@ -601,7 +617,7 @@ fn read_rest(scan: Scan, group: Group, first: Int, context: Context) -> Rest {
 
   Rest {
     reading: read_sizes(scan, group, first, context),
-    is_readable: not may_hide_minus(scan.tokens, group, first),
+    is_readable: not may_hide_minus(scan.text, scan.tokens, group, first),
     has_twin: have_twins(scan, group.members[first..]),
   }
 }

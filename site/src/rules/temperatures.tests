@@ -84,7 +84,7 @@ test "a dash that's a pause, a bullet or part of a range needs no question" {
 const loose_signs: List<Text> = [
   "Keep − #", "− #", "Low &minus;&nbsp;#", "Low:- #", "Low: – #", "<b>Low:</b> &mdash; #",
   "Low (- #)", "Low [ - #]", "Low: approx. - #", "Low: - <b>#</b>", "Low −<b>#</b>", "Low －#",
-  "Seats 4 − #", "Low -50°F − − #",
+  "For 4 people − #", "Low -50°F − − #",
 ]
 
 test "a temperature that may be below zero is never shown as one above it" (degrees: u8) {
@@ -94,7 +94,8 @@ test "a temperature that may be below zero is never shown as one above it" (degr
   expect verdicts_of(text, "Home").last() == :held(:unreadable)
 }
 
-test "nor is it once the number before its minus sign is said to be a name" {
+test "nor is it after a count, or once the number before its minus sign is said to be a name" {
+  expect verdicts_of("Seats 4 − 20°F", "Home") == [:held(:unreadable)]
   text = "Hardy in zone 5 − 20°F"
   expect metric(text, rules: answered(text, "", [:count])) == text
 }

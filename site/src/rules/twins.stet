@@ -4,6 +4,7 @@ import ./codes { Shield, find_shields, is_extent_word }
 import ./figures { Quantity }
 import ./groups { Group, Member, has_minus }
 import ./links { Link, is_count, link_between }
+import ./signs { loose_dash, may_be_minus }
 import ./spans { Span }
 import ./spellings { Suffix, is_side_letter, specks_of_metric }
 import ./tokens { Token, is_joined_at, is_shape_at, text_at, tokenize }
@@ -241,8 +242,18 @@ fn Reader.is_equal(self, run: Run, twin: Run) -> Bool {
 }
 
 pub fn Reader.has_equal_figures(self, run: Run, twin: Run) -> Bool {
-  run.size()
-    .all_below(at => @equation(run, twin, at) is some(it) and is_about(it.quantity, it.size))
+  run.size().all_below(at => {
+    equation = @equation(run, twin, at) else return false
+    is_about(equation.quantity, equation.size)
+      or @may_be_negative(twin.first + at) and is_about(equation.quantity, -equation.size)
+  })
+}
+
+// The twin in "-4°F | − 20°C" is only equal if its dash is a minus sign.
+fn Reader.may_be_negative(self, term: Int) -> Bool {
+  @terms[term].bearer.suffix == :metric(:temperature)
+    and loose_dash(@tokens, @terms[term].amount.first) is some(dash)
+    and may_be_minus(@text, @tokens, dash)
 }
 
 // An imperial number, and the metric size that the seller gave for it.
@@ -316,7 +327,7 @@ fn may_part_equals(tokens: [Token], at: Int) -> Bool {
   }
 }
 
-fn breaks_line(tag: Str) -> Bool {
+pub fn breaks_line(tag: Str) -> Bool {
   name = tag.trim_chars(ascii_set("</>")).cut(' ').0
   name is "br" | "hr" | "p" | "div" | "li" | "ul" | "ol" | "dt" | "dd" | "tr" | "table"
     or name is "h1" | "h2" | "h3" | "h4" | "h5" | "h6"

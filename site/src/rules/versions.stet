@@ -2,6 +2,7 @@
 import ./groups { Group }
 import ./links { Link, links_in, sign_between }
 import ./sentences { Item }
+import ./signs { may_be_minus }
 import ./tokens { Token, is_joined_at, text_at }
 
 // A group `shares_answer` with the rest of a list of possible trade sizes, and that one answer has
@@ -78,11 +79,11 @@ fn rises(group: Group) -> Bool {
 
 // Whether the dash before this number of a group may be a minus sign, as in "zone 5 -20°F", once
 // the numbers before it are no sizes.
-pub fn may_hide_minus(tokens: [Token], group: Group, at: Int) -> Bool {
+pub fn may_hide_minus(text: Str, tokens: [Token], group: Group, at: Int) -> Bool {
   dash = group.amounts[at].first - 1
   group.members[at].quantity?.unit == :fahrenheit
     and dash == group.amounts[at - 1].next
     and text_at(tokens, dash) == "-"
-    and not is_joined_at(tokens, dash)
-    and is_joined_at(tokens, dash + 1)
+    and (may_be_minus(text, tokens, dash)
+      or not is_joined_at(tokens, dash) and is_joined_at(tokens, dash + 1))
 }
