@@ -10,8 +10,6 @@ pub data Hint { sense: Sense, phrase: Text, is_after: Bool = false, is_remote: B
 // This many words can lie between a cue and an amount that it's close to.
 const closeness = 3
 
-const at_most_sign = "≤"
-
 // The hints for each of a sentence's items. Only amounts have any.
 pub fn find_hints(sentence: Sentence) -> List<List<Hint>> {
   items = sentence.lead + sentence.items
@@ -22,7 +20,7 @@ pub fn find_hints(sentence: Sentence) -> List<List<Hint>> {
     if item.bound != :at_most { continue }
 
     // The sign is read as "up to" is, though it's no item.
-    sign = Mention { cue: :up_to, phrase: at_most_sign, first: at, next: at }
+    sign = Mention { cue: :up_to, phrase: "≤", first: at, next: at }
     hints[at].push(hint_for(sign, items, at, is_negated, false))
   }
 
@@ -145,9 +143,14 @@ fn inherit(edit hints: List<List<Hint>>, sentence: Sentence) {
   for at, item in items {
     :amount(family) = item.part else continue
     if is_settled(hints[at]) { continue }
-    previous = items[..at].find_last_where(other => other.part == item.part) else continue
+
+    // A ≤ is only about its own length, since the next may be a clearance.
+    passes_sign = family == :length or item.bound == :at_least
+    previous = items[..at].find_last_where(
+      other => other.part == item.part and not (passes_sign and other.bound == :at_most)
+    ) else continue
     shared = borrow(hints[previous], family, is_alternative(items[previous + 1..at]))
-    hints[at] += shared.filter(hint => item.bound is none or hint.phrase != at_most_sign)
+    hints[at] += shared
   }
 
   has_words = items.any(item => item.part is :word(_))

@@ -4,7 +4,7 @@
 // and after it's converted. That's why a second run judges what's left just as the first did.
 import ./amounts { Amount }
 import ./codes { is_extent_word }
-import ./links { find_sharing_links, is_weak_comma }
+import ./links { find_sharing_links, is_weak_comma, link_between }
 import ./signs { Bound, bound_before }
 import ./spellings { is_side_letter }
 import ./tokens { Token, is_bar, is_shape_at, text_at }
@@ -24,7 +24,7 @@ pub data Item {
   token: Int,
   is_in_run: Bool = false,
   is_light: Bool = false,
-  // The sign before an amount, or before the numbers that share its unit.
+  // The sign before an amount, or before the run, the sides or the alternatives that it's among.
   bound: Bound? = none,
   // A point after it may have ended the sentence.
   has_point: Bool = false,
@@ -94,7 +94,12 @@ pub fn find_sentences(
         current.items.push(Item { part, token: at, bound })
       }
 
-      if sharing[amounts_done] is none { bound = none }
+      if bound is not none
+          and sharing[amounts_done] is none
+          and not is_continued(tokens, amounts[amounts_done..]) {
+        bound = none
+      }
+
       (at, amounts_done) = (amount.next, amounts_done + 1)
       continue
     }
@@ -130,6 +135,13 @@ pub fn find_sentences(
 
   sentences.push(current)
   sentences
+}
+
+// Whether the first of these amounts goes on to another side or an alternative.
+fn is_continued(tokens: [Token], amounts: [Amount]) -> Bool {
+  [amount, next, ..] = amounts else return false
+  link = link_between(tokens, amount, next)
+  link == :times or link == :conjunction and text_at(tokens, next.first - 1) == "or"
 }
 
 fn part_for_amount(tokens: [Token], amount: Amount) -> Part? {

@@ -140,6 +140,7 @@ test "in any category and whatever is round it, nothing after ≤ rounds up" (
     ("", "User (≤): approx. "),
     ("", "Min 1 kg, min 1 cm, ≤ "),
     ("", "User ≤ 2.5 or "),
+    ("", "≤ 1 kg or 1 cm or "),
     ("User ≤", ""),
   )
   (unit, scale) = each(("lb", grams_in_pound), ("ft", 304.8))
@@ -152,11 +153,15 @@ test "in any category and whatever is round it, nothing after ≤ rounds up" (
 test "≤ marks a temperature and a volume too, but nothing past another number" {
   expect ready("Store ≤ 105°F, fill ≤ 2 gal", "Home") == "Store ≤ 40 °C, fill ≤ 7.5 L"
   expect ready("Store ≤ -5°F", "Home") == "Store ≤ −21 °C"
+  expect ready("≤ 30.3 in x 8 ft", "Home") == "≤ 76.9 cm x 2.43 m"
   expect ready("Age ≤ 8, width 30.3 in", "Home") == "Age ≤ 8, width 77 cm"
 }
 
 test "≤ rounds no clearance down, and hides no trade size" {
   expect ready("Width ≤ 30.3 in, height ≥ 28 in", "Home") == "Width ≤ 76.9 cm, height ≥ 71.2 cm"
+  opening =
+    each("Clearances:\nDepth ≤ 50 cm, rear", "Min 9 cm, depth ≤ 50 cm, rear", "≤ 50 cm, mount")
+  expect ready("{opening} 28 inches above", "Home").ends_with(" 71.2 cm above")
   text = each("Clearance ≤ 28 in", `Never mount ≤ 28" above it`)
   expect verdicts_of(text, "Home") == [:held(:limit)]
   expect metric(`TVs ≤ 55"`, category: "TVs") == `TVs ≤ 55"`
