@@ -1,5 +1,8 @@
 # Reviews
 
+Of the first review, bugs 1 and 4 have since been mended, and so has 2 apart from a count that README.md says is
+still missed. So has the gap about lost columns. Of the second, bug 1 has, and the full-width minus of bug 5.
+
 ## 2027-01-09, at 9edafcc
 
 ### What was tried
