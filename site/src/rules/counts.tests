@@ -33,6 +33,8 @@ const places: List<(Text, Text)> = [
   ("Description", "@ a U.S. Plug, "),
   ("Description", "@:\n"),
   ("Description", "@:\n\n1 x Lamp\n"),
+  ("Description", "@:\n1 x 2 m cord\n{"User manual\n".repeat(9)}"),
+  ("Description", "Lamp:\n2 m tall\nKit @\n1 x Shade\n"),
   ("Description", "@\n- 1 x Lamp\n- "),
   ("Description", "@:\nCables:\n1 x 2 m cable\n"),
   ("Description", "@:\n1 x 2 m cord\n{"1 x Small spare part\n".repeat(6)}"),
@@ -97,6 +99,7 @@ test "nothing is asked of a number that has a unit or isn't whole, or that no su
     "Includes a pad. Rug 5 x 7 ft",
     "In the box:\nA pad\n\nRug 5 x 7 ft",
     "In the box:\n1 x Pad\nSize:\n5 x 7 ft",
+    "In the box:\n1 x Pad\nDimensions\n5 x 7 ft",
     "Box 5 x 7 ft",
   )
   expect verdicts_of(text, "Home") is [:convert(_)]

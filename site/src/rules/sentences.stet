@@ -257,9 +257,21 @@ fn section_after(
     return if heading.last() == ended.section.last() { heading } else { [] }
   }
 
-  if heading != ended.items or is_entry(tokens[start..=at]) { return ended.section }
+  line = tokens[start..=at]
+  if heading != ended.items or is_entry(line) { return ended.section }
   is_nested = earlier.last()?.items.last() == ended.section.last()
-  last_words(if is_nested { ended.section } else { [] }) + ended.lead + heading
+    or ended.section.any(item => item.part == :colon) and may_be_entry(heading, line)
+  kept = if is_nested { min(ended.section.size, most_carried) } else { 0 }
+  ended.section[..kept] + ended.lead + heading
+}
+
+// Under a heading that has a colon, a title such as "User manual" may just be one of its lines.
+fn may_be_entry(title: [Item], line: [Token]) -> Bool {
+  not line[line.size - 1].text.starts_with("</h") and not title.any(item => {
+    word = item.word().trim_suffix("s")
+    item.part == :colon
+      or word is "dimension" | "size" | "spec" | "specification" | "feature" | "detail"
+  })
 }
 
 // Whether a line is like "Age: 8+" or "1 x Manual", or is an item of an HTML list.

@@ -67,6 +67,7 @@ const after_limits: List<(Text, Text)> = [
   ("", "Rider Requirements\n- Height: 6 ft\n- "),
   ("", "Rider requirements:\nAdults:\n"),
   ("", "Rider requirements:\nHeight: 6 ft\nAge: 8+\nHelmet: yes\n"),
+  ("", "Rider requirements:\nHeight: 6 ft\nAdults only\n"),
   ("", "Suitable for:\n"),
   ("", "<h3>Requirements</h3><li>Height: 6 ft</li><li>Helmet</li><li>"),
   ("Rider Requirements", ""),
@@ -94,6 +95,7 @@ test "a plain weight that follows no limit is the product's own" {
     "Rider requirements:\nHeight: 6 ft\n\n",
     "Rider requirements:\nHeight: 6 ft\nThe bike:\n",
     "Rider requirements:\nAge: 8+\nThe bike:\n",
+    "Rider requirements:\nHeight: 6 ft\nBike specs\n",
   )
   expect ready("{opening}Weight: 22 lb", "Sports").ends_with("Weight: 10 kg")
 }
