@@ -1,5 +1,5 @@
-import ./helpers { metric }
-import ./rewriting { Rules, rewrite }
+import ./helpers { metric, metric_under, rewrite_under }
+import ./rewriting { Rules }
 
 fn ticked(headings: [Text]) -> List<Text> {
   Columns(Sheet.of(headings)).ticked().map(at => copy headings[at])
@@ -44,11 +44,6 @@ test "a sheet is simple if it has only a description, a category and an unticked
   expect Columns(titled).is_simple
 }
 
-fn under(heading: Str, cell: Str, rules: Rules = Rules {}) -> Text {
-  rewrite(cell, "Electronics", rules, place: place_under(heading, false)).text
-    .replace("\u{a0}", " ")
-}
-
 test "prose is read as a description is" {
   heading = each(
     "Title",
@@ -61,13 +56,14 @@ test "prose is read as a description is" {
     "Screen Features",
   )
   cell = each("28 in", `55"`, "500LB", "2-28 in")
-  expect under(heading, cell) == metric(cell, category: "Electronics")
+  expect metric_under(heading, cell, "Electronics") == metric(cell, category: "Electronics")
 }
 
 test "but a heading of prose that names a limit, a model or a trade size is still heeded" {
-  expect under(each("Feature: Clearance", "Clearance description"), "28 in") == "71.2 cm"
-  expect under("Feature: Model", "500LB") == "500LB"
-  expect under("feature_screen_size", `55"`) == `55"`
+  expect metric_under(each("Feature: Clearance", "Clearance description"), "28 in", "Electronics")
+    == "71.2 cm"
+  expect metric_under("Feature: Model", "500LB", "Electronics") == "500LB"
+  expect metric_under("feature_screen_size", `55"`, "Electronics") == `55"`
 }
 
 test "an answer reaches every prose column, or else stays under its heading" {
@@ -77,10 +73,10 @@ test "an answer reaches every prose column, or else stays under its heading" {
     ("Depth 2", 2), ("Width", 3), ("", 4),
   ]
   ((asked, group), (other, other_group)) = (each(headings), each(headings))
-  finding =
-    rewrite("28 in", "Electronics", Rules {}, place: place_under(asked, false)).marks[0].finding
+  finding = rewrite_under(asked, "28 in", "Electronics").marks[0].finding
   rules = Rules {}.after(finding.key_for(:keep), :keep)
-  expect under(other, "28 in", rules: rules) == if group == other_group { "28 in" } else { "71 cm" }
+  expect metric_under(other, "28 in", "Electronics", rules: rules)
+    == if group == other_group { "28 in" } else { "71 cm" }
   expect metric("28 in", category: "Electronics", rules: rules)
     == if group == 0 { "28 in" } else { "71 cm" }
 }

@@ -1,12 +1,8 @@
 // Runs of sizes that have semicolons, bullets or spaced pluses between them.
-import ./helpers { metric, one_of, ready, verdicts_of }
+import ./helpers { asks, metric, one_of, ready, verdicts_of }
 import ./marks { Format }
 import ./rewriting { Rules, rewrite }
 import ./verdicts { Choice, Verdict }
-
-fn asks(text: Str, category: Str) -> Bool {
-  verdicts_of(text, category) == [:held(:count)] and metric(text, category: category) == text
-}
 
 test "a load isn't half converted, whichever of those signs parts it" {
   sign = each("; ", ";", " • ", "·", " + ", " &#8226; ", "&nbsp;+&nbsp;")

@@ -1,7 +1,6 @@
 // Counts that stand before an x, as in "1 x 6 ft cable".
-import ./columns { Columns, Sheet }
-import ./helpers { metric, one_of, ready, verdicts_of }
-import ./rewriting { Rewritten, Rules, rewrite }
+import ./helpers { metric, one_of, ready, rewrite_under, verdicts_of }
+import ./rewriting { Rules }
 import ./verdicts { Choice }
 
 test "a count before an x is asked about, and stays if it's one" {
@@ -53,17 +52,13 @@ const sizes: List<Text> = [
   " x 6-10 ft",
 ]
 
-fn rewrite_under(heading: Str, cell: Str, rules: Rules) -> Rewritten {
-  columns = Columns(Sheet { headings: ["Description", heading], ticked: [1] })
-  rewrite(cell, "Home", rules, place: columns.places[1] else panic("it's ticked"))
-}
-
 // Whether a cell stays as it is until it's asked about, and then keeps its count and no more.
 fn keeps_count(heading: Str, opening: Str, size: Str) -> Bool {
   cell = "{opening}{size} cable"
-  asked = rewrite_under(heading, cell, Rules {})
+  asked = rewrite_under(heading, cell, "Home")
   [mark] = asked.marks else return false
-  answered = rewrite_under(heading, cell, Rules {}.after(mark.finding.key_for(:count), :count))
+  rules = Rules {}.after(mark.finding.key_for(:count), :count)
+  answered = rewrite_under(heading, cell, "Home", rules: rules)
   asked.text == cell
     and mark.verdict == :held(:count)
     and answered.text.starts_with(opening)

@@ -1,21 +1,10 @@
 import ./figures { Precision }
-import ./findings { Place }
-import ./helpers { metric, one_of, read_back }
+import ./helpers {
+  grams_in_pound, is_just_above, is_just_below, metric, metric_under, one_of, read_back,
+  rewrite_under, verdicts_under,
+}
 import ./marks { Format }
-import ./rewriting { Rewritten, Rules, rewrite }
-import ./verdicts { Verdict }
-
-fn rewrite_under(heading: Str, cell: Str, category: Str, rules: Rules = Rules {}) -> Rewritten {
-  rewrite(cell, category, rules, place: Place { label: Label.of(heading) })
-}
-
-fn under(heading: Str, cell: Str, category: Str = "Beauty", rules: Rules = Rules {}) -> Text {
-  rewrite_under(heading, cell, category, rules: rules).text.replace("\u{a0}", " ")
-}
-
-fn verdicts_under(heading: Str, cell: Str, category: Str = "Beauty") -> List<Verdict> {
-  rewrite_under(heading, cell, category).marks.map(mark => mark.verdict)
-}
+import ./rewriting { Rules }
 
 test "a heading marks a load or a clearance, however it's spelled" {
   load = each(
@@ -26,16 +15,16 @@ test "a heading marks a load or a clearance, however it's spelled" {
     "Wt. (max)",
     "Weight Supported",
   )
-  expect under(load, "330 lb") == "149.6 kg"
-  expect under("Depth", "330 lb") == "149.7 kg"
+  expect metric_under(load, "330 lb", "Beauty") == "149.6 kg"
+  expect metric_under("Depth", "330 lb", "Beauty") == "149.7 kg"
 }
 
 test "it marks every amount in the cell, whatever lines and headings come between" {
   heading = each("Minimum Clearance", "CLEARANCE", "min-height", "Required Space (in)")
-  expect under(heading, "28 in\n9 ft") == "71.2 cm\n2.75 m"
-  expect under(heading, "Sides:\n28 in\n\nDimensions: 28 in. Top 9 ft!")
+  expect metric_under(heading, "28 in\n9 ft", "Beauty") == "71.2 cm\n2.75 m"
+  expect metric_under(heading, "Sides:\n28 in\n\nDimensions: 28 in. Top 9 ft!", "Beauty")
     == "Sides:\n71.2 cm\n\nDimensions: 71.2 cm. Top 2.75 m!"
-  expect under("Depth", "28 in\n9 ft") == "71 cm\n2.74 m"
+  expect metric_under("Depth", "28 in\n9 ft", "Beauty") == "71 cm\n2.74 m"
 }
 
 test "a cell whose own words go against its heading is asked about" {
@@ -46,25 +35,26 @@ test "a cell whose own words go against its heading is asked about" {
     ("Min/Max Height", "28 in"),
     ("Stop when child weighs", "22 lb"),
   )
-  expect verdicts_under(heading, cell) == [:held(:limit)]
+  expect verdicts_under(heading, cell, "Beauty") == [:held(:limit)]
 }
 
 test "a heading can't round up a load that the cell speaks of" {
   own = each("Weight", "Item Weight", "Weight (lb)")
-  expect under(own, "220 lb", category: "Furniture") == "100 kg"
-  expect under(
+  expect metric_under(own, "220 lb", "Furniture") == "100 kg"
+  expect metric_under(
     own,
     each("220 lb, can handle 220 lb", "220 lb\nRider:\n220 lb", "220 lb\n220 lb rider"),
-    category: "Toys",
+    "Toys",
   )
     .trim_suffix(" rider")
     .ends_with("99.7 kg")
-  expect under("Min Height", "28 in, 220 lb") == "71.2 cm, 220 lb"
-  expect under("Min Weight", "22 lb per child") == "10 kg per child"
+  expect metric_under("Min Height", "28 in, 220 lb", "Beauty") == "71.2 cm, 220 lb"
+  expect metric_under("Min Weight", "22 lb per child", "Beauty") == "10 kg per child"
 }
 
 test "a bare number stays, with no question" {
-  expect verdicts_under(each("Width (in)", "Max Load (lb)"), each("36", "24 x 36", "2-3")) == []
+  expect verdicts_under(each("Width (in)", "Max Load (lb)"), each("36", "24 x 36", "2-3"), "Beauty")
+    == []
 }
 
 test "a lone amount is read as it would be after its heading and a colon" {
@@ -83,7 +73,7 @@ test "a lone amount is read as it would be after its heading and a colon" {
     "Capacity",
   )
   cell = each(`28"`, "220 lb", "22-48 lb", `20-28"`, "450°F", "5 gal")
-  expect "{heading}: {under(heading, cell, category: "Toys")}"
+  expect "{heading}: {metric_under(heading, cell, "Toys")}"
     == metric("{heading}: {cell}", category: "Toys")
 }
 
@@ -97,7 +87,7 @@ test "whatever else a cell says, no load under its heading rounds up, and no cle
   number: u16,
   precision: Precision,
 ) {
-  (heading, unit, scale) = each(("Max Load", "lb", 453.59237), ("Clearance", "ft", 304.8))
+  (heading, unit, scale) = each(("Max Load", "lb", grams_in_pound), ("Clearance", "ft", 304.8))
   opening = words[..min(words.size, 4)].map(it => one_of(openings, it)).join("")
   rules = Rules { format: Format { precision } }
   amount = Int(number) % 3000 + 1
@@ -108,8 +98,8 @@ test "whatever else a cell says, no load under its heading rounds up, and no cle
     return
   }
 
-  excess = read_back(mark.shown, rules.format) / (F64(amount) * scale) - 1.0
-  expect if unit == "lb" { excess < 1e-12 } else { excess > -1e-12 }
+  (shown, exact) = (read_back(mark.shown, rules.format), F64(amount) * scale)
+  expect if unit == "lb" { is_just_below(shown, exact) } else { is_just_above(shown, exact) }
 }
 
 test "under a model's label, all that's in the cell stays, with no question" {
@@ -131,16 +121,17 @@ test "under a model's label, all that's in the cell stays, with no question" {
     "Fits Models",
   )
   cell = each("500LB", "500 lb", "XR 12in", "500LB, 600LB\n\nNew: 12FT", `Oak 48" bench`, "12 oz")
-  expect under(heading, cell) == cell
-  expect verdicts_under(heading, cell).all(verdict => verdict == :locked(:model_number))
+  expect metric_under(heading, cell, "Beauty") == cell
+  expect verdicts_under(heading, cell, "Beauty").all(verdict => verdict == :locked(:model_number))
 }
 
 test "a heading that only mentions a model asks about what's written like one" {
   heading =
     each("Model Height", "Max Load by Model", "Weight per SKU", "Model / Series", "Vendor Code")
-  expect verdicts_under(heading, "500LB") == [:held(:no_unit)]
-  expect verdicts_under(heading, "500 lb") is [:convert(_)]
-  expect verdicts_under(each("Item Weight", "Part Length", "Style"), "500LB") is [:convert(_)]
+  expect verdicts_under(heading, "500LB", "Beauty") == [:held(:no_unit)]
+  expect verdicts_under(heading, "500 lb", "Beauty") is [:convert(_)]
+  expect verdicts_under(each("Item Weight", "Part Length", "Style"), "500LB", "Beauty")
+    is [:convert(_)]
 }
 
 test "a heading marks every trade size in the cell, which is kept at home and asked about elsewhere" {
@@ -153,10 +144,9 @@ test "a heading marks every trade size in the cell, which is kept at home and as
     "Max TV Size",
   )
   cell = each(`55"`, "15.6 in", `43", 50" or 55"`, "Small: 43 in\n\nLarge: 55 in", `About 32-55"`)
-  expect under(heading, cell, category: "Electronics") == cell
-  expect verdicts_under(heading, cell, category: "Electronics")
-    .all(it => it == :locked(:trade_size))
-  expect verdicts_under(heading, cell, category: "Toys").all(it => it == :held(:trade_size))
+  expect metric_under(heading, cell, "Electronics") == cell
+  expect verdicts_under(heading, cell, "Electronics").all(it => it == :locked(:trade_size))
+  expect verdicts_under(heading, cell, "Toys").all(it => it == :held(:trade_size))
 }
 
 test "a size that may be a measurement too is asked about" {
@@ -166,20 +156,20 @@ test "a size that may be a measurement too is asked about" {
     ("Min TV Size", `32"`),
     ("Screen Size", `48" wide`),
   )
-  expect verdicts_under(heading, cell, category: "Electronics") == [:held(:trade_size)]
+  expect verdicts_under(heading, cell, "Electronics") == [:held(:trade_size)]
 }
 
 test "a trade's noun in a heading doesn't lock a measurement of something else" {
   heading = each("Screen Width", "Height with Screen", "TV Stand Size", "Laptop Sleeve")
-  expect under(heading, "28 in", category: "Electronics") == "71 cm"
-  expect under("Screen Size", `55", 30 lb`, category: "Electronics") == `55", 13.6 kg`
+  expect metric_under(heading, "28 in", "Electronics") == "71 cm"
+  expect metric_under("Screen Size", `55", 30 lb`, "Electronics") == `55", 13.6 kg`
 }
 
 test "a heading bears on ounces, a change in temperature and a version as a label in prose does" {
-  expect under("Net Weight", "12 oz", category: "Grocery") == "340 g"
-  expect verdicts_under(each("Size", "Volume"), "12 oz", category: "Grocery") == [:held(:ounces)]
-  expect verdicts_under("Volume", "12 oz", category: "Electronics") == [:held(:ounces)]
-  expect verdicts_under("Accuracy", "2°F") == [:held(:unreadable)]
-  expect under("Accuracy", "±9°F") == "±5 °C"
-  expect verdicts_under(each("Bluetooth", "Wi-Fi"), "5.0 - 33 ft") == [:held(:count)]
+  expect metric_under("Net Weight", "12 oz", "Grocery") == "340 g"
+  expect verdicts_under(each("Size", "Volume"), "12 oz", "Grocery") == [:held(:ounces)]
+  expect verdicts_under("Volume", "12 oz", "Electronics") == [:held(:ounces)]
+  expect verdicts_under("Accuracy", "2°F", "Beauty") == [:held(:unreadable)]
+  expect metric_under("Accuracy", "±9°F", "Beauty") == "±5 °C"
+  expect verdicts_under(each("Bluetooth", "Wi-Fi"), "5.0 - 33 ft", "Beauty") == [:held(:count)]
 }

@@ -15,8 +15,7 @@ test "a clearance rounds up past an abbreviation's point" {
 
 test "a load rounds down past one" {
   expect ready("Max. Occ. Weight: 220 lb", "Home") == "Max. Occ. Weight: 99.7 kg"
-  expect shortened("Max. Occ. Weight: 220 lb (100 kg)", "Home")
-    == "Max. Occ. Weight: 220 lb (100 kg)"
+  expect shortened("Max. Occ. Weight: 220 lb (100 kg)") == "Max. Occ. Weight: 220 lb (100 kg)"
 }
 
 test "a limit still ends with its sentence" {
@@ -122,7 +121,7 @@ test "a point that plainly ends a sentence carries no limit" {
   )
   expect metric("{opening} Width 28 in").ends_with(" 71 cm")
   expect metric("Leave 4 in. The shelf is 28 in wide").ends_with(" 71 cm wide")
-  expect shortened("Leave 4 inches. Width 28 in (71 cm)", "Home").ends_with("Width 71 cm")
+  expect shortened("Leave 4 inches. Width 28 in (71 cm)").ends_with("Width 71 cm")
 }
 
 test "a product's own weight isn't taken for the load beside it" {
@@ -135,7 +134,7 @@ test "a product's own weight isn't taken for the load beside it" {
 test "a plain weight may be a load if only such a point parts it from a limit" {
   opening = each("Max rider height 6 ft.", "Max rider height 1.8 m / 6 ft.", "Not Over Rec. Occ.")
   expect metric("{opening} Weight: 220 lb").ends_with(" 99.7 kg")
-  expect shortened("{opening} Weight: 220 lb (100 kg)", "Home").ends_with("220 lb (100 kg)")
+  expect shortened("{opening} Weight: 220 lb (100 kg)").ends_with("220 lb (100 kg)")
 }
 
 test "a length is asked about if a far maximum and a word past its point disagree" {

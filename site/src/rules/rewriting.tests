@@ -1,5 +1,8 @@
 import ./codes { Phrase }
-import ./helpers { answered, metric, one_of, read_back }
+import ./helpers {
+  answered, grams_in_pound, is_just_above, is_just_below, metric, millimeters_in_inch, one_of,
+  read_back,
+}
 
 test "amounts change in place, and the seller's words stay" {
   expect metric("") == ""
@@ -197,12 +200,10 @@ test "a shopper who trusts the text never overloads a shelf or crowds a heater" 
 ) {
   amount = F64(whole) + 1.0 + F64(eighths % 8) / 8.0
   rules = Rules { format }
-
-  // The margins are for the floating point here, and are far below any digit that's printed.
   grams = read_back(rewrite("Max load {amount} lb each", "Grocery", rules).text, format)
-  expect amount * 453.59237 * 0.97 <= grams <= amount * 453.59237 * (1.0 + 1e-14)
+  expect is_just_below(grams, amount * grams_in_pound)
   millimeters = read_back(rewrite("Leave {amount} inches free", "Grocery", rules).text, format)
-  expect amount * 25.4 * (1.0 - 1e-14) <= millimeters <= amount * 25.4 * 1.03
+  expect is_just_above(millimeters, amount * millimeters_in_inch)
 }
 
 test "a size that's held for the words after a point is still held once that point's unit has gone" {

@@ -2,30 +2,15 @@
 import ./catalog { Settings }
 import ./figures { Precision }
 import ./findings { Place }
-import ./helpers { one_of }
+import ./helpers { answered, metric_only, one_of, shortened }
 import ./marks { Format }
 import ./rewriting { Rules, find_carries, rewrite }
 import ./styles { Style }
 import ./tokens { tokenize }
 import ./verdicts { Choice }
 
-const metric_only = Rules { format: Format { is_metric_only: true } }
-
-// The result of a text that raises no question, and survives being pasted back.
-fn short(text: Str, category: Str = "Home", rules: Rules = metric_only) -> Text {
-  once = rewrite(text, category, rules)
-  twice = rewrite(once.text, category, rules)
-  expect twice.text == once.text
-  expect (once.marks + twice.marks).all(mark => mark.verdict is not :held(_))
-  once.text
-}
-
-fn answered(text: Str, choice: Choice) -> Rules {
-  metric_only.after(rewrite(text, "Home", metric_only).marks[0].finding.key_for(choice), choice)
-}
-
 test "a pair comes out once, in the seller's figure at any precision" {
-  (text, shortened) = each(
+  (text, shown) = each(
     ("Shelf 48 in (122 cm) wide", "Shelf 122 cm wide"),
     (`Shelf 48" wide (122 cm)`, "Shelf 122 cm wide"),
     ("Shelf 122 cm (about 48 in)", "Shelf 122 cm"),
@@ -35,36 +20,37 @@ test "a pair comes out once, in the seller's figure at any precision" {
     (`Box 10" (25 cm) x 8" (20 cm)`, "Box 25 cm x 20 cm"),
   )
   precision = each(Precision.all)
-  expect short(text, rules: Rules { format: Format { precision, is_metric_only: true } })
-    == shortened
-  expect short(text, rules: Rules { format: Format { precision } }) == text
+  expect shortened(text, rules: Rules { format: Format { precision, is_metric_only: true } })
+    == shown
+  expect shortened(text, rules: Rules { format: Format { precision } }) == text
 }
 
 test "the other amounts are converted, and a pair that's kept comes back whole" {
   text = "Mat 24 x 36 inches (60cm x 90cm). Weighs 31 lb."
-  expect short(text) == "Mat 60cm x 90cm. Weighs 14\u{a0}kg."
-  expect short(text, rules: answered(text, :keep))
+  expect shortened(text) == "Mat 60cm x 90cm. Weighs 14\u{a0}kg."
+  expect shortened(text, rules: answered(text, "Home", [:keep], rules: metric_only))
     == "Mat 24 x 36 inches (60cm x 90cm). Weighs 14\u{a0}kg."
 }
 
 test "a second imperial equal goes too, and ounces that match need no question" {
-  (text, shortened) = each(
+  (text, shown) = each(
     ("Net Wt 16 oz (1 lb) 454 g", "Net Wt 454 g"),
     ("Size: 12 oz | 355 ml", "Size: 355 ml"),
     ("Vanilla 30 ml | 1 fl oz", "Vanilla 30 ml"),
   )
-  expect short(text, category: "Grocery") == shortened
-  expect short(text, rules: answered(text, :keep)) == text
+  expect shortened(text, category: "Grocery") == shown
+  expect shortened(text, rules: answered(text, "Home", [:keep], rules: metric_only)) == text
 }
 
 test "a pair's digits are restyled, and a lone metric amount's aren't" {
-  (text, shortened) = each(
+  (text, shown) = each(
     ("Pole 6 ft (1.83 m)", "Pole 1,83 m"),
     ("Pole 48 in (1,220 mm)", "Pole 1.220 mm"),
     ("Pole 1.83 m", "Pole 1.83 m"),
   )
-  expect short(text, rules: Rules { format: Format { style: Style.german, is_metric_only: true } })
-    == shortened
+  expect shortened(text, rules: Rules {
+    format: Format { style: Style.german, is_metric_only: true },
+  }) == shown
 }
 
 test "a pair stays whole if it isn't equal, says more, isn't safe or is a name" {
@@ -79,35 +65,38 @@ test "a pair stays whole if it isn't equal, says more, isn't safe or is a name" 
     `TV 140 cm (55")`,
     "Model 500LB (226 kg)",
   )
-  expect short(text, category: "TVs") == text
+  expect shortened(text, category: "TVs") == text
 }
 
 test "a pair is shortened once you say that the numbers before it are no sizes" {
-  (text, choice, shortened) = each(
+  (text, choice, shown) = each(
     ("SPF 30 | 1.7 fl oz | 50 ml", Choice.count, "SPF 30 | 50 ml"),
     ("Zones 4 to 9 | 24 in | 61 cm", Choice.last_only, "Zones 4 to 9 | 61 cm"),
     ("Hose 50, 100 ft | 30 m", Choice.no_count, "Hose 15.2, 30.5\u{a0}m | 30 m"),
   )
   expect rewrite(text, "Home", metric_only).marks.map(mark => mark.verdict) == [:held(:count)]
-  expect short(text, rules: answered(text, choice)) == shortened
+  expect shortened(text, rules: answered(text, "Home", [choice], rules: metric_only)) == shown
 }
 
 test "a pair stays whole if you once called its imperial half a limit" {
   text = `Shelf 48" wide (122 cm)`
-  expect short(text, rules: answered(text, :role(:maximum))) == text
+  expect shortened(text, rules: answered(text, "Home", [:role(:maximum)], rules: metric_only))
+    == text
 }
 
 test "a pair is judged the same before and after its neighbors change" {
-  expect short("16 oz (1 lb) 454 g up to 88 lb", category: "Grocery") == "454 g up to 39.9\u{a0}kg"
+  expect shortened("16 oz (1 lb) 454 g up to 88 lb", category: "Grocery")
+    == "454 g up to 39.9\u{a0}kg"
 
   // If "cm." ends no sentence, "Mat" is no heading, and the size under it is a clearance.
   (end, mat) = each((".", "2 x 3 ft (60cm x 90cm)"), ("!", "60cm x 90cm"))
-  expect short(
+  expect shortened(
     "Clearances:\n48 in | 122 cm{end} Clearances:\n12 cm{end} Mat\n2 x 3 ft (60cm x 90cm)"
   ) == "Clearances:\n122 cm{end} Clearances:\n12 cm{end} Mat\n{mat}"
-  expect short("Clearances:\n12 in (30 cm) mugs; Load 8, 10 or 12 inches max.").ends_with("cm max.")
+  expect shortened("Clearances:\n12 in (30 cm) mugs; Load 8, 10 or 12 inches max.")
+    .ends_with("cm max.")
   text = each("16 oz (454 g) up to 88 lb (39 kg)", `2 ft to 3 ft (61-91 cm) up to 10" (25 cm)`)
-  expect short(text, category: "Grocery") == text
+  expect shortened(text, category: "Grocery") == text
 }
 
 test "held ounces get no twin from the page's own figure" {

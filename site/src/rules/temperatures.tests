@@ -1,7 +1,5 @@
 // Temperatures, whose signs, ranges and changes are each easy to misread.
-import ./helpers { answered, metric, ready, shortened, verdicts_of }
-import ./marks { Format }
-import ./rewriting { Rules }
+import ./helpers { answered, metric, metric_only, ready, shortened, verdicts_of }
 
 test "a change in temperature isn't shown as a temperature, or the other way round" {
   text = each(
@@ -63,8 +61,8 @@ test "a temperature is held if the dash before it may be its minus sign" {
 
 test "a pair stays whole if it has such a dash, or is a change in temperature" {
   text = each("Store at 28°F (− 2°C)", "Store at 28°F (- 2°C)", "Stays 20°F (-7°C) cooler")
-  expect shortened(text, "Home") == text
-  expect shortened("Store at 28°F (-2°C)", "Home") == "Store at -2°C"
+  expect shortened(text) == text
+  expect shortened("Store at 28°F (-2°C)") == "Store at -2°C"
 }
 
 test "a dash that's a pause, a bullet or part of a range needs no question" {
@@ -115,21 +113,20 @@ test "a pair never comes out without a minus sign that either half may have" (de
   )
     .replace("#F", "{fahrenheit}°F")
     .replace("#C", "{celsius}°C")
-  expect shortened(text, "Home") == text
+  expect shortened(text) == text
 }
 
 test "a dash in a pair only goes if nothing else joins its halves" {
   text = each("At 28°F / - 2°C", "At 28°F or - 2°C", "At -2°C (− 28°F)", "At: − 28°F (-2°C)")
-  expect shortened(text, "Home") == text
-  expect shortened("At 350°F - 180°C", "Home") == "At 180°C"
-  expect shortened("From 32°F (0°C) − 104°F (40°C)", "Home") == "From 0°C − 40°C"
+  expect shortened(text) == text
+  expect shortened("At 350°F - 180°C") == "At 180°C"
+  expect shortened("From 32°F (0°C) − 104°F (40°C)") == "From 0°C − 40°C"
 }
 
 test "a pair for a change in temperature never comes out as a temperature" (fifths: u8) {
   count = Int(fifths % 10) + 1
   (change, temperature) = ("{count * 9}°F", "{(count * 9 - 32) * 5 / 9}°C")
   pair = each("{change} ({temperature})", "{temperature} ({change})", "{change} / {temperature}")
-  rules = Rules { format: Format { is_metric_only: true } }
   text = each(changes).replace("#", pair)
-  expect metric(text, rules: rules) == text
+  expect metric(text, rules: metric_only) == text
 }

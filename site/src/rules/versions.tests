@@ -2,14 +2,10 @@
 import json
 import ./catalog { Settings }
 import ./figures { Figure }
-import ./helpers { answered, metric, one_of, ready, verdicts_of }
+import ./helpers { answered, asks, metric, one_of, ready, verdicts_of }
 import ./marks { Format }
 import ./rewriting { Rules, rewrite }
 import ./verdicts { Choice, Plan, Verdict, choices_for }
-
-fn asks(text: Str, category: Str) -> Bool {
-  verdicts_of(text, category) == [:held(:count)] and metric(text, category: category) == text
-}
 
 test "a version before a size is asked about, and stays if it's a name" {
   (category, text, shown) = each(

@@ -1,17 +1,18 @@
 // Loads that only a plain "weight" or a sign comes before.
-import ./findings { Place }
-import ./helpers { metric, read_back, ready, shortened, verdicts_of }
-import ./labels { Label }
+import ./helpers {
+  grams_in_pound, is_just_above, is_just_below, metric, read_back, ready, rewrite_under, shortened,
+  verdicts_of,
+}
 import ./marks { Format }
-import ./rewriting { Rules, rewrite }
+import ./rewriting { Rules }
 
 test "a plain weight is rounded down after a limit, or under a heading that marks one" {
   expect ready("Max rider height 6 ft, weight 220 lb", "Sports")
     == "Max rider height 1.82 m, weight 99.7 kg"
   expect ready("Rider requirements:\nHeight: 6 ft\nWeight: 220 lb", "Sports")
     == "Rider requirements:\nHeight: 1.83 m\nWeight: 99.7 kg"
-  expect shortened("Max rider height 6 ft, weight 220 lb (100 kg)", "Home")
-    == "Max rider height 1.82 m, weight 220 lb (100 kg)"
+  expect shortened("Max rider height 6 ft, weight 220 lb (100 kg)")
+    == "Max rider height 1.82\u{a0}m, weight 220 lb (100 kg)"
 }
 
 test "a range after a plain weight rounds inward" {
@@ -34,17 +35,12 @@ test "a product's own weight still rounds to the nearest, and a range of loads d
   expect ready(text, "Home") == shown
 }
 
-const grams_in_pound = 453.59237
-
 // What a shopper reads for the last amount of a cell, which has to need no question.
 fn last_shown(cell: Str, category: Str, format: Format, heading: Str = "") -> Text {
-  marks = rewrite(cell, category, Rules { format }, place: Place { label: Label.of(heading) }).marks
+  marks = rewrite_under(heading, cell, category, rules: Rules { format }).marks
   expect marks[marks.size - 1].verdict is :convert(_)
   marks[marks.size - 1].shown
 }
-
-// The margin is for the floating point here, and is far below any digit that's printed.
-fn is_at_most(shown: F64, exact: F64) -> Bool { exact * 0.97 <= shown <= exact * (1.0 + 1e-14) }
 
 // Each is a column's heading, and what comes before the word "weight" in its cell.
 const after_limits: List<(Text, Text)> = [
@@ -81,7 +77,7 @@ test "whatever limit comes before a plain weight, a rider who trusts it is never
   (heading, opening) = each(after_limits)
   pounds = Int(count) + 200
   shown = last_shown("{opening}Weight: {pounds} lb", "Sports", format, heading: heading)
-  expect is_at_most(read_back(shown, format), F64(pounds) * grams_in_pound)
+  expect is_just_below(read_back(shown, format), F64(pounds) * grams_in_pound)
 }
 
 test "a plain weight that follows no limit is the product's own" {
@@ -122,8 +118,8 @@ test "a child who's inside the range that's shown is inside the seller's" (
   (least, most) = (Int(low) + 3, Int(low) + Int(span) + 4)
   shown = last_shown("{opening}{least} to {most} lb", "Baby", format, heading: heading)
   (bottom, top) = shown.cut_text(" to ")
-  expect is_at_most(F64(least) * grams_in_pound, read_back("{bottom}\u{a0}kg", format))
-  expect is_at_most(read_back(top else "", format), F64(most) * grams_in_pound)
+  expect is_just_above(read_back("{bottom}\u{a0}kg", format), F64(least) * grams_in_pound)
+  expect is_just_below(read_back(top else "", format), F64(most) * grams_in_pound)
 }
 
 test "no top of several ranges after a plain weight rounds up" {
@@ -149,7 +145,7 @@ test "in any category and whatever is round it, nothing after ≤ rounds up" (
   amount = F64(count) + 4.3
   text = "{opening}{amount} {unit}"
   shown = last_shown(text, "Health & Beauty", format, heading: heading)
-  expect is_at_most(read_back(shown, format), amount * scale)
+  expect is_just_below(read_back(shown, format), amount * scale)
 }
 
 test "≤ marks a temperature and a volume too, but nothing past another number" {
@@ -171,6 +167,6 @@ test "≤ rounds no clearance down, and hides no trade size" {
 
 test "a pair after ≤ stays whole if its metric figure is above it" {
   text = each("User ≤ 330 lb (150 kg)", "User ≤ 150 kg (330 lb)")
-  expect shortened(text, "Beauty") == text
-  expect shortened("User ≤ 330 lb (149 kg)", "Beauty") == "User ≤ 149 kg"
+  expect shortened(text, category: "Beauty") == text
+  expect shortened("User ≤ 330 lb (149 kg)", category: "Beauty") == "User ≤ 149 kg"
 }

@@ -1,14 +1,13 @@
 // Whole descriptions, in the many wordings that sellers have for one limit or one trade size.
 import ./figures { Role }
-import ./helpers { answered, metric, one_of, read_back }
+import ./helpers {
+  answered, grams_in_pound, is_just_above, is_just_below, metric, millimeters_in_inch, one_of,
+  read_back, verdicts_of,
+}
 import ./marks { Format }
 import ./rewriting { Rules, rewrite }
 import ./trades { Trade }
 import ./verdicts { Choice, Verdict }
-
-fn verdicts(text: Str, category: Str) -> List<Verdict> {
-  rewrite(text, category, Rules {}).marks.map(mark => mark.verdict)
-}
 
 fn as_maximum(text: Str, category: Str) -> Text {
   metric(text, category: category, rules: answered(text, category, [:role(:maximum)]))
@@ -20,8 +19,8 @@ test "what something weighs is asked about, if it's compared or made a condition
     "Use until baby weighs 22 lb.",
     "Make sure your TV weighs less than 99 lbs.",
   )
-  expect verdicts(each(child, baby), "Baby") == [:held(:limit)]
-  expect verdicts(tv, "Electronics") == [:held(:limit)]
+  expect verdicts_of(each(child, baby), "Baby") == [:held(:limit)]
+  expect verdicts_of(tv, "Electronics") == [:held(:limit)]
   expect as_maximum(child, "Baby") == "Do not use if child weighs more than 14.9 kg."
   expect as_maximum(baby, "Baby") == "Use until baby weighs 9.9 kg."
   expect as_maximum(tv, "Electronics") == "Make sure your TV weighs less than 44.9 kg."
@@ -79,11 +78,11 @@ test "no weight that a seller warns about is guessed at, or overstated once it's
   middle = one_of(if is_compared { comparisons } else { hedges }, warning.middle)
   pounds = Int(whole) + 1
   (text, category) = ("{opening} {middle} {pounds} lb today", one_of(categories, warning.category))
-  expect verdicts(text, category) == [:held(:limit)]
+  expect verdicts_of(text, category) == [:held(:limit)]
 
   rules = Rules { ..answered(text, category, [:role(:maximum)]), format }
   grams = read_back(rewrite(text, category, rules).text, format)
-  expect F64(pounds) * 453.59237 * 0.97 <= grams <= F64(pounds) * 453.59237 * (1.0 + 1e-14)
+  expect is_just_below(grams, F64(pounds) * grams_in_pound)
 }
 
 test "a distance that an instruction gives, and a height with \"or higher\", round up" {
@@ -92,7 +91,7 @@ test "a distance that an instruction gives, and a height with \"or higher\", rou
     == "Mount 71.2 cm above a gas cooktop. Ensure 92 cm between the heater and curtains. For ceilings 2.75 m or higher."
   expect metric(text, category: "Appliances", rules: Rules { format: Format { precision: :round } })
     == "Mount 72 cm above a gas cooktop. Ensure 92 cm between the heater and curtains. For ceilings 2.8 m or higher."
-  expect verdicts(text, "Appliances")
+  expect verdicts_of(text, "Appliances")
       .map(it => if it is :convert(plan) { plan.role.name } else { "" })
     == ["minimum", "minimum", "minimum"]
 }
@@ -117,7 +116,7 @@ test "other lengths near those words are read as they would be without them" {
   expect metric(`It's 36" and up to 9 ft`) == "It's 91 cm and up to 2.74 m"
   expect metric(`Mount at most 28" above it`) == "Mount at most 71 cm above it"
   expect metric(`Fits TVs 55" and up`, category: "TVs") == `Fits TVs 55" and up`
-  expect verdicts("Place 2 in between the cushions", "") == [:held(:no_unit)]
+  expect verdicts_of("Place 2 in between the cushions", "") == [:held(:no_unit)]
 }
 
 const instructions: List<Text> = [
@@ -148,10 +147,6 @@ fn wording_of(clearance: Clearance, length: Str) -> Text {
   }
 }
 
-fn is_at_least(millimeters: F64, inches: F64) -> Bool {
-  inches * 25.4 * (1.0 - 1e-14) <= millimeters <= inches * 25.4 * 1.03
-}
-
 test "a fitter who trusts the text never leaves less room than the seller asked for" (
   clearance: Clearance,
   eighths: u16,
@@ -161,7 +156,7 @@ test "a fitter who trusts the text never leaves less room than the seller asked 
   inches = 1.0 + F64(eighths) / 8.0
   text = wording_of(clearance, each("{inches}\"", "{inches}\" or {inches + 2.0}\""))
   shown = rewrite(text, one_of(categories, category), Rules { format }).text
-  expect is_at_least(read_back(shown, format), inches)
+  expect is_just_above(read_back(shown, format), inches * millimeters_in_inch)
 }
 
 test "a fitter who trusts a range in an instruction stays inside the seller's" (
@@ -175,8 +170,8 @@ test "a fitter who trusts a range in an instruction stays inside the seller's" (
   high = low + 1.0 + F64(more)
   text = wording_of(:instructed(verb, side), "{low}\" to {high}\"")
   (bottom, top) = rewrite(text, "Appliances", Rules { format }).text.cut_text(" to ")
-  expect is_at_least(read_back(bottom, format), low)
-  expect high * 25.4 * 0.97 <= read_back(top else "", format) <= high * 25.4 * (1.0 + 1e-14)
+  expect is_just_above(read_back(bottom, format), low * millimeters_in_inch)
+  expect is_just_below(read_back(top else "", format), high * millimeters_in_inch)
 }
 
 test "a saved answer can keep a clearance as it's written, but can't round it down" {
@@ -192,35 +187,38 @@ test "a saved answer can keep a clearance as it's written, but can't round it do
 test "a trade size is kept however long its title is, and the measurements beside it are converted" {
   expect metric(`55" 4K UHD Smart LED TV, 48.4" wide.`, category: "Electronics")
     == `55" 4K UHD Smart LED TV, 123 cm wide.`
-  expect verdicts(`55" 4K UHD Smart LED TV, 48.4" wide.`, "Electronics")[0] == :locked(:trade_size)
+  expect verdicts_of(`55" 4K UHD Smart LED TV, 48.4" wide.`, "Electronics")[0]
+    == :locked(:trade_size)
 
   lumber = "2 in x 6 in x 12 ft kiln-dried southern yellow pine lumber"
   expect metric(lumber, category: "Hardware")
     == "2 in x 6 in x 3.66 m kiln-dried southern yellow pine lumber"
-  expect verdicts(lumber, "Hardware")[0] == :locked(:trade_size)
-  expect verdicts("2 x 6 x 12 ft kiln-dried southern yellow pine lumber", "Hardware")
+  expect verdicts_of(lumber, "Hardware")[0] == :locked(:trade_size)
+  expect verdicts_of("2 x 6 x 12 ft kiln-dried southern yellow pine lumber", "Hardware")
     == [:locked(:trade_size)]
 }
 
 test "a size is asked about if more words follow a distant noun" {
   text = `36" solid oak mid-century standing laptop desk`
-  expect verdicts(text, "Furniture") == [:held(:trade_size)]
+  expect verdicts_of(text, "Furniture") == [:held(:trade_size)]
   expect metric(text, category: "Furniture", rules: answered(text, "Furniture", [:measurement]))
     == "91 cm solid oak mid-century standing laptop desk"
 }
 
 test "a title is asked about if a point may have ended its sentence" {
-  expect verdicts(each("Samsung 55 in. 4K Smart TV", "55 in. 4K UHD Smart LED TV"), "Electronics")
-    == [:held(:trade_size)]
-  expect verdicts("2 in. x 6 in. x 12 ft. Kiln-Dried Southern Yellow Pine Lumber", "Hardware")[0]
+  expect verdicts_of(
+    each("Samsung 55 in. 4K Smart TV", "55 in. 4K UHD Smart LED TV"),
+    "Electronics",
+  ) == [:held(:trade_size)]
+  expect verdicts_of("2 in. x 6 in. x 12 ft. Kiln-Dried Southern Yellow Pine Lumber", "Hardware")[0]
     == :held(:trade_size)
   expect metric("Depth 12 in. 4 screws included", category: "Hardware")
     == "Depth 30.5 cm. 4 screws included"
 }
 
 test "a distant noun doesn't change what a near one has settled" {
-  expect verdicts(`58" solid oak modern TV stand`, "Furniture") == [:locked(:trade_size)]
-  expect verdicts(`12" wheel shaped novelty smart LED display`, "Electronics")
+  expect verdicts_of(`58" solid oak modern TV stand`, "Furniture") == [:locked(:trade_size)]
+  expect verdicts_of(`12" wheel shaped novelty smart LED display`, "Electronics")
     == [:held(:trade_size)]
 }
 
@@ -256,10 +254,10 @@ test "no words in a title can cost a shopper its trade size" (
 ) {
   ware = ware_of(trade)
   title = title_of(ware, chosen)
-  expect verdicts(title, ware.home) == [:locked(:trade_size)]
-  expect verdicts(title, "Grocery") == [:held(:trade_size)]
+  expect verdicts_of(title, ware.home) == [:locked(:trade_size)]
+  expect verdicts_of(title, "Grocery") == [:held(:trade_size)]
   if chosen.size > 3 {
-    expect verdicts("{title} organizer", ware.home) == [:held(:trade_size)]
+    expect verdicts_of("{title} organizer", ware.home) == [:held(:trade_size)]
   }
 
   beside = rewrite("{title}, 48\" wide", ware.home, Rules { format })
@@ -291,13 +289,13 @@ test "a list of trade sizes is kept whole, with its noun after it or before it" 
     "Socket sizes:\n- 3/8\"\n- 7/16\"\n- 5/8\"\nLifetime warranty",
     `<h3>Socket sizes</h3><ul><li>3/8"</li><li>7/16"</li></ul>`,
   )
-  expect verdicts(text, "Hardware").all(verdict => verdict == :locked(:trade_size))
+  expect verdicts_of(text, "Hardware").all(verdict => verdict == :locked(:trade_size))
 }
 
 test "a list that may be of something else is asked about whole" {
-  expect verdicts(`TV includes 60" and 72" cables`, "TVs")
+  expect verdicts_of(`TV includes 60" and 72" cables`, "TVs")
     == [:held(:trade_size), :held(:trade_size)]
-  expect verdicts("3/8 in., 7/16 in. and 5/8 in. Sockets", "Hardware")
+  expect verdicts_of("3/8 in., 7/16 in. and 5/8 in. Sockets", "Hardware")
     .all(it => it == :held(:trade_size))
 }
 
@@ -400,8 +398,8 @@ test "a measurement is asked about if its sentence goes on to a trade's noun" {
   desk = `Measures 47" W x 24" D x 30" H and easily holds two monitors.`
   top = `The 55" desktop easily FITS TWO monitors.`
   arm = `The arm extends 16" so you can swivel your TV.`
-  expect verdicts(each(desk, top), "Furniture") == [:held(:trade_size)]
-  expect verdicts(arm, "Electronics") == [:held(:trade_size)]
+  expect verdicts_of(each(desk, top), "Furniture") == [:held(:trade_size)]
+  expect verdicts_of(arm, "Electronics") == [:held(:trade_size)]
   expect as_measurement(desk, "Furniture")
     == "Measures 120 cm W x 61 cm D x 76 cm H and easily holds two monitors."
   expect as_measurement(top, "Furniture") == "The 140 cm desktop easily FITS TWO monitors."
@@ -411,8 +409,8 @@ test "a measurement is asked about if its sentence goes on to a trade's noun" {
 test "a limit that's no trade size rounds to its safe side, with no second question" {
   drawer = "Each drawer holds up to 50 lb and fits letter size paper."
   heater = `Keep at least 6" clear near any gas pipe.`
-  expect verdicts(drawer, "Office") == [:held(:trade_size)]
-  expect verdicts(heater, "Hardware") == [:held(:trade_size)]
+  expect verdicts_of(drawer, "Office") == [:held(:trade_size)]
+  expect verdicts_of(heater, "Hardware") == [:held(:trade_size)]
   expect as_measurement(drawer, "Office")
     == "Each drawer holds up to 22.6 kg and fits letter size paper."
   expect as_measurement(heater, "Hardware") == "Keep at least 15.3 cm clear near any gas pipe."
@@ -422,7 +420,7 @@ test "a limit that's no trade size rounds to its safe side, with no second quest
 
 test "a size that follows its noun is kept, while the dimensions before that noun are asked about" {
   text = `Measures 58" x 16" x 24" and fits TVs up to 65".`
-  expect verdicts(text, "Furniture") == [:held(:trade_size), :locked(:trade_size)]
+  expect verdicts_of(text, "Furniture") == [:held(:trade_size), :locked(:trade_size)]
 
   rules = answered(text, "Furniture", [:measurement])
   once = rewrite(text, "Furniture", rules).text
@@ -432,7 +430,7 @@ test "a size that follows its noun is kept, while the dimensions before that nou
 
 test "a title that reads like a sentence costs one question" {
   text = `14" Thin and Light Laptop`
-  expect verdicts(text, "Electronics") == [:held(:trade_size)]
+  expect verdicts_of(text, "Electronics") == [:held(:trade_size)]
   kept = rewrite(text, "Electronics", answered(text, "Electronics", [:keep]))
   expect kept.text == text and kept.marks.map(mark => mark.verdict) == [:spared]
 }
@@ -446,7 +444,7 @@ test "a title is kept if its small words follow the noun, have hyphens or join s
     ("Hardware", `3/8", 7/16" and 5/8" sockets`),
   )
   expect metric(text, category: category) == text
-  expect verdicts(text, category).all(verdict => verdict == :locked(:trade_size))
+  expect verdicts_of(text, category).all(verdict => verdict == :locked(:trade_size))
 }
 
 const sentence_words: List<Text> = [
@@ -474,9 +472,9 @@ fn words_round(settings: [Text], wording: Wording) -> Text {
 
 test "each of those words is asked about, unless it's part of a hyphenated one" {
   word = each(sentence_words)
-  expect verdicts("55\" {each(loose_settings).replace("#", word)} TV", "TVs")
+  expect verdicts_of("55\" {each(loose_settings).replace("#", word)} TV", "TVs")
     == [:held(:trade_size)]
-  expect verdicts("55\" {each(hyphened_settings).replace("#", word)} TV", "TVs")
+  expect verdicts_of("55\" {each(hyphened_settings).replace("#", word)} TV", "TVs")
     == [:locked(:trade_size)]
 }
 
@@ -488,7 +486,7 @@ test "the editor can always convert an amount that a sentence parts from a trade
   ware = ware_of(trade)
   lead = "Acme {ware.size} {words_round(loose_settings, wording)}"
   text = "{lead} {ware.noun}"
-  expect verdicts(text, each(ware.home, "Grocery")) == [:held(:trade_size)]
+  expect verdicts_of(text, each(ware.home, "Grocery")) == [:held(:trade_size)]
 
   // Once it's answered, it fares as it would before any other noun.
   rules = Rules { ..answered(text, ware.home, [:measurement]), format }
@@ -512,7 +510,7 @@ test "such a word costs no question in a hyphenated word, or once a noun has kep
     "Acme {ware.size} {ware.noun} {loose} {ware.noun}",
     "Acme {ware.noun} size {ware.size} {loose} {ware.noun}",
   )
-  expect verdicts(text, ware.home) == [:locked(:trade_size)]
+  expect verdicts_of(text, ware.home) == [:locked(:trade_size)]
 }
 
 test "a list is asked about whole, and once, if a sentence parts it from its noun" (
@@ -521,8 +519,8 @@ test "a list is asked about whole, and once, if a sentence parts it from its nou
 ) {
   words = words_round(loose_settings[..1], wording)
   text = "{list_of(sizes)} {words} sockets"
-  expect verdicts(text, "Hardware").all(verdict => verdict == :held(:trade_size))
-  expect verdicts("Socket sizes: {text}", "Hardware").all(it => it == :locked(:trade_size))
+  expect verdicts_of(text, "Hardware").all(verdict => verdict == :held(:trade_size))
+  expect verdicts_of("Socket sizes: {text}", "Hardware").all(it => it == :locked(:trade_size))
 
   kept = rewrite(text, "Hardware", answered(text, "Hardware", [:keep]))
   expect kept.marks.all(mark => mark.verdict == :spared)
@@ -544,7 +542,7 @@ test "a word that joins the sizes of a range or a list costs no question" {
   )
   once = rewrite("{sizes} pipe", "Plumbing", Rules {})
   expect once.marks[0].verdict == :locked(:trade_size)
-  expect verdicts(once.text, "Plumbing")[0] == :locked(:trade_size)
+  expect verdicts_of(once.text, "Plumbing")[0] == :locked(:trade_size)
 }
 
 test "a word between two numbers that aren't sizes of one range or list is asked about" {
@@ -556,7 +554,7 @@ test "a word between two numbers that aren't sizes of one range or list is asked
     ("TVs", `72" cord and 55" TV`),
     ("Hardware", `3/8" and 1/2" to 4K sockets`),
   )
-  expect verdicts(text, category)[0] == :held(:trade_size)
+  expect verdicts_of(text, category)[0] == :held(:trade_size)
 }
 
 test "an answer about a trade size never overloads a drawer or crowds a pipe" (
@@ -572,11 +570,12 @@ test "an answer about a trade size never overloads a drawer or crowds a pipe" (
   load = "Holds up to {amount} lb easily {words} office paper"
   load_rules = Rules { ..answered(load, "Office", choices), format }
   grams = read_back(rewrite(load, "Office", load_rules).text, format)
-  expect amount * 453.59237 * 0.97 <= grams <= amount * 453.59237 * (1.0 + 1e-14)
+  expect is_just_below(grams, amount * grams_in_pound)
 
   room = "Keep at least {amount}\" clear {words} gas pipe"
   room_rules = Rules { ..answered(room, "Hardware", choices), format }
-  expect is_at_least(read_back(rewrite(room, "Hardware", room_rules).text, format), amount)
+  millimeters = read_back(rewrite(room, "Hardware", room_rules).text, format)
+  expect is_just_above(millimeters, amount * millimeters_in_inch)
 }
 
 test "a list of trade sizes stays whole when a limit follows it" {
@@ -588,8 +587,8 @@ test "a list of trade sizes stays whole when a limit follows it" {
   expect metric(tvs, category: "Electronics") == `Fits TVs 32", 43", 50" and 55" up to 39.9 kg.`
   expect metric(pipes, category: "Hardware") == `Fits pipes 1/2", 3/4", 1" up to 6.89 bar.`
   expect metric(lengths, category: "Hardware") == `Fits pipes 1/2", 3/4" and 1" up to 3.04 m long.`
-  expect verdicts(tvs, "Electronics").all(verdict => verdict is not :held(_))
-  expect verdicts(each(pipes, lengths), "Hardware").all(verdict => verdict is not :held(_))
+  expect verdicts_of(tvs, "Electronics").all(verdict => verdict is not :held(_))
+  expect verdicts_of(each(pipes, lengths), "Hardware").all(verdict => verdict is not :held(_))
 }
 
 const limits_after: List<Text> = [
@@ -606,13 +605,13 @@ test "a limit after a list is converted as it is by itself, and the list fares a
   listed = one_of(frames[2..], frame).replace("#", list_of(sizes))
   (ending, rules) = (one_of(limits_after, limit), Rules { format })
   category = each("Hardware", "Toys")
-  alone = verdicts(listed, category)
+  alone = verdicts_of(listed, category)
   once = rewrite("{listed} {ending}", category, rules)
   expect once.text == "{listed} {rewrite(ending, category, rules).text}"
 
   // A set is asked about if other words follow it.
   if not listed.contains("set") or not ending.starts_with("(") and not ending.contains("max") {
-    expect once.marks.map(mark => mark.verdict) == alone + verdicts(ending, category)
+    expect once.marks.map(mark => mark.verdict) == alone + verdicts_of(ending, category)
   }
 }
 
@@ -647,7 +646,7 @@ test "a limit doesn't part the last size from a list of any layout" {
   )
   ending = each(limits_after + ["up to 6 ft wide"])
   expect metric("{listed} {ending}", category: "TVs") == "{listed} {metric(ending)}"
-  expect verdicts("{listed} {ending}", "TVs").all(verdict => verdict is not :held(_))
+  expect verdicts_of("{listed} {ending}", "TVs").all(verdict => verdict is not :held(_))
 }
 
 test "a limit isn't taken into the list before it, and other lists are read as they were" {
@@ -662,20 +661,20 @@ test "a limit isn't taken into the list before it, and other lists are read as t
 }
 
 test "a last size and a limit that are in doubt together are still asked about" {
-  expect verdicts(`Never use pipes 1/2" and 1" up to 10 ft`, "Hardware")
+  expect verdicts_of(`Never use pipes 1/2" and 1" up to 10 ft`, "Hardware")
     == [:locked(:trade_size), :held(:limit)]
 }
 
 test "a clearance word past the limit doesn't cost a list its sizes" {
   text = "Socket set:\n- 3/8\"\n- 7/16\"\n- 5/8\" up to 100 ft-lb, needs little clearance"
-  expect verdicts(text, "Hardware")[..3].all(verdict => verdict == :locked(:trade_size))
+  expect verdicts_of(text, "Hardware")[..3].all(verdict => verdict == :locked(:trade_size))
 }
 
 // These are the very keys under which browsers hold such answers.
 test "an answer that was saved for a list without its last size applies to all of it" {
   text = `TVs 32", 43" and 55" up to 88 lb`
   key = `toys / : tvs [32", 43"] # # and # up to #`
-  expect verdicts(text, "Toys")[0] == :held(:trade_size)
+  expect verdicts_of(text, "Toys")[0] == :held(:trade_size)
   expect metric(text, category: "Toys", rules: Rules {}.after(key, :measurement))
     == "TVs 81 cm, 110 cm and 140 cm up to 39.9 kg"
   kept = rewrite(text, "Toys", Rules {}.after(key, :keep))
@@ -701,7 +700,7 @@ test "a trade size isn't converted for being the least that will do" {
     ("Electronics", "Requirements:\nScreen size: 32\""),
     ("Plumbing", `Required pipe size: 1/2"`),
   )
-  expect verdicts(text, category) == [:held(:trade_size)]
+  expect verdicts_of(text, category) == [:held(:trade_size)]
   expect metric(`Needs 4" of clearance, TV size 55"`, category: "TVs")
     == `Needs 10.2 cm of clearance, TV size 55"`
   expect as_measurement(`Keep TV 36" min`, "TVs") == "Keep TV 92 cm min"
@@ -723,13 +722,13 @@ const bounds: List<(Text, Text)> = [
 test "no word of a limit can cost a shopper a trade size" {
   (ware, (opening, ending)) = (ware_of(each(Trade.all)), each(bounds))
   text = "{opening} {ware.noun}{each(" ", " size ", " size: ")}{ware.size}{ending}"
-  expect verdicts(text, each(ware.home, "Grocery")).last()
+  expect verdicts_of(text, each(ware.home, "Grocery")).last()
     is some(:locked(:trade_size) | :held(:trade_size))
 }
 
 test "a space that has to be kept empty isn't taken for the furthest that's allowed" {
   text = each("Nothing within 36 in of the heater", "Remove curtains within 36 in")
-  expect verdicts(text, "Appliances") == [:held(:limit)]
+  expect verdicts_of(text, "Appliances") == [:held(:limit)]
   expect metric(text, category: "Appliances", rules: answered(text, "Appliances", [
     :role(:minimum),
   ])) == text.replace("36 in", "92 cm")
@@ -748,5 +747,5 @@ test "whatever the verb, no distance from something is rounded down unasked" (
     "Zap" + letters.map(it => "{Char('a' + it % 26)}").join(""),
   )
   text = "{verb} within {inches}{each(`"`, " in", " to 300 inches", `" to 300"`)} of the heater"
-  expect verdicts(text, "Appliances") == [:held(:limit)]
+  expect verdicts_of(text, "Appliances") == [:held(:limit)]
 }
