@@ -78,6 +78,25 @@ test "a product and its answer that were saved before there were sheets still ap
     == cells_of("Reference,Category,Description\nH1,Grocery,Honey. Size: 340 g.")
 }
 
+// These are the very bytes that a browser holds.
+test "a saved sheet opens with its ounces answered, a cell kept and one of its pairs kept" {
+  tab = open_tab("/")
+  tab.store(
+    :local,
+    "catalog",
+    `{"sheets":[{"headings":["Reference","Category","Description"],"separator":"comma","ticked":[]},{"headings":["SKU","Category","Description","Depth"],"separator":"comma","ticked":[2,3]}],"products":[{"stet_version":2,"id":13,"sheet":1,"cells":["H1","Grocery","Size: 12 oz.","28 in"],"usual_category":"","is_sample":false},{"stet_version":2,"id":14,"sheet":1,"cells":["B1","Home","Box 10\" (25 cm) x 8\" (20 cm)",""],"usual_category":"","is_sample":false}],"next_id":15}`,
+  )
+  tab.store(
+    :local,
+    "settings",
+    `{"style":"english","precision":"natural","is_metric_only":true,"phrases":[],"asked_trades":[],"answers":{"grocery / : size [12 oz] # in euDuJUW30f99jtj4GIP6AFqK8de5mCAJ1A1AZUsnAig=A5mX62XVFcGJ870E7iDFUJJk3MpuAgp50RiGV4FbTHE=":{"keeps":false,"is_measurement":false,"is_last_only":false,"is_fluid":false},"grocery UNDER depth THEN / :  [28 in] #":{"keeps":true,"is_measurement":false,"is_last_only":false},"home / : box # # [8\"] # #":{"keeps":true,"is_measurement":false,"is_last_only":false}},"carries":[{"original":"home / : box # # [8\"] # #","shortened":"home / : box # [8\"] # #"}]}`,
+  )
+  tab.reload()
+  expect read(tab, ".listings .status") == ["Ready", "Ready"]
+  expect cells_of(download(tab))[1..]
+    == [["H1", "Grocery", "Size: 340 g.", "28 in"], ["B1", "Home", `Box 25 cm x 8" (20 cm)`, ""]]
+}
+
 test "a product shows its ticked cells under their headings, and the page counts them all" {
   tab = open_tab("/")
   paste_sheet(tab, shop_sheet, 3)

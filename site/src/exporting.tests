@@ -66,6 +66,17 @@ test "the page's own second run changes nothing" {
   expect read(tab, "dialog [role=status]") == ["A second run changed 0 of 2 descriptions."]
 }
 
+test "a description that grows past the limit is exported, but can't be run through again" {
+  set_time_limit(120s)
+  tab = open_tab("/")
+  paste_rows(tab, ["Home | {"6 ft rod. ".repeat(2_000).trim()}"])
+  expect cells_of(download(tab))[1][2] == "1.83 m rod. ".repeat(2_000).trim()
+  tab.click("Export")
+  tab.click("Run it through again")
+  expect read(tab, "dialog [role=status]")
+    == ["A description has grown too long to be pasted back in."]
+}
+
 test "rows that are copied and pasted back in are copied again just as they were" {
   tab = open_tab("/")
   tab.type("Number style", each("english", "german", "french", "swiss"))

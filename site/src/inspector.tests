@@ -72,6 +72,17 @@ test "an answer that leaves a size beside its twin can be taken back" {
   expect read(tab, "aside .verdict") == ["Is the first number a count or a name?"]
 }
 
+test "a range can be read as a safe one, and that can be taken back" {
+  tab = open_tab("/")
+  paste_rows(tab, ["Home | Adjusts 28-48 in"])
+  pick(tab, "71-122 cm")
+  tab.click("Safe range")
+  expect read(tab, ".listings .shown, aside .reason")
+    == ["71.2-121 cm", "You chose this reading. Both ends of a safe range round inward."]
+  tab.click("Forget my answer")
+  expect read(tab, ".listings .shown") == ["71-122 cm"]
+}
+
 test "on a phone the panel waits for a pick, and can be closed" {
   tab = open_tab("/")
   tab.resize(390, 800)

@@ -114,6 +114,18 @@ test "a pair that stays whole says why" {
   expect exported(tab) == [text] and read(tab, ".totals strong") == ["0", "0", "1", "0"]
 }
 
+test "the two pairs of a safe range stay whole together, and each says why" {
+  text = `Fits 28" (71 cm) to 48" (121 cm)`
+  tab = open_with(["Home | {text}"])
+  expect exported(tab) == [text]
+  (imperial, reason) = each(
+    (`28"`, "It's a safe range, and the seller's metric figures may go outside it."),
+    (`48"`, "It's part of one limit with another pair, which can't be shortened."),
+  )
+  pick(tab, imperial)
+  expect read(tab, "aside .reason") == ["This pair stays whole. {reason}"]
+}
+
 test "only the ticked cells of a sheet are shortened, each under its heading" {
   tab = open_tab("/")
   size = `24" x 36" (61 cm x 91 cm)`

@@ -1,5 +1,5 @@
 // Model numbers that are written like measurements, as 500LB is.
-import ./helpers { metric, one_of, ready, verdicts_of }
+import ./helpers { metric, one_of, ready, verdicts_of, verdicts_under }
 
 test "a model number isn't converted because something lies between it and its label" {
   text = each(
@@ -32,6 +32,14 @@ test "a measurement near such a label needs no question" {
     "12in-24in",
   )
   expect verdicts_of(text, "Tools").last() is some(:convert(_))
+}
+
+test "only some labels are enough to keep a model number with no question" {
+  expect verdicts_of(each("P/N 500LB", "Serial no. 500LB"), "Home") == [:locked(:model_number)]
+  expect verdicts_of("PN 500LB", "Home") == [:held(:no_unit)]
+  expect metric("PN 500LB", category: "Home") == "PN 500LB"
+  expect verdicts_under(each("Mfg No.", "Serial Number"), "500 lb", "Home")
+    == [:locked(:model_number)]
 }
 
 const labels: List<Text> = [

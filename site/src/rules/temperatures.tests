@@ -14,8 +14,8 @@ test "a change in temperature isn't shown as a temperature, or the other way rou
 }
 
 test "a temperature isn't shown without a sign that the seller gave it" {
-  text = each("Rated to negative 4°F", "Rated to − 4°F", "Rated to 4°F below.")
-  expect verdicts_of(text, "Sports") == [:held(:unreadable)]
+  text = each("Rated to negative 4°F", "Rated to neg. 4°F", "Rated to − 4°F", "Rated to 4°F below.")
+  expect verdicts_of(text, each("Sports", "Home")) == [:held(:unreadable)] and metric(text) == text
 }
 
 test "other temperatures near those words need no question" {

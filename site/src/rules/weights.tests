@@ -1,7 +1,7 @@
 // Loads that only a plain "weight" or a sign comes before.
 import ./helpers {
-  grams_in_pound, is_just_above, is_just_below, metric, read_back, ready, rewrite_under, shortened,
-  verdicts_of,
+  grams_in_pound, is_just_above, is_just_below, metric, metric_under, read_back, ready,
+  rewrite_under, shortened, verdicts_of,
 }
 import ./marks { Format }
 import ./rewriting { Rules }
@@ -99,6 +99,11 @@ test "a plain weight that follows no limit is the product's own" {
 test "where products bear no loads, a plain weight still rounds to the nearest" {
   expect ready("Max width 6 ft, weight: 22 lb", "Grocery").ends_with(": 10 kg")
   expect ready("Weight: 22-65 lb", "Grocery") == "Weight: 10-29.5 kg"
+}
+
+test "under \"Weight Range\", a weight only rounds as a load where products bear loads" {
+  expect metric_under("Weight Range", "220 lb", "Baby") == "99.7 kg"
+  expect metric_under("Weight Range", "22-65 lb", "Grocery") == "10-29.5 kg"
 }
 
 test "a child who's inside the range that's shown is inside the seller's" (
