@@ -3,8 +3,8 @@ import csv
 import json { Json }
 import unicode
 import ./amounts { find_amounts }
-import ./findings { Place }
 import ./labels { Label, spaced }
+import ./scans { Place }
 import ./tokens { tokenize }
 
 pub table Separator | sign: csv.Separator {

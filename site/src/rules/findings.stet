@@ -1,28 +1,22 @@
 // Runs the stages over a description, and gathers all that's known about each group of amounts.
-import codec
-import sha256
 import ./amounts { Amount, ends_in_abbreviation, find_amounts, is_read_right }
-import ./clauses { find_clause_words }
 import ./codes { Phrase, Shield, find_shields, is_extent_word }
 import ./commas { join_weak_commas }
 import ./counts { follows_contents, leading_number, names_contents }
 import ./cues { find_mentions }
-import ./departments { Department, bears_loads, department_of }
 import ./doubts
 import ./groups {
-  Form, Group, Member, are_groups_in_order, borrow_units, dangles, find_groups, form_of,
-  groups_are_apart, is_gathered_from, is_loose_side, stands_for,
+  Form, Group, Member, are_groups_in_order, borrow_units, dangles, find_groups, groups_are_apart,
+  is_gathered_from, is_loose_side, stands_for,
 }
+import ./keys { key_of, key_of_list, key_of_ounces, written }
 import ./labels { Label }
-import ./limits { Hint, Limit, Reading, find_hints, read_limit }
-import ./links { links_in }
+import ./limits { Limit, read_limit }
 import ./lists { SizeList, find_lists }
 import ./pairs { Obstacle, Pair }
-import ./phrasings { reread_length, reread_weight }
-import ./points {
-  follows_load, hints_that_count, is_bare_label, is_doubtful_point, read_past_points,
-}
-import ./sentences { Item, Sentence, family_of, find_sentences }
+import ./readings { read_cues, read_lasts, read_past_first, read_sizes }
+import ./scans { Context, Place, Scan, context_of, joined_context }
+import ./sentences { Item }
 import ./signs { may_lose_minus }
 import ./spans { Span }
 import ./strays { is_stray }
@@ -34,22 +28,12 @@ import ./trades {
   Sighting, Trade, find_trade, find_trade_of_label, find_trade_of_list, surest, trades_in,
 }
 import ./twins { find_twinned, has_metric_aside, may_have_metric }
-import ./units { Unit, ticks_per_unit }
+import ./units { Unit }
 import ./verdicts { Answer, Choice, Facts, Lock, Rest, decide }
-import ./versions { may_hide_minus, may_start_with_name }
-import ./weights { caption_of, clause_of, find_first_limit, reread_plain_weight }
+import ./versions { may_start_with_name }
 
 // The editor's own names, and the trade sizes that they'd sooner be asked about than have kept.
 pub data Protections { phrases: List<Phrase> = [], asked_trades: List<Trade> = [] }
-
-// Where a text stands in its sheet. A description that's on its own has none of these.
-pub data Place {
-  label: Label = Label {},
-  // Answers stay under this. Prose has none, so its columns all share theirs.
-  heading: Text? = none,
-  // This stands for every cell of the row, unless the sheet has nothing else to tell products by.
-  row: Text = "",
-}
 
 pub data Finding {
   span: Span,
@@ -113,49 +97,6 @@ pub fn Finding.key_for(self, choice: Choice) -> Text {
     :weight | :fluid => @ounces_key else @key
     else => @key
   }
-}
-
-// What the early stages made of a description.
-data Scan {
-  text: Str,
-  // This stands for the whole text and its row in a key, where they would soon fill the storage.
-  digest: Text,
-  // Each key begins with this, which has the category and any heading.
-  scope: Text,
-  label: read Label,
-  department: Department,
-  bears_loads: Bool,
-  tokens: List<Token>,
-  shields: List<Shield>,
-  amounts: List<Amount>,
-  prose: Prose,
-  // The same, read straight past each point that may be an abbreviation's, if that's any different.
-  joined: Prose?,
-  clause_words: List<Int>,
-  // The first byte of each number that the seller has given in metric too.
-  twinned: Set<Int>,
-}
-
-// A text's sentences, and what their words say of its amounts.
-data Prose {
-  sentences: List<Sentence>,
-  // The hints for each item of each sentence.
-  hints: List<List<List<Hint>>>,
-  // For each sentence, the token from which a plain weight follows a limit.
-  first_limits: List<Int?>,
-}
-
-// The place of a group, or of an entry in a list, in its sentence.
-data Context {
-  sentence: read Sentence,
-  before: [Item],
-  after: [Item],
-  next_token: Int,
-  // The first clause word from here on. An entry may have one in it, as `55" up to 88 lb` does.
-  clause_end: Int,
-  next_sentence: [Item],
-  hints: List<Hint>,
-  follows_limit: Bool,
 }
 
 // The model numbers, threads and protected names in a text.
@@ -312,23 +253,7 @@ fn find_once(
   has_metric = not is_literal and may_have_metric(text, tokens, shields, amounts)
   twinned = if has_metric { find_twinned(text, groups) } else { Set() }
 
-  prose = prose_of(find_sentences(text, tokens, amounts), tokens, place.label)
-  scan = Scan {
-    text,
-    digest: codec.base64(sha256.sha256(text)) + place.row,
-    scope: scope_of(category, place),
-    label: place.label,
-    department: department_of(category),
-    bears_loads: bears_loads(category),
-    clause_words: find_clause_words(text, tokens, amounts),
-    joined: join_prose(text, tokens, amounts, prose, place.label),
-    prose,
-    twinned,
-    tokens,
-    shields,
-    amounts,
-  }
-
+  scan = Scan(text, category, place, tokens, shields, amounts, twinned: twinned)
   lists = find_lists(scan.tokens, scan.amounts)
   range_keys = split_off_limits(scan, lists, edit groups)
   listed = find_listed(scan, lists, groups)
@@ -366,69 +291,6 @@ fn find_once(
   findings
 }
 
-// A category is in lower case here, so none can pass for one with a heading.
-fn scope_of(category: Str, place: Place) -> Text {
-  name = category.trim().lower_ascii()
-  if place.heading is some(heading) { "{name} UNDER {heading} THEN" } else { name }
-}
-
-fn prose_of(take sentences: List<Sentence>, tokens: [Token], label: Label) -> Prose {
-  hints = List.filled_by(
-    sentences.size,
-    at => label.add_hints(sentences[at], at == 0, find_hints(sentences[at])),
-  )
-
-  first_limits = List.filled_by(
-    sentences.size,
-    at => find_first_limit(tokens, label.words, sentences[at], hints[at]),
-  )
-
-  Prose { sentences, hints, first_limits }
-}
-
-fn join_prose(text: Str, tokens: [Token], amounts: [Amount], prose: Prose, label: Label) -> Prose? {
-  points = List.filled_by(tokens.size, at => at).filter(at => is_doubtful_point(text, tokens, at))
-  if points.is_empty() { return none }
-  sentences = find_sentences(text, tokens, amounts, passed: Set.of(points))
-  if sentences == prose.sentences { none } else { prose_of(sentences, tokens, label) }
-}
-
-fn context_of(scan: Scan, first_token: Int, next_token: Int) -> Context {
-  var context = context_in(scan, scan.prose, first_token, next_token)
-  if context.after.is_empty() and scan.joined is some(prose) {
-    joined = context_in(scan, prose, first_token, next_token)
-    if is_bare_label(joined.after, joined.next_sentence) { context.hints = joined.hints }
-  }
-
-  context
-}
-
-// This is none if the text has no point that may be an abbreviation's.
-fn joined_context(scan: Scan, group: Group) -> Context? {
-  context_in(scan, try scan.joined, group.first_token(), group.next_token())
-}
-
-fn context_in(scan: Scan, prose: Prose, first_token: Int, next_token: Int) -> Context {
-  at = prose.sentences.find_last_where(
-    it => (it.items.first()?.token else Int.max_value()) < next_token
-  ) else 0
-  sentences = prose.sentences[at..]
-  items = sentences[0].items
-  first = items.partition_point(item => item.token < first_token)
-  next = items.partition_point(item => item.token < next_token)
-  passed = scan.clause_words.partition_point(token => token < first_token)
-  Context {
-    sentence: sentences[0],
-    before: items[..first],
-    after: items[next..],
-    next_token,
-    clause_end: scan.clause_words.get(passed) else scan.tokens.size,
-    next_sentence: if sentences.size > 1 { sentences[1].items } else { items[..0] },
-    hints: prose.hints[at][first..next].flat_map(it => copy it),
-    follows_limit: prose.first_limits[at] is some(token) and token < first_token,
-  }
-}
-
 fn finding_for(
   scan: Scan,
   group: Group,
@@ -450,7 +312,7 @@ fn finding_for(
   context = context_of(scan, group.first_token(), group.next_token())
 
   // Only the cues can rule out a trade size or a doubt, so `TVs 55" and up` is still a screen size.
-  cued = reading_of(group.members[0], group.form == :range, context)
+  cued = read_cues(group.members[0], group.form == :range, context)
   reading = read_sizes(scan, group, 0, context)
   own = if sizing_of(group) is some(sizing) {
     sighting_of(scan, context, sizing, cued.limit)
@@ -485,9 +347,8 @@ fn finding_for(
     may_be_load: group.unit?.kind == :weight and scan.bears_loads,
   }
 
-  part_keys = group.parts(scan.tokens)
-    .map(part => key_at(scan, context.sentence, part.first_token(), written(scan, part)))
-  key = key_at(scan, context.sentence, group.first_token(), written(scan, group))
+  part_keys = group.parts(scan.tokens).map(part => key_of(scan, context.sentence, part))
+  key = key_of(scan, context.sentence, group)
   Finding {
     span,
     form: group.form,
@@ -496,7 +357,7 @@ fn finding_for(
     cues: reading.phrases,
     sighting,
     key,
-    ounces_key: if facts.ounces is none { none } else { "{key} in {scan.digest}" },
+    ounces_key: if facts.ounces is none { none } else { key_of_ounces(scan, key) },
     list_key: listed?.key,
     former_keys: [listed?.former_key, range_key].filter_map(it => it) + part_keys,
     weak_commas: group.amounts[1..].filter(it => it.follows_weak_comma).map(it => it.first),
@@ -525,71 +386,6 @@ fn has_loose_minus(scan: Scan, group: Group) -> Bool {
   )
 }
 
-fn key_at(scan: Scan, sentence: Sentence, token: Int, written: Str) -> Text {
-  "{scan.scope} / {sentence.outline(token, written)}"
-}
-
-// Browsers hold answers under keys that have no plus sign.
-fn written(scan: Scan, group: Group) -> Str {
-  scan.text[group.span().start..group.span().end].trim_prefix("+")
-}
-
-fn reading_of(first: Member, is_range: Bool, context: Context) -> Reading {
-  is_cold = (first.quantity?.ticks else 0) < 70 * ticks_per_unit
-  reading = read_limit(context.hints, is_range, is_cold)
-
-  // "Weight: 12 lb" is the product's own, where "adult weight: 200 lb" may be a limit.
-  if reading.limit == :unstated and clause_of(context.before) == ["weight"] {
-    Reading { limit: :plain, phrases: ["weight"] }
-  } else {
-    reading
-  }
-}
-
-// What all the words make of a group's numbers from this one on.
-fn read_sizes(scan: Scan, group: Group, first: Int, context: Context) -> Reading {
-  claim heeds_hints(result.limit, context.hints)
-
-  own = read_in(scan, group, first, context)
-  (some(kind), some(joined)) = (group.unit?.kind, joined_context(scan, group)) else return own
-  is_plain = own.limit == :plain
-  if is_plain and kind == :weight and follows_load(joined.before) { return own }
-
-  follows_limit = context.follows_limit or joined.follows_limit
-
-  // A label that was cut short says what its weight is, as "Min. Occ. Weight" does.
-  may_be_load = kind == :weight and clause_of(context.before) is not ["weight" | "wt"]
-  read_past_points(
-    read_in(scan, group, first, Context { ..context, follows_limit }),
-    hints_that_count(joined.hints, joined.after, family_of(kind), is_plain),
-    kind == :length,
-    may_be_load,
-    hints => read_in(scan, group, first, Context { ..joined, hints }),
-  )
-}
-
-fn read_in(scan: Scan, group: Group, first: Int, context: Context) -> Reading {
-  claim heeds_hints(result.limit, context.hints)
-
-  links = links_in(scan.tokens, group.amounts[first..])
-  is_range = form_of(links) == :range
-  cued = reading_of(group.members[first], is_range, context)
-  match group.unit?.kind {
-    some(:weight) => {
-      (label, heading) = (scan.label.words[..], context.sentence.heading[..])
-      weighed = reread_weight(cued, label + heading, context.before, is_range)
-      if not scan.bears_loads { return weighed }
-      caption = caption_of(label, heading, context.before)
-      reread_plain_weight(weighed, caption, links, context.follows_limit)
-    }
-    some(:length) => {
-      sign = text_at(scan.tokens, group.first_token() - 1)
-      reread_length(cued, scan.label.words, context.before, context.after, sign, is_range)
-    }
-    else => cued
-  }
-}
-
 fn is_first_in_doubt(scan: Scan, group: Group, listed: Listed?) -> Bool {
   group.may_start_with_count
     or may_count_contents(scan, group)
@@ -603,71 +399,6 @@ fn may_count_contents(scan: Scan, group: Group) -> Bool {
     or names_contents(scan.label.words)
     or follows_contents(own.sentence, own.before)
     or joined_context(scan, group) is some(it) and follows_contents(it.sentence, it.before)
-}
-
-// What a word calls a maximum is one or is asked about, and likewise a minimum.
-spec fn heeds_hints(limit: Limit, hints: [Hint]) -> Bool {
-  (limit is :maximum | :unclear or not hints.any(hint => hint.sense == :upper))
-    and (limit is :minimum | :unclear or not hints.any(hint => hint.sense == :lower))
-}
-
-// The numbers from this one on, as if the group had no others.
-fn read_rest(scan: Scan, group: Group, first: Int, context: Context) -> Rest {
-  claim heeds_hints(result.reading.limit, context.hints)
-
-  Rest {
-    reading: read_sizes(scan, group, first, context),
-    is_readable: not may_hide_minus(scan.text, scan.tokens, group, first),
-    has_twin: have_twins(scan, group.members[first..]),
-  }
-}
-
-fn read_past_first(scan: Scan, group: Group, context: Context, whole: Reading) -> Rest {
-  claim heeds_hints(result.reading.limit, context.hints)
-  claim whole.limit != :unclear or result.reading.limit == :unclear
-
-  rest = read_rest(scan, group, 1, context)
-
-  // After a count, or if it's a weight, what "fits" is still the most that does.
-  is_top = whole.limit == :window and (group.may_start_with_count or group.unit?.kind == :weight)
-  if whole.limit == :unclear or is_top and rest.reading.limit is :plain | :unstated {
-    Rest { ..rest, reading: whole }
-  } else {
-    rest
-  }
-}
-
-// How the last number of each group is read alone, by the group's first token. What lies among the
-// earlier numbers is left out, so the "up to" of "2019 up to 2021 | 60 in" makes no limit of
-// the 60.
-fn read_lasts(scan: Scan, groups: [Group]) -> Map<Int, Rest> {
-  if groups.is_empty() { return Map() }
-  var earlier = Set<Int>()
-  for group in groups {
-    for token in group.first_token()..group.amounts[group.amounts.size - 2].next {
-      _ = earlier.add(token)
-    }
-  }
-
-  alone = Scan {
-    ..scan,
-    prose: leave_out(scan, scan.prose, earlier),
-    joined: scan.joined.map(prose => leave_out(scan, prose, earlier)),
-  }
-
-  Map.of(groups, group => {
-    context = context_of(alone, group.first_token(), group.next_token())
-    (group.first_token(), read_rest(alone, group, group.members.size - 1, context))
-  })
-}
-
-fn leave_out(scan: Scan, prose: Prose, tokens: Set<Int>) -> Prose {
-  sentences = prose.sentences.map(it => Sentence {
-    ..it,
-    items: it.items.filter(item => not tokens.has(item.token)),
-  })
-
-  prose_of(sentences, scan.tokens, scan.label)
 }
 
 // `1" up to 10 ft` is no range if it ends a list of trade sizes. This splits each such group, and
@@ -759,10 +490,15 @@ fn find_listed(scan: Scan, lists: [SizeList], groups: [Group]) -> Map<Int, Liste
       sizes.push(Sized { group, sighting })
     }
 
-    key = if sizes.size > 1 { some(key_of_list(scan, list, sizes)) } else { none }
+    key = if sizes.size > 1 {
+      some(key_of_list(scan, list, sizes.map(it => written(scan, it.group))))
+    } else {
+      none
+    }
+
     earlier = sizes.partition_point(it => it.group.first_token() < list.last_entry().first)
     former_key = if list.limit_at is not none and earlier > 0 {
-      some(key_of_list(scan, list, sizes[..earlier]))
+      some(key_of_list(scan, list, sizes[..earlier].map(it => written(scan, it.group))))
     } else {
       none
     }
@@ -782,16 +518,6 @@ fn find_listed(scan: Scan, lists: [SizeList], groups: [Group]) -> Map<Int, Liste
 }
 
 data Sized { group: read Group, sighting: Sighting }
-
-fn key_of_list(scan: Scan, list: SizeList, sizes: [Sized]) -> Text {
-  opening = context_of(scan, list.first_token(), list.entries[0].next)
-  key_at(
-    scan,
-    opening.sentence,
-    list.first_token(),
-    sizes.map(it => written(scan, it.group)).join(", "),
-  )
-}
 
 // How a group is read if it's in no list.
 fn finding_alone(scan: Scan, group: Group) -> Finding {
@@ -912,12 +638,8 @@ fn lock_for(scan: Scan, group: Group, is_trade_size: Bool) -> Lock? {
 
   if scan.label.names_model == :surely { return :model_number }
   if is_trade_size { return :trade_size }
-  has_metric = have_twins(scan, group.members) or has_metric_aside(scan.tokens, scan.amounts, group)
+  has_metric = scan.has_twins(group.members) or has_metric_aside(scan.tokens, scan.amounts, group)
   if has_metric { :already_metric } else { none }
-}
-
-fn have_twins(scan: Scan, members: [Member]) -> Bool {
-  members.all(member => scan.twinned.has(member.span.start))
 }
 
 fn is_tight_before(tokens: [Token], first: Int) -> Bool {

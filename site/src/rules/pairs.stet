@@ -1,13 +1,14 @@
 // Decides which sizes in both systems can come out once, in the seller's own metric.
 import ./codes { Shield, find_shields }
 import ./figures { shown_size, stated_size }
-import ./findings { Finding, Place, Protections, find, is_locked_as_name, shields_in }
+import ./findings { Finding, Protections, find, is_locked_as_name, shields_in }
 import ./groups { Member }
 import ./halves { Halves, find_halves }
 import ./joints { Cut, cut_for }
 import ./limits { Limit }
 import ./numerals { Numeral, numerals_in, restyle }
 import ./points { is_doubtful_point }
+import ./scans { Place }
 import ./signs { is_just_after, loose_dash, may_be_minus, may_lose_minus }
 import ./spans { Span }
 import ./splicing { Edit, splice }

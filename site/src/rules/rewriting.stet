@@ -2,11 +2,12 @@
 import json { Json }
 import ./figures { shown_size, stated_size, stays_inside }
 import ./findings {
-  Finding, Place, Protections, find, has_sellers_values, heeds_model_label, heeds_sighting,
-  is_locked_by, is_protected_size, shields_in,
+  Finding, Protections, find, has_sellers_values, heeds_model_label, heeds_sighting, is_locked_by,
+  is_protected_size, shields_in,
 }
 import ./marks { Format, Mark, Piece, has_sellers_words, printed, skipped }
 import ./pairs { is_harmless, pair_up }
+import ./scans { Place }
 import ./splicing {
   Edit, idle_edits_change_nothing, is_spliced, is_written_at, place_of_edit, splice,
 }

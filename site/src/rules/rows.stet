@@ -3,10 +3,10 @@ import codec
 import json
 import sha256
 import ./columns { Columns }
-import ./findings { Place }
 import ./rewriting {
   Carry, Rewritten, Rules, agree_on, find_carries, hold_back, only_its_own_answers_matter, rewrite,
 }
+import ./scans { Place }
 
 part proofs/rows
 

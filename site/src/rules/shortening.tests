@@ -1,10 +1,10 @@
 // What comes out with "Metric only" on.
 import ./catalog { Settings }
 import ./figures { Precision }
-import ./findings { Place }
 import ./helpers { answered, metric_only, one_of, shortened }
 import ./marks { Format }
 import ./rewriting { Rules, find_carries, rewrite }
+import ./scans { Place }
 import ./styles { Style }
 import ./tokens { tokenize }
 import ./verdicts { Choice }
