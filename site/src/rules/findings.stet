@@ -1,22 +1,20 @@
 // Runs the stages over a description, and gathers all that's known about each group of amounts.
-import ./amounts { Amount, ends_in_abbreviation, find_amounts, is_read_right }
-import ./codes { Phrase, Shield, find_shields, is_extent_word }
+import ./amounts { Amount, find_amounts, is_read_right }
+import ./codes { Phrase, Shield, find_shields }
 import ./commas { join_weak_commas }
 import ./counts { follows_contents, leading_number, names_contents }
-import ./cues { find_mentions }
 import ./doubts
 import ./groups {
-  Form, Group, Member, are_groups_in_order, borrow_units, dangles, find_groups, groups_are_apart,
-  is_gathered_from, is_loose_side, stands_for,
+  Form, Group, Member, borrow_units, dangles, find_groups, groups_are_apart, is_loose_side,
+  stands_for,
 }
-import ./keys { key_of, key_of_list, key_of_ounces, written }
+import ./keys { key_of, key_of_ounces }
 import ./labels { Label }
-import ./limits { Limit, read_limit }
-import ./lists { SizeList, find_lists }
+import ./lists { find_lists }
 import ./pairs { Obstacle, Pair }
 import ./readings { read_cues, read_lasts, read_past_first, read_sizes }
-import ./scans { Context, Place, Scan, context_of, joined_context }
-import ./sentences { Item }
+import ./scans { Place, Scan, context_of, joined_context }
+import ./sightings { Listed, find_listed, find_sighting, split_off_limits }
 import ./signs { may_lose_minus }
 import ./spans { Span }
 import ./strays { is_stray }
@@ -24,11 +22,8 @@ import ./temperatures { names_change }
 import ./tokens {
   Token, has_sellers_digits, is_joined_at, is_shape_at, reads_literally, text_at, tokenize,
 }
-import ./trades {
-  Sighting, Trade, find_trade, find_trade_of_label, find_trade_of_list, surest, trades_in,
-}
+import ./trades { Sighting, Trade }
 import ./twins { find_twinned, has_metric_aside, may_have_metric }
-import ./units { Unit }
 import ./verdicts { Answer, Choice, Facts, Lock, Rest, decide }
 import ./versions { may_start_with_name }
 
@@ -314,14 +309,7 @@ fn finding_for(
   // Only the cues can rule out a trade size or a doubt, so `TVs 55" and up` is still a screen size.
   cued = read_cues(group.members[0], group.form == :range, context)
   reading = read_sizes(scan, group, 0, context)
-  own = if sizing_of(group) is some(sizing) {
-    sighting_of(scan, context, sizing, cued.limit)
-  } else {
-    none
-  }
-
-  sighting =
-    surest([own, listed?.sighting, sighting_of_inches(scan, group, context)].filter_map(it => it))
+  sighting = find_sighting(scan, group, context, cued.limit, listed?.sighting)
   is_trade_size = sighting is some(it) and it.is_sure and not protections.asked_trades.has(it.trade)
   may_be_model_number = doubts.may_be_model_number(scan.text, scan.tokens, group, scan.label)
   facts = Facts {
@@ -401,37 +389,6 @@ fn may_count_contents(scan: Scan, group: Group) -> Bool {
     or joined_context(scan, group) is some(it) and follows_contents(it.sentence, it.before)
 }
 
-// `1" up to 10 ft` is no range if it ends a list of trade sizes. This splits each such group, and
-// returns the key that it had, by the first token of either part.
-fn split_off_limits(scan: Scan, lists: [SizeList], edit groups: List<Group>) -> Map<Int, Text> {
-  proved require every group in groups { is_gathered_from(group, scan.amounts, scan.tokens) }
-  proved require are_groups_in_order(groups, scan.tokens)
-  claim every group in groups { is_gathered_from(group, scan.amounts, scan.tokens) }
-  claim are_groups_in_order(groups, scan.tokens)
-
-  var keys = Map<Int, Text>()
-  for list in lists {
-    token = list.limit_at else continue
-    at = groups.partition_point(group => group.next_token() <= token)
-    range = groups.get(at) else continue
-    (size, limit) = range.split_at(scan.tokens, token) else continue
-    sizing = sizing_of(size) else continue
-    sighting = sighting_of_list(scan, list, sizing) else finding_alone(scan, size).sighting
-    if sighting is none { continue }
-
-    // A group that's kept or in doubt as a whole stays whole, or its limit would go unasked.
-    if not is_clear_alone(scan, range) { continue }
-    if sighting_of_list(scan, list, sizing_of(range) else continue) is not none { continue }
-
-    key = finding_alone(scan, range).key
-    for part in [size, limit] { keys[part.first_token()] = key }
-    groups[at] = size
-    groups.insert(at + 1, limit)
-  }
-
-  keys
-}
-
 // The first token of each group that a number may belong to, if that's either a side or the start
 // of a run. After a size that's locked, as in `5/8" x 25 / 50 ft hose`, it's the start of a run.
 // A stray number before a group may belong to it too.
@@ -471,156 +428,16 @@ fn follows_stray(scan: Scan, group: Group) -> Bool {
   at > 0 and is_stray(scan.text, scan.tokens, scan.amounts[at - 1], group.amounts[0], kind)
 }
 
-// The trade of the list that a group is in, and that list's key if it has other groups.
-data Listed { sighting: Sighting, key: Text?, former_key: Text? }
-
-// Each group that's in a list of trade sizes, by its first token.
-fn find_listed(scan: Scan, lists: [SizeList], groups: [Group]) -> Map<Int, Listed> {
-  var listed = Map<Int, Listed>()
-  for list in lists {
-    first = groups.partition_point(group => group.first_token() < list.first_token())
-    next = groups.partition_point(group => group.first_token() < list.next_token())
-
-    // A long list is only read once for each unit.
-    var known = Map<Sizing, Sighting?>(), sizes = List<Sized>()
-    for group in groups[first..next] {
-      sizing = sizing_of(group) else continue
-      if not known.has(sizing) { known[sizing] = sighting_of_list(scan, list, sizing) }
-      some(some(sighting)) = known.get(sizing) else continue
-      sizes.push(Sized { group, sighting })
-    }
-
-    key = if sizes.size > 1 {
-      some(key_of_list(scan, list, sizes.map(it => written(scan, it.group))))
-    } else {
-      none
-    }
-
-    earlier = sizes.partition_point(it => it.group.first_token() < list.last_entry().first)
-    former_key = if list.limit_at is not none and earlier > 0 {
-      some(key_of_list(scan, list, sizes[..earlier].map(it => written(scan, it.group))))
-    } else {
-      none
-    }
-
-    for at, size in sizes {
-      // An answer for the earlier sizes covers the last, unless that had a question of its own.
-      is_covered = former_key is none or at < earlier or is_clear_alone(scan, size.group)
-      listed[size.group.first_token()] = Listed {
-        sighting: size.sighting,
-        key,
-        former_key: if is_covered { former_key } else { none },
-      }
-    }
-  }
-
-  listed
-}
-
-data Sized { group: read Group, sighting: Sighting }
-
 // How a group is read if it's in no list.
-fn finding_alone(scan: Scan, group: Group) -> Finding {
+pub fn finding_alone(scan: Scan, group: Group) -> Finding {
   finding_for(scan, group, none, none, Protections {})
 }
 
 // That its first number may be a name has no say in what's a trade size, or which answers cover
 // one.
-fn is_clear_alone(scan: Scan, group: Group) -> Bool {
+pub fn is_clear_alone(scan: Scan, group: Group) -> Bool {
   not group.may_start_with_count
     and decide(finding_alone(scan, group).facts, Answer { starts_with_count: false }) is :convert(_)
-}
-
-// A noun that's found for any size in a list is found for them all.
-fn sighting_of_list(scan: Scan, list: SizeList, sizing: Sizing) -> Sighting? {
-  contexts = list.entries.map(entry => context_of(scan, entry.first, entry.next))
-
-  // The words of a limit that follows the list can't make clearances of its sizes.
-  hinted = contexts[..contexts.size - if list.last_entry().stops_at_limit { 1 } else { 0 }]
-  limit = read_limit(hinted.flat_map(it => copy it.hints), false, false).limit
-  found = contexts.filter_map(context => sighting_of(scan, context, sizing, limit))
-
-  opening = contexts[0]
-  is_on_own_line = opening.before.all(item => item.part == :pause)
-  lead = if is_on_own_line { opening.sentence.heading[..] } else { opening.before }
-  is_plain = limit != :minimum and not list.is_described(scan.tokens)
-  introduced = find_trade_of_list(lead, sizing.trades(), scan.department, is_plain)
-  surest([surest(found), introduced].filter_map(it => it))
-}
-
-// The unit in which a group would be a trade size.
-data Sizing { unit: Unit, is_plank: Bool }
-
-fn sizing_of(group: Group) -> Sizing? {
-  // The feet of "2 x 4 x 8 ft" are only the last number's, even in "grade 2; 2 x 4 x 8 ft".
-  entry = group.amounts.find_last_where(amount => amount.follows_weak_comma) else 0
-  sides = group.members.size - entry
-  is_plank = group.unit == :foot and sides == 3 and group.form == :dimensions
-  Sizing { unit: if is_plank { :inch } else { try group.unit }, is_plank }
-}
-
-fn Sizing.trades(self) -> List<Trade> {
-  if @is_plank { [:lumber] } else { trades_in(@unit) }
-}
-
-fn sighting_of(scan: Scan, context: Context, sizing: Sizing, limit: Limit) -> Sighting? {
-  // Under "Screen Size", the 48 of `55" (48" wide)` may still be a measurement.
-  is_plain = limit != :minimum and not is_extent_word(context.after.first()?.word() else "")
-  labeled = find_trade_of_label(scan.label.words, sizing.trades(), scan.department, is_plain)
-  surest([sighting_in_sentence(scan, context, sizing, limit), labeled].filter_map(it => it))
-}
-
-fn sighting_in_sentence(scan: Scan, context: Context, sizing: Sizing, limit: Limit) -> Sighting? {
-  // A minimum after a noun may be the least size, as in `TVs 32" or larger`, or else a clearance.
-  before = if limit == :minimum { context.before[..0] } else { context.before }
-  found = find_trade(
-    before,
-    context.after,
-    sizing.trades(),
-    scan.department,
-    clause_end: context.clause_end,
-  )
-  if found is not none { return found }
-
-  least = if limit == :minimum and not is_distance(context) {
-    find_trade(context.before, context.after, sizing.trades(), scan.department)
-  } else {
-    none
-  }
-
-  past_point = words_past_point(scan, context)
-  possible = least else find_trade([], past_point, trades_in(sizing.unit), scan.department)
-  possible.map(it => Sighting { ..it, is_sure: false })
-}
-
-// The inches of "10 ft 2 in pipe" may be part of its length, or its trade size.
-fn sighting_of_inches(scan: Scan, group: Group, context: Context) -> Sighting? {
-  if not group.amounts[group.amounts.size - 1].ends_in_inches() { return none }
-  find_trade([], context.after, trades_in(:inch), scan.department)
-    .map(it => Sighting { ..it, is_sure: false })
-}
-
-// "Keep the TV 4 in from the wall" gives no screen size.
-fn is_distance(context: Context) -> Bool {
-  [.., article, _] = context.before else return false
-  article.word() is "the" | "your"
-    and find_mentions(context.after).first()?.cue is some(:away | :clearance)
-}
-
-// The last point in "a 55 in. TV" or "3/4 in. x 10 ft. PVC pipe" was taken to end a sentence, and
-// maybe it does. A metric symbol counts too, since the last size of a list may have been converted.
-fn words_past_point(scan: Scan, context: Context) -> List<Item> {
-  is_at_point = if context.after.is_empty() {
-    ends_in_abbreviation(scan.tokens, context.next_token)
-  } else {
-    context.after.all(item => item.part is :amount(_) or item.is_light)
-  }
-
-  // A title may go on with "4K", where "4 screws" begins a sentence.
-  opening = context.next_sentence.first() else return []
-  is_word = opening.part is :word(_)
-    or opening.part == :count and is_joined_at(scan.tokens, opening.token + 1)
-  if is_at_point and is_word { context.next_sentence } else { [] }
 }
 
 fn lock_for(scan: Scan, group: Group, is_trade_size: Bool) -> Lock? {
