@@ -1,12 +1,15 @@
 // Runs the stages over a description, and gathers all that's known about each group of amounts.
-import ./amounts { Amount, find_amounts, is_read_right }
+import ./amounts { Amount, are_amounts_in_order, find_amounts, is_read_right }
 import ./codes { Phrase, Shield, find_shields }
 import ./commas { join_weak_commas }
 import ./counts { follows_contents, leading_number, names_contents }
 import ./doubts
+import ./former_keys {
+  LiteralKey, find_former_keys, find_literally, may_differ_literally, with_literal_keys,
+}
 import ./groups {
-  Form, Group, Member, borrow_units, dangles, find_groups, groups_are_apart, is_loose_side,
-  stands_for,
+  Form, Group, Member, are_groups_in_order, borrow_units, dangles, find_groups, groups_are_apart,
+  is_gathered_from, is_loose_side, stands_for,
 }
 import ./keys { key_of, key_of_ounces }
 import ./labels { Label }
@@ -14,13 +17,13 @@ import ./lists { find_lists }
 import ./pairs { Obstacle, Pair }
 import ./readings { read_cues, read_lasts, read_past_first, read_sizes }
 import ./scans { Place, Scan, context_of, joined_context }
-import ./sightings { Listed, find_listed, find_sighting, split_off_limits }
+import ./sightings { Listed, find_listed, find_sighting, find_trade_lists, split_off_limits }
 import ./signs { may_lose_minus }
 import ./spans { Span }
 import ./strays { is_stray }
 import ./temperatures { names_change }
 import ./tokens {
-  Token, has_sellers_digits, is_joined_at, is_shape_at, reads_literally, text_at, tokenize,
+  Token, are_tokens_in_order, has_sellers_digits, is_joined_at, is_shape_at, text_at, tokenize,
 }
 import ./trades { Sighting, Trade }
 import ./twins { find_twinned, has_metric_aside, may_have_metric }
@@ -44,9 +47,10 @@ pub data Finding {
   ounces_key: Text?,
   // Whether a list of trade sizes is kept or converted is one answer, which is filed under this.
   list_key: Text?,
-  // Browsers may also hold answers under these, which cut a list or a run short, take in a limit
-  // after a list, or read the text literally.
-  former_keys: List<Text>,
+  // If it stands for a pair, these are the keys of that pair's other findings.
+  pair_keys: List<Text> = [],
+  // These two are only for older saved answers, and all that's in them comes from former_keys.stet.
+  former_keys: List<Text> = [],
   literal: LiteralKey? = none,
   // The first token of each of its numbers that a weak comma joins to the one before.
   weak_commas: List<Int>,
@@ -58,14 +62,12 @@ pub data Finding {
   obstacle: Obstacle? = none,
 }
 
-// The key of a finding's last size when the text is read literally, and no weak comma joins a run.
-pub data LiteralKey { key: Text, has_same_start: Bool }
-
 pub spec fn Finding.is_filed_under(self, key: Text) -> Bool {
   key == @key
     or some(key) == @ounces_key
     or some(key) == @list_key
     or @former_keys.has(key)
+    or @pair_keys.has(key)
     or some(key) == @literal?.key
 }
 
@@ -78,6 +80,7 @@ pub fn Finding.keys(self) -> List<Text> {
   keys.push(@key)
   if @list_key is some(list_key) { keys.push(list_key) }
   keys.extend(@former_keys)
+  keys.extend(@pair_keys)
   if @literal is some(literal) { keys.push(literal.key) }
   keys
 }
@@ -194,67 +197,64 @@ pub fn find(
     findings = find_once(text, category, protections, place, parted: parted)
   }
 
-  has_weak_comma = findings.any(it => not it.weak_commas.is_empty())
-  if findings.is_empty() or not has_weak_comma and reads_literally(text) { return findings }
-  literals = find_once(text, category, protections, place, is_literal: true)
+  if not may_differ_literally(text, findings) { return findings }
+  literals = find_literally(text, category, protections, place)
   findings.map(finding => with_literal_keys(finding, literals))
 }
 
-fn with_literal_keys(finding: Finding, literals: [Finding]) -> Finding {
-  claim result == Finding { ..finding, former_keys: result.former_keys, literal: result.literal }
-
-  first = literals.partition_point(it => it.span.end <= finding.span.start)
-  next = literals.partition_point(it => it.span.start < finding.span.end)
-  last = literals[first..next].last() else return finding
-  known = finding.keys()
-  keys = literals[first..next].flat_map(it => it.keys().filter(key => key != it.ounces_key))
-  Finding {
-    ..finding,
-    former_keys: finding.former_keys + keys.filter(key => key != last.key and not known.has(key)),
-    literal: LiteralKey { key: last.key, has_same_start: last.span.start == finding.span.start },
-  }
-}
-
-// No weak comma joins an amount that begins at a `parted` token, or any in a literal reading.
+// No weak comma joins an amount that begins at a `parted` token.
 fn find_once(
   text: Str,
   category: Str,
   protections: Protections,
   place: Place,
   parted: Set<Int> = Set(),
-  is_literal: Bool = false,
 ) -> List<Finding> {
-  claim every finding in result {
-    is_literal or is_locked_by(finding, shields_in(text, protections))
-  }
-
+  claim every finding in result { is_locked_by(finding, shields_in(text, protections)) }
   claim are_apart(result)
   claim every finding in result { heeds_sighting(finding, protections) }
   claim every finding in result { has_key_for_ounces(finding) }
   claim every finding in result { heeds_model_label(finding, place.label) }
-  claim every finding in result { is_literal or has_sellers_values(finding, text, protections) }
+  claim every finding in result { has_sellers_values(finding, text, protections) }
   claim every finding in result { finding.facts.paired is none }
 
-  tokens = tokenize(text, is_literal: is_literal)
+  tokens = tokenize(text)
   shields = find_shields(text, tokens, protections.phrases)
-  var amounts = find_amounts(text, tokens, shields)
-  spec unjoined = amounts
-  if not is_literal { amounts = join_weak_commas(tokens, amounts, parted) }
-  var groups =
-    find_groups(tokens, amounts).filter(group => not doubts.is_figure_of_speech(tokens, group))
+  amounts = join_weak_commas(tokens, find_amounts(text, tokens, shields), parted)
+  groups = find_sizes(tokens, amounts)
   if groups.is_empty() { return [] }
 
-  // A literal reading only gives keys, so it needs no twins.
-  has_metric = not is_literal and may_have_metric(text, tokens, shields, amounts)
+  has_metric = may_have_metric(text, tokens, shields, amounts)
   twinned = if has_metric { find_twinned(text, groups) } else { Set() }
-
   scan = Scan(text, category, place, tokens, shields, amounts, twinned: twinned)
-  lists = find_lists(scan.tokens, scan.amounts)
-  range_keys = split_off_limits(scan, lists, edit groups)
-  listed = find_listed(scan, lists, groups)
-  loose = find_loose_sides(scan, groups, listed, protections)
-  prove every group in groups { is_made_of(group.members, unjoined, scan.tokens) }
+  find_in(scan, groups, protections)
+}
 
+// The groups that are no figures of speech.
+pub fn find_sizes(tokens: [Token], amounts: [Amount]) -> List<Group> {
+  proved require are_amounts_in_order(amounts)
+  claim every group in result { is_gathered_from(group, amounts, tokens) }
+  claim are_groups_in_order(result, tokens)
+
+  find_groups(tokens, amounts).filter(group => not doubts.is_figure_of_speech(tokens, group))
+}
+
+pub fn find_in(scan: Scan, take groups: List<Group>, protections: Protections) -> List<Finding> {
+  proved require every group in groups { is_gathered_from(group, scan.amounts, scan.tokens) }
+  proved require are_tokens_in_order(scan.tokens) and are_groups_in_order(groups, scan.tokens)
+  claim every finding in result { is_locked_by(finding, scan.shields) }
+  claim are_apart(result)
+  claim every finding in result { heeds_sighting(finding, protections) }
+  claim every finding in result { has_key_for_ounces(finding) }
+  claim every finding in result { heeds_model_label(finding, scan.label) }
+  claim every finding in result { is_spanned(finding) and is_drawn_from(finding.members, scan) }
+  claim every finding in result { finding.facts.paired is none }
+
+  lists = find_lists(scan.tokens, scan.amounts)
+  split_off_limits(scan, lists, edit groups)
+  trade_lists = find_trade_lists(scan, lists, groups)
+  listed = find_listed(scan, trade_lists)
+  loose = find_loose_sides(scan, groups, listed, protections)
   lasts = read_lasts(
     scan,
     groups.filter(
@@ -262,6 +262,8 @@ fn find_once(
         and is_first_in_doubt(scan, group, listed.get(group.first_token()))
     ),
   )
+
+  former_keys = find_former_keys(scan, trade_lists, groups)
   proof groups_are_apart(groups, scan.tokens)
   var findings = List<Finding>()
   for at, group in groups {
@@ -270,27 +272,31 @@ fn find_once(
     }
 
     token = group.first_token()
-    findings.push(
-      finding_for(
-        scan,
-        group,
-        listed.get(token),
-        range_keys.get(token),
-        protections,
-        has_loose_side: loose.has(token),
-        last_only: lasts.get(token),
-      )
+    var finding = finding_for(
+      scan,
+      group,
+      listed.get(token),
+      protections,
+      has_loose_side: loose.has(token),
+      last_only: lasts.get(token),
     )
+    finding.former_keys = former_keys[at]
+    findings.push(finding)
   }
 
   findings
+}
+
+spec fn is_drawn_from(members: [Member], scan: Scan) -> Bool {
+  borrow_units(members) and every member in members {
+    any amount in scan.amounts { stands_for(member, amount, scan.tokens) }
+  }
 }
 
 fn finding_for(
   scan: Scan,
   group: Group,
   listed: Listed?,
-  range_key: Text?,
   protections: Protections,
   has_loose_side: Bool = false,
   take last_only: Rest? = none,
@@ -335,7 +341,6 @@ fn finding_for(
     may_be_load: group.unit?.kind == :weight and scan.bears_loads,
   }
 
-  part_keys = group.parts(scan.tokens).map(part => key_of(scan, context.sentence, part))
   key = key_of(scan, context.sentence, group)
   Finding {
     span,
@@ -347,7 +352,6 @@ fn finding_for(
     key,
     ounces_key: if facts.ounces is none { none } else { key_of_ounces(scan, key) },
     list_key: listed?.key,
-    former_keys: [listed?.former_key, range_key].filter_map(it => it) + part_keys,
     weak_commas: group.amounts[1..].filter(it => it.follows_weak_comma).map(it => it.first),
     is_tight_before: is_tight_before(scan.tokens, group.first_token()),
     is_tight_after: is_tight_after(scan.tokens, group.next_token()),
@@ -413,7 +417,7 @@ fn find_loose_sides(
     is_loose = is_loose_side(scan.tokens, last, run.amounts)
       or run.has_weak_comma() and dangles(scan.tokens, last, run.amounts[0])
     if not is_loose { continue }
-    if finding_for(scan, group, listed.get(token), none, protections).facts.lock is none {
+    if finding_for(scan, group, listed.get(token), protections).facts.lock is none {
       _ = loose.add(token)
       _ = loose.add(run.first_token())
     }
@@ -430,7 +434,7 @@ fn follows_stray(scan: Scan, group: Group) -> Bool {
 
 // How a group is read if it's in no list.
 pub fn finding_alone(scan: Scan, group: Group) -> Finding {
-  finding_for(scan, group, none, none, Protections {})
+  finding_for(scan, group, none, Protections {})
 }
 
 // That its first number may be a name has no say in what's a trade size, or which answers cover

@@ -116,6 +116,13 @@ pub fn Group.split_at(self, tokens: [Token], token: Int) -> (Group, Group)? {
   (group_of(tokens, @amounts[..at]), group_of(tokens, @amounts[at..]))
 }
 
+// The group that this and the next would be gathered as, if they've been split.
+pub fn Group.rejoined(self, tokens: [Token], next: Group) -> Group? {
+  unit = try unit_from(next.amounts, 0)
+  if not joins(tokens, @amounts[@amounts.size - 1], next.amounts[0], unit) { return none }
+  group_of(tokens, @amounts + next.amounts)
+}
+
 // The parts of a run that have a unit of their own. A group that has no bar or the like has none.
 pub fn Group.parts(self, tokens: [Token]) -> List<Group> {
   var parts = List<Group>(), first = 0

@@ -1,11 +1,12 @@
 // Makes the keys under which answers are filed today. Browsers hold answers under them, so a key
-// that changes loses someone's answer.
+// that changes loses someone's answer, unless former_keys.stet goes on making it.
 import codec
 import sha256
 import ./groups { Group }
 import ./lists { SizeList }
 import ./scans { Place, Scan }
 import ./sentences { Sentence }
+import ./sightings { Sized }
 
 // Each key begins with this. A category is in lower case here, so none can pass for one with a
 // heading.
@@ -25,9 +26,10 @@ pub fn key_of(scan: Scan, sentence: Sentence, group: Group) -> Text {
 // No other text or row has this key for the ounces of the group whose own is `key`.
 pub fn key_of_ounces(scan: Scan, key: Str) -> Text { "{key} in {scan.digest}" }
 
-// These sizes of a list all share one key. Each is as it's `written`.
-pub fn key_of_list(scan: Scan, list: SizeList, sizes: [Str]) -> Text {
-  key_at(scan, scan.sentence_before(list.entries[0].next), list.first_token(), sizes.join(", "))
+// These sizes of a list all share one key.
+pub fn key_of_list(scan: Scan, list: SizeList, sizes: [Sized]) -> Text {
+  words = sizes.map(it => written(scan, it.group)).join(", ")
+  key_at(scan, scan.sentence_before(list.entries[0].next), list.first_token(), words)
 }
 
 fn key_at(scan: Scan, sentence: Sentence, token: Int, words: Str) -> Text {
@@ -35,6 +37,6 @@ fn key_at(scan: Scan, sentence: Sentence, token: Int, words: Str) -> Text {
 }
 
 // Browsers hold answers under keys that have no plus sign.
-pub fn written(scan: Scan, group: Group) -> Str {
+fn written(scan: Scan, group: Group) -> Str {
   scan.text[group.span().start..group.span().end].trim_prefix("+")
 }

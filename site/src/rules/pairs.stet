@@ -87,7 +87,7 @@ spec fn stands_for_pair(it: Finding, finding: Finding) -> Bool {
   it.facts.paired is not none
     and it.facts.lock is none
     and it.facts.may_be_trade_size == finding.facts.may_be_trade_size
-    and it == Finding { ..finding, facts: it.facts, pair: it.pair, former_keys: it.former_keys }
+    and it == Finding { ..finding, facts: it.facts, pair: it.pair, pair_keys: it.pair_keys }
 }
 
 pub fn Pair.shortened(self, text: Str, style: Style) -> Text {
@@ -431,10 +431,5 @@ fn paired(finding: Finding, found: [Finding], pairs: [Pair], obstacle: Obstacle?
   if covered[0].span != finding.span { return none }
   var facts = Facts { ..finding.facts, lock: none, paired: pair.sizes }
   if pair.sizes == :every_number { (facts.past_first, facts.last_only) = (none, none) }
-  Finding {
-    ..finding,
-    facts,
-    pair,
-    former_keys: finding.former_keys + covered[1..].flat_map(it => it.keys()),
-  }
+  Finding { ..finding, facts, pair, pair_keys: covered[1..].flat_map(it => it.keys()) }
 }

@@ -50,20 +50,11 @@ pub fn Rules.answer_to(self, finding: Finding) -> Answer {
   }
 }
 
-// An answer that was saved for the literal reading fills in whatever hasn't been said since.
 fn Rules.own_answer(self, finding: Finding) -> Answer {
   claim finding.literal is not none or result == @answer_for(finding.key)
 
-  var own = @answer_for(finding.key)
-  literal = finding.literal else return own
-  saved = @answer_for(literal.key)
-  own.role = own.role else saved.role
-  own.is_fluid = own.is_fluid else saved.is_fluid
-  if literal.has_same_start and own.starts_with_count is none {
-    (own.starts_with_count, own.is_last_only) = (saved.starts_with_count, saved.is_last_only)
-  }
-
-  own
+  own = @answer_for(finding.key)
+  if finding.literal is some(it) { it.fill_in(own, @answer_for(it.key)) } else { own }
 }
 
 pub fn Rules.after(self, key: Str, choice: Choice) -> Rules {

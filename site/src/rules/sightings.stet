@@ -4,7 +4,7 @@ import ./codes { is_extent_word }
 import ./cues { find_mentions }
 import ./findings { finding_alone, is_clear_alone }
 import ./groups { Group, are_groups_in_order, is_gathered_from }
-import ./keys { key_of_list, written }
+import ./keys { key_of_list }
 import ./limits { Limit, read_limit }
 import ./lists { SizeList }
 import ./scans { Context, Scan, context_of }
@@ -109,12 +109,15 @@ fn words_past_point(scan: Scan, context: Context) -> List<Item> {
   if is_at_point and is_word { context.next_sentence } else { [] }
 }
 
-// The trade of the list that a group is in, and that list's key if it has other groups.
-pub data Listed { sighting: Sighting, key: Text?, former_key: Text? }
+// A list, and those of its groups that may be trade sizes.
+pub data TradeList { list: read SizeList, sizes: List<Sized> }
 
-// Each group that's in a list of trade sizes, by its first token.
-pub fn find_listed(scan: Scan, lists: [SizeList], groups: [Group]) -> Map<Int, Listed> {
-  var listed = Map<Int, Listed>()
+pub data Sized { group: read Group, sighting: Sighting }
+
+pub fn find_trade_lists(scan: Scan, lists: [SizeList], groups: [Group]) -> List<TradeList> {
+  from lists, groups
+
+  var found = List<TradeList>()
   for list in lists {
     first = groups.partition_point(group => group.first_token() < list.first_token())
     next = groups.partition_point(group => group.first_token() < list.next_token())
@@ -128,34 +131,28 @@ pub fn find_listed(scan: Scan, lists: [SizeList], groups: [Group]) -> Map<Int, L
       sizes.push(Sized { group, sighting })
     }
 
-    key = if sizes.size > 1 {
-      some(key_of_list(scan, list, sizes.map(it => written(scan, it.group))))
-    } else {
-      none
-    }
+    found.push(TradeList { list, sizes })
+  }
 
-    earlier = sizes.partition_point(it => it.group.first_token() < list.last_entry().first)
-    former_key = if list.limit_at is not none and earlier > 0 {
-      some(key_of_list(scan, list, sizes[..earlier].map(it => written(scan, it.group))))
-    } else {
-      none
-    }
+  found
+}
 
-    for at, size in sizes {
-      // An answer for the earlier sizes covers the last, unless that had a question of its own.
-      is_covered = former_key is none or at < earlier or is_clear_alone(scan, size.group)
-      listed[size.group.first_token()] = Listed {
-        sighting: size.sighting,
-        key,
-        former_key: if is_covered { former_key } else { none },
-      }
+// The trade of the list that a group is in, and that list's key if it has other groups.
+pub data Listed { sighting: Sighting, key: Text? }
+
+// Each group that's in a list of trade sizes, by its first token. One that ends a list and begins
+// the next goes with the later.
+pub fn find_listed(scan: Scan, lists: [TradeList]) -> Map<Int, Listed> {
+  var listed = Map<Int, Listed>()
+  for it in lists {
+    key = if it.sizes.size > 1 { some(key_of_list(scan, it.list, it.sizes)) } else { none }
+    for size in it.sizes {
+      listed[size.group.first_token()] = Listed { sighting: size.sighting, key }
     }
   }
 
   listed
 }
-
-data Sized { group: read Group, sighting: Sighting }
 
 // A noun that's found for any size in a list is found for them all.
 fn sighting_of_list(scan: Scan, list: SizeList, sizing: Sizing) -> Sighting? {
@@ -174,15 +171,13 @@ fn sighting_of_list(scan: Scan, list: SizeList, sizing: Sizing) -> Sighting? {
   surest([surest(found), introduced].filter_map(it => it))
 }
 
-// `1" up to 10 ft` is no range if it ends a list of trade sizes. This splits each such group, and
-// returns the key that it had, by the first token of either part.
-pub fn split_off_limits(scan: Scan, lists: [SizeList], edit groups: List<Group>) -> Map<Int, Text> {
+// `1" up to 10 ft` is no range if it ends a list of trade sizes. This splits each such group.
+pub fn split_off_limits(scan: Scan, lists: [SizeList], edit groups: List<Group>) {
   proved require every group in groups { is_gathered_from(group, scan.amounts, scan.tokens) }
   proved require are_groups_in_order(groups, scan.tokens)
   claim every group in groups { is_gathered_from(group, scan.amounts, scan.tokens) }
   claim are_groups_in_order(groups, scan.tokens)
 
-  var keys = Map<Int, Text>()
   for list in lists {
     token = list.limit_at else continue
     at = groups.partition_point(group => group.next_token() <= token)
@@ -196,11 +191,7 @@ pub fn split_off_limits(scan: Scan, lists: [SizeList], edit groups: List<Group>)
     if not is_clear_alone(scan, range) { continue }
     if sighting_of_list(scan, list, sizing_of(range) else continue) is not none { continue }
 
-    key = finding_alone(scan, range).key
-    for part in [size, limit] { keys[part.first_token()] = key }
     groups[at] = size
     groups.insert(at + 1, limit)
   }
-
-  keys
 }
