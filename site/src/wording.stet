@@ -50,7 +50,7 @@ pub table question_title(question: Question) -> Str {
 
 pub fn reason_for(mark: Mark, answer: Answer) -> Text {
   facts = mark.finding.facts
-  phrases = facts.rest_for(facts.sizes(answer))?.reading.phrases else mark.finding.cues
+  phrases = facts.rest_for(facts.sizes(answer))?.reading.phrases else mark.finding.phrases
   cues = phrases.map(cue => "“{cue}”").join(" and ")
   noun = mark.finding.sighting?.noun else ""
   match mark.verdict {

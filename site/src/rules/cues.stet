@@ -13,6 +13,7 @@ pub type Place = before | just_before | after | either
 pub table Cue | sense: Sense | family: Family? | place: Place {
   max         | :upper       | none            | :either
   up_to       | :upper       | none            | :before
+  within      | :upper       | none            | :before
   or_less     | :upper       | none            | :after
   min         | :lower       | none            | :either
   at_least    | :lower       | none            | :before
@@ -31,6 +32,8 @@ pub table Cue | sense: Sense | family: Family? | place: Place {
   fits        | :window      | none            | :before
   meant_for   | :window      | none            | :just_before
   weighs      | :plain       | :load           | :just_before
+  net_weight  | :plain       | :load           | :just_before
+  own_weight  | :plain       | :load           | :just_before
   measures    | :plain       | :length         | :just_before
   sales_talk  | :idle        | none            | :either
 }
@@ -40,10 +43,11 @@ fn phrases_of(cue: Cue) -> Str {
   match cue {
     :max => "max, at most"
     :up_to => """
-      up to, upto, within, as much as, as high as, not exceed, never exceed, not to exceed,
+      up to, upto, as much as, as high as, not exceed, never exceed, not to exceed,
       not exceeding, no more than, not more than, no longer than, no wider than, no heavier than,
       no larger than, no thicker than, no higher than
       """
+    :within => "within"
     :or_less => "or less, or under, or below, or smaller, or shorter, or lighter, and under"
     :min => "min, at least"
     :at_least => "down to, as low as, no less than, not less than, no closer than, no lower than"
@@ -77,7 +81,10 @@ fn phrases_of(cue: Cue) -> Str {
       """
     :fits => "fit, fits, suits, suitable, operating, operates, works"
     :meant_for => "for"
-    :weighs => "weighs, net weight, net wt, item weight, product weight, shipping weight"
+    :weighs => "weighs"
+    :net_weight => "net weight, net wt, item weight, product weight, shipping weight"
+    // A plain "weight" only counts with no other word beside it, so weights.stet finds it.
+    :own_weight => ""
     :measures => "measures, dimensions"
     :sales_talk => """
       clearance sale, clearance price, on clearance, pro max, front load, top load, max comfort, max airflow,
@@ -93,7 +100,9 @@ const most_words = 3
 fn list_cues() -> Map<Text, List<Cue>> {
   var all = Map<Text, List<Cue>>()
   for cue in Cue.all {
-    for phrase in phrases_of(cue).split(',') { all.get_or_insert(phrase.trim(), []).push(cue) }
+    for phrase in phrases_of(cue).split(',') {
+      if not phrase.is_empty() { all.get_or_insert(phrase.trim(), []).push(cue) }
+    }
   }
 
   all

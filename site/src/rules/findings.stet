@@ -39,7 +39,7 @@ pub data Finding {
   members: List<Member>,
   facts: Facts,
   // The words that made it a limit, and the noun that made it a trade size.
-  cues: List<Text>,
+  phrases: List<Text>,
   sighting: Sighting?,
   // An answer is filed under this, and so applies wherever the sentence appears in this category.
   key: Text,
@@ -347,7 +347,7 @@ fn finding_for(
     form: group.form,
     members: group.members,
     facts,
-    cues: reading.phrases,
+    phrases: reading.phrases,
     sighting,
     key,
     ounces_key: if facts.ounces is none { none } else { key_of_ounces(scan, key) },

@@ -49,7 +49,8 @@ fn keys_of_ranges(scan: Scan, lists: [TradeList], groups: [Group]) -> Map<Int, T
   var keys = Map<Int, Text>()
   for token in lists.filter_map(it => it.list.limit_at) {
     at = groups.partition_point(group => group.next_token() <= token)
-    (some(size), some(limit)) = (groups.get(at - 1), groups.get(at)) else continue
+    size = groups.get(at - 1) else continue
+    limit = groups.get(at) else continue
     range = size.rejoined(scan.tokens, limit) else continue
     key = key_of(scan, scan.sentence_before(range.next_token()), range)
     for part in [size, limit] { keys[part.first_token()] = key }

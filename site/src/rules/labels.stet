@@ -4,9 +4,9 @@ import ./counts { names_contents }
 import ./cues { find_mentions }
 import ./limits { Hint, hints_from_label }
 import ./sentences { Item, Part, Sentence }
-import ./spellings { is_unit_word }
 import ./tokens { tokenize }
 import ./trades { Trade, find_trade_of_label }
+import ./weights { Caption, own_weight_hint }
 
 // Whether a heading says that its cells are model numbers.
 pub type Naming = no | maybe | surely
@@ -104,16 +104,14 @@ pub fn Label.add_hints(
 
   if @words.is_empty() { return hints }
 
-  // "Weight (lb)" is the product's own, where "Adult Weight" may be a limit.
-  is_own_weight =
-    @words.map(it => it.word()).filter(word => word != "" and not is_unit_word(word)) == ["weight"]
+  is_own_weight = Caption.of_heading(@words).is_own
   var is_first = sentence.heading.is_empty()
     and sentence.lead.is_empty()
     and (opens or sentence.items.all(item => item.part is not :word(_)))
   for at, item in sentence.items {
     if item.part is :amount(family) {
       hints[at] += hints_from_label(@words, family, is_first)
-      if is_own_weight and is_first { hints[at].push(Hint { sense: :plain, phrase: "weight" }) }
+      if is_own_weight and is_first { hints[at].push(own_weight_hint) }
     }
 
     if item.part != :pause and not item.is_in_run { is_first = false }

@@ -1,11 +1,17 @@
 // Decides which amounts of a sentence are limits. Where the words could be read two ways, it takes
 // the reading that rounds safely, or leaves the question to the editor.
-import ./cues { Mention, Sense, find_mentions }
+import ./cues { Cue, Mention, Sense, find_mentions }
 import ./sentences { Family, Item, Sentence }
 
 // A word that bears on an amount, and what it means there. One that `is_remote` is a neighbor's or
 // a heading's, or has a comma or several words between it and the amount.
-pub data Hint { sense: Sense, phrase: Text, is_after: Bool = false, is_remote: Bool = false }
+pub data Hint {
+  cue: Cue,
+  sense: Sense,
+  phrase: Text,
+  is_after: Bool = false,
+  is_remote: Bool = false,
+}
 
 // This many words can lie between a cue and an amount that it's close to.
 const closeness = 3
@@ -126,11 +132,11 @@ fn hint_for(
     else => false
   }
 
-  is_turned = is_negated and cue is :up_to | :or_less | :at_least | :or_more
+  is_turned = is_negated and cue is :up_to | :within | :or_less | :at_least | :or_more
   is_parted = cue.sense == :lower and (is_shared or between.any(is_break))
   is_loose = cue.family is none and (between.size > closeness or cue == :or_more or is_parted)
   sense: Sense = if is_risky and (is_turned or is_loose) { :unsure } else { cue.sense }
-  Hint { sense, phrase: mention.phrase, is_after, is_remote }
+  Hint { cue, sense, phrase: mention.phrase, is_after, is_remote }
 }
 
 pub fn is_limit(hint: Hint) -> Bool { hint.sense is :upper | :lower | :mild | :unsure }
@@ -195,7 +201,7 @@ fn partner_of(items: [Item], at: Int, family: Family) -> Int? {
 fn hints_from_heading(heading: [Item], family: Family) -> List<Hint> {
   find_mentions(heading)
     .filter(it => it.cue.suits(family) and it.cue.place != :after and it.cue.sense != :idle)
-    .map(it => Hint { sense: it.cue.sense, phrase: it.phrase })
+    .map(it => Hint { cue: it.cue, sense: it.cue.sense, phrase: it.phrase })
 }
 
 // A heading that's further off may be over, so it can only round a load down or a length up.
@@ -213,8 +219,15 @@ pub fn hints_from_label(label: [Item], family: Family, is_first: Bool) -> List<H
 // What the words make of a group. `unstated` means that they say nothing either way.
 pub type Limit = maximum | minimum | window | unclear | plain | unstated
 
-// It `is_remote` if it's a maximum, and every word that says so is.
-pub data Reading { limit: Limit, phrases: List<Text> = [], is_remote: Bool = false }
+pub data Reading {
+  limit: Limit,
+  // The cues that gave it this limit. Later rules go by these.
+  cues: List<Cue> = [],
+  // The seller's words for it, which are only for showing to the editor.
+  phrases: List<Text> = [],
+  // It's a maximum, and every word that says so is remote.
+  is_remote: Bool = false,
+}
 
 pub fn read_limit(hints: [Hint], is_range: Bool, is_cold: Bool) -> Reading {
   // No other word can make a plain measurement of a limit, or turn it round without a question.
@@ -232,22 +245,26 @@ pub fn read_limit(hints: [Hint], is_range: Bool, is_cold: Bool) -> Reading {
     _ => :unstated
   }
 
+  (cues, phrases) = grounds_for(limit, hints)
   Reading {
     limit,
-    phrases: phrases_behind(hints, limit),
+    cues,
+    phrases,
     is_remote: limit == :maximum and hints.all(hint => hint.sense != :upper or hint.is_remote),
   }
 }
 
 fn has(hints: [Hint], sense: Sense) -> Bool { hints.any(hint => hint.sense == sense) }
 
-fn phrases_behind(hints: [Hint], limit: Limit) -> List<Text> {
-  var phrases = List<Text>()
+fn grounds_for(limit: Limit, hints: [Hint]) -> (List<Cue>, List<Text>) {
+  var cues = List<Cue>(), phrases = List<Text>()
   for hint in hints {
-    if explains(hint.sense, limit) and not phrases.has(hint.phrase) { phrases.push(hint.phrase) }
+    if not explains(hint.sense, limit) { continue }
+    if not cues.has(hint.cue) { cues.push(hint.cue) }
+    if not phrases.has(hint.phrase) { phrases.push(hint.phrase) }
   }
 
-  phrases
+  (cues, phrases)
 }
 
 table explains(sense: Sense, limit: Limit) -> Bool {

@@ -101,7 +101,8 @@ test "a word that only looks like a cue isn't one" {
 }
 
 test "a range that something has to stay inside is a window" {
-  hints = [Hint { sense: :window, phrase: "fits" }]
-  expect read_limit(hints, true, false) == Reading { limit: :window, phrases: ["fits"] }
+  hints = [Hint { cue: :fits, sense: :window, phrase: "fits" }]
+  expect read_limit(hints, true, false)
+    == Reading { limit: :window, cues: [:fits], phrases: ["fits"] }
   expect read_limit(hints, false, false) == Reading { limit: :unstated }
 }

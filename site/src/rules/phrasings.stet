@@ -14,7 +14,7 @@ pub fn reread_weight(cued: Reading, heading: [Item], before: [Item], is_range: B
   // The top of "a minimum of 22 lb to 220 lb" may be a load.
   if cued.limit == :minimum and is_range { return Reading { ..cued, limit: :unclear } }
 
-  is_weighed = cued.limit == :unstated or cued.limit == :plain and cued.phrases.has("weighs")
+  is_weighed = cued.limit == :unstated or cued.limit == :plain and cued.cues.has(:weighs)
   if not is_weighed { return cued }
 
   // The verb may be on a line above, as in "If your child weighs:".
@@ -58,7 +58,7 @@ pub fn reread_length(
     or cued.limit == :maximum and result.limit == :unclear
 
   // What's "within 36 in of" a heater may have to stay that close, or may have to go.
-  if cued.limit == :maximum and cued.phrases.has("within") and next_words(after).first() == "of" {
+  if cued.limit == :maximum and cued.cues.has(:within) and next_words(after).first() == "of" {
     return Reading { limit: :unclear, phrases: ["within", "of"] }
   }
 

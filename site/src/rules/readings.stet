@@ -10,7 +10,7 @@ import ./tokens { text_at }
 import ./units { ticks_per_unit }
 import ./verdicts { Rest }
 import ./versions { may_hide_minus }
-import ./weights { caption_of, clause_of, reread_plain_weight }
+import ./weights { Caption, own_weight_hint, reread_plain_weight }
 
 // What all the words make of a group's numbers from this one on.
 pub fn read_sizes(scan: Scan, group: Group, first: Int, context: Context) -> Reading {
@@ -22,9 +22,7 @@ pub fn read_sizes(scan: Scan, group: Group, first: Int, context: Context) -> Rea
   if is_plain and kind == :weight and follows_load(joined.before) { return own }
 
   follows_limit = context.follows_limit or joined.follows_limit
-
-  // A label that was cut short says what its weight is, as "Min. Occ. Weight" does.
-  may_be_load = kind == :weight and clause_of(context.before) is not ["weight" | "wt"]
+  may_be_load = kind == :weight and not Caption.of_clause(context.before).may_end_label
   read_past_points(
     read_in(scan, group, first, Context { ..context, follows_limit }),
     hints_that_count(joined.hints, joined.after, family_of(kind), is_plain),
@@ -45,7 +43,7 @@ fn read_in(scan: Scan, group: Group, first: Int, context: Context) -> Reading {
       (label, heading) = (scan.label.words[..], context.sentence.heading[..])
       weighed = reread_weight(cued, label + heading, context.before, is_range)
       if not scan.bears_loads { return weighed }
-      caption = caption_of(label, heading, context.before)
+      caption = Caption.of(label, heading, context.before)
       reread_plain_weight(weighed, caption, links, context.follows_limit)
     }
     some(:length) => {
@@ -60,13 +58,8 @@ fn read_in(scan: Scan, group: Group, first: Int, context: Context) -> Reading {
 pub fn read_cues(first: Member, is_range: Bool, context: Context) -> Reading {
   is_cold = (first.quantity?.ticks else 0) < 70 * ticks_per_unit
   reading = read_limit(context.hints, is_range, is_cold)
-
-  // "Weight: 12 lb" is the product's own, where "adult weight: 200 lb" may be a limit.
-  if reading.limit == :unstated and clause_of(context.before) == ["weight"] {
-    Reading { limit: :plain, phrases: ["weight"] }
-  } else {
-    reading
-  }
+  is_own_weight = reading.limit == :unstated and Caption.of_clause(context.before).is_own
+  if is_own_weight { read_limit([own_weight_hint], is_range, is_cold) } else { reading }
 }
 
 // The numbers from this one on, as if the group had no others.

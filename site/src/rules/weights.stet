@@ -7,33 +7,64 @@ import ./sentences { Item, Sentence }
 import ./spellings { is_unit_word }
 import ./tokens { Token }
 
-// The words that introduce an amount: its clause's, or else its heading's if its line has none.
-pub fn caption_of(label: [Item], heading: [Item], before: [Item]) -> List<Text> {
-  if before.any(item => item.part is :word(_)) { return clause_of(before) }
-  words = (if heading.is_empty() { label } else { heading }).map(item => Text(item.word()))
-  words.filter(word => word != "" and not is_unit_word(word))
+// The words that introduce a weight, if they're a plain "weight" or the like and no more. Each rule
+// counts different ones.
+//
+// - After one that `is_own`, the weight is the product's own, where "adult weight" may be a limit.
+// - After one that `may_be_riders`, it's a load after all if it's a range or follows a limit.
+// - One that `may_end_label` may be the rest of a label that a point cut short, as in "Min. Occ.
+//   Weight". Only then can the words before that point make a minimum of a weight.
+pub table Caption | phrase: Str    | is_own: Bool | may_be_riders: Bool | may_end_label: Bool {
+  weight          | "weight"       | true         | true                | true
+  weight_range    | "weight range" | false        | true                | false
+  wt              | "wt"           | false        | false               | true
+  other           | ""             | false        | false               | false
 }
 
-pub fn clause_of(before: [Item]) -> List<Text> {
-  clause = before[(before.find_last_where(it => it.part == :pause) else -1) + 1..]
-  clause.filter(item => item.part != :colon).map(item => Text(item.word()))
+fn Caption.of_words(words: [Str]) -> Caption {
+  match words {
+    ["weight"] => :weight
+    ["weight", "range"] => :weight_range
+    ["wt"] => :wt
+    else => :other
+  }
 }
+
+// The caption in the clause that these items end with.
+pub fn Caption.of_clause(before: [Item]) -> Caption {
+  clause = before[(before.find_last_where(it => it.part == :pause) else -1) + 1..]
+  Caption.of_words(clause.filter(item => item.part != :colon).map(item => item.word()))
+}
+
+// A heading or a column's label may name a unit too, as "Weight (lb)" does.
+pub fn Caption.of_heading(heading: [Item]) -> Caption {
+  Caption.of_words(
+    heading.map(it => it.word()).filter(word => word != "" and not is_unit_word(word))
+  )
+}
+
+// An amount's caption is its clause's, or else its heading's if its line has no words.
+pub fn Caption.of(label: [Item], heading: [Item], before: [Item]) -> Caption {
+  if before.any(item => item.part is :word(_)) { return Caption.of_clause(before) }
+  Caption.of_heading(if heading.is_empty() { label } else { heading })
+}
+
+// What a caption that `is_own` says of its amount.
+pub const own_weight_hint = Hint { cue: :own_weight, sense: :plain, phrase: Caption.weight.phrase }
 
 // The reading of a weight that's `own` so far, where products bear loads.
 pub fn reread_plain_weight(
   own: Reading,
-  caption: [Text],
+  caption: Caption,
   links: [Link?],
   follows_limit: Bool,
 ) -> Reading {
   // A limit that other words state stands.
   claim result == own or own.limit is :plain | :unstated
 
-  is_plain = own.limit == :unstated or own.limit == :plain and own.phrases == ["weight"]
-  if not is_plain or caption is not ["weight"] | ["weight", "range"] { return own }
-  if links is [some(:dash | :to)] {
-    return Reading { limit: :window, phrases: [caption.join(" ")] }
-  }
+  is_plain = own.limit == :unstated or own.limit == :plain and own.cues is [:own_weight]
+  if not is_plain or not caption.may_be_riders { return own }
+  if links is [some(:dash | :to)] { return Reading { limit: :window, phrases: [caption.phrase] } }
 
   has_range = links.any(link => link is some(:dash | :to))
   if follows_limit or has_range { Reading { limit: :unstated } } else { own }
