@@ -70,6 +70,13 @@ pub fn verdicts_under(heading: Str, cell: Str, category: Str) -> List<Verdict> {
   rewrite_under(heading, cell, category).marks.map(mark => mark.verdict)
 }
 
+// What a shopper reads for the last amount of a cell, which has to need no question.
+pub fn last_shown(heading: Str, cell: Str, category: Str, format: Format) -> Text {
+  marks = rewrite_under(heading, cell, category, rules: Rules { format }).marks
+  expect marks[marks.size - 1].verdict is :convert(_)
+  marks[marks.size - 1].shown
+}
+
 pub fn read_pairs(text: Str) -> (Reader, List<Halves>) {
   twinned = find(text, "Home", Protections {}).filter(it => it.facts.lock == :already_metric)
   reader = Reader(text, twinned.flat_map(it => copy it.members))

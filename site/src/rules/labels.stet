@@ -1,4 +1,5 @@
 // Reads a column's heading as the label of all that's in its cells, as in "Max User Weight".
+import ./bounds { Bound }
 import ./codes { is_extent_word }
 import ./counts { names_contents }
 import ./cues { find_mentions }
@@ -23,7 +24,8 @@ fn words_of(heading: Str) -> List<Item> {
   var words = List<Item>()
   for token in tokenize(spaced(heading)) {
     part: Part = match token.text {
-      "maximum" | "≤" => :word("max")
+      sign if Bound.of(sign) == :at_most => :word("max")
+      "maximum" => :word("max")
       "minimum" => :word("min")
       "supported" => :word("supports")
       "(" | "[" => :pause

@@ -1,5 +1,6 @@
 // Decides which amounts of a sentence are limits. Where the words could be read two ways, it takes
 // the reading that rounds safely, or leaves the question to the editor.
+import ./bounds { Bound }
 import ./cues { Cue, Mention, Sense, find_mentions }
 import ./sentences { Family, Item, Sentence }
 
@@ -26,7 +27,7 @@ pub fn find_hints(sentence: Sentence) -> List<List<Hint>> {
     if item.bound != :at_most { continue }
 
     // The sign is read as "up to" is, though it's no item.
-    sign = Mention { cue: :up_to, phrase: "≤", first: at, next: at }
+    sign = Mention { cue: :up_to, phrase: Bound.at_most.sign, first: at, next: at }
     hints[at].push(hint_for(sign, items, at, is_negated, false))
   }
 

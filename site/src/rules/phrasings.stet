@@ -1,5 +1,6 @@
 // Finds the limits that no one word marks, as in "until baby weighs 22 lb". An amount is only read
 // this way if its cues have made no limit of it. Otherwise it can only be put in doubt.
+import ./bounds { Bound }
 import ./codes { is_extent_word }
 import ./cues { find_mentions }
 import ./limits { Reading }
@@ -50,7 +51,7 @@ pub fn reread_length(
   label: [Item],
   before: [Item],
   after: [Item],
-  sign: Str,
+  bound: Bound?,
   is_range: Bool,
 ) -> Reading {
   claim result == cued
@@ -64,7 +65,11 @@ pub fn reread_length(
 
   is_remote_maximum = cued.limit == :maximum and cued.is_remote
   if cued.limit is not :plain | :unstated and not is_remote_maximum { return cued }
-  phrased = clearance_in(label, before, after, sign, is_range) else return cued
+  phrased = if bound == :at_least {
+    Reading { limit: :minimum, phrases: [Bound.at_least.sign] }
+  } else {
+    clearance_in(label, before, after, is_range) else return cued
+  }
 
   // The "max" of `max width 20", mount 28" above` may or may not be about the 28.
   if is_remote_maximum {
@@ -74,14 +79,7 @@ pub fn reread_length(
   }
 }
 
-pub fn clearance_in(
-  label: [Item],
-  before: [Item],
-  after: [Item],
-  sign: Str,
-  is_range: Bool,
-) -> Reading? {
-  if sign == "≥" { return Reading { limit: :minimum, phrases: [sign] } }
+pub fn clearance_in(label: [Item], before: [Item], after: [Item], is_range: Bool) -> Reading? {
   words = next_words(after)
   if open_end_in(words) is some(phrase) { return Reading { limit: :minimum, phrases: [phrase] } }
 

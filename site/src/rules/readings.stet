@@ -1,4 +1,5 @@
 // Says what kind of limit a group is, from its cues, its phrasing and the words past its points.
+import ./bounds { bound_just_before }
 import ./groups { Group, Member, form_of }
 import ./limits { Hint, Limit, Reading, read_limit }
 import ./links { links_in }
@@ -6,7 +7,6 @@ import ./phrasings { reread_length, reread_weight }
 import ./points { follows_load, hints_that_count, read_past_points }
 import ./scans { Context, Scan, context_of, joined_context }
 import ./sentences { family_of }
-import ./tokens { text_at }
 import ./units { ticks_per_unit }
 import ./verdicts { Rest }
 import ./versions { may_hide_minus }
@@ -47,8 +47,8 @@ fn read_in(scan: Scan, group: Group, first: Int, context: Context) -> Reading {
       reread_plain_weight(weighed, caption, links, context.follows_limit)
     }
     some(:length) => {
-      sign = text_at(scan.tokens, group.first_token() - 1)
-      reread_length(cued, scan.label.words, context.before, context.after, sign, is_range)
+      bound = bound_just_before(scan.tokens, group.first_token())
+      reread_length(cued, scan.label.words, context.before, context.after, bound, is_range)
     }
     else => cued
   }

@@ -3,9 +3,9 @@
 // Numbers, units and the signs between them are left out, so a sentence has the same outline before
 // and after it's converted. That's why a second run judges what's left just as the first did.
 import ./amounts { Amount }
+import ./bounds { Bound, bound_before }
 import ./codes { is_extent_word }
 import ./links { find_sharing_links, is_weak_comma, link_between }
-import ./signs { Bound, bound_before }
 import ./spellings { is_side_letter }
 import ./tokens { Token, is_bar, is_shape_at, text_at }
 import ./units { Kind }

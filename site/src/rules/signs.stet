@@ -1,26 +1,9 @@
-// Reads the signs that stand before a number, and that a sentence's outline leaves out.
+// Notices a dash that may be a temperature's minus sign.
 import ./amounts { Amount }
-import ./spellings { is_side_letter }
+import ./bounds { is_hedge }
 import ./strays { is_inline_tag }
 import ./tokens { Token, text_at }
 import ./twins { breaks_line }
-
-pub type Bound = at_most | at_least
-
-// The ≤ or ≥ that's about the number at this token, as in "User (≤): approx. 330 lb".
-pub fn bound_before(tokens: [Token], number: Int) -> Bound? {
-  for at in reverse 0..number {
-    match tokens[at].text {
-      "≤" => return :at_most
-      "≥" => return :at_least
-      ":" | ")" | "-" | "+" | "±" | "minus" => {}
-      word if is_side_letter(word) or tokens[at].shape is :markup | :line_break => {}
-      else => if not is_hedge(tokens, at) { break }
-    }
-  }
-
-  none
-}
 
 // The dash before the number at this token, unless it's plainly that number's sign or part of
 // "+/-".
@@ -63,10 +46,4 @@ pub fn may_lose_minus(
 pub fn is_just_after(tokens: [Token], amount: Amount, dash: Int) -> Bool {
   amount.next <= dash
     and tokens[amount.next..dash].all(it => it.text is "°" | ")" | "]" or is_inline_tag(it))
-}
-
-fn is_hedge(tokens: [Token], at: Int) -> Bool {
-  word = text_at(tokens, at)
-  word is "~" | "about" | "approx" | "approximately"
-    or word == "." and text_at(tokens, at - 1) == "approx"
 }

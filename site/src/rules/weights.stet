@@ -1,4 +1,5 @@
 // Reads a plain "weight". That's the product's own, unless it's a range or a limit comes before it.
+import ./bounds { find_bound }
 import ./cues { Mention, find_mentions }
 import ./limits { Hint, Reading, is_limit }
 import ./links { Link }
@@ -92,9 +93,8 @@ pub fn find_first_limit(
       at => items[at].bound is not none or hints[at].any(is_limit) or is_phrased(label, items, at)
     )
 
-  // The number after a sign may be no item, as in "Age ≥ 8".
   (start, end) = (all[0].token, items[items.size - 1].token)
-  signed = tokens[start..end].find_where(token => token.text is "≥" | "≤")
+  signed = find_bound(tokens[start..end])
   [
     worded.map(it => all[it.first].token),
     stated.map(at => items[at].token),
@@ -125,5 +125,5 @@ fn has_subject(tokens: [Token], items: [Item], mention: Mention) -> Bool {
 
 fn is_phrased(label: [Item], items: [Item], at: Int) -> Bool {
   items[at].part == :amount(:length)
-    and clearance_in(label, items[..at], items[at + 1..], "", false) is not none
+    and clearance_in(label, items[..at], items[at + 1..], false) is not none
 }

@@ -1,10 +1,9 @@
-// Loads that only a plain "weight" or a sign comes before.
+// Loads that only a plain "weight" comes before.
 import ./helpers {
-  grams_in_pound, is_just_above, is_just_below, metric, metric_under, read_back, ready,
-  rewrite_under, shortened, verdicts_of,
+  grams_in_pound, is_just_above, is_just_below, last_shown, metric_under, read_back, ready,
+  shortened,
 }
 import ./marks { Format }
-import ./rewriting { Rules }
 
 test "a plain weight is rounded down after a limit, or under a heading that marks one" {
   expect ready("Max rider height 6 ft, weight 220 lb", "Sports")
@@ -21,11 +20,6 @@ test "a range after a plain weight rounds inward" {
   expect ready("Weight range: 22-65 lb", "Baby") == "Weight range: 10-29.4 kg"
 }
 
-test "≤ marks a maximum" {
-  expect ready("User ≤ 330 lb", "Health & Beauty") == "User ≤ 149.6 kg"
-  expect ready("Width ≤ 30.3 in", "Home") == "Width ≤ 76.9 cm"
-}
-
 test "a product's own weight still rounds to the nearest, and a range of loads down" {
   (text, shown) = each(
     ("Weight: 22 lb", "Weight: 10 kg"),
@@ -33,13 +27,6 @@ test "a product's own weight still rounds to the nearest, and a range of loads d
     ("Weight capacity: 200-250 lb", "Weight capacity: 90.7-113 kg"),
   )
   expect ready(text, "Home") == shown
-}
-
-// What a shopper reads for the last amount of a cell, which has to need no question.
-fn last_shown(cell: Str, category: Str, format: Format, heading: Str = "") -> Text {
-  marks = rewrite_under(heading, cell, category, rules: Rules { format }).marks
-  expect marks[marks.size - 1].verdict is :convert(_)
-  marks[marks.size - 1].shown
 }
 
 // Each is a column's heading, and what comes before the word "weight" in its cell.
@@ -76,7 +63,7 @@ test "whatever limit comes before a plain weight, a rider who trusts it is never
 ) {
   (heading, opening) = each(after_limits)
   pounds = Int(count) + 200
-  shown = last_shown("{opening}Weight: {pounds} lb", "Sports", format, heading: heading)
+  shown = last_shown(heading, "{opening}Weight: {pounds} lb", "Sports", format)
   expect is_just_below(read_back(shown, format), F64(pounds) * grams_in_pound)
 }
 
@@ -121,7 +108,7 @@ test "a child who's inside the range that's shown is inside the seller's" (
     ("weight_range", ""),
   )
   (least, most) = (Int(low) + 3, Int(low) + Int(span) + 4)
-  shown = last_shown("{opening}{least} to {most} lb", "Baby", format, heading: heading)
+  shown = last_shown(heading, "{opening}{least} to {most} lb", "Baby", format)
   (bottom, top) = shown.cut_text(" to ")
   expect is_just_above(read_back("{bottom}\u{a0}kg", format), F64(least) * grams_in_pound)
   expect is_just_below(read_back(top else "", format), F64(most) * grams_in_pound)
@@ -129,49 +116,4 @@ test "a child who's inside the range that's shown is inside the seller's" (
 
 test "no top of several ranges after a plain weight rounds up" {
   expect ready("Weight: 5 to 22, 22 to 65 lb", "Baby") == "Weight: 2.26 to 9.9, 9.9 to 29.4 kg"
-}
-
-test "in any category and whatever is round it, nothing after ≤ rounds up" (
-  count: u8,
-  format: Format,
-) {
-  (heading, opening) = each(
-    ("", "User ≤ "),
-    ("", "≤"),
-    ("", "Weight: &le; "),
-    ("", "Weighs ≤ <b>"),
-    ("", "User (≤): approx. "),
-    ("", "Min 1 kg, min 1 cm, ≤ "),
-    ("", "User ≤ 2.5 or "),
-    ("", "≤ 1 kg or 1 cm or "),
-    ("User ≤", ""),
-  )
-  (unit, scale) = each(("lb", grams_in_pound), ("ft", 304.8))
-  amount = F64(count) + 4.3
-  text = "{opening}{amount} {unit}"
-  shown = last_shown(text, "Health & Beauty", format, heading: heading)
-  expect is_just_below(read_back(shown, format), amount * scale)
-}
-
-test "≤ marks a temperature and a volume too, but nothing past another number" {
-  expect ready("Store ≤ 105°F, fill ≤ 2 gal", "Home") == "Store ≤ 40 °C, fill ≤ 7.5 L"
-  expect ready("Store ≤ -5°F", "Home") == "Store ≤ −21 °C"
-  expect ready("≤ 30.3 in x 8 ft", "Home") == "≤ 76.9 cm x 2.43 m"
-  expect ready("Age ≤ 8, width 30.3 in", "Home") == "Age ≤ 8, width 77 cm"
-}
-
-test "≤ rounds no clearance down, and hides no trade size" {
-  expect ready("Width ≤ 30.3 in, height ≥ 28 in", "Home") == "Width ≤ 76.9 cm, height ≥ 71.2 cm"
-  opening =
-    each("Clearances:\nDepth ≤ 50 cm, rear", "Min 9 cm, depth ≤ 50 cm, rear", "≤ 50 cm, mount")
-  expect ready("{opening} 28 inches above", "Home").ends_with(" 71.2 cm above")
-  text = each("Clearance ≤ 28 in", `Never mount ≤ 28" above it`)
-  expect verdicts_of(text, "Home") == [:held(:limit)]
-  expect metric(`TVs ≤ 55"`, category: "TVs") == `TVs ≤ 55"`
-}
-
-test "a pair after ≤ stays whole if its metric figure is above it" {
-  text = each("User ≤ 330 lb (150 kg)", "User ≤ 150 kg (330 lb)")
-  expect shortened(text, category: "Beauty") == text
-  expect shortened("User ≤ 330 lb (149 kg)", category: "Beauty") == "User ≤ 149 kg"
 }
