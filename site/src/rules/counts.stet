@@ -15,7 +15,8 @@ pub fn leading_number(tokens: [Token], group: Group) -> Int? {
 
 // Whether a box's contents are spoken of in the items `before` an amount, or in its heading.
 pub fn follows_contents(sentence: Sentence, before: [Item]) -> Bool {
-  names_contents(sentence.lead + before) or sentence.headings().any(it => names_contents(it))
+  names_contents(sentence.lead + before)
+    or sentence.headings.any_over_list(it => names_contents(it))
 }
 
 pub fn names_contents(items: [Item]) -> Bool {

@@ -107,7 +107,7 @@ pub fn Label.add_hints(
   if @words.is_empty() { return hints }
 
   is_own_weight = Caption.of_heading(@words).is_own
-  var is_first = sentence.heading.is_empty()
+  var is_first = sentence.headings.nearest.is_empty()
     and sentence.lead.is_empty()
     and (opens or sentence.items.all(item => item.part is not :word(_)))
   for at, item in sentence.items {

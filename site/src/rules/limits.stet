@@ -171,9 +171,11 @@ fn inherit(edit hints: List<List<Hint>>, sentence: Sentence) {
     if is_settled(hints[at]) { continue }
 
     // A line with no words of its own can only be about its heading.
-    headed = hints_from_heading(sentence.heading, family)
+    headed = hints_from_heading(sentence.headings.nearest, family)
     hints[at] += borrow(headed, family, not has_words)
-    if not has(headed, :plain) { hints[at] += hints_from_outer(sentence.outer, family) }
+    if not has(headed, :plain) {
+      hints[at] += hints_from_outer(sentence.headings.outer, family)
+    }
   }
 }
 

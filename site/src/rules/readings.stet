@@ -40,7 +40,7 @@ fn read_in(scan: Scan, group: Group, first: Int, context: Context) -> Reading {
   cued = read_cues(group.members[first], is_range, context)
   match group.unit?.kind {
     some(:weight) => {
-      (label, heading) = (scan.label.words[..], context.sentence.heading[..])
+      (label, heading) = (scan.label.words[..], context.sentence.headings.nearest[..])
       weighed = reread_weight(cued, label + heading, context.before, is_range)
       if not scan.bears_loads { return weighed }
       caption = Caption.of(label, heading, context.before)

@@ -5,6 +5,7 @@
 import ./amounts { Amount }
 import ./bounds { Bound, bound_before }
 import ./codes { is_extent_word }
+import ./headings { Headings, headings_after, last_words }
 import ./links { find_sharing_links, is_weak_comma, link_between }
 import ./spellings { is_side_letter }
 import ./tokens { Token, is_bar, is_shape_at, text_at }
@@ -30,25 +31,13 @@ pub data Item {
   has_point: Bool = false,
 }
 
-// `heading` has the words of a line above that introduces this one, such as "Maximum load:".
-//
-// `lead` has the words that an abbreviation's point cut off, as in "Min. Ceiling Height", and
-// `outer` those of the headings over its heading. A line such as "Age: 8+" may be a heading or just
-// an entry under one, so `section` has the last that's no entry. Browsers hold keys that have none
-// of these three.
+// `lead` has the words that an abbreviation's point cut off, as in "Min. Ceiling Height". It's no
+// part of a key.
 pub data Sentence {
   items: List<Item> = [],
-  heading: List<Item> = [],
   lead: List<Item> = [],
-  outer: List<Item> = [],
-  section: List<Item> = [],
+  headings: Headings = Headings {},
 }
-
-// Both of the headings that it may be under.
-pub fn Sentence.headings(self) -> List<List<Item>> { [@section, @heading] }
-
-// A lead and the outer headings keep only their last words, so that neither grows with the text.
-const most_carried = 12
 
 pub table family_of(kind: Kind) -> Family {
   :length                                    => :length
@@ -69,7 +58,7 @@ pub fn Item.word(self) -> Str {
 pub fn Sentence.outline(self, token: Int, written: Str) -> Text {
   before = @items.filter(item => item.token < token)
   after = @items.filter(item => item.token >= token)
-  "{outline_of(@heading)}: {outline_of(before)} [{written}] {outline_of(after)}"
+  "{outline_of(@headings.nearest)}: {outline_of(before)} [{written}] {outline_of(after)}"
 }
 
 fn outline_of(items: [Item]) -> Text {
@@ -118,12 +107,9 @@ pub fn find_sentences(
     } else if passed.has(at) {
       if edit current.items.last() is some(last) { last.has_point = true }
     } else {
-      heading = heading_after(current, tokens, at, sentences)
       next = Sentence {
         lead: lead_after(text, current, tokens, at),
-        outer: outer_after(current, heading, sentences),
-        section: section_after(current, heading, tokens, start, at, sentences),
-        heading,
+        headings: headings_after(current, tokens, start, at, sentences),
       }
 
       if not current.items.is_empty() { sentences.push(current) }
@@ -224,63 +210,6 @@ pub fn names_quantity(word: Str) -> Bool {
   is_extent_word(word) or word is "load" | "weight" | "capacity" | "clearance" | "distance" | "user"
 }
 
-// The heading for what follows the sentence that ends at this token. One lasts until a blank line.
-fn heading_after(ended: Sentence, tokens: [Token], at: Int, earlier: [Sentence]) -> List<Item> {
-  last = ended.items.last() else {
-    is_unused = earlier.last()?.items == ended.heading
-    return if is_blank_line(tokens, at) and not is_unused { [] } else { ended.heading }
-  }
-
-  has_amount = ended.items.any(item => item.part is :amount(_))
-  is_bullet = text_at(tokens, ended.items[0].token - 1) is "-" or ended.items[0].part == :pause
-  has_address = ended.items.any(item => tokens[item.token].shape == :address)
-  is_short = ended.items.size <= 4 and not has_address
-  is_title = tokens[at].shape != :mark and is_short and not is_bullet and not has_amount
-  if last.part == :colon or is_title { ended.items } else { ended.heading }
-}
-
-fn is_blank_line(tokens: [Token], at: Int) -> Bool {
-  tokens[at].shape == :line_break and is_shape_at(tokens, at - 1, :line_break)
-}
-
-// The sentence that has ended has the tokens from `start` to `at`. A subheading ends no section.
-fn section_after(
-  ended: Sentence,
-  heading: [Item],
-  tokens: [Token],
-  start: Int,
-  at: Int,
-  earlier: [Sentence],
-) -> List<Item> {
-  // Only a heading that has nothing under it yet outlasts a blank line.
-  if heading.is_empty() or is_blank_line(tokens, at) {
-    return if heading.last() == ended.section.last() { heading } else { [] }
-  }
-
-  line = tokens[start..=at]
-  if heading != ended.items or is_entry(line) { return ended.section }
-  is_nested = earlier.last()?.items.last() == ended.section.last()
-    or ended.section.any(item => item.part == :colon) and may_be_entry(heading, line)
-  kept = if is_nested { min(ended.section.size, most_carried) } else { 0 }
-  ended.section[..kept] + ended.lead + heading
-}
-
-// Under a heading that has a colon, a title such as "User manual" may just be one of its lines.
-fn may_be_entry(title: [Item], line: [Token]) -> Bool {
-  not line[line.size - 1].text.starts_with("</h") and not title.any(item => {
-    word = item.word().trim_suffix("s")
-    item.part == :colon
-      or word is "dimension" | "size" | "spec" | "specification" | "feature" | "detail"
-  })
-}
-
-// Whether a line is like "Age: 8+" or "1 x Manual", or is an item of an HTML list.
-fn is_entry(line: [Token]) -> Bool {
-  words = line.filter(token => token.shape is not :markup | :line_break)
-  words.last()?.text != ":"
-    and (line.last()?.text == "</li>" or words.any(it => it.shape == :number or it.text == ":"))
-}
-
 // The clause before this token, if that's a point which may just shorten a word of a label.
 fn lead_after(text: Str, ended: Sentence, tokens: [Token], at: Int) -> List<Item> {
   pause = ended.items.find_last_where(item => item.part == :pause)
@@ -297,14 +226,3 @@ fn lead_after(text: Str, ended: Sentence, tokens: [Token], at: Int) -> List<Item
 
   if is_short { last_words(clause) } else { [] }
 }
-
-// A heading that has another straight after it stays in force until a blank line.
-fn outer_after(ended: Sentence, heading: [Item], earlier: [Sentence]) -> List<Item> {
-  if heading.is_empty() { return [] }
-  if heading != ended.items { return ended.outer }
-  is_nested = earlier.last()?.items == ended.heading
-  parent = if is_nested { ended.heading[..] } else { [] }
-  last_words(ended.outer + parent + ended.lead)
-}
-
-fn last_words(items: [Item]) -> List<Item> { items[max(items.size - most_carried, 0)..] }

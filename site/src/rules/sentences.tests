@@ -5,8 +5,8 @@ fn outlines(text: Str) -> List<Text> {
   tokens = tokenize(text)
   sentences = find_sentences(text, tokens, find_amounts(text, tokens, []))
   sentences.filter(it => not it.items.is_empty()).map(it => {
-    if it.heading.is_empty() { return outline_of(it.items) }
-    "{outline_of(it.heading)} > {outline_of(it.items)}"
+    if it.headings.nearest.is_empty() { return outline_of(it.items) }
+    "{outline_of(it.headings.nearest)} > {outline_of(it.items)}"
   })
 }
 

@@ -165,7 +165,7 @@ fn sighting_of_list(scan: Scan, list: SizeList, sizing: Sizing) -> Sighting? {
 
   opening = contexts[0]
   is_on_own_line = opening.before.all(item => item.part == :pause)
-  lead = if is_on_own_line { opening.sentence.heading[..] } else { opening.before }
+  lead = if is_on_own_line { opening.sentence.headings.nearest[..] } else { opening.before }
   is_plain = limit != :minimum and not list.is_described(scan.tokens)
   introduced = find_trade_of_list(lead, sizing.trades(), scan.department, is_plain)
   surest([surest(found), introduced].filter_map(it => it))

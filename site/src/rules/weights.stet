@@ -80,9 +80,10 @@ pub fn find_first_limit(
 ) -> Int? {
   items = sentence.items[..]
   if not items.any(item => item.word() == "weight") { return none }
-  headings = sentence.headings()
   is_headed = find_mentions(label).any(is_limit_word)
-    or headings.any(it => it.any(item => item.bound is not none) or marks_limit(it))
+    or sentence.headings.any_over_list(
+      it => it.any(item => item.bound is not none) or marks_limit(it)
+    )
   if is_headed { return 0 }
 
   all = sentence.lead + items
