@@ -1,5 +1,6 @@
 // Runs the stages over a description, and gathers all that's known about each group of amounts.
 import ./amounts { Amount, are_amounts_in_order, find_amounts, is_read_right }
+import ./changes { label_suggests_change }
 import ./codes { Phrase, Shield, find_shields }
 import ./commas { join_weak_commas }
 import ./counts { follows_contents, leading_number, names_contents }
@@ -18,10 +19,9 @@ import ./pairs { Obstacle, Pair }
 import ./readings { read_cues, read_lasts, read_past_first, read_sizes }
 import ./scans { Place, Scan, context_of, joined_context }
 import ./sightings { Listed, find_listed, find_sighting, find_trade_lists, split_off_limits }
-import ./signs { may_lose_minus }
+import ./signs { group_may_lose_minus }
 import ./spans { Span }
 import ./strays { is_stray }
-import ./temperatures { names_change }
 import ./tokens {
   Token, are_tokens_in_order, has_sellers_digits, is_joined_at, is_shape_at, text_at, tokenize,
 }
@@ -321,8 +321,8 @@ fn finding_for(
   facts = Facts {
     lock: lock_for(scan, group, is_trade_size),
     is_readable: not has_loose_side
-      and not may_be_change(scan.label, group)
-      and not has_loose_minus(scan, group)
+      and not label_suggests_change(scan.label, group)
+      and not group_may_lose_minus(scan, group)
       and group.members.all(member => member.quantity is not none),
     may_be_trade_size: sighting is not none,
     may_be_no_unit: may_be_model_number
@@ -356,26 +356,6 @@ fn finding_for(
     is_tight_before: is_tight_before(scan.tokens, group.first_token()),
     is_tight_after: is_tight_after(scan.tokens, group.next_token()),
   }
-}
-
-// The 2°F under "Accuracy" may be a change in temperature.
-fn may_be_change(label: Label, group: Group) -> Bool {
-  label.words.any(item => names_change(item.word()))
-    and group.members.any(member => member.quantity?.unit == :fahrenheit)
-}
-
-fn has_loose_minus(scan: Scan, group: Group) -> Bool {
-  if group.unit?.kind != :temperature { return false }
-  first = scan.amounts.partition_point(amount => amount.first < group.first_token())
-  group.amounts.size.any_below(
-    at => may_lose_minus(
-      scan.text,
-      scan.tokens,
-      scan.amounts.get(first + at - 1),
-      group.amounts[at],
-      at > 0,
-    )
-  )
 }
 
 fn is_first_in_doubt(scan: Scan, group: Group, listed: Listed?) -> Bool {

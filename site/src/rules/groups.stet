@@ -1,10 +1,11 @@
 // The third stage, which gathers the amounts that belong together: a range, a set of dimensions or
 // a list. A number with no unit takes the one that follows it.
 import ./amounts { Amount, are_amounts_in_order, precedes }
+import ./changes { is_stated_change, is_too_large_for_change, words_suggest_change }
 import ./figures { Quantity }
 import ./links { Link, is_count, is_stand_in, link_between, links_in }
+import ./signs { follows_sign_in_words, has_minus, has_plus, is_sign_misread }
 import ./spans { Span }
-import ./temperatures { largest_change, may_be_change, may_have_sign }
 import ./tokens { Token, are_tokens_in_order, is_bar, is_joined_at, is_shape_at, text_at }
 import ./units { Unit, ticks_per_unit }
 
@@ -294,9 +295,7 @@ fn hangs_hyphen(tokens: [Token], amount: Amount) -> Bool {
 fn read_temperature(edit member: Member, tokens: [Token], amounts: [Amount], at: Int) {
   var quantity = member.quantity else return
   (amount, last) = (amounts[at], amounts[amounts.size - 1])
-  if is_change(tokens, amount)
-      or is_change(tokens, amounts[0])
-      or is_comparative(text_at(tokens, last.next)) {
+  if is_stated_change(tokens, amounts, at) {
     quantity.unit = :fahrenheit_change
   } else if has_minus(tokens, amount, if at > 0 { amounts[at - 1].next } else { -1 }) {
     // The "minus" of "XR5in-minus 10°F" is part of a code, so it may not be a sign.
@@ -312,50 +311,14 @@ fn read_temperature(edit member: Member, tokens: [Token], amounts: [Amount], at:
     member.span.start = tokens[amount.first - 1].span.start
   }
 
-  // The dash of "-350°F" is a bullet, and "20°F below zero" has its sign in words.
-  is_doubtful = quantity.ticks < -150 * ticks_per_unit or text_at(tokens, last.next + 1) == "zero"
+  is_doubtful = is_sign_misread(tokens, last, quantity.ticks)
   is_misread = if quantity.unit == :fahrenheit {
-    may_be_change(tokens, amounts) or may_have_sign(tokens, amount)
+    words_suggest_change(tokens, amounts) or follows_sign_in_words(tokens, amount)
   } else {
-    quantity.ticks > largest_change
+    is_too_large_for_change(quantity.ticks)
   }
 
   member.quantity = if is_doubtful or is_misread { none } else { quantity }
-}
-
-fn is_change(tokens: [Token], amount: Amount) -> Bool {
-  before = text_at(tokens, amount.first - 1)
-  earlier = text_at(tokens, amount.first - 2)
-  before is "±" | "by" | "within"
-    or (before == "-" and earlier == "+")
-    or (before == "-" and earlier == "/" and text_at(tokens, amount.first - 3) == "+")
-    or (before == "to" and text_at(tokens, amount.first - 3) == "by")
-}
-
-fn is_comparative(word: Str) -> Bool {
-  word is "warmer" | "cooler" | "colder" | "hotter" | "lower" | "higher" | "increments" | "steps"
-    or word is "rise" | "drop"
-}
-
-// `link_start` is where the link from the member before begins, since a dash there isn't a sign.
-pub fn has_minus(tokens: [Token], amount: Amount, link_start: Int) -> Bool {
-  sign = amount.first - 1
-  if text_at(tokens, sign) == "minus" { return true }
-  is_hyphen = is_joined_at(tokens, sign)
-    and (is_shape_at(tokens, sign - 1, :word) or text_at(tokens, sign - 1) is "°" | "℃" | "℉")
-  text_at(tokens, sign) == "-"
-    and tokens[amount.first].is_joined
-    and sign != link_start
-    and not is_hyphen
-}
-
-fn has_plus(tokens: [Token], amount: Amount) -> Bool {
-  sign = amount.first - 1
-  is_sum = is_joined_at(tokens, sign) and not is_shape_at(tokens, sign - 1, :mark)
-  text_at(tokens, sign) == "+"
-    and tokens[amount.first].is_joined
-    and not is_sum
-    and not amount.is_crowded
 }
 
 fn may_start_with_count(

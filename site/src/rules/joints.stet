@@ -1,9 +1,9 @@
 // Reads what lies between and round a pair's halves. Each token there has to be known to only join
 // them, or else to be one that can stay.
 import ./amounts { ends_in_abbreviation }
-import ./groups { has_minus }
 import ./halves { Halves }
 import ./links { Link }
+import ./signs { has_minus }
 import ./spans { Span }
 import ./spellings { is_side_letter, unit_spelled }
 import ./strays { is_inline_tag }

@@ -1,6 +1,7 @@
 // Says how two neighboring amounts are joined, from the words between them.
 import ./amounts { Amount }
 import ./codes { is_extent_word }
+import ./signs { owns_sign }
 import ./spellings { is_side_letter }
 import ./tokens { Token, is_bar, is_joined_at, is_shape_at, text_at }
 
@@ -28,7 +29,7 @@ pub fn link_between(tokens: [Token], left: Amount, right: Amount) -> Link? {
     "to" | "- to" | "up to" | "through" | "to -" | "to +" => :to
     "and" if is_after_between(tokens, left) => :to
     "," | "- ," => :comma
-    ", -" | ", +" | ", minus" if is_bar(tokens, right.first - 2) and has_sign(tokens, right) =>
+    ", -" | ", +" | ", minus" if is_bar(tokens, right.first - 2) and owns_sign(tokens, right) =>
       :comma
     "/" | "/ -" | "/ +" if left.suffix == :bare => :gap
     "and" | "or" | "&" | ", and" | ", or" | "- and" | "- or" | "- , or" | "- , and" => :conjunction
@@ -83,11 +84,6 @@ pub fn sign_between(tokens: [Token], left: Amount, right: Amount) -> Text? {
   }
 
   none
-}
-
-// A dash with a space after it may be a bullet.
-pub fn has_sign(tokens: [Token], amount: Amount) -> Bool {
-  tokens[amount.first].is_joined or text_at(tokens, amount.first - 1) == "minus"
 }
 
 // The link after each amount, if it's a number that shares the next one's unit, as in "25 / 50 ft".

@@ -42,6 +42,14 @@ test "only some labels are enough to keep a model number with no question" {
     == [:locked(:model_number)]
 }
 
+test "a range of temperatures with no spaces is no model number" {
+  expect ready("Operating 32°F-104°F", "Kitchen") == "Operating 0 °C-40 °C"
+  expect ready("Operating -4°F–140°F", "Kitchen") == "Operating −20 °C to 60 °C"
+  expect verdicts_of("Bake at 350°F/177°C", "Kitchen") == [:locked(:already_metric)]
+  code = each("Turns 360° F-150IN", "The 90°F2", "A 10 sq ft200")
+  expect verdicts_of(code, "Kitchen").last() == :locked(:model_number)
+}
+
 const labels: List<Text> = [
   "Model", "MODEL NO.", "Model number", "Model name", "Models", "SKU", "MPN", "UPC", "Ref", "PN",
   "P/N", "Part no.", "Part #", "Item number", "Item code", "Product code", "Style #",

@@ -1,4 +1,5 @@
 // Decides which sizes in both systems can come out once, in the seller's own metric.
+import ./changes { twin_hides_change }
 import ./codes { Shield, find_shields }
 import ./figures { shown_size, stated_size }
 import ./findings { Finding, Protections, find, is_locked_as_name, shields_in }
@@ -9,7 +10,7 @@ import ./limits { Limit }
 import ./numerals { Numeral, numerals_in, restyle }
 import ./points { is_doubtful_point }
 import ./scans { Place }
-import ./signs { is_just_after, loose_dash, may_be_minus, may_lose_minus }
+import ./signs { pair_may_lose_minus }
 import ./spans { Span }
 import ./splicing { Edit, splice }
 import ./styles { Style }
@@ -220,7 +221,7 @@ fn note(edit obstacles: Map<Int, Obstacle>, found: [Finding], span: Span, obstac
 }
 
 fn draft_for(reader: Reader, halves: Halves, found: [Finding]) -> Draft fails Obstacle {
-  if has_loose_minus(reader, halves) { fail Obstacle.in_doubt }
+  if pair_may_lose_minus(reader, halves) { fail Obstacle.in_doubt }
   cut = cut_for(reader, halves) else fail Obstacle.says_more
   covered = findings_in(cut.span, found)
 
@@ -250,25 +251,6 @@ fn draft_for(reader: Reader, halves: Halves, found: [Finding]) -> Draft fails Ob
   }
 
   Draft { halves, cut, sizes }
-}
-
-// A dash between two halves makes no range, so it only goes if it's a plain one that's all that
-// joins them.
-fn has_loose_minus(reader: Reader, halves: Halves) -> Bool {
-  (text, tokens, terms) = (reader.text, reader.tokens[..], reader.terms[..])
-  if terms[halves.metric.first].bearer.suffix.kind() != :temperature { return false }
-  for run in halves.runs {
-    for at in run.first..run.next {
-      (previous, amount) = (terms.get(at - 1)?.amount, terms[at].amount)
-      if may_lose_minus(text, tokens, previous, amount, at > run.first) { return true }
-    }
-  }
-
-  halves.runs[1..].any(
-    run => loose_dash(tokens, terms[run.first].amount.first) is some(dash)
-      and (may_be_minus(text, tokens, dash)
-        or not is_just_after(tokens, terms[run.first - 1].amount, dash))
-  )
 }
 
 // An equal twin shows that the F of "350F" is a unit. But a mark may still close a quotation, and a
@@ -352,9 +334,8 @@ fn pair_for(
   if own.filter_map(it => obstacle_in(it, sizes)).first() is some(obstacle) { fail obstacle }
   if alone.filter_map(it => obstacle_in(it, sizes)).first() is some(obstacle) { fail obstacle }
 
-  // Only alone is the 20°F of "20°F (-7°C) cooler" seen to be a change, and then -7°C isn't its
-  // equal.
-  if alone.any(is_change) and not own.any(is_change) { fail Obstacle.unequal }
+  // Such a twin was worked out as a temperature.
+  if twin_hides_change(own, alone) { fail Obstacle.unequal }
 
   // A metric half such as "60cmx90cm" passes for a model number, and may move but not change.
   numerals = numerals_in(reader, draft.halves.metric)
@@ -374,10 +355,6 @@ fn pair_for(
   }
 
   Pair { cut, numerals, sizes, numbers }
-}
-
-fn is_change(finding: Finding) -> Bool {
-  finding.members.any(member => member.quantity?.unit == :fahrenheit_change)
 }
 
 fn obstacle_in(finding: Finding, sizes: Sizes) -> Obstacle? {

@@ -7,9 +7,9 @@ import ./phrasings { reread_length, reread_weight }
 import ./points { follows_load, hints_that_count, read_past_points }
 import ./scans { Context, Scan, context_of, joined_context }
 import ./sentences { family_of }
+import ./signs { rest_may_lose_minus }
 import ./units { ticks_per_unit }
 import ./verdicts { Rest }
-import ./versions { may_hide_minus }
 import ./weights { Caption, own_weight_hint, reread_plain_weight }
 
 // What all the words make of a group's numbers from this one on.
@@ -68,7 +68,7 @@ fn read_rest(scan: Scan, group: Group, first: Int, context: Context) -> Rest {
 
   Rest {
     reading: read_sizes(scan, group, first, context),
-    is_readable: not may_hide_minus(scan.text, scan.tokens, group, first),
+    is_readable: not rest_may_lose_minus(scan, group, first),
     has_twin: scan.has_twins(group.members[first..]),
   }
 }

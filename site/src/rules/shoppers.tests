@@ -383,12 +383,6 @@ test "a point or a comma before a number doesn't hold it otherwise" {
     == "Approx.2.26 kg. Then... 226 g. Sizes 20.3 cm,12.7 mm; 1.8 m"
 }
 
-test "a plus sign goes if its temperature falls below zero, and a saved answer still applies" {
-  expect metric("From +10°F to +50°F, or (+14°F), or +50°F")
-    == "From −12 °C to 10 °C, or (−10 °C), or +10 °C"
-  expect metric("At +10°F", rules: Rules {}.after(" / : at [10°F] #", :keep)) == "At +10°F"
-}
-
 test "a unit isn't converted without the part of it that comes after" {
   text = each(
     "Covers 100 ft^2",

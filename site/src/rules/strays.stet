@@ -1,7 +1,8 @@
 // Notices a number that may share the next one's unit, though no link that's known joins them.
 // Converting just the second would leave the first to be read as metric.
 import ./amounts { Amount, follows_how_many }
-import ./links { has_sign, is_count, is_padding, link_between }
+import ./links { is_count, is_padding, link_between }
+import ./signs { owns_sign }
 import ./spellings { is_side_letter }
 import ./tokens { Token }
 import ./units { Kind }
@@ -26,7 +27,7 @@ pub fn is_stray(text: Str, tokens: [Token], left: Amount, right: Amount, kind: K
   if link is "x" | "by" | "✕" | "\u{445}" | "& times ;" { return kind == :length }
   if is_listed and right.side != "" and words.any(word => is_side_letter(word)) { return true }
 
-  has_own_sign = between[between.size - 1].text is "-" | "+" | "minus" and has_sign(tokens, right)
+  has_own_sign = between[between.size - 1].text is "-" | "+" | "minus" and owns_sign(tokens, right)
   is_listed and kind == :temperature and has_own_sign
     or is_range(words.join(" "), between[0])
     or words.is_empty() and has_dash_after_tag(text, between)

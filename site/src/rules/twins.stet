@@ -2,9 +2,9 @@
 import ./amounts { Amount, ends_in_abbreviation, find_amounts }
 import ./codes { Shield, find_shields, is_extent_word }
 import ./figures { Quantity }
-import ./groups { Group, Member, has_minus }
+import ./groups { Group, Member }
 import ./links { Link, is_count, link_between }
-import ./signs { loose_dash, may_be_minus }
+import ./signs { has_minus, twin_may_be_negative }
 import ./spans { Span }
 import ./spellings { Suffix, is_side_letter, specks_of_metric }
 import ./tokens { Token, is_joined_at, is_shape_at, text_at, tokenize }
@@ -245,15 +245,8 @@ pub fn Reader.has_equal_figures(self, run: Run, twin: Run) -> Bool {
   run.size().all_below(at => {
     equation = @equation(run, twin, at) else return false
     is_about(equation.quantity, equation.size)
-      or @may_be_negative(twin.first + at) and is_about(equation.quantity, -equation.size)
+      or twin_may_be_negative(self, twin.first + at) and is_about(equation.quantity, -equation.size)
   })
-}
-
-// The twin in "-4°F | − 20°C" is only equal if its dash is a minus sign.
-fn Reader.may_be_negative(self, term: Int) -> Bool {
-  @terms[term].bearer.suffix == :metric(:temperature)
-    and loose_dash(@tokens, @terms[term].amount.first) is some(dash)
-    and may_be_minus(@text, @tokens, dash)
 }
 
 // An imperial number, and the metric size that the seller gave for it.

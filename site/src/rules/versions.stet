@@ -2,8 +2,7 @@
 import ./groups { Group }
 import ./links { Link, links_in, sign_between }
 import ./sentences { Item }
-import ./signs { may_be_minus }
-import ./tokens { Token, is_joined_at, text_at }
+import ./tokens { Token, text_at }
 
 // A group `shares_answer` with the rest of a list of possible trade sizes, and that one answer has
 // to go on converting them all.
@@ -75,15 +74,4 @@ fn is_evenly_parted(links: [Link?], signs: [Text?]) -> Bool {
 fn rises(group: Group) -> Bool {
   ticks = group.members.filter_map(member => member.quantity?.ticks)
   (ticks.size - 1).all_below(at => ticks[at] < ticks[at + 1])
-}
-
-// Whether the dash before this number of a group may be a minus sign, as in "zone 5 -20°F", once
-// the numbers before it are no sizes.
-pub fn may_hide_minus(text: Str, tokens: [Token], group: Group, at: Int) -> Bool {
-  dash = group.amounts[at].first - 1
-  group.members[at].quantity?.unit == :fahrenheit
-    and dash == group.amounts[at - 1].next
-    and text_at(tokens, dash) == "-"
-    and (may_be_minus(text, tokens, dash)
-      or not is_joined_at(tokens, dash) and is_joined_at(tokens, dash + 1))
 }
