@@ -1,5 +1,6 @@
 // Finds what has to stay exactly as it's written: model numbers, threads and the editor's own
 // names.
+import ./models { is_labeled }
 import ./spans { Span }
 import ./spellings { is_side_letter, is_unit_word, most_tokens, read_unit }
 import ./tokens { Token, is_joined_at, is_shape_at, text_at, tokenize }
@@ -24,7 +25,8 @@ pub fn find_shields(text: Str, tokens: [Token], phrases: [Phrase]) -> List<Shiel
     }
 
     end = chunk_end(tokens, at)
-    if is_code(text, tokens, at, end) or is_labeled(tokens, at, end) {
+    has_digit = tokens[at..end].any(token => token.shape == :number)
+    if has_digit and (is_code(text, tokens, at, end) or is_labeled(tokens, at)) {
       shields.push(shield(tokens, at, end, :model_number))
     }
 
@@ -88,10 +90,10 @@ fn is_plain_at(tokens: [Token], at: Int) -> Bool {
   is_shape_at(tokens, at, :word) or is_shape_at(tokens, at, :number)
 }
 
-// A code mixes digits with letters that have no place in a measurement.
+// A chunk with a digit in it is a code if it has letters that have no place in a measurement.
 fn is_code(text: Str, tokens: [Token], start: Int, end: Int) -> Bool {
   chunk = tokens[start..end]
-  if chunk.size < 2 or not chunk.any(token => token.shape == :number) { return false }
+  if chunk.size < 2 { return false }
   if chunk[0].shape == :word and not opens_measurement(text, tokens, start) { return true }
 
   // 20V and 1080p have units that aren't converted, but they aren't codes.
@@ -167,23 +169,4 @@ fn is_describing_word(word: Str) -> Bool {
 pub fn is_extent_word(word: Str) -> Bool {
   word is "long" | "wide" | "tall" | "high" | "deep" | "thick" | "across" | "square" | "round"
     or word is "length" | "width" | "height" | "depth" | "thickness" | "diameter" | "dia"
-}
-
-// Whether a chunk with a digit in it follows a label, such as "Model", "SKU:", "Part no." or "#".
-fn is_labeled(tokens: [Token], start: Int, end: Int) -> Bool {
-  if not tokens[start..end].any(token => token.shape == :number) { return false }
-  var at = start - 1, is_numbered = false
-  while text_at(tokens, at) is ":" | "." | "#" | "no" | "number" {
-    if tokens[at].text == "#" and tokens[at + 1].is_joined { return true }
-    if tokens[at].text == "." and text_at(tokens, at - 1) is not "no" | "ref" { return false }
-    is_numbered = is_numbered or tokens[at].text != ":"
-    at -= 1
-  }
-
-  match text_at(tokens, at) {
-    "model" | "sku" | "mpn" | "upc" | "ref" => true
-    "part" | "item" | "style" | "catalog" | "serial" => is_numbered
-    "n" => text_at(tokens, at - 2) == "p"
-    else => false
-  }
 }

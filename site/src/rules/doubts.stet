@@ -6,6 +6,7 @@ import ./groups { Group }
 import ./labels { Label }
 import ./limits { Limit }
 import ./links { is_count }
+import ./models { follows_label }
 import ./sentences { Item }
 import ./spellings { is_side_letter, read_unit }
 import ./tokens { Token, is_joined_at, is_shape_at, text_at }
@@ -83,30 +84,6 @@ pub fn may_be_model_number(text: Str, tokens: [Token], group: Group, label: Labe
   is_like_code = unit.shape == :word and (unit.is_joined or unit.is_all_capitals(text))
   is_like_code
     and (label.names_model == :maybe or follows_label(text, tokens, group.first_token(), unit.text))
-}
-
-// Signs and tags may lie between, and so may one series and the other models of a list, as in
-// "Models: XR 500LB or 600LB".
-fn follows_label(text: Str, tokens: [Token], first: Int, unit: Str) -> Bool {
-  var is_numbered = false, has_series = false
-  for at in reverse max(first - 30, 0)..first {
-    token = tokens[at]
-    match token.text {
-      "model" | "models" | "sku" | "skus" | "mpn" | "upc" | "ref" | "pn" => return true
-      "part" | "item" | "style" | "catalog" | "serial" | "product" => return is_numbered
-      "n" => return text_at(tokens, at - 2) == "p"
-      "#" | "no" | "number" | "code" => is_numbered = true
-      "name" | "nbsp" | "and" | "or" => {}
-      "." | "!" => if text_at(tokens, at - 1) is not "no" | "ref" { return false }
-      _ if token.shape == :number => if text_at(tokens, at + 1) != unit { return false }
-      _ if token.shape == :address => return false
-      _ if token.shape != :word or token.text == unit => {}
-      _ if token.is_all_capitals(text) and not has_series => has_series = true
-      else => return false
-    }
-  }
-
-  false
 }
 
 // An ounce is a weight or a volume only if something says so, and nothing says the opposite.

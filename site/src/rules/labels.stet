@@ -4,6 +4,7 @@ import ./codes { is_extent_word }
 import ./counts { names_contents }
 import ./cues { find_mentions }
 import ./limits { Hint, hints_from_label }
+import ./models { ends_in_model, is_numbering }
 import ./sentences { Item, Part, Sentence }
 import ./tokens { tokenize }
 import ./trades { Trade, find_trade_of_label }
@@ -60,22 +61,6 @@ fn naming_of(words: [Item]) -> Naming {
   if ends_in_model(unbracketed) and not is_measuring { return :surely }
   is_number = is_numbering(unbracketed.last()?.word() else "")
   if is_number or words.size.any_below(at => ends_in_model(words[..=at])) { :maybe } else { :no }
-}
-
-fn ends_in_model(words: [Item]) -> Bool {
-  at = words.find_last_where(it => not is_numbering(it.word()) and it.word() != "name")
-    else return false
-  match words[at].word() {
-    "model" | "models" | "sku" | "skus" | "mpn" | "upc" | "ref" | "reference" | "pn" => true
-    "part" | "item" | "style" | "catalog" | "serial" | "product" | "mfr" | "mfg" =>
-      is_numbering(words.get(at + 1)?.word() else "")
-    "n" => words.get(at - 1)?.word() == "p"
-    else => false
-  }
-}
-
-fn is_numbering(word: Str) -> Bool {
-  word.trim_suffix("s") is "#" | "no" | "num" | "number" | "code" | "id"
 }
 
 // Whether it names a load, a clearance, a model number, a trade size or a box's contents. The "max"
