@@ -1,5 +1,6 @@
 // Keeps track of the lines above a sentence that may introduce it, such as "Maximum load:".
 import ./sentences { Item, Sentence }
+import ./tags { closes_heading, closes_list_item }
 import ./tokens { Token, is_shape_at, text_at }
 
 // Plain text doesn't show where a heading ends, so there are three guesses. The two that reach
@@ -92,7 +93,7 @@ fn section_after(
 
 // Under a heading that has a colon, a title such as "User manual" may just be one of its lines.
 fn may_be_entry(title: [Item], line: [Token]) -> Bool {
-  not line[line.size - 1].text.starts_with("</h") and not title.any(item => {
+  not closes_heading(line[line.size - 1]) and not title.any(item => {
     word = item.word().trim_suffix("s")
     item.part == :colon
       or word is "dimension" | "size" | "spec" | "specification" | "feature" | "detail"
@@ -103,7 +104,8 @@ fn may_be_entry(title: [Item], line: [Token]) -> Bool {
 fn is_entry(line: [Token]) -> Bool {
   words = line.filter(token => token.shape is not :markup | :line_break)
   words.last()?.text != ":"
-    and (line.last()?.text == "</li>" or words.any(it => it.shape == :number or it.text == ":"))
+    and (closes_list_item(line[line.size - 1])
+      or words.any(it => it.shape == :number or it.text == ":"))
 }
 
 // A lead and the outer headings keep only their last words, so that neither grows with the text.

@@ -6,7 +6,7 @@ import ./links { Link }
 import ./signs { has_minus }
 import ./spans { Span }
 import ./spellings { is_side_letter, unit_spelled }
-import ./strays { is_inline_tag }
+import ./tags { is_inline_tag }
 import ./tokens { Token, is_joined_at, is_shape_at, text_at }
 import ./twins { Reader, Run, is_tilde }
 

@@ -5,7 +5,7 @@ import ./cues { find_mentions }
 import ./limits { Hint, Reading }
 import ./sentences { Family, Item, names_quantity }
 import ./spellings { is_unit_word }
-import ./strays { is_inline_tag }
+import ./tags { is_inline_tag }
 import ./tokens { Token, is_joined_at, is_shape_at, text_at }
 import ./weights { is_limit_word }
 

@@ -8,6 +8,7 @@ import ./codes { is_extent_word }
 import ./headings { Headings, headings_after, last_words }
 import ./links { find_sharing_links, is_weak_comma, link_between }
 import ./spellings { is_side_letter }
+import ./tags { is_sentence_end }
 import ./tokens { Token, is_bar, is_shape_at, text_at }
 import ./units { Kind }
 
@@ -185,15 +186,11 @@ fn ends_sentence(text: Str, tokens: [Token], at: Int, so_far: [Item]) -> Bool {
   last_word = so_far.last()?.word() else ""
   runs_on = is_shape_at(tokens, at + 1, :word) and not tokens[at + 1].is_capitalized(text)
   match token.shape {
-    :markup => is_block_end(token.text)
+    :markup => is_sentence_end(token)
     :line_break => not runs_on and last_word is not "of" | "is" | "to" | "least" | "than" | "and"
     :mark if token.text == "." => not runs_on and not is_abbreviation(tokens, at - 1)
     else => token.text == "!"
   }
-}
-
-fn is_block_end(tag: Str) -> Bool {
-  tag.starts_with("<br") or tag.starts_with("</h") or tag is "</p>" | "</li>" | "</tr>" | "</div>"
 }
 
 // "Max. 50 lb" goes on, but "50 lb max. Folds flat" is two sentences.

@@ -5,9 +5,9 @@ import ./bounds { is_hedge }
 import ./groups { Group }
 import ./halves { Halves }
 import ./scans { Scan }
-import ./strays { is_inline_tag }
+import ./tags { breaks_line, is_inline_tag }
 import ./tokens { Token, is_joined_at, is_shape_at, text_at }
-import ./twins { Reader, breaks_line }
+import ./twins { Reader }
 import ./units { ticks_per_unit }
 
 // `link_start` is where the link from the member before begins, since a dash there isn't a sign.
@@ -112,7 +112,7 @@ fn loose_dash(tokens: [Token], number: Int) -> Int? {
 fn may_be_minus(text: Str, tokens: [Token], dash: Int) -> Bool {
   if tokens[dash].written(text) is "−" | "－" { return true }
   for at in reverse 0..dash {
-    is_tag = tokens[at].shape == :markup and not breaks_line(tokens[at].text)
+    is_tag = tokens[at].shape == :markup and not breaks_line(tokens[at])
     if is_tag or is_hedge(tokens, at) { continue }
     return tokens[at].text is ":" | "：" | "(" | "[" | "\{" | "（"
   }

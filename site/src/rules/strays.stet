@@ -4,6 +4,7 @@ import ./amounts { Amount, follows_how_many }
 import ./links { is_count, is_padding, link_between }
 import ./signs { owns_sign }
 import ./spellings { is_side_letter }
+import ./tags { is_inline_tag, parts_range }
 import ./tokens { Token }
 import ./units { Kind }
 
@@ -38,11 +39,6 @@ fn has_dash_after_tag(text: Str, between: [Token]) -> Bool {
   between.first_where(token => not is_inline_tag(token))?.written(text) is some("–" | "—")
 }
 
-pub fn is_inline_tag(token: Token) -> Bool {
-  name = token.text.trim_chars(ascii_set("</>")).cut(' ').0
-  token.shape == :markup and name is "b" | "strong" | "i" | "em" | "span"
-}
-
 // What's left without tags, line breaks, spaces, hyphens and signs.
 fn words_in(between: [Token]) -> List<Text> {
   between
@@ -63,13 +59,9 @@ fn is_label(word: Str) -> Bool { is_padding(word) or word is ":" | "od" | "id" |
 fn is_range(words: Str, first: Token) -> Bool {
   match words {
     "" => first.text == "-"
-    "up to" | "upto" => first.shape != :line_break and not ends_block(first)
+    "up to" | "upto" => first.shape != :line_break and not parts_range(first)
     "to" | "thru" | "through" | "till" | "until" => true
     "~" | "～" | "…" | "→" | ">" | "& ndash ;" | "& mdash ;" => true
     else => false
   }
-}
-
-fn ends_block(token: Token) -> Bool {
-  token.shape == :markup and token.text is not "</b>" | "</strong>" | "</i>" | "</em>"
 }

@@ -7,6 +7,7 @@ import ./links { Link, is_count, link_between }
 import ./signs { has_minus, twin_may_be_negative }
 import ./spans { Span }
 import ./spellings { Suffix, is_side_letter, specks_of_metric }
+import ./tags { breaks_line }
 import ./tokens { Token, is_joined_at, is_shape_at, text_at, tokenize }
 import ./units { Metric, Unit }
 
@@ -315,13 +316,7 @@ fn may_part_equals(tokens: [Token], at: Int) -> Bool {
     "(" | ")" | "[" | "]" | "\{" | "}" | "（" | "）" | "|" | "/" | "-" | "=" => true
     "or" | "about" | "approx" | "approximately" => true
     "." => text_at(tokens, at - 1) is "approx" | "dia"
-    tag if tokens[at].shape == :markup => not breaks_line(tag)
+    _ if tokens[at].shape == :markup => not breaks_line(tokens[at])
     word => is_extent_word(word) or is_side_letter(word)
   }
-}
-
-pub fn breaks_line(tag: Str) -> Bool {
-  name = tag.trim_chars(ascii_set("</>")).cut(' ').0
-  name is "br" | "hr" | "p" | "div" | "li" | "ul" | "ol" | "dt" | "dd" | "tr" | "table"
-    or name is "h1" | "h2" | "h3" | "h4" | "h5" | "h6"
 }
