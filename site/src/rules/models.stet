@@ -11,19 +11,22 @@ type Position = just_before | further_off | heading
 type Role = label | noun | numbering | n
 
 // What each word does, and where it counts.
-table role_of(word: Str, position: Position) -> Role? {
-  "model" or "sku" or "mpn" or "upc" or "ref" | _             => :label
-  "models" or "skus" or "pn" | :further_off or :heading       => :label
-  "reference"                | :heading                       => :label
-  "part" or "item" or "style" or "catalog" or "serial" | _    => :noun
-  "product"                  | :further_off or :heading       => :noun
-  "mfr" or "mfg"             | :heading                       => :noun
-  "#" or "no" or "number"    | _                              => :numbering
-  "code"                     | :further_off or :heading       => :numbering
-  "num" or "id"              | :heading                       => :numbering
-  "nos" or "numbers" or "codes" or "nums" or "ids" | :heading => :numbering
-  "n"                        | _                              => :n
-  _                          | _                              => none
+table role_of(position: Position, word: Str) -> Role? {
+  _                        | "model" or "sku"            => :label
+  _                        | "mpn" or "upc" or "ref"     => :label
+  :further_off or :heading | "models" or "skus" or "pn"  => :label
+  :heading                 | "reference"                 => :label
+  _                        | "part" or "item" or "style" => :noun
+  _                        | "catalog" or "serial"       => :noun
+  :further_off or :heading | "product"                   => :noun
+  :heading                 | "mfr" or "mfg"              => :noun
+  _                        | "#" or "no" or "number"     => :numbering
+  :further_off or :heading | "code"                      => :numbering
+  :heading                 | "num" or "id"               => :numbering
+  :heading                 | "nos" or "numbers"          => :numbering
+  :heading                 | "codes" or "nums" or "ids"  => :numbering
+  _                        | "n"                         => :n
+  _                        | _                           => none
 }
 
 // Whether a label is just before this token. A "#" that touches what follows it is one by itself.
@@ -32,7 +35,7 @@ pub fn is_labeled(tokens: [Token], first: Int) -> Bool {
   for at in reverse 0..first {
     word = tokens[at].text[..]
     if word == "#" and tokens[at + 1].is_joined { return true }
-    match role_of(word, :just_before) {
+    match role_of(:just_before, word) {
       some(:label) => return true
       some(:noun) => return is_numbered
       some(:n) => return text_at(tokens, at - 2) == "p"
@@ -52,7 +55,7 @@ pub fn follows_label(text: Str, tokens: [Token], first: Int, unit: Str) -> Bool 
   var is_numbered = false, has_series = false
   for at in reverse max(first - 30, 0)..first {
     token = tokens[at]
-    match role_of(token.text, :further_off) {
+    match role_of(:further_off, token.text) {
       some(:label) => return true
       some(:noun) => return is_numbered
       some(:n) => return text_at(tokens, at - 2) == "p"
@@ -80,7 +83,7 @@ fn ends_short_label(tokens: [Token], point: Int) -> Bool {
 pub fn ends_in_model(words: [Item]) -> Bool {
   at = words.find_last_where(it => not is_numbering(it.word()) and it.word() != "name")
     else return false
-  match role_of(words[at].word(), :heading) {
+  match role_of(:heading, words[at].word()) {
     some(:label) => true
     some(:noun) => is_numbering(words.get(at + 1)?.word() else "")
     some(:n) => words.get(at - 1)?.word() == "p"
@@ -89,4 +92,4 @@ pub fn ends_in_model(words: [Item]) -> Bool {
 }
 
 // Whether a word of a column's heading is like "No." or "Code".
-pub fn is_numbering(word: Str) -> Bool { role_of(word, :heading) == :numbering }
+pub fn is_numbering(word: Str) -> Bool { role_of(:heading, word) == :numbering }
