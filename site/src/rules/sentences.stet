@@ -57,14 +57,19 @@ pub fn Item.word(self) -> Str {
 // The sentence as text, with the amount at `token` spelled out. It's the same wherever that
 // sentence appears, and whichever of its other amounts have been converted.
 pub fn Sentence.outline(self, token: Int, written: Str) -> Text {
-  before = @items.filter(item => item.token < token)
-  after = @items.filter(item => item.token >= token)
+  at = @items.partition_point(item => item.token < token)
+  (before, after) = (@items[..at], @items[at..])
   "{outline_of(@headings.nearest)}: {outline_of(before)} [{written}] {outline_of(after)}"
 }
 
 fn outline_of(items: [Item]) -> Text {
-  kept = items.filter(item => item.part is :word(_) | :amount(_))
-  kept.map(item => if item.part is :word(word) { word } else { "#" }).join(" ")
+  var words = List<Str>()
+  for item in items {
+    if item.part is :word(word) { words.push(word) }
+    if item.part is :amount(_) { words.push("#") }
+  }
+
+  words.join(" ")
 }
 
 // No sentence ends at a token that's `passed`.

@@ -24,13 +24,15 @@ table kind_named(name: Str) -> Kind {
   else                                         => :other
 }
 
-fn name_of(tag: Token) -> Str { tag.text.trim_chars(ascii_set("</>")).cut(' ').0 }
-
 fn kind_of(token: Token) -> Kind {
-  if token.shape == :markup { kind_named(name_of(token)) } else { :other }
+  if token.shape != :markup { return :other }
+  kind_named(token.text.trim_chars(ascii_set("</>")).cut(' ').0)
 }
 
-fn is_plain_closing(tag: Token) -> Bool { tag.text == "</{name_of(tag)}>" }
+// The kind of a closing tag that has nothing but its name in it.
+fn closed_kind(tag: Token) -> Kind {
+  kind_named(tag.text.strip_prefix("</")?.strip_suffix(">") else "")
+}
 
 pub fn is_inline_tag(token: Token) -> Bool { kind_of(token).is_inline }
 
@@ -39,9 +41,7 @@ pub fn breaks_line(token: Token) -> Bool { kind_of(token).breaks_line }
 // A line break and the end of a heading end a sentence too. Unlike the kinds, those two are known
 // by how they begin, so "</header>" and "</html>" count.
 pub fn is_sentence_end(tag: Token) -> Bool {
-  tag.text.starts_with("<br")
-    or closes_heading(tag)
-    or kind_of(tag).ends_sentence and is_plain_closing(tag)
+  tag.text.starts_with("<br") or closes_heading(tag) or closed_kind(tag).ends_sentence
 }
 
 pub fn closes_heading(token: Token) -> Bool { token.text.starts_with("</h") }
@@ -49,5 +49,5 @@ pub fn closes_heading(token: Token) -> Bool { token.text.starts_with("</h") }
 pub fn closes_list_item(token: Token) -> Bool { token.text == "</li>" }
 
 pub fn parts_range(token: Token) -> Bool {
-  token.shape == :markup and not (kind_of(token).continues_range and is_plain_closing(token))
+  token.shape == :markup and not closed_kind(token).continues_range
 }

@@ -34,7 +34,12 @@ fn Caption.of_words(words: [Str]) -> Caption {
 // The caption in the clause that these items end with.
 pub fn Caption.of_clause(before: [Item]) -> Caption {
   clause = before[(before.find_last_where(it => it.part == :pause) else -1) + 1..]
-  Caption.of_words(clause.filter(item => item.part != :colon).map(item => item.word()))
+  var words = List<Str>()
+  for item in clause {
+    if item.part != :colon { words.push(item.word()) }
+  }
+
+  Caption.of_words(words)
 }
 
 // A heading or a column's label may name a unit too, as "Weight (lb)" does.
