@@ -84,6 +84,9 @@ pub fn read_pairs(text: Str) -> (Reader, List<Halves>) {
   (reader, pairs)
 }
 
+// Products bear loads in some of these, and not in others.
+pub const categories: List<Text> = ["Baby", "Electronics", "Appliances", "Clothing", "Grocery", ""]
+
 pub fn one_of(texts: [Text], choice: u8) -> Str { texts[Int(choice) % texts.size] }
 
 // Reads the one metric amount in a text as a shopper would, in grams or millimeters.

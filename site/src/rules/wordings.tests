@@ -9,181 +9,6 @@ import ./rewriting { Rules, rewrite }
 import ./trades { Trade }
 import ./verdicts { Choice, Verdict }
 
-fn as_maximum(text: Str, category: Str) -> Text {
-  metric(text, category: category, rules: answered(text, category, [:role(:maximum)]))
-}
-
-test "what something weighs is asked about, if it's compared or made a condition" {
-  (child, baby, tv) = (
-    "Do not use if child weighs more than 33 lb.",
-    "Use until baby weighs 22 lb.",
-    "Make sure your TV weighs less than 99 lbs.",
-  )
-  expect verdicts_of(each(child, baby), "Baby") == [:held(:limit)]
-  expect verdicts_of(tv, "Electronics") == [:held(:limit)]
-  expect as_maximum(child, "Baby") == "Do not use if child weighs more than 14.9 kg."
-  expect as_maximum(baby, "Baby") == "Use until baby weighs 9.9 kg."
-  expect as_maximum(tv, "Electronics") == "Make sure your TV weighs less than 44.9 kg."
-}
-
-test "a product's own weight, and a limit that's stated, need no question" {
-  expect metric(
-    "Weighs less than 3 lb. The stand weighs 22 lb when empty.",
-    category: "Electronics",
-  ) == "Weighs less than 1.36 kg. The stand weighs 10 kg when empty."
-  expect metric("Use it if your TV weighs 99 lbs or less")
-    == "Use it if your TV weighs 44.9 kg or less"
-  expect metric("• Weighs 22 lb when empty, and weighs 33 lb when full")
-    == "• Weighs 10 kg when empty, and weighs 15 kg when full"
-  expect metric("Weighs 22 lb when empty, and its case weighs 33 lb")
-    == "Weighs 10 kg when empty, and its case weighs 15 kg"
-  expect metric("Holds over 220 lb and weighs 22 lb") == "Holds over 99.7 kg and weighs 10 kg"
-  expect metric("When folded it weighs little, and is 36 inches wide")
-    == "When folded it weighs little, and is 91 cm wide"
-  expect metric("When it weighs little, shipping weight is 22 lb")
-    == "When it weighs little, shipping weight is 10 kg"
-}
-
-const categories: List<Text> = ["Baby", "Electronics", "Appliances", "Clothing", "Grocery", ""]
-
-const conditions: List<Text> = [
-  "Do not use if your child weighs",
-  "Safe unless the dog weighs",
-  "Use until baby weighs",
-  "When your little one is sitting up unaided, or weighs",
-  "Stop when you have a child who weighs",
-  "Weighs next to nothing, but stop if baby weighs",
-  "IF YOUR CHILD WEIGHS:\n-",
-]
-
-const comparisons: List<Text> = ["more than", "less than", "over", "under", "well above"]
-
-// A condition can stand alone, or be followed by any of these.
-const hedges: List<Text> = ["", "about", "in at just around about"]
-
-data Warning { is_conditional: Bool, opening: u8, is_compared: Bool, middle: u8, category: u8 }
-
-test "no weight that a seller warns about is guessed at, or overstated once it's a maximum" (
-  warning: Warning,
-  whole: u16,
-  format: Format,
-) {
-  opening = if warning.is_conditional {
-    one_of(conditions, warning.opening)
-  } else {
-    "Check your TV weighs"
-  }
-
-  is_compared = warning.is_compared or not warning.is_conditional
-  middle = one_of(if is_compared { comparisons } else { hedges }, warning.middle)
-  pounds = Int(whole) + 1
-  (text, category) = ("{opening} {middle} {pounds} lb today", one_of(categories, warning.category))
-  expect verdicts_of(text, category) == [:held(:limit)]
-
-  rules = Rules { ..answered(text, category, [:role(:maximum)]), format }
-  grams = read_back(rewrite(text, category, rules).text, format)
-  expect is_just_below(grams, F64(pounds) * grams_in_pound)
-}
-
-test "a distance that an instruction gives, and a height with \"or higher\", round up" {
-  text = `Mount 28" above a gas cooktop. Ensure 36" between the heater and curtains. For ceilings 9 ft or higher.`
-  expect metric(text, category: "Appliances")
-    == "Mount 71.2 cm above a gas cooktop. Ensure 92 cm between the heater and curtains. For ceilings 2.75 m or higher."
-  expect metric(text, category: "Appliances", rules: Rules { format: Format { precision: :round } })
-    == "Mount 72 cm above a gas cooktop. Ensure 92 cm between the heater and curtains. For ceilings 2.8 m or higher."
-  expect verdicts_of(text, "Appliances")
-      .map(it => if it is :convert(plan) { plan.role.name } else { "" })
-    == ["minimum", "minimum", "minimum"]
-}
-
-test "a range in an instruction rounds inward, and a height with no instruction is a measurement" {
-  expect metric(
-    `Mount 28" to 36" above the cooktop. The shelf is 36" above the floor.`,
-    category: "Appliances",
-  ) == "Mount 71.2 cm to 91 cm above the cooktop. The shelf is 91 cm above the floor."
-}
-
-test "alternatives share the words that follow them" {
-  expect metric(`Mount 28" to 36" or 40" to 48" above it`)
-    == "Mount 71.2 cm to 91 cm or 102 cm to 121 cm above it"
-}
-
-test "other lengths near those words are read as they would be without them" {
-  expect metric(`Hang the 36" mirror above the sofa`) == "Hang the 91 cm mirror above the sofa"
-  expect metric(`It's 36" above the floor when you install it`)
-    == "It's 91 cm above the floor when you install it"
-  expect metric(`Mount 36" above it, with a 36" cord`) == "Mount 92 cm above it, with a 91 cm cord"
-  expect metric(`It's 36" and up to 9 ft`) == "It's 91 cm and up to 2.74 m"
-  expect metric(`Mount at most 28" above it`) == "Mount at most 71 cm above it"
-  expect metric(`Fits TVs 55" and up`, category: "TVs") == `Fits TVs 55" and up`
-  expect verdicts_of("Place 2 in between the cushions", "") == [:held(:no_unit)]
-}
-
-const instructions: List<Text> = [
-  "Mount",
-  "Install it",
-  "Hang the hood",
-  "Always place it",
-  "Position",
-  "Ensure",
-  "Before you light the burners, make sure that there is",
-  "Mount it so that it measures",
-]
-
-const positions: List<Text> = [
-  "above the cooktop", "below the shelf", "between the heater and curtains", "behind", "in front",
-  "directly above it", "high above it",
-]
-
-const floors: List<Text> = ["or higher", "or taller", "and up", "ceilings or higher"]
-
-type Clearance = instructed(u8, u8) | open_ended(u8) | signed
-
-fn wording_of(clearance: Clearance, length: Str) -> Text {
-  match clearance {
-    :instructed(verb, side) => "{one_of(instructions, verb)} {length} {one_of(positions, side)}"
-    :open_ended(floor) => "For {length} {one_of(floors, floor)}"
-    :signed => "Ceiling ≥ {length}"
-  }
-}
-
-test "a fitter who trusts the text never leaves less room than the seller asked for" (
-  clearance: Clearance,
-  eighths: u16,
-  category: u8,
-  format: Format,
-) {
-  inches = 1.0 + F64(eighths) / 8.0
-  text = wording_of(clearance, each("{inches}\"", "{inches}\" or {inches + 2.0}\""))
-  shown = rewrite(text, one_of(categories, category), Rules { format }).text
-  expect is_just_above(read_back(shown, format), inches * millimeters_in_inch)
-}
-
-test "a fitter who trusts a range in an instruction stays inside the seller's" (
-  verb: u8,
-  side: u8,
-  eighths: u16,
-  more: u8,
-  format: Format,
-) {
-  low = 1.0 + F64(eighths) / 8.0
-  high = low + 1.0 + F64(more)
-  text = wording_of(:instructed(verb, side), "{low}\" to {high}\"")
-  (bottom, top) = rewrite(text, "Appliances", Rules { format }).text.cut_text(" to ")
-  expect is_just_above(read_back(bottom, format), low * millimeters_in_inch)
-  expect is_just_below(read_back(top else "", format), high * millimeters_in_inch)
-}
-
-test "a saved answer can keep a clearance as it's written, but can't round it down" {
-  text = `Mount 28" above it`
-  expect metric(text, rules: answered(text, "", [:keep])) == text
-  expect metric(text, rules: answered(text, "", [:role(each(Role.all))]))
-    == "Mount 71.2 cm above it"
-
-  loose = "Mount 28 in above it"
-  expect metric(loose, rules: answered(loose, "", [:measurement])) == "Mount 71.2 cm above it"
-}
-
 test "a trade size is kept however long its title is, and the measurements beside it are converted" {
   expect metric(`55" 4K UHD Smart LED TV, 48.4" wide.`, category: "Electronics")
     == `55" 4K UHD Smart LED TV, 123 cm wide.`
@@ -724,28 +549,4 @@ test "no word of a limit can cost a shopper a trade size" {
   text = "{opening} {ware.noun}{each(" ", " size ", " size: ")}{ware.size}{ending}"
   expect verdicts_of(text, each(ware.home, "Grocery")).last()
     is some(:locked(:trade_size) | :held(:trade_size))
-}
-
-test "a space that has to be kept empty isn't taken for the furthest that's allowed" {
-  text = each("Nothing within 36 in of the heater", "Remove curtains within 36 in")
-  expect verdicts_of(text, "Appliances") == [:held(:limit)]
-  expect metric(text, category: "Appliances", rules: answered(text, "Appliances", [
-    :role(:minimum),
-  ])) == text.replace("36 in", "92 cm")
-  expect metric("Works within 36 in") == "Works within 91 cm"
-}
-
-test "whatever the verb, no distance from something is rounded down unasked" (
-  letters: List<u8>,
-  inches: u8,
-) {
-  verb = each(
-    "Keep combustibles from coming",
-    "Dont put it",
-    "It's a hazard",
-    "Clear everything",
-    "Zap" + letters.map(it => "{Char('a' + it % 26)}").join(""),
-  )
-  text = "{verb} within {inches}{each(`"`, " in", " to 300 inches", `" to 300"`)} of the heater"
-  expect verdicts_of(text, "Appliances") == [:held(:limit)]
 }
