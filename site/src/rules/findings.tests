@@ -67,28 +67,3 @@ test "an inch that may be a word, or a quotation mark, is held or passed over" {
     each("12 in wide", "12 in. pan", "12-in pan", "12.5 in pan", `The "Route" sign, 12"`)
   ) == ["measurement"]
 }
-
-test "a key tells twins in one sentence apart, but not one sentence from its copy" {
-  found = find("A 12 oz can in a 12 oz sleeve.", "Drinks", Protections {})
-  expect found[0].key != found[1].key
-  expect find("New! A 12 oz can in a 355 ml sleeve.", "drinks ", Protections {})[0].key
-    == found[0].key
-  expect find("A 12 oz can in a 12 oz sleeve.", "Paint", Protections {})[0].key != found[0].key
-}
-
-fn keys_in(text: Str, category: Str) -> List<Text> {
-  find(text, category, Protections {}).map(finding => finding.key)
-}
-
-// Browsers hold answers under these very keys, so a key that changes loses someone's answer.
-test "a key stays as it was when its answer was saved" {
-  expect keys_in("A 12 oz jar for shelves ≥ 9 in deep", "Grocery") == [
-    "grocery / : a [12 oz] # jar for shelves # deep",
-    "grocery / : a # jar for shelves [9 in] # deep",
-  ]
-  expect keys_in(`3/8", 7/16" and 5/8" sockets`, "Toys") == [
-    `toys / :  [3/8"] # # and # sockets`,
-    `toys / : # [7/16"] # and # sockets`,
-    `toys / : # # and [5/8"] # sockets`,
-  ]
-}

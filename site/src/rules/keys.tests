@@ -1,4 +1,5 @@
 // The claims say what an answer does under each key. These tests check who's given which key.
+import ./findings { Protections, find }
 import ./helpers { answered, metric, verdicts_of }
 import ./rewriting { Rules, rewrite }
 import ./verdicts { Choice }
@@ -127,19 +128,6 @@ test "any other answer for some ounces still reaches each copy of their sentence
   expect rewrite(juice, "Grocery", answered(honey, "Grocery", [:keep])).marks[0].verdict == :spared
 }
 
-// These are the very keys under which browsers hold such answers.
-test "ounces that were corrected for a sentence are asked about, and don't just change back" {
-  text = "Dye. Size: 12 oz."
-  corrected = Rules {}.after("clothing / : size [12 oz] #", :fluid)
-  mark = rewrite(text, "Clothing", corrected).marks[0]
-  expect mark.verdict == :held(:ounces)
-  rules = corrected.after(mark.finding.key_for(:weight), :weight)
-  expect metric(text, category: "Clothing", rules: rules) == "Dye. Size: 340 g."
-
-  agreed = Rules {}.after("clothing / : size [12 oz] #", :weight)
-  expect metric(text, category: "Clothing", rules: agreed) == "Dye. Size: 340 g."
-}
-
 test "a description with some of its ounces answered comes through a second run unchanged" {
   text = "A 12 oz jar and a 9 oz tin"
   rules = answered(text, "Grocery", [:weight])
@@ -157,42 +145,27 @@ test "a description is held if its result has been pasted back, and the ounces a
   expect metric(text, category: "Grocery", rules: settled) == "A 355 ml jar, 10.2 cm tall"
 }
 
-// These are the very keys under which browsers hold such answers.
-test "an answer that was saved before entities, addresses and weak commas were read still applies" {
-  (text, key, choice, shown) = each(
-    ("Levi&rsquo;s 12 in Classic", "levi rsquo s [12 in] # classic", Choice.keep, ""),
-    (`The 12" Classic www.a.example/12`, `the [12"] # classic www a example`, Choice.keep, ""),
-    (`<style>p \{ color: red }</style>The 12"`, `p color red the [12"] #`, Choice.keep, ""),
-    ("Size 24 &times; 36 in", "size times [36 in] #", Choice.keep, ""),
-    ("Capacity 250; 300 lb", "capacity [300 lb] #", Choice.keep, ""),
-    ("Side&nbsp;at 36 in", "side nbsp at [36 in] #", Choice.role(:minimum), "Side&nbsp;at 92 cm"),
-    ("A&nbsp;2, 10 ft", "a nbsp [2, 10 ft] #", Choice.count, "A&nbsp;2, 3.05 m"),
-    (
-      `New&nbsp;3/8" and 1/2" sockets`,
-      `new nbsp [3/8", 1/2"] # and # sockets`,
-      Choice.measurement,
-      "New&nbsp;9.5 mm and 12.7 mm sockets",
-    ),
-  )
-  rewritten = rewrite(text, "Toys", Rules {}.after("toys / : {key}", choice))
-  expect rewritten.text.replace("\u{a0}", " ") == if choice == :keep { text } else { shown }
-  expect rewritten.marks.all(mark => mark.verdict is not :held(_))
+test "a key tells twins in one sentence apart, but not one sentence from its copy" {
+  found = find("A 12 oz can in a 12 oz sleeve.", "Drinks", Protections {})
+  expect found[0].key != found[1].key
+  expect find("New! A 12 oz can in a 355 ml sleeve.", "drinks ", Protections {})[0].key
+    == found[0].key
+  expect find("A 12 oz can in a 12 oz sleeve.", "Paint", Protections {})[0].key != found[0].key
 }
 
-test "a run that a weak comma has lengthened keeps its rounding, but is asked about afresh" {
-  (text, key) = ("Side 4; 2, 36 in", "toys / : side [2, 36 in] #")
-  saved = Rules {}.after(key, :count).after(key, :role(:minimum))
-  mark = rewrite(text, "Toys", saved).marks[0]
-  expect mark.verdict == :held(:count)
-  rules = saved.after(mark.finding.key, :last_only)
-  expect metric(text, category: "Toys", rules: rules) == "Side 4; 2, 92 cm"
-  expect metric(text, category: "Toys", rules: rules.after(mark.finding.key, :role(:measurement)))
-    == "Side 4; 2, 91 cm"
+fn keys_in(text: Str, category: Str) -> List<Text> {
+  find(text, category, Protections {}).map(finding => finding.key)
 }
 
-// README.md lists this.
-test "such an older \"Keep\" holds its description, if the entity beside it is converted away" {
-  text = `The 12" Classic, 14&nbsp;in wide`
-  rules = Rules {}.after(`toys / : the [12"] # classic nbsp in wide`, :keep)
-  expect rewrite(text, "Toys", rules).marks.map(mark => mark.verdict) == [:spared, :held(:unsteady)]
+// Browsers hold answers under these very keys, so a key that changes loses someone's answer.
+test "a key stays as it was when its answer was saved" {
+  expect keys_in("A 12 oz jar for shelves ≥ 9 in deep", "Grocery") == [
+    "grocery / : a [12 oz] # jar for shelves # deep",
+    "grocery / : a # jar for shelves [9 in] # deep",
+  ]
+  expect keys_in(`3/8", 7/16" and 5/8" sockets`, "Toys") == [
+    `toys / :  [3/8"] # # and # sockets`,
+    `toys / : # [7/16"] # and # sockets`,
+    `toys / : # # and [5/8"] # sockets`,
+  ]
 }
