@@ -1,4 +1,5 @@
 import ./codes { find_shields }
+import ./helpers { metric, verdicts_of }
 import ./tokens { tokenize }
 
 // Each amount as it's written, and then its value and unit as they were read.
@@ -66,4 +67,44 @@ test "a unit whose number is missing or unclear is found, but has no value" {
 test "prices, decades and codes have no unit" {
   expect found("$5 in the 1990's") == ["5 = 5 none", "1990 = 1990 none"]
   expect found("XR-12in, X5 and Model 500 LB") == ["XR-12in = ? none", "500 LB = ? none"]
+}
+
+test "a number is held if it isn't clear where it begins" {
+  text = each(
+    "Holds so much...5 lb",
+    "Max load 1'500 lb",
+    "1.5½ in wide",
+    ".25,.5 in wide",
+    "..5in",
+    "a .½in",
+    "x.½in",
+    "1.5-,1in",
+  )
+  expect verdicts_of(text, "") == [:held(:unreadable)]
+  expect metric("½1'1lb") == "½1'1lb"
+}
+
+test "a point or a comma before a number doesn't hold it otherwise" {
+  expect metric(`Approx.5 lb. Then... .5 lb. Sizes 8",.5"; 5'11"`)
+    == "Approx.2.26 kg. Then... 226 g. Sizes 20.3 cm,12.7 mm; 1.8 m"
+}
+
+test "a fraction with a space before its bar is held, where other numbers round a bar aren't" {
+  text = each("Max load 1 / 2 lb", "2 3 /4 in wide")
+  expect verdicts_of(text, "") == [:held(:unreadable)]
+  expect metric("Set of 4 / 12 in wide") == "Set of 4 / 30.5 cm wide"
+}
+
+test "a unit isn't converted without the part of it that comes after" {
+  text = each(
+    "Covers 100 ft^2",
+    "Covers 100 ft<sup>2</sup>",
+    "Holds 2 yd³",
+    "Covers 100 ft. sq.",
+    "Gives 50 foot-candles",
+    "Holds 5 gallons (imperial)",
+    "Lifts 2 tons metric",
+  )
+  expect verdicts_of(text, "") == [:held(:unreadable)]
+  expect metric("10 ft<sup>1</sup>, 12 in square") == "3.05 m<sup>1</sup>, 30.5 cm square"
 }

@@ -1,3 +1,5 @@
+import ./helpers { metric }
+
 fn shielded(text: Str, phrases: List<Text> = []) -> List<Text> {
   shields = find_shields(text, tokenize(text), phrases.map(phrase => Phrase(phrase)))
   shields.map(it => Text(text[it.span.start..it.span.end]))
@@ -45,4 +47,8 @@ test "a thread is kept, but a range of the same numbers isn't one" {
 test "a protected name is found in any case and with any quotes, but only whole" {
   expect shielded("The BIG 12” and the big 12\"", phrases: [`Big 12"`]) == ["BIG 12”", `big 12"`]
   expect shielded("A 19 inch nail", phrases: ["9 Inch Nail", "", " "]) == []
+}
+
+test "a code doesn't take the hyphen of the code after it" {
+  expect metric("x1°F-to1in") == "x1°F-to1in"
 }

@@ -25,6 +25,20 @@ test "a last size and its limit are still kept, if they were kept as a range" {
   expect metric(text, category: "Hardware", rules: rules) == text
 }
 
+// These are the very keys under which browsers hold such answers.
+test "a run is still kept, or still a measurement, if that was said of its last size" {
+  (text, key) = each(
+    ("Hose in 25 / 50 / 100 ft", "garden / : hose in [100 ft] #"),
+    ("Hose in 25 | 50 or 100 ft", "garden / : hose in [50 or 100 ft] or #"),
+    ("Width 36 in thru 48 in", "garden / : width [36 in] # thru #"),
+  )
+  expect metric(text, category: "Garden", rules: Rules {}.after(key, :keep)) == text
+
+  rules = Rules {}.after(`toys / : fits [55"] # tvs`, :measurement)
+  expect metric(`Fits 43 / 50 / 55" TVs`, category: "Toys", rules: rules)
+    == "Fits 110 / 127 / 140 cm TVs"
+}
+
 test "ounces that were corrected for a sentence are asked about, and don't just change back" {
   text = "Dye. Size: 12 oz."
   corrected = Rules {}.after("clothing / : size [12 oz] #", :fluid)

@@ -176,7 +176,7 @@ test "a limit doesn't part the last size from a list of any layout" {
   expect verdicts_of("{listed} {ending}", "TVs").all(verdict => verdict is not :held(_))
 }
 
-test "a limit isn't taken into the list before it, and other lists are read as they were" {
+test "a limit isn't taken into the list before it, and a list of measurements is still converted" {
   expect metric(`Fits paper 8", 11" and 14" up to 50 lb`, category: "Office")
     == `Fits paper 8", 11" and 14" up to 22.6 kg`
   expect metric(`Fits TVs 32" up to 40 lb and 55" up to 88 lb`, category: "TVs")

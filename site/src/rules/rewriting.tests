@@ -216,14 +216,6 @@ test "the longest list of inch marks that's allowed doesn't stall the page" {
   expect rewrite(text, "Tools", Rules {}).text == text
 }
 
-test "a code that ends in \"minus\" doesn't share that word with the temperature after it" {
-  text = each("XR5in-minus 10°F", "Model 5lb-minus 10°F")
-  rewritten = rewrite(text, "", Rules {})
-  [code, temperature] = rewritten.marks else panic("there are two marks")
-  expect code.finding.span.end <= temperature.finding.span.start
-  expect rewritten.text == text and temperature.verdict == :held(:unreadable)
-}
-
 test "a point still ends its sentence once the temperature after it has a minus sign" {
   expect metric("Not for users over 12 in. 10-20°F of clearance.")
     == "Not for users over 12 in. −12 to −7 °C of clearance."

@@ -66,7 +66,7 @@ test "bars part a list of trade sizes as commas do" {
     == "Cord 183 cm, 120 / 240 Hz monitor"
 }
 
-test "a tolerance and a count before \"thru\" are read as they were" {
+test "a tolerance and a count before \"thru\" make no run" {
   expect ready("50 + / - 9°F", "Kitchen") == "10 + / - 5 °C"
   expect ready("Up to 4 thru bolts, 36 in long", "Furniture") == "Up to 4 thru bolts, 91 cm long"
 }
@@ -172,20 +172,6 @@ test "a run after a trade size, or after sides that have their unit, is converte
   expect ready(`5/8" x 25 / 50 / 100 ft hose`, "Garden") == `5/8" x 7.6 / 15.2 / 30.5 m hose`
   expect ready("24 x 36 / 30 x 40 in", "Furniture") == "61 x 91 / 76 x 102 cm"
   expect ready(`24" x 36 in thru 48 in`, "Furniture") == "61 cm x 91 cm thru 122 cm"
-}
-
-// These are the very keys under which browsers hold such answers.
-test "a run is still kept, or still a measurement, if that was said of its last size" {
-  (text, key) = each(
-    ("Hose in 25 / 50 / 100 ft", "garden / : hose in [100 ft] #"),
-    ("Hose in 25 | 50 or 100 ft", "garden / : hose in [50 or 100 ft] or #"),
-    ("Width 36 in thru 48 in", "garden / : width [36 in] # thru #"),
-  )
-  expect metric(text, category: "Garden", rules: Rules {}.after(key, :keep)) == text
-
-  rules = Rules {}.after(`toys / : fits [55"] # tvs`, :measurement)
-  expect metric(`Fits 43 / 50 / 55" TVs`, category: "Toys", rules: rules)
-    == "Fits 110 / 127 / 140 cm TVs"
 }
 
 test "an answer for a run reaches no other run, and one about ounces comes from no other amount" {

@@ -116,7 +116,7 @@ test "apostrophes are taken off only if the paste has the open questions, which 
   expect read("Toys\t'- A ball") == ["/Toys/'- A ball"]
 }
 
-test "a file for upload that the last release wrote keeps the seller's apostrophes" {
+test "an older file for upload, which has the column of open questions, keeps the seller's apostrophes" {
   expect read("\u{feff}Reference,Category,\"Description\",Open questions\r\n,,'- Oak,0\r\n")
     == ["//'- Oak"]
 }

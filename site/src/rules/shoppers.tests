@@ -353,56 +353,6 @@ test "however tightly it's written, no printed number runs into another, and no 
   }
 }
 
-test "a number is held if it isn't clear where it begins" {
-  text = each(
-    "Holds so much...5 lb",
-    "Max load 1'500 lb",
-    "1.5½ in wide",
-    ".25,.5 in wide",
-    "..5in",
-    "a .½in",
-    "x.½in",
-    "1.5-,1in",
-  )
-  expect rewrite(text, "", Rules {}).marks.map(mark => mark.verdict) == [:held(:unreadable)]
-  expect metric("½1'1lb") == "½1'1lb"
-}
-
-test "a fraction with a space before its bar is held, where other numbers round a bar aren't" {
-  text = each("Max load 1 / 2 lb", "2 3 /4 in wide")
-  expect rewrite(text, "", Rules {}).marks.map(mark => mark.verdict) == [:held(:unreadable)]
-  expect metric("Set of 4 / 12 in wide") == "Set of 4 / 30.5 cm wide"
-}
-
-test "a code doesn't take the hyphen of the code after it" {
-  expect metric("x1°F-to1in") == "x1°F-to1in"
-}
-
-test "a point or a comma before a number doesn't hold it otherwise" {
-  expect metric(`Approx.5 lb. Then... .5 lb. Sizes 8",.5"; 5'11"`)
-    == "Approx.2.26 kg. Then... 226 g. Sizes 20.3 cm,12.7 mm; 1.8 m"
-}
-
-test "a unit isn't converted without the part of it that comes after" {
-  text = each(
-    "Covers 100 ft^2",
-    "Covers 100 ft<sup>2</sup>",
-    "Holds 2 yd³",
-    "Covers 100 ft. sq.",
-    "Gives 50 foot-candles",
-    "Holds 5 gallons (imperial)",
-    "Lifts 2 tons metric",
-  )
-  expect rewrite(text, "", Rules {}).marks.map(mark => mark.verdict) == [:held(:unreadable)]
-  expect metric("10 ft<sup>1</sup>, 12 in square") == "3.05 m<sup>1</sup>, 30.5 cm square"
-}
-
-test "ounces aren't taken for a weight beside the seller's own milliliters" {
-  text = each("Spray, 12 oz (355 ml)", "355 ml / 12 oz")
-  expect rewrite(text, each("Clothing", "Grocery"), Rules {}).marks.map(mark => mark.verdict)
-    == [:locked(:already_metric)]
-}
-
 test "a length with a power after it is right as an area or a volume, or else is left" {
   (spellings, size, _) = each(imperial_units[..4].list())
   (power, factor, base) = each((2, size * size, "m²"), (3, size * size * size * 1000.0, "L"))

@@ -189,7 +189,8 @@ const glue: List<Text> = [
   "</td><td>", " (~", " with arms) ", " max ", " TV ", " Model ", "&nbsp;", " dia. (", ".) ",
 ]
 
-// The words and signs that may go, by the ticket. A side may only go if it's there twice.
+// The words and signs of the imperial halves above, and of what may join one to its twin. A side
+// may only go if it's there twice.
 const may_go: List<Text> = [
   "48",
   "in",

@@ -1,6 +1,6 @@
 // A temperature's sign, which is easy to take for a bullet, a pause or a range's dash.
 import ./helpers { answered, metric, ready, shortened, verdicts_of }
-import ./rewriting { Rules }
+import ./rewriting { Rules, rewrite }
 
 test "a temperature isn't shown without a sign that the seller gave it" {
   text = each("Rated to negative 4°F", "Rated to neg. 4°F", "Rated to − 4°F", "Rated to 4°F below.")
@@ -80,4 +80,12 @@ test "a plus sign goes if its temperature falls below zero, and a saved answer s
   expect metric("From +10°F to +50°F, or (+14°F), or +50°F")
     == "From −12 °C to 10 °C, or (−10 °C), or +10 °C"
   expect metric("At +10°F", rules: Rules {}.after(" / : at [10°F] #", :keep)) == "At +10°F"
+}
+
+test "a code that ends in \"minus\" doesn't share that word with the temperature after it" {
+  text = each("XR5in-minus 10°F", "Model 5lb-minus 10°F")
+  rewritten = rewrite(text, "", Rules {})
+  [code, temperature] = rewritten.marks else panic("there are two marks")
+  expect code.finding.span.end <= temperature.finding.span.start
+  expect rewritten.text == text and temperature.verdict == :held(:unreadable)
 }

@@ -158,6 +158,11 @@ test "an amount stays if its metric equal is just before or after it" {
   )
 }
 
+test "ounces aren't taken for a weight beside the seller's own milliliters" {
+  text = each("Spray, 12 oz (355 ml)", "355 ml / 12 oz")
+  expect verdicts_of(text, each("Clothing", "Grocery")) == [:locked(:already_metric)]
+}
+
 test "a second imperial equal stays too, and ounces that match need no question" {
   text = each(
     "Net Wt 16 oz (1 lb) 454 g",

@@ -94,7 +94,7 @@ test "a list is exempt only if all its entries are ranges or dimensions" {
   expect verdicts_of(text, "Decor") is [:convert(_)]
 }
 
-test "trade sizes, and what's held for another reason, stay as they were" {
+test "trade sizes, and what's held for another reason, get no question about a name" {
   expect ready(`Drives 3.5, 2.5"`, "Electronics") == `Drives 3.5, 2.5"`
   expect ready(`Pipes 1.5, 2" up to 10 ft`, "Plumbing") == `Pipes 1.5, 2" up to 3.04 m`
   expect verdicts_of(`Pipes 1.5, 2" up to 10 ft`, "Toys") is [:held(:trade_size), :convert(_)]
@@ -140,7 +140,7 @@ table Joint | text: Str | sign: Str | word: Str {
 
 fn Joint.parts_entries(self) -> Bool { @sign != "" or @word != "" }
 
-// The ticket's rule for lists, as it's worded there.
+// README.md's rule for which lists need no question, written apart from the code that it checks.
 fn is_vouched_for(first: Str, values: [F64], joints: [Joint]) -> Bool {
   signs = Set.of(joints.map(it => Text(it.sign)).filter(sign => sign != ""))
   if signs.size == 0 or first is "3/8" | "2½" { return true }
