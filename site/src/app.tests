@@ -1,5 +1,5 @@
 import test_tabs { css, open_tab }
-import ./helpers { cells_of, download, paste_sheet, pick, read, shop_sheet }
+import ./helpers { cells_of, download, open_section, paste_sheet, pick, read, shop_sheet }
 
 with test_tabs
 
@@ -95,6 +95,26 @@ test "a saved sheet opens with its ounces answered, a cell kept and one of its p
   expect read(tab, ".listings .status") == ["Ready", "Ready"]
   expect cells_of(download(tab))[1..]
     == [["H1", "Grocery", "Size: 340 g.", "28 in"], ["B1", "Home", `Box 25 cm x 8" (20 cm)`, ""]]
+}
+
+// README.md shows this.
+test "the newcomer's example runs from the paste to the upload file" {
+  tab = open_tab("/")
+  sheet = """
+    SKU,Category,Title,Description,Price
+    B1,Furniture,"Oak bench, 48 in",Holds 220 lb. Leave 28 in of clearance.,199.00
+    T1,Electronics,"55"" TV",Model XR-55in. Weighs 31 lb.,499.00
+    H1,Grocery,Honey,Size: 12 oz.,8.50
+    """
+  paste_sheet(tab, sheet, 3)
+  open_section(tab, 2)
+  tab.click(css(".case .option .label", text: "Weight"))
+  expect download(tab).replace("\u{a0}", " ").trim_prefix("\u{feff}").lines() == [
+    "SKU,Category,Title,Description,Price",
+    `B1,Furniture,"Oak bench, 122 cm",Holds 99.7 kg. Leave 71.2 cm of clearance.,199.00`,
+    `T1,Electronics,"55"" TV",Model XR-55in. Weighs 14 kg.,499.00`,
+    "H1,Grocery,Honey,Size: 340 g.,8.50",
+  ]
 }
 
 test "a product shows its ticked cells under their headings, and the page counts them all" {
